@@ -1,0 +1,3 @@
+# unprint
+
+Recovers bank statements from archived print files.
