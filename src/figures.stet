@@ -1,0 +1,75 @@
+// Amounts of money, as statements print them.
+import ./ledger { Money }
+
+pub table Notation | decimal_mark: Ascii | group_marks: AsciiSet {
+  point            | '.'                 | ascii_set(",'")
+  comma            | ','                 | ascii_set(".' ")
+}
+
+// A minus differs from DR, because in a column of debits it can mean a reversal.
+pub type Mark = unmarked | minus | debit | credit
+
+pub data Figure { magnitude: Money, mark: Mark } where magnitude >= 0
+
+const currency_signs: List<Text> = ["$", "£", "€", "¥"]
+
+const suffixes: List<(Text, Mark)> = [
+  ("-", :minus),
+  ("+", :credit),
+  ("CR", :credit),
+  ("C", :credit),
+  ("DR", :debit),
+  ("DB", :debit),
+  ("OD", :debit),
+  ("D", :debit),
+]
+
+// The value as a balance, which is negative when the account is overdrawn.
+pub fn Figure.signed(self) -> Money {
+  if @mark is :minus | :debit { -@magnitude } else { @magnitude }
+}
+
+pub fn is_currency_sign(text: Str) -> Bool { currency_signs.any(sign => sign == text) }
+
+// Reads text such as 1,234.56, (12.00), -$5.00, 12.00 CR or ***12.00. It has to show its cents.
+pub fn parse(text: Str, notation: Notation) -> Figure? {
+  if not text.has(notation.decimal_mark) { return none }
+  (number, mark) = split_mark(without_currency(text))
+  digits = without_currency(number).trim_start_chars("*")
+  (whole, some(cents)) = digits.cut_last(notation.decimal_mark) else return none
+  if cents.size != 2 or not is_digits(cents) { return none }
+  Figure { magnitude: try Money.read("{try ungrouped(whole, notation)}.{cents}"), mark }
+}
+
+fn without_currency(text: Str) -> Str {
+  from text
+
+  for sign in currency_signs {
+    if (text.strip_prefix(sign) else text.strip_suffix(sign)) is some(rest) { return rest.trim() }
+  }
+
+  text
+}
+
+fn split_mark(text: Str) -> (Str, Mark) {
+  if text.strip_prefix("(")?.strip_suffix(")") is some(rest) { return (rest, :minus) }
+  if text.strip_prefix("-") is some(rest) { return (rest.trim(), :minus) }
+  if text.strip_prefix("+") is some(rest) { return (rest.trim(), :credit) }
+  for (suffix, mark) in suffixes {
+    if text.last_bytes(suffix.size).bytes.equals_no_case_ascii(suffix) {
+      return (text[..text.size - suffix.size].trim(), mark)
+    }
+  }
+
+  (text, :unmarked)
+}
+
+pub fn is_digits(text: Str) -> Bool { text.bytes.all(byte => byte.is_digit()) }
+
+// Requiring groups of three keeps a date such as 15.12.98 from being read as an amount.
+fn ungrouped(whole: Str, notation: Notation) -> Text? {
+  if is_digits(whole) { return whole }
+  groups = whole.split_in(notation.group_marks)
+  is_grouped = 1 <= groups[0].size <= 3 and groups[1..].all(group => group.size == 3)
+  if is_grouped and groups.all(is_digits) { groups.join("") } else { none }
+}

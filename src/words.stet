@@ -1,0 +1,147 @@
+// Splits a printed line into words that know their columns.
+import unicode
+import ./figures { Figure, Notation }
+
+// The columns from `start` up to, but not including, `end`.
+pub data Span { start: Int, end: Int }
+
+pub fn Span.overlaps(self, other: Span) -> Bool { @start < other.end and other.start < @end }
+
+pub data Word {
+  text: Text,
+  key: Text,  // Its letters and digits in lower case, which is what labels are compared with.
+  span: Span,
+  starts_cell: Bool,  // It's first on its line, or follows two or more blanks.
+  figure: Figure? = none,
+}
+
+// A run of this many dots leads the eye to a value, and counts as blanks.
+const leader = "...."
+
+// The most words in one amount, as in "1 234 567 890,00 CR".
+const max_figure_words = 5
+
+pub fn Word.has_digit(self) -> Bool { @key.bytes.any(byte => byte.is_digit()) }
+
+// Returns true for a word that's all punctuation, such as a rule or the side of a box.
+pub fn Word.is_ornament(self) -> Bool { @key.is_empty() }
+
+// The column where an amount's digits end. It's what amounts line up on, whatever their marks.
+pub fn Word.edge(self) -> Int {
+  last_digit = @text.bytes.find_last_where(byte => byte.is_digit()) else return @span.end
+  @span.end - @text[last_digit + 1..].char_count()
+}
+
+pub fn key_of(text: Str) -> Text {
+  var key = ""
+  for character in text.chars {
+    if character.is_digit() or unicode.is_letter(character) {
+      key.push_char(unicode.lower_char(character))
+    }
+  }
+
+  key
+}
+
+// Returns the words as they were printed, but with each gap as one space.
+pub fn text_of(words: [Word]) -> Text {
+  var text = ""
+  for index, word in words {
+    if index > 0 and words[index - 1].span.end < word.span.start { text.push(' ') }
+    text.add(word.text)
+  }
+
+  text
+}
+
+// Returns the index at which the next cell after the word at `at` starts.
+pub fn cell_end(words: [Word], at: Size) -> Size {
+  var end = at + 1
+  while end < words.size and not words[end].starts_cell { end += 1 }
+  end
+}
+
+// An amount is one word, together with its currency sign and a mark such as CR.
+pub fn split(line: Str, notation: Notation) -> List<Word> {
+  pieces = if line.contains(leader) {
+    split_at_blanks(blank_leaders(line))
+  } else {
+    split_at_blanks(line)
+  }
+
+  var words = List<Word>(), at = 0
+  while at < pieces.size {
+    if figure_at(pieces, at, notation) is some((word, end)) {
+      words.push(word)
+      at = end
+    } else {
+      // A sign that's printed apart from its amount isn't part of any description.
+      is_lone_sign = figures.is_currency_sign(pieces[at].text) and pieces[at].starts_cell
+      if not is_lone_sign { words.push(pieces[at]) }
+      at += 1
+    }
+  }
+
+  words
+}
+
+fn blank_leaders(line: Str) -> Text {
+  var text = "", rest = line
+  while rest.cut_text(leader) is (before, some(after)) {
+    unled = after.trim_start_chars(".")
+    text.add(before + " ".repeat(leader.size + after.size - unled.size))
+    rest = unled
+  }
+
+  text + rest
+}
+
+// A colon after a letter ends a word too, as in "Account:12345678".
+fn split_at_blanks(line: Str) -> List<Word> {
+  var words = List<Word>(), at = 0, column = 0
+  while at < line.size {
+    first = line.bytes.skip(at, " ")
+    var end = first
+    while end < line.size and line[end] != ' ' {
+      end += 1
+      if end - first > 1 and line[end - 1] == ':' and not line[end - 2].is_digit() { break }
+    }
+
+    if first == end { break }
+    text = line[first..end]
+    start = column + first - at
+    column = start + text.char_count()
+    starts_cell = at == 0 or first - at >= 2
+    words.push(Word { text, key: key_of(text), span: Span { start, end: column }, starts_cell })
+    at = end
+  }
+
+  words
+}
+
+// Returns the longest amount that starts with the piece at `at`, and the index after it.
+fn figure_at(pieces: [Word], at: Size, notation: Notation) -> (Word, Size)? {
+  first = pieces[at]
+  if not first.has_digit() and not first.is_ornament() { return none }
+
+  // Inside a cell, a dash or a number that comes before an amount belongs to the description.
+  if not first.starts_cell and not first.text.has(notation.decimal_mark) { return none }
+  for end in reverse at + 1..min(at + max_figure_words, pieces.size) + 1 {
+    if not is_together(pieces, at, end) { continue }
+    text = text_of(pieces[at..end])
+    figure = figures.parse(text, notation) else continue
+    span = Span { start: first.span.start, end: pieces[end - 1].span.end }
+    return (Word { text, key: key_of(text), span, starts_cell: first.starts_cell, figure }, end)
+  }
+
+  none
+}
+
+// An amount's pieces share a cell, except that its mark may stand alone, two blanks after it.
+fn is_together(pieces: [Word], at: Size, end: Size) -> Bool {
+  if end <= cell_end(pieces, at) { return true }
+  end - 1 == cell_end(pieces, at)
+    and end == cell_end(pieces, end - 1)
+    and not pieces[end - 1].is_ornament()
+    and pieces[end - 1].span.start - pieces[end - 2].span.end == 2
+}
