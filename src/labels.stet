@@ -1,0 +1,132 @@
+// The labels file, which says in what words a bank prints each part of a statement.
+import ./dates { Order }
+import ./figures { Notation }
+import ./words { Word }
+
+// A kind's name, with blanks for its underscores, is its name in the file.
+pub type Kind =
+  | account
+  | customer
+  | period
+  | page
+  | last_page
+  | opening
+  | closing
+  | carried
+  | debit_total
+  | credit_total
+  | total
+  | page_total
+  | subtotal
+  | date_column
+  | description_column
+  | debit_column
+  | credit_column
+  | amount_column
+  | balance_column
+  | table_end
+  | ignore
+
+// The line of a wrapped entry that has its amount.
+pub type AmountLine = first_line | last_line
+
+data Label { kind: Kind, key: Text }
+
+pub type Labels {
+  pub readonly order: Order,
+  pub readonly notation: Notation,
+  pub readonly amount_line: AmountLine?,
+  longest_first: List<Label>,
+}
+
+// A label that covers a line's words from `at` up to, but not including, `end`.
+pub data Found { kind: Kind, at: Size, end: Size }
+
+pub data InvalidLabels { message: Text }
+
+const required: List<Kind> = [:account, :period, :page]
+
+// These are known whatever the file says, so that a missing label can't turn one into an entry.
+const usual_carried_labels: List<Text> = [
+  "carried forward", "brought forward", "balance forward", "carried fwd", "brought fwd",
+  "balance c/f", "balance b/f", "balance c/fwd", "balance b/fwd",
+]
+
+pub fn parse(text: Str) -> Labels {
+  var labels = List<Label>(), notation = Notation.point
+  var order: Order? = none, amount_line: AmountLine? = none
+  for index, line in text.lines() {
+    if line.is_blank() or line.trim().starts_with("#") { continue }
+    (name, some(value)) = line.cut(':') else fail invalid(index, "expected NAME: VALUE")
+    match case_name(name) {
+      "dates" => order = Order.from_name(case_name(value))
+        else fail invalid(index, "expected day first or month first")
+      "decimal" => notation =
+        Notation.from_name(case_name(value)) else fail invalid(index, "expected point or comma")
+      "amounts" => amount_line = AmountLine.from_name(case_name(value))
+        else fail invalid(index, "expected first line or last line")
+      else => labels.push(parse_label(index, name, value))
+    }
+  }
+
+  for kind in required {
+    if not labels.any(label => label.kind == kind) {
+      fail InvalidLabels { message: "there's no label for {kind.name}" }
+    }
+  }
+
+  for phrase in usual_carried_labels {
+    labels.push(Label { kind: :carried, key: words.key_of(phrase) })
+  }
+
+  labels.sort_by(label => -label.key.size)
+  Labels {
+    order: order else fail InvalidLabels { message: "add dates: day first, or dates: month first" },
+    notation,
+    amount_line,
+    longest_first: labels,
+  }
+}
+
+fn case_name(text: Str) -> Text { text.lower_ascii().words().list().join("_") }
+
+fn invalid(index: Int, message: Str) -> InvalidLabels {
+  InvalidLabels { message: "line {index + 1}: {message}" }
+}
+
+fn parse_label(index: Int, name: Str, value: Str) -> Label {
+  kind = Kind.from_name(case_name(name)) else fail invalid(index, "unknown name: {name.trim()}")
+  key = words.key_of(value)
+  if key.is_empty() { fail invalid(index, "a label needs a letter or a digit") }
+  Label { kind, key }
+}
+
+pub fn Labels.has(self, kind: Kind) -> Bool { @longest_first.any(label => label.kind == kind) }
+
+// Returns every label on the line, from the left. Of those that start at one word, the longest is
+// first. Case, punctuation and single blanks don't count, and a label stays inside one cell.
+pub fn Labels.find_all(self, line: [Word]) -> List<Found> {
+  var found = List<Found>()
+  for at, word in line {
+    if word.is_ornament() { continue }
+    for label in @longest_first {
+      if label.key[0] != word.key[0] { continue }
+      if end_of(label.key, line, at) is some(end) {
+        found.push(Found { kind: label.kind, at, end })
+      }
+    }
+  }
+
+  found
+}
+
+fn end_of(key: Str, line: [Word], at: Size) -> Size? {
+  var rest = key
+  for index in at..line.size {
+    if index > at and line[index].starts_cell { return none }
+    rest = try rest.strip_prefix(line[index].key)
+    if rest.is_empty() { return index + 1 }
+  }
+
+  none
+}

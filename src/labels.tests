@@ -1,0 +1,39 @@
+import ./samples { labels_with }
+
+fn kinds_on(line: Str) -> List<Kind> {
+  labels_with().find_all(words.split(line, :point)).map(found => found.kind)
+}
+
+test "case, punctuation and letter spacing don't count" {
+  expect kinds_on(each("A/C NO. 1", "ac no: 1", "A C C O U N T N U M B E R")) == [:account]
+}
+
+expect kinds_on("Page total") == [:page_total, :page]
+expect kinds_on("Paid  out   Pages") == []
+expect kinds_on("Carried-forward") == [:carried]
+
+test "settings are read" {
+  labels = labels_with("Dates: Month first\ndecimal: comma\namounts: last line")
+  expect labels.order == :month_first and labels.notation == :comma
+  expect labels.amount_line == :last_line
+}
+
+test "a mistake is reported with its line" {
+  (text, message) = each(
+    ("# note\n\nacount: A", "line 3: unknown name: acount"),
+    ("account", "line 1: expected NAME: VALUE"),
+    ("account: --", "line 1: a label needs a letter or a digit"),
+    ("dates: soon", "line 1: expected day first or month first"),
+    ("account: A\npage: P", "there's no label for period"),
+    ("account: A\npage: P\nperiod: D", "add dates: day first, or dates: month first"),
+  )
+
+  refusal = {
+    _ = parse(text)
+    ""
+  } catch e {
+    e.message
+  }
+
+  expect refusal == message
+}
