@@ -1,0 +1,140 @@
+// What a page says about whose it is, and about where it belongs in their statement.
+import json { Json }
+import ./dates { Period }
+import ./labels { Found, Kind, Labels }
+import ./lines { Line }
+import ./words { Word }
+
+// Two pages are the same customer's only if all of this is equal.
+pub data Owner is Json { account: Text, customer: Text? = none }
+
+pub data PageNumber { number: Int, count: Int? = none } where number >= 1
+
+pub data Header { owner: Owner, page: PageNumber, period: Period?, says_last: Bool }
+
+// Why a page can't be given to any statement.
+pub table Unplaced | message: Str {
+  no_account       | "the page has no account number"
+  masked_account   | "the account number is masked, and nothing else says whose page it is"
+  two_customers    | "the page names more than one account or customer"
+  no_page_number   | "the page has no page number"
+  two_page_numbers | "the page has more than one page number"
+}
+
+const continuation_keys: List<Text> = ["continued", "contd", "cont"]
+
+// Takes the lines that aren't part of an entry, since a description can name another account.
+pub fn read(lines: [Line], labels: Labels) -> Header {
+  accounts = values(lines, :account, value => account_in(value, labels))
+  customers = values(lines, :customer, value => customer_in(value, labels))
+  var numbers = List<PageNumber>()
+  for line in lines {
+    for number in page_numbers(line) { numbers.push_unique(number) }
+  }
+
+  account = accounts.first() else fail Unplaced.no_account
+  if accounts.size > 1 or customers.size > 1 { fail Unplaced.two_customers }
+  if is_masked(account) and customers.is_empty() { fail Unplaced.masked_account }
+  page = numbers.first() else fail Unplaced.no_page_number
+  if numbers.size > 1 { fail Unplaced.two_page_numbers }
+
+  periods = values(lines, :period, value => period_in(value, labels))
+  Header {
+    owner: Owner { account, customer: customers.first() },
+    page,
+    period: periods.first_where(period => period.start is not none) else periods.first(),
+    says_last: lines.any(line => not line.captions(:last_page).is_empty()),
+  }
+}
+
+// Returns the different values that follow a label of this kind, or else stand under it.
+fn values<T: Equal + Copy + Owned>(lines: [Line], kind: Kind, parse: fn([Word]) -> T?) -> List<T> {
+  var all = List<T>()
+  for index, line in lines {
+    for found in line.captions(kind) {
+      if parse(line.words[line.after(found)..]) is some(value) {
+        all.push_unique(value)
+      } else if line_below(lines, index, found) is some(below) {
+        if parse(below.under(line.span_of(found))) is some(value) { all.push_unique(value) }
+      }
+    }
+  }
+
+  all
+}
+
+// Only a label that ends its cell can have its value on the next line.
+fn line_below(lines: [Line], index: Size, found: Found) -> read Line? {
+  line = lines[index]
+  if line.after(found) < words.cell_end(line.words, found.at) { return none }
+  lines.get(index + 1)
+}
+
+fn first_cell(value: [Word]) -> [Word] {
+  if value.is_empty() { value } else { value[..words.cell_end(value, 0)] }
+}
+
+fn without_continued(value: [Word]) -> Text {
+  end = value.find_where(word => continuation_keys.has(word.key)) else value.size
+  last = value[..end].find_last_where(word => not word.is_ornament()) else return ""
+  words.text_of(value[..last + 1])
+}
+
+fn account_in(value: [Word], labels: Labels) -> Text? {
+  first = try value.first()
+  if not first.has_digit() and not is_masked(first.text) { return none }
+  if first.figure is not none { return none }
+
+  // A date that's printed nearby would be the same for every customer. A sort code has dashes.
+  if dates.leading_date(value, labels.order) is not none and not is_number(first) { return none }
+
+  // A branch's code and the number after it may be a few blanks apart.
+  var end = words.cell_end(value, 0)
+  while value.get(end) is some(next)
+      and is_number(next)
+      and next.span.start - value[end - 1].span.end <= 3 {
+    end += 1
+  }
+
+  without_continued(value[..end])
+}
+
+fn is_number(word: Word) -> Bool {
+  word.text.size >= 3 and word.text.bytes.all(byte => byte.is_digit() or byte == '-')
+}
+
+fn is_masked(account: Str) -> Bool {
+  ["*", "xx", "XX", "#", "\u{FFFD}"].any(mask => account.contains(mask))
+}
+
+fn customer_in(value: [Word], labels: Labels) -> Text? {
+  cell = first_cell(value)
+  if labels.find_all(cell).any(found => found.at == 0) { return none }
+  name = without_continued(cell)
+  if name.is_empty() { none } else { name }
+}
+
+// The period has to fill its cell, so that a range with a damaged end isn't read as a single date.
+fn period_in(value: [Word], labels: Labels) -> Period? {
+  range = if value.first()?.key == "from" { value[1..] } else { value }
+  var end = first_cell(range).size
+  if range.get(end)?.key == "to" { end = words.cell_end(range, min(end + 1, range.size - 1)) }
+  dates.parse_period(words.text_of(range[..end]), labels.order)
+}
+
+// Reads "Page 2", "Page 2 of 3" and "Page 2/3", where that's all that the cell says.
+pub fn page_numbers(line: Line) -> List<PageNumber> {
+  line.captions(:page).filter_map(found => page_number_in(line.words[line.after(found)..]))
+}
+
+fn page_number_in(value: [Word]) -> PageNumber? {
+  // Printers pad numbers to a fixed width, as in "Page   2 of   3".
+  has_count = value.get(1) is some(link) and (link.key == "of" or link.text == "/")
+  end = if has_count { min(3, value.size) } else { first_cell(value).size }
+  text = without_continued(value[..end]).lower_ascii().replace("of", "/")
+  (number_text, count_text) = text.cut('/')
+  number = try number_text.trim().to_int()
+  if number < 1 { return none }
+  digits = count_text else return PageNumber { number }
+  PageNumber { number, count: try digits.trim().to_int() }
+}

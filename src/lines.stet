@@ -1,0 +1,67 @@
+// A printed line, with the date and the labels that are on it.
+import ./dates { PrintedDate }
+import ./labels { Found, Kind, Labels }
+import ./words { Span, Word }
+
+pub data Line {
+  number: Int,  // Its position on the page, from 1.
+  words: List<Word>,
+  found: List<Found>,
+  date: PrintedDate?,
+  date_size: Size,  // How many words the date takes.
+}
+
+// Leaves out rules such as "-----", which neither join nor separate the lines around them.
+pub fn read_all(texts: [Text], labels: Labels) -> List<Line> {
+  var lines = List<Line>()
+  for index, text in texts {
+    line = words.split(text, labels.notation)
+    if not line.is_empty() and line.all(word => word.is_ornament()) { continue }
+    leading = dates.leading_date(line, labels.order)
+    lines.push(Line {
+      number: index + 1,
+      found: labels.find_all(line),
+      words: line,
+      date: leading.map(((date, _)) => date),
+      date_size: leading.map(((_, size)) => size) else 0,
+    })
+  }
+
+  lines
+}
+
+pub fn Line.has_label(self, kind: Kind) -> Bool { @found.any(found => found.kind == kind) }
+
+// Returns true if nothing but punctuation comes before the label on its line.
+pub fn Line.starts_with(self, kind: Kind) -> Bool {
+  @found.any(found => found.kind == kind and @words[..found.at].all(word => word.is_ornament()))
+}
+
+pub fn Line.cell_start(self, at: Size) -> Size {
+  @words[..at + 1].find_last_where(word => word.starts_cell) else 0
+}
+
+// Returns the labels of this kind that start a cell, as opposed to those inside a sentence.
+pub fn Line.captions(self, kind: Kind) -> List<Found> {
+  @found.filter(found => {
+    found.kind == kind and @words[@cell_start(found.at)..found.at].all(word => word.is_ornament())
+  })
+}
+
+// Returns the index at which the label's value would start, past any punctuation. Stars stay, since
+// they can mask the start of a number.
+pub fn Line.after(self, found: Found) -> Size {
+  var at = found.end
+  while @words.get(at) is some(word) and word.is_ornament() and not word.text.has('*') { at += 1 }
+  at
+}
+
+pub fn Line.span_of(self, found: Found) -> Span {
+  Span { start: @words[found.at].span.start, end: @words[found.end - 1].span.end }
+}
+
+// Returns the words from the cell that's printed under the span to the end of the line.
+pub fn Line.under(self, span: Span) -> [Word] {
+  at = @words.find_where(word => word.span.overlaps(span)) else return []
+  @words[@cell_start(at)..]
+}
