@@ -145,3 +145,11 @@ fn is_together(pieces: [Word], at: Size, end: Size) -> Bool {
     and not pieces[end - 1].is_ornament()
     and pieces[end - 1].span.start - pieces[end - 2].span.end == 2
 }
+
+// Returns true for a word such as 1O0.00, which has the shape of an amount but can't be read.
+pub fn Word.is_damaged_amount(self) -> Bool {
+  if @figure is not none or not @has_digit() { return false }
+  if @text.contains("\u{FFFD}") { return true }
+  mark_at = @text.bytes.find_last_where(byte => byte is '.' | ',') else return false
+  mark_at == @text.size - 3 and @text.bytes.count(byte => byte == @text[mark_at]) == 1
+}

@@ -1,0 +1,115 @@
+// Finds the lines on which a statement prints its balances and totals.
+import ./dates { Period }
+import ./labels { Found, Kind, Labels }
+import ./lines { Line }
+import ./words { Word }
+
+// A label with its amounts, such as "Subtotal for March 1998   12.00   30.00".
+pub data Printed {
+  kind: Kind,
+  figures: List<Word>,
+  period: Period?,
+  is_damaged: Bool = false,  // An amount that should be there is missing or can't be read.
+  uses_next_line: Bool = false,
+}
+
+// These are about the whole statement, wherever they're printed.
+pub fn is_summary(kind: Kind) -> Bool { kind is :opening | :closing | :debit_total | :credit_total }
+
+// These are about the entries above them, and have an amount in each column that they add up.
+pub fn is_sum(kind: Kind) -> Bool { kind is :total | :page_total | :subtotal }
+
+const connecting_words: List<Text> = ["as", "at", "for", "from", "of", "on", "the", "to"]
+
+// The most words in a period, as in "December 15, 1998 to January 14, 1999".
+const max_period_words = 7
+
+pub fn find_all(lines: [Line], index: Size, labels: Labels) -> List<Printed> {
+  line = lines[index]
+  var all = List<Printed>(), covered = 0
+  for found in line.found {
+    if found.kind is :carried {
+      if all.any(printed => printed.kind is :carried) { continue }
+      if carried_at(line, found, labels) is some(printed) { all.push(printed) }
+    } else if found.at >= covered and (is_summary(found.kind) or is_sum(found.kind)) {
+      all.push(total_at(line, found, lines.get(index + 1), labels) else continue)
+      covered = found.end
+    }
+  }
+
+  all
+}
+
+// The label counts wherever it is on a line that has an amount. If it's really part of an entry,
+// the totals won't agree, which is safer than making an entry of a carried-forward line.
+fn carried_at(line: Line, found: Found, labels: Labels) -> Printed? {
+  is_lead = line.words[..found.at].all(word => is_filler(word) or word.key == "balance")
+  if not is_lead and line.words.all(word => word.figure is none) { return none }
+
+  rest = line.words[found.end..]
+  first = rest.find_where(is_amount) else rest.size
+  printed_with(:carried, amounts_at(rest[first..]), line, labels)
+}
+
+// Only dates and the like may share the label's cell, so "TOTAL FUEL STOP" is still a description.
+fn total_at(line: Line, found: Found, below: read Line?, labels: Labels) -> Printed? {
+  before = line.words[line.cell_start(found.at)..found.at]
+  lead = before.find_last_where(word => word.figure is not none).map(at => at + 1) else 0
+  if not before[lead..].all(is_filler) { return none }
+
+  rest = line.words[found.end..]
+  first = rest.find_where(word => is_amount(word) or not is_filler(word)) else rest.size
+  amounts = amounts_at(rest[first..])
+  if amounts.is_empty() and found.end + first < words.cell_end(line.words, found.at) { return none }
+
+  var printed = printed_with(found.kind, amounts, line, labels)
+  if not printed.figures.is_empty() or printed.is_damaged { return printed }
+  if is_sum(found.kind) and not rest[..first].any(word => word.has_digit()) { return none }
+  if below is some(next)
+      and next.under(line.span_of(found)).first() is some(word)
+      and word.figure is not none {
+    printed.figures.push(word)
+    printed.uses_next_line = true
+  } else {
+    printed.is_damaged = true
+  }
+
+  printed
+}
+
+fn printed_with(kind: Kind, amounts: [Word], line: Line, labels: Labels) -> Printed {
+  Printed {
+    kind,
+    figures: amounts.filter(word => word.figure is not none),
+    period: period_on(line, labels),
+    is_damaged: amounts.any(word => word.is_damaged_amount()),
+  }
+}
+
+fn is_amount(word: Word) -> Bool { word.figure is not none or word.is_damaged_amount() }
+
+// Returns the amounts that the words start with, along with any punctuation among them.
+fn amounts_at(rest: [Word]) -> [Word] {
+  rest[..rest.find_where(word => not is_amount(word) and not word.is_ornament()) else rest.size]
+}
+
+fn is_filler(word: Word) -> Bool {
+  word.is_ornament()
+    or word.has_digit()
+    or connecting_words.has(word.key)
+    or dates.month_named(word.key) is not none
+}
+
+// Returns the first date, month or year on the line, if it has a year.
+fn period_on(line: Line, labels: Labels) -> Period? {
+  for at, word in line.words {
+    if not is_filler(word) or word.figure is not none { continue }
+    last = min(at + max_period_words, words.cell_end(line.words, at))
+    for end in reverse at + 1..last + 1 {
+      text = words.text_of(line.words[at..end]).trim_chars(ascii_set("():"))
+      if dates.parse_period(text, labels.order) is some(period) { return period }
+    }
+  }
+
+  none
+}

@@ -1,0 +1,53 @@
+import ./samples { labels_with }
+
+// Shows what's found on the first line.
+fn shown(text: Str) -> Text {
+  labels = labels_with()
+  found = find_all(lines.read_all(text.lines().map(line => Text(line)), labels), 0, labels)
+  found
+    .map(printed => {
+      var parts = [Text(printed.kind.name)] + printed.figures.map(word => word.text)
+      if printed.period is some(period) { parts.push("{period.end}") }
+      if printed.is_damaged { parts.push("damaged") }
+      parts.join(" ")
+    })
+    .join("; ")
+}
+
+expect shown("Opening balance: 1.00 DR   3 Total paid in 2.00")
+  == "opening 1.00 DR; credit_total 2.00"
+
+expect shown("Closing balance on 14 Jan 1999......5.00") == "closing 5.00 1999-01-14"
+expect shown("Subtotal for March 1998:   1.00   2.00") == "subtotal 1.00 2.00 1998-03-31"
+expect shown("Page total   1.00") == "page_total 1.00"
+
+test "amounts may stand under their labels" {
+  expect shown("Opening balance   Closing balance\n        1.00              2.00")
+    == "opening 1.00; closing 2.00"
+}
+
+test "a carried-forward line is known however it's worded" {
+  expect shown(each("02 Jan  B/F  5.00", "Amount carried-forward to page 2   5.00"))
+    == "carried 5.00"
+  expect shown("** Balance brought forward **") == "carried"
+}
+
+test "descriptions and prose aren't totals" {
+  expect shown(
+    each(
+      "02 Jan  TOTALS FUEL STOP   5.00",
+      "TOTALS",
+      "LOSS CARRIED FORWARD",
+      "Your closing balance is 5.00",
+      "Closing balance includes interest",
+    )
+  ) == ""
+}
+
+test "a total that can't be read isn't passed over" {
+  expect shown(each("Closing balance   1O0.00", "Closing balance 100x00", "Closing balance"))
+    == "closing damaged"
+  expect shown("Page total   1.00   2.O0") == "page_total 1.00 damaged"
+}
+
+expect shown("Brought forward 1.00   Total paid in 2.00") == "carried 1.00; credit_total 2.00"
