@@ -1,8 +1,8 @@
-import ./samples { labels_with }
+import ./samples { labels_with, texts_of }
 
 fn header_of(text: Str, more_labels: Str = "") -> Header {
   labels = labels_with(more_labels)
-  read(lines.read_all(text.lines().map(line => Text(line)), labels), labels)
+  read(lines.read_all(texts_of(text), labels), labels)
 }
 
 test "a value follows its label or stands under it" {

@@ -1,5 +1,6 @@
 // Helpers that the tests of several modules share.
 import ./labels { Labels }
+import ./lines { Line }
 
 pub const sample_labels: [u8] = embed "../examples/labels.txt"
 
@@ -9,3 +10,7 @@ pub fn labels_with(more: Str = "") -> Labels {
     panic("the labels are valid: {e.message}")
   }
 }
+
+pub fn texts_of(text: Str) -> List<Text> { text.lines().map(line => Text(line)) }
+
+pub fn lines_of(text: Str) -> List<Line> { lines.read_all(texts_of(text), labels_with()) }

@@ -1,9 +1,8 @@
-import ./samples { labels_with }
+import ./samples { labels_with, lines_of }
 
 // Shows what's found on the first line.
 fn shown(text: Str) -> Text {
-  labels = labels_with()
-  found = find_all(lines.read_all(text.lines().map(line => Text(line)), labels), 0, labels)
+  found = find_all(lines_of(text), 0, labels_with())
   found
     .map(printed => {
       var parts = [Text(printed.kind.name)] + printed.figures.map(word => word.text)

@@ -1,0 +1,189 @@
+// Works out where a table's dates, descriptions and amounts are on the page.
+import ./labels { Kind }
+import ./lines { Line }
+import ./words { Span, Word }
+
+pub data Heading { kind: Kind, span: Span }
+
+pub data Geometry {
+  headings: List<Heading>,
+  date_start: Int? = none,
+  margins: List<Int> = [],  // The columns where descriptions start.
+  edges: List<Int> = [],    // The columns where amounts end.
+}
+
+// Days may be aligned on their last digit.
+const date_slack = 2
+
+// How far a wrapped line may be indented past its description.
+const max_indent = 4
+
+// A description's first cell may be a code such as DD, with its text wrapping under the second.
+const margins_per_line = 2
+
+pub fn Heading.is_money(self) -> Bool {
+  @kind is :debit_column | :credit_column | :amount_column | :balance_column
+}
+
+fn Heading.is_text(self) -> Bool { @kind is :date_column | :description_column }
+
+// Returns the line's column headings, or nothing if it isn't a line of headings.
+pub fn headings_on(line: Line) -> List<Heading> {
+  if line.words.any(word => word.figure is not none) { return [] }
+  var headings = List<Heading>(), covered = 0, label_words = 0
+  for found in line.found {
+    heading = Heading { kind: found.kind, span: line.span_of(found) }
+    if found.at < covered or not (heading.is_money() or heading.is_text()) { continue }
+    headings.push(heading)
+    covered = found.end
+    label_words += found.end - found.at
+  }
+
+  // A sentence can mention a date and a balance, but it has other words and no gaps.
+  is_heading = headings.any(heading => heading.is_money())
+    and headings.any(heading => heading.is_text())
+    and line.words.count(word => word.starts_cell) >= 2
+    and label_words * 3 >= line.words.count(word => not word.is_ornament())
+  if is_heading { headings } else { [] }
+}
+
+// Takes the lines that could be entries, and the totals, in order. Dated entries are the surest
+// guide, so the other lines only count on a page that has none.
+pub fn measure(headings: [Heading], lines: [Line], totals: [Line]) -> Geometry {
+  var geometry = Geometry { headings: copy headings }
+  var anchors = List<(Size, Size)>()
+  for index, line in lines {
+    if not could_be_dated(line, headings) { continue }
+    if amount_line(lines, index) is some(last) { anchors.push((index, last)) }
+  }
+
+  geometry.date_start = anchors.map(((first, _)) => lines[first].words[0].span.start).min()
+  if geometry.date_start is none and not headings.is_empty() {
+    dated = (lines + totals).filter(line => could_be_dated(line, headings))
+    geometry.date_start = dated.map(line => line.words[0].span.start).min()
+  }
+
+  for (first, last) in anchors {
+    if not geometry.is_dated(lines[first]) { continue }
+    geometry.add_margins(lines[first])
+    if last != first { geometry.add_margins(lines[last]) }
+  }
+
+  if geometry.margins.is_empty() { geometry.guess_margins(lines, totals) }
+  for line in lines {
+    if geometry.is_dated(line) or geometry.is_aligned(line) { geometry.add_edges(line) }
+  }
+
+  for heading in headings {
+    if heading.is_money() { geometry.edges.push_unique(heading.span.end) }
+  }
+
+  geometry
+}
+
+// A wrapped description may start with a date too, but it's under another heading.
+fn could_be_dated(line: Line, headings: [Heading]) -> Bool {
+  if line.date is none { return false }
+  date_at = headings.find_where(heading => heading.kind is :date_column) else return true
+  next =
+    headings[date_at..].first_where(heading => heading.kind is not :date_column) else return true
+  line.words[0].span.start < next.span.start
+}
+
+// Returns the line that has the amount for the dated line at `first`, if there is one.
+fn amount_line(lines: [Line], first: Size) -> Size? {
+  dated = lines[first]
+  if has_amount(dated.words[dated.date_size..]) { return first }
+  for index in first + 1..lines.size {
+    word = try lines[index].words.first()
+    if word.span.start <= dated.words[dated.date_size - 1].span.end { return none }
+    if has_amount(lines[index].words) { return index }
+  }
+
+  none
+}
+
+fn Geometry.guess_margins(edit self, lines: [Line], totals: [Line]) {
+  for line in lines {
+    if @is_dated(line) or has_amount(line.words) { @add_margins(line) }
+  }
+
+  if not @margins.is_empty() { return }
+  for heading in @headings.filter(heading => heading.kind is :description_column) {
+    @margins.push(heading.span.start)
+  }
+
+  if not @margins.is_empty() { return }
+  for line in totals { @add_margins(line) }
+}
+
+fn Geometry.add_margins(edit self, line: Line) {
+  for start in text_starts(@body(line)).first_items(margins_per_line) {
+    @margins.push_unique(start)
+  }
+}
+
+fn Geometry.add_edges(edit self, line: Line) {
+  body = @body(line)
+  for at, word in body {
+    if stands_apart(body, at) { @edges.push_unique(word.edge()) }
+  }
+}
+
+pub fn Geometry.is_in_date_column(self, word: Word) -> Bool {
+  @date_start is some(start) and (word.span.start - start).abs() <= date_slack
+}
+
+pub fn Geometry.is_dated(self, line: Line) -> Bool {
+  line.date is not none and @is_in_date_column(line.words[0])
+}
+
+// Returns the words that come after the line's date.
+pub fn Geometry.body(self, line: Line) -> [Word] {
+  from line
+
+  if @is_dated(line) { line.words[line.date_size..] } else { line.words }
+}
+
+// Returns true if the line's text starts where descriptions do.
+pub fn Geometry.is_aligned(self, line: Line) -> Bool {
+  start = text_starts(@body(line)).first() else return false
+  @margins.any(margin => margin <= start <= margin + max_indent)
+}
+
+pub fn Geometry.is_on_edge(self, word: Word) -> Bool { @edges.has(word.edge()) }
+
+// Returns true if the word at `at` is an amount in a column, and not one that a description quotes.
+pub fn Geometry.is_column_amount(self, body: [Word], at: Size) -> Bool {
+  stands_apart(body, at) or (body[at].figure is not none and @is_on_edge(body[at]))
+}
+
+pub fn has_amount(body: [Word]) -> Bool {
+  for at in 0..body.size {
+    if stands_apart(body, at) { return true }
+  }
+
+  false
+}
+
+// Returns true for an amount that shares its cell with no text.
+fn stands_apart(body: [Word], at: Size) -> Bool {
+  if body[at].figure is none { return false }
+  start = body[..at + 1].find_last_where(word => word.starts_cell) else 0
+  body[start..words.cell_end(body, at)].all(word => word.figure is not none or word.is_ornament())
+}
+
+// Returns the column of each cell that holds text.
+pub fn text_starts(body: [Word]) -> List<Int> {
+  var starts = List<Int>(), at = 0
+  while at < body.size {
+    end = words.cell_end(body, at)
+    if body[at..end].any(word => word.figure is none and not word.is_ornament()) {
+      starts.push(body[at].span.start)
+    }
+
+    at = end
+  }
+
+  starts
+}
