@@ -1,4 +1,5 @@
 // Works out where a table's dates, descriptions and amounts are on the page.
+import ./dates
 import ./labels { Kind }
 import ./lines { Line }
 import ./words { Span, Word }
@@ -8,8 +9,9 @@ pub data Heading { kind: Kind, span: Span }
 pub data Geometry {
   headings: List<Heading>,
   date_start: Int? = none,
-  margins: List<Int> = [],  // The columns where descriptions start.
-  edges: List<Int> = [],    // The columns where amounts end.
+  has_short_months: Bool = false,  // No entry spells out its month.
+  margins: List<Int> = [],         // The columns where descriptions start.
+  edges: List<Int> = [],           // The columns where amounts end.
 }
 
 // Days may be aligned on their last digit.
@@ -57,6 +59,11 @@ pub fn measure(headings: [Heading], lines: [Line], totals: [Line]) -> Geometry {
     if amount_line(lines, index) is some(last) { anchors.push((index, last)) }
   }
 
+  if anchors.any(((first, _)) => not could_be_prose(lines[first])) {
+    anchors.retain(((first, _)) => not could_be_prose(lines[first]))
+    geometry.has_short_months = anchors.all(((first, _)) => not spells_month(lines[first]))
+  }
+
   geometry.date_start = anchors.map(((first, _)) => lines[first].words[0].span.start).min()
   if geometry.date_start is none and not headings.is_empty() {
     dated = (lines + totals).filter(line => could_be_dated(line, headings))
@@ -88,6 +95,18 @@ fn could_be_dated(line: Line, headings: [Heading]) -> Bool {
   next =
     headings[date_at..].first_where(heading => heading.kind is not :date_column) else return true
   line.words[0].span.start < next.span.start
+}
+
+// A sentence can start with a date, as in "1 March sees our new rates".
+fn could_be_prose(dated: Line) -> Bool {
+  body = dated.words[dated.date_size..]
+  body.first() is some(word) and not word.starts_cell and not has_amount(body)
+}
+
+fn spells_month(dated: Line) -> Bool {
+  dated.words[..dated.date_size].any(
+    word => word.key.size > 3 and dates.month_named(word.key) is not none
+  )
 }
 
 // Returns the line that has the amount for the dated line at `first`, if there is one.
@@ -135,7 +154,8 @@ pub fn Geometry.is_in_date_column(self, word: Word) -> Bool {
 }
 
 pub fn Geometry.is_dated(self, line: Line) -> Bool {
-  line.date is not none and @is_in_date_column(line.words[0])
+  if line.date is none or not @is_in_date_column(line.words[0]) { return false }
+  not (@has_short_months and spells_month(line) and could_be_prose(line))
 }
 
 // Returns the words that come after the line's date.

@@ -1,0 +1,273 @@
+// Picks a page's table rows out from among its headings, summaries and advertising.
+import time { Date }
+import ./dates { Period, PrintedDate }
+import ./geometry { Geometry, Heading }
+import ./header
+import ./labels { Kind, Labels }
+import ./ledger { Money }
+import ./lines { Line }
+import ./totals { Printed }
+import ./words { Word }
+
+// An item is a line of an entry, or else text or a balance that's printed among the entries.
+pub type RowKind = item | carried | total | page_total | subtotal
+
+pub data Row {
+  line: Int,
+  kind: RowKind,
+  date: PrintedDate?,
+  words: List<Word>,  // Only the amounts that stand in a column have a figure.
+  period: Period? = none,
+  touches: Bool = false,  // Nothing separates this item from the one before it.
+}
+
+pub data Table { headings: List<Heading>, rows: List<Row> }
+
+// A balance or a total of the whole statement.
+pub data Summary { kind: Kind, line: Int, amount: Money, date: Date? }
+
+pub data Contents {
+  tables: List<Table> = [],
+  summaries: List<Summary> = [],
+  carried_lines: List<Int> = [],
+  damaged_line: Int? = none,
+  outside: List<Line> = [],  // The lines that aren't items.
+}
+
+// A line, with the totals that it prints.
+data Marked { line: Line, totals: List<Printed>, is_ignored: Bool }
+
+// After a carried-forward or closing line, only a dated entry or another such line resumes a table.
+type State = above | inside | paused | ended
+
+pub fn read(page: [Line], labels: Labels) -> Contents {
+  var contents = Contents {}, section = List<Marked>(), headings = List<Heading>()
+  var is_value_line = false
+  for index, line in page {
+    next_headings = geometry.headings_on(line)
+    if not next_headings.is_empty() {
+      contents.add_section(section, headings, is_last: false)
+      contents.outside.push(line)
+      section.clear()
+      headings = next_headings
+      continue
+    }
+
+    is_ignored = is_value_line or line.starts_with(:ignore)
+    printed = if is_ignored { List<Printed>() } else { totals.find_all(page, index, labels) }
+    is_value_line = printed.any(total => total.uses_next_line)
+    section.push(Marked { line, totals: printed, is_ignored })
+  }
+
+  contents.add_section(section, headings, is_last: true)
+  contents
+}
+
+fn Marked.could_be_item(self) -> Bool {
+  is_page_number = @line.date is none and not header.page_numbers(@line).is_empty()
+  @totals.is_empty() and not @is_ignored and not is_page_number
+}
+
+fn Marked.ends_table(self) -> Bool { @line.starts_with(:table_end) }
+
+// A section is what's under one line of headings, or above the first.
+fn Contents.add_section(edit self, section: [Marked], headings: [Heading], is_last: Bool) {
+  end = section.find_where(marked => marked.ends_table()) else section.size
+  shape = geometry.measure(
+    headings,
+    section[..end].filter(marked => marked.could_be_item()).map(marked => marked.line),
+    section[..end].filter(marked => not marked.totals.is_empty()).map(marked => marked.line),
+  )
+
+  // The top of a page is only a table if it has dated entries, or if no other table follows.
+  start = if not headings.is_empty() {
+    0
+  } else if is_last or shape.date_start is not none {
+    first_row(section[..end], shape)
+  } else {
+    section.size
+  }
+
+  var rows = List<Row>(), state = State.above, touches = false
+  for index, marked in section {
+    if index == end { state = :ended } else if index == start and start < end { state = :inside }
+    line = marked.line
+    is_subheading = index == 0 and continues_headings(line, headings)
+    if marked.could_be_item() and not is_subheading and is_item(line, shape, state) {
+      is_first = not rows.any(row => row.kind is :item) and not @has_items()
+      rows.push(
+        item_row(
+          line,
+          shape,
+          if is_first { continues_page(section, index, shape) } else { touches },
+        )
+      )
+      if shape.body(line).any(word => word.is_damaged_amount() and shape.is_on_edge(word)) {
+        @mark_damaged(line)
+      }
+
+      state = :inside
+      touches = true
+      continue
+    }
+
+    if state is :inside and marked.could_be_item() and is_damaged_entry(line, shape) {
+      @mark_damaged(line)
+    }
+
+    @add_totals(marked, shape, edit rows, edit state)
+    @outside.push(line)
+    touches = false
+  }
+
+  if not rows.is_empty() { @tables.push(Table { headings: copy headings, rows }) }
+}
+
+fn Contents.has_items(self) -> Bool { @tables.any(part => part.rows.any(row => row.kind is :item)) }
+
+fn Contents.mark_damaged(edit self, line: Line) { @damaged_line = @damaged_line else line.number }
+
+// Returns where a table with no headings starts: at its first amount or carried-forward line, or at
+// the description that leads down to that.
+fn first_row(section: [Marked], shape: Geometry) -> Size {
+  var start = section.find_where(marked => {
+    if not marked.totals.is_empty() { return marked.totals.all(total => total.kind is :carried) }
+    is_item_inside(marked, shape) and geometry.has_amount(shape.body(marked.line))
+  }) else return section.size
+
+  while start > 0 and is_item_inside(section[start - 1], shape) { start -= 1 }
+  start
+}
+
+fn is_item_inside(marked: Marked, shape: Geometry) -> Bool {
+  marked.could_be_item() and is_item(marked.line, shape, :inside)
+}
+
+fn is_item(line: Line, shape: Geometry, state: State) -> Bool {
+  if state is :above | :ended or line.words.is_empty() { return false }
+  if shape.is_dated(line) { return true }
+  if state is :paused { return false }
+  if geometry.text_starts(line.words).is_empty() { return true }
+  is_boxed = line.words[0].is_ornament() and line.words[line.words.size - 1].is_ornament()
+  shape.is_aligned(line) and not is_boxed
+}
+
+// Headings can take a second line, as when "($)" is printed under each column of amounts.
+fn continues_headings(line: Line, headings: [Heading]) -> Bool {
+  line.date is none and line.words.all(word => not word.has_digit()) and line.words.any(word => {
+    word.starts_cell
+      and headings.any(heading => heading.is_money() and heading.span.overlaps(word.span))
+  })
+}
+
+// A page's first item may finish the last page's entry, unless it's text that stands all alone.
+fn continues_page(section: [Marked], first: Size, shape: Geometry) -> Bool {
+  if first == 0 or not section[first - 1].line.words.is_empty() { return true }
+  for marked in section[first..] {
+    if not is_item_inside(marked, shape) { return not marked.totals.is_empty() }
+    if shape.is_dated(marked.line) or geometry.has_amount(marked.line.words) { return true }
+  }
+
+  false
+}
+
+fn item_row(line: Line, shape: Geometry, touches: Bool) -> Row {
+  body = shape.body(line)
+  var row = Row {
+    line: line.number,
+    kind: :item,
+    date: date_of(line, shape),
+    words: copy body,
+    touches,
+  }
+
+  for at in 0..body.size {
+    if not shape.is_column_amount(body, at) { row.words[at].figure = none }
+  }
+
+  row
+}
+
+fn date_of(line: Line, shape: Geometry) -> PrintedDate? {
+  if shape.is_dated(line) { line.date } else { none }
+}
+
+// A line that isn't an item is stripped, unless it's too much like an entry whose date is damaged.
+fn is_damaged_entry(line: Line, shape: Geometry) -> Bool {
+  first = line.words.first() else return false
+  for at, word in line.words {
+    if word.starts_cell and shape.is_column_amount(line.words, at) and shape.is_on_edge(word) {
+      return true
+    }
+  }
+
+  shape.is_in_date_column(first)
+    and line.words[..words.cell_end(line.words, 0)].any(word => word.has_digit())
+    and geometry.text_starts(line.words)
+      .any(start => start > first.span.start and shape.margins.has(start))
+}
+
+// A line can have a carried-forward label and a summary's label too, as "Balance brought forward"
+// may. It's the first kind inside a table, and the second anywhere else.
+fn Contents.add_totals(
+  edit self,
+  marked: Marked,
+  shape: Geometry,
+  edit rows: List<Row>,
+  edit state: State,
+) {
+  line = marked.line
+  is_inside = state is :inside
+  has_summary = marked.totals.any(total => total.kind is :opening | :closing)
+  is_carried = marked.totals.any(total => total.kind is :carried)
+  if is_carried { @carried_lines.push(line.number) }
+
+  for total in marked.totals {
+    row = Row {
+      line: line.number,
+      kind: :carried,
+      date: date_of(line, shape),
+      words: total.figures,
+      period: total.period,
+    }
+
+    if total.kind is :carried {
+      if has_summary and not is_inside { continue }
+      if state is :paused {
+        state = :inside
+      } else if is_inside and not rows.is_empty() {
+        state = :paused
+      }
+
+      rows.push(row)
+    } else if totals.is_sum(total.kind) {
+      if state is :above | :ended { continue }
+      rows.push(Row {
+        ..row,
+        kind: RowKind.from_name(total.kind.name) else panic("each sum is a kind of row"),
+      })
+    } else if total.kind is :opening | :closing {
+      if is_carried and is_inside { continue }
+      if total.figures.size > 1 and state is :inside | :paused {
+        rows.push(Row { ..row, kind: :total })
+      }
+
+      if total.kind is :closing and is_inside { state = :paused }
+      @add_summary(line, total, total.figures.last())
+    } else {
+      @add_summary(line, total, total.figures.first())
+    }
+
+    if total.is_damaged { @mark_damaged(line) }
+  }
+}
+
+fn Contents.add_summary(edit self, line: Line, total: Printed, word: Word?) {
+  figure = word?.figure else return
+  @summaries.push(Summary {
+    kind: total.kind,
+    line: line.number,
+    amount: if total.kind is :opening | :closing { figure.signed() } else { figure.magnitude },
+    date: total.period?.end,
+  })
+}
