@@ -1,6 +1,8 @@
 // Helpers that the tests of several modules share.
 import ./labels { Labels }
 import ./lines { Line }
+import ./pages
+import ./printer { Sheet, Source }
 
 pub const sample_labels: [u8] = embed "../examples/labels.txt"
 
@@ -14,3 +16,15 @@ pub fn labels_with(more: Str = "") -> Labels {
 pub fn texts_of(text: Str) -> List<Text> { text.lines().map(line => Text(line)) }
 
 pub fn lines_of(text: Str) -> List<Line> { lines.read_all(texts_of(text), labels_with()) }
+
+pub fn reading_of(text: Str) -> pages.Reading {
+  pages.read(
+    Sheet { source: Source { file: "spool", sheet: 1 }, lines: texts_of(text) },
+    labels_with(),
+  )
+}
+
+pub fn page_of(text: Str) -> pages.Page {
+  :page(page) = reading_of(text) else panic("the sample has an account and a page number")
+  page
+}

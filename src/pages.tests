@@ -1,0 +1,14 @@
+import ./samples { reading_of }
+
+test "an account in a description isn't the page's account" {
+  entry = "02 Jan  TRANSFER TO      5.00\n        ACCOUNT NUMBER 2"
+  expect reading_of("Account number 1   Page 1\n{entry}") is :page(page)
+    and page.header.owner.account == "1"
+  expect reading_of("Page 1\n{entry}") is :unplaced(:no_account)
+}
+
+test "only a sheet with no sign of a statement is an insert" {
+  expect reading_of("JOB 4471 START\nLoans from   500.00") is :insert
+  text = each("Page 2", "02 Jan  SHOP   5.00", "Closing balance  5.00", "Carried forward  5.00")
+  expect reading_of(text) is :unplaced(:no_account)
+}
