@@ -1,4 +1,5 @@
 // Helpers that the tests of several modules share.
+import ./body { Body }
 import ./labels { Labels }
 import ./lines { Line }
 import ./pages
@@ -28,3 +29,15 @@ pub fn page_of(text: Str) -> pages.Page {
   :page(page) = reading_of(text) else panic("the sample has an account and a page number")
   page
 }
+
+// Splits the text into pages at each bar, and gives each page a heading of two lines.
+pub fn pages_of(text: Str, period: Str = "January 1999") -> List<pages.Page> {
+  texts = text.split('|').list()
+  List.filled_by(texts.size, index => {
+    page_of(
+      "A/C No 1   Page {index + 1} of {texts.size}   Statement period {period}\n\n{texts[index]}"
+    )
+  })
+}
+
+pub fn body_of(text: Str) -> Body { body.of(pages_of(text)) }

@@ -1,0 +1,76 @@
+// The rows and totals of all of a statement's pages, as one run.
+import ./geometry { Heading }
+import ./labels { Kind }
+import ./ledger { Money, Place }
+import ./pages { Page }
+import ./problems { Problem }
+import ./rows { Row, Summary }
+
+// The rows from `first` up to, but not including, `end`, which share their columns.
+pub data Layout { headings: List<Heading>, first: Size, end: Size }
+
+pub data Body {
+  rows: List<Row> = [],
+  row_pages: List<Int> = [],  // The page number of each row.
+  layouts: List<Layout> = [],
+  summaries: List<(Place, Summary)> = [],
+  page_count: Size,
+}
+
+pub fn of(pages: [Page]) -> Body {
+  var body = Body { page_count: pages.size }
+  for page in pages {
+    if page.damaged_line is some(line) {
+      fail Problem.damaged_line(Place { page: page.number(), line })
+    }
+
+    for part in page.tables {
+      first = body.rows.size
+      body.rows.extend(part.rows)
+      body.row_pages.grow_to(body.rows.size, page.number())
+      body.layouts.push(Layout { headings: part.headings, first, end: body.rows.size })
+    }
+
+    for summary in page.summaries {
+      body.summaries.push((Place { page: page.number(), line: summary.line }, summary))
+    }
+  }
+
+  body
+}
+
+pub fn Body.place(self, row: Size) -> Place {
+  Place { page: @row_pages[row], line: @rows[row].line }
+}
+
+pub fn Body.summary(self, kind: Kind) -> Summary? {
+  (_, summary) = try @summaries.first_where(((_, summary)) => summary.kind == kind)
+  summary
+}
+
+// Without a label of its own, the opening balance is one that's brought forward before any entry.
+pub fn Body.opening(self) -> Money {
+  if @summary(:opening) is some(summary) { return summary.amount }
+  first = @rows.find_where(has_balance_or_entry) else fail Problem.no_opening_balance
+  @carried_balance(first, page: 1) else fail Problem.no_opening_balance
+}
+
+// Without a label of its own, the closing balance is one that's carried forward after every entry.
+pub fn Body.closing(self) -> Money {
+  if @summary(:closing) is some(summary) { return summary.amount }
+  last = @rows.find_last_where(has_balance_or_entry) else fail Problem.no_closing_balance
+  if last == @rows.find_where(has_balance_or_entry) and @summary(:opening) is none {
+    fail Problem.no_closing_balance
+  }
+
+  @carried_balance(last, page: @page_count) else fail Problem.no_closing_balance
+}
+
+fn has_balance_or_entry(row: Row) -> Bool {
+  row.kind is :item | :carried and row.words.any(word => word.figure is not none)
+}
+
+fn Body.carried_balance(self, row: Size, page: Int) -> Money? {
+  if @rows[row].kind is not :carried or @row_pages[row] != page { return none }
+  @rows[row].words.last()?.figure?.signed()
+}

@@ -1,0 +1,41 @@
+// The reasons for which pages are rejected.
+import ./header { Unplaced }
+import ./ledger { Place, Total }
+
+pub type Problem =
+  | unplaced_page(Unplaced)
+  | missing_page(Int)
+  | no_last_page
+  | miscounted_pages
+  | damaged_line(Place)
+  | no_opening_balance
+  | no_closing_balance
+  | unreadable_columns(Place)
+  | totals_differ(Total, computed_cents: i128)
+  | ambiguous_columns
+
+pub fn Problem.message(self) -> Text {
+  match self {
+    :unplaced_page(reason) => reason.message
+    :missing_page(number) => "page {number} is missing"
+    :no_last_page => "nothing shows that the statement ends here, so a page may be missing"
+    :miscounted_pages => "there are more pages than a page's count allows"
+    :damaged_line(place) => "{at(place)}: a date or an amount can't be read"
+    :no_opening_balance => "there's no opening balance"
+    :no_closing_balance => "there's no closing balance"
+    :unreadable_columns(place) => "{at(place)}: the table's amounts can't be put in columns"
+    :totals_differ(total, cents) => "{at(total.place)}: the printed {total.measure.noun} is {total.printed}, but the entries give {cents_text(cents)}"
+    :ambiguous_columns => "the printed totals don't settle which amounts are debits and credits"
+  }
+}
+
+fn at(place: Place) -> Text { "page {place.page}, line {place.line}" }
+
+// A sum of amounts can be too large for Money.
+fn cents_text(cents: i128) -> Text {
+  sign = if cents < 0 { "-" } else { "" }
+  size = if cents < 0 { -cents } else { cents }
+  "{sign}{size / 100}.{size / 10 % 10}{size % 10}"
+}
+
+expect cents_text(-5) == "-0.05" and cents_text(123_450) == "1234.50"

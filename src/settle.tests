@@ -1,0 +1,74 @@
+import ./samples { body_of }
+
+fn amounts_of(text: Str) -> List<Money> {
+  whole = body_of(text)
+  settle(whole, whole.opening()).amounts
+}
+
+const unheaded = """
+  Opening balance 10.00
+
+  02 Jan  SHOP      1.00
+  03 Jan  PAY              5.00
+  04 Jan  GAS       4.00
+
+  """
+
+test "a subtotal or a balance settles columns that have no headings" {
+  expect amounts_of(unheaded + "Total paid in 5.00\n05 Jan  FEE       2.00")
+    == [-1.00, 5.00, -4.00, -2.00]
+  expect amounts_of(unheaded + "05 Jan  FEE       2.00\nClosing balance 12.00")
+    == [1.00, -5.00, 4.00, 2.00]
+}
+
+test "columns that would agree with the totals either way aren't guessed" {
+  expect amounts_of(unheaded + "Closing balance 10.00") fails :ambiguous_columns
+}
+
+test "a page that's unclear by itself follows the pages that look like it" {
+  text = unheaded + "Carried forward 10.00\n|05 Jan  FEE       2.00\nClosing balance 8.00"
+  expect amounts_of(text) == [-1.00, 5.00, -4.00, -2.00]
+}
+
+test "plain amounts in one column are settled by the balances" {
+  expect amounts_of("""
+    Date    Details  Amount  Balance
+            B/F                10.00
+    02 Jan  SHOP       1.00
+            PAY        5.00    14.00
+    03 Jan  GAS        4.00    10.00
+    """)
+    == [-1.00, 5.00, -4.00]
+}
+
+test "a page total, a subtotal and a total each cover their own entries" {
+  text = """
+    Date    Details  Debits  Credits
+            B/F                10.00
+    02 Jan  SHOP       1.00
+            Subtotal   1.00     0.00
+    03 Jan  PAY                 5.00
+            Page total 1.00     5.00
+    |Date    Details  Debits  Credits
+    04 Jan  GAS        4.00
+            Subtotal   4.00     5.00
+            Page total 4.00
+            Totals     5.00     5.00
+    """
+
+  expect amounts_of(text) == [-1.00, 5.00, -4.00]
+  line = each("Subtotal   4.00", "Page total 4.00", "Totals     5.00")
+  expect amounts_of(text.replace(line, line.replace(".00", ".01"))) fails :totals_differ(_, _)
+}
+
+test "clear headings aren't overruled to make the totals agree" {
+  text = "Opening balance 10.00\nDate    Debits  Credits\n02 Jan    1.00\nClosing balance 11.00"
+  message = {
+    _ = amounts_of(text)
+    ""
+  } catch problem {
+    problem.message()
+  }
+
+  expect message == "page 1, line 6: the printed balance is 11.00, but the entries give 9.00"
+}
