@@ -13,6 +13,8 @@ pub type Problem =
   | unreadable_columns(Place)
   | totals_differ(Total, computed_cents: i128)
   | ambiguous_columns
+  | ambiguous_wrapping(Place)
+  | undated_entry(Place)
 
 pub fn Problem.message(self) -> Text {
   match self {
@@ -26,6 +28,8 @@ pub fn Problem.message(self) -> Text {
     :unreadable_columns(place) => "{at(place)}: the table's amounts can't be put in columns"
     :totals_differ(total, cents) => "{at(total.place)}: the printed {total.measure.noun} is {total.printed}, but the entries give {cents_text(cents)}"
     :ambiguous_columns => "the printed totals don't settle which amounts are debits and credits"
+    :ambiguous_wrapping(place) => "{at(place)}: this text could belong to the entry above or below"
+    :undated_entry(place) => "{at(place)}: the first entry has no date"
   }
 }
 
