@@ -1,0 +1,117 @@
+// Gives each entry the one year that fits the statement's period and its dated subtotals.
+import time { Date }
+import ./dates { Period, PrintedDate }
+
+// A dated subtotal or balance that's printed after `position` entries. If it's for a whole month or
+// year, the entries from `first` up to it are all in that period.
+pub data Marker { first: Size, position: Size, period: Period } where first <= position
+
+// Each holds the index of the entry that it's about.
+pub type Unsettled = no_year_fits(Size) | several_years_fit(Size)
+
+data Range { low: Date, high: Date }
+
+pub fn settle(printed: [PrintedDate], period: Period, markers: [Marker]) -> List<Date> {
+  // With no start, only the dates that print their years are settled by the period alone.
+  widest = Range { low: period.start else years_before(period.end, 100), high: period.end }
+  var settled = List<Date>()
+  for index, date in printed {
+    first = earliest(date, widest) else fail Unsettled.no_year_fits(index)
+    if latest(date, widest) != first { return settle_in_order(printed, period, markers) }
+    settled.push(first)
+  }
+
+  settled
+}
+
+// Entries are printed in order, so each is as early as the one before it allows, and as late as the
+// one after it allows. Its year is settled when those two agree.
+fn settle_in_order(printed: [PrintedDate], period: Period, markers: [Marker]) -> List<Date> {
+  var ranges = List.filled(printed.size, Range {
+    low: period.start else assumed_start(printed, period, markers),
+    high: period.end,
+  })
+
+  for marker in markers { narrow(edit ranges, marker) }
+
+  var settled = List<Date>()
+  for index, date in printed {
+    low = later(ranges[index].low, settled.last() else ranges[index].low)
+    settled.push(
+      earliest(date, Range { ..ranges[index], low }) else fail Unsettled.no_year_fits(index)
+    )
+  }
+
+  var high = period.end
+  for index, date in reverse printed {
+    high = earlier(high, ranges[index].high)
+    if latest(date, Range { low: settled[index], high }) != settled[index] {
+      fail Unsettled.several_years_fit(index)
+    }
+
+    high = settled[index]
+  }
+
+  settled
+}
+
+// A statement that prints no start is taken to reach back a year from the first date that it gives.
+fn assumed_start(printed: [PrintedDate], period: Period, markers: [Marker]) -> Date {
+  if printed.first()?.in_full() is some(date) { return date }
+  first = markers.first() else return years_before(period.end, 1)
+  if first.position == 0 {
+    first.period.end
+  } else {
+    first.period.start else years_before(first.period.end, 1)
+  }
+}
+
+fn narrow(edit ranges: List<Range>, marker: Marker) {
+  end = marker.period.end
+  if marker.position > 0 {
+    edit above = ranges[marker.position - 1]
+    above.high = earlier(above.high, end)
+  }
+
+  if marker.position < ranges.size {
+    edit below = ranges[marker.position]
+    below.low = later(below.low, if marker.period.start is none { end } else { day_after(end) })
+  }
+
+  if marker.period.start is some(start) and marker.first < marker.position {
+    ranges[marker.first].low = later(ranges[marker.first].low, start)
+  }
+}
+
+fn earliest(date: PrintedDate, range: Range) -> Date? {
+  for year in range.low.year..range.high.year + 1 {
+    if date.in_year(year) is some(full) and range.low <= full <= range.high { return full }
+  }
+
+  none
+}
+
+fn latest(date: PrintedDate, range: Range) -> Date? {
+  for year in reverse range.low.year..range.high.year + 1 {
+    if date.in_year(year) is some(full) and range.low <= full <= range.high { return full }
+  }
+
+  none
+}
+
+fn earlier(a: Date, b: Date) -> Date {
+  if a < b { a } else { b }
+}
+
+fn later(a: Date, b: Date) -> Date {
+  if a < b { b } else { a }
+}
+
+fn day_after(date: Date) -> Date {
+  date.plus_days(1) else panic("printed years are far from the limit")
+}
+
+// Returns the first day of the span of this many years that ends on `end`.
+fn years_before(end: Date, years: Int) -> Date {
+  day_after(end.plus_months(-12 * years) else panic("printed years are far from the limit"))
+}

@@ -1,0 +1,64 @@
+fn period_of(text: Str) -> Period {
+  dates.parse_period(text, :day_first) else panic("the sample is a period")
+}
+
+// Each entry is on the 15th of its month.
+fn years_of(months: [Int], period: Str, markers: [Marker] = []) -> List<Int> {
+  printed = months.map(month => PrintedDate { day: 15, month })
+  settle(printed, period_of(period), markers).map(date => Int(date.year))
+}
+
+fn marker(first: Size, position: Size, period: Str) -> Marker {
+  Marker { first, position, period: period_of(period) }
+}
+
+test "a short period settles the years, whatever the entries' order" {
+  expect years_of([1, 12], "1 Dec 1999 to 31 Jan 2000") == [2000, 1999]
+  expect years_of([12, 2], "1 Dec 1999 to 31 Jan 2000") fails :no_year_fits(1)
+}
+
+test "a long period needs the entries' order, or dated subtotals" {
+  period = "1 Jan 1997 to 31 Dec 1998"
+  expect years_of([3, 9, 2], period) == [1997, 1997, 1998]
+  expect years_of([3, 9], period) fails :several_years_fit(1)
+  expect years_of([3, 9], period, [marker(0, 1, "March 1998")]) == [1998, 1998]
+  expect years_of([3, 9], period, [marker(0, 1, "1997")]) == [1997, 1998]
+  expect years_of([3, 9], period, [marker(0, 2, "30 Sep 1997")]) == [1997, 1997]
+}
+
+test "a statement with only a date reaches back a year, unless a subtotal is older" {
+  expect years_of([12, 1], "31 Jan 1999") == [1998, 1999]
+  expect years_of([3, 9, 2], "30 Sep 1999") fails :no_year_fits(2)
+  expect years_of([3, 9, 2], "30 Sep 1999", [marker(0, 2, "1998")]) == [1998, 1998, 1999]
+}
+
+test "29 February needs a leap year, and a printed year is kept" {
+  period = period_of("1 Jan 1998 to 31 Dec 2001")
+  printed = [PrintedDate { day: 29, month: 2 }, PrintedDate { day: 1, month: 1, year: 99 }]
+  expect settle(printed, period, []).map(date => Int(date.year)) == [2000, 1999]
+}
+
+type Month = Int where 1 <= it <= 12
+type Position = Int where 0 <= it <= 3
+
+test "years are settled just when exactly one choice of them fits" (
+  months: [Month; 3],
+  position: Position,
+  marked: Month,
+) {
+  var fitting = List<List<Int>>()
+  for choice in 0..8 {
+    years: List<Int> = [1997 + choice / 4, 1997 + choice / 2 % 2, 1997 + choice % 2]
+    var days = List.filled_by(3, index => (years[index], Int(months[index]), 15))
+    days.insert(position, (1998, marked, 1))
+    if days.is_sorted() { fitting.push(years) }
+  }
+
+  printed = months.map(month => Int(month))
+  markers = [marker(0, position, "1/{marked}/98")]
+  match fitting {
+    [] => expect years_of(printed, "1/1/97 - 31/12/98", markers) fails :no_year_fits(_)
+    [only] => expect years_of(printed, "1/1/97 - 31/12/98", markers) == only
+    else => expect years_of(printed, "1/1/97 - 31/12/98", markers) fails :several_years_fit(_)
+  }
+}
