@@ -56,14 +56,18 @@ pub fn Body.opening(self) -> Money {
 }
 
 // Without a label of its own, the closing balance is one that's carried forward after every entry.
-pub fn Body.closing(self) -> Money {
-  if @summary(:closing) is some(summary) { return summary.amount }
+pub fn Body.closing(self) -> (Place, Money) {
+  if @summaries.first_where(((_, summary)) => summary.kind is :closing) is some((place, summary)) {
+    return (place, summary.amount)
+  }
+
   last = @rows.find_last_where(has_balance_or_entry) else fail Problem.no_closing_balance
   if last == @rows.find_where(has_balance_or_entry) and @summary(:opening) is none {
     fail Problem.no_closing_balance
   }
 
-  @carried_balance(last, page: @page_count) else fail Problem.no_closing_balance
+  balance = @carried_balance(last, page: @page_count) else fail Problem.no_closing_balance
+  (@place(last), balance)
 }
 
 fn has_balance_or_entry(row: Row) -> Bool {

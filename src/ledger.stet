@@ -76,17 +76,18 @@ fn running_tallies(amounts: [Money]) -> List<Tally> {
   tallies
 }
 
-// Returns the first total that the amounts don't reproduce. A debit is a negative amount.
-pub fn first_mismatch(opening: Money, amounts: [Money], totals: [Total]) -> Total? {
+// Returns the first total that the amounts don't reproduce, and the cents that they give in its
+// place. A debit is a negative amount.
+pub fn first_mismatch(opening: Money, amounts: [Money], totals: [Total]) -> (Total, i128)? {
+  require totals.all(total => total.end <= amounts.size)
   claim (result is none) == every total in totals { reproduces(opening, amounts, total) }
 
   tallies = running_tallies(amounts)
   for total in totals {
-    if total.end > amounts.size { return total }
     expected = expected_cents(total.measure, opening, tallies[total.first], tallies[total.end])
     prove amounts[..total.end] == amounts[..total.first] + amounts[total.first..total.end]
     prove (expected == total.printed.units) == reproduces(opening, amounts, total)
-    if expected != total.printed.units { return total }
+    if expected != total.printed.units { return (total, expected) }
   }
 
   none

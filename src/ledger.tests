@@ -16,7 +16,7 @@ test "a total has to be right to the cent" {
 
   wrong = Total { ..right, printed: right.printed + Money.units(each(-1, 1)) }
   expect first_mismatch(10.00, amounts, [right]) is none
-  expect first_mismatch(10.00, amounts, [right, wrong]) == wrong
+  expect first_mismatch(10.00, amounts, [right, wrong]) == (wrong, i128(right.printed.units))
 }
 
 test "sums that are too large for an amount don't overflow" {

@@ -15,6 +15,10 @@ pub type Problem =
   | ambiguous_columns
   | ambiguous_wrapping(Place)
   | undated_entry(Place)
+  | no_period
+  | date_outside_period(Place)
+  | ambiguous_year(Place)
+  | carried_forward_entry(Place)
 
 pub fn Problem.message(self) -> Text {
   match self {
@@ -30,6 +34,10 @@ pub fn Problem.message(self) -> Text {
     :ambiguous_columns => "the printed totals don't settle which amounts are debits and credits"
     :ambiguous_wrapping(place) => "{at(place)}: this text could belong to the entry above or below"
     :undated_entry(place) => "{at(place)}: the first entry has no date"
+    :no_period => "there's no statement period or date with a year"
+    :date_outside_period(place) => "{at(place)}: no year fits this date into the statement"
+    :ambiguous_year(place) => "{at(place)}: more than one year fits this date"
+    :carried_forward_entry(place) => "{at(place)}: this entry looks like a carried-forward line"
   }
 }
 

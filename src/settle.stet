@@ -80,7 +80,7 @@ fn search_layouts(body: Body, layouts: [Layout], opening: Money) -> Settled {
   }
 
   search.keep_matching(candidate => {
-    // The opening balance is about no entries, so it's the same for every candidate.
+    // An opening balance covers no entries, so it can't tell candidates apart.
     totals = summary_totals(body, candidate.progress.now.count)
     totals
       .filter(total => total.end == candidate.progress.now.count)

@@ -1,0 +1,103 @@
+// An accepted statement. The rest of the program proposes one, and only `accept` can make one.
+import json { Json }
+import time { Date }
+import ./bundles { Bundle }
+import ./dates { Period }
+import ./header { Owner }
+import ./ledger { Money, Place, Total }
+import ./pages { Page }
+import ./problems { Problem }
+import ./stitch { Note }
+
+pub data Entry {
+  date: Date,
+  description: Text,
+  amount: Money,              // It's negative for a debit.
+  balance: Money? = none,     // The running balance, if one is printed beside it.
+  is_inferred: Bool = false,  // The totals gave it its sign, since no heading or mark did.
+  lines: List<Place>,
+}
+
+pub Entry is Json { is_inferred as "inferred" }
+
+pub data Proposal {
+  period: Period,
+  opening: Money,
+  closing: Money,
+  closing_place: Place,
+  entries: List<Entry>,
+  totals: List<Total>,
+  notes: List<Note> = [],
+}
+
+pub type Statement {
+  pub readonly owner: Owner,
+  pub readonly pages: [Page],
+  pub readonly contents: Proposal,
+}
+  // The entries lead from the opening balance to the closing one, to the cent.
+  claim @contents.opening.units + @contents.entries.sum(entry => entry.amount.units)
+    == @contents.closing.units
+  // They reproduce every other printed total too.
+  claim every total in @contents.totals {
+    ledger.reproduces(@contents.opening, @contents.entries.map(entry => entry.amount), total)
+  }
+  // No carried-forward line is part of an entry.
+  claim every entry in @contents.entries {
+    every place in entry.lines {
+      every page in @pages {
+        if page.header.page.number == place.page { not page.carried_lines.has(place.line) }
+      }
+    }
+  }
+  // Every page is this customer's.
+  claim every page in @pages { page.header.owner == @owner }
+  // No page is missing.
+  claim bundles.is_whole(@pages)
+
+pub fn check_pages(bundle: Bundle) {
+  claim succeeds == bundles.is_whole(bundle.pages)
+
+  gap = bundle.gap() else return
+  match gap {
+    :missing(number) => fail Problem.missing_page(number)
+    :no_end => fail Problem.no_last_page
+    :miscounted => fail Problem.miscounted_pages
+  }
+}
+
+pub fn accept(bundle: Bundle, take proposal: Proposal) -> Statement {
+  claim if succeeds {
+    result.contents == old proposal and result.pages == bundle.pages
+  }
+
+  check_pages(bundle)
+  amounts = proposal.entries.map(entry => entry.amount)
+  closing = Total {
+    place: proposal.closing_place,
+    measure: :balance,
+    first: 0,
+    end: amounts.size,
+    printed: proposal.closing,
+  }
+
+  check_totals(proposal.opening, amounts, proposal.totals)
+  check_totals(proposal.opening, amounts, [closing])
+  for entry in proposal.entries {
+    for place in entry.lines {
+      if bundle.pages[place.page - 1].carried_lines.has(place.line) {
+        fail Problem.carried_forward_entry(place)
+      }
+    }
+  }
+
+  Statement { owner: bundle.owner, pages: bundle.pages, contents: proposal }
+}
+
+fn check_totals(opening: Money, amounts: [Money], totals: [Total]) {
+  claim succeeds == every total in totals { ledger.reproduces(opening, amounts, total) }
+
+  if ledger.first_mismatch(opening, amounts, totals) is some((total, cents)) {
+    fail Problem.totals_differ(total, cents)
+  }
+}

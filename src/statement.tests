@@ -1,0 +1,36 @@
+import ./samples { page_of }
+
+const second_line = Place { page: 1, line: 2 }
+
+fn proposal_of(amount: Money, line: Int = 3) -> Proposal {
+  date = Date.of(1999, 1, 2) else panic("that's a date")
+  Proposal {
+    period: Period { end: date },
+    opening: 10.00,
+    closing: 9.00,
+    closing_place: Place { page: 1, line: 4 },
+    entries: [Entry { date, description: "SHOP", amount, lines: [Place { page: 1, line }] }],
+    totals: [Total { place: second_line, measure: :balance, first: 0, end: 0, printed: 10.00 }],
+  }
+}
+
+fn bundle_of(number: Str) -> Bundle {
+  Bundle(page_of("A/C No 1   Page {number}\nBrought forward  10.00"))
+}
+
+test "a proposal that keeps every rule is accepted" {
+  bundle = bundle_of("1 of 1")
+  expect accept(bundle, proposal_of(-1.00)).contents == proposal_of(-1.00)
+}
+
+test "a proposal that breaks a rule is refused, whatever proposed it" {
+  whole = bundle_of("1 of 1")
+  short = bundle_of("1 of 2")
+  expect accept(whole, proposal_of(-1.01)) fails :totals_differ(_, 899)
+  expect accept(whole, Proposal { ..proposal_of(-2.00), opening: 11.00 }) fails :totals_differ(
+    _,
+    1100,
+  )
+  expect accept(whole, proposal_of(-1.00, line: 2)) fails :carried_forward_entry(_)
+  expect accept(short, proposal_of(-1.00)) fails :missing_page(2)
+}
