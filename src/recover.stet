@@ -1,0 +1,90 @@
+// Takes a bundle of pages through each step, to a statement or the reason that it's a reject.
+import time { Date }
+import ./body { Body }
+import ./bundles { Bundle }
+import ./columns { Meaning }
+import ./dates { Period }
+import ./labels { Labels }
+import ./ledger { Money, Tally }
+import ./problems { Problem }
+import ./settle
+import ./statement { Entry, Proposal, Statement }
+import ./stitch { Draft }
+import ./years { Marker }
+
+pub fn recover(bundle: Bundle, labels: Labels) -> Statement {
+  statement.check_pages(bundle)
+  period = bundle.period else fail Problem.no_period
+  whole = body.of(bundle.pages)
+  opening = whole.opening()
+  (closing_place, closing) = whole.closing()
+  settled = settle.settle(whole, opening)
+  stitched = stitch.stitch(whole, settled.meanings, labels.amount_line)
+  check_page_breaks(stitched.drafts, opening)
+
+  reach = Period { ..period, start: period.start else whole.summary(:opening)?.date }
+  full_dates = settle_years(stitched.drafts, reach, markers_of(whole, settled.meanings))
+  var entries = List<Entry>()
+  for index, draft in stitched.drafts {
+    entries.push(Entry {
+      date: full_dates[index],
+      description: draft.description,
+      amount: draft.amount,
+      balance: draft.balance,
+      is_inferred: draft.is_inferred,
+      lines: draft.lines,
+    })
+  }
+
+  statement.accept(bundle, Proposal {
+    period,
+    opening,
+    closing,
+    closing_place,
+    entries,
+    totals: settled.totals,
+    notes: stitched.notes,
+  })
+}
+
+// A ledger carries its balance as a debit on one page and a credit on the next. If that's in words
+// that we weren't given, the two cancel out, and no total would show that they aren't entries.
+fn check_page_breaks(drafts: [Draft], opening: Money) {
+  var tally = Tally {}
+  for index, draft in drafts {
+    next = drafts.get(index + 1) else return
+    balance = ledger.expected_cents(:balance, opening, Tally {}, tally)
+    is_whole_balance = balance == draft.amount.units or balance == next.amount.units
+    is_across_break = draft.lines[0].page != next.lines[next.lines.size - 1].page
+    if is_across_break and next.amount == -draft.amount and is_whole_balance {
+      fail Problem.carried_forward_entry(draft.lines[0])
+    }
+
+    tally = tally.plus(draft.amount)
+  }
+}
+
+fn settle_years(drafts: [Draft], period: Period, markers: [Marker]) -> List<Date> {
+  years.settle(drafts.map(draft => draft.date), period, markers) catch unsettled {
+    fail match unsettled {
+      :no_year_fits(index) => Problem.date_outside_period(drafts[index].lines[0])
+      :several_years_fit(index) => Problem.ambiguous_year(drafts[index].lines[0])
+    }
+  }
+}
+
+// Any total may give the day that it's struck on, but only a subtotal's month or year is known to
+// be that of the entries just above it.
+fn markers_of(whole: Body, meanings: [Meaning]) -> List<Marker> {
+  var markers = List<Marker>(), position = 0, last_subtotal = 0
+  for index, row in whole.rows {
+    if meanings[index].movement is not none { position += 1 }
+    if row.period is some(period) and (row.kind is :subtotal or period.start is none) {
+      markers.push(Marker { first: last_subtotal, position, period })
+    }
+
+    if row.kind is :subtotal { last_subtotal = position }
+  }
+
+  markers
+}

@@ -1,0 +1,75 @@
+import ./bundles { Sorter }
+import ./samples { labels_with, pages_of }
+
+// Returns the entries, or else the reason for the reject. A bar starts a new page.
+fn outcome_of(text: Str, period: Str = "January 1999") -> Text {
+  var sorter = Sorter(), bundles = List<Bundle>()
+  for page in pages_of(text, period) { bundles.append(sorter.add(page)) }
+  recovered = recover(bundles[0], labels_with()) catch problem { return problem.message() }
+  recovered.contents.entries
+    .map(entry => "{entry.date} {entry.description} {entry.amount}")
+    .join("; ")
+}
+
+const plain = """
+  Opening balance  10.00
+  Date    Details      Debits  Credits  Balance
+  02 Jan  SHOP           1.00              9.00
+  Closing balance   9.00
+  """
+
+expect outcome_of(plain) == "1999-01-02 SHOP -1.00"
+
+test "a statement needs its period and both of its balances" {
+  expect outcome_of(plain, "soon") == "there's no statement period or date with a year"
+  expect outcome_of(plain.replace("Opening", "First")) == "there's no opening balance"
+  expect outcome_of(plain.replace("Closing", "Last")) == "there's no closing balance"
+}
+
+test "a wrong running balance or a second opening balance is a reject" {
+  expect outcome_of(plain.replace("    9.00", "    9.01"))
+    == "page 1, line 5: the printed balance is 9.01, but the entries give 9.00"
+  expect outcome_of(plain + "\nOpening balance  11.00")
+    == "page 1, line 7: the printed balance is 11.00, but the entries give 10.00"
+}
+
+expect outcome_of(plain, "March 1999")
+  == "page 1, line 5: no year fits this date into the statement"
+
+test "a statement may have no entries" {
+  expect outcome_of("Opening balance  10.00\nNo transactions\nClosing balance  10.00") == ""
+}
+
+test "a ledger's carried-forward debit and credit never become entries" {
+  text = """
+    Date    Details      Debits  Credits
+    01 Jan  B/F                    10.00
+    02 Jan  SHOP           1.00
+            To next        9.00
+    |Date    Details      Debits  Credits
+            From last               9.00
+    03 Jan  PAY                     5.00
+    31 Jan  C/F           14.00
+    """
+
+  expect outcome_of(text) == "page 1, line 6: this entry looks like a carried-forward line"
+  expect outcome_of(text.replace("To next", "C/F    ").replace("From last", "B/F      "))
+    == "1999-01-02 SHOP -1.00; 1999-01-03 PAY 5.00"
+}
+
+test "dated subtotals settle the years of a long statement" {
+  text = """
+    Opening balance  10.00
+    Date    Details                 Debits  Credits
+    02 Mar  SHOP                      1.00
+            Subtotal for March 1996   1.00     0.00
+    03 Sep  PAY                                5.00
+            Subtotal for 1998         0.00     5.00
+    Closing balance  14.00
+    """
+
+  period = "1 Jan 1995 to 31 Dec 1999"
+  expect outcome_of(text, period) == "1996-03-02 SHOP -1.00; 1998-09-03 PAY 5.00"
+  expect outcome_of(text.replace("for 1998", "        "), period)
+    == "page 1, line 7: more than one year fits this date"
+}
