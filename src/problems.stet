@@ -1,6 +1,7 @@
 // The reasons for which pages are rejected.
 import ./header { Unplaced }
 import ./ledger { Place, Total }
+import ./printer { Source }
 
 pub type Problem =
   | unplaced_page(Unplaced)
@@ -19,6 +20,21 @@ pub type Problem =
   | date_outside_period(Place)
   | ambiguous_year(Place)
   | carried_forward_entry(Place)
+  | duplicate(Source)
+
+// The name that rejects.jsonl gives it, which other programs may rely on.
+pub table reason_of(problem: Problem) -> Str {
+  :unplaced_page(_)                          => "unplaced_page"
+  :missing_page(_) or :no_last_page          => "missing_page"
+  :miscounted_pages                          => "miscounted_pages"
+  :damaged_line(_) or :unreadable_columns(_) => "unreadable"
+  :no_opening_balance or :no_closing_balance => "missing_balance"
+  :totals_differ(_, _)                       => "totals_differ"
+  :ambiguous_columns or :ambiguous_wrapping(_) or :ambiguous_year(_) => "ambiguous"
+  :undated_entry(_) or :no_period or :date_outside_period(_) => "bad_date"
+  :carried_forward_entry(_)                  => "carried_forward"
+  :duplicate(_)                              => "duplicate"
+}
 
 pub fn Problem.message(self) -> Text {
   match self {
@@ -38,6 +54,8 @@ pub fn Problem.message(self) -> Text {
     :date_outside_period(place) => "{at(place)}: no year fits this date into the statement"
     :ambiguous_year(place) => "{at(place)}: more than one year fits this date"
     :carried_forward_entry(place) => "{at(place)}: this entry looks like a carried-forward line"
+    :duplicate(first) =>
+      "this statement was already accepted from {first.file}, sheet {first.sheet}"
   }
 }
 

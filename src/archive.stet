@@ -1,0 +1,49 @@
+// Takes an archive's sheets in order, and decides what becomes of each.
+import ./bundles { Bundle, Sorter }
+import ./header { Owner }
+import ./labels { Labels }
+import ./pages
+import ./printer { Sheet, Source }
+import ./problems { Problem }
+import ./records { PageReference, Record, Reject }
+import ./recover
+
+pub type Outcome = accepted(Record) | rejected(Reject, reprint: Text) | skipped(PageReference)
+
+pub type Archive {
+  labels: Labels,
+  sorter: Sorter = Sorter.new(),
+  accepted: Map<(Owner, Int), Source> = Map(),  // It's keyed by the period's last day.
+}
+
+pub fn Archive.new(take labels: Labels) -> Archive { Archive { labels } }
+
+// Returns the outcomes that this sheet settles, which may be those of earlier sheets.
+pub fn Archive.add(edit self, sheet: Sheet) -> List<Outcome> {
+  match pages.read(sheet, @labels) {
+    :insert => [:skipped(records.sheet_reference(sheet))]
+    :unplaced(reason) => [:rejected(records.sheet_reject(sheet, reason), records.reprint(sheet))]
+    :page(page) => @sorter.add(page).map(bundle => @outcome_of(bundle))
+  }
+}
+
+// Returns the outcomes of the statements that never ended.
+pub fn Archive.finish(edit self) -> List<Outcome> {
+  replace(edit @sorter, Sorter()).finish().map(bundle => @outcome_of(bundle))
+}
+
+fn Archive.outcome_of(edit self, bundle: Bundle) -> Outcome {
+  record = records.record_of(recover.recover(bundle, @labels)) catch problem {
+    return rejected(bundle, problem)
+  }
+
+  key = (copy bundle.owner, Int(record.period.end.day_number()))
+  if @accepted.get(key) is some(first) { return rejected(bundle, :duplicate(first)) }
+  @accepted[key] = bundle.pages[0].sheet.source
+  :accepted(record)
+}
+
+fn rejected(bundle: Bundle, problem: Problem) -> Outcome {
+  reprint = bundle.pages.map(page => records.reprint(page.sheet)).join("")
+  :rejected(records.bundle_reject(bundle, problem), reprint)
+}

@@ -1,0 +1,98 @@
+// These tests run the real main on a simulated machine.
+import server/scenarios { CommandResult, check_concurrent, read_file, run_command, write_file }
+import ./samples { sample_labels }
+
+const january: [u8] = embed "../examples/january.prn"
+const usual = "--labels labels --out out"
+
+fn with_tool(scene: fn()) {
+  scenarios.run(main, autostart: false, () => {
+    write_file("labels", sample_labels)
+    write_file("january", january)
+    scene()
+  })
+}
+
+fn sheets() -> List<Text> { january.utf8_lossy().split(12).map(sheet => Text(sheet)) }
+
+fn refused(message: Str) -> CommandResult {
+  CommandResult { exit_code: 2, stderr: "unprint: {message}\n" }
+}
+
+test "the example gives a record, a reject and a skipped banner" with scenarios {
+  with_tool(() => {
+    expect run_command("{usual} january")
+      == CommandResult { exit_code: 1, stdout: "1 accepted, 1 rejected, 1 skipped\n" }
+    expect read_file("out/statements.jsonl") == expected_records.utf8()
+    expect read_file("out/rejects.jsonl") == expected_rejects.utf8()
+    expect read_file("out/rejects.txt") == sheets()[3] + "\u{C}"
+    expect read_file("out/skipped.jsonl") == `{"file":"january","sheet":1}` + "\n"
+  })
+}
+
+const expected_records: [u8] = embed "../test/january-statements.jsonl"
+const expected_rejects: [u8] = embed "../test/january-rejects.jsonl"
+
+test "a statement may run on into the next file, but is accepted only once" with scenarios {
+  with_tool(() => {
+    write_file("a", sheets()[1])
+    write_file("b", sheets()[2])
+    expect run_command("{usual} a b")
+      == CommandResult { stdout: "1 accepted, 0 rejected, 0 skipped\n" }
+    expect run_command("{usual}2 a b a b").stdout == "1 accepted, 1 rejected, 0 skipped\n"
+    expect (read_file("out2/rejects.jsonl") else "").contains("already accepted from a, sheet 1")
+  })
+}
+
+test "carriage control and a page length are options" with scenarios {
+  with_tool(() => {
+    write_file("asa", sheets()[1..3].map(sheet => "1" + sheet.lines().join("\n ")).join("\n"))
+    write_file(
+      "fixed",
+      sheets()[1..3].map(sheet => sheet + "\n".repeat(30 - sheet.count("\n"))).join(""),
+    )
+    expect run_command("{usual} --asa asa").exit_code == 0
+    expect run_command("{usual}2 --page-length 30 fixed").exit_code == 0
+    expect run_command("{usual}3 fixed").exit_code == 1
+  })
+}
+
+test "finding no statement at all isn't a success" with scenarios {
+  with_tool(() => {
+    expect run_command("{usual} labels")
+      == CommandResult { exit_code: 1, stdout: "0 accepted, 0 rejected, 1 skipped\n" }
+  })
+}
+
+test "a run that can't finish writes nothing, and none replaces records or an input"
+    with scenarios {
+  with_tool(() => {
+    expect run_command("--labels january --out out january")
+      == refused("january: line 1: expected NAME: VALUE")
+    expect run_command("{usual} january lost") == refused("\"lost\": no such file or folder")
+    expect read_file("out/statements.jsonl") is none and read_file("out/rejects.jsonl") is none
+
+    write_file("out/rejects.txt", january)
+    expect run_command("{usual} out/rejects.txt")
+      == refused("out/rejects.txt is an input, and would be replaced")
+    expect run_command("{usual} january").exit_code == 1
+    expect run_command("{usual} january")
+      == refused("out already has statements.jsonl, so choose another folder")
+  })
+}
+
+test "two runs into one folder act as if one ran after the other" with scenarios {
+  with_tool(() => {
+    write_file("part", sheets()[1])
+    check_concurrent("{usual} january", "{usual} part")
+  })
+}
+
+test "whatever fails, records are only there along with the rest of their run" with scenarios {
+  with_tool(() => {
+    simulate(() => { _ = run_command("{usual} january") })
+    if read_file("out/statements.jsonl") is none { _ = run_command("{usual} january") }
+    expect read_file("out/statements.jsonl") == expected_records.utf8()
+    expect read_file("out/rejects.jsonl") == expected_rejects.utf8()
+  })
+}
