@@ -36,7 +36,29 @@ pub fn of(pages: [Page]) -> Body {
     }
   }
 
+  body.check_dates()
   body
+}
+
+// A page with no headings and no dated entries can't tell a description such as "14 DEC LONDON"
+// from a date and its text. The other pages can, if they set their dates off by a gap.
+fn Body.check_dates(self) {
+  dated = @layouts.map(layout => {
+    @rows[layout.first..layout.end].filter_map(
+      row => if row.kind is :item and row.date is not none {
+        row.words.first()?.starts_cell
+      } else {
+        none
+      }
+    )
+  })
+
+  if not dated.any(gaps => gaps.has(true) and not gaps.has(false)) { return }
+  for index, layout in @layouts {
+    if layout.headings.is_empty() and dated[index].has(false) and not dated[index].has(true) {
+      fail Problem.ambiguous_dates(@place(layout.first))
+    }
+  }
 }
 
 pub fn Body.place(self, row: Size) -> Place {
@@ -55,17 +77,19 @@ pub fn Body.opening(self) -> Money {
   @carried_balance(first, page: 1) else fail Problem.no_opening_balance
 }
 
-// Without a label of its own, the closing balance is one that's carried forward after every entry.
+// A carried-forward line usually means that more follows. So the last one only closes a statement
+// if the labels give its words for the closing balance too.
 pub fn Body.closing(self) -> (Place, Money) {
   if @summaries.first_where(((_, summary)) => summary.kind is :closing) is some((place, summary)) {
     return (place, summary.amount)
   }
 
   last = @rows.find_last_where(has_balance_or_entry) else fail Problem.no_closing_balance
-  if last == @rows.find_where(has_balance_or_entry) and @summary(:opening) is none {
-    fail Problem.no_closing_balance
-  }
 
+  // A page's first balance is brought forward. If that's also its last, the page was cut short.
+  follows_row = @rows[..last].find_last_where(has_balance_or_entry) is some(before)
+    and @row_pages[before] == @page_count
+  if not follows_row or not @rows[last].has_closing_label { fail Problem.no_closing_balance }
   balance = @carried_balance(last, page: @page_count) else fail Problem.no_closing_balance
   (@place(last), balance)
 }

@@ -61,9 +61,6 @@ pub fn readings(headings: [Heading], rows: [Row]) -> List<List<Meaning>> {
 // A carried-forward line's only amount is the balance, wherever it's printed.
 fn is_lone_balance(row: Row) -> Bool { row.kind is :carried and row.words.size == 1 }
 
-// Returns the columns where the table's amounts end.
-pub fn edges_of(rows: [Row]) -> List<Int> { columns_of(rows).flat_map(column => copy column.edges) }
-
 fn columns_of(rows: [Row]) -> List<Column> {
   var cells = List<(Span, Mark)>()
   for row in rows {
@@ -180,7 +177,7 @@ fn read_rows(rows: [Row], read_row: fn(Row) -> Meaning?) -> List<Meaning>? {
 }
 
 fn by_column(row: Row, columns: [Column], roles: [Role], options: [List<Role>]) -> Meaning? {
-  var meaning = Meaning {}
+  var meaning = Meaning {}, has_doubtful_quote = false
   for index, word in row.words {
     figure = word.figure else continue
     at = columns.find_last_where(column => column.span.start <= word.span.start)
@@ -194,6 +191,7 @@ fn by_column(row: Row, columns: [Column], roles: [Role], options: [List<Role>]) 
       meaning.stated.push(try sum_of(figure, role, side))
     } else if role is :text {
       meaning.quoted.push(index)
+      has_doubtful_quote = has_doubtful_quote or options[at].size > 1
     } else if meaning.movement is none or meaning.movement?.magnitude == 0 {
       is_inferred = options[at].size > 1
         and figure.mark is :unmarked
@@ -204,7 +202,12 @@ fn by_column(row: Row, columns: [Column], roles: [Role], options: [List<Role>]) 
     }
   }
 
-  meaning
+  // Taking a dated line's only amount for text could drop entries that cancel out.
+  if has_doubtful_quote and row.date is not none and meaning.movement is none {
+    none
+  } else {
+    meaning
+  }
 }
 
 fn side_of(mark: Mark, role: Role, column_marks: [Mark]) -> Side {

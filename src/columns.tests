@@ -51,3 +51,14 @@ test "amounts that are out of line are read in their order" {
     """)
     == ["either= debit= either="]
 }
+
+test "a dated line's only amount isn't text, even if a description reaches its column" {
+  expect readings_of("""
+    02 Jan  SHOP       1.00
+    03 Jan  A LONG DESCRIPTION   2.00
+    """)
+    == [
+      "debit =", "debit debit", "debit credit", "credit =", "credit debit", "credit credit",
+      "either =",
+    ]
+}

@@ -8,6 +8,7 @@ pub data Heading { kind: Kind, span: Span }
 
 pub data Geometry {
   headings: List<Heading>,
+  has_dated_entries: Bool = false,
   date_start: Int? = none,
   has_short_months: Bool = false,  // No entry spells out its month.
   margins: List<Int> = [],         // The columns where descriptions start.
@@ -53,21 +54,22 @@ pub fn headings_on(line: Line) -> List<Heading> {
 // guide, so the other lines only count on a page that has none.
 pub fn measure(headings: [Heading], lines: [Line], totals: [Line]) -> Geometry {
   var geometry = Geometry { headings: copy headings }
-  var anchors = List<(Size, Size)>()
-  for index, line in lines {
-    if not could_be_dated(line, headings) { continue }
-    if amount_line(lines, index) is some(last) { anchors.push((index, last)) }
-  }
-
+  var anchors = dated_entries(lines, headings)
   if anchors.any(((first, _)) => not could_be_prose(lines[first])) {
     anchors.retain(((first, _)) => not could_be_prose(lines[first]))
     geometry.has_short_months = anchors.all(((first, _)) => not spells_month(lines[first]))
   }
 
-  geometry.date_start = anchors.map(((first, _)) => lines[first].words[0].span.start).min()
-  if geometry.date_start is none and not headings.is_empty() {
-    dated = (lines + totals).filter(line => could_be_dated(line, headings))
-    geometry.date_start = dated.map(line => line.words[0].span.start).min()
+  geometry.has_dated_entries = not anchors.is_empty()
+  geometry.date_start = if geometry.has_dated_entries {
+    anchors.map(((first, _)) => lines[first].words[0].span.start).min()
+  } else {
+    // An entry may still start here, and have its amount on the next page.
+    dated = (lines + totals).filter(line => {
+      could_be_dated(line, headings) and (not headings.is_empty() or text_column(line) is not none)
+    })
+
+    dated.map(line => line.words[0].span.start).min()
   }
 
   for (first, last) in anchors {
@@ -86,6 +88,28 @@ pub fn measure(headings: [Heading], lines: [Line], totals: [Line]) -> Geometry {
   }
 
   geometry
+}
+
+// Returns the index of each dated entry's first line, and of the line with its amount.
+fn dated_entries(lines: [Line], headings: [Heading]) -> List<(Size, Size)> {
+  text_columns = Set.of(lines.filter_map(text_column))
+  var entries = List<(Size, Size)>()
+  for index, line in lines {
+    if not could_be_dated(line, headings) or text_columns.has(line.words[0].span.start) { continue }
+    if amount_line(lines, index) is some(last) { entries.push((index, last)) }
+  }
+
+  entries
+}
+
+// Returns where a dated line's description starts, if a gap sets it off from the date.
+fn text_column(line: Line) -> Int? {
+  word = try line.words.get(line.date_size)
+  if line.date is not none and word.starts_cell and word.figure is none {
+    word.span.start
+  } else {
+    none
+  }
 }
 
 // A wrapped description may start with a date too, but it's under another heading.

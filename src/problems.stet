@@ -14,6 +14,7 @@ pub type Problem =
   | unreadable_columns(Place)
   | totals_differ(Total, computed_cents: i128)
   | ambiguous_columns
+  | ambiguous_dates(Place)
   | ambiguous_wrapping(Place)
   | undated_entry(Place)
   | no_period
@@ -30,7 +31,7 @@ pub table reason_of(problem: Problem) -> Str {
   :damaged_line(_) or :unreadable_columns(_) => "unreadable"
   :no_opening_balance or :no_closing_balance => "missing_balance"
   :totals_differ(_, _)                       => "totals_differ"
-  :ambiguous_columns or :ambiguous_wrapping(_) or :ambiguous_year(_) => "ambiguous"
+  :ambiguous_columns or :ambiguous_dates(_) or :ambiguous_wrapping(_) or :ambiguous_year(_) => "ambiguous"
   :undated_entry(_) or :no_period or :date_outside_period(_) => "bad_date"
   :carried_forward_entry(_)                  => "carried_forward"
   :duplicate(_)                              => "duplicate"
@@ -48,6 +49,7 @@ pub fn Problem.message(self) -> Text {
     :unreadable_columns(place) => "{at(place)}: the table's amounts can't be put in columns"
     :totals_differ(total, cents) => "{at(total.place)}: the printed {total.measure.noun} is {total.printed}, but the entries give {cents_text(cents)}"
     :ambiguous_columns => "the printed totals don't settle which amounts are debits and credits"
+    :ambiguous_dates(place) => "{at(place)}: this table's dates could be part of its descriptions"
     :ambiguous_wrapping(place) => "{at(place)}: this text could belong to the entry above or below"
     :undated_entry(place) => "{at(place)}: the first entry has no date"
     :no_period => "there's no statement period or date with a year"

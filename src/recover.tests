@@ -2,10 +2,13 @@ import ./bundles { Sorter }
 import ./samples { labels_with, pages_of }
 
 // Returns the entries, or else the reason for the reject. A bar starts a new page.
-fn outcome_of(text: Str, period: Str = "January 1999") -> Text {
+fn outcome_of(text: Str, period: Str = "January 1999", more_labels: Str = "") -> Text {
   var sorter = Sorter(), bundles = List<Bundle>()
-  for page in pages_of(text, period) { bundles.append(sorter.add(page)) }
-  recovered = recover(bundles[0], labels_with()) catch problem { return problem.message() }
+  for page in pages_of(text, period, more_labels) { bundles.append(sorter.add(page)) }
+  recovered = recover(bundles[0], labels_with(more_labels)) catch problem {
+    return problem.message()
+  }
+
   recovered.contents.entries
     .map(entry => "{entry.date} {entry.description} {entry.amount}")
     .join("; ")
@@ -49,7 +52,7 @@ test "a ledger's carried-forward debit and credit never become entries" {
     |Date    Details      Debits  Credits
             From last               9.00
     03 Jan  PAY                     5.00
-    31 Jan  C/F           14.00
+    31 Jan  Closing balance  14.00
     """
 
   expect outcome_of(text) == "page 1, line 6: this entry looks like a carried-forward line"
@@ -72,4 +75,34 @@ test "dated subtotals settle the years of a long statement" {
   expect outcome_of(text, period) == "1996-03-02 SHOP -1.00; 1998-09-03 PAY 5.00"
   expect outcome_of(text.replace("for 1998", "        "), period)
     == "page 1, line 7: more than one year fits this date"
+}
+
+test "a page may have no headings and no dated entry" {
+  expect outcome_of("""
+            Opening balance        10.00
+    02 Jan  SHOP
+            Page total    0.00
+            Carried forward        10.00
+    Overdraft limit    500.00
+    |        Brought forward        10.00
+            HIGH ST       1.00
+            Closing balance         9.00
+    Overdraft limit    500.00
+    """)
+    == "1999-01-02 SHOP HIGH ST -1.00"
+}
+
+test "a description that starts with a date isn't taken for one on such a page" {
+  text =
+    plain.replace("Closing balance   9.00", "|        14 JAN LONDON  2.00\nClosing balance   7.00")
+  expect outcome_of(text) == "page 2, line 3: this table's dates could be part of its descriptions"
+}
+
+test "a carried-forward line closes a statement only if the labels say so, and it ends its page" {
+  text = plain.replace("Closing balance", "Balance forward")
+  label = "closing: Balance forward"
+  expect outcome_of(text) == "there's no closing balance"
+  expect outcome_of(text, more_labels: label) == "1999-01-02 SHOP -1.00"
+  expect outcome_of(text + "|Date  Balance\nBalance forward   9.00", more_labels: label)
+    == "there's no closing balance"
 }

@@ -19,6 +19,7 @@ pub data Row {
   words: List<Word>,  // Only the amounts that stand in a column have a figure.
   period: Period? = none,
   touches: Bool = false,  // Nothing separates this item from the one before it.
+  has_closing_label: Bool = false,
 }
 
 pub data Table { headings: List<Heading>, rows: List<Row> }
@@ -73,21 +74,7 @@ fn Marked.ends_table(self) -> Bool { @line.starts_with(:table_end) }
 // A section is what's under one line of headings, or above the first.
 fn Contents.add_section(edit self, section: [Marked], headings: [Heading], is_last: Bool) {
   end = section.find_where(marked => marked.ends_table()) else section.size
-  shape = geometry.measure(
-    headings,
-    section[..end].filter(marked => marked.could_be_item()).map(marked => marked.line),
-    section[..end].filter(marked => not marked.totals.is_empty()).map(marked => marked.line),
-  )
-
-  // The top of a page is only a table if it has dated entries, or if no other table follows.
-  start = if not headings.is_empty() {
-    0
-  } else if is_last or shape.date_start is not none {
-    first_row(section[..end], shape)
-  } else {
-    section.size
-  }
-
+  (shape, start) = locate_table(section[..end], headings, is_last)
   var rows = List<Row>(), state = State.above, touches = false
   for index, marked in section {
     if index == end { state = :ended } else if index == start and start < end { state = :inside }
@@ -123,17 +110,65 @@ fn Contents.add_section(edit self, section: [Marked], headings: [Heading], is_la
   if not rows.is_empty() { @tables.push(Table { headings: copy headings, rows }) }
 }
 
+// Returns the table's geometry, and the index of its first line.
+fn locate_table(section: [Marked], headings: [Heading], is_last: Bool) -> (Geometry, Size) {
+  var shape = measure(section, headings), reach = section.size
+
+  // With no dated entries to go by, an amount at the foot of the page mustn't set the margins.
+  if not shape.has_dated_entries {
+    reach = last_balance(section).map(index => index + 1) else section.size
+    shape = measure(section[..reach], headings)
+  }
+
+  if not headings.is_empty() { return (shape, 0) }
+
+  // The top of a page is only a table if it has dated entries, or if no other table follows.
+  if not is_last and not shape.has_dated_entries { return (shape, section.size) }
+  start = first_row(section[..reach], shape) else section.size
+  (shape, start)
+}
+
+fn measure(section: [Marked], headings: [Heading]) -> Geometry {
+  geometry.measure(
+    headings,
+    section.filter(marked => marked.could_be_item()).map(marked => marked.line),
+    section.filter(marked => not marked.totals.is_empty()).map(marked => marked.line),
+  )
+}
+
+// Returns the line that closes the section's balance or carries it forward, as opposed to one that
+// brings it forward.
+fn last_balance(section: [Marked]) -> Size? {
+  is_balance =
+    section.map(marked => marked.totals.any(total => total.kind is :opening | :carried | :closing))
+  last = try is_balance.find_last_where(is_one => is_one)
+  if is_balance[..last].has(true) or section[last].totals.any(total => total.kind is :closing) {
+    last
+  } else {
+    none
+  }
+}
+
 fn Contents.has_items(self) -> Bool { @tables.any(part => part.rows.any(row => row.kind is :item)) }
 
 fn Contents.mark_damaged(edit self, line: Line) { @damaged_line = @damaged_line else line.number }
 
 // Returns where a table with no headings starts: at its first amount or carried-forward line, or at
 // the description that leads down to that.
-fn first_row(section: [Marked], shape: Geometry) -> Size {
-  var start = section.find_where(marked => {
+fn first_row(section: [Marked], shape: Geometry) -> Size? {
+  var start = try section.find_where(marked => {
     if not marked.totals.is_empty() { return marked.totals.all(total => total.kind is :carried) }
     is_item_inside(marked, shape) and geometry.has_amount(shape.body(marked.line))
-  }) else return section.size
+  })
+
+  // An entry whose amount is on the next page may come straight after the opening balance.
+  if section[..start].find_where(marked => marked.totals.any(total => total.kind is :opening))
+      is some(opening) {
+    dated = section[opening..start].find_where(
+      marked => marked.could_be_item() and shape.is_dated(marked.line)
+    )
+    if not shape.has_dated_entries and dated is some(distance) { start = opening + distance }
+  }
 
   while start > 0 and is_item_inside(section[start - 1], shape) { start -= 1 }
   start
@@ -229,6 +264,7 @@ fn Contents.add_totals(
       date: date_of(line, shape),
       words: total.figures,
       period: total.period,
+      has_closing_label: line.has_label(:closing),
     }
 
     if total.kind is :carried {

@@ -18,24 +18,30 @@ pub fn texts_of(text: Str) -> List<Text> { text.lines().map(line => Text(line)) 
 
 pub fn lines_of(text: Str) -> List<Line> { lines.read_all(texts_of(text), labels_with()) }
 
-pub fn reading_of(text: Str) -> pages.Reading {
+pub fn reading_of(text: Str, more_labels: Str = "") -> pages.Reading {
   pages.read(
     Sheet { source: Source { file: "spool", sheet: 1 }, lines: texts_of(text) },
-    labels_with(),
+    labels_with(more_labels),
   )
 }
 
-pub fn page_of(text: Str) -> pages.Page {
-  :page(page) = reading_of(text) else panic("the sample has an account and a page number")
+pub fn page_of(text: Str, more_labels: Str = "") -> pages.Page {
+  :page(page) =
+    reading_of(text, more_labels) else panic("the sample has an account and a page number")
   page
 }
 
 // Splits the text into pages at each bar, and gives each page a heading of two lines.
-pub fn pages_of(text: Str, period: Str = "January 1999") -> List<pages.Page> {
+pub fn pages_of(
+  text: Str,
+  period: Str = "January 1999",
+  more_labels: Str = "",
+) -> List<pages.Page> {
   texts = text.split('|').list()
   List.filled_by(texts.size, index => {
     page_of(
-      "A/C No 1   Page {index + 1} of {texts.size}   Statement period {period}\n\n{texts[index]}"
+      "A/C No 1   Page {index + 1} of {texts.size}   Statement period {period}\n\n{texts[index]}",
+      more_labels,
     )
   })
 }

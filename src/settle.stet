@@ -9,9 +9,6 @@ import ./rows { RowKind }
 // A statement with more open possibilities than this is too unclear to trust a match.
 const max_candidates = 4096
 
-// Debits, credits and the balance.
-const usual_column_count = 3
-
 // Each row's meaning, with no side left open, and every printed figure that the entries must match.
 pub data Settled { meanings: List<Meaning>, amounts: List<Money>, totals: List<Total> }
 
@@ -46,33 +43,11 @@ type Search {
 // The two choices for an amount that could be on either side.
 const open_sides: List<columns.Side> = [:debit, :credit]
 
+// Each table is settled by itself, since a page that looks like the one before it may still have
+// its columns the other way around.
 pub fn settle(body: Body, opening: Money) -> Settled {
-  // Each table is settled by itself if it can be. If not, tables that look alike are taken to
-  // agree.
-  search_layouts(body, body.layouts, opening) catch problem {
-    if problem is not :ambiguous_columns { fail problem }
-    search_layouts(body, joined_layouts(body), opening) catch _ { fail problem }
-  }
-}
-
-fn joined_layouts(body: Body) -> List<Layout> {
-  var joined = List<Layout>(), edges = Set<Int>()
-  for layout in body.layouts {
-    own_edges = Set.of(columns.edges_of(body.rows[layout.first..layout.end]))
-    all_edges = edges.union(own_edges)
-    looks_alike = joined.last() is some(last)
-      and (layout.headings.is_empty() or layout.headings == last.headings)
-      and all_edges.size <= max(edges.size, usual_column_count)
-    if looks_alike { joined[joined.size - 1].end = layout.end } else { joined.push(layout) }
-    edges = if looks_alike { all_edges } else { own_edges }
-  }
-
-  joined
-}
-
-fn search_layouts(body: Body, layouts: [Layout], opening: Money) -> Settled {
   var search = Search { opening }, all_readings = List<List<List<Meaning>>>()
-  for layout in layouts {
+  for layout in body.layouts {
     readings = columns.readings(layout.headings, body.rows[layout.first..layout.end])
     if readings.is_empty() { fail Problem.unreadable_columns(body.place(layout.first)) }
     search.try_readings(body, layout, readings)

@@ -25,9 +25,9 @@ test "columns that would agree with the totals either way aren't guessed" {
   expect amounts_of(unheaded + "Closing balance 10.00") fails :ambiguous_columns
 }
 
-test "a page that's unclear by itself follows the pages that look like it" {
+test "a page isn't settled by the pages that look like it" {
   text = unheaded + "Carried forward 10.00\n|05 Jan  FEE       2.00\nClosing balance 8.00"
-  expect amounts_of(text) == [-1.00, 5.00, -4.00, -2.00]
+  expect amounts_of(text) fails :ambiguous_columns
 }
 
 test "plain amounts in one column are settled by the balances" {

@@ -1,0 +1,112 @@
+import random
+import ./bank { Original }
+import ./printer { Printer, Setup }
+import ./samples { labels_with }
+
+fn outcomes_of(file: [u8]) -> List<Outcome> {
+  var printer = Printer("spool", Setup {}), sheets = List<Sheet>()
+  for line in file.split('\n') { sheets.append(printer.print(line)) }
+  sheets.append(printer.finish())
+
+  var archive = Archive(labels_with()), outcomes = List<Outcome>()
+  for sheet in sheets { outcomes.append(archive.add(sheet)) }
+  outcomes.append(archive.finish())
+
+  // No page vanishes, and none is used twice.
+  used = outcomes.flat_map(outcome => match outcome {
+    :accepted(record) => record.pages.map(page => page.sheet)
+    :rejected(reject, _) => reject.pages.map(page => page.sheet)
+    :skipped(page) => [page.sheet] + List<Int>()
+  })
+
+  expect used.sorted() == sheets.map(sheet => sheet.source.sheet)
+  outcomes
+}
+
+fn records_of(file: [u8]) -> List<Record> {
+  outcomes_of(file).filter_map(outcome => if outcome is :accepted(record) { record } else { none })
+}
+
+fn spooled(pages: [Text]) -> Text { pages.join("\u{C}") }
+
+fn made_up(seed: u32, account: Int = 1001) -> Original {
+  var rng = random.new(seed)
+  bank.make_up(edit rng, account)
+}
+
+fn expect_same(record: Record, original: Original) {
+  expect record.account == "{original.account}" and record.opening.units == original.opening
+  expect record.entries.map(entry => "{entry.date} {entry.description} {entry.amount.units}")
+    == original.transactions.map(real => "{real.date} {real.description.join(" ")} {real.cents}")
+  expect record.notes.is_empty()
+}
+
+test "a statement reads back exactly, unless its print is unclear and allows two answers" (
+  seed: u32,
+) {
+  original = made_up(seed)
+  outcomes = outcomes_of(spooled(original.pages))
+  if outcomes is [:accepted(record)] { return expect_same(record, original) }
+  expect not original.is_clear
+
+  // With no headings, a description that starts with a date can be rejected in several ways.
+  has_false_date =
+    original.pages.any(page => not page.contains("Details") and page.contains("14 DEC"))
+  for outcome in outcomes {
+    expect outcome is :rejected(reject, _) and (reject.reason == "ambiguous" or has_false_date)
+  }
+}
+
+test "most unclear statements are settled" {
+  unclear =
+    List.filled_by(200, seed => made_up(u32(seed))).filter(original => not original.is_clear)
+  accepted = unclear.count(original => records_of(spooled(original.pages)).size == 1)
+  expect accepted * 10 >= unclear.size * 8
+}
+
+test "a statement that has lost any page is never accepted" (seed: u32, lost: u8) {
+  var pages = made_up(seed).pages
+  _ = pages.remove(lost % pages.size)
+  expect records_of(spooled(pages)).is_empty()
+}
+
+// The twins have the same entries and balances, so no total could show that a page is the other's.
+test "a page never goes to another customer, even one with the same figures" (seed: u32, lost: u8) {
+  mine = made_up(seed, 1001)
+  twin = made_up(seed, 1002)
+  gap = lost % mine.pages.size
+  var replaced = copy mine.pages
+  replaced[gap] = twin.pages[gap]
+  if replaced.size > 1 { expect records_of(spooled(replaced)).is_empty() }
+
+  mixed = List.filled_by(mine.pages.size, at => spooled([mine.pages[at], twin.pages[at]]))
+  records = records_of(spooled(mixed))
+  if mine.is_clear { expect records.size == 2 }
+  for index, record in records {
+    expect_same(record, if index == 0 { mine } else { twin })
+    expect record.pages.all(page => (page.sheet - 1) % 2 == index)
+  }
+}
+
+test "one damaged byte never loses an entry, or changes an amount whose sign is printed" (
+  seed: u32,
+  position: u32,
+  byte: u8?,
+) {
+  original = made_up(seed)
+  var file = spooled(original.pages).into_bytes()
+  at = position % file.size
+  if byte is some(replacement) { file[at] = replacement } else { _ = file.remove(at) }
+
+  // A total of 0.00 whose label is damaged looks just like an entry of 0.00.
+  for record in records_of(file) {
+    amounts = record.entries.map(entry => entry.amount.units).filter(cents => cents != 0)
+    expect amounts.size == original.transactions.size
+
+    // Where totals settle the signs, a changed amount and a changed sign can make another statement
+    // that's just as valid.
+    if not record.entries.any(entry => entry.is_inferred) {
+      expect amounts == original.transactions.map(real => real.cents)
+    }
+  }
+}

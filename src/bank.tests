@@ -1,0 +1,220 @@
+// A pretend bank, which makes up statements and prints them in many layouts. It shares no code with
+// the program that reads them back.
+import random { Rng }
+import time { Date }
+
+pub data Transaction { date: Date, description: List<Text>, cents: Int }
+
+pub data Original {
+  account: Int,
+  opening: Int,
+  transactions: List<Transaction>,
+  is_clear: Bool,  // Every page has headings, and says which amounts are debits.
+  pages: List<Text>,
+}
+
+type Amounts = debits_first | credits_first | signed | unsigned
+
+// What may change from one page to the next.
+data Layout { indent: Int, width: Int, amounts: Amounts, has_headings: Bool }
+
+// What stays the same for a whole statement.
+data Habits {
+  is_clear: Bool,
+  amounts_last: Bool,
+  repeats_dates: Bool,
+  has_balances: Bool,
+  has_page_totals: Bool,
+  has_numeric_dates: Bool,
+}
+
+// One line of the table. Only one of a transaction's lines has its cents.
+data TableLine { date: Date?, text: Text, cents: Int? }
+
+const phrases: List<Text> = [
+  "CARD PAYMENT",
+  "CAFÉ ROUGE",
+  "24 HOUR SHOP",
+  "USD 25.00 AT 1.52",
+  "CHEQUE 100231",
+  "ACCOUNT NUMBER 555",
+  "TOTALS FUEL STOP",
+  "14 DEC LONDON",
+  "CLOSING BALANCE FEE",
+  "MAY & SONS",
+]
+
+const advertising: List<Text> = [
+  "Borrow up to 5,000.00 today",
+  "  *** Quote account number 0800 ***",
+  "See page 9 of our leaflet",
+]
+
+pub fn make_up(edit rng: Rng, account: Int) -> Original {
+  habits = Habits {
+    is_clear: rng.chance(0.5),
+    amounts_last: rng.chance(0.3),
+    repeats_dates: rng.chance(0.5),
+    has_balances: rng.chance(0.6),
+    has_page_totals: rng.chance(0.5),
+    has_numeric_dates: rng.chance(0.3),
+  }
+
+  var transactions = List<Transaction>(), date = Date.of(1998, 12, 15) else panic("that's a date")
+  for index in 0..rng.below(14) {
+    date = date.plus_days(rng.below(3)) else panic("that's within a month")
+
+    // The first description wraps, which shows a reader where this bank puts its amounts.
+    line_count = if index == 0 { 2 } else { 1 + rng.below(3) }
+    size = if rng.chance(0.3) { 1000 } else { 1 + rng.below(300_000) }
+    transactions.push(Transaction {
+      date,
+      description: rng.sample(phrases, line_count),
+      cents: if rng.chance(0.6) { -size } else { size },
+    })
+  }
+
+  opening = rng.below(400_000) - 100_000
+  lines = table_lines(transactions, habits)
+  var cuts: List<Int> = [0]
+  while cuts.size == 1 or cuts[cuts.size - 1] < lines.size {
+    cuts.push(min(cuts[cuts.size - 1] + 1 + rng.below(12), lines.size))
+  }
+
+  var pages = List<Text>()
+  for number in 1..cuts.size {
+    before = opening + lines[..cuts[number - 1]].sum(line => line.cents else 0)
+    var page = "THE BANK          Page {number} of {cuts.size - 1}\nAccount number {account}\n"
+    page.add("Statement period 15 Dec 1998 to 14 Jan 1999\n\n")
+    page.add(
+      print_table(
+        edit rng,
+        habits,
+        lines[cuts[number - 1]..cuts[number]],
+        before,
+        number == 1,
+        number == cuts.size - 1,
+      )
+    )
+    pages.push(page)
+  }
+
+  Original { account, opening, transactions, is_clear: habits.is_clear, pages }
+}
+
+fn table_lines(transactions: [Transaction], habits: Habits) -> List<TableLine> {
+  var lines = List<TableLine>()
+  for index, transaction in transactions {
+    is_dated =
+      habits.repeats_dates or index == 0 or transactions[index - 1].date != transaction.date
+    amount_at = if habits.amounts_last { transaction.description.size - 1 } else { 0 }
+    for at, text in transaction.description {
+      lines.push(TableLine {
+        date: if is_dated and at == 0 { transaction.date } else { none },
+        text,
+        cents: if at == amount_at { transaction.cents } else { none },
+      })
+    }
+  }
+
+  lines
+}
+
+fn print_table(
+  edit rng: Rng,
+  habits: Habits,
+  lines: [TableLine],
+  before: Int,
+  is_first: Bool,
+  is_last: Bool,
+) -> Text {
+  layout = Layout {
+    indent: rng.below(4),
+    width: 26 + rng.below(12),
+    amounts: Amounts.all[rng.below(if habits.is_clear { 3 } else { 4 })],
+    has_headings: habits.is_clear or rng.chance(0.4),
+  }
+
+  var text = "", balance = before
+  if layout.has_headings {
+    text.add(layout.row("Date", "Details", "Paid out", "Paid in", "Amount", "Balance"))
+  }
+
+  text.add(
+    layout.balance_row(if is_first { "Opening balance" } else { "Brought forward" }, balance)
+  )
+  for at, line in lines {
+    if line.date is not none and at > 0 and rng.chance(0.2) {
+      text.add("\n{rng.choice(advertising) else ""}\n\n")
+    }
+
+    date = line.date.map(day => date_text(day, habits)) else ""
+    cents = line.cents else {
+      text.add(layout.row(date, line.text))
+      continue
+    }
+
+    balance += cents
+    amount = money(cents.abs())
+    text.add(
+      layout.row(
+        date,
+        line.text,
+        if cents < 0 { amount } else { "" },
+        if cents < 0 { "" } else { amount },
+        if cents < 0 and layout.amounts is :signed { "-{amount}" } else { amount },
+        if habits.has_balances { balance_text(balance) } else { "" },
+      )
+    )
+  }
+
+  if habits.has_page_totals and layout.amounts is :debits_first | :credits_first {
+    paid_out = lines.sum(line => max(-(line.cents else 0), 0))
+    text.add(layout.row("", "Page total", money(paid_out), money(balance - before + paid_out)))
+  }
+
+  text.add(layout.balance_row(if is_last { "Closing balance" } else { "Carried forward" }, balance))
+  text + "\nOverdraft limit      500.00\n"
+}
+
+fn Layout.row(
+  self,
+  date: Str,
+  text: Str,
+  debit: Str = "",
+  credit: Str = "",
+  amount: Str = "",
+  balance: Str = "",
+) -> Text {
+  cells = match @amounts {
+    :debits_first => debit.pad_start(12) + credit.pad_start(12)
+    :credits_first => credit.pad_start(12) + debit.pad_start(12)
+    :signed | :unsigned => amount.pad_start(14)
+  }
+
+  padding = " ".repeat(@width - text.char_count())
+  balance_width = if balance.ends_with("DR") { 17 } else { 14 }
+  " ".repeat(@indent)
+    + date.pad_end(8)
+    + text
+    + padding
+    + cells
+    + balance.pad_start(balance_width)
+    + "\n"
+}
+
+fn Layout.balance_row(self, label: Str, cents: Int) -> Text {
+  @row("", label, balance: balance_text(cents))
+}
+
+fn money(cents: Int) -> Text { "{(cents / 100).with_commas()}.{(cents % 100).zero_pad(2)}" }
+
+fn balance_text(cents: Int) -> Text {
+  if cents < 0 { "{money(-cents)} DR" } else { money(cents) }
+}
+
+fn date_text(date: Date, habits: Habits) -> Text {
+  day = Int(date.day).zero_pad(2)
+  if habits.has_numeric_dates { return "{day}/{Int(date.month).zero_pad(2)}" }
+  "{day} {if date.month == 12 { "Dec" } else { "Jan" }}"
+}
