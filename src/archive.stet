@@ -2,7 +2,7 @@
 import ./bundles { Bundle, Sorter }
 import ./header { Owner }
 import ./labels { Labels }
-import ./pages
+import ./pages { Page }
 import ./printer { Sheet, Source }
 import ./problems { Problem }
 import ./records { PageReference, Record, Reject }
@@ -12,6 +12,7 @@ pub type Outcome = accepted(Record) | rejected(Reject, reprint: Text) | skipped(
 
 pub type Archive {
   labels: Labels,
+  latest: Page? = none,  // It waits here until the next sheet shows whether it was torn.
   sorter: Sorter = Sorter.new(),
   accepted: Map<(Owner, Int), Source> = Map(),  // It's keyed by the period's last day.
 }
@@ -20,16 +21,34 @@ pub fn Archive.new(take labels: Labels) -> Archive { Archive { labels } }
 
 // Returns the outcomes that this sheet settles, which may be those of earlier sheets.
 pub fn Archive.add(edit self, sheet: Sheet) -> List<Outcome> {
-  match pages.read(sheet, @labels) {
-    :insert => [:skipped(records.sheet_reference(sheet))]
-    :unplaced(reason) => [:rejected(records.sheet_reject(sheet, reason), records.reprint(sheet))]
-    :page(page) => @sorter.add(page).map(bundle => @outcome_of(bundle))
+  reading = pages.read(sheet, @labels)
+
+  // A stray form feed splits a page in two. If the entries on the second part cancel out, no total
+  // would show that they're lost.
+  if reading is :unplaced(:no_header) and edit @latest is some(page) {
+    page.is_torn = not page.has_foot()
   }
+
+  var outcomes = @sort_latest()
+  match take reading {
+    :insert => outcomes.push(:skipped(records.sheet_reference(sheet)))
+    :unplaced(reason) =>
+      outcomes.push(:rejected(records.sheet_reject(sheet, reason), records.reprint(sheet)))
+    :page(page) => @latest = page
+  }
+
+  outcomes
 }
 
-// Returns the outcomes of the statements that never ended.
+// Returns the outcomes of the last page's statement, and of those that never ended.
 pub fn Archive.finish(edit self) -> List<Outcome> {
-  replace(edit @sorter, Sorter()).finish().map(bundle => @outcome_of(bundle))
+  outcomes = @sort_latest()
+  outcomes + replace(edit @sorter, Sorter()).finish().map(bundle => @outcome_of(bundle))
+}
+
+fn Archive.sort_latest(edit self) -> List<Outcome> {
+  page = @latest.take() else return []
+  @sorter.add(page).map(bundle => @outcome_of(bundle))
 }
 
 fn Archive.outcome_of(edit self, bundle: Bundle) -> Outcome {

@@ -110,3 +110,18 @@ test "one damaged byte never loses an entry, or changes an amount whose sign is 
     }
   }
 }
+
+test "a page that a stray form feed has split is a reject, even if the lost entries cancel out" {
+  top = """
+    A/C No 1   Page 1 of 1   Statement period January 1999
+    Opening balance  10.00   Closing balance  9.00
+    Date    Details   Amount
+    02 Jan  SHOP       -1.00
+
+    """
+
+  rest = "03 Jan  GAS        -5.00\n04 Jan  REFUND      5.00"
+  expect records_of(top + rest)[0].entries.size == 3
+  expect records_of(spooled([top, rest])).is_empty()
+  expect records_of(spooled([top + "Closing balance  9.00", rest])).size == 1
+}

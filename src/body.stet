@@ -20,6 +20,7 @@ pub data Body {
 pub fn of(pages: [Page]) -> Body {
   var body = Body { page_count: pages.size }
   for page in pages {
+    if page.is_torn { fail Problem.torn_page(page.number()) }
     if page.damaged_line is some(line) {
       fail Problem.damaged_line(Place { page: page.number(), line })
     }

@@ -14,6 +14,7 @@ pub data Header { owner: Owner, page: PageNumber, period: Period?, says_last: Bo
 
 // Why a page can't be given to any statement.
 pub table Unplaced | message: Str {
+  no_header        | "the page has no account number and no page number"
   no_account       | "the page has no account number"
   masked_account   | "the account number is masked, and nothing else says whose page it is"
   two_customers    | "the page names more than one account or customer"
@@ -32,6 +33,7 @@ pub fn read(lines: [Line], labels: Labels) -> Header {
     for number in page_numbers(line) { numbers.push_unique(number) }
   }
 
+  if accounts.is_empty() and numbers.is_empty() { fail Unplaced.no_header }
   account = accounts.first() else fail Unplaced.no_account
   if accounts.size > 1 or customers.size > 1 { fail Unplaced.two_customers }
   if is_masked(account) and customers.is_empty() { fail Unplaced.masked_account }

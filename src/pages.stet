@@ -12,21 +12,20 @@ pub data Page {
   summaries: List<Summary> = [],
   carried_lines: List<Int> = [],
   damaged_line: Int? = none,
+  is_torn: Bool = false,  // The sheet after it may be the rest of it.
 }
 
 // An insert is a sheet with no sign of being part of a statement, such as a banner or a leaflet.
 pub type Reading = page(Page) | unplaced(Unplaced) | insert
 
 pub fn read(sheet: Sheet, labels: Labels) -> Reading {
-  all_lines = lines.read_all(sheet.lines, labels)
-  contents = rows.read(all_lines, labels)
+  contents = rows.read(lines.read_all(sheet.lines, labels), labels)
   page_header = header.read(contents.outside, labels) catch reason {
     is_statement_like = not contents.summaries.is_empty()
       or contents.tables.any(
         part => part.rows.any(row => row.date is not none or row.kind is not :item)
       )
-      or all_lines.any(line => not header.page_numbers(line).is_empty())
-    return if reason is :no_account and not is_statement_like { :insert } else { :unplaced(reason) }
+    return if reason is :no_header and not is_statement_like { :insert } else { :unplaced(reason) }
   }
 
   :page(Page {
@@ -40,3 +39,11 @@ pub fn read(sheet: Sheet, labels: Labels) -> Reading {
 }
 
 pub fn Page.number(self) -> Int { @header.page.number }
+
+// Returns true if a line below the page's entries carries its balance forward or closes it.
+pub fn Page.has_foot(self) -> Bool {
+  items = @tables.flat_map(part => part.rows.filter(row => row.kind is :item).map(row => row.line))
+  last = items.last() else @carried_lines.first() else 0
+  @carried_lines.any(line => line > last)
+    or @summaries.any(summary => summary.kind is :closing and summary.line > last)
+}

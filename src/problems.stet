@@ -6,6 +6,7 @@ import ./printer { Source }
 pub type Problem =
   | unplaced_page(Unplaced)
   | missing_page(Int)
+  | torn_page(Int)
   | no_last_page
   | miscounted_pages
   | damaged_line(Place)
@@ -25,22 +26,23 @@ pub type Problem =
 
 // The name that rejects.jsonl gives it, which other programs may rely on.
 pub table reason_of(problem: Problem) -> Str {
-  :unplaced_page(_)                          => "unplaced_page"
-  :missing_page(_) or :no_last_page          => "missing_page"
-  :miscounted_pages                          => "miscounted_pages"
-  :damaged_line(_) or :unreadable_columns(_) => "unreadable"
-  :no_opening_balance or :no_closing_balance => "missing_balance"
-  :totals_differ(_, _)                       => "totals_differ"
+  :unplaced_page(_)                                  => "unplaced_page"
+  :missing_page(_) or :torn_page(_) or :no_last_page => "missing_page"
+  :miscounted_pages                                  => "miscounted_pages"
+  :damaged_line(_) or :unreadable_columns(_)         => "unreadable"
+  :no_opening_balance or :no_closing_balance         => "missing_balance"
+  :totals_differ(_, _)                               => "totals_differ"
   :ambiguous_columns or :ambiguous_dates(_) or :ambiguous_wrapping(_) or :ambiguous_year(_) => "ambiguous"
   :undated_entry(_) or :no_period or :date_outside_period(_) => "bad_date"
-  :carried_forward_entry(_)                  => "carried_forward"
-  :duplicate(_)                              => "duplicate"
+  :carried_forward_entry(_)                          => "carried_forward"
+  :duplicate(_)                                      => "duplicate"
 }
 
 pub fn Problem.message(self) -> Text {
   match self {
     :unplaced_page(reason) => reason.message
     :missing_page(number) => "page {number} is missing"
+    :torn_page(number) => "page {number} breaks off, and the next sheet may be the rest of it"
     :no_last_page => "nothing shows that the statement ends here, so a page may be missing"
     :miscounted_pages => "there are more pages than a page's count allows"
     :damaged_line(place) => "{at(place)}: a date or an amount can't be read"
