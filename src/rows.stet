@@ -32,6 +32,7 @@ pub data Contents {
   summaries: List<Summary> = [],
   carried_lines: List<Int> = [],
   damaged_line: Int? = none,
+  has_ended: Bool = false,   // A label has ended the page's tables.
   outside: List<Line> = [],  // The lines that aren't items.
 }
 
@@ -73,7 +74,12 @@ fn Marked.ends_table(self) -> Bool { @line.starts_with(:table_end) }
 
 // A section is what's under one line of headings, or above the first.
 fn Contents.add_section(edit self, section: [Marked], headings: [Heading], is_last: Bool) {
-  end = section.find_where(marked => marked.ends_table()) else section.size
+  end = if @has_ended {
+    0
+  } else {
+    section.find_where(marked => marked.ends_table()) else section.size
+  }
+
   (shape, start) = locate_table(section[..end], headings, is_last)
   var rows = List<Row>(), state = State.above, touches = false
   for index, marked in section {
@@ -107,6 +113,7 @@ fn Contents.add_section(edit self, section: [Marked], headings: [Heading], is_la
     touches = false
   }
 
+  if end < section.size and (start < end or not @tables.is_empty()) { @has_ended = true }
   if not rows.is_empty() { @tables.push(Table { headings: copy headings, rows }) }
 }
 

@@ -74,3 +74,8 @@ test "an entry with a damaged date or amount is noticed" {
   second = each("O3 Jan  GAS      2.00", "O3 Jan  GAS", "03 Jan  GAS      2.O0")
   expect contents_of("02 Jan  SHOP     1.00\n{second}").damaged_line == 2
 }
+
+test "what follows the end of the table is stripped, even if it has headings of its own" {
+  text = "02 Jan  SHOP     1.00\nUpcoming payments\nDate   Amount\n03 Feb   2.00"
+  expect rows_of(text) == ["+SHOP 1.00"]
+}
