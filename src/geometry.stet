@@ -21,8 +21,8 @@ const date_slack = 2
 // How far a wrapped line may be indented past its description.
 const max_indent = 4
 
-// A description's first cell may be a code such as DD, with its text wrapping under the second.
-const margins_per_line = 2
+// A description may follow a second date and a code such as DD, and wrap under its own cell.
+const margins_per_line = 3
 
 pub fn Heading.is_money(self) -> Bool {
   @kind is :debit_column | :credit_column | :amount_column | :balance_column

@@ -79,3 +79,14 @@ test "what follows the end of the table is stripped, even if it has headings of 
   text = "02 Jan  SHOP     1.00\nUpcoming payments\nDate   Amount\n03 Feb   2.00"
   expect rows_of(text) == ["+SHOP 1.00"]
 }
+
+test "a table may be drawn in boxes, and have more columns before its descriptions" {
+  text = """
+    | Date   | Value  | Ref | Details | Amount |
+    +--------+--------+-----+---------+--------+
+    | 02 Jan | 03 Jan | DD  | GAS     |  -1.00 |
+    |        |        |     | METER 7 |        |
+    """
+
+  expect rows_of(text) == ["+03 Jan DD GAS -1.00", "+METER 7"]
+}

@@ -61,14 +61,10 @@ pub fn cell_end(words: [Word], at: Size) -> Size {
   end
 }
 
-// An amount is one word, together with its currency sign and a mark such as CR.
+// An amount is one word, together with its currency sign and a mark such as CR. The bars between a
+// table's cells count as blanks.
 pub fn split(line: Str, notation: Notation) -> List<Word> {
-  pieces = if line.contains(leader) {
-    split_at_blanks(blank_leaders(line))
-  } else {
-    split_at_blanks(line)
-  }
-
+  pieces = split_at_blanks(blank_leaders(line).replace("|", " ").replace("│", " "))
   var words = List<Word>(), at = 0
   while at < pieces.size {
     if figure_at(pieces, at, notation) is some((word, end)) {
