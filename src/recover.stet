@@ -5,7 +5,8 @@ import ./bundles { Bundle }
 import ./columns { Meaning }
 import ./dates { Period }
 import ./labels { Labels }
-import ./ledger { Money, Tally }
+import ./ledger { Money, Place, Tally }
+import ./pages { Page }
 import ./problems { Problem }
 import ./settle
 import ./statement { Entry, Proposal, Statement }
@@ -20,7 +21,7 @@ pub fn recover(bundle: Bundle, labels: Labels) -> Statement {
   (closing_place, closing) = whole.closing()
   settled = settle.settle(whole, opening)
   stitched = stitch.stitch(whole, settled.meanings, labels.amount_line)
-  check_page_breaks(stitched.drafts, opening)
+  check_page_breaks(bundle.pages, stitched.drafts, opening)
 
   reach = Period { ..period, start: period.start else whole.summary(:opening)?.date }
   full_dates = settle_years(stitched.drafts, reach, markers_of(whole, settled.meanings))
@@ -49,19 +50,27 @@ pub fn recover(bundle: Bundle, labels: Labels) -> Statement {
 
 // A ledger carries its balance as a debit on one page and a credit on the next. If that's in words
 // that we weren't given, the two cancel out, and no total would show that they aren't entries.
-fn check_page_breaks(drafts: [Draft], opening: Money) {
+fn check_page_breaks(pages: [Page], drafts: [Draft], opening: Money) {
   var tally = Tally {}
   for index, draft in drafts {
     next = drafts.get(index + 1) else return
     balance = ledger.expected_cents(:balance, opening, Tally {}, tally)
     is_whole_balance = balance == draft.amount.units or balance == next.amount.units
-    is_across_break = draft.lines[0].page != next.lines[next.lines.size - 1].page
-    if is_across_break and next.amount == -draft.amount and is_whole_balance {
+    if next.amount == -draft.amount
+        and is_whole_balance
+        and is_bare_break(pages, draft.lines[0], next.lines[next.lines.size - 1]) {
       fail Problem.carried_forward_entry(draft.lines[0])
     }
 
     tally = tally.plus(draft.amount)
   }
+}
+
+// Returns true if there's a page break between the two lines, with no carried-forward line at it.
+fn is_bare_break(pages: [Page], above: Place, below: Place) -> Bool {
+  above.page != below.page
+    and not pages[above.page - 1].carried_lines.any(line => line > above.line)
+    and not pages[below.page - 1].carried_lines.any(line => line < below.line)
 }
 
 fn settle_years(drafts: [Draft], period: Period, markers: [Marker]) -> List<Date> {

@@ -106,3 +106,16 @@ test "a carried-forward line closes a statement only if the labels say so, and i
   expect outcome_of(text + "|Date  Balance\nBalance forward   9.00", more_labels: label)
     == "there's no closing balance"
 }
+
+test "an account may really be emptied and refilled around a carried-forward line" {
+  expect outcome_of("""
+    Opening balance  10.00
+    Date    Details      Debits  Credits  Balance
+    02 Jan  SWEEP         10.00
+            C/F                              0.00
+    |Date    Details      Debits  Credits  Balance
+    03 Jan  SWEEP                  10.00
+    Closing balance  10.00
+    """)
+    == "1999-01-02 SWEEP -10.00; 1999-01-03 SWEEP 10.00"
+}
