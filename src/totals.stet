@@ -19,7 +19,9 @@ pub fn is_summary(kind: Kind) -> Bool { kind is :opening | :closing | :debit_tot
 // These are about the entries above them, and have an amount in each column that they add up.
 pub fn is_sum(kind: Kind) -> Bool { kind is :total | :page_total | :subtotal }
 
-const connecting_words: List<Text> = ["as", "at", "for", "from", "of", "on", "the", "to"]
+const connecting_words: List<Text> = [
+  "as", "at", "for", "from", "month", "of", "on", "period", "statement", "the", "this", "to",
+]
 
 // The most words in a period, as in "December 15, 1998 to January 14, 1999".
 const max_period_words = 7

@@ -50,3 +50,4 @@ test "a total that can't be read isn't passed over" {
 }
 
 expect shown("Brought forward 1.00   Total paid in 2.00") == "carried 1.00; credit_total 2.00"
+expect shown("Total paid out for this period   2.00") == "debit_total 2.00"
