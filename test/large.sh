@@ -1,0 +1,47 @@
+#!/bin/sh
+# Runs the built program, $PROGRAM, on a large archive and on one very long statement.
+set -eu
+
+cat > labels <<'END'
+dates: day first
+account: Account
+period: Period
+page: Page
+opening: Opening balance
+closing: Closing balance
+END
+
+# Prints $1 statements of $2 pages each, with no headings. Every hundredth has lost its second page.
+print_archive() {
+  awk -v statements="$1" -v pages="$2" 'BEGIN {
+    for (account = 1; account <= statements; account++) {
+      balance = 100
+      for (page = 1; page <= pages; page++) {
+        if (account % 100 == 0 && page == 2) { balance += 30; continue }
+        printf "Account %d   Page %d of %d   Period January 1999\n\n", account, page, pages
+        printf "        %-40s%12.2f\n", page == 1 ? "Opening balance" : "Brought forward", balance
+        for (pair = 0; pair < 10; pair++) {
+          printf "02 Jan  %-20s%10.2f\n        HIGH STREET\n", "SHOP", 2.25
+          balance += 3
+          printf "        %-30s%10.2f%12.2f\n", "PAY", 5.25, balance
+        }
+        printf "        %-40s%12.2f\n\f", page == pages ? "Closing balance" : "Carried forward", balance
+      }
+    }
+  }'
+}
+
+check() {
+  [ "$1" = "$2" ] || { echo "expected '$2', but got '$1'"; exit 1; }
+}
+
+print_archive 10000 3 > many.prn
+code=0
+"$PROGRAM" --labels labels --out many many.prn > summary || code=$?
+check "$code $(cat summary)" "1 9900 accepted, 100 rejected, 0 skipped"
+check "$(grep -c '"closing":190.00' many/statements.jsonl)" 9900
+check "$(grep -c 'page 2 is missing' many/rejects.jsonl)" 100
+
+print_archive 1 5000 > long.prn
+check "$("$PROGRAM" --labels labels --out long long.prn)" "1 accepted, 0 rejected, 0 skipped"
+check "$(tr '{' '\n' < long/statements.jsonl | grep -c '"SHOP HIGH STREET","amount":-2.25')" 50000
