@@ -3,8 +3,12 @@
 ## Open questions
 SPEC.md comes with no sample print file, so these are decided on the safe side: where the print can't show that a rule holds, the statement is a reject.
 
-- Does every page print its account and its page number? A page that lacks either is never attached by its position, so its statement is a reject.
+- Does every page print its account and its page number, counting from 1 in each statement? A page that lacks either is never attached by its position, so its statement is a reject.
 - Does every statement say where it ends? It needs "Page 2 of 3", or words that only a last page has. Without either, a lost last page couldn't be noticed, so it's a reject.
+- Does every page print its period? One that doesn't is attached only if it comes straight after the statement's previous page. If two of one customer's statements are side by side, and the end of the first and the start of the second are both lost, only their balances and dates can then show it.
+- Can an entry be dated outside its statement's period? For now that's a reject.
+- Are there credit card or loan statements? A balance is taken to be the customer's money, which credits raise, and entries to run oldest first, with their dates in the first column.
+- Which of two statements for one account and closing date is the right one? The first that passes is kept, and a later one is rejected as a duplicate, even if it differs.
 
 ## Rules that must always hold
 1. A statement is accepted only when its entries reproduce its printed totals to the cent.
@@ -13,3 +17,18 @@ SPEC.md comes with no sample print file, so these are decided on the safe side: 
 4. A missing page always makes the statement a reject.
 5. An unclear column or a missing year is never guessed. If the print allows two answers, the statement is a reject.
 6. No page vanishes. Each one that isn't blank is in one record, in one reject, or listed as skipped.
+
+## Other rules
+- A statement's pages have to come in order, though they may run on into the next file, or be mixed with other customers' pages. A page that's printed twice makes its statement a reject.
+- Account numbers are compared as they're printed. A masked one, such as ****1234, needs a `customer` beside it.
+- A page that breaks off among its entries is a reject if the next sheet has entries or totals but no account and no page number.
+- A statement needs a period with a year, an opening balance and a closing balance. A balance that's brought forward before any entry can open it. A carried-forward line only closes it if its words are a `closing` label too.
+- A debit and a credit of the whole balance, on the two sides of a page break with no known carried-forward line, are taken for one in unknown words, and make a reject.
+- An amount has to show two decimal places. A minus, brackets, DR, DB, D or OD makes it a debit or an overdrawn balance, and a plus, CR or C a credit. Among plain debits, a minus is a reversal, which counts as a credit.
+- A clear heading is never overruled to make the totals agree, and a page's columns are never taken from another page's.
+- Unsigned amounts in one column are settled one by one only if there are at most 10 between two printed figures. A statement with more than 4,096 readings open at once is a reject. Beyond these, a match could be chance.
+- An entry with no date has the date above it. A second date or a reference before the description stays in the description.
+- Text between two amounts goes with the one above, unless the statement shows that its descriptions lead down to their amounts. If it shows both, it's a reject unless the labels say which.
+- Text that starts where descriptions do, and touches an entry, is part of it. If it stands apart it's a note, and other text is stripped.
+- Where the period allows several years, entries are taken to be in date order. A statement that prints no start reaches back one year from its date, unless its opening line, its first entry or a subtotal gives an earlier one.
+- A period's two-digit year is from 1950 to 2049.
