@@ -80,12 +80,12 @@ fn strike(edit line: List<Char>, text: Str) {
   var column = 0, rest = text
   while rest.next_char() is some(character) {
     match character {
-      ' ' | '\u{A0}' => column += 1
       '\t' => column += tab_width - column % tab_width
       '\r' => column = 0
       '\u{8}' => column = max(column - 1, 0)
       '\u{1B}' => skip_escape_sequence(edit rest)
       '\u{0}'..='\u{1F}' | '\u{7F}' => {}
+      _ if character.is_space() => column += 1
       else => {
         while line.size <= column { line.push(' ') }
         line[column] = overstruck(line[column], character)
