@@ -63,7 +63,7 @@ fn Printer.feed(edit self, count: Int) {
 fn Printer.eject(edit self) {
   var lines = @lines.map(line => line_text(line))
   @lines.clear()
-  last = lines.find_last_where(line => not line.is_empty()) else return
+  last = lines.find_last_where(line => not line.is_blank()) else return
   lines.truncate(last + 1)
   @sheet_count += 1
   @finished.push(Sheet { source: Source { file: @file, sheet: @sheet_count }, lines })
@@ -84,7 +84,7 @@ fn strike(edit line: List<Char>, text: Str) {
       '\r' => column = 0
       '\u{8}' => column = max(column - 1, 0)
       '\u{1B}' => skip_escape_sequence(edit rest)
-      '\u{0}'..='\u{1F}' | '\u{7F}' => {}
+      '\u{0}'..='\u{1F}' | '\u{7F}' | '\u{FEFF}' => {}
       _ if character.is_space() => column += 1
       else => {
         while line.size <= column { line.push(' ') }

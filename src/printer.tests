@@ -31,6 +31,7 @@ test "tabs, bold, underlining and printer commands leave text in its columns" {
 expect printed("12.00\r13") == "1\u{FFFD}.00"
 expect printed([0xA3, '5']) == "£5"
 expect printed([0x85]) == "" and printed("a\u{A0}b") == "a b"
+expect printed("\u{FEFF}\u{C}\u{FEFF}a") == "a"
 
 test "any bytes can be printed" (file: List<u8>, has_carriage_control: Bool) {
   for sheet in print_all(file, Setup { has_carriage_control }) {
