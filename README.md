@@ -46,7 +46,7 @@ Each line of the labels file is `NAME: WORDS`, as in [examples/labels.txt](examp
 There are also three settings: `dates: day first` or `month first`, which is required; `decimal: point` (the default) or `comma`; and `amounts: first line` or `last line`, for the line of a wrapped entry that has its amount, which is otherwise worked out.
 
 ## What's proved
-The program can't make a record without passing one check, which runs on every statement. That check is proved to let a statement through only if:
+Each statement goes through one last check before its record is written. That check is proved to let a statement through only if:
 - Its entries lead from its opening balance to its closing balance, and reproduce each total and running balance that was found, to the cent.
 - No line that was found to be a carried-forward line is part of an entry.
 - Its pages are numbered from 1 with no gap, they match any printed page count, and either such a count or the last page's words show that there are no more.
