@@ -125,3 +125,60 @@ test "a page that a stray form feed has split is a reject, even if the lost entr
   expect records_of(spooled([top, rest])).is_empty()
   expect records_of(spooled([top + "Closing balance  9.00", rest])).size == 1
 }
+
+// Shows each record's account, or else why the pages were rejected.
+fn verdicts_of(pages: [Text]) -> List<Text> {
+  outcomes_of(spooled(pages)).map(outcome => match outcome {
+    :accepted(record) => record.account
+    :rejected(reject, _) => reject.reason
+    :skipped(_) => "skipped"
+  })
+}
+
+// Prints a page whose table starts on line 6.
+fn northgate(account: Str, page: Str, rest: [Str], name: Str = "MRS A OKAFOR") -> Text {
+  """
+    NORTHGATE BANK                                         Page {page}
+
+    {name.pad_end(30)}Account number  {account}
+                                  Statement period  1 Jan 1999 to 31 Jan 1999
+
+    {rest.join("\n")}
+
+    """
+}
+
+const headings = "Date    Details                           Paid out    Paid in     Balance"
+const opening = "        Opening balance                                            100.00"
+const shop = "04 Jan  SHOP                                 10.00                  90.00"
+const carried = "        Balance carried forward                                     90.00"
+const brought = "        Balance brought forward                                     90.00"
+const pay = "20 Jan  PAY                                             50.00      140.00"
+const closing = "        Closing balance                                            140.00"
+
+const whole_table: [Str] = [headings, opening, shop, pay, closing]
+const first_half: [Str] = [headings, opening, shop, carried]
+const second_half: [Str] = [headings, brought, pay, closing]
+
+test "two accounts at one branch aren't duplicates" {
+  expect verdicts_of([
+    northgate("20-45-67    10023456", "1 of 1", whole_table),
+    northgate("20-45-67    10099999", "1 of 1", whole_table, "MR D PRYCE"),
+  ]) == ["20-45-67 10023456", "20-45-67 10099999"]
+}
+
+test "pages of accounts that differ in a suffix aren't put together" {
+  expect verdicts_of([
+    northgate("10023456  01", "1 of 2", first_half),
+    northgate("10023456  02", "2 of 2", second_half, "MR D PRYCE"),
+  ]) == ["missing_page", "missing_page"]
+}
+
+test "an address, a date or a branch beside an account isn't part of it" {
+  period = "Statement period  1 Jan 1999 to 31 Jan 1999\n\n"
+  expect verdicts_of([
+    "Page 1 of 3\nAccount number  10023456     14 MILL LANE\n{period}{first_half.join("\n")}",
+    "Page 2 of 3\nAccount number....10023456     31-01-99\n{period}{headings}\n{brought}\n{carried}",
+    "Page 3 of 3\nAccount number  Branch\n10023456        0412\n{period}{second_half.join("\n")}",
+  ]) == ["10023456"]
+}
