@@ -1,4 +1,4 @@
-import random
+import random { Rng }
 import ./bank { Original }
 import ./printer { Printer, Setup }
 import ./samples { labels_with }
@@ -181,4 +181,39 @@ test "an address, a date or a branch beside an account isn't part of it" {
     "Page 2 of 3\nAccount number....10023456     31-01-99\n{period}{headings}\n{brought}\n{carried}",
     "Page 3 of 3\nAccount number  Branch\n10023456        0412\n{period}{second_half.join("\n")}",
   ]) == ["10023456"]
+}
+
+const account_pieces: List<Text> = ["20-45-67", "10023456", "0412", "01", "7", "5-500", "A", "é"]
+const account_neighbors: List<Text> = ["", "14 MILL LANE", "A SMITH", "GB", "31-01-99", "1 Feb"]
+
+// Prints a page with the account beside its label or under it, with any gaps between its pieces,
+// and something else after them.
+fn with_account(edit rng: Rng, pieces: [Text], page: Str, rest: [Str]) -> Text {
+  var number = copy pieces[0]
+  for piece in pieces[1..] { number.add(" ".repeat(2 + rng.below(7)) + piece) }
+  gap = " ".repeat(4 + rng.below(5))
+  neighbor = rng.choice(account_neighbors) else panic("there are some")
+  width = max(number.char_count(), 6)
+  heading = match rng.below(3) {
+    0 => "THE NORTHGATE SAVINGS BANK OF LEEDS\nA/C No  {number}{gap}{neighbor}"
+    1 => "A/C No\n{number}{gap}{neighbor}"
+    else => "{"A/C No".pad_end(width)}{gap}Branch\n{number.pad_end(width)}{gap}0412"
+  }
+
+  "Page {page}\n{heading}\nStatement period January 1999\n\n{rest.join("\n")}"
+}
+
+test "every piece of an account is recorded, and tells its pages from another's" (seed: u32) {
+  var rng = random.new(seed)
+  mine = [Text("12345678")] + rng.sample(account_pieces, rng.below(5))
+  var theirs = copy mine
+  theirs[rng.below(mine.size)] = "99"
+
+  my_first = with_account(edit rng, mine, "1 of 2", first_half)
+  their_first = with_account(edit rng, theirs, "1 of 2", first_half)
+  my_second = with_account(edit rng, mine, "2 of 2", second_half)
+  their_second = with_account(edit rng, theirs, "2 of 2", second_half)
+  expect verdicts_of([my_first, their_second]) == ["missing_page", "missing_page"]
+  expect verdicts_of([my_first, their_first, my_second, their_second])
+    == [mine.join(" "), theirs.join(" ")]
 }
