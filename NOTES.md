@@ -17,10 +17,12 @@ SPEC.md comes with no sample print file, so these are decided on the safe side: 
 4. A missing page always makes the statement a reject.
 5. An unclear column or a missing year is never guessed. If the print allows two answers, the statement is a reject.
 6. No page vanishes. Each one that isn't blank is in one record, in one reject, or listed as skipped.
+7. Pages whose account numbers differ in any piece are never put together, or called duplicates. README.md says what a number's pieces are.
 
 ## Other rules
 - A statement's pages have to come in order, though they may run on into the next file, or be mixed with other customers' pages. A page that's printed twice makes its statement a reject.
 - Account numbers are compared as they're printed. A masked one, such as ****1234, needs a `customer` beside it.
+- A piece of an account number is only under another heading if the number is under its own label, and the piece is clear of that label. Text above a number that follows its label isn't a heading.
 - A page that breaks off among its entries is a reject if the next sheet has entries or totals but no account and no page number.
 - A statement needs a period with a year, an opening balance and a closing balance. A balance that's brought forward before any entry can open it. A carried-forward line only closes it if its words are a `closing` label too.
 - A debit and a credit of the whole balance, on the two sides of a page break with no known carried-forward line, are taken for one in unknown words, and make a reject.

@@ -45,6 +45,11 @@ Each line of the labels file is `NAME: WORDS`, as in [examples/labels.txt](examp
 
 There are also three settings: `dates: day first` or `month first`, which is required; `decimal: point` (the default) or `comma`; and `amounts: first line` or `last line`, for the line of a wrapped entry that has its amount, which is otherwise worked out.
 
+## Account numbers
+The print can't always show where a number ends, so there's one rule. The number runs to the first gap, which is two or more blanks. It takes any groups of three or more digits and dashes that are up to three blanks on. Then it takes each further piece that's up to eight blanks on, has a gap or the line's end after it, and is only digits and dashes, or one letter. It stops at such a piece if it reads as a date or stands under another heading. Each gap is recorded as one blank, as in `20-45-67 10023456`.
+
+**Accounts that differ only beyond that are taken for one.** That goes for a piece that's nine blanks away, for `AB`, `01A` or `****3456` after a gap, and for `1002 3456` or a sort code such as `12-03-45` after four blanks. Give a `customer` label if your print has those. An unrelated figure that fits the rule is taken as part of the number.
+
 ## What's proved
 Each statement goes through one last check before its record is written. That check is proved to let a statement through only if:
 - Its entries lead from its opening balance to its closing balance, and reproduce each total and running balance that was found, to the cent.

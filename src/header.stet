@@ -3,7 +3,7 @@ import json { Json }
 import ./dates { Period }
 import ./labels { Found, Kind, Labels }
 import ./lines { Line }
-import ./words { Word }
+import ./words { Span, Word }
 
 // Two pages are the same customer's only if all of this is equal.
 pub data Owner is Json { account: Text, customer: Text? = none }
@@ -22,12 +22,21 @@ pub table Unplaced | message: Str {
   two_page_numbers | "the page has more than one page number"
 }
 
+// Where a label's value may be printed.
+data Value {
+  words: [Word],              // From there to the end of the line.
+  headings: List<Span> = [],  // If it's under its label, that cell and the ones after it.
+}
+
+// The most blanks between two pieces of an account number.
+const max_account_gap = 8
+
 const continuation_keys: List<Text> = ["continued", "contd", "cont"]
 
 // Takes the lines that aren't part of an entry, since a description can name another account.
 pub fn read(lines: [Line], labels: Labels) -> Header {
   accounts = values(lines, :account, value => account_in(value, labels))
-  customers = values(lines, :customer, value => customer_in(value, labels))
+  customers = values(lines, :customer, value => customer_in(value.words, labels))
   var numbers = List<PageNumber>()
   for line in lines {
     for number in page_numbers(line) { numbers.push_unique(number) }
@@ -40,7 +49,7 @@ pub fn read(lines: [Line], labels: Labels) -> Header {
   page = numbers.first() else fail Unplaced.no_page_number
   if numbers.size > 1 { fail Unplaced.two_page_numbers }
 
-  periods = values(lines, :period, value => period_in(value, labels))
+  periods = values(lines, :period, value => period_in(value.words, labels))
   Header {
     owner: Owner { account, customer: customers.first() },
     page,
@@ -50,14 +59,17 @@ pub fn read(lines: [Line], labels: Labels) -> Header {
 }
 
 // Returns the different values that follow a label of this kind, or else stand under it.
-fn values<T: Equal + Copy + Owned>(lines: [Line], kind: Kind, parse: fn([Word]) -> T?) -> List<T> {
+fn values<T: Equal + Copy + Owned>(lines: [Line], kind: Kind, parse: fn(Value) -> T?) -> List<T> {
   var all = List<T>()
   for index, line in lines {
     for found in line.captions(kind) {
-      if parse(line.words[line.after(found)..]) is some(value) {
+      if parse(Value { words: line.words[line.after(found)..] }) is some(value) {
         all.push_unique(value)
       } else if line_below(lines, index, found) is some(below) {
-        if parse(below.under(line.span_of(found))) is some(value) { all.push_unique(value) }
+        headings = words.cell_spans(line.words[found.at..])
+        if parse(Value { words: below.under(line.span_of(found)), headings }) is some(value) {
+          all.push_unique(value)
+        }
       }
     }
   }
@@ -82,27 +94,45 @@ fn without_continued(value: [Word]) -> Text {
   words.text_of(value[..last + 1])
 }
 
-fn account_in(value: [Word], labels: Labels) -> Text? {
-  first = try value.first()
+fn account_in(value: Value, labels: Labels) -> Text? {
+  first = try value.words.first()
   if not first.has_digit() and not is_masked(first.text) { return none }
   if first.figure is not none { return none }
 
   // A date that's printed nearby would be the same for every customer. A sort code has dashes.
-  if dates.leading_date(value, labels.order) is not none and not is_number(first) { return none }
+  if dates.leading_date(value.words, labels.order) is not none and not is_number(first) {
+    return none
+  }
 
-  // A branch's code and the number after it may be a few blanks apart.
-  var end = words.cell_end(value, 0)
-  while value.get(end) is some(next)
-      and is_number(next)
-      and next.span.start - value[end - 1].span.end <= 3 {
+  // A branch's code and the number after it may be a few blanks apart, whatever follows them.
+  var end = words.cell_end(value.words, 0)
+  while value.words.get(end) is some(next) and is_number(next) and value.gap_before(end) <= 3 {
     end += 1
   }
 
-  without_continued(value[..end])
+  while value.has_further_piece(end, labels) { end += 1 }
+  without_continued(value.words[..end])
 }
 
-fn is_number(word: Word) -> Bool {
-  word.text.size >= 3 and word.text.bytes.all(byte => byte.is_digit() or byte == '-')
+// The print can't always show where an account number ends. README.md gives this rule's limits.
+fn Value.has_further_piece(self, at: Size, labels: Labels) -> Bool {
+  piece = @words.get(at) else return false
+  is_letter = piece.text.char_count() == 1 and not piece.is_ornament()
+  is_under_other =
+    @headings.find_where(heading => heading.overlaps(piece.span)) is some(over) and over > 0
+  (is_digits_and_dashes(piece.text) or is_letter)
+    and @gap_before(at) <= max_account_gap
+    and words.cell_end(@words, at) == at + 1
+    and dates.leading_date(@words[at..], labels.order) is none
+    and not is_under_other
+}
+
+fn Value.gap_before(self, at: Size) -> Int { @words[at].span.start - @words[at - 1].span.end }
+
+fn is_number(word: Word) -> Bool { word.text.size >= 3 and is_digits_and_dashes(word.text) }
+
+fn is_digits_and_dashes(text: Str) -> Bool {
+  text.bytes.all(byte => byte.is_digit() or byte == '-')
 }
 
 fn is_masked(account: Str) -> Bool {

@@ -20,6 +20,24 @@ test "a value follows its label or stands under it" {
   expect header.period == dates.parse_period("Dec 1998", :day_first)
 }
 
+fn account_of(text: Str) -> Text { header_of("Page 1\nA/C No {text}").owner.account }
+
+test account_of {
+  "1234        01"                              => "1234 01"
+  "1234         01"                             => "1234"
+  "20-45-67  1234 01"                           => "20-45-67 1234 01"
+  "1234  -  01  -"                              => "1234 - 01"
+  "1234    01    (continued)"                   => "1234 01"
+  "1234    56 78"                               => "1234"
+  "1234    01  140 MILL LANE"                   => "1234 01"
+  "1234  12-03-45"                              => "1234 12-03-45"
+  "1234    12-03-45"                            => "1234"
+  "1234    1999-01-31"                          => "1234"
+  "   Sort code\n1234          7"               => "1234"
+  "            Branch\n1234    01         0412" => "1234 01"
+  "   ---\n1234      01"                        => "1234 01"
+}
+
 test "labels inside sentences don't count" {
   header =
     header_of("Account number 1  Page 1\nQuote account number 2, and see page 4\nPage 2 has more")

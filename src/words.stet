@@ -61,6 +61,21 @@ pub fn cell_end(words: [Word], at: Size) -> Size {
   end
 }
 
+// Returns the columns of each cell that's more than punctuation.
+pub fn cell_spans(words: [Word]) -> List<Span> {
+  var spans = List<Span>(), at = 0
+  while at < words.size {
+    end = cell_end(words, at)
+    if not words[at..end].all(word => word.is_ornament()) {
+      spans.push(Span { start: words[at].span.start, end: words[end - 1].span.end })
+    }
+
+    at = end
+  }
+
+  spans
+}
+
 // An amount is one word, together with its currency sign and a mark such as CR. The bars between a
 // table's cells count as blanks.
 pub fn split(line: Str, notation: Notation) -> List<Word> {
