@@ -217,3 +217,11 @@ test "every piece of an account is recorded, and tells its pages from another's"
   expect verdicts_of([my_first, their_first, my_second, their_second])
     == [mine.join(" "), theirs.join(" ")]
 }
+
+test "pages with dotted or bulleted masks aren't given to anyone" {
+  expect verdicts_of([
+    northgate("...3456", "1 of 2", first_half),
+    northgate("...3456", "2 of 2", second_half, "MR D PRYCE"),
+    northgate("••••7788", "1 of 1", whole_table),
+  ]) == ["unplaced_page", "unplaced_page", "unplaced_page"]
+}
