@@ -225,3 +225,21 @@ test "pages with dotted or bulleted masks aren't given to anyone" {
     northgate("••••7788", "1 of 1", whole_table),
   ]) == ["unplaced_page", "unplaced_page", "unplaced_page"]
 }
+
+test "no mask passes for a whole number, wherever it is" {
+  mask = each("*", "X", "x", "#", "•", "\u{95}", "\u{FFFD}").repeat(each(2, 4))
+  shape = each("?3456", "? 3456", "?-3456", "?  ?  3456", "?          3456", "1002 ?", "10?56", "?")
+  expect verdicts_of([northgate(shape.replace("?", mask), "1 of 1", whole_table)])
+    == ["unplaced_page"]
+}
+
+test "dots mask a short number, and only lead to a long one" {
+  dots = ".".repeat(each(2, 3, 4, 9))
+  short = each("6", "3456", "34-56")
+  long = each("23456", "10023456", "1002 3456", "12-03-45")
+  expect verdicts_of([
+    northgate(each("", "20-45-67 ") + dots + short, "1 of 1", whole_table),
+    northgate(dots + long, "1 of 2", first_half),
+    northgate(long, "2 of 2", second_half),
+  ]) == ["unplaced_page", long]
+}
