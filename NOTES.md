@@ -21,7 +21,8 @@ SPEC.md comes with no sample print file, so these are decided on the safe side: 
 
 ## Other rules
 - A statement's pages have to come in order, though they may run on into the next file, or be mixed with other customers' pages. A page that's printed twice makes its statement a reject.
-- Account numbers are compared as they're printed. A masked one, such as ****1234, needs a `customer` beside it.
+- Account numbers are compared as they're printed. A leader of dots isn't part of one, even where it masks it: ....3456 is recorded as 3456.
+- A mask may be one blank after its digits, as in 1002 ••••, and dots may follow a sort code, as in 20-45-67 ...3456. A single mark that stands apart, as in "Account # 1234", isn't a mask, unless it's a star before the number, or a bullet before at most four digits. Nor is a frame around the line.
 - A piece of an account number is only under another heading if the number is under its own label, and the piece is clear of that label. Text above a number that follows its label isn't a heading.
 - A page that breaks off among its entries is a reject if the next sheet has entries or totals but no account and no page number.
 - A statement needs a period with a year, an opening balance and a closing balance. A balance that's brought forward before any entry can open it. A carried-forward line only closes it if its words are a `closing` label too.

@@ -50,6 +50,8 @@ The print can't always show where a number ends, so there's one rule. The number
 
 **Accounts that differ only beyond that are taken for one.** That goes for a piece that's nine blanks away, for `AB`, `01A` or `****3456` after a gap, and for `1002 3456` or a sort code such as `12-03-45` after four blanks. Give a `customer` label if your print has those. An unrelated figure that fits the rule is taken as part of the number.
 
+A page whose number is masked needs a `customer`, or it's an `unplaced_page`. The known masks are `*`, `#`, `xx`, `XX`, the bullet `•`, characters that were struck over, and two or more dots (or `…`) straight before the last four digits or fewer, as in `...3456`. Dots before a longer number are only a leader. Any other mask, such as `x3456` or `... 3456`, passes for a whole number.
+
 ## What's proved
 Each statement goes through one last check before its record is written. That check is proved to let a statement through only if:
 - Its entries lead from its opening balance to its closing balance, and reproduce each total and running balance that was found, to the cent.

@@ -238,8 +238,9 @@ test "dots mask a short number, and only lead to a long one" {
   short = each("6", "3456", "34-56")
   long = each("23456", "10023456", "1002 3456", "12-03-45")
   expect verdicts_of([
-    northgate(each("", "20-45-67 ") + dots + short, "1 of 1", whole_table),
+    northgate(dots + short, "1 of 1", whole_table),
+    northgate("20-45-67 " + dots.first_bytes(7) + short, "1 of 1", whole_table),
     northgate(dots + long, "1 of 2", first_half),
     northgate(long, "2 of 2", second_half),
-  ]) == ["unplaced_page", long]
+  ]) == ["unplaced_page", "unplaced_page", long]
 }

@@ -3,6 +3,7 @@ import json { Json }
 import ./dates { Period }
 import ./labels { Found, Kind, Labels }
 import ./lines { Line }
+import ./masks
 import ./words { Span, Word }
 
 // Two pages are the same customer's only if all of this is equal.
@@ -25,8 +26,11 @@ pub table Unplaced | message: Str {
 // Where a label's value may be printed.
 data Value {
   words: [Word],              // From there to the end of the line.
+  before: [Word] = [],        // If it follows its label, the rest of that line.
   headings: List<Span> = [],  // If it's under its label, that cell and the ones after it.
 }
+
+data Account { number: Text, is_masked: Bool }
 
 // The most blanks between two pieces of an account number.
 const max_account_gap = 8
@@ -44,14 +48,20 @@ pub fn read(lines: [Line], labels: Labels) -> Header {
 
   if accounts.is_empty() and numbers.is_empty() { fail Unplaced.no_header }
   account = accounts.first() else fail Unplaced.no_account
-  if accounts.size > 1 or customers.size > 1 { fail Unplaced.two_customers }
-  if is_masked(account) and customers.is_empty() { fail Unplaced.masked_account }
+  if accounts.any(other => other.number != account.number) or customers.size > 1 {
+    fail Unplaced.two_customers
+  }
+
+  if accounts.any(other => other.is_masked) and customers.is_empty() {
+    fail Unplaced.masked_account
+  }
+
   page = numbers.first() else fail Unplaced.no_page_number
   if numbers.size > 1 { fail Unplaced.two_page_numbers }
 
   periods = values(lines, :period, value => period_in(value.words, labels))
   Header {
-    owner: Owner { account, customer: customers.first() },
+    owner: Owner { account: account.number, customer: customers.first() },
     page,
     period: periods.first_where(period => period.start is not none) else periods.first(),
     says_last: lines.any(line => not line.captions(:last_page).is_empty()),
@@ -63,7 +73,8 @@ fn values<T: Equal + Copy + Owned>(lines: [Line], kind: Kind, parse: fn(Value) -
   var all = List<T>()
   for index, line in lines {
     for found in line.captions(kind) {
-      if parse(Value { words: line.words[line.after(found)..] }) is some(value) {
+      at = line.after(found)
+      if parse(Value { words: line.words[at..], before: line.words[..at] }) is some(value) {
         all.push_unique(value)
       } else if line_below(lines, index, found) is some(below) {
         headings = words.cell_spans(line.words[found.at..])
@@ -94,24 +105,33 @@ fn without_continued(value: [Word]) -> Text {
   words.text_of(value[..last + 1])
 }
 
-fn account_in(value: Value, labels: Labels) -> Text? {
+fn account_in(value: Value, labels: Labels) -> Account? {
   first = try value.words.first()
-  if not first.has_digit() and not is_masked(first.text) { return none }
+  if not first.has_digit() and not masks.is_in(first.text) { return none }
   if first.figure is not none { return none }
 
   // A date that's printed nearby would be the same for every customer. A sort code has dashes.
-  if dates.leading_date(value.words, labels.order) is not none and not is_number(first) {
-    return none
-  }
+  is_date = dates.leading_date(value.words, labels.order) is not none
+  if is_date and not is_number(masks.without_leader(first.text)) { return none }
+
+  printed = masks.at_end(value.before) + value.words[..value.account_end(labels)]
+  number = without_continued(printed)
+  is_masked = masks.is_in(number) or masks.is_beside(printed, value.before)
+  Account { number: if is_masked { number } else { masks.without_leader(number) }, is_masked }
+}
+
+fn Value.account_end(self, labels: Labels) -> Size {
+  // A mask may stand apart from the digits that it leaves.
+  shown = @words.find_where(word => not word.is_ornament()) else 0
+  var end = words.cell_end(@words, if is_number(@words[shown].text) { shown } else { 0 })
 
   // A branch's code and the number after it may be a few blanks apart, whatever follows them.
-  var end = words.cell_end(value.words, 0)
-  while value.words.get(end) is some(next) and is_number(next) and value.gap_before(end) <= 3 {
+  while @words.get(end) is some(next) and is_number(next.text) and @gap_before(end) <= 3 {
     end += 1
   }
 
-  while value.has_further_piece(end, labels) { end += 1 }
-  without_continued(value.words[..end])
+  while @has_further_piece(end, labels) { end += 1 }
+  end
 }
 
 // The print can't always show where an account number ends. README.md gives this rule's limits.
@@ -129,14 +149,10 @@ fn Value.has_further_piece(self, at: Size, labels: Labels) -> Bool {
 
 fn Value.gap_before(self, at: Size) -> Int { @words[at].span.start - @words[at - 1].span.end }
 
-fn is_number(word: Word) -> Bool { word.text.size >= 3 and is_digits_and_dashes(word.text) }
+fn is_number(text: Str) -> Bool { text.size >= 3 and is_digits_and_dashes(text) }
 
 fn is_digits_and_dashes(text: Str) -> Bool {
   text.bytes.all(byte => byte.is_digit() or byte == '-')
-}
-
-fn is_masked(account: Str) -> Bool {
-  ["*", "xx", "XX", "#", "\u{FFFD}"].any(mask => account.contains(mask))
 }
 
 fn customer_in(value: [Word], labels: Labels) -> Text? {

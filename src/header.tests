@@ -63,5 +63,38 @@ test "a masked account needs a customer beside it" {
   expect header_of(text, "customer: Name").owner.customer == "A SMITH"
 }
 
+test "a masked number is recorded with its mask, unless that's a leader" {
+  (printed, recorded) = each(
+    ("...3456", "...3456"),
+    ("…3456", "…3456"),
+    ("......3456", "3456"),
+    (": ••••  ••••  7788", "•••• •••• 7788"),
+    ("\n•••• 7788", "•••• 7788"),
+    ("\n....3456", "3456"),
+  )
+
+  text = "Page 1   Name A\nA/C No {printed}"
+  expect header_of(text) fails :masked_account
+  expect header_of(text, "customer: Name").owner.account == recorded
+}
+
+expect header_of("A/C No 3456   Page 1\nA/C No....3456") fails :masked_account
+expect header_of("A/C No • 7788   Page 1") fails :masked_account
+expect account_of("• 10023456") == "10023456"
+
+test "punctuation around a whole number isn't a mask" {
+  line = each(
+    "A/C No # 1234",
+    "A/C No. 1234",
+    "A/C No ...... 1234",
+    "A/C No 1234 *",
+    "A/C No 1234......Leeds",
+    "A/C No 1234 *** continued ***",
+    "*** A/C No 1234 ******",
+  )
+
+  expect header_of("Page 1\n{line}").owner.account == "1234"
+}
+
 expect header_of("A/C No 1   Page 1\nStatement period 1 Dec 1998 to 1 Jan 19Q9").period is none
 expect header_of("A/C No 1   Page 1\n*** End of statement ***").says_last

@@ -11,7 +11,8 @@ pub data Word {
   text: Text,
   key: Text,  // Its letters and digits in lower case, which is what labels are compared with.
   span: Span,
-  starts_cell: Bool,  // It's first on its line, or follows two or more blanks.
+  starts_cell: Bool,             // It's first on its line, or follows two or more blanks.
+  follows_leader: Bool = false,  // Those blanks were printed as dots, right up to it.
   figure: Figure? = none,
 }
 
@@ -79,7 +80,7 @@ pub fn cell_spans(words: [Word]) -> List<Span> {
 // An amount is one word, together with its currency sign and a mark such as CR. The bars between a
 // table's cells count as blanks.
 pub fn split(line: Str, notation: Notation) -> List<Word> {
-  pieces = split_at_blanks(blank_leaders(line).replace("|", " ").replace("│", " "))
+  pieces = split_at_blanks(line.replace("|", " ").replace("│", " "))
   var words = List<Word>(), at = 0
   while at < pieces.size {
     if figure_at(pieces, at, notation) is some((word, end)) {
@@ -108,7 +109,8 @@ fn blank_leaders(line: Str) -> Text {
 }
 
 // A colon after a letter ends a word too, as in "Account:12345678".
-fn split_at_blanks(line: Str) -> List<Word> {
+fn split_at_blanks(printed: Str) -> List<Word> {
+  line = blank_leaders(printed)
   var words = List<Word>(), at = 0, column = 0
   while at < line.size {
     first = line.bytes.skip(at, " ")
@@ -123,7 +125,15 @@ fn split_at_blanks(line: Str) -> List<Word> {
     start = column + first - at
     column = start + text.char_count()
     starts_cell = at == 0 or first - at >= 2
-    words.push(Word { text, key: key_of(text), span: Span { start, end: column }, starts_cell })
+    follows_leader = first > 0 and printed[first - 1] == '.'
+    words.push(Word {
+      text,
+      key: key_of(text),
+      span: Span { start, end: column },
+      starts_cell,
+      follows_leader,
+    })
+
     at = end
   }
 
