@@ -1,5 +1,6 @@
 import random { Rng }
 import ./bank { Original }
+import ./ledger { Place }
 import ./printer { Printer, Setup }
 import ./samples { labels_with }
 
@@ -243,4 +244,40 @@ test "dots mask a short number, and only lead to a long one" {
     northgate(dots + long, "1 of 2", first_half),
     northgate(long, "2 of 2", second_half),
   ]) == ["unplaced_page", "unplaced_page", long]
+}
+
+const standing_order = "04 Jan  STANDING ORDER TO                    10.00                  90.00"
+const lettings = "        RIVERSIDE LETTINGS"
+const closing_90 = "        Closing balance                                             90.00"
+const telephone = "   *** Telephone banking: call 0345 000 111 ***"
+
+// Page 1 ends with a standing order, and these are the pages after it.
+fn after_standing_order(later: [List<Text>]) -> List<Text> {
+  count = later.size + 1
+  var pages =
+    [northgate("10023456", "1 of {count}", [headings, opening, standing_order])] + List<Text>()
+  for rest in later {
+    pages.push(northgate("10023456", "{pages.size + 1} of {count}", rest.map(line => line[..])))
+  }
+
+  pages
+}
+
+// Shows each entry and then each note, with its pages and lines.
+fn contents_of(pages: [Text]) -> List<Text> {
+  [record] = records_of(spooled(pages)) else return verdicts_of(pages)
+  record.entries.map(entry => "{entry.description} {entry.amount} at {shown(entry.lines)}")
+    + record.notes.map(note => "note {note.text} at {shown(note.lines)}")
+}
+
+fn shown(places: [Place]) -> Text { places.map(place => "{place.page}:{place.line}").join(" ") }
+
+test "a description may end on a page that has nothing else but the closing balance" {
+  expect contents_of(after_standing_order([[lettings, closing_90]]))
+    == ["STANDING ORDER TO RIVERSIDE LETTINGS -10.00 at 1:8 2:6"]
+}
+
+test "text that stands alone above a later page's first entry is a note" {
+  expect contents_of(after_standing_order([[lettings, "", telephone, "", pay, closing]]))
+    == ["STANDING ORDER TO -10.00 at 1:8", "PAY 50.00 at 2:10", "note RIVERSIDE LETTINGS at 2:6"]
 }
