@@ -281,3 +281,46 @@ test "text that stands alone above a later page's first entry is a note" {
   expect contents_of(after_standing_order([[lettings, "", telephone, "", pay, closing]]))
     == ["STANDING ORDER TO -10.00 at 1:8", "PAY 50.00 at 2:10", "note RIVERSIDE LETTINGS at 2:6"]
 }
+
+// Leaves out the column headings and the brought-forward line of every page but the first.
+fn with_bare_pages(original: Original) -> Text {
+  later = original.pages[1..].map(page => {
+    page.lines()
+      .filter(line => not line.contains("Brought") and not line.contains("Details"))
+      .join("\n")
+  })
+
+  spooled(original.pages[..1] + later)
+}
+
+test "most statements whose later pages are bare are accepted" {
+  files = List.filled_by(100, seed => with_bare_pages(made_up(u32(seed))))
+  expect files.count(file => records_of(file).size == 1) >= 80
+}
+
+test "no word of a description is lost on a bare page" (seed: u32) {
+  original = made_up(seed)
+  for record in records_of(with_bare_pages(original)) {
+    expect record.entries.map(entry => entry.amount.units)
+      == original.transactions.map(real => real.cents)
+    kept = record.entries.map(entry => entry.description) + record.notes.map(note => note.text)
+    printed = original.transactions.flat_map(real => real.description)
+    expect kept.join(" ").words().list().sorted() == printed.join(" ").words().list().sorted()
+  }
+}
+
+test "a description may end above any foot of a page, whatever is around it" {
+  above = each("", "{telephone}\n", "        Continued overleaf\n")
+  total = each("", "        Page total                            0.00       0.00\n")
+  below = each("", "\n\nOverdraft limit      500.00", "\n        Thank you for your custom")
+  text = "{above}{lettings}\n          LEEDS\n{total}"
+  pages = if each(true, false) {
+    after_standing_order([[text + closing_90 + below]])
+  } else {
+    after_standing_order([[text + carried + below], [closing_90]])
+  }
+
+  line = 6 + above.count("\n")
+  expect contents_of(pages)
+    == ["STANDING ORDER TO RIVERSIDE LETTINGS LEEDS -10.00 at 1:8 2:{line} 2:{line + 1}"]
+}
