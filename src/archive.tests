@@ -252,12 +252,12 @@ const closing_90 = "        Closing balance                                     
 const telephone = "   *** Telephone banking: call 0345 000 111 ***"
 
 // Page 1 ends with a standing order, and these are the pages after it.
-fn after_standing_order(later: [List<Text>]) -> List<Text> {
+fn after_standing_order(later: [List<Str>]) -> List<Text> {
   count = later.size + 1
   var pages =
     [northgate("10023456", "1 of {count}", [headings, opening, standing_order])] + List<Text>()
   for rest in later {
-    pages.push(northgate("10023456", "{pages.size + 1} of {count}", rest.map(line => line[..])))
+    pages.push(northgate("10023456", "{pages.size + 1} of {count}", rest))
   }
 
   pages
@@ -280,6 +280,63 @@ test "a description may end on a page that has nothing else but the closing bala
 test "text that stands alone above a later page's first entry is a note" {
   expect contents_of(after_standing_order([[lettings, "", telephone, "", pay, closing]]))
     == ["STANDING ORDER TO -10.00 at 1:8", "PAY 50.00 at 2:10", "note RIVERSIDE LETTINGS at 2:6"]
+}
+
+test "other text on a bare page stays out of the description" {
+  text = each(
+    "RIVERSIDE LETTINGS",
+    "          RIVERSIDE LETTINGS",
+    "        RIVERSIDE LETTINGS\n",
+    "        *** SAVE WITH US ***",
+    "        Account number 10023456",
+    "        End of statement",
+  )
+
+  expect contents_of(after_standing_order([[text, closing_90]]))
+    == ["STANDING ORDER TO -10.00 at 1:8"]
+}
+
+test "a page's heading, a first page and a page that brings a balance forward give no such text" {
+  plain: List<Text> = ["STANDING ORDER TO -10.00 at 1:8"]
+  pages = after_standing_order([[lettings, closing_90]])
+  expect contents_of([pages[0], pages[1].replace("1999\n\n", "1999\n")]) == plain
+  expect contents_of([pages[0], "\n{lettings}\n\n" + pages[1].replace(lettings, "")]) == plain
+  expect contents_of(after_standing_order([[lettings, "", brought, pay, closing]]))
+    == ["STANDING ORDER TO -10.00 at 1:8", "PAY 50.00 at 2:9"]
+  expect contents_of([northgate("1", "1 of 1", [opening, lettings, "", shop, closing_90])])
+    == ["SHOP -10.00 at 1:9"]
+  quiet = [opening, "        No transactions", closing_90.replace(" 90.00", "100.00")]
+  expect contents_of([northgate("1", "1 of 1", quiet)]).is_empty()
+}
+
+test "a note doesn't come between an entry and its amount on the next page" {
+  expect contents_of([
+    northgate("1", "1 of 2", [headings, opening, "04 Jan  CARD PAYMENT"]),
+    northgate("1", "2 of 2", [
+      lettings,
+      "        LEEDS",
+      "",
+      shop.replace("04 Jan", "      "),
+      closing_90,
+    ]),
+  ]) == ["CARD PAYMENT SHOP -10.00 at 1:8 2:9", "note RIVERSIDE LETTINGS LEEDS at 2:6 2:7"]
+}
+
+test "an entry may start above a bare page's total, and have its amount on the next page" {
+  total = "        Page total                            0.00       0.00"
+  amount = pay.replace("20 Jan  PAY", "        LTD")
+  expect contents_of(after_standing_order([
+    [lettings, "20 Jan  HARTLEY", total, carried],
+    [amount, closing],
+  ])) == ["STANDING ORDER TO RIVERSIDE LETTINGS -10.00 at 1:8 2:6", "HARTLEY LTD 50.00 at 2:7 3:6"]
+}
+
+test "advertising that lines up with an amount in the footer is still stripped" {
+  advert = "See page 9 of our leaflet"
+  undated = pay.replace("20 Jan", "      ")
+  foot = carried.replace(" 90.00", "140.00") + "\n\nOverdraft limit      500.00"
+  expect contents_of(after_standing_order([[advert, "", undated, "", advert, "", foot], [closing]]))
+    == ["STANDING ORDER TO -10.00 at 1:8", "PAY 50.00 at 2:8"]
 }
 
 // Leaves out the column headings and the brought-forward line of every page but the first.
@@ -310,7 +367,8 @@ test "no word of a description is lost on a bare page" (seed: u32) {
 }
 
 test "a description may end above any foot of a page, whatever is around it" {
-  above = each("", "{telephone}\n", "        Continued overleaf\n")
+  above =
+    each("", "{telephone}\n", "***  Borrow  900.00  today  ***\n\n", "        Continued overleaf\n")
   total = each("", "        Page total                            0.00       0.00\n")
   below = each("", "\n\nOverdraft limit      500.00", "\n        Thank you for your custom")
   text = "{above}{lettings}\n          LEEDS\n{total}"

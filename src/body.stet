@@ -13,6 +13,7 @@ pub data Body {
   rows: List<Row> = [],
   row_pages: List<Int> = [],  // The page number of each row.
   layouts: List<Layout> = [],
+  loose_rows: List<(Place, Row)> = [],
   summaries: List<(Place, Summary)> = [],
   page_count: Size,
 }
@@ -30,6 +31,10 @@ pub fn of(pages: [Page]) -> Body {
       body.rows.extend(part.rows)
       body.row_pages.grow_to(body.rows.size, page.number())
       body.layouts.push(Layout { headings: part.headings, first, end: body.rows.size })
+    }
+
+    for row in page.loose_rows {
+      body.loose_rows.push((Place { page: page.number(), line: row.line }, row))
     }
 
     for summary in page.summaries {

@@ -19,7 +19,7 @@ pub data Geometry {
 const date_slack = 2
 
 // How far a wrapped line may be indented past its description.
-const max_indent = 4
+pub const max_indent = 4
 
 // A description may follow a second date and a code such as DD, and wrap under its own cell.
 const margins_per_line = 3

@@ -68,6 +68,14 @@ pub fn read(lines: [Line], labels: Labels) -> Header {
   }
 }
 
+// Returns true if the lines give an account, a customer, a period or a page number.
+pub fn is_on(lines: [Line], labels: Labels) -> Bool {
+  lines.any(line => not page_numbers(line).is_empty())
+    or not values(lines, :account, value => account_in(value, labels)).is_empty()
+    or not values(lines, :customer, value => customer_in(value.words, labels)).is_empty()
+    or not values(lines, :period, value => period_in(value.words, labels)).is_empty()
+}
+
 // Returns the different values that follow a label of this kind, or else stand under it.
 fn values<T: Equal + Copy + Owned>(lines: [Line], kind: Kind, parse: fn(Value) -> T?) -> List<T> {
   var all = List<T>()

@@ -3,12 +3,13 @@ import ./header { Header, Unplaced }
 import ./labels { Labels }
 import ./lines
 import ./printer { Sheet }
-import ./rows { Summary, Table }
+import ./rows { Row, Summary, Table }
 
 pub data Page {
   sheet: Sheet,
   header: Header,
   tables: List<Table> = [],
+  loose_rows: List<Row> = [],
   summaries: List<Summary> = [],
   carried_lines: List<Int> = [],
   damaged_line: Int? = none,
@@ -32,6 +33,7 @@ pub fn read(sheet: Sheet, labels: Labels) -> Reading {
     sheet,
     header: page_header,
     tables: take contents.tables,
+    loose_rows: take contents.loose_rows,
     summaries: take contents.summaries,
     carried_lines: take contents.carried_lines,
     damaged_line: contents.damaged_line,

@@ -1,4 +1,6 @@
 // Picks a page's table rows out from among its headings, summaries and advertising.
+part bare_pages
+
 import time { Date }
 import ./dates { Period, PrintedDate }
 import ./geometry { Geometry, Heading }
@@ -29,6 +31,7 @@ pub data Summary { kind: Kind, line: Int, amount: Money, date: Date? }
 
 pub data Contents {
   tables: List<Table> = [],
+  loose_rows: List<Row> = [],  // Text above the tables that's kept, but is never part of an entry.
   summaries: List<Summary> = [],
   carried_lines: List<Int> = [],
   damaged_line: Int? = none,
@@ -48,7 +51,7 @@ pub fn read(page: [Line], labels: Labels) -> Contents {
   for index, line in page {
     next_headings = geometry.headings_on(line)
     if not next_headings.is_empty() {
-      contents.add_section(section, headings, is_last: false)
+      contents.add_section(section, headings, labels, is_last: false)
       contents.outside.push(line)
       section.clear()
       headings = next_headings
@@ -61,7 +64,7 @@ pub fn read(page: [Line], labels: Labels) -> Contents {
     section.push(Marked { line, totals: printed, is_ignored })
   }
 
-  contents.add_section(section, headings, is_last: true)
+  contents.add_section(section, headings, labels, is_last: true)
   contents
 }
 
@@ -70,10 +73,20 @@ fn Marked.could_be_item(self) -> Bool {
   @totals.is_empty() and not @is_ignored and not is_page_number
 }
 
+fn Marked.has_amount(self) -> Bool {
+  @could_be_item() and not is_boxed(@line) and geometry.has_amount(@line.words)
+}
+
 fn Marked.ends_table(self) -> Bool { @line.starts_with(:table_end) }
 
 // A section is what's under one line of headings, or above the first.
-fn Contents.add_section(edit self, section: [Marked], headings: [Heading], is_last: Bool) {
+fn Contents.add_section(
+  edit self,
+  section: [Marked],
+  headings: [Heading],
+  labels: Labels,
+  is_last: Bool,
+) {
   end = if @has_ended {
     0
   } else {
@@ -81,10 +94,26 @@ fn Contents.add_section(edit self, section: [Marked], headings: [Heading], is_la
   }
 
   (shape, start) = locate_table(section[..end], headings, is_last)
+  is_bare = is_last and headings.is_empty() and is_later_page(section)
+  if is_bare {
+    @loose_rows = loose_rows(section[..end], start, shape, labels)
+  }
+
+  (rest_start, rest_end) = if is_bare and not has_entries(section[..end], shape) {
+    description_rest(section[..end], shape, labels) else (0, 0)
+  } else {
+    (0, 0)
+  }
+
   var rows = List<Row>(), state = State.above, touches = false
   for index, marked in section {
     if index == end { state = :ended } else if index == start and start < end { state = :inside }
     line = marked.line
+    if rest_start <= index < rest_end {
+      rows.push(item_row(line, shape, touches: true))
+      continue
+    }
+
     is_subheading = index == 0 and continues_headings(line, headings)
     if marked.could_be_item() and not is_subheading and is_item(line, shape, state) {
       is_first = not rows.any(row => row.kind is :item) and not @has_items()
@@ -149,7 +178,9 @@ fn last_balance(section: [Marked]) -> Size? {
   is_balance =
     section.map(marked => marked.totals.any(total => total.kind is :opening | :carried | :closing))
   last = try is_balance.find_last_where(is_one => is_one)
-  if is_balance[..last].has(true) or section[last].totals.any(total => total.kind is :closing) {
+  follows_amount =
+    is_balance[..last].has(true) or section[..last].any(marked => marked.has_amount())
+  if follows_amount or section[last].totals.any(total => total.kind is :closing) {
     last
   } else {
     none
@@ -190,8 +221,11 @@ fn is_item(line: Line, shape: Geometry, state: State) -> Bool {
   if shape.is_dated(line) { return true }
   if state is :paused { return false }
   if geometry.text_starts(line.words).is_empty() { return true }
-  is_boxed = line.words[0].is_ornament() and line.words[line.words.size - 1].is_ornament()
-  shape.is_aligned(line) and not is_boxed
+  shape.is_aligned(line) and not is_boxed(line)
+}
+
+fn is_boxed(line: Line) -> Bool {
+  line.words.first()?.is_ornament() == true and line.words.last()?.is_ornament() == true
 }
 
 // Headings can take a second line, as when "($)" is printed under each column of amounts.

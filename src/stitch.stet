@@ -28,7 +28,7 @@ pub data Stitched { drafts: List<Draft> = [], notes: List<Note> = [] }
 data Piece { place: Place, date: PrintedDate?, text: Text, movement: Movement?, balance: Money? }
 
 pub fn stitch(body: Body, meanings: [Meaning], amount_line: AmountLine?) -> Stitched {
-  var stitched = Stitched {}
+  var stitched = Stitched { notes: loose_notes(body) }
   blocks = blocks_of(body, meanings, edit stitched.notes)
   style = amount_line else evident_style(blocks)
 
@@ -56,6 +56,21 @@ pub fn stitch(body: Body, meanings: [Meaning], amount_line: AmountLine?) -> Stit
 
   stitched.notes.sort_by(note => (note.lines[0].page, note.lines[0].line))
   stitched
+}
+
+fn loose_notes(body: Body) -> List<Note> {
+  var notes = List<Note>()
+  for (place, row) in body.loose_rows {
+    text = words.text_of(row.words)
+    if row.touches and edit notes.last() is some(note) {
+      note.text.add(" {text}")
+      note.lines.push(place)
+    } else {
+      notes.push(Note { text, lines: [place] })
+    }
+  }
+
+  notes
 }
 
 // Returns the last date that's printed before the first entry.
