@@ -382,3 +382,12 @@ test "a description may end above any foot of a page, whatever is around it" {
   expect contents_of(pages)
     == ["STANDING ORDER TO RIVERSIDE LETTINGS LEEDS -10.00 at 1:8 2:{line} 2:{line + 1}"]
 }
+
+test "a total with a count of items is checked" {
+  wrong = ["", "Total paid out (2 items)   11.00"]
+  right = ["", "Total paid out (1 item)   10.00", "Total paid in 1 item      50.00"]
+  expect verdicts_of([
+    northgate("10023456", "1 of 1", whole_table + wrong),
+    northgate("10099999", "1 of 1", whole_table + right, "MR D PRYCE"),
+  ]) == ["totals_differ", "10099999"]
+}
