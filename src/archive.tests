@@ -391,3 +391,34 @@ test "a total with a count of items is checked" {
     northgate("10099999", "1 of 1", whole_table + right, "MR D PRYCE"),
   ]) == ["totals_differ", "10099999"]
 }
+
+// Each is a total's label, and the rest of its line when it's right.
+const labelled_totals: List<(Text, Text)> = [
+  ("Total paid out", "10.00"),
+  ("Total paid in", "50.00"),
+  ("Totals", "10.00      50.00"),
+  ("Page total", "10.00      50.00"),
+  ("Subtotal", "10.00      50.00"),
+  ("Closing balance", "                      140.00"),
+]
+
+test "every total is checked, whatever count follows its label" {
+  (label, amounts) = each(labelled_totals)
+  count = each(
+    "",
+    " (2 items)",
+    " 1 item",
+    "   7 ITEMS",
+    ": (  12 Items )",
+    "(3 items):",
+    " 1,234 items",
+    " (1998 items)",
+  )
+  line = "        {label}{count}".pad_end(45) + amounts
+  statement = [headings, opening, shop, pay, line, closing]
+  expect contents_of([northgate("1", "1 of 1", statement)])
+    == ["SHOP -10.00 at 1:8", "PAY 50.00 at 1:9"]
+
+  wrong = [headings, opening, shop, pay, line.trim_suffix("0") + "1", closing]
+  expect verdicts_of([northgate("1", "1 of 1", wrong)]) == ["totals_differ"]
+}
