@@ -18,6 +18,7 @@ SPEC.md comes with no sample print file, so these are decided on the safe side: 
 5. An unclear column or a missing year is never guessed. If the print allows two answers, the statement is a reject.
 6. No page vanishes. Each one that isn't blank is in one record, in one reject, or listed as skipped.
 7. Pages whose account numbers differ in any piece are never put together, or called duplicates. README.md says what a number's pieces are.
+8. A statement that disagrees with a labelled total is never accepted.
 
 ## Other rules
 - A statement's pages have to come in order, though they may run on into the next file, or be mixed with other customers' pages. A page that's printed twice makes its statement a reject.

@@ -28,7 +28,7 @@ A debit is negative. `balance` is there if one was printed. `inferred` means tha
 A `reason` is one of missing_page, miscounted_pages, unplaced_page, totals_differ, missing_balance, unreadable, bad_date, ambiguous, carried_forward and duplicate.
 
 ## Labels
-Each line of the labels file is `NAME: WORDS`, as in [examples/labels.txt](examples/labels.txt). Repeat a name for each wording that the bank used. Case and punctuation don't count. A value may follow its label or stand under it. **A total is only checked if you give its whole wording,** apart from dates and words such as "for this period".
+Each line of the labels file is `NAME: WORDS`, as in [examples/labels.txt](examples/labels.txt). Repeat a name for each wording that the bank used. Case and punctuation don't count. A value may follow its label or stand under it. **A total is only checked if you give its whole wording,** apart from dates, words such as "for this period", and a count such as "(2 items)" or "1 item". The count itself isn't checked.
 
 | Name | The words that are printed |
 |-|-|

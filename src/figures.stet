@@ -66,6 +66,10 @@ fn split_mark(text: Str) -> (Str, Mark) {
 
 pub fn is_digits(text: Str) -> Bool { text.bytes.all(byte => byte.is_digit()) }
 
+pub fn is_whole_number(text: Str, notation: Notation) -> Bool {
+  not text.is_empty() and ungrouped(text, notation) is not none
+}
+
 // Requiring groups of three keeps a date such as 15.12.98 from being read as an amount.
 fn ungrouped(whole: Str, notation: Notation) -> Text? {
   if is_digits(whole) { return whole }

@@ -1,8 +1,9 @@
 // Finds the lines on which a statement prints its balances and totals.
 import ./dates { Period }
+import ./figures
 import ./labels { Found, Kind, Labels }
 import ./lines { Line }
-import ./words { Word }
+import ./words { Span, Word }
 
 // A label with its amounts, such as "Subtotal for March 1998   12.00   30.00".
 pub data Printed {
@@ -53,22 +54,29 @@ fn carried_at(line: Line, found: Found, labels: Labels) -> Printed? {
   printed_with(:carried, amounts_at(rest[first..]), line, labels)
 }
 
-// Only dates and the like may share the label's cell, so "TOTAL FUEL STOP" is still a description.
+// Only dates, counts and the like may share the label's cell, so "TOTAL FUEL STOP" is still a
+// description.
 fn total_at(line: Line, found: Found, below: read Line?, labels: Labels) -> Printed? {
-  before = line.words[line.cell_start(found.at)..found.at]
+  before = without_counts(line.words[line.cell_start(found.at)..found.at], labels)
   lead = before.find_last_where(word => word.figure is not none).map(at => at + 1) else 0
   if not before[lead..].all(is_filler) { return none }
 
-  rest = line.words[found.end..]
+  cell = line.words[found.at..words.cell_end(line.words, found.at)]
+  rest = without_counts(line.words[found.end..], labels)
   first = rest.find_where(word => is_amount(word) or not is_filler(word)) else rest.size
   amounts = amounts_at(rest[first..])
-  if amounts.is_empty() and found.end + first < words.cell_end(line.words, found.at) { return none }
+  shares_cell = rest.get(first) is some(word) and word.span.start < cell[cell.size - 1].span.end
+  if amounts.is_empty() and shares_cell { return none }
 
   var printed = printed_with(found.kind, amounts, line, labels)
   if not printed.figures.is_empty() or printed.is_damaged { return printed }
   if is_sum(found.kind) and not rest[..first].any(word => word.has_digit()) { return none }
+
+  // An amount on the next line may stand under the label or its count.
+  span = line.span_of(found)
+  end = max(span.end, cell.last_where(is_count_noun)?.span.end else 0)
   if below is some(next)
-      and next.under(line.span_of(found)).first() is some(word)
+      and next.under(Span { ..span, end }).first() is some(word)
       and word.figure is not none {
     printed.figures.push(word)
     printed.uses_next_line = true
@@ -83,7 +91,7 @@ fn printed_with(kind: Kind, amounts: [Word], line: Line, labels: Labels) -> Prin
   Printed {
     kind,
     figures: amounts.filter(word => word.figure is not none),
-    period: period_on(line, labels),
+    period: period_on(without_counts(line.words, labels), labels),
     is_damaged: amounts.any(word => word.is_damaged_amount()),
   }
 }
@@ -95,6 +103,27 @@ fn amounts_at(rest: [Word]) -> [Word] {
   rest[..rest.find_where(word => not is_amount(word) and not word.is_ornament()) else rest.size]
 }
 
+// Leaves out each count such as "(2 items)", which is never checked, nor read as part of a date.
+fn without_counts(line: [Word], labels: Labels) -> List<Word> {
+  var kept = List<Word>()
+  for word in line {
+    if is_count_noun(word)
+        and kept.last() is some(number)
+        and figures.is_whole_number(
+          number.text.trim_start_chars(ascii_set("([")),
+          labels.notation,
+        ) {
+      _ = kept.pop()
+    } else {
+      kept.push(word)
+    }
+  }
+
+  kept
+}
+
+fn is_count_noun(word: Word) -> Bool { word.key == "item" or word.key == "items" }
+
 fn is_filler(word: Word) -> Bool {
   word.is_ornament()
     or word.has_digit()
@@ -103,12 +132,12 @@ fn is_filler(word: Word) -> Bool {
 }
 
 // Returns the first date, month or year on the line, if it has a year.
-fn period_on(line: Line, labels: Labels) -> Period? {
-  for at, word in line.words {
+fn period_on(line: [Word], labels: Labels) -> Period? {
+  for at, word in line {
     if not is_filler(word) or word.figure is not none { continue }
-    last = min(at + max_period_words, words.cell_end(line.words, at))
+    last = min(at + max_period_words, words.cell_end(line, at))
     for end in reverse at + 1..last + 1 {
-      text = words.text_of(line.words[at..end]).trim_chars(ascii_set("():"))
+      text = words.text_of(line[at..end]).trim_chars(ascii_set("():"))
       if dates.parse_period(text, labels.order) is some(period) { return period }
     }
   }

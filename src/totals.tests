@@ -51,3 +51,17 @@ test "a total that can't be read isn't passed over" {
 
 expect shown("Brought forward 1.00   Total paid in 2.00") == "carried 1.00; credit_total 2.00"
 expect shown("Total paid out for this period   2.00") == "debit_total 2.00"
+
+test "a count hides no amount, and isn't a date" {
+  expect shown("Totals  (2 items) 1.00  (1 item) 2.00") == "total 1.00 2.00"
+  expect shown("Total paid out 1.00 (2 items) Total paid in 2.00")
+    == "debit_total 1.00; credit_total 2.00"
+  expect shown("Total paid out (2 items)\n                    1.00") == "debit_total 1.00"
+  expect shown("Subtotal to 14 Jan 12 items   1.00") == "subtotal 1.00"
+  expect shown("Subtotal for March 1998 (2 items)   1.00") == "subtotal 1.00 1998-03-31"
+}
+
+test "only a whole number makes a count" {
+  expect shown("TOTALS {each("", "A4", "2.5", "(")} ITEMS   5.00") == ""
+  expect shown("TOTALS 2 ITEMS RETURNED   5.00") == ""
+}

@@ -108,7 +108,8 @@ fn blank_leaders(line: Str) -> Text {
   text + rest
 }
 
-// A colon after a letter ends a word too, as in "Account:12345678".
+// A colon after a letter ends a word too, as in "Account:12345678", and so does a count in
+// brackets.
 fn split_at_blanks(printed: Str) -> List<Word> {
   line = blank_leaders(printed)
   var words = List<Word>(), at = 0, column = 0
@@ -118,6 +119,7 @@ fn split_at_blanks(printed: Str) -> List<Word> {
     while end < line.size and line[end] != ' ' {
       end += 1
       if end - first > 1 and line[end - 1] == ':' and not line[end - 2].is_digit() { break }
+      if line.get(end) == '(' and starts_with_count(line[end + 1..]) { break }
     }
 
     if first == end { break }
@@ -138,6 +140,11 @@ fn split_at_blanks(printed: Str) -> List<Word> {
   }
 
   words
+}
+
+fn starts_with_count(text: Str) -> Bool {
+  noun = text.trim_start_chars(ascii_set("0123456789"))
+  noun.size < text.size and noun.first_bytes(5).bytes.equals_no_case_ascii(" item")
 }
 
 // Returns the longest amount that starts with the piece at `at`, and the index after it.
