@@ -422,3 +422,13 @@ test "every total is checked, whatever count follows its label" {
   wrong = [headings, opening, shop, pay, line.trim_suffix("0") + "1", closing]
   expect verdicts_of([northgate("1", "1 of 1", wrong)]) == ["totals_differ"]
 }
+
+test "every sum is checked on a bare page that has no entries" {
+  (label, amounts) =
+    each(("Totals", "10.00  0.00"), ("Subtotal", "10.00  0.00"), ("Page total", "0.00  0.00"))
+  line = "        {label}{each("", " (1 item)")}".pad_end(45) + amounts
+  above = each("", lettings)
+  expect verdicts_of(after_standing_order([[above, line, closing_90]])) == ["10023456"]
+  wrong = line.trim_suffix("0") + "1"
+  expect verdicts_of(after_standing_order([[above, wrong, closing_90]])) == ["totals_differ"]
+}
