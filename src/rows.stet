@@ -43,7 +43,8 @@ pub data Contents {
 data Marked { line: Line, totals: List<Printed>, is_ignored: Bool }
 
 // After a carried-forward or closing line, only a dated entry or another such line resumes a table.
-type State = above | inside | paused | ended
+// A bare page with no entries starts as `sums_only`, since its sums are about the pages before it.
+type State = above | sums_only | inside | paused | ended
 
 pub fn read(page: [Line], labels: Labels) -> Contents {
   var contents = Contents {}, section = List<Marked>(), headings = List<Heading>()
@@ -99,13 +100,15 @@ fn Contents.add_section(
     @loose_rows = loose_rows(section[..end], start, shape, labels)
   }
 
-  (rest_start, rest_end) = if is_bare and not has_entries(section[..end], shape) {
+  lacks_entries = is_bare and not has_entries(section[..end], shape)
+  (rest_start, rest_end) = if lacks_entries {
     description_rest(section[..end], shape, labels) else (0, 0)
   } else {
     (0, 0)
   }
 
-  var rows = List<Row>(), state = State.above, touches = false
+  var rows = List<Row>(), touches = false
+  var state: State = if lacks_entries { :sums_only } else { :above }
   for index, marked in section {
     if index == end { state = :ended } else if index == start and start < end { state = :inside }
     line = marked.line
@@ -217,7 +220,7 @@ fn is_item_inside(marked: Marked, shape: Geometry) -> Bool {
 }
 
 fn is_item(line: Line, shape: Geometry, state: State) -> Bool {
-  if state is :above | :ended or line.words.is_empty() { return false }
+  if state is :above | :sums_only | :ended or line.words.is_empty() { return false }
   if shape.is_dated(line) { return true }
   if state is :paused { return false }
   if geometry.text_starts(line.words).is_empty() { return true }
