@@ -1,14 +1,8 @@
 # Notes
 
 ## Open questions
-SPEC.md comes with no sample print file, so these are decided on the safe side: where the print can't show that a rule holds, the statement is a reject.
-
-- Does every page print its account and its page number, counting from 1 in each statement? A page that lacks either is never attached by its position, so its statement is a reject.
-- Does every statement say where it ends? It needs "Page 2 of 3", or words that only a last page has. Without either, a lost last page couldn't be noticed, so it's a reject.
-- Does every page print its period? One that doesn't is attached only if it comes straight after the statement's previous page. If two of one customer's statements are side by side, and the end of the first and the start of the second are both lost, only their balances and dates can then show it.
-- Can an entry be dated outside its statement's period? For now that's a reject.
-- Are there credit card or loan statements? A balance is taken to be the customer's money, which credits raise, and entries to run oldest first, with their dates in the first column.
-- Which of two statements for one account and closing date is the right one? The first that passes is kept, and a later one is rejected as a duplicate, even if it differs.
+- Is a masked number ever printed a gap away from its sort code, as in `20-45-67    ****3456`? The rule for an account's pieces stops before the mask, so only `20-45-67` is read. Without a `customer`, that branch's customers are then taken for one.
+- Should a `total`, `subtotal` or `page total` row be checked if it's above a page's first entry and under no column headings? It could be a summary of the entries below it, so it's passed over, unless it's a later page with no entries.
 
 ## Rules that must always hold
 1. A statement is accepted only when its entries reproduce its printed totals to the cent.
@@ -21,7 +15,13 @@ SPEC.md comes with no sample print file, so these are decided on the safe side: 
 8. A statement that disagrees with a labelled total is never accepted.
 
 ## Other rules
-- A statement's pages have to come in order, though they may run on into the next file, or be mixed with other customers' pages. A page that's printed twice makes its statement a reject.
+- A page that lacks its account or its page number, counting from 1 in each statement, is never attached by its position, so its statement is a reject.
+- A statement needs "Page 2 of 3", or words that only a last page has. Without either, a lost last page couldn't be noticed, so it's a reject.
+- A page that doesn't print its period is attached only if it comes straight after the statement's previous page. If two of one customer's statements are side by side, and the end of the first and the start of the second are both lost, only their balances and dates can then show it.
+- An entry that's dated outside its statement's period makes it a reject.
+- A balance is the customer's money, which credits raise. Entries run oldest first, with their dates in the first column. So credit card and loan statements aren't supported.
+- Of two statements for one account and closing date, the first that passes is kept. A later one is rejected as a duplicate, even if it differs.
+- A statement's pages have to come in order, though they may run on into the next file, or be mixed with other customers' pages. A spare copy of the first or last page is rejected alone, and the statement is accepted. Any other page that's printed twice makes its statement a reject.
 - Account numbers are compared as they're printed. A leader of dots isn't part of one, even where it masks it: ....3456 is recorded as 3456.
 - A mask may be one blank after its digits, as in 1002 ••••, and dots may follow a sort code, as in 20-45-67 ...3456. A single mark that stands apart, as in "Account # 1234", isn't a mask, unless it's a star before the number, or a bullet before at most four digits. Nor is a frame around the line.
 - A piece of an account number is only under another heading if the number is under its own label, and the piece is clear of that label. Text above a number that follows its label isn't a heading.

@@ -432,3 +432,11 @@ test "every sum is checked on a bare page that has no entries" {
   wrong = line.trim_suffix("0") + "1"
   expect verdicts_of(after_standing_order([[above, wrong, closing_90]])) == ["totals_differ"]
 }
+
+test "a spare first or last page is rejected alone, but a spare middle page rejects its statement" {
+  [first, middle, last] =
+    after_standing_order([[brought, carried], [brought, closing_90]]) else panic("there are three")
+  expect verdicts_of([first, first, middle, last]) == ["missing_page", "10023456"]
+  expect verdicts_of([first, middle, last, last]) == ["10023456", "missing_page"]
+  expect verdicts_of([first, middle, middle, last]) == ["missing_page", "missing_page"]
+}
