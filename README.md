@@ -23,7 +23,7 @@ A page reference gives the printed `page` number, the `file`, and which `sheet` 
 
     {"date":"1999-01-02","description":"STANDING ORDER TO RIVERSIDE LETTINGS","amount":-425.00,"balance":1101.31,"inferred":false,"lines":[{"page":1,"line":16},{"page":2,"line":4}]}
 
-A debit is negative. `balance` is there if one was printed. `inferred` means that the totals gave the amount its sign, since no heading or mark did. `notes` keeps text that was printed among the entries but isn't part of one.
+A debit is negative. `balance` is there if one was printed. `inferred` means that the totals gave the amount its sign, since no heading or mark did. `notes` keeps text that was printed among the entries, or alone above a later page's first one, but isn't part of one.
 
 A `reason` is one of missing_page, miscounted_pages, unplaced_page, totals_differ, missing_balance, unreadable, bad_date, ambiguous, carried_forward and duplicate.
 
@@ -61,7 +61,7 @@ Each statement goes through one last check before its record is written. That ch
 It's also proved that pages are only ever put together if the same account and customer were read from each.
 
 ## What's only tested
-Reading the print is only tested: finding accounts, page numbers, totals, carried-forward lines, columns, dates and descriptions. So are settling columns and years, keeping one customer's months apart, accepting good statements, and writing the files. The tests include a pretend bank that prints random statements in changing layouts, and then loses, swaps and damages their pages.
+Reading the print is only tested: finding accounts, their pieces and masks, page numbers, totals, carried-forward lines, columns, dates and descriptions. So are settling columns and years, keeping one customer's months apart, accepting good statements, and writing the files. The tests include a pretend bank that prints random statements in changing layouts, and then loses, swaps and damages their pages.
 
 Totals can't vouch for a date or a description. Nor can they notice two errors that cancel out, such as a damaged amount and an `inferred` sign.
 

@@ -339,6 +339,12 @@ test "advertising that lines up with an amount in the footer is still stripped" 
     == ["STANDING ORDER TO -10.00 at 1:8", "PAY 50.00 at 2:8"]
 }
 
+test "a closing balance in a page's heading isn't its foot" {
+  pages = after_standing_order([[lettings, closing_90]])
+  expect contents_of([pages[0], pages[1].replace("1999\n\n", "1999\n{closing_90}\n\n")])
+    == ["STANDING ORDER TO RIVERSIDE LETTINGS -10.00 at 1:8 2:7"]
+}
+
 // Leaves out the column headings and the brought-forward line of every page but the first.
 fn with_bare_pages(original: Original) -> Text {
   later = original.pages[1..].map(page => {

@@ -25,14 +25,21 @@ fn loose_rows(page: [Marked], start: Size, shape: Geometry, labels: Labels) -> L
 
 // Returns the first line of the text that's directly above the page's foot, and the foot's line.
 fn description_rest(page: [Marked], shape: Geometry, labels: Labels) -> (Size, Size)? {
+  var searched = 0
   for foot, marked in page {
     if not marked.is_foot() { continue }
-    top = heading_end(page[..foot], labels) else continue
+
+    // The heading may have a closing balance of its own.
+    distance = heading_end(page[searched..foot], labels) else {
+      searched = foot
+      continue
+    }
+
     column = marked.foot_column()
 
     // The text's later lines may be indented.
     var first: Size? = none
-    for index in reverse top..foot {
+    for index in reverse searched + distance..foot {
       start = geometry.text_starts(shape.body(page[index].line)).first() else break
       if not page[index].is_text() or not (column <= start <= column + geometry.max_indent) {
         break
