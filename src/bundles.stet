@@ -13,6 +13,8 @@ pub type Bundle {
   claim @pages.size > 0
   // A page is never attached to another customer's statement.
   claim every page in @pages { page.header.owner == @owner }
+  // Nor to the same customer's statement for another period.
+  claim is_period_of(@period, @pages)
 
 // Why a bundle isn't a whole statement.
 pub type Gap = missing(Int) | no_end | miscounted
@@ -26,6 +28,18 @@ pub spec fn is_whole(pages: [Page]) -> Bool {
     })
     and (pages[pages.size - 1].header.says_last
       or any page in pages { page.header.page.count is not none })
+}
+
+// One of the pages prints this period, and each of the others prints it too, or just its last day,
+// or none at all.
+pub spec fn is_period_of(period: Period?, pages: [Page]) -> Bool {
+  (any page in pages { page.header.period == period }) and every page in pages {
+    if page.header.period is some(printed) {
+      period is some(whole)
+        and printed.end == whole.end
+        and (printed.start is none or printed.start == whole.start)
+    }
+  }
 }
 
 pub fn Bundle.new(take page: Page, position: Int = 0) -> Bundle {
@@ -82,7 +96,12 @@ fn Bundle.continues_with(self, page: Page, position: Int) -> Bool {
 }
 
 fn Bundle.plus(take self, take page: Page, position: Int) -> Bundle {
-  proved require page.header.owner == @owner
+  proved require @continues_with(page, position)
+
+  // A page that can't be matched by its period is only attached if it comes straight after the
+  // last.
+  proved require (@period is not none and page.header.period is not none)
+    or position == @last_position + 1
   claim result.pages == old @pages + [old page]
 
   if @period?.start is none { @period = page.header.period else @period }

@@ -7,10 +7,12 @@ fn sorted(pages: [Page]) -> List<Bundle> {
 }
 
 // Each page is written as its account, its number and any more of its text, with bars between them.
+fn pages_from(pages: [Str]) -> List<Page> {
+  pages.map(page => page_of("A/C No " + page.replace_first("|", "\nPage ").replace("|", "\n")))
+}
+
 fn shown(pages: [Str]) -> List<Text> {
-  read =
-    pages.map(page => page_of("A/C No " + page.replace_first("|", "\nPage ").replace("|", "\n")))
-  sorted(read).map(bundle => {
+  sorted(pages_from(pages)).map(bundle => {
     gap: Text = if bundle.gap() is some(gap) { "{gap}" } else { "whole" }
     "{bundle.owner.account}: {bundle.pages.map(page => page.number())} {gap}"
   })
@@ -52,4 +54,26 @@ test "every page ends up in exactly one bundle" (printed: List<(Small, Small, Sm
 
   sheets = sorted(pages).flat_map(bundle => bundle.pages.map(page => page.sheet.source.sheet))
   expect sheets.sorted() == pages.map(page => page.sheet.source.sheet)
+}
+
+const period_wordings: List<Text> = [
+  "Statement period May 1998",
+  "Statement period 1 May to 31 May 1998",
+  "Statement date 31 May 1998",
+  "",
+]
+
+test "one period may be worded differently on each page, and the fullest wording is kept" {
+  middle = each(period_wordings)
+  (first, last) = each((may, "Statement date 31 May 1998"), ("", may))
+  [bundle] = sorted(pages_from(["1|1/3|{first}", "1|2/3|{middle}", "1|3/3|{last}"]))
+    else panic("they make one bundle")
+  expect bundle.gap() is none and bundle.period == dates.parse_period("May 1998", :day_first)
+}
+
+test "periods that differ in their first or last day stay apart, whatever pages are between" {
+  middle = each(period_wordings)
+  other = each(june, "Statement period 1 Apr to 31 May 1998", "Statement date 30 May 1998")
+  expect shown(["1|1/3|{may}", "1|2/3|{middle}", "1|3/3|{other}"])
+    == ["1: [1, 2] missing(3)", "1: [3] missing(1)"]
 }
