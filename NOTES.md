@@ -17,7 +17,7 @@
 ## Other rules
 - A page that lacks its account or its page number, counting from 1 in each statement, is never attached by its position, so its statement is a reject.
 - A statement needs "Page 2 of 3", or words that only a last page has. Without either, a lost last page couldn't be noticed, so it's a reject.
-- A page that doesn't print its period is attached only if it comes straight after the statement's previous page. If two of one customer's statements are side by side, and the end of the first and the start of the second are both lost, only their balances and dates can then show it.
+- A page that doesn't print its period is attached only if it comes straight after the statement's previous page. Only a sheet with no account and no page number, such as a banner, may come between them. If two of one customer's statements are side by side, and the end of the first and the start of the second are both lost, only their balances and dates can then show it.
 - An entry that's dated outside its statement's period makes it a reject.
 - A balance is the customer's money, which credits raise. Entries run oldest first, with their dates in the first column. So credit card and loan statements aren't supported.
 - Of two statements for one account and closing date, the first that passes is kept. A later one is rejected as a duplicate, even if it differs.

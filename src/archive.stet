@@ -32,8 +32,11 @@ pub fn Archive.add(edit self, sheet: Sheet) -> List<Outcome> {
   var outcomes = @sort_latest()
   match take reading {
     :insert => outcomes.push(:skipped(records.sheet_reference(sheet)))
-    :unplaced(reason) =>
+    :unplaced(reason) => {
+      // A sheet with no heading at all may just be the rest of the page before it.
+      if reason is not :no_header { @sorter.pass_page() }
       outcomes.push(:rejected(records.sheet_reject(sheet, reason), records.reprint(sheet)))
+    }
     :page(page) => @latest = page
   }
 

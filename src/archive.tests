@@ -446,3 +446,12 @@ test "a spare first or last page is rejected alone, but a spare middle page reje
   expect verdicts_of([first, middle, last, last]) == ["10023456", "missing_page"]
   expect verdicts_of([first, middle, middle, last]) == ["missing_page", "missing_page"]
 }
+
+// January's second page is lost, and February's first can't be read. The balances happen to agree.
+test "a page with no period isn't attached across a page that couldn't be placed" {
+  first = northgate("10023456", "1 of 2", first_half)
+  second = "Account number 10023456   Page 2 of 2\n\n{brought}\n{closing_90}"
+  unplaced = each(northgate("", "1 of 2", first_half), northgate("10023456", "l of 2", first_half))
+  expect verdicts_of([first, unplaced, second]) == ["unplaced_page", "missing_page", "missing_page"]
+  expect verdicts_of([first, "JOB 4471 START", second]) == ["skipped", "10023456"]
+}

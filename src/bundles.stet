@@ -133,6 +133,9 @@ pub fn Sorter.add(edit self, take page: Page) -> List<Bundle> {
   finished
 }
 
+// Counts a page that belongs in no bundle, since it still comes between the pages around it.
+pub fn Sorter.pass_page(edit self) { @position += 1 }
+
 // Returns the bundles that never ended, in the order of their last pages.
 pub fn Sorter.finish(take self) -> List<Bundle> {
   var rest = List<Bundle>()
