@@ -55,6 +55,11 @@ fn Archive.sort_latest(edit self) -> List<Outcome> {
 }
 
 fn Archive.outcome_of(edit self, bundle: Bundle) -> Outcome {
+  // Every record is that of a statement which passed the last check, and has this bundle's pages.
+  claim if result is :accepted(record) {
+    recover.recover(bundle, @labels) returns accepted and records.is_record_of(record, accepted)
+  }
+
   record = records.record_of(recover.recover(bundle, @labels)) catch problem {
     return rejected(bundle, problem)
   }

@@ -11,6 +11,10 @@ pub data PrintedDate { day: Int, month: Int, year: Int? = none }
 // A period that's printed as a single date has no start.
 pub data Period is Json { start: Date? = none, end: Date }
 
+pub spec fn is_within(date: Date, period: Period) -> Bool {
+  date <= period.end and if period.start is some(start) { start <= date }
+}
+
 // A period's two-digit year is in the century that starts here.
 const first_short_year = 1950
 

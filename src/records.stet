@@ -33,10 +33,29 @@ pub data Reject is Json {
   pages: List<PageReference>,
 }
 
+// The references name just these pages, in their order.
+pub spec fn refer_to(references: [PageReference], pages: [Page]) -> Bool {
+  references.size == pages.size and every index, page in pages {
+    references[index].page == page.header.page.number
+      and references[index].file == page.sheet.source.file
+      and references[index].sheet == page.sheet.source.sheet
+  }
+}
+
+// What's written is what was checked, in every field.
+pub spec fn is_record_of(record: Record, accepted: Statement) -> Bool {
+  record.account == accepted.owner.account
+    and record.customer == accepted.owner.customer
+    and record.period == accepted.contents.period
+    and record.opening == accepted.contents.opening
+    and record.closing == accepted.contents.closing
+    and refer_to(record.pages, accepted.pages)
+    and record.entries == accepted.contents.entries
+    and record.notes == accepted.contents.notes
+}
+
 pub fn record_of(accepted: Statement) -> Record {
-  // What's written is what was checked.
-  claim result.entries == accepted.contents.entries and result.account == accepted.owner.account
-  claim result.opening == accepted.contents.opening and result.closing == accepted.contents.closing
+  claim is_record_of(result, accepted)
 
   Record {
     account: accepted.owner.account,
@@ -51,6 +70,9 @@ pub fn record_of(accepted: Statement) -> Record {
 }
 
 pub fn bundle_reject(bundle: Bundle, problem: Problem) -> Reject {
+  claim result.account == bundle.owner.account and result.customer == bundle.owner.customer
+  claim result.period == bundle.period and refer_to(result.pages, bundle.pages)
+
   Reject {
     reason: problems.reason_of(problem),
     message: problem.message(),

@@ -14,6 +14,10 @@ import ./stitch { Draft }
 import ./years { Marker }
 
 pub fn recover(bundle: Bundle, labels: Labels) -> Statement {
+  claim if succeeds {
+    result.pages == bundle.pages and result.owner == bundle.owner
+  }
+
   statement.check_pages(bundle)
   period = bundle.period else fail Problem.no_period
   whole = body.of(bundle.pages)

@@ -52,6 +52,9 @@ pub type Statement {
   }
   // Every page is this customer's.
   claim every page in @pages { page.header.owner == @owner }
+  // Its period is the one that its pages print, and every entry is dated within it.
+  claim bundles.is_period_of(@contents.period, @pages)
+  claim every entry in @contents.entries { dates.is_within(entry.date, @contents.period) }
   // No page is missing.
   claim bundles.is_whole(@pages)
 
@@ -67,6 +70,8 @@ pub fn check_pages(bundle: Bundle) {
 }
 
 pub fn accept(bundle: Bundle, take proposal: Proposal) -> Statement {
+  proved require bundle.period == proposal.period
+  proved require every entry in proposal.entries { dates.is_within(entry.date, proposal.period) }
   claim if succeeds {
     result.contents == old proposal and result.pages == bundle.pages
   }

@@ -15,7 +15,7 @@ fn proposal_of(amount: Money, line: Int = 3) -> Proposal {
 }
 
 fn bundle_of(number: Str) -> Bundle {
-  Bundle(page_of("A/C No 1   Page {number}\nBrought forward  10.00"))
+  Bundle(page_of("A/C No 1   Page {number}   Statement date 2 Jan 1999\nBrought forward  10.00"))
 }
 
 test "a proposal that keeps every rule is accepted" {

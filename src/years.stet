@@ -12,6 +12,11 @@ pub type Unsettled = no_year_fits(Size) | several_years_fit(Size)
 data Range { low: Date, high: Date }
 
 pub fn settle(printed: [PrintedDate], period: Period, markers: [Marker]) -> List<Date> {
+  claim if succeeds { result.size == printed.size }
+  claim if succeeds {
+    every date in result { dates.is_within(date, period) }
+  }
+
   // With no start, only the dates that print their years are settled by the period alone.
   widest = Range { low: period.start else years_before(period.end, 100), high: period.end }
   var settled = List<Date>()
@@ -27,15 +32,28 @@ pub fn settle(printed: [PrintedDate], period: Period, markers: [Marker]) -> List
 // Entries are printed in order, so each is as early as the one before it allows, and as late as the
 // one after it allows. Its year is settled when those two agree.
 fn settle_in_order(printed: [PrintedDate], period: Period, markers: [Marker]) -> List<Date> {
+  claim if succeeds { result.size == printed.size }
+  claim if succeeds {
+    every date in result { dates.is_within(date, period) }
+  }
+
   var ranges = List.filled(printed.size, Range {
     low: period.start else assumed_start(printed, period, markers),
     high: period.end,
   })
 
-  for marker in markers { narrow(edit ranges, marker) }
+  for marker in markers {
+    invariant every range in ranges {
+      range.high <= period.end and if period.start is some(start) { start <= range.low }
+    }
+
+    narrow(edit ranges, marker)
+  }
 
   var settled = List<Date>()
   for index, date in printed {
+    invariant every full in settled { dates.is_within(full, period) }
+
     low = later(ranges[index].low, settled.last() else ranges[index].low)
     settled.push(
       earliest(date, Range { ..ranges[index], low }) else fail Unsettled.no_year_fits(index)
@@ -67,6 +85,11 @@ fn assumed_start(printed: [PrintedDate], period: Period, markers: [Marker]) -> D
 }
 
 fn narrow(edit ranges: List<Range>, marker: Marker) {
+  claim ranges.size == old ranges.size
+  claim every index, range in ranges {
+    (old ranges)[index].low <= range.low and range.high <= (old ranges)[index].high
+  }
+
   end = marker.period.end
   if marker.position > 0 {
     edit above = ranges[marker.position - 1]
@@ -84,6 +107,8 @@ fn narrow(edit ranges: List<Range>, marker: Marker) {
 }
 
 fn earliest(date: PrintedDate, range: Range) -> Date? {
+  claim if result is some(full) { range.low <= full <= range.high }
+
   for year in range.low.year..range.high.year + 1 {
     if date.in_year(year) is some(full) and range.low <= full <= range.high { return full }
   }
