@@ -17,10 +17,34 @@ pub type Archive {
   accepted: Map<(Owner, Int), Source> = Map(),  // It's keyed by the period's last day.
 }
 
-pub fn Archive.new(take labels: Labels) -> Archive { Archive { labels } }
+// How many times its record, its reject or its line in skipped.jsonl names this sheet.
+pub spec fn Outcome.times_named(self, source: Source) -> Int {
+  match self {
+    :accepted(record) => record.pages.count(page => records.names(page, source))
+    :rejected(reject, _) => reject.pages.count(page => records.names(page, source))
+    :skipped(page) => Int(records.names(page, source))
+  }
+}
+
+// How many times this sheet has been added, and still has no outcome.
+pub spec fn Archive.times_held(self, source: Source) -> Int {
+  @sorter.times_held(source) + Int(@latest is some(page) and page.sheet.source == source)
+}
+
+pub fn Archive.new(take labels: Labels) -> Archive {
+  claim every source: Source { result.times_held(source) == 0 }
+
+  Archive { labels }
+}
 
 // Returns the outcomes that this sheet settles, which may be those of earlier sheets.
 pub fn Archive.add(edit self, sheet: Sheet) -> List<Outcome> {
+  // No page vanishes, and none is named twice. Each is either in an outcome or still held.
+  claim every source: Source {
+    result.sum(outcome => outcome.times_named(source)) + @times_held(source)
+      == (old self).times_held(source) + Int(sheet.source == source)
+  }
+
   reading = pages.read(sheet, @labels)
 
   // A stray form feed splits a page in two. If the entries on the second part cancel out, no total
@@ -45,16 +69,40 @@ pub fn Archive.add(edit self, sheet: Sheet) -> List<Outcome> {
 
 // Returns the outcomes of the last page's statement, and of those that never ended.
 pub fn Archive.finish(edit self) -> List<Outcome> {
+  // Every page that was still held is in one of them.
+  claim every source: Source {
+    result.sum(outcome => outcome.times_named(source)) == (old self).times_held(source)
+  }
+
   outcomes = @sort_latest()
-  outcomes + replace(edit @sorter, Sorter()).finish().map(bundle => @outcome_of(bundle))
+  outcomes + @outcomes_for(replace(edit @sorter, Sorter()).finish())
 }
 
 fn Archive.sort_latest(edit self) -> List<Outcome> {
+  claim @latest is none
+  claim every source: Source {
+    result.sum(outcome => outcome.times_named(source)) + @times_held(source)
+      == (old self).times_held(source)
+  }
+
   page = @latest.take() else return []
-  @sorter.add(page).map(bundle => @outcome_of(bundle))
+  @outcomes_for(@sorter.add(page))
+}
+
+fn Archive.outcomes_for(edit self, finished: [Bundle]) -> List<Outcome> {
+  claim identical(@sorter, old @sorter) and identical(@latest, old @latest)
+  claim every source: Source {
+    result.sum(outcome => outcome.times_named(source))
+      == finished.sum(bundle => bundle.times_held(source))
+  }
+
+  finished.map(bundle => @outcome_of(bundle))
 }
 
 fn Archive.outcome_of(edit self, bundle: Bundle) -> Outcome {
+  claim every source: Source { result.times_named(source) == bundle.times_held(source) }
+  claim identical(@sorter, old @sorter) and identical(@latest, old @latest)
+
   // Every record is that of a statement which passed the last check, and has this bundle's pages.
   claim if result is :accepted(record) {
     recover.recover(bundle, @labels) returns accepted and records.is_record_of(record, accepted)

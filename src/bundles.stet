@@ -2,6 +2,7 @@
 import ./dates { Period }
 import ./header { Owner }
 import ./pages { Page }
+import ./printer { Source }
 
 pub type Bundle {
   pub readonly owner: Owner,
@@ -113,11 +114,31 @@ fn Bundle.plus(take self, take page: Page, position: Int) -> Bundle {
 
 // Holds each customer's unfinished statement, so that pages of different statements may be mixed.
 pub type Sorter { open: Map<Owner, Bundle> = Map(), position: Int = 0 }
+  claim every owner, bundle in @open { bundle.owner == owner }
 
-pub fn Sorter.new() -> Sorter { Sorter {} }
+// How many of its pages are this sheet. A file that's named twice gives each of its sheets twice.
+pub spec fn Bundle.times_held(self, source: Source) -> Int {
+  @pages.count(page => page.sheet.source == source)
+}
+
+pub spec fn Sorter.times_held(self, source: Source) -> Int {
+  @open.values().sum(bundle => bundle.times_held(source))
+}
+
+pub fn Sorter.new() -> Sorter {
+  claim every source: Source { result.times_held(source) == 0 }
+
+  Sorter {}
+}
 
 // Takes the archive's next page, and returns the bundles that no later page can join.
 pub fn Sorter.add(edit self, take page: Page) -> List<Bundle> {
+  // No page is dropped or repeated.
+  claim every source: Source {
+    result.sum(bundle => bundle.times_held(source)) + @times_held(source)
+      == (old self).times_held(source) + Int((old page).sheet.source == source)
+  }
+
   @position += 1
   var finished = List<Bundle>()
   bundle = match @open.swap_remove(page.header.owner) {
@@ -138,6 +159,10 @@ pub fn Sorter.pass_page(edit self) { @position += 1 }
 
 // Returns the bundles that never ended, in the order of their last pages.
 pub fn Sorter.finish(take self) -> List<Bundle> {
+  claim every source: Source {
+    result.sum(bundle => bundle.times_held(source)) == (old self).times_held(source)
+  }
+
   var rest = List<Bundle>()
   for _, bundle in take @open { rest.push(bundle) }
   rest.sort_by_int(bundle => bundle.last_position)

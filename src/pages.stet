@@ -20,6 +20,8 @@ pub data Page {
 pub type Reading = page(Page) | unplaced(Unplaced) | insert
 
 pub fn read(sheet: Sheet, labels: Labels) -> Reading {
+  claim if result is :page(page) { page.sheet == sheet }
+
   contents = rows.read(lines.read_all(sheet.lines, labels), labels)
   page_header = header.read(contents.outside, labels) catch reason {
     is_statement_like = not contents.summaries.is_empty()

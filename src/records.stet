@@ -5,7 +5,7 @@ import ./dates { Period }
 import ./header { Unplaced }
 import ./ledger { Money }
 import ./pages { Page }
-import ./printer { Sheet }
+import ./printer { Sheet, Source }
 import ./problems { Problem }
 import ./statement { Entry, Statement }
 import ./stitch { Note }
@@ -33,12 +33,15 @@ pub data Reject is Json {
   pages: List<PageReference>,
 }
 
+pub spec fn names(reference: PageReference, source: Source) -> Bool {
+  reference.file == source.file and reference.sheet == source.sheet
+}
+
 // The references name just these pages, in their order.
 pub spec fn refer_to(references: [PageReference], pages: [Page]) -> Bool {
   references.size == pages.size and every index, page in pages {
     references[index].page == page.header.page.number
-      and references[index].file == page.sheet.source.file
-      and references[index].sheet == page.sheet.source.sheet
+      and names(references[index], page.sheet.source)
   }
 }
 
