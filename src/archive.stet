@@ -1,5 +1,6 @@
 // Takes an archive's sheets in order, and decides what becomes of each.
 import ./bundles { Bundle, Sorter }
+import ./dates { Period }
 import ./header { Owner }
 import ./labels { Labels }
 import ./pages { Page }
@@ -108,14 +109,32 @@ fn Archive.outcome_of(edit self, bundle: Bundle) -> Outcome {
     recover.recover(bundle, @labels) returns accepted and records.is_record_of(record, accepted)
   }
 
+  // A statement that passes is only a duplicate if its customer has a record with its last day.
+  claim if recover.recover(bundle, @labels) returns passed {
+    (result is :accepted(_))
+      == not (old @accepted).has(key_of(passed.owner, passed.contents.period))
+  }
+
+  claim every key: (Owner, Int) {
+    @accepted.has(key)
+      == ((old @accepted).has(key)
+        or (result is :accepted(record) and key == key_of(bundle.owner, record.period)))
+  }
+
   record = records.record_of(recover.recover(bundle, @labels)) catch problem {
     return rejected(bundle, problem)
   }
 
-  key = (copy bundle.owner, Int(record.period.end.day_number()))
+  key = key_of(bundle.owner, record.period)
   if @accepted.get(key) is some(first) { return rejected(bundle, :duplicate(first)) }
   @accepted[key] = bundle.pages[0].sheet.source
   :accepted(record)
+}
+
+fn key_of(owner: Owner, period: Period) -> (Owner, Int) {
+  claim result.0 == owner and result.1 == period.end.day_number()
+
+  (copy owner, Int(period.end.day_number()))
 }
 
 fn rejected(bundle: Bundle, problem: Problem) -> Outcome {

@@ -455,3 +455,14 @@ test "a page with no period isn't attached across a page that couldn't be placed
   expect verdicts_of([first, unplaced, second]) == ["unplaced_page", "missing_page", "missing_page"]
   expect verdicts_of([first, "JOB 4471 START", second]) == ["skipped", "10023456"]
 }
+
+test "only a statement with the same account and last day is a duplicate" {
+  january = northgate("10023456", "1 of 1", whole_table)
+  expect verdicts_of([
+    january.replace("140.00", "140.01"),
+    january,
+    january.replace("Jan", "Mar"),
+    january.replace("1999", "2000"),
+    january.replace("  1 Jan 1999 to", "  2 Jan 1999 to"),
+  ]) == ["totals_differ", "10023456", "10023456", "10023456", "duplicate"]
+}
