@@ -1,5 +1,5 @@
 import random { Rng }
-import ./bank { Original }
+import ./bank { Customer, Original }
 import ./ledger { Place }
 import ./printer { Printer, Setup }
 import ./samples { labels_with }
@@ -9,7 +9,7 @@ fn outcomes_of(file: [u8]) -> List<Outcome> {
   for line in file.split('\n') { sheets.append(printer.print(line)) }
   sheets.append(printer.finish())
 
-  var archive = Archive(labels_with()), outcomes = List<Outcome>()
+  var archive = Archive(labels_with(bank.more_labels)), outcomes = List<Outcome>()
   for sheet in sheets { outcomes.append(archive.add(sheet)) }
   outcomes.append(archive.finish())
 
@@ -30,13 +30,27 @@ fn records_of(file: [u8]) -> List<Record> {
 
 fn spooled(pages: [Text]) -> Text { pages.join("\u{C}") }
 
-fn made_up(seed: u32, account: Int = 1001) -> Original {
+fn made_up(seed: u32, customer: Customer = Customer {}, periods_later: Int = 0) -> Original {
   var rng = random.new(seed)
-  bank.make_up(edit rng, account)
+  bank.make_up(edit rng, customer, periods_later)
+}
+
+// If the account numbers are masked, only the names tell the two apart.
+fn neighbors(is_masked: Bool) -> (Customer, Customer) {
+  if is_masked {
+    (Customer { name: "A SMITH" }, Customer { name: "A SMYTH" })
+  } else {
+    (Customer { account: 1001 }, Customer { account: 1002 })
+  }
 }
 
 fn expect_same(record: Record, original: Original) {
-  expect record.account == "{original.account}" and record.opening.units == original.opening
+  expect record.account == original.account and record.customer == original.name
+  expect record.period == Period { start: original.start, end: original.end }
+  expect record.opening.units == original.opening
+  expect record.closing.units == original.opening + original.transactions.sum(real => real.cents)
+  expect record.pages.map(page => page.page else 0)
+    == List.filled_by(original.pages.size, at => at + 1)
   expect record.entries.map(entry => "{entry.date} {entry.description} {entry.amount.units}")
     == original.transactions.map(real => "{real.date} {real.description.join(" ")} {real.cents}")
   expect record.notes.is_empty()
@@ -44,8 +58,9 @@ fn expect_same(record: Record, original: Original) {
 
 test "a statement reads back exactly, unless its print is unclear and allows two answers" (
   seed: u32,
+  is_masked: Bool,
 ) {
-  original = made_up(seed)
+  original = made_up(seed, neighbors(is_masked).0)
   outcomes = outcomes_of(spooled(original.pages))
   if outcomes is [:accepted(record)] { return expect_same(record, original) }
   expect not original.is_clear
@@ -72,9 +87,14 @@ test "a statement that has lost any page is never accepted" (seed: u32, lost: u8
 }
 
 // The twins have the same entries and balances, so no total could show that a page is the other's.
-test "a page never goes to another customer, even one with the same figures" (seed: u32, lost: u8) {
-  mine = made_up(seed, 1001)
-  twin = made_up(seed, 1002)
+test "a page never goes to another customer, even one with the same figures" (
+  seed: u32,
+  lost: u8,
+  is_masked: Bool,
+) {
+  (me, neighbor) = neighbors(is_masked)
+  mine = made_up(seed, me)
+  twin = made_up(seed, neighbor)
   gap = lost % mine.pages.size
   var replaced = copy mine.pages
   replaced[gap] = twin.pages[gap]
@@ -82,11 +102,85 @@ test "a page never goes to another customer, even one with the same figures" (se
 
   mixed = List.filled_by(mine.pages.size, at => spooled([mine.pages[at], twin.pages[at]]))
   records = records_of(spooled(mixed))
-  if mine.is_clear { expect records.size == 2 }
+  if mine.pages.size > 1 and not mine.repeats_period {
+    expect records.is_empty()
+  } else if mine.is_clear {
+    expect records.size == 2
+  }
+
   for index, record in records {
     expect_same(record, if index == 0 { mine } else { twin })
     expect record.pages.all(page => (page.sheet - 1) % 2 == index)
   }
+}
+
+// The entries' dates would show most such pages up, so this expects that they're never put
+// together.
+test "a page never goes to another period's statement, even one with the same figures" (
+  seed: u32,
+  cut: u8,
+  is_next_month: Bool,
+) {
+  earlier = made_up(seed)
+  later = made_up(seed, periods_later: if is_next_month { 1 } else { 12 })
+  kept = 1 + cut % earlier.pages.size
+  if kept == earlier.pages.size or kept >= later.pages.size { return }
+
+  // With no period to go by, it takes somebody else's page between them to show the loss.
+  var pages = copy earlier.pages[..kept]
+  if not later.repeats_period { pages.push(northgate("7", "1 of 2", first_half)) }
+  verdicts = verdicts_of(pages + later.pages[kept..])
+  expect verdicts == List.filled(if later.repeats_period { 2 } else { 3 }, Text("missing_page"))
+}
+
+// A page of one of the statements in a run.
+data Printed { statement: Size, page: Size }
+
+test "of two customers' mixed statements, just those that are whole and can be followed are accepted" (
+  seed: u32,
+  is_masked: Bool,
+) {
+  (me, neighbor) = neighbors(is_masked)
+  originals = [
+    made_up(seed, me),
+    made_up(seed, me, 1),
+    made_up(seed, neighbor),
+    made_up(seed, neighbor, 1),
+  ]
+
+  // Each customer's pages stay in order, and one of them may be lost.
+  var rng = random.new(seed), run = List<Printed>()
+  var queues = [0, 2].map(first => [first, first + 1].flat_map(statement => {
+    List.filled_by(originals[statement].pages.size, page => Printed { statement, page })
+  }))
+
+  for edit queue in queues {
+    if rng.chance(0.5) { _ = queue.remove(rng.below(queue.size)) }
+  }
+
+  while queues.any(queue => not queue.is_empty()) {
+    edit queue = queues[rng.below(2)]
+    for _ in 0..min(1 + rng.below(4), queue.size) { run.push(queue.remove(0)) }
+  }
+
+  records = records_of(spooled(run.map(at => originals[at.statement].pages[at.page])))
+  var matched = 0
+  for statement, original in originals {
+    sheets =
+      List.filled_by(run.size, at => at + 1).filter(sheet => run[sheet - 1].statement == statement)
+    is_followed = sheets.size == original.pages.size
+      and (original.repeats_period or sheets[sheets.size - 1] - sheets[0] == sheets.size - 1)
+    record = records.first_where(record => record.pages.map(page => page.sheet) == sheets) else {
+      expect not is_followed or records_of(spooled(original.pages)).is_empty()
+      continue
+    }
+
+    expect is_followed
+    expect_same(record, original)
+    matched += 1
+  }
+
+  expect records.size == matched
 }
 
 test "one damaged byte never loses an entry, or changes an amount whose sign is printed" (

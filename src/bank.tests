@@ -5,15 +5,28 @@ import time { Date }
 
 pub data Transaction { date: Date, description: List<Text>, cents: Int }
 
+// If a name is printed, the account number is masked.
+pub data Customer { account: Int = 1001, name: Text? = none }
+
 pub data Original {
-  account: Int,
+  account: Text,
+  name: Text?,
+  start: Date,
+  end: Date,
   opening: Int,
   transactions: List<Transaction>,
-  is_clear: Bool,  // Every page has headings, and says which amounts are debits.
+  is_clear: Bool,        // Every page has headings, and says which amounts are debits.
+  repeats_period: Bool,  // Every page prints the period, or its last day.
   pages: List<Text>,
 }
 
 type Amounts = debits_first | credits_first | signed | unsigned
+
+// Which pages say how many there are. If none does, the last one says that it's the last.
+type Counted = every_page | first_page | last_page | no_page
+
+// What the pages after the first print of the period.
+type LaterPeriod = whole | last_day | nothing
 
 // What may change from one page to the next.
 data Layout { indent: Int, width: Int, amounts: Amounts, has_headings: Bool }
@@ -26,10 +39,21 @@ data Habits {
   has_balances: Bool,
   has_page_totals: Bool,
   has_numeric_dates: Bool,
+  counted: Counted,
+  later_period: LaterPeriod,
 }
 
 // One line of the table. Only one of a transaction's lines has its cents.
 data TableLine { date: Date?, text: Text, cents: Int? }
+
+// What this bank needs besides the example's labels.
+pub const more_labels = """
+  customer: Held by
+  """
+
+const month_names: List<Text> = [
+  "Jan", "Feb", "Mar", "Apr", "May", "Jun", "Jul", "Aug", "Sep", "Oct", "Nov", "Dec",
+]
 
 const phrases: List<Text> = [
   "CARD PAYMENT",
@@ -50,7 +74,9 @@ const advertising: List<Text> = [
   "See page 9 of our leaflet",
 ]
 
-pub fn make_up(edit rng: Rng, account: Int) -> Original {
+// Two statements from the same random numbers are twins, with the same layout and figures. One may
+// be some periods later than the other.
+pub fn make_up(edit rng: Rng, customer: Customer, periods_later: Int) -> Original {
   habits = Habits {
     is_clear: rng.chance(0.5),
     amounts_last: rng.chance(0.3),
@@ -58,9 +84,15 @@ pub fn make_up(edit rng: Rng, account: Int) -> Original {
     has_balances: rng.chance(0.6),
     has_page_totals: rng.chance(0.5),
     has_numeric_dates: rng.chance(0.3),
+    counted: pick(edit rng, Counted.all),
+    later_period: pick(edit rng, LaterPeriod.all),
   }
 
-  var transactions = List<Transaction>(), date = Date.of(1998, 12, 15) else panic("that's a date")
+  // The periods cross the ends of years, of a century and of a leap year's February.
+  earliest = Date.of(1998, 11, pick(edit rng, [1, 15])) else panic("that's a date")
+  start = earliest.plus_months(rng.below(18) + periods_later) else panic("that's a date")
+  end = start.plus_months(1)?.plus_days(-1) else panic("that's a date")
+  var transactions = List<Transaction>(), date = start
   for index in 0..rng.below(14) {
     date = date.plus_days(rng.below(3)) else panic("that's within a month")
 
@@ -81,25 +113,68 @@ pub fn make_up(edit rng: Rng, account: Int) -> Original {
     cuts.push(min(cuts[cuts.size - 1] + 1 + rng.below(12), lines.size))
   }
 
-  var pages = List<Text>()
-  for number in 1..cuts.size {
-    before = opening + lines[..cuts[number - 1]].sum(line => line.cents else 0)
-    var page = "THE BANK          Page {number} of {cuts.size - 1}\nAccount number {account}\n"
-    page.add("Statement period 15 Dec 1998 to 14 Jan 1999\n\n")
-    page.add(
-      print_table(
-        edit rng,
-        habits,
-        lines[cuts[number - 1]..cuts[number]],
-        before,
-        number == 1,
-        number == cuts.size - 1,
-      )
-    )
-    pages.push(page)
+  var original = Original {
+    account: if customer.name is none { "{customer.account}" } else { "****{customer.account}" },
+    name: customer.name,
+    start,
+    end,
+    opening,
+    transactions,
+    is_clear: habits.is_clear,
+    repeats_period: habits.later_period is not :nothing,
+    pages: [],
   }
 
-  Original { account, opening, transactions, is_clear: habits.is_clear, pages }
+  count = cuts.size - 1
+  for number in 1..=count {
+    before = opening + lines[..cuts[number - 1]].sum(line => line.cents else 0)
+    shown = lines[cuts[number - 1]..cuts[number]]
+    var page = print_heading(edit rng, habits, original, number, count) + "\n"
+    page.add(print_table(edit rng, habits, shown, before, number == 1, number == count))
+    if number == count and habits.counted is :no_page { page.add("\nEnd of statement\n") }
+    original.pages.push(page)
+  }
+
+  original
+}
+
+fn pick<T: Copy>(edit rng: Rng, choices: [T]) -> T { choices[rng.below(choices.size)] }
+
+fn print_heading(
+  edit rng: Rng,
+  habits: Habits,
+  original: Original,
+  number: Int,
+  count: Int,
+) -> Text {
+  has_count = match habits.counted {
+    :every_page => true
+    :first_page => number == 1
+    :last_page => number == count
+    :no_page => false
+  }
+
+  (word, link) = pick(edit rng, [("Page", " of "), ("Sheet", "/")])
+  var text = "THE BANK          {word} {number}"
+  if has_count { text.add("{link}{count}") }
+  text.add("\n{pick(edit rng, ["Account number", "A/C No."])} {original.account}\n")
+  if original.name is some(name) { text.add("Held by {name}\n") }
+  match if number == 1 { LaterPeriod.whole } else { habits.later_period } {
+    :whole => text.add("Statement period {period_text(edit rng, original.start, original.end)}\n")
+    :last_day => text.add("Statement date {day_and_month(original.end)} {original.end.year}\n")
+    :nothing => {}
+  }
+
+  text
+}
+
+fn period_text(edit rng: Rng, start: Date, end: Date) -> Text {
+  match rng.below(4) {
+    0 if start.day == 1 => "{month_names[end.month - 1]} {end.year}"
+    1 => "{day_and_month(start)} - {day_and_month(end)} {end.year}"
+    2 => "{numeric_date(start)} to {numeric_date(end)}"
+    else => "{day_and_month(start)} {start.year} to {day_and_month(end)} {end.year}"
+  }
 }
 
 fn table_lines(transactions: [Transaction], habits: Habits) -> List<TableLine> {
@@ -214,7 +289,11 @@ fn balance_text(cents: Int) -> Text {
 }
 
 fn date_text(date: Date, habits: Habits) -> Text {
-  day = Int(date.day).zero_pad(2)
-  if habits.has_numeric_dates { return "{day}/{Int(date.month).zero_pad(2)}" }
-  "{day} {if date.month == 12 { "Dec" } else { "Jan" }}"
+  if habits.has_numeric_dates { numeric_date(date)[..5] } else { day_and_month(date) }
+}
+
+fn day_and_month(date: Date) -> Text { "{Int(date.day).zero_pad(2)} {month_names[date.month - 1]}" }
+
+fn numeric_date(date: Date) -> Text {
+  [Int(date.day), date.month, date.year % 100].map(part => part.zero_pad(2)).join("/")
 }
