@@ -119,3 +119,39 @@ test "an account may really be emptied and refilled around a carried-forward lin
     """)
     == "1999-01-02 SWEEP -10.00; 1999-01-03 SWEEP 10.00"
 }
+
+const shop_and_pay = """
+  Date    Details          Debits  Credits  Balance
+          Opening balance                     10.00
+  02 Jan  SHOP               1.00
+  03 Jan  PAY                         5.00    14.00
+
+  """
+
+// Each question mark is the last digit of a total. It's right as a 0, and a cent out as a 1.
+fn expect_checked(text: Str, more_labels: Str = "") {
+  right = text.replace("?", "0")
+  expect outcome_of(right, more_labels: more_labels) == "1999-01-02 SHOP -1.00; 1999-01-03 PAY 5.00"
+  for at in 0..text.size {
+    if text[at] != '?' { continue }
+    wrong = "{right[..at]}1{right[at + 1..]}"
+    expect outcome_of(wrong, more_labels: more_labels).contains(", but the entries give ")
+  }
+}
+
+test "a total is checked on a line that has another label's amount" {
+  expect_checked(shop_and_pay + "Closing balance\n14.0?      Total paid out  1.0?")
+  expect_checked(shop_and_pay + "Total paid in\n5.0?      Closing balance\n          14.0?")
+}
+
+test "an opening or closing balance is checked beside a carried-forward one" {
+  expect_checked(shop_and_pay + "C/F  14.0?   Closing balance  14.0?\n|Closing balance  14.00")
+  expect_checked(
+    shop_and_pay + "|Date   Balance\nB/F  14.0?   Opening balance  10.0?\nClosing balance  14.00"
+  )
+}
+
+test "one amount that's labelled both ways is only carried forward inside a table" {
+  second = "|Date   Balance\nBalance brought forward  14.0?\nClosing balance  14.00"
+  expect_checked(shop_and_pay + second, "opening: Balance brought forward")
+}

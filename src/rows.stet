@@ -59,8 +59,9 @@ pub fn read(page: [Line], labels: Labels) -> Contents {
       continue
     }
 
-    is_ignored = is_value_line or line.starts_with(:ignore)
-    printed = if is_ignored { List<Printed>() } else { totals.find_all(page, index, labels) }
+    is_advertising = line.starts_with(:ignore)
+    printed = if is_advertising { List<Printed>() } else { totals.find_all(page, index, labels) }
+    is_ignored = is_advertising or is_value_line
     is_value_line = printed.any(total => total.uses_next_line)
     section.push(Marked { line, totals: printed, is_ignored })
   }
@@ -76,6 +77,11 @@ fn Marked.could_be_item(self) -> Bool {
 
 fn Marked.has_amount(self) -> Bool {
   @could_be_item() and not is_boxed(@line) and geometry.has_amount(@line.words)
+}
+
+// Returns true if the total's amounts have a carried-forward label, perhaps as well as its own.
+fn Marked.is_carried(self, total: Printed) -> Bool {
+  @totals.any(other => other.kind is :carried and other.figures == total.figures)
 }
 
 fn Marked.ends_table(self) -> Bool { @line.starts_with(:table_end) }
@@ -286,8 +292,8 @@ fn is_damaged_entry(line: Line, shape: Geometry) -> Bool {
       .any(start => start > first.span.start and shape.margins.has(start))
 }
 
-// A line can have a carried-forward label and a summary's label too, as "Balance brought forward"
-// may. It's the first kind inside a table, and the second anywhere else.
+// An amount can have a carried-forward label and a summary's label too, as "Balance brought
+// forward" may. It's the first kind inside a table, and the second anywhere else.
 fn Contents.add_totals(
   edit self,
   marked: Marked,
@@ -327,12 +333,12 @@ fn Contents.add_totals(
         kind: RowKind.from_name(total.kind.name) else panic("each sum is a kind of row"),
       })
     } else if total.kind is :opening | :closing {
-      if is_carried and is_inside { continue }
+      if is_inside and marked.is_carried(total) { continue }
       if total.figures.size > 1 and state is :inside | :paused {
         rows.push(Row { ..row, kind: :total })
       }
 
-      if total.kind is :closing and is_inside { state = :paused }
+      if total.kind is :closing and is_inside and not is_carried { state = :paused }
       @add_summary(line, total, total.figures.last())
     } else {
       @add_summary(line, total, total.figures.first())
