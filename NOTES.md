@@ -2,7 +2,7 @@
 
 ## Open questions
 - Is a masked number ever printed a gap away from its sort code, as in `20-45-67    ****3456`? The rule for an account's pieces stops before the mask, so only `20-45-67` is read. Without a `customer`, that branch's customers are then taken for one.
-- Should a `total`, `subtotal` or `page total` row be checked if it's above a page's first entry and under no column headings? It could be a summary of the entries below it, so it's passed over, unless it's a later page with no entries.
+- What does a `total`, `subtotal` or `page total` row add up if it's above a page's first entry and under no column headings? It could be a summary of the entries below it. It has to be right one way or the other, as the rule below says, so an unrelated figure with such a label makes a reject.
 
 ## Rules that must always hold
 1. A statement is accepted only when its entries reproduce its printed totals to the cent.
@@ -28,6 +28,8 @@
 - A page that breaks off among its entries is a reject if the next sheet has entries or totals but no account and no page number.
 - A statement needs a period with a year, an opening balance and a closing balance. A balance that's brought forward before any entry can open it. A carried-forward line only closes it if its words are a `closing` label too.
 - A debit and a credit of the whole balance, on the two sides of a page break with no known carried-forward line, are taken for one in unknown words, and make a reject.
+- A sum above a table has to be right either where it stands, or as a summary of what follows: a `total` for the statement or up to that page's end, a `page total` for that page, and a `subtotal` up to the next one. Its debits and credits may be in either order, and it doesn't help to settle columns or years. With no amount, it's just a title.
+- Outside a table, a carried-forward amount beside an opening or closing balance has to be the balance there, or at the start or end of its page or statement.
 - An amount has to show two decimal places. A minus, brackets, DR, DB, D or OD makes it a debit or an overdrawn balance, and a plus, CR or C a credit. Among plain debits, a minus is a reversal, which counts as a credit.
 - A clear heading is never overruled to make the totals agree, and a page's columns are never taken from another page's.
 - Unsigned amounts in one column are settled one by one only if there are at most 10 between two printed figures. A statement with more than 4,096 readings open at once is a reject. Beyond these, a match could be chance.

@@ -14,6 +14,7 @@ pub data Body {
   row_pages: List<Int> = [],  // The page number of each row.
   layouts: List<Layout> = [],
   loose_rows: List<(Place, Row)> = [],
+  loose_totals: List<(Place, Row)> = [],
   summaries: List<(Place, Summary)> = [],
   page_count: Size,
 }
@@ -35,6 +36,10 @@ pub fn of(pages: [Page]) -> Body {
 
     for row in page.loose_rows {
       body.loose_rows.push((Place { page: page.number(), line: row.line }, row))
+    }
+
+    for row in page.loose_totals {
+      body.loose_totals.push((Place { page: page.number(), line: row.line }, row))
     }
 
     for summary in page.summaries {

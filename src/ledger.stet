@@ -6,6 +6,8 @@ pub type Money = Decimal(2)
 // A line of a statement, by its printed page number and its position on that page, from 1.
 pub data Place is Json { page: Int, line: Int }
 
+pub Place is Ordered
+
 // What a printed total adds up. Debits and credits are both printed as positive numbers.
 pub table Measure | noun: Str {
   debits          | "total of debits"
@@ -61,7 +63,7 @@ spec fn is_tally_of(tally: Tally, amounts: [Money]) -> Bool {
 }
 
 // Returns the tally before each amount, and then the tally of them all.
-fn running_tallies(amounts: [Money]) -> List<Tally> {
+pub fn running_tallies(amounts: [Money]) -> List<Tally> {
   claim result.size == amounts.size + 1
   claim every end in 0..result.size { is_tally_of(result[end], amounts[..end]) }
 

@@ -10,6 +10,7 @@ pub data Page {
   header: Header,
   tables: List<Table> = [],
   loose_rows: List<Row> = [],
+  loose_totals: List<Row> = [],
   summaries: List<Summary> = [],
   carried_lines: List<Int> = [],
   damaged_line: Int? = none,
@@ -36,6 +37,7 @@ pub fn read(sheet: Sheet, labels: Labels) -> Reading {
     header: page_header,
     tables: take contents.tables,
     loose_rows: take contents.loose_rows,
+    loose_totals: take contents.loose_totals,
     summaries: take contents.summaries,
     carried_lines: take contents.carried_lines,
     damaged_line: contents.damaged_line,

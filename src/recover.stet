@@ -6,6 +6,7 @@ import ./columns { Meaning }
 import ./dates { Period }
 import ./labels { Labels }
 import ./ledger { Money, Place, Tally }
+import ./loose_totals
 import ./pages { Page }
 import ./problems { Problem }
 import ./settle
@@ -47,7 +48,7 @@ pub fn recover(bundle: Bundle, labels: Labels) -> Statement {
     closing,
     closing_place,
     entries,
-    totals: settled.totals,
+    totals: settled.totals + loose_totals.read(whole, opening, settled),
     notes: stitched.notes,
   })
 }

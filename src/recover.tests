@@ -155,3 +155,64 @@ test "one amount that's labelled both ways is only carried forward inside a tabl
   second = "|Date   Balance\nBalance brought forward  14.0?\nClosing balance  14.00"
   expect_checked(shop_and_pay + second, "opening: Balance brought forward")
 }
+
+const shop_page = """
+  Date    Details          Debits  Credits  Balance
+          Opening balance                     10.00
+  02 Jan  SHOP               1.00
+
+  """
+
+const pay_page = """
+  Date    Details          Debits  Credits  Balance
+  03 Jan  PAY                         5.00    14.00
+  Closing balance  14.00
+  """
+
+test "a sum above a table is checked, as a summary of what follows or of what came before" {
+  (first, second) = each(
+    ("Totals  1.0?  5.0?", ""),
+    ("Totals  5.0?  1.0?  14.0?", ""),
+    ("Totals  1.0?  0.0?", "Totals  4.0?"),
+    ("Page total  1.0?-", "Page total  0.0?  5.0?"),
+    ("Subtotal  1.0?  0.0?", "Subtotal  0.0?  5.0?"),
+    ("", "Subtotal  1.0?  0.0?"),
+    ("", "Totals  1.0?  0.0?  9.0?"),
+  )
+
+  expect_checked("{first}\n{shop_page}|{second}\n{pay_page}")
+}
+
+test "a sum above a table isn't right for adding up some other entries" {
+  sum = each(
+    "Page total  1.00  0.00",
+    "Page total  1.00  5.00",
+    "Totals  0.00  5.00",
+    "Totals  1.00  1.00",
+    "Subtotal  1.00  5.00",
+  )
+  expect outcome_of("{shop_page}|{sum}\n{pay_page}").starts_with("page 2, line 3: the printed")
+}
+
+test "a sum is checked on a first page that has no headings, with or without entries" {
+  expect_checked(
+    "Totals  1.0?  5.0?\n\n" + shop_and_pay.lines()[1..].join("\n") + "\nClosing balance  14.00"
+  )
+  expect_checked(
+    "Opening balance  10.00\nPage total  0.0?  0.0?\n|{shop_and_pay}Closing balance  14.00"
+  )
+}
+
+test "a carried-forward balance is checked beside an opening or closing one, outside a table" {
+  expect_checked(
+    "Opening balance  10.0?   C/F  9.0?\n{shop_page}|B/F  9.0?   Closing balance  14.0?\n{pay_page}"
+  )
+}
+
+test "a sum above a table has to be readable, unless it's just a title" {
+  expect_checked("Totals for January 1999\n{shop_page}|{pay_page}")
+  expect outcome_of("Totals  1.O0\n{shop_page}|{pay_page}")
+    == "page 1, line 3: a date or an amount can't be read"
+  expect outcome_of("Totals  1.00  5.00  4.00  14.00\n{shop_page}|{pay_page}")
+    == "page 1, line 3: the table's amounts can't be put in columns"
+}

@@ -32,6 +32,7 @@ pub data Summary { kind: Kind, line: Int, amount: Money, date: Date? }
 pub data Contents {
   tables: List<Table> = [],
   loose_rows: List<Row> = [],  // Text above the tables that's kept, but is never part of an entry.
+  loose_totals: List<Row> = [],  // Totals that aren't rows of a table.
   summaries: List<Summary> = [],
   carried_lines: List<Int> = [],
   damaged_line: Int? = none,
@@ -82,6 +83,10 @@ fn Marked.has_amount(self) -> Bool {
 // Returns true if the total's amounts have a carried-forward label, perhaps as well as its own.
 fn Marked.is_carried(self, total: Printed) -> Bool {
   @totals.any(other => other.kind is :carried and other.figures == total.figures)
+}
+
+fn Marked.is_summary(self, total: Printed) -> Bool {
+  @totals.any(other => totals.is_summary(other.kind) and other.figures == total.figures)
 }
 
 fn Marked.ends_table(self) -> Bool { @line.starts_with(:table_end) }
@@ -318,7 +323,11 @@ fn Contents.add_totals(
     }
 
     if total.kind is :carried {
-      if has_summary and not is_inside { continue }
+      if has_summary and not is_inside {
+        if not marked.is_summary(total) { @add_loose_total(line, row) }
+        continue
+      }
+
       if state is :paused {
         state = :inside
       } else if is_inside and not rows.is_empty() {
@@ -327,11 +336,18 @@ fn Contents.add_totals(
 
       rows.push(row)
     } else if totals.is_sum(total.kind) {
-      if state is :above | :ended { continue }
-      rows.push(Row {
+      if state is :ended { continue }
+      sum = Row {
         ..row,
         kind: RowKind.from_name(total.kind.name) else panic("each sum is a kind of row"),
-      })
+      }
+
+      if state is :above {
+        @add_loose_total(line, sum)
+        continue
+      }
+
+      rows.push(sum)
     } else if total.kind is :opening | :closing {
       if is_inside and marked.is_carried(total) { continue }
       if total.figures.size > 1 and state is :inside | :paused {
@@ -346,6 +362,12 @@ fn Contents.add_totals(
 
     if total.is_damaged { @mark_damaged(line) }
   }
+}
+
+// Outside a table, a label with no amount may be a title, such as "Totals for January 1999".
+fn Contents.add_loose_total(edit self, line: Line, row: Row) {
+  if line.words.any(word => word.is_damaged_amount()) { @mark_damaged(line) }
+  if not row.words.is_empty() { @loose_totals.push(row) }
 }
 
 fn Contents.add_summary(edit self, line: Line, total: Printed, word: Word?) {
