@@ -68,15 +68,21 @@ fn Landmarks.runs_for(self, place: Place, kind: RowKind) -> List<(Size, Size)> {
   here = @entries_above(place)
   page_start = @entries_above(Place { page: place.page, line: 0 })
   page_end = @entries_above(Place { page: place.page + 1, line: 0 })
+  leads_page = here == page_start
   match kind {
-    :total => [(0, @amounts.size), (0, page_end), (0, here)]
+    :total if leads_page => [(0, @amounts.size), (0, page_end), (0, here)]
+    :total => [(0, here)]
     :page_total => [(page_start, page_end), (page_start, here)]
     :subtotal => {
       at = @subtotals.partition_point(other => other < place)
       previous = @subtotals[..at].last().map(other => @entries_above(other)) else 0
       next =
         @subtotals[at..].first_where(other => other > place).map(other => @entries_above(other))
-      [(here, next else @amounts.size), (previous, here)]
+      if leads_page {
+        [(here, next else @amounts.size), (previous, here)]
+      } else {
+        [(previous, here)]
+      }
     }
     :carried => [(0, page_end), (0, page_start), (0, @amounts.size), (0, 0), (0, here)]
     :item => panic("an item isn't a total")

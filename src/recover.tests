@@ -216,3 +216,34 @@ test "a sum above a table has to be readable, unless it's just a title" {
   expect outcome_of("Totals  1.00  5.00  4.00  14.00\n{shop_page}|{pay_page}")
     == "page 1, line 3: the table's amounts can't be put in columns"
 }
+
+const upcoming = """
+  Upcoming payments
+  02 Feb  RENT       20.00
+  03 Feb  GAS         5.00
+
+  """
+
+test "a sum is checked on the line that ends its table, and below it" {
+  closed = shop_and_pay + "Closing balance  14.00\n"
+  sum = "        {each("Totals    ", "Page total", "Subtotal  ")}         1.0?     5.0?"
+  expect_checked(closed + sum, "table end: Totals\ntable end: Page total\ntable end: Subtotal")
+  expect_checked(
+    closed + "End of items\nOverdraft limit   500.00\n{sum}",
+    "table end: End of items",
+  )
+  expect_checked(closed + upcoming + sum)
+  expect_checked(closed + upcoming.replace("payments", "payments\nDate    Amount") + sum)
+}
+
+test "a sum below the end of the table may add up the amounts that are listed there" {
+  list = each(upcoming, upcoming.replace("payments", "payments\nDate    Amount"))
+  sum = each("Totals             25.0?", "Totals  25.0?", "Totals             25.0?-   0.0?")
+  expect_checked("{shop_and_pay}Closing balance  14.00\n{list}{sum}")
+}
+
+test "a sum below a page's entries isn't a summary of later ones" {
+  sum = each("Totals  1.00  5.00", "Subtotal  0.00  5.00", "Page total  0.00  0.00")
+  expect outcome_of("{shop_page}Upcoming payments\n{sum}|{pay_page}")
+    .starts_with("page 1, line 7: the printed")
+}

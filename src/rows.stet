@@ -6,7 +6,7 @@ import ./dates { Period, PrintedDate }
 import ./geometry { Geometry, Heading }
 import ./header
 import ./labels { Kind, Labels }
-import ./ledger { Money }
+import ./ledger { Money, Tally }
 import ./lines { Line }
 import ./totals { Printed }
 import ./words { Word }
@@ -37,6 +37,7 @@ pub data Contents {
   carried_lines: List<Int> = [],
   damaged_line: Int? = none,
   has_ended: Bool = false,   // A label has ended the page's tables.
+  listed: List<Word> = [],   // The amounts below that label.
   outside: List<Line> = [],  // The lines that aren't items.
 }
 
@@ -149,6 +150,10 @@ fn Contents.add_section(
 
     if state is :inside and marked.could_be_item() and is_damaged_entry(line, shape) {
       @mark_damaged(line)
+    }
+
+    if state is :ended and marked.has_amount() {
+      @listed.append(line.words.filter(word => word.figure is not none))
     }
 
     @add_totals(marked, shape, edit rows, edit state)
@@ -336,13 +341,13 @@ fn Contents.add_totals(
 
       rows.push(row)
     } else if totals.is_sum(total.kind) {
-      if state is :ended { continue }
+      if state is :ended and adds_up(total, @listed) { continue }
       sum = Row {
         ..row,
         kind: RowKind.from_name(total.kind.name) else panic("each sum is a kind of row"),
       }
 
-      if state is :above {
+      if state is :above | :ended {
         @add_loose_total(line, sum)
         continue
       }
@@ -362,6 +367,21 @@ fn Contents.add_totals(
 
     if total.is_damaged { @mark_damaged(line) }
   }
+}
+
+// Returns true if each of the total's amounts is the sum of those listed above it, or of them all.
+fn adds_up(total: Printed, listed: [Word]) -> Bool {
+  total.figures.any(word => word.figure?.magnitude != 0) and total.figures.all(word => {
+    is_sum_of(word, listed)
+      or is_sum_of(word, listed.filter(above => above.span.overlaps(word.span)))
+  })
+}
+
+fn is_sum_of(word: Word, amounts: [Word]) -> Bool {
+  var tally = Tally {}
+  for figure in amounts.filter_map(amount => amount.figure) { tally = tally.plus(figure.signed()) }
+  net = tally.credits - tally.debits
+  word.figure is some(printed) and i128(printed.magnitude.units) == max(net, -net)
 }
 
 // Outside a table, a label with no amount may be a title, such as "Totals for January 1999".
