@@ -247,3 +247,23 @@ test "a sum below a page's entries isn't a summary of later ones" {
   expect outcome_of("{shop_page}Upcoming payments\n{sum}|{pay_page}")
     .starts_with("page 1, line 7: the printed")
 }
+
+test "each carried-forward amount is checked, if a line has two" {
+  expect_checked("{shop_page}|Date   Balance\nB/F  9.0?   C/F  9.0?\n|{pay_page}")
+  expect_checked("{shop_page}|Brought forward  9.0?   Carried forward  14.0?\n{pay_page}")
+  expect outcome_of("{shop_page}|B/F  9.00   C/F  14.O0\n{pay_page}")
+    == "page 2, line 3: a date or an amount can't be read"
+}
+
+test "a carried-forward amount is checked if it stands under its label" {
+  expect_checked("{shop_page}        Balance carried forward\n        9.0?|{pay_page}")
+  expect_checked(
+    "{shop_page}|Brought forward   Carried forward\n9.0?                  14.0?\n{pay_page}"
+  )
+}
+
+test "an entry under a carried-forward line with no amount is still an entry" {
+  pay = each("03 Jan  5.00 BACK", "        5.00 BACK") + "                   5.00"
+  text = "{shop_page}|{pay_page.lines()[0]}\n        Brought forward\n{pay}\nClosing balance  14.00"
+  expect outcome_of(text).ends_with(" 5.00 BACK 5.00")
+}

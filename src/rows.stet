@@ -317,7 +317,7 @@ fn Contents.add_totals(
   is_carried = marked.totals.any(total => total.kind is :carried)
   if is_carried { @carried_lines.push(line.number) }
 
-  for total in marked.totals {
+  for index, total in marked.totals {
     row = Row {
       line: line.number,
       kind: :carried,
@@ -330,6 +330,11 @@ fn Contents.add_totals(
     if total.kind is :carried {
       if has_summary and not is_inside {
         if not marked.is_summary(total) { @add_loose_total(line, row) }
+        continue
+      }
+
+      if marked.totals[..index].any(other => other.kind is :carried) {
+        @add_loose_total(line, row)
         continue
       }
 

@@ -32,8 +32,10 @@ pub fn find_all(lines: [Line], index: Size, labels: Labels) -> List<Printed> {
   var all = List<Printed>(), covered = 0
   for found in line.found {
     if found.kind is :carried {
-      if all.any(printed => printed.kind is :carried) { continue }
-      if carried_at(line, found, labels) is some(printed) { all.push(printed) }
+      printed = carried_at(line, found, lines.get(index + 1), labels) else continue
+      if not all.any(earlier => earlier.kind is :carried and repeats(printed, earlier)) {
+        all.push(printed)
+      }
     } else if found.at >= covered and (is_summary(found.kind) or is_sum(found.kind)) {
       all.push(total_at(line, found, lines.get(index + 1), labels) else continue)
       covered = found.end
@@ -43,15 +45,38 @@ pub fn find_all(lines: [Line], index: Size, labels: Labels) -> List<Printed> {
   all
 }
 
+// Two labels may lead to the same amounts, as in "Balance b/f".
+fn repeats(printed: Printed, earlier: Printed) -> Bool {
+  printed.figures == earlier.figures or (printed.figures.is_empty() and not printed.is_damaged)
+}
+
 // The label counts wherever it is on a line that has an amount. If it's really part of an entry,
 // the totals won't agree, which is safer than making an entry of a carried-forward line.
-fn carried_at(line: Line, found: Found, labels: Labels) -> Printed? {
-  is_lead = line.words[..found.at].all(word => is_filler(word) or word.key == "balance")
-  if not is_lead and line.words.all(word => word.figure is none) { return none }
-
+fn carried_at(line: Line, found: Found, below: read Line?, labels: Labels) -> Printed? {
   rest = line.words[found.end..]
   first = rest.find_where(is_amount) else rest.size
+  if first == rest.size and below is some(next) and carried_under(line, found, next) is some(word) {
+    return Printed { ..printed_with(:carried, [word], line, labels), uses_next_line: true }
+  }
+
+  if not leads_to_carried(line.words[..found.at]) and line.words.all(word => word.figure is none) {
+    return none
+  }
+
   printed_with(:carried, amounts_at(rest[first..]), line, labels)
+}
+
+fn leads_to_carried(before: [Word]) -> Bool {
+  before.all(word => is_filler(word) or word.key == "balance")
+}
+
+// The label may have no amount at all, so one that starts the next entry's description isn't its.
+fn carried_under(line: Line, found: Found, next: Line) -> Word? {
+  start = line.cell_start(found.at)
+  if not leads_to_carried(line.words[start..found.at]) { return none }
+  under = next.under(Span { ..line.span_of(found), start: line.words[start].span.start })
+  word = try under.first()
+  if word.figure is not none and words.cell_end(under, 0) == 1 { word } else { none }
 }
 
 // Only dates, counts and the like may share the label's cell, so "TOTAL FUEL STOP" is still a
