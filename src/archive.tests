@@ -560,3 +560,9 @@ test "only a statement with the same account and last day is a duplicate" {
     january.replace("  1 Jan 1999 to", "  2 Jan 1999 to"),
   ]) == ["totals_differ", "10023456", "10023456", "10023456", "duplicate"]
 }
+
+test "a page whose total is cut off by a stray form feed is a reject" {
+  top = northgate("1", "1 of 1", [closing, headings, opening, shop, pay])
+  expect verdicts_of([top, "        Page total       11.00   50.00"])
+    == ["missing_page", "unplaced_page"]
+}

@@ -26,6 +26,7 @@ pub fn read(sheet: Sheet, labels: Labels) -> Reading {
   contents = rows.read(lines.read_all(sheet.lines, labels), labels)
   page_header = header.read(contents.outside, labels) catch reason {
     is_statement_like = not contents.summaries.is_empty()
+      or not contents.loose_totals.is_empty()
       or contents.tables.any(
         part => part.rows.any(row => row.date is not none or row.kind is not :item)
       )

@@ -9,7 +9,13 @@ test "an account in a description isn't the page's account" {
 
 test "only a sheet with no sign of a statement is an insert" {
   expect reading_of("JOB 4471 START\nLoans from   500.00") is :insert
-  text = each("02 Jan  SHOP   5.00", "Closing balance  5.00", "Carried forward  5.00")
+  expect reading_of("Totals for January 1999") is :insert
+  text = each(
+    "02 Jan  SHOP   5.00",
+    "Closing balance  5.00",
+    "Carried forward  5.00",
+    "Page total  5.00",
+  )
   expect reading_of(text) is :unplaced(:no_header)
   expect reading_of("Page 2") is :unplaced(:no_account)
 }
