@@ -566,3 +566,9 @@ test "a page whose total is cut off by a stray form feed is a reject" {
   expect verdicts_of([top, "        Page total       11.00   50.00"])
     == ["missing_page", "unplaced_page"]
 }
+
+test "a description may end above a sum that's above a bare page's foot" {
+  sum = "        {each("Subtotal", "Totals  ")}                             10.00       0.00"
+  expect contents_of(after_standing_order([[lettings, sum, closing_90]]))
+    == ["STANDING ORDER TO RIVERSIDE LETTINGS -10.00 at 1:8 2:6"]
+}

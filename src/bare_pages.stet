@@ -40,6 +40,7 @@ fn description_rest(page: [Marked], shape: Geometry, labels: Labels) -> (Size, S
     // The text's later lines may be indented.
     var first: Size? = none
     for index in reverse searched + distance..foot {
+      if page[index].totals.any(total => totals.is_sum(total.kind)) { continue }
       start = geometry.text_starts(shape.body(page[index].line)).first() else break
       if not page[index].is_text() or not (column <= start <= column + geometry.max_indent) {
         break

@@ -124,7 +124,7 @@ fn Contents.add_section(
   for index, marked in section {
     if index == end { state = :ended } else if index == start and start < end { state = :inside }
     line = marked.line
-    if rest_start <= index < rest_end {
+    if rest_start <= index < rest_end and marked.totals.is_empty() {
       rows.push(item_row(line, shape, touches: true))
       continue
     }
