@@ -44,6 +44,11 @@ fn neighbors(is_masked: Bool) -> (Customer, Customer) {
   }
 }
 
+// With no headings, a description that starts with a date can be rejected in several ways.
+fn has_false_date(pages: [Text]) -> Bool {
+  pages.any(page => not page.contains("Details") and page.contains("14 DEC"))
+}
+
 fn expect_same(record: Record, original: Original) {
   expect record.account == original.account and record.customer == original.name
   expect record.period == Period { start: original.start, end: original.end }
@@ -64,12 +69,9 @@ test "a statement reads back exactly, unless its print is unclear and allows two
   outcomes = outcomes_of(spooled(original.pages))
   if outcomes is [:accepted(record)] { return expect_same(record, original) }
   expect not original.is_clear
-
-  // With no headings, a description that starts with a date can be rejected in several ways.
-  has_false_date =
-    original.pages.any(page => not page.contains("Details") and page.contains("14 DEC"))
   for outcome in outcomes {
-    expect outcome is :rejected(reject, _) and (reject.reason == "ambiguous" or has_false_date)
+    expect outcome is :rejected(reject, _)
+      and (reject.reason == "ambiguous" or has_false_date(original.pages))
   }
 }
 
@@ -114,8 +116,7 @@ test "a page never goes to another customer, even one with the same figures" (
   }
 }
 
-// The entries' dates would show most such pages up, so this expects that they're never put
-// together.
+// The reasons show that the pages stayed apart, and weren't just rejected for their entries' dates.
 test "a page never goes to another period's statement, even one with the same figures" (
   seed: u32,
   cut: u8,
@@ -129,8 +130,51 @@ test "a page never goes to another period's statement, even one with the same fi
   // With no period to go by, it takes somebody else's page between them to show the loss.
   var pages = copy earlier.pages[..kept]
   if not later.repeats_period { pages.push(northgate("7", "1 of 2", first_half)) }
-  verdicts = verdicts_of(pages + later.pages[kept..])
+  pages.extend(later.pages[kept..])
+  verdicts = verdicts_of(pages)
+
+  // After a false date, "ACCOUNT NUMBER 555" can pass for a second account on its page.
+  if has_false_date(pages) and verdicts.has("unplaced_page") {
+    expect verdicts.all(verdict => verdict == "missing_page" or verdict == "unplaced_page")
+    return
+  }
+
   expect verdicts == List.filled(if later.repeats_period { 2 } else { 3 }, Text("missing_page"))
+}
+
+// Returns the position of the last digit of each balance, total and entry's amount.
+fn last_cents(file: Str) -> List<Int> {
+  var positions = List<Int>(), start = 0
+  for line in file.split('\n') {
+    is_other_money = line.contains("Borrow") or line.contains("Overdraft")
+    for at in 3..line.size {
+      is_amount = line[at - 3].is_digit() and line[at - 2] == '.' and line[at].is_digit()
+      is_quoted =
+        line.bytes[..at + 1].ends_with("USD 25.00") or line.bytes[..at + 1].ends_with("AT 1.52")
+      if is_amount and not is_other_money and not is_quoted { positions.push(start + at) }
+    }
+
+    start += line.size + 1
+  }
+
+  positions
+}
+
+fn expect_rejected_if_misprinted(file: Str, last_digit: Int) {
+  var misprinted = copy file.bytes
+  misprinted[last_digit] ^= 1
+  expect records_of(misprinted).is_empty()
+}
+
+test "a statement with any figure that's a cent out is never accepted" (seed: u32, which: u8) {
+  file = spooled(made_up(seed).pages)
+  positions = last_cents(file)
+  expect_rejected_if_misprinted(file, positions[which % positions.size])
+}
+
+test "every figure of some statements is checked" {
+  file = spooled(made_up(u32(each(0..24))).pages)
+  for position in last_cents(file) { expect_rejected_if_misprinted(file, position) }
 }
 
 // A page of one of the statements in a run.
@@ -443,7 +487,7 @@ test "a closing balance in a page's heading isn't its foot" {
 fn with_bare_pages(original: Original) -> Text {
   later = original.pages[1..].map(page => {
     page.lines()
-      .filter(line => not line.contains("Brought") and not line.contains("Details"))
+      .filter(line => not line.contains(original.wording.brought) and not line.contains("Details"))
       .join("\n")
   })
 

@@ -17,8 +17,11 @@ pub data Original {
   transactions: List<Transaction>,
   is_clear: Bool,        // Every page has headings, and says which amounts are debits.
   repeats_period: Bool,  // Every page prints the period, or its last day.
+  wording: Wording,
   pages: List<Text>,
 }
+
+pub data Wording { opening: Text, brought: Text, carried: Text, closing: Text }
 
 type Amounts = debits_first | credits_first | signed | unsigned
 
@@ -27,6 +30,9 @@ type Counted = every_page | first_page | last_page | no_page
 
 // What the pages after the first print of the period.
 type LaterPeriod = whole | last_day | nothing
+
+// Where the whole statement's totals of debits and credits are printed.
+type Summary = nowhere | first_heading | last_foot | last_row
 
 // What may change from one page to the next.
 data Layout { indent: Int, width: Int, amounts: Amounts, has_headings: Bool }
@@ -39,17 +45,36 @@ data Habits {
   has_balances: Bool,
   has_page_totals: Bool,
   has_numeric_dates: Bool,
+  has_subtotals: Bool,  // Each calendar month has one.
+  summary: Summary,
+  wording: Wording,
   counted: Counted,
   later_period: LaterPeriod,
 }
 
 // One line of the table. Only one of a transaction's lines has its cents.
-data TableLine { date: Date?, text: Text, cents: Int? }
+data TableLine { date: Date?, text: Text, cents: Int?, subtotal: Sums? = none }
+
+data Sums { paid_out: Int, paid_in: Int }
 
 // What this bank needs besides the example's labels.
 pub const more_labels = """
   customer: Held by
+  opening: Previous balance
+  closing: New balance
+  carried: To next page
+  carried: From last page
+  debit total: Total debits
+  credit total: Total credits
   """
+
+const carried_wordings: List<(Text, Text)> = [
+  ("Brought forward", "Carried forward"),
+  ("BALANCE BROUGHT FORWARD", "BALANCE CARRIED FORWARD"),
+  ("Balance b/f", "Balance c/f"),
+  ("B/F", "C/F"),
+  ("From last page", "To next page"),
+]
 
 const month_names: List<Text> = [
   "Jan", "Feb", "Mar", "Apr", "May", "Jun", "Jul", "Aug", "Sep", "Oct", "Nov", "Dec",
@@ -77,6 +102,7 @@ const advertising: List<Text> = [
 // Two statements from the same random numbers are twins, with the same layout and figures. One may
 // be some periods later than the other.
 pub fn make_up(edit rng: Rng, customer: Customer, periods_later: Int) -> Original {
+  (brought, carried) = pick(edit rng, carried_wordings)
   habits = Habits {
     is_clear: rng.chance(0.5),
     amounts_last: rng.chance(0.3),
@@ -84,6 +110,14 @@ pub fn make_up(edit rng: Rng, customer: Customer, periods_later: Int) -> Origina
     has_balances: rng.chance(0.6),
     has_page_totals: rng.chance(0.5),
     has_numeric_dates: rng.chance(0.3),
+    has_subtotals: rng.chance(0.4),
+    summary: pick(edit rng, Summary.all),
+    wording: Wording {
+      opening: pick(edit rng, ["Opening balance", "PREVIOUS BALANCE:", brought]),
+      brought,
+      carried,
+      closing: pick(edit rng, ["Closing balance", "NEW BALANCE:"]),
+    },
     counted: pick(edit rng, Counted.all),
     later_period: pick(edit rng, LaterPeriod.all),
   }
@@ -122,15 +156,34 @@ pub fn make_up(edit rng: Rng, customer: Customer, periods_later: Int) -> Origina
     transactions,
     is_clear: habits.is_clear,
     repeats_period: habits.later_period is not :nothing,
+    wording: habits.wording,
     pages: [],
   }
 
   count = cuts.size - 1
+  sums = sums_of(transactions.map(transaction => transaction.cents))
   for number in 1..=count {
     before = opening + lines[..cuts[number - 1]].sum(line => line.cents else 0)
     shown = lines[cuts[number - 1]..cuts[number]]
     var page = print_heading(edit rng, habits, original, number, count) + "\n"
-    page.add(print_table(edit rng, habits, shown, before, number == 1, number == count))
+    if number == 1 and habits.summary is :first_heading {
+      page.add(print_summary(edit rng, sums) + "\n")
+    }
+
+    page.add(
+      print_table(
+        edit rng,
+        habits,
+        shown,
+        before,
+        number == 1,
+        if number == count { sums } else { none },
+      )
+    )
+    if number == count and habits.summary is :last_foot {
+      page.add("\n" + print_summary(edit rng, sums))
+    }
+
     if number == count and habits.counted is :no_page { page.add("\nEnd of statement\n") }
     original.pages.push(page)
   }
@@ -177,6 +230,25 @@ fn period_text(edit rng: Rng, start: Date, end: Date) -> Text {
   }
 }
 
+fn print_summary(edit rng: Rng, sums: Sums) -> Text {
+  (debits, credits) =
+    pick(edit rng, [("Total paid out", "Total paid in"), ("TOTAL DEBITS", "TOTAL CREDITS")])
+  (paid_out, paid_in) = (money(sums.paid_out), money(sums.paid_in))
+  match rng.below(4) {
+    0 => "{debits}   {paid_out}      {credits}   {paid_in}\n"
+    1 => "{credits} (3 items)......{paid_in}\n{debits} (2 items)......{paid_out}\n"
+    2 => "{debits} for this period: {paid_out}\n{credits} for this period: {paid_in}\n"
+    else => "{debits.pad_end(20)}{credits}\n{paid_out.pad_end(20)}{paid_in}\n"
+  }
+}
+
+fn sums_of(amounts: [Int]) -> Sums {
+  Sums {
+    paid_out: amounts.sum(cents => max(-cents, 0)),
+    paid_in: amounts.sum(cents => max(cents, 0)),
+  }
+}
+
 fn table_lines(transactions: [Transaction], habits: Habits) -> List<TableLine> {
   var lines = List<TableLine>()
   for index, transaction in transactions {
@@ -190,6 +262,17 @@ fn table_lines(transactions: [Transaction], habits: Habits) -> List<TableLine> {
         cents: if at == amount_at { transaction.cents } else { none },
       })
     }
+
+    month = transaction.date.year_month()
+    if habits.has_subtotals and transactions.get(index + 1)?.date.year_month() != month {
+      that_month = transactions.filter(other => other.date.year_month() == month)
+      lines.push(TableLine {
+        date: none,
+        text: "Subtotal for {month_names[transaction.date.month - 1]} {transaction.date.year}",
+        cents: none,
+        subtotal: sums_of(that_month.map(other => other.cents)),
+      })
+    }
   }
 
   lines
@@ -201,12 +284,14 @@ fn print_table(
   lines: [TableLine],
   before: Int,
   is_first: Bool,
-  is_last: Bool,
+  whole: Sums?,  // The statement's sums, if this is its last page.
 ) -> Text {
+  // A sum has no form in a single column that has no signs.
+  has_sides = habits.is_clear or habits.has_subtotals or habits.summary is :last_row
   layout = Layout {
     indent: rng.below(4),
     width: 26 + rng.below(12),
-    amounts: Amounts.all[rng.below(if habits.is_clear { 3 } else { 4 })],
+    amounts: Amounts.all[rng.below(if has_sides { 3 } else { 4 })],
     has_headings: habits.is_clear or rng.chance(0.4),
   }
 
@@ -216,11 +301,19 @@ fn print_table(
   }
 
   text.add(
-    layout.balance_row(if is_first { "Opening balance" } else { "Brought forward" }, balance)
+    layout.balance_row(
+      if is_first { habits.wording.opening } else { habits.wording.brought },
+      balance,
+    )
   )
   for at, line in lines {
     if line.date is not none and at > 0 and rng.chance(0.2) {
       text.add("\n{rng.choice(advertising) else ""}\n\n")
+    }
+
+    if line.subtotal is some(sums) {
+      text.add(layout.sum_row(line.text, sums))
+      continue
     }
 
     date = line.date.map(day => date_text(day, habits)) else ""
@@ -244,11 +337,19 @@ fn print_table(
   }
 
   if habits.has_page_totals and layout.amounts is :debits_first | :credits_first {
-    paid_out = lines.sum(line => max(-(line.cents else 0), 0))
-    text.add(layout.row("", "Page total", money(paid_out), money(balance - before + paid_out)))
+    text.add(layout.sum_row("Page total", sums_of(lines.filter_map(line => line.cents))))
   }
 
-  text.add(layout.balance_row(if is_last { "Closing balance" } else { "Carried forward" }, balance))
+  if habits.summary is :last_row and whole is some(sums) {
+    text.add(layout.sum_row("Totals", sums))
+  }
+
+  text.add(
+    layout.balance_row(
+      if whole is none { habits.wording.carried } else { habits.wording.closing },
+      balance,
+    )
+  )
   text + "\nOverdraft limit      500.00\n"
 }
 
@@ -276,6 +377,12 @@ fn Layout.row(
     + cells
     + balance.pad_start(balance_width)
     + "\n"
+}
+
+fn Layout.sum_row(self, label: Str, sums: Sums) -> Text {
+  net = sums.paid_in - sums.paid_out
+  signed: Text = if net < 0 { "-{money(-net)}" } else { money(net) }
+  @row("", label, money(sums.paid_out), money(sums.paid_in), signed)
 }
 
 fn Layout.balance_row(self, label: Str, cents: Int) -> Text {
