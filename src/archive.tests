@@ -616,3 +616,12 @@ test "a description may end above a sum that's above a bare page's foot" {
   expect contents_of(after_standing_order([[lettings, sum, closing_90]]))
     == ["STANDING ORDER TO RIVERSIDE LETTINGS -10.00 at 1:8 2:6"]
 }
+
+test "a footer doesn't set the margins of a bare page whose only entry has its amount overleaf" {
+  subtotal = "        Subtotal                             10.00       0.00"
+  foot = "{carried}\n\nOverdraft limit      500.00"
+  expect contents_of(after_standing_order([
+    [subtotal, "", "See page 9 of our leaflet", "", "20 Jan  HARTLEY", foot],
+    [pay.replace("20 Jan  PAY", "        LTD"), closing],
+  ])) == ["STANDING ORDER TO -10.00 at 1:8", "HARTLEY LTD 50.00 at 2:10 3:6"]
+}

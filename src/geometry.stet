@@ -103,7 +103,7 @@ fn dated_entries(lines: [Line], headings: [Heading]) -> List<(Size, Size)> {
 }
 
 // Returns where a dated line's description starts, if a gap sets it off from the date.
-fn text_column(line: Line) -> Int? {
+pub fn text_column(line: Line) -> Int? {
   word = try line.words.get(line.date_size)
   if line.date is not none and word.starts_cell and word.figure is none {
     word.span.start

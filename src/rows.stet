@@ -199,7 +199,13 @@ fn last_balance(section: [Marked]) -> Size? {
   last = try is_balance.find_last_where(is_one => is_one)
   follows_amount =
     is_balance[..last].has(true) or section[..last].any(marked => marked.has_amount())
-  if follows_amount or section[last].totals.any(total => total.kind is :closing) {
+
+  // An entry may start above it, and have its amount on the next page.
+  follows_date = section[last].is_foot() and section[..last].any(marked => {
+    marked.could_be_item() and geometry.text_column(marked.line) == section[last].foot_column()
+  })
+
+  if follows_amount or follows_date or section[last].totals.any(total => total.kind is :closing) {
     last
   } else {
     none
