@@ -68,7 +68,7 @@ test "a statement reads back exactly, unless its print is unclear and allows two
   original = made_up(seed, neighbors(is_masked).0)
   outcomes = outcomes_of(spooled(original.pages))
   if outcomes is [:accepted(record)] { return expect_same(record, original) }
-  expect not original.is_clear
+  expect not original.is_clear or not original.gives_years
   for outcome in outcomes {
     expect outcome is :rejected(reject, _)
       and (reject.reason == "ambiguous" or has_false_date(original.pages))
@@ -76,8 +76,9 @@ test "a statement reads back exactly, unless its print is unclear and allows two
 }
 
 test "most unclear statements are settled" {
-  unclear =
-    List.filled_by(200, seed => made_up(u32(seed))).filter(original => not original.is_clear)
+  unclear = List
+    .filled_by(200, seed => made_up(u32(seed)))
+    .filter(original => not original.is_clear and original.gives_years)
   accepted = unclear.count(original => records_of(spooled(original.pages)).size == 1)
   expect accepted * 10 >= unclear.size * 8
 }
@@ -106,7 +107,7 @@ test "a page never goes to another customer, even one with the same figures" (
   records = records_of(spooled(mixed))
   if mine.pages.size > 1 and not mine.repeats_period {
     expect records.is_empty()
-  } else if mine.is_clear {
+  } else if mine.is_clear and mine.gives_years {
     expect records.size == 2
   }
 
@@ -134,12 +135,11 @@ test "a page never goes to another period's statement, even one with the same fi
   verdicts = verdicts_of(pages)
 
   // After a false date, "ACCOUNT NUMBER 555" can pass for a second account on its page.
-  if has_false_date(pages) and verdicts.has("unplaced_page") {
-    expect verdicts.all(verdict => verdict == "missing_page" or verdict == "unplaced_page")
-    return
-  }
-
-  expect verdicts == List.filled(if later.repeats_period { 2 } else { 3 }, Text("missing_page"))
+  is_misread = has_false_date(pages)
+    and verdicts.has("unplaced_page")
+    and verdicts.all(verdict => verdict == "missing_page" or verdict == "unplaced_page")
+  expect is_misread
+    or verdicts == List.filled(if later.repeats_period { 2 } else { 3 }, Text("missing_page"))
 }
 
 // Returns the position of the last digit of each balance, total and entry's amount.

@@ -16,6 +16,7 @@ pub data Original {
   opening: Int,
   transactions: List<Transaction>,
   is_clear: Bool,        // Every page has headings, and says which amounts are debits.
+  gives_years: Bool,     // The period is short, or else each month has a dated subtotal.
   repeats_period: Bool,  // Every page prints the period, or its last day.
   wording: Wording,
   pages: List<Text>,
@@ -45,6 +46,7 @@ data Habits {
   has_balances: Bool,
   has_page_totals: Bool,
   has_numeric_dates: Bool,
+  months: Int,          // How long a period is.
   has_subtotals: Bool,  // Each calendar month has one.
   summary: Summary,
   wording: Wording,
@@ -110,6 +112,7 @@ pub fn make_up(edit rng: Rng, customer: Customer, periods_later: Int) -> Origina
     has_balances: rng.chance(0.6),
     has_page_totals: rng.chance(0.5),
     has_numeric_dates: rng.chance(0.3),
+    months: if rng.chance(0.2) { 30 } else { 1 },
     has_subtotals: rng.chance(0.4),
     summary: pick(edit rng, Summary.all),
     wording: Wording {
@@ -124,11 +127,12 @@ pub fn make_up(edit rng: Rng, customer: Customer, periods_later: Int) -> Origina
 
   // The periods cross the ends of years, of a century and of a leap year's February.
   earliest = Date.of(1998, 11, pick(edit rng, [1, 15])) else panic("that's a date")
-  start = earliest.plus_months(rng.below(18) + periods_later) else panic("that's a date")
-  end = start.plus_months(1)?.plus_days(-1) else panic("that's a date")
+  start =
+    earliest.plus_months(rng.below(18) + periods_later * habits.months) else panic("that's a date")
+  end = start.plus_months(habits.months)?.plus_days(-1) else panic("that's a date")
   var transactions = List<Transaction>(), date = start
   for index in 0..rng.below(14) {
-    date = date.plus_days(rng.below(3)) else panic("that's within a month")
+    date = date.plus_days(rng.below(3) * habits.months) else panic("that's within the period")
 
     // The first description wraps, which shows a reader where this bank puts its amounts.
     line_count = if index == 0 { 2 } else { 1 + rng.below(3) }
@@ -155,6 +159,7 @@ pub fn make_up(edit rng: Rng, customer: Customer, periods_later: Int) -> Origina
     opening,
     transactions,
     is_clear: habits.is_clear,
+    gives_years: habits.months == 1 or habits.has_subtotals,
     repeats_period: habits.later_period is not :nothing,
     wording: habits.wording,
     pages: [],
@@ -167,7 +172,7 @@ pub fn make_up(edit rng: Rng, customer: Customer, periods_later: Int) -> Origina
     shown = lines[cuts[number - 1]..cuts[number]]
     var page = print_heading(edit rng, habits, original, number, count) + "\n"
     if number == 1 and habits.summary is :first_heading {
-      page.add(print_summary(edit rng, sums) + "\n")
+      page.add(print_summary(edit rng, sums, is_heading: true) + "\n")
     }
 
     page.add(
@@ -181,7 +186,7 @@ pub fn make_up(edit rng: Rng, customer: Customer, periods_later: Int) -> Origina
       )
     )
     if number == count and habits.summary is :last_foot {
-      page.add("\n" + print_summary(edit rng, sums))
+      page.add("\n" + print_summary(edit rng, sums, is_heading: false))
     }
 
     if number == count and habits.counted is :no_page { page.add("\nEnd of statement\n") }
@@ -223,21 +228,24 @@ fn print_heading(
 
 fn period_text(edit rng: Rng, start: Date, end: Date) -> Text {
   match rng.below(4) {
-    0 if start.day == 1 => "{month_names[end.month - 1]} {end.year}"
-    1 => "{day_and_month(start)} - {day_and_month(end)} {end.year}"
+    0 if start.year_month() == end.year_month() => "{month_names[end.month - 1]} {end.year}"
+    1 if start.months_until(end) < 12 => "{day_and_month(start)} - {day_and_month(end)} {end.year}"
     2 => "{numeric_date(start)} to {numeric_date(end)}"
     else => "{day_and_month(start)} {start.year} to {day_and_month(end)} {end.year}"
   }
 }
 
-fn print_summary(edit rng: Rng, sums: Sums) -> Text {
+fn print_summary(edit rng: Rng, sums: Sums, is_heading: Bool) -> Text {
   (debits, credits) =
     pick(edit rng, [("Total paid out", "Total paid in"), ("TOTAL DEBITS", "TOTAL CREDITS")])
   (paid_out, paid_in) = (money(sums.paid_out), money(sums.paid_in))
-  match rng.below(4) {
+  match rng.below(6) {
     0 => "{debits}   {paid_out}      {credits}   {paid_in}\n"
     1 => "{credits} (3 items)......{paid_in}\n{debits} (2 items)......{paid_out}\n"
     2 => "{debits} for this period: {paid_out}\n{credits} for this period: {paid_in}\n"
+    3 if is_heading => "Totals   {paid_out}   {paid_in}\n"
+    4 if not is_heading =>
+      "Upcoming payments\n28/02  RENT  75.00\nTotals       75.00\nTotals   {paid_out}   {paid_in}\n"
     else => "{debits.pad_end(20)}{credits}\n{paid_out.pad_end(20)}{paid_in}\n"
   }
 }
