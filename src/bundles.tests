@@ -48,8 +48,7 @@ type Small = Int where 1 <= it <= 3
 test "every page ends up in exactly one bundle" (printed: List<(Small, Small, Small)>) {
   var pages = List<Page>()
   for (account, number, count) in printed {
-    pages.push(page_of("A/C No {account}\nPage {number} of {count}"))
-    pages[pages.size - 1].sheet.source.sheet = pages.size
+    pages.push(page_of("A/C No {account}\nPage {number} of {count}", sheet: pages.size + 1))
   }
 
   sheets = sorted(pages).flat_map(bundle => bundle.pages.map(page => page.sheet.source.sheet))

@@ -3,25 +3,33 @@ import ./header { Header, Unplaced }
 import ./labels { Labels }
 import ./lines
 import ./printer { Sheet }
-import ./rows { Row, Summary, Table }
+import ./rows { Labelled, Row, Summary, Table }
 
-pub data Page {
-  sheet: Sheet,
-  header: Header,
-  tables: List<Table> = [],
-  loose_rows: List<Row> = [],
-  loose_totals: List<Row> = [],
-  summaries: List<Summary> = [],
-  carried_lines: List<Int> = [],
-  damaged_line: Int? = none,
-  is_torn: Bool = false,  // The sheet after it may be the rest of it.
+// Only `read` makes one, so nothing that was found on it can be changed before the last check.
+pub type Page {
+  pub readonly sheet: Sheet,
+  pub readonly header: Header,
+  pub readonly tables: List<Table>,
+  pub readonly loose_rows: List<Row>,
+  pub readonly loose_totals: List<Row>,
+  pub readonly summaries: List<Summary>,
+  pub readonly labelled: List<Labelled>,
+  pub readonly carried_lines: List<Int>,
+  pub readonly damaged_line: Int?,
+  pub is_torn: Bool = false,  // The sheet after it may be the rest of it.
 }
+
+pub Page is Equal
 
 // An insert is a sheet with no sign of being part of a statement, such as a banner or a leaflet.
 pub type Reading = page(Page) | unplaced(Unplaced) | insert
 
 pub fn read(sheet: Sheet, labels: Labels) -> Reading {
   claim if result is :page(page) { page.sheet == sheet }
+  claim if result is :page(page)
+      and rows.read(lines.read_all(sheet.lines, labels), labels) returns found {
+    page.labelled == found.labelled and page.carried_lines == found.carried_lines
+  }
 
   contents = rows.read(lines.read_all(sheet.lines, labels), labels)
   page_header = header.read(contents.outside, labels) catch reason {
@@ -40,6 +48,7 @@ pub fn read(sheet: Sheet, labels: Labels) -> Reading {
     loose_rows: take contents.loose_rows,
     loose_totals: take contents.loose_totals,
     summaries: take contents.summaries,
+    labelled: take contents.labelled,
     carried_lines: take contents.carried_lines,
     damaged_line: contents.damaged_line,
   })

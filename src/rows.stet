@@ -1,8 +1,9 @@
 // Picks a page's table rows out from among its headings, summaries and advertising.
-part bare_pages
+part bare_pages, marking
 
 import time { Date }
 import ./dates { Period, PrintedDate }
+import ./figures { Figure }
 import ./geometry { Geometry, Heading }
 import ./header
 import ./labels { Kind, Labels }
@@ -34,6 +35,7 @@ pub data Contents {
   loose_rows: List<Row> = [],  // Text above the tables that's kept, but is never part of an entry.
   loose_totals: List<Row> = [],  // Totals that aren't rows of a table.
   summaries: List<Summary> = [],
+  labelled: List<Labelled> = [],
   carried_lines: List<Int> = [],
   damaged_line: Int? = none,
   has_ended: Bool = false,   // A label has ended the page's tables.
@@ -41,34 +43,42 @@ pub data Contents {
   outside: List<Line> = [],  // The lines that aren't items.
 }
 
-// A line, with the totals that it prints.
-data Marked { line: Line, totals: List<Printed>, is_ignored: Bool }
-
 // After a carried-forward or closing line, only a dated entry or another such line resumes a table.
 // A bare page with no entries starts as `sums_only`, since its sums are about the pages before it.
 type State = above | sums_only | inside | paused | ended
 
 pub fn read(page: [Line], labels: Labels) -> Contents {
-  var contents = Contents {}, section = List<Marked>(), headings = List<Heading>()
-  var is_value_line = false
-  for index, line in page {
-    next_headings = geometry.headings_on(line)
-    if not next_headings.is_empty() {
-      contents.add_section(section, headings, labels, is_last: false)
-      contents.outside.push(line)
-      section.clear()
-      headings = next_headings
-      continue
+  // Whatever is found on a line is listed for the last check, wherever the line stands.
+  claim every index, line in page {
+    if is_searched(line) and totals.find_all(page, index, labels) returns found {
+      every total in found {
+        lists(result.labelled, line.number, total, found)
+          or (total.kind is :total | :page_total | :subtotal
+            and any above in page[..index] { above.starts_with(:table_end) })
+      }
     }
-
-    is_advertising = line.starts_with(:ignore)
-    printed = if is_advertising { List<Printed>() } else { totals.find_all(page, index, labels) }
-    is_ignored = is_advertising or is_value_line
-    is_value_line = printed.any(total => total.uses_next_line)
-    section.push(Marked { line, totals: printed, is_ignored })
   }
 
-  contents.add_section(section, headings, labels, is_last: true)
+  claim every index, line in page {
+    if is_searched(line) and totals.find_all(page, index, labels) returns found {
+      if found.any(total => total.kind is :carried) { result.carried_lines.has(line.number) }
+    }
+  }
+
+  all = mark(page, labels)
+  var contents = Contents {}, start = 0
+  var headings: [Heading] = []
+  for index, marked in all {
+    if marked.headings.is_empty() { continue }
+    contents.add_section(all[start..index], headings, labels, is_last: false)
+    contents.outside.push(marked.line)
+    start = index + 1
+    headings = marked.headings
+  }
+
+  contents.add_section(all[start..], headings, labels, is_last: true)
+  contents.labelled = labelled_on(all)
+  contents.carried_lines = carried_lines_on(all)
   contents
 }
 
@@ -321,7 +331,6 @@ fn Contents.add_totals(
   is_inside = state is :inside
   has_summary = marked.totals.any(total => total.kind is :opening | :closing)
   is_carried = marked.totals.any(total => total.kind is :carried)
-  if is_carried { @carried_lines.push(line.number) }
 
   for index, total in marked.totals {
     row = Row {

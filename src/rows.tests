@@ -90,3 +90,29 @@ test "a table may be drawn in boxes, and have more columns before its descriptio
 
   expect rows_of(text) == ["+03 Jan DD GAS -1.00", "+METER 7"]
 }
+
+test "each labelled amount is listed, wherever it stands" {
+  contents = contents_of("""
+    Totals  1.00  2.00     Total paid in  3.00  4.00
+    Date    Details            Paid out     Balance
+            Brought forward
+            5.00
+    02 Jan  SHOP                   6.00        7.00
+            Closing balance        8.00        9.00
+    Continued overleaf   Totals   10.00
+    Upcoming payments    Subtotal  11.00
+    Totals  12.00        Opening balance  13.00
+    """)
+
+  expect contents.labelled.map(one => "{one.line} {one.kind.name} {one.figure.magnitude}") == [
+    "1 total 1.00",
+    "1 total 2.00",
+    "1 credit_total 3.00",
+    "3 carried 5.00",
+    "6 closing 9.00",
+    "8 subtotal 11.00",
+    "9 opening 13.00",
+  ]
+
+  expect contents.carried_lines == [3, 4]
+}

@@ -18,16 +18,16 @@ pub fn texts_of(text: Str) -> List<Text> { text.lines().map(line => Text(line)) 
 
 pub fn lines_of(text: Str) -> List<Line> { lines.read_all(texts_of(text), labels_with()) }
 
-pub fn reading_of(text: Str, more_labels: Str = "") -> pages.Reading {
+pub fn reading_of(text: Str, more_labels: Str = "", sheet: Int = 1) -> pages.Reading {
   pages.read(
-    Sheet { source: Source { file: "spool", sheet: 1 }, lines: texts_of(text) },
+    Sheet { source: Source { file: "spool", sheet }, lines: texts_of(text) },
     labels_with(more_labels),
   )
 }
 
-pub fn page_of(text: Str, more_labels: Str = "") -> pages.Page {
+pub fn page_of(text: Str, more_labels: Str = "", sheet: Int = 1) -> pages.Page {
   :page(page) =
-    reading_of(text, more_labels) else panic("the sample has an account and a page number")
+    reading_of(text, more_labels, sheet) else panic("the sample has an account and a page number")
   page
 }
 

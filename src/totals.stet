@@ -20,6 +20,11 @@ pub fn is_summary(kind: Kind) -> Bool { kind is :opening | :closing | :debit_tot
 // These are about the entries above them, and have an amount in each column that they add up.
 pub fn is_sum(kind: Kind) -> Bool { kind is :total | :page_total | :subtotal }
 
+// Returns true if the amount at `at`, of those that follow a label, is one that the label is about.
+pub fn is_value(kind: Kind, at: Int, count: Int) -> Bool {
+  is_sum(kind) or at == if kind is :debit_total | :credit_total { 0 } else { count - 1 }
+}
+
 const connecting_words: List<Text> = [
   "as", "at", "for", "from", "month", "of", "on", "period", "statement", "the", "this", "to",
 ]
