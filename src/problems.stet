@@ -13,6 +13,7 @@ pub type Problem =
   | no_opening_balance
   | no_closing_balance
   | unreadable_columns(Place)
+  | unchecked_total(Place)
   | totals_differ(Total, computed_cents: i128)
   | ambiguous_columns
   | ambiguous_dates(Place)
@@ -29,7 +30,7 @@ pub table reason_of(problem: Problem) -> Str {
   :unplaced_page(_)                                  => "unplaced_page"
   :missing_page(_) or :torn_page(_) or :no_last_page => "missing_page"
   :miscounted_pages                                  => "miscounted_pages"
-  :damaged_line(_) or :unreadable_columns(_)         => "unreadable"
+  :damaged_line(_) or :unreadable_columns(_) or :unchecked_total(_) => "unreadable"
   :no_opening_balance or :no_closing_balance         => "missing_balance"
   :totals_differ(_, _)                               => "totals_differ"
   :ambiguous_columns or :ambiguous_dates(_) or :ambiguous_wrapping(_) or :ambiguous_year(_) => "ambiguous"
@@ -49,6 +50,7 @@ pub fn Problem.message(self) -> Text {
     :no_opening_balance => "there's no opening balance"
     :no_closing_balance => "there's no closing balance"
     :unreadable_columns(place) => "{at(place)}: the table's amounts can't be put in columns"
+    :unchecked_total(place) => "{at(place)}: this total couldn't be checked against the entries"
     :totals_differ(total, cents) => "{at(total.place)}: the printed {total.measure.noun} is {total.printed}, but the entries give {cents_text(cents)}"
     :ambiguous_columns => "the printed totals don't settle which amounts are debits and credits"
     :ambiguous_dates(place) => "{at(place)}: this table's dates could be part of its descriptions"

@@ -7,6 +7,7 @@ import ./header { Owner }
 import ./ledger { Money, Place, Total }
 import ./pages { Page }
 import ./problems { Problem }
+import ./rows { Labelled }
 import ./stitch { Note }
 
 pub data Entry {
@@ -42,6 +43,14 @@ pub type Statement {
   claim every total in @contents.totals {
     ledger.reproduces(@contents.opening, @contents.entries.map(entry => entry.amount), total)
   }
+  // Those totals leave out no labelled amount of any page.
+  claim every page in @pages {
+    every labelled in page.labelled {
+      any total in @contents.totals {
+        stands_for(total, labelled, page.header.page.number, @contents.entries.size)
+      }
+    }
+  }
   // No carried-forward line is part of an entry.
   claim every entry in @contents.entries {
     every place in entry.lines {
@@ -57,6 +66,26 @@ pub type Statement {
   claim every entry in @contents.entries { dates.is_within(entry.date, @contents.period) }
   // No page is missing.
   claim bundles.is_whole(@pages)
+
+// The total is this amount of this line. A summary's label also says what it adds up, but for a row
+// that's left to its column and its place.
+spec fn stands_for(total: Total, labelled: Labelled, page: Int, entry_count: Int) -> Bool {
+  size = labelled.figure.magnitude.units
+  balance = if labelled.figure.mark is :minus | :debit { -size } else { size }
+  printed = total.printed.units
+  is_whole = total.first == 0 and total.end == entry_count
+  total.place.page == page and total.place.line == labelled.line and match labelled.kind {
+    :opening => total.measure is :balance and total.end == 0 and printed == balance
+    :closing => total.measure is :balance and is_whole and printed == balance
+    :debit_total => total.measure is :debits and is_whole and printed == size
+    :credit_total => total.measure is :credits and is_whole and printed == size
+    else => match total.measure {
+      :balance => printed == balance
+      :debits | :credits => printed == size
+      :net => printed == size or printed == -size
+    }
+  }
+}
 
 pub fn check_pages(bundle: Bundle) {
   claim succeeds == bundles.is_whole(bundle.pages)
@@ -88,6 +117,7 @@ pub fn accept(bundle: Bundle, take proposal: Proposal) -> Statement {
 
   check_totals(proposal.opening, amounts, proposal.totals)
   check_totals(proposal.opening, amounts, [closing])
+  check_labelled(bundle.pages, proposal.totals, proposal.entries.size)
   for entry in proposal.entries {
     for place in entry.lines {
       if bundle.pages[place.page - 1].carried_lines.has(place.line) {
@@ -104,5 +134,46 @@ fn check_totals(opening: Money, amounts: [Money], totals: [Total]) {
 
   if ledger.first_mismatch(opening, amounts, totals) is some((total, cents)) {
     fail Problem.totals_differ(total, cents)
+  }
+}
+
+fn check_labelled(pages: [Page], totals: [Total], entry_count: Size) {
+  claim succeeds == every page in pages {
+    every labelled in page.labelled {
+      any total in totals {
+        stands_for(total, labelled, page.header.page.number, entry_count)
+      }
+    }
+  }
+
+  by_page = totals.group_by(total => total.place.page)
+  for page in pages {
+    for labelled in page.labelled {
+      place = Place { page: page.number(), line: labelled.line }
+      on_page = by_page.get(place.page) else fail Problem.unchecked_total(place)
+      if not on_page.any(
+        total => total.place == place and is_reading_of(total, labelled, entry_count)
+      ) {
+        fail Problem.unchecked_total(place)
+      }
+    }
+  }
+}
+
+fn is_reading_of(total: Total, labelled: Labelled, entry_count: Size) -> Bool {
+  figure = labelled.figure
+  is_whole = total.first == 0 and total.end == entry_count
+  fits_label = match labelled.kind {
+    :opening => total.measure is :balance and total.end == 0
+    :closing => total.measure is :balance and is_whole
+    :debit_total => total.measure is :debits and is_whole
+    :credit_total => total.measure is :credits and is_whole
+    else => true
+  }
+
+  fits_label and match total.measure {
+    :balance => total.printed == figure.signed()
+    :debits | :credits => total.printed == figure.magnitude
+    :net => total.printed == figure.magnitude or total.printed == -figure.magnitude
   }
 }

@@ -1,5 +1,6 @@
 import ./samples { page_of }
 
+const heading = "A/C No 1   Statement date 2 Jan 1999   Page"
 const second_line = Place { page: 1, line: 2 }
 
 fn proposal_of(amount: Money, line: Int = 3) -> Proposal {
@@ -15,7 +16,7 @@ fn proposal_of(amount: Money, line: Int = 3) -> Proposal {
 }
 
 fn bundle_of(number: Str) -> Bundle {
-  Bundle(page_of("A/C No 1   Page {number}   Statement date 2 Jan 1999\nBrought forward  10.00"))
+  Bundle(page_of("{heading} {number}\nBrought forward  10.00"))
 }
 
 test "a proposal that keeps every rule is accepted" {
@@ -33,4 +34,29 @@ test "a proposal that breaks a rule is refused, whatever proposed it" {
   )
   expect accept(whole, proposal_of(-1.00, line: 2)) fails :carried_forward_entry(_)
   expect accept(short, proposal_of(-1.00)) fails :missing_page(2)
+}
+
+test "a proposal that leaves out or misreads a labelled amount is refused" {
+  bundle = Bundle(page_of("{heading} 1 of 1\nBrought forward  10.00\n\nTotal paid out  1.00"))
+  brought = proposal_of(-1.00).totals[0]
+  debits = Total {
+    place: Place { page: 1, line: 4 },
+    measure: :debits,
+    first: 0,
+    end: 1,
+    printed: 1.00,
+  }
+
+  expect accept(bundle, Proposal { ..proposal_of(-1.00), totals: [debits, brought] }) succeeds
+
+  // Each of these is true of the entries, but isn't what was printed.
+  totals: List<Total> = each(
+    [brought],
+    [debits],
+    [debits, Total { ..brought, end: 1, printed: 9.00 }],
+    [brought, Total { ..debits, place: second_line }],
+    [brought, Total { ..debits, measure: :net, printed: -1.00 }],
+  )
+
+  expect accept(bundle, Proposal { ..proposal_of(-1.00), totals }) fails :unchecked_total(_)
 }
