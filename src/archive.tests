@@ -21,6 +21,12 @@ fn outcomes_of(file: [u8]) -> List<Outcome> {
   })
 
   expect used.sorted() == sheets.map(sheet => sheet.source.sheet)
+
+  // Whatever the print, the last check never has to catch a total that was dropped on the way.
+  expect not outcomes.any(outcome => {
+    outcome is :rejected(reject, _) and reject.message.contains("couldn't be checked")
+  })
+
   outcomes
 }
 
@@ -175,6 +181,29 @@ test "a statement with any figure that's a cent out is never accepted" (seed: u3
 test "every figure of some statements is checked" {
   file = spooled(made_up(u32(each(0..24))).pages)
   for position in last_cents(file) { expect_rejected_if_misprinted(file, position) }
+}
+
+const total_labels: List<Text> = [
+  "Opening balance", "Closing balance", "Carried forward", "Brought forward", "Total paid out",
+  "Total paid in", "Totals", "Page total", "Subtotal",
+]
+
+// No sum of the bank's amounts is this large. The line may come between any two of a page's, or
+// the total may be added to the end of one that the labels don't ignore.
+test "a wrong total makes a reject, wherever it stands on any page" (seed: u32, placing: u32) {
+  var pages = made_up(seed).pages, rng = random.new(placing)
+  edit page = pages[rng.below(pages.size)]
+  var lines = page.lines().map(line => Text(line))
+  label = rng.choice(total_labels) else panic("there are some")
+  total = " ".repeat(2 + rng.below(30)) + label + " ".repeat(1 + rng.below(40)) + "999,999.99"
+  if rng.chance(0.7) {
+    lines.insert(rng.below(lines.size + 1), total[rng.below(3)..])
+  } else {
+    lines[rng.below(lines.size)].add(total)
+  }
+
+  page = lines.join("\n")
+  expect records_of(spooled(pages)).is_empty()
 }
 
 // A page of one of the statements in a run.

@@ -65,3 +65,40 @@ test "only a whole number makes a count" {
   expect shown("TOTALS {each("", "A4", "2.5", "(")} ITEMS   5.00") == ""
   expect shown("TOTALS 2 ITEMS RETURNED   5.00") == ""
 }
+
+table Wording | words: Str        | kind: Kind {
+  opening     | "Opening balance" | :opening
+  closing     | "CLOSING BALANCE" | :closing
+  brought     | "Brought forward" | :carried
+  carried     | "Balance c/f"     | :carried
+  paid_out    | "Total paid out"  | :debit_total
+  paid_in     | "Total paid in"   | :credit_total
+  all         | "Totals"          | :total
+  page        | "Page total"      | :page_total
+  part        | "Sub-total"       | :subtotal
+}
+
+table Link | words: Str {
+  blank    | " "
+  gap      | "     "
+  colon    | ":"
+  leader   | "......"
+  sign     | "  $ "
+  count    | " (2 items) "
+  date     | " as at 14 Jan 1999  "
+  period   | " for this period: "
+}
+
+test "every total on a line is found, with its own amount" (
+  printed: List<(Wording, Link)>,
+  is_dated: Bool,
+) {
+  var line: Text = if is_dated { "02 Jan" } else { "" }
+  for index, (wording, link) in printed { line.add("  {wording.words}{link.words}{index}.50") }
+  found = find_all(lines_of("{line}\nMORE"), 0, labels_with())
+  expect found.map(total => total.kind) == printed.map(((wording, _)) => wording.kind)
+  for index, total in found {
+    expect total.figures.map(word => word.figure?.magnitude.units else 0) == [index * 100 + 50]
+    expect not total.is_damaged
+  }
+}
