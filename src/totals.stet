@@ -32,10 +32,54 @@ const connecting_words: List<Text> = [
 // The most words in a period, as in "December 15, 1998 to January 14, 1999".
 const max_period_words = 7
 
+// The label starts its cell and has an amount straight after it, on a line with no count of items.
+spec fn is_plain(line: Line, found: Found) -> Bool {
+  found.at < found.end < line.words.size
+    and line.words[found.at].starts_cell
+    and line.words[found.end].figure is not none
+    and every word in line.words { not is_count_noun(word) }
+}
+
+spec fn reads(printed: Printed, line: Line, found: Found) -> Bool {
+  printed.kind == found.kind
+    and printed.figures.size > 0
+    and line.words.get(found.end) == printed.figures[0]
+}
+
+spec fn is_total(kind: Kind) -> Bool {
+  kind is :opening | :closing | :debit_total | :credit_total | :total | :page_total | :subtotal
+}
+
+// Of two totals' labels that share words, the longer comes first, and only that has to count.
+spec fn counts(line: Line, at: Int) -> Bool {
+  0 <= at < line.found.size
+    and (line.found[at].kind is :carried
+      or (is_total(line.found[at].kind) and every earlier in line.found[..at] {
+        not is_total(earlier.kind) or earlier.end <= line.found[at].at
+      }))
+}
+
 pub fn find_all(lines: [Line], index: Size, labels: Labels) -> List<Printed> {
+  require index < lines.size
+
+  // A plain total is always found, whatever else is on its line.
+  claim every at, found in lines[index].found {
+    if counts(lines[index], at) and is_plain(lines[index], found) {
+      any printed in result { reads(printed, lines[index], found) }
+    }
+  }
+
   line = lines[index]
   var all = List<Printed>(), covered = 0
-  for found in line.found {
+  for at, found in line.found {
+    invariant covered == 0
+      or any earlier in line.found[..at] { is_total(earlier.kind) and earlier.end == covered }
+    invariant every done in 0..at {
+      if counts(line, done) and is_plain(line, line.found[done]) {
+        any printed in all { reads(printed, line, line.found[done]) }
+      }
+    }
+
     if found.kind is :carried {
       printed = carried_at(line, found, lines.get(index + 1), labels) else continue
       if not all.any(earlier => earlier.kind is :carried and repeats(printed, earlier)) {
@@ -58,6 +102,10 @@ fn repeats(printed: Printed, earlier: Printed) -> Bool {
 // The label counts wherever it is on a line that has an amount. If it's really part of an entry,
 // the totals won't agree, which is safer than making an entry of a carried-forward line.
 fn carried_at(line: Line, found: Found, below: read Line?, labels: Labels) -> Printed? {
+  claim if found.kind is :carried and is_plain(line, found) {
+    result is some(printed) and reads(printed, line, found)
+  }
+
   rest = line.words[found.end..]
   first = rest.find_where(is_amount) else rest.size
   if first == rest.size and below is some(next) and carried_under(line, found, next) is some(word) {
@@ -87,6 +135,8 @@ fn carried_under(line: Line, found: Found, next: Line) -> Word? {
 // Only dates, counts and the like may share the label's cell, so "TOTAL FUEL STOP" is still a
 // description.
 fn total_at(line: Line, found: Found, below: read Line?, labels: Labels) -> Printed? {
+  claim if is_plain(line, found) { result is some(printed) and reads(printed, line, found) }
+
   before = without_counts(line.words[line.cell_start(found.at)..found.at], labels)
   lead = before.find_last_where(word => word.figure is not none).map(at => at + 1) else 0
   if not before[lead..].all(is_filler) { return none }
@@ -135,6 +185,8 @@ fn amounts_at(rest: [Word]) -> [Word] {
 
 // Leaves out each count such as "(2 items)", which is never checked, nor read as part of a date.
 fn without_counts(line: [Word], labels: Labels) -> List<Word> {
+  claim if every word in line { not is_count_noun(word) } { result == line }
+
   var kept = List<Word>()
   for word in line {
     if is_count_noun(word)
