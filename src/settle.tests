@@ -72,3 +72,42 @@ test "clear headings aren't overruled to make the totals agree" {
 
   expect message == "page 1, line 6: the printed balance is 11.00, but the entries give 9.00"
 }
+
+// With so few sizes, two choices of signs often give the same balance.
+type Pounds = Int where 1 <= it <= 4
+type Moves = List<Move> where 1 <= it.size <= 7
+
+data Move { pounds: Pounds, is_debit: Bool, has_balance: Bool }
+
+test "signs are settled just when exactly one choice of them fits" (moves: Moves, error: Pounds?) {
+  var text = "Opening balance 50.00\nDate    Details  Amount  Balance\n"
+  var balance = 50, printed = List<(Int, Int)>()
+  for index, move in moves {
+    balance += if move.is_debit { -move.pounds } else { move.pounds }
+    text.add("02 Jan  SHOP       {move.pounds}.00")
+    if move.has_balance {
+      text.add("    {balance}.00")
+      printed.push((index + 1, balance))
+    }
+
+    text.add("\n")
+  }
+
+  closing = balance + (error else 0)
+  text.add("Closing balance {closing}.00")
+  printed.push((moves.size, closing))
+
+  var fitting = List<List<Money>>()
+  for choice in 0..(1 << moves.size) {
+    signed = List.filled_by(moves.size, at => moves[at].pounds * (1 - 2 * ((choice >> at) & 1)))
+    if printed.all(((count, stated)) => 50 + signed[..count].sum() == stated) {
+      fitting.push(signed.map(pounds => Money.units(pounds * 100)))
+    }
+  }
+
+  match fitting {
+    [] => expect amounts_of(text) fails :totals_differ(_, _)
+    [only] => expect amounts_of(text) == only
+    else => expect amounts_of(text) fails :ambiguous_columns
+  }
+}
