@@ -1,5 +1,8 @@
 // These tests run the real main on a simulated machine.
+import random
 import server/scenarios { CommandResult, check_concurrent, read_file, run_command, write_file }
+import ./bank { Customer }
+import ./records { PageReference, Record, Reject }
 import ./samples { sample_labels }
 
 const january: [u8] = embed "../examples/january.prn"
@@ -94,5 +97,48 @@ test "whatever fails, records are only there along with the rest of their run" w
     if read_file("out/statements.jsonl") is none { _ = run_command("{usual} january") }
     expect read_file("out/statements.jsonl") == expected_records.utf8()
     expect read_file("out/rejects.jsonl") == expected_rejects.utf8()
+  })
+}
+
+fn lines_in<T: json.Json + Owned>(name: Str) -> List<T> {
+  (read_file("out/{name}") else panic("the run finished")).lines().map(line => json.decode<T>(line))
+}
+
+test "each sheet of each file is written out once, and each rejected one is reprinted" (seed: u32)
+    with scenarios {
+  var rng = random.new(seed), pages = List<Text>()
+  for name in ["A SMITH", "B JONES", "C LEE"] {
+    pages.append(bank.make_up(edit rng, Customer { name }, 0).pages)
+    pages.push(
+      rng.choice(["JOB 4471 START", "Page 2", "Closing balance  5.00"]) else panic("there are some")
+    )
+  }
+
+  _ = pages.remove(rng.below(pages.size))
+  cut = rng.below(pages.size + 1)
+  sheets =
+    List.filled_by(pages.size, at => if at < cut { ("a", at + 1) } else { ("b", at - cut + 1) })
+  with_tool(() => {
+    write_file("labels", sample_labels.utf8_lossy() + bank.more_labels)
+    write_file("a", pages[..cut].join("\u{C}"))
+    write_file("b", pages[cut..].join("\u{C}"))
+    summary = run_command("{usual} a b").stdout
+
+    accepted = lines_in<Record>("statements.jsonl")
+    rejected = lines_in<Reject>("rejects.jsonl")
+    skipped = lines_in<PageReference>("skipped.jsonl")
+    expect summary == "{accepted.size} accepted, {rejected.size} rejected, {skipped.size} skipped\n"
+    expect accepted.all(record => record.account == "****1001" and record.customer is not none)
+
+    refused_pages = rejected.flat_map(reject => reject.pages)
+    named = accepted.flat_map(record => record.pages) + refused_pages + skipped
+    expect named.map(page => (page.file[..], page.sheet)).sorted() == sheets
+
+    reprints = refused_pages.map(page => {
+      printed = pages[page.sheet - 1 + if page.file == "a" { 0 } else { cut }]
+      printed.lines().map(line => line.trim_end()).join("\n") + "\n\u{C}"
+    })
+
+    expect read_file("out/rejects.txt") == reprints.join("")
   })
 }
