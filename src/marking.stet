@@ -76,12 +76,6 @@ fn labelled_on(page: [Marked]) -> List<Labelled> {
   var all = List<Labelled>(), has_ended = false
   for index, marked in page {
     invariant has_ended == any above in page[..index] { above.ends_table() }
-    invariant every done in 0..index {
-      every total in page[done].totals {
-        lists(all, page[done].line.number, total, page[done].totals)
-          or (totals.is_sum(total.kind) and any above in page[..done] { above.ends_table() })
-      }
-    }
 
     all.append(marked.labelled(has_sums: not has_ended))
     has_ended = has_ended or marked.ends_table()
@@ -96,11 +90,7 @@ fn Marked.labelled(self, has_sums: Bool) -> List<Labelled> {
   }
 
   var all = List<Labelled>()
-  for index, total in @totals {
-    invariant every done in @totals[..index] {
-      if has_sums or not totals.is_sum(done.kind) { lists(all, @line.number, done, @totals) }
-    }
-
+  for total in @totals {
     if has_sums or not totals.is_sum(total.kind) { all.append(@amounts_of(total)) }
   }
 

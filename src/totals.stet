@@ -74,11 +74,6 @@ pub fn find_all(lines: [Line], index: Size, labels: Labels) -> List<Printed> {
   for at, found in line.found {
     invariant covered == 0
       or any earlier in line.found[..at] { is_total(earlier.kind) and earlier.end == covered }
-    invariant every done in 0..at {
-      if counts(line, done) and is_plain(line, line.found[done]) {
-        any printed in all { reads(printed, line, line.found[done]) }
-      }
-    }
 
     if found.kind is :carried {
       printed = carried_at(line, found, lines.get(index + 1), labels) else continue

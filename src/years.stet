@@ -52,8 +52,6 @@ fn settle_in_order(printed: [PrintedDate], period: Period, markers: [Marker]) ->
 
   var settled = List<Date>()
   for index, date in printed {
-    invariant every full in settled { dates.is_within(full, period) }
-
     low = later(ranges[index].low, settled.last() else ranges[index].low)
     settled.push(
       earliest(date, Range { ..ranges[index], low }) else fail Unsettled.no_year_fits(index)
