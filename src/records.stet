@@ -13,16 +13,19 @@ import ./stitch { Note }
 // Where a page is in the archive, and the number that's printed on it.
 pub data PageReference is Json { page: Int? = none, file: Text, sheet: Int }
 
-pub data Record is Json {
-  account: Text,
-  customer: Text?,
-  period: Period,
-  opening: Money,
-  closing: Money,
-  pages: List<PageReference>,
-  entries: List<Entry>,
-  notes: List<Note>,
+// `record_of` makes one from a statement that passed the last check. No other module can change it.
+pub type Record {
+  pub readonly account: Text,
+  pub readonly customer: Text?,
+  pub readonly period: Period,
+  pub readonly opening: Money,
+  pub readonly closing: Money,
+  pub readonly pages: List<PageReference>,
+  pub readonly entries: List<Entry>,
+  pub readonly notes: List<Note>,
 }
+
+pub Record is Json
 
 pub data Reject is Json {
   reason: Text,
