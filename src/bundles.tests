@@ -76,3 +76,7 @@ test "periods that differ in their first or last day stay apart, whatever pages 
   expect shown(["1|1/3|{may}", "1|2/3|{middle}", "1|3/3|{other}"])
     == ["1: [1, 2] missing(3)", "1: [3] missing(1)"]
 }
+
+test "pages that give different counts are from different statements" {
+  expect shown(["1|1/2|{may}", "1|2/3|{may}"]) == ["1: [1] missing(2)", "1: [2] missing(1)"]
+}

@@ -98,3 +98,9 @@ test "punctuation around a whole number isn't a mask" {
 
 expect header_of("A/C No 1   Page 1\nStatement period 1 Dec 1998 to 1 Jan 19Q9").period is none
 expect header_of("A/C No 1   Page 1\n*** End of statement ***").says_last
+
+test "the label beside a customer's label isn't taken for the name" {
+  text = "A/C No ****1234\nName        Page 1"
+  expect header_of(text, "customer: Name") fails :masked_account
+  expect header_of("{text}\nA SMITH", "customer: Name").owner.customer == "A SMITH"
+}

@@ -267,3 +267,30 @@ test "an entry under a carried-forward line with no amount is still an entry" {
   text = "{shop_page}|{pay_page.lines()[0]}\n        Brought forward\n{pay}\nClosing balance  14.00"
   expect outcome_of(text).ends_with(" 5.00 BACK 5.00")
 }
+
+test "a closing line's sums are checked too, if it's a row of the table" {
+  expect_checked(shop_and_pay + "        Closing balance    1.0?     5.0?    14.0?")
+}
+
+test "a carried-forward amount in a summary is a balance, and not any other sum" {
+  expect_checked("{shop_page}|B/F  10.0?   Closing balance  14.00\n{pay_page}")
+  expect outcome_of("{shop_page}|Closing balance  14.00   C/F  5.00\n{pay_page}")
+    .starts_with("page 2, line 3: the printed")
+}
+
+test "a closing balance beside a brought-forward one doesn't end the table" {
+  top = "|Date    Details          Debits  Credits\n        B/F   9.00   Closing balance  14.00\n"
+  expect outcome_of(shop_page + top + "        PAY                         5.00")
+    == "1999-01-02 SHOP -1.00; 1999-01-02 PAY 5.00"
+}
+
+test "a total that was struck over makes a reject" {
+  expect outcome_of(shop_and_pay + "Totals   1.00   5.\u{FFFD}\nClosing balance  14.00")
+    == "page 1, line 7: a date or an amount can't be read"
+}
+
+test "an opening line's date is the start of a statement that prints none" {
+  text = plain.replace("Opening balance", "Opening balance on 1 Jan 1997")
+  expect outcome_of(plain, "31 Dec 1998") == "1998-01-02 SHOP -1.00"
+  expect outcome_of(text, "31 Dec 1998") == "page 1, line 5: more than one year fits this date"
+}

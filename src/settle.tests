@@ -111,3 +111,14 @@ test "signs are settled just when exactly one choice of them fits" (moves: Moves
     else => expect amounts_of(text) fails :ambiguous_columns
   }
 }
+
+// Each page has one amount that could be on either side, and only all credits give the balance.
+fn doubling_pages(count: Int) -> Text {
+  pages = List.filled_by(count, at => "02 Jan  PAY   {1 << at}.00")
+  "Opening balance 1.00\n\n{pages.join("|")}\nClosing balance {1 << count}.00"
+}
+
+test "too many open readings make a reject, even if just one of them would fit" {
+  expect amounts_of(doubling_pages(8)).size == 8
+  expect amounts_of(doubling_pages(13)) fails :ambiguous_columns
+}
