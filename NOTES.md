@@ -28,9 +28,10 @@
 - A page that breaks off among its entries is a reject if the next sheet has entries or totals but no account and no page number.
 - A statement needs a period with a year, an opening balance and a closing balance. A balance that's brought forward before any entry can open it. A carried-forward line only closes it if its words are a `closing` label too.
 - A debit and a credit of the whole balance, on the two sides of a page break with no known carried-forward line, are taken for one in unknown words, and make a reject.
-- A sum above a table has to be right either where it stands, or as a summary of what follows: a `total` for the statement or up to that page's end, a `page total` for that page, and a `subtotal` up to the next one. Its debits and credits may be in either order, and it doesn't help to settle columns or years. With no amount, it's just a title.
+- A sum above a table has to be right either where it stands, or as a summary of what follows: a `total` for the statement or up to that page's end, a `page total` for that page, and a `subtotal` up to the next one. Its debits and credits may be in either order, a lone amount may be either of those, the net or the balance, and it doesn't help to settle columns or years. With no amount, it's just a title.
 - A sum on a `table end` line or below it is checked too, unless its amounts add up the other amounts that are listed there, such as upcoming payments. One that's all zeros is always taken for the statement's.
 - A line's second carried-forward amount, or one beside an opening or closing balance outside a table, has to be the balance there, or at the start or end of its page or statement. An amount on the next line is only a carried-forward label's if it stands under that label, with no text beside it.
+- If several amounts follow a label, a total of debits or credits is the first, and an opening or closing balance is the last. The others are only checked on a balance's row in a table. A total's label among column headings is just a heading.
 - An amount has to show two decimal places. A minus, brackets, DR, DB, D or OD makes it a debit or an overdrawn balance, and a plus, CR or C a credit. Among plain debits, a minus is a reversal, which counts as a credit.
 - A clear heading is never overruled to make the totals agree, and a page's columns are never taken from another page's.
 - Unsigned amounts in one column are settled one by one only if there are at most 10 between two printed figures. A statement with more than 4,096 readings open at once is a reject. Beyond these, a match could be chance.

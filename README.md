@@ -41,7 +41,7 @@ Each line of the labels file is `NAME: WORDS`, as in [examples/labels.txt](examp
 | `total`, `page total`, `subtotal` | on rows that add up the columns since the statement's start, the page's start, or the last subtotal |
 | `date column`, `description column`, `debit column`, `credit column`, `amount column`, `balance column` | over those columns, if there are headings |
 | `table end` | at the start of a line below which the page has no more entries |
-| `ignore` | at the start of advertising that would pass for part of the table |
+| `ignore` | at the start of advertising that would pass for part of the table. No total on that line is checked. |
 
 There are also three settings: `dates: day first` or `month first`, which is required; `decimal: point` (the default) or `comma`; and `amounts: first line` or `last line`, for the line of a wrapped entry that has its amount, which is otherwise worked out.
 
@@ -53,15 +53,29 @@ The print can't always show where a number ends, so there's one rule. The number
 A page whose number is masked needs a `customer`, or it's an `unplaced_page`. The known masks are `*`, `#`, `xx`, `XX`, the bullet `•`, characters that were struck over, and two or more dots (or `…`) straight before the last four digits or fewer, as in `...3456`. Dots before a longer number are only a leader. Any other mask, such as `x3456` or `... 3456`, passes for a whole number.
 
 ## What's proved
-Each statement goes through one last check before its record is written. That check is proved to let a statement through only if:
-- Its entries lead from its opening balance to its closing balance, and reproduce each total and running balance that was found, to the cent.
-- No line that was found to be a carried-forward line is part of an entry.
+The proofs start from what was read: the words, labels and amounts on each line, and each page's account, customer, period and number.
+
+Every statement goes through one last check, at run time, before its record is made. That check is proved to let a statement through only if:
+- Its entries lead from its opening balance to its closing balance, and reproduce each running balance that was found, to the cent.
+- They reproduce every total and carried-forward balance that was recognized on its pages, wherever it stands. An opening or closing balance, or a total of debits or credits, is checked against the whole statement. For a sum or a carried-forward amount, the proof only says that it's right for some run of the entries. Choosing that run, and the column, is only tested.
+- No line that was recognized as a carried-forward line is part of an entry.
 - Its pages are numbered from 1 with no gap, they match any printed page count, and either such a count or the last page's words show that there are no more.
 
-It's also proved that pages are only ever put together if the same account and customer were read from each.
+The second of those leaves out sums below a `table end` line, and any further amounts beside a balance or a total of debits or credits. No total is looked for on an `ignore` line or among column headings.
+
+These are proved too:
+- A total's label that starts a line or follows a gap, with an amount straight after it, is always recognized, unless its line has a count of items or the label is part of another total's.
+- Pages are only put together if the same account and customer were read from each, and their periods agree. They agree if they have the same last day, and the same first day where that's printed.
+- A record has just the account, customer, balances, entries, notes and pages of the statement that was checked. Its period is one that those pages print, and every entry is dated within it.
+- No page vanishes. Each sheet that's read is named once, by a record, a reject or a skipped line.
+- A statement that passes is accepted, unless one was already accepted for the same account, customer and last day.
 
 ## What's only tested
-Reading the print is only tested: finding accounts, their pieces and masks, page numbers, totals, carried-forward lines, columns, dates and descriptions. So are settling columns and years, keeping one customer's months apart, accepting good statements, and writing the files. The tests include a pretend bank that prints random statements in changing layouts, and then loses, swaps and damages their pages.
+Reading the print is only tested: cutting files into sheets, and finding words, amounts, labels, accounts with their pieces and masks, customers, periods, page numbers, columns, running balances, dates and descriptions. So is recognizing a total that has a date, a count or other words after its label, or its amount below it.
+
+So are placing a page that prints no period, settling columns and years without a guess, accepting good statements, and writing the outcomes to the files.
+
+The tests include a pretend bank that prints random statements in changing layouts and wordings, with subtotals, summaries, masked accounts, and periods of a month or of years. They lose, mix and damage its pages, put each figure a cent out, and plant wrong totals anywhere on a page. Signs and years are also compared with trying every choice.
 
 Totals can't vouch for a date or a description. Nor can they notice two errors that cancel out, such as a damaged amount and an `inferred` sign.
 
