@@ -56,7 +56,7 @@ A page whose number is masked needs a `customer`, or it's an `unplaced_page`. Th
 The proofs start from what was read: the words, labels and amounts on each line, and each page's account, customer, period and number.
 
 Every statement goes through one last check, at run time, before its record is made. That check is proved to let a statement through only if:
-- Its entries lead from its opening balance to its closing balance, and reproduce each running balance that was found, to the cent.
+- Its entries lead from its opening balance to its closing balance, and reproduce the `balance` of each entry that has one, to the cent.
 - They reproduce every total and carried-forward balance that was recognized on its pages, wherever it stands. An opening or closing balance, or a total of debits or credits, is checked against the whole statement. For a sum or a carried-forward amount, the proof only says that it's right for some run of the entries. Choosing that run, and the column, is only tested.
 - No line that was recognized as a carried-forward line is part of an entry.
 - Its pages are numbered from 1 with no gap, they match any printed page count, and either such a count or the last page's words show that there are no more.

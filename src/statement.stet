@@ -39,6 +39,13 @@ pub type Statement {
   // The entries lead from the opening balance to the closing one, to the cent.
   claim @contents.opening.units + @contents.entries.sum(entry => entry.amount.units)
     == @contents.closing.units
+  // Each entry's balance is the one that it leaves.
+  claim every index, entry in @contents.entries {
+    if entry.balance is some(balance) {
+      balance.units
+        == @contents.opening.units + @contents.entries[..index + 1].sum(other => other.amount.units)
+    }
+  }
   // They reproduce every other printed total too.
   claim every total in @contents.totals {
     ledger.reproduces(@contents.opening, @contents.entries.map(entry => entry.amount), total)
@@ -117,6 +124,7 @@ pub fn accept(bundle: Bundle, take proposal: Proposal) -> Statement {
 
   check_totals(proposal.opening, amounts, proposal.totals)
   check_totals(proposal.opening, amounts, [closing])
+  check_balances(proposal.opening, proposal.entries)
   check_labelled(bundle.pages, proposal.totals, proposal.entries.size)
   for entry in proposal.entries {
     for place in entry.lines {
@@ -134,6 +142,23 @@ fn check_totals(opening: Money, amounts: [Money], totals: [Total]) {
 
   if ledger.first_mismatch(opening, amounts, totals) is some((total, cents)) {
     fail Problem.totals_differ(total, cents)
+  }
+}
+
+fn check_balances(opening: Money, entries: [Entry]) {
+  claim succeeds == every index, entry in entries {
+    if entry.balance is some(balance) {
+      balance.units == opening.units + entries[..index + 1].sum(other => other.amount.units)
+    }
+  }
+
+  var cents = i128(opening.units)
+  for index, entry in entries {
+    cents += i128(entry.amount.units)
+    if entry.balance is some(printed) and printed.units != cents {
+      total = Total { place: entry.lines[0], measure: :balance, first: 0, end: index + 1, printed }
+      fail Problem.totals_differ(total, cents)
+    }
   }
 }
 

@@ -60,3 +60,12 @@ test "a proposal that leaves out or misreads a labelled amount is refused" {
 
   expect accept(bundle, Proposal { ..proposal_of(-1.00), totals }) fails :unchecked_total(_)
 }
+
+test "an entry's balance has to be the one that it leaves" {
+  bundle = bundle_of("1 of 1")
+  var proposal = proposal_of(-1.00)
+  proposal.entries[0].balance = 9.00
+  expect accept(bundle, proposal) succeeds
+  proposal.entries[0].balance = 10.00
+  expect accept(bundle, proposal) fails :totals_differ(_, 900)
+}

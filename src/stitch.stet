@@ -37,17 +37,18 @@ pub fn stitch(body: Body, meanings: [Meaning], amount_line: AmountLine?) -> Stit
   for block in blocks {
     date = block[0].date else date
     for part in split(block, style) {
-      with_amount = part.first_where(piece => piece.movement is not none) else {
+      amount_at = part.find_where(piece => piece.movement is not none) else {
         add_note(edit stitched.notes, part)
         continue
       }
 
+      with_amount = part[amount_at]
       movement = with_amount.movement else panic("that's how it was chosen")
       stitched.drafts.push(Draft {
         date: date else fail Problem.undated_entry(with_amount.place),
         description: text_of(part),
         amount: settle.amount_of(movement),
-        balance: part.filter_map(piece => piece.balance).first(),
+        balance: part[amount_at..].filter_map(piece => piece.balance).first(),
         is_inferred: movement.is_inferred,
         lines: part.map(piece => piece.place),
       })

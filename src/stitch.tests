@@ -88,3 +88,17 @@ test "a balance that starts a day gives its date to that day's entries" {
     """)
     == ["2 SHOP -1.00", "5 GAS -2.00"]
 }
+
+test "an entry's balance is never the one from before its amount" {
+  whole = body_of(
+    heading + """
+      02 Jan  SHOP            1.00
+                                       9.00
+              GAS
+              METER 7         2.00     7.00
+      """
+  )
+
+  drafts = stitch(whole, settle.settle(whole, 10.00).meanings, :last_line).drafts
+  expect drafts[1].description == "GAS METER 7" and drafts[1].balance == 7.00
+}
