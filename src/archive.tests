@@ -654,3 +654,18 @@ test "a footer doesn't set the margins of a bare page whose only entry has its a
     [pay.replace("20 Jan  PAY", "        LTD"), closing],
   ])) == ["STANDING ORDER TO -10.00 at 1:8", "HARTLEY LTD 50.00 at 2:10 3:6"]
 }
+
+const whole_january = "1 Jan 1999 to 31 Jan 1999"
+
+// Shows the period and each entry's date.
+fn dates_of(pages: [Text]) -> List<Text> {
+  [record] = records_of(spooled(pages)) else return verdicts_of(pages)
+  period = record.period
+  span: Text = if period.start is some(start) { "{start} {period.end}" } else { "{period.end}" }
+  [span] + record.entries.map(entry => "{entry.date}")
+}
+
+test "a period isn't cut short at a gap" {
+  page = northgate("1", "1 of 1", whole_table).replace(whole_january, "1 Jan 1999  -  31 Jan 1999")
+  expect dates_of([page]) == ["1999-01-01 1999-01-31", "1999-01-04", "1999-01-20"]
+}
