@@ -669,3 +669,48 @@ test "a period isn't cut short at a gap" {
   page = northgate("1", "1 of 1", whole_table).replace(whole_january, "1 Jan 1999  -  31 Jan 1999")
   expect dates_of([page]) == ["1999-01-01 1999-01-31", "1999-01-04", "1999-01-20"]
 }
+
+// Prints the lines that give the period, with the rest of a sound statement.
+fn with_period(lines: Str) -> Text {
+  "A/C No 1   Page 1 of 1\n{lines}\n\n{whole_table.join("\n")}"
+}
+
+const next_line = "\n                  "
+
+test "a period's two dates are read together, however they're spaced or wrapped" {
+  label = each("Statement period  ", "Statement period  From ", "Statement period\n  ")
+  (start, end) =
+    each(("1 Jan 1999", "1 Feb 1999"), ("01/01/99", "01/02/99"), ("Jan 1", "Feb 1 1999"))
+  link = each("to", "TO", "through", "thru", "until", "-", "–")
+  (before, after) = each((" ", "  "), ("   ", " "), ("  ", "      "), ("\n  ", " "), (" ", "\n  "))
+  period = "{label}{start}{before}{link}{after}{end}{each("", "     Leeds branch")}"
+  expect dates_of([with_period(period)]) == ["1999-01-01 1999-02-01", "1999-01-04", "1999-01-20"]
+}
+
+test "what may be a period's start is never taken for the whole of it" {
+  rest = each(
+    "1 Jan 1999   31 Jan 1999",
+    "01/01/99 ...... 31/01/99",
+    "1 Jan 1999{next_line}31 Jan 1999",
+    "1 Jan 1999  -  3l Jan 1999",
+    "1 Jan 1999{next_line}to 31 Jan 19Q9",
+    "January 1999  -  March 1999",
+    "From 1 Jan 1999",
+    "1 Jan 1999\nStatement period to  31 Jan 19Q9",
+  )
+
+  expect dates_of([with_period("Statement period  {rest}")]) == ["bad_date"]
+}
+
+test "other dates and dashes around a statement's date aren't part of it" {
+  lines = each(
+    "Statement date  31 Jan 1999\nNext statement  28 Feb 1999",
+    "Statement date  31 Jan 1999\nLimit valid until 30 Jun 1999",
+    "Statement date  31 Jan 1999   31/01/99",
+    "Statement date  31 Jan 1999   - Leeds -",
+    "Statement date  31 Jan 1999   To report a lost card, call us",
+    "Statement date   Next statement\n31 Jan 1999      28 Feb 1999",
+  )
+
+  expect dates_of([with_period(lines)]) == ["1999-01-31", "1999-01-04", "1999-01-20"]
+}
