@@ -44,10 +44,14 @@ pub fn month_named(key: Str) -> Int? {
   1 + try month_names.find_where(name => name.starts_with(key))
 }
 
+pub fn could_start_date(word: Word) -> Bool {
+  word.has_digit() or month_named(word.key) is not none
+}
+
 // Returns the date that starts the line, and how many words it takes.
 pub fn leading_date(line: [Word], order: Order) -> (PrintedDate, Size)? {
   first = try line.first()
-  if not first.has_digit() and month_named(first.key) is none { return none }
+  if not could_start_date(first) { return none }
 
   // A day with one digit may be padded, as in "Jan  2".
   is_padded =
@@ -118,6 +122,11 @@ fn parts_of(text: Str) -> List<Text>? {
   }
 
   parts
+}
+
+// Returns true for a word that may join the two dates of a period.
+pub fn is_link(word: Word) -> Bool {
+  range_separators.any(separator => separator.trim().equals_no_case_ascii(word.text))
 }
 
 // Reads two dates, a single date, a month or a year. Only the first of two may lack its year.

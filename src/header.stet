@@ -1,5 +1,6 @@
 // What a page says about whose it is, and about where it belongs in their statement.
 import json { Json }
+import time { Date }
 import ./dates { Period }
 import ./labels { Found, Kind, Labels }
 import ./lines { Line }
@@ -25,7 +26,9 @@ pub table Unplaced | message: Str {
 
 // Where a label's value may be printed.
 data Value {
-  words: [Word],              // From there to the end of the line.
+  label: [Word],
+  words: [Word],  // From there to the end of the line.
+  next_line: read Line?,
   before: [Word] = [],        // If it follows its label, the rest of that line.
   headings: List<Span> = [],  // If it's under its label, that cell and the ones after it.
 }
@@ -59,7 +62,7 @@ pub fn read(lines: [Line], labels: Labels) -> Header {
   page = numbers.first() else fail Unplaced.no_page_number
   if numbers.size > 1 { fail Unplaced.two_page_numbers }
 
-  periods = values(lines, :period, value => period_in(value.words, labels))
+  periods = values(lines, :period, value => period_in(value, labels))
   Header {
     owner: Owner { account: account.number, customer: customers.first() },
     page,
@@ -73,7 +76,7 @@ pub fn is_on(lines: [Line], labels: Labels) -> Bool {
   lines.any(line => not page_numbers(line).is_empty())
     or not values(lines, :account, value => account_in(value, labels)).is_empty()
     or not values(lines, :customer, value => customer_in(value.words, labels)).is_empty()
-    or not values(lines, :period, value => period_in(value.words, labels)).is_empty()
+    or not values(lines, :period, value => period_in(value, labels)).is_empty()
 }
 
 // Returns the different values that follow a label of this kind, or else stand under it.
@@ -81,14 +84,26 @@ fn values<T: Equal + Copy + Owned>(lines: [Line], kind: Kind, parse: fn(Value) -
   var all = List<T>()
   for index, line in lines {
     for found in line.captions(kind) {
+      label = line.words[found.at..found.end]
       at = line.after(found)
-      if parse(Value { words: line.words[at..], before: line.words[..at] }) is some(value) {
+      beside = Value {
+        label,
+        words: line.words[at..],
+        next_line: lines.get(index + 1),
+        before: line.words[..at],
+      }
+
+      if parse(beside) is some(value) {
         all.push_unique(value)
       } else if line_below(lines, index, found) is some(below) {
-        headings = words.cell_spans(line.words[found.at..])
-        if parse(Value { words: below.under(line.span_of(found)), headings }) is some(value) {
-          all.push_unique(value)
+        under = Value {
+          label,
+          words: below.under(line.span_of(found)),
+          next_line: lines.get(index + 2),
+          headings: words.cell_spans(line.words[found.at..]),
         }
+
+        if parse(under) is some(value) { all.push_unique(value) }
       }
     }
   }
@@ -146,13 +161,15 @@ fn Value.account_end(self, labels: Labels) -> Size {
 fn Value.has_further_piece(self, at: Size, labels: Labels) -> Bool {
   piece = @words.get(at) else return false
   is_letter = piece.text.char_count() == 1 and not piece.is_ornament()
-  is_under_other =
-    @headings.find_where(heading => heading.overlaps(piece.span)) is some(over) and over > 0
   (is_digits_and_dashes(piece.text) or is_letter)
     and @gap_before(at) <= max_account_gap
     and words.cell_end(@words, at) == at + 1
     and dates.leading_date(@words[at..], labels.order) is none
-    and not is_under_other
+    and not @is_under_other(piece)
+}
+
+fn Value.is_under_other(self, word: Word) -> Bool {
+  @headings.find_where(heading => heading.overlaps(word.span)) is some(over) and over > 0
 }
 
 fn Value.gap_before(self, at: Size) -> Int { @words[at].span.start - @words[at - 1].span.end }
@@ -170,12 +187,51 @@ fn customer_in(value: [Word], labels: Labels) -> Text? {
   if name.is_empty() { none } else { name }
 }
 
-// The period has to fill its cell, so that a range with a damaged end isn't read as a single date.
-fn period_in(value: [Word], labels: Labels) -> Period? {
-  range = if value.first()?.key == "from" { value[1..] } else { value }
-  var end = first_cell(range).size
-  if range.get(end)?.key == "to" { end = words.cell_end(range, min(end + 1, range.size - 1)) }
-  dates.parse_period(words.text_of(range[..end]), labels.order)
+// A period's start must never pass for the statement's date, or its entries would be a year early.
+// So the period has to fill its cell, and may go on after a gap or on the next line.
+fn period_in(value: Value, labels: Labels) -> Period? {
+  range = if value.words.first()?.key == "from" { value.words[1..] } else { value.words }
+  cell = first_cell(range)
+  last = try cell.last()
+  text = words.text_of(cell)
+  alone = dates.parse_period(text, labels.order)
+  is_one_date = alone?.start is none
+  beside = range[cell.size..]
+  below = value.below(last)
+  for more in [beside, below] {
+    link_size = Int(more.first() is some(word) and dates.is_link(word))
+    if link_size == 0 and not dates.is_link(last) { continue }
+    end = first_cell(more[link_size..])
+    could_be_date = is_one_date and end.first() is some(word) and dates.could_start_date(word)
+    if could_be_date or dates.parse_period(words.text_of(end), labels.order) is not none {
+      return dates.parse_period(
+        "{text} {words.text_of(more[..link_size + end.size])}",
+        labels.order,
+      )
+    }
+  }
+
+  if not is_one_date { return alone }
+  date = (try alone).end
+  is_start = range.size < value.words.size
+    or value.label.last()?.key == "from"
+    or (starts_later(beside, date, labels) and not value.is_under_other(beside[0]))
+    or starts_later(below, date, labels)
+  if is_start { none } else { alone }
+}
+
+// Returns what the next line has under the label and its value, past any other period's label.
+fn Value.below(self, last: Word) -> [Word] {
+  line = @next_line else return []
+  rest = line.under(Span { start: @label[0].span.start, end: last.span.end })
+  found = line.captions(:period).first_where(found => found.at == line.words.size - rest.size)
+    else return rest
+  line.words[found.end..]
+}
+
+fn starts_later(line: [Word], date: Date, labels: Labels) -> Bool {
+  (printed, _) = dates.leading_date(line, labels.order) else return false
+  printed.in_full() is some(other) and other > date
 }
 
 // Reads "Page 2", "Page 2 of 3" and "Page 2/3", where that's all that the cell says.
