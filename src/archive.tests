@@ -714,3 +714,10 @@ test "other dates and dashes around a statement's date aren't part of it" {
 
   expect dates_of([with_period(lines)]) == ["1999-01-31", "1999-01-04", "1999-01-20"]
 }
+
+const closing_100 = "        Closing balance                                            100.00"
+
+test "a quiet month doesn't vanish into the one before it, if the form feed between them is lost" {
+  january = northgate("1", "1 of 1", [opening, closing_100])
+  expect verdicts_of([january + january.replace("Jan", "Mar")]) == ["unplaced_page"]
+}
