@@ -721,3 +721,22 @@ test "a quiet month doesn't vanish into the one before it, if the form feed betw
   january = northgate("1", "1 of 1", [opening, closing_100])
   expect verdicts_of([january + january.replace("Jan", "Mar")]) == ["unplaced_page"]
 }
+
+test "a sheet that prints two statements' headings is never one statement's page" {
+  periods = [
+    "Statement period January 1999",
+    "Statement period 2 Jan to 31 Jan 1999",
+    "Statement period February 1999",
+    "Statement date 31 Jan 1999",
+    "Statement date 28 Feb 1999",
+  ]
+
+  (first, second) = (each(0..periods.size), each(0..periods.size))
+  sheet = [first, second]
+    .map(at => "A/C No 1   Page 1 of 1\n{periods[at]}\n\n{opening}\n{closing_100}\n")
+    .join("")
+
+  // A statement's date may be the day that it was printed, so it needn't be its period's last.
+  is_one = first == second or periods[first].contains("date") != periods[second].contains("date")
+  expect verdicts_of([sheet]) == [Text(if is_one { "1" } else { "unplaced_page" })]
+}
