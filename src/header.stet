@@ -2,6 +2,7 @@
 import json { Json }
 import time { Date }
 import ./dates { Period }
+import ./geometry
 import ./labels { Found, Kind, Labels }
 import ./lines { Line }
 import ./masks
@@ -22,6 +23,7 @@ pub table Unplaced | message: Str {
   two_customers    | "the page names more than one account or customer"
   no_page_number   | "the page has no page number"
   two_page_numbers | "the page has more than one page number"
+  two_periods      | "the page has more than one period"
 }
 
 // Where a label's value may be printed.
@@ -62,11 +64,17 @@ pub fn read(lines: [Line], labels: Labels) -> Header {
   page = numbers.first() else fail Unplaced.no_page_number
   if numbers.size > 1 { fail Unplaced.two_page_numbers }
 
-  periods = values(lines, :period, value => period_in(value, labels))
+  // A statement's date may be the day that it was printed, so a whole period comes first.
+  var periods = values(lines, :period, value => period_in(value, labels))
+  if periods.any(period => period.start is not none) {
+    periods.retain(period => period.start is not none)
+  }
+
+  if periods.size > 1 { fail Unplaced.two_periods }
   Header {
     owner: Owner { account: account.number, customer: customers.first() },
     page,
-    period: periods.first_where(period => period.start is not none) else periods.first(),
+    period: periods.first(),
     says_last: lines.any(line => not line.captions(:last_page).is_empty()),
   }
 }
@@ -111,10 +119,12 @@ fn values<T: Equal + Copy + Owned>(lines: [Line], kind: Kind, parse: fn(Value) -
   all
 }
 
-// Only a label that ends its cell can have its value on the next line.
+// Only a label that ends its cell can have its value on the next line. One that heads a table's
+// column, as "Date" may, has none.
 fn line_below(lines: [Line], index: Size, found: Found) -> read Line? {
   line = lines[index]
   if line.after(found) < words.cell_end(line.words, found.at) { return none }
+  if geometry.headings_on(line).any(heading => heading.span == line.span_of(found)) { return none }
   lines.get(index + 1)
 }
 

@@ -104,3 +104,8 @@ test "the label beside a customer's label isn't taken for the name" {
   expect header_of(text, "customer: Name") fails :masked_account
   expect header_of("{text}\nA SMITH", "customer: Name").owner.customer == "A SMITH"
 }
+
+test "a column of dates doesn't give a second period, even if their labels are the same" {
+  text = "A/C No 1   Page 1   Date 31 Jan 1999\nDate         Balance\n01 Jan 1999  B/F  5.00"
+  expect header_of(text, "period: Date").period == dates.parse_period("31 Jan 1999", :day_first)
+}
