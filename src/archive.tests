@@ -740,3 +740,25 @@ test "a sheet that prints two statements' headings is never one statement's page
   is_one = first == second or periods[first].contains("date") != periods[second].contains("date")
   expect verdicts_of([sheet]) == [Text(if is_one { "1" } else { "unplaced_page" })]
 }
+
+// Shows the opening balance, each entry and the closing balance.
+fn money_of(page: Str) -> List<Text> {
+  [record] = records_of(page) else return verdicts_of([Text(page)])
+  entries = record.entries.map(entry => "{entry.description} {entry.amount}")
+  ["{record.opening}"] + entries + ["{record.closing}"]
+}
+
+// The account goes from 100.00 to 110.00, and only that shows which side its entry is on. Each
+// balance is printed in place of the question mark.
+fn with_balances(form: Str) -> Text {
+  northgate("1", "1 of 1", [
+    "Date    Details          Amount     Balance",
+    "        Opening balance              " + form.replace("?", "100.00"),
+    "04 Jan  SHOP              10.00      " + form.replace("?", "110.00"),
+    "        Closing balance              " + form.replace("?", "110.00"),
+  ])
+}
+
+test "an overdraft is still one if its mark has a column of its own" {
+  expect money_of(with_balances("? | DR")) == ["-100.00", "SHOP -10.00", "-110.00"]
+}
