@@ -762,3 +762,31 @@ fn with_balances(form: Str) -> Text {
 test "an overdraft is still one if its mark has a column of its own" {
   expect money_of(with_balances("? | DR")) == ["-100.00", "SHOP -10.00", "-110.00"]
 }
+
+test "a balance's mark counts in any spelling, and at any distance" {
+  gap = " ".repeat(each(0, 1, 2, 3, 9))
+  debit = each("DR", "Dr.", "(DR)", "DB", "D", "OD", "O/D", "overdrawn", "Debit")
+  expect money_of(with_balances("?{gap}{debit}")) == ["-100.00", "SHOP -10.00", "-110.00"]
+  credit = each("CR", "Cr.", "C", "CREDIT")
+  expect money_of(with_balances("?{gap}{credit}")) == ["100.00", "SHOP 10.00", "110.00"]
+}
+
+// A dash that stands apart may be a minus in a fixed column, or only fill an empty one.
+const dashed_forms: [Str] = ["-   ?", "-$   ?", "-  $  ?", "?   -"]
+
+test "a dash beside a balance isn't passed over, if the statement adds up either way" {
+  form = each(dashed_forms)
+  expect money_of(with_balances(form)) == ["ambiguous"]
+  balance = form.replace("?", "100.00")
+  quiet = ["{each("Opening balance", "B/F")}  {balance}", "Closing balance  {balance}"]
+  expect money_of(northgate("1", "1 of 1", quiet)) == ["ambiguous"]
+}
+
+test "a dash beside a balance is no minus, if its entries, its mark or another dash show that" {
+  dashed = whole_table.map(line => line.replace("balance      ", "balance   -  "))
+  expect money_of(northgate("1", "1 of 1", dashed.map(line => line[..])))
+    == ["100.00", "SHOP -10.00", "PAY 50.00", "140.00"]
+  (balance, read) = each(("-   5.00 CR", "5.00"), ("-   -   5.00", "5.00"), ("-   0.00", "0.00"))
+  quiet = ["Opening balance  {balance}", "Closing balance  {balance}"]
+  expect money_of(northgate("1", "1 of 1", quiet)) == [read, read]
+}
