@@ -9,15 +9,24 @@ pub table Notation | decimal_mark: Ascii | group_marks: AsciiSet {
 // A minus differs from DR, because in a column of debits it can mean a reversal.
 pub type Mark = unmarked | minus | debit | credit
 
-pub data Figure { magnitude: Money, mark: Mark } where magnitude >= 0
+pub data Figure {
+  magnitude: Money,
+  mark: Mark,
+  has_loose_dash: Bool = false,  // It stands apart, so it may be a minus or only a filler.
+} where magnitude >= 0
 
 const currency_signs: List<Text> = ["$", "£", "€", "¥"]
 
+// Of two that end alike, the longer comes first.
 const suffixes: List<(Text, Mark)> = [
   ("-", :minus),
   ("+", :credit),
+  ("CREDIT", :credit),
   ("CR", :credit),
   ("C", :credit),
+  ("DEBIT", :debit),
+  ("OVERDRAWN", :debit),
+  ("O/D", :debit),
   ("DR", :debit),
   ("DB", :debit),
   ("OD", :debit),
@@ -30,6 +39,8 @@ pub fn Figure.signed(self) -> Money {
 }
 
 pub fn is_currency_sign(text: Str) -> Bool { currency_signs.any(sign => sign == text) }
+
+pub fn is_dash(text: Str) -> Bool { text.has('-') and without_currency(text) == "-" }
 
 // Reads text such as 1,234.56, (12.00), -$5.00, 12.00 CR or ***12.00. It has to show its cents.
 pub fn parse(text: Str, notation: Notation) -> Figure? {
@@ -55,9 +66,12 @@ fn split_mark(text: Str) -> (Str, Mark) {
   if text.strip_prefix("(")?.strip_suffix(")") is some(rest) { return (rest, :minus) }
   if text.strip_prefix("-") is some(rest) { return (rest.trim(), :minus) }
   if text.strip_prefix("+") is some(rest) { return (rest.trim(), :credit) }
+
+  // A mark may be written "Dr." or "(DR)".
+  bare = text.trim_suffix(".").trim_suffix(")")
   for (suffix, mark) in suffixes {
-    if text.last_bytes(suffix.size).bytes.equals_no_case_ascii(suffix) {
-      return (text[..text.size - suffix.size].trim(), mark)
+    if bare.last_bytes(suffix.size).bytes.equals_no_case_ascii(suffix) {
+      return (bare[..bare.size - suffix.size].trim_suffix("(").trim(), mark)
     }
   }
 

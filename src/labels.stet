@@ -36,6 +36,7 @@ pub type Labels {
   pub readonly order: Order,
   pub readonly notation: Notation,
   pub readonly amount_line: AmountLine?,
+  pub readonly total_keys: List<Text>,  // A total's label may be a word such as "Credit".
   longest_first: List<Label>,
 }
 
@@ -84,6 +85,9 @@ pub fn parse(text: Str) -> Labels {
     order: order else fail InvalidLabels { message: "add dates: day first, or dates: month first" },
     notation,
     amount_line,
+    total_keys: labels
+      .filter(label => label.kind is :debit_total | :credit_total)
+      .map(label => label.key),
     longest_first: labels,
   }
 }

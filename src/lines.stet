@@ -15,7 +15,7 @@ pub data Line {
 pub fn read_all(texts: [Text], labels: Labels) -> List<Line> {
   var lines = List<Line>()
   for index, text in texts {
-    line = words.split(text, labels.notation)
+    line = words.split(text, labels.notation, labels.total_keys)
     if not line.is_empty() and line.all(word => word.is_ornament()) { continue }
     leading = dates.leading_date(line, labels.order)
     lines.push(Line {

@@ -16,6 +16,7 @@ pub type Problem =
   | unchecked_total(Place)
   | totals_differ(Total, computed_cents: i128)
   | ambiguous_columns
+  | ambiguous_sign(Place)
   | ambiguous_dates(Place)
   | ambiguous_wrapping(Place)
   | undated_entry(Place)
@@ -33,7 +34,7 @@ pub table reason_of(problem: Problem) -> Str {
   :damaged_line(_) or :unreadable_columns(_) or :unchecked_total(_) => "unreadable"
   :no_opening_balance or :no_closing_balance         => "missing_balance"
   :totals_differ(_, _)                               => "totals_differ"
-  :ambiguous_columns or :ambiguous_dates(_) or :ambiguous_wrapping(_) or :ambiguous_year(_) => "ambiguous"
+  :ambiguous_columns or :ambiguous_sign(_) or :ambiguous_dates(_) or :ambiguous_wrapping(_) or :ambiguous_year(_) => "ambiguous"
   :undated_entry(_) or :no_period or :date_outside_period(_) => "bad_date"
   :carried_forward_entry(_)                          => "carried_forward"
   :duplicate(_)                                      => "duplicate"
@@ -53,6 +54,7 @@ pub fn Problem.message(self) -> Text {
     :unchecked_total(place) => "{at(place)}: this total couldn't be checked against the entries"
     :totals_differ(total, cents) => "{at(total.place)}: the printed {total.measure.noun} is {total.printed}, but the entries give {cents_text(cents)}"
     :ambiguous_columns => "the printed totals don't settle which amounts are debits and credits"
+    :ambiguous_sign(place) => "{at(place)}: the dash beside this balance could be a minus"
     :ambiguous_dates(place) => "{at(place)}: this table's dates could be part of its descriptions"
     :ambiguous_wrapping(place) => "{at(place)}: this text could belong to the entry above or below"
     :undated_entry(place) => "{at(place)}: the first entry has no date"

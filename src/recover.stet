@@ -27,6 +27,7 @@ pub fn recover(bundle: Bundle, labels: Labels) -> Statement {
   settled = settle.settle(whole, opening)
   stitched = stitch.stitch(whole, settled.meanings, labels.amount_line)
   check_page_breaks(bundle.pages, stitched.drafts, opening)
+  check_dashes(bundle.pages, stitched.drafts)
 
   reach = Period { ..period, start: period.start else whole.summary(:opening)?.date }
   full_dates = settle_years(stitched.drafts, reach, markers_of(whole, settled.meanings))
@@ -68,6 +69,24 @@ fn check_page_breaks(pages: [Page], drafts: [Draft], opening: Money) {
     }
 
     tally = tally.plus(draft.amount)
+  }
+}
+
+// Unless entries whose signs are printed move the balance, it would add up just as well overdrawn.
+fn check_dashes(pages: [Page], drafts: [Draft]) {
+  var tally = Tally {}
+  for draft in drafts {
+    if not draft.is_inferred { tally = tally.plus(draft.amount) }
+  }
+
+  if tally.debits != tally.credits { return }
+  for page in pages {
+    for one in page.labelled {
+      is_balance = one.kind is :opening | :closing | :carried
+      if is_balance and one.figure.has_loose_dash and one.figure.magnitude != 0 {
+        fail Problem.ambiguous_sign(Place { page: page.number(), line: one.line })
+      }
+    }
   }
 }
 

@@ -294,3 +294,8 @@ test "an opening line's date is the start of a statement that prints none" {
   expect outcome_of(plain, "31 Dec 1998") == "1998-01-02 SHOP -1.00"
   expect outcome_of(text, "31 Dec 1998") == "page 1, line 5: more than one year fits this date"
 }
+
+test "a total's label isn't taken for the mark of the amount before it" {
+  totals = "Closing balance  14.00\nDebit   1.0?   Credit   5.0?"
+  expect_checked(shop_and_pay + totals, "debit total: Debit\ncredit total: Credit")
+}

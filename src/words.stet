@@ -78,12 +78,12 @@ pub fn cell_spans(words: [Word]) -> List<Span> {
 }
 
 // An amount is one word, together with its currency sign and a mark such as CR. The bars between a
-// table's cells count as blanks.
-pub fn split(line: Str, notation: Notation) -> List<Word> {
+// table's cells count as blanks. A word with one of the label keys is never taken for a mark.
+pub fn split(line: Str, notation: Notation, label_keys: [Text] = []) -> List<Word> {
   pieces = split_at_blanks(line.replace("|", " ").replace("│", " "))
   var words = List<Word>(), at = 0
   while at < pieces.size {
-    if figure_at(pieces, at, notation) is some((word, end)) {
+    if figure_at(pieces, at, notation, label_keys) is some((word, end)) {
       words.push(word)
       at = end
     } else {
@@ -94,7 +94,25 @@ pub fn split(line: Str, notation: Notation) -> List<Word> {
     }
   }
 
+  for index in 0..words.size {
+    if words[index].figure?.mark != :unmarked { continue }
+    is_dashed = has_loose_dash(words, index)
+    if edit words[index].figure is some(figure) { figure.has_loose_dash = is_dashed }
+  }
+
   words
+}
+
+// Two dashes together fill two empty columns, and one between two amounts goes with the second.
+fn has_loose_dash(words: [Word], at: Size) -> Bool {
+  (is_dash_at(words, at - 1) and not is_dash_at(words, at - 2))
+    or (is_dash_at(words, at + 1)
+      and not is_dash_at(words, at + 2)
+      and words.get(at + 2)?.figure is none)
+}
+
+fn is_dash_at(words: [Word], at: Int) -> Bool {
+  words.get(at) is some(word) and figures.is_dash(word.text)
 }
 
 fn blank_leaders(line: Str) -> Text {
@@ -148,30 +166,39 @@ fn starts_with_count(text: Str) -> Bool {
 }
 
 // Returns the longest amount that starts with the piece at `at`, and the index after it.
-fn figure_at(pieces: [Word], at: Size, notation: Notation) -> (Word, Size)? {
+fn figure_at(pieces: [Word], at: Size, notation: Notation, label_keys: [Text]) -> (Word, Size)? {
   first = pieces[at]
   if not first.has_digit() and not first.is_ornament() { return none }
 
   // Inside a cell, a dash or a number that comes before an amount belongs to the description.
   if not first.starts_cell and not first.text.has(notation.decimal_mark) { return none }
   for end in reverse at + 1..min(at + max_figure_words, pieces.size) + 1 {
-    if not is_together(pieces, at, end) { continue }
+    last = pieces[end - 1]
+    if not is_together(pieces, at, end) or label_keys.has(last.key) { continue }
     text = text_of(pieces[at..end])
     figure = figures.parse(text, notation) else continue
-    span = Span { start: first.span.start, end: pieces[end - 1].span.end }
+    var span = Span { start: first.span.start, end: last.span.end }
+
+    // A mark that stands apart counts as one blank away, as it is in the text.
+    if last.starts_cell and not last.has_digit() {
+      span.end = pieces[end - 2].span.end + 1 + last.text.char_count()
+    }
+
     return (Word { text, key: key_of(text), span, starts_cell: first.starts_cell, figure }, end)
   }
 
   none
 }
 
-// An amount's pieces share a cell, except that its mark may stand alone, two blanks after it.
+// An amount's pieces share a cell, except that a mark such as DR may stand alone at any distance
+// after it, and a sign two blanks before it.
 fn is_together(pieces: [Word], at: Size, end: Size) -> Bool {
   if end <= cell_end(pieces, at) { return true }
-  end - 1 == cell_end(pieces, at)
-    and end == cell_end(pieces, end - 1)
-    and not pieces[end - 1].is_ornament()
-    and pieces[end - 1].span.start - pieces[end - 2].span.end == 2
+  if end - 1 != cell_end(pieces, at) or end != cell_end(pieces, end - 1) { return false }
+  last = pieces[end - 1]
+  if not last.has_digit() { return not last.is_ornament() }
+  pieces[at..end - 1].all(piece => piece.is_ornament())
+    and last.span.start - pieces[end - 2].span.end == 2
 }
 
 // Returns true for a word such as 1O0.00, which has the shape of an amount but can't be read.

@@ -25,3 +25,6 @@ expect text_of(split("REF:AB   12.00 CR", :point)) == "REF:AB 12.00 CR"
 test "any line can be split" (line: Text, notation: Notation) {
   expect split(line, notation).all(word => word.span.start < word.span.end)
 }
+
+expect shown("REF  12  200,00   -  5,00", :comma) == "|REF |12 |<200.00> |<-5.00>"
+expect split("5.00      DR", :point)[0].edge() == 4
