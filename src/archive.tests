@@ -790,3 +790,8 @@ test "a dash beside a balance is no minus, if its entries, its mark or another d
   quiet = ["Opening balance  {balance}", "Closing balance  {balance}"]
   expect money_of(northgate("1", "1 of 1", quiet)) == [read, read]
 }
+
+test "a balance doesn't lose its thousands" {
+  rows = ["Opening balance    1 234.56", headings, shop[..50], "Closing balance    1 224.56"]
+  expect money_of(northgate("1", "1 of 1", rows)) == ["1234.56", "SHOP -10.00", "1224.56"]
+}
