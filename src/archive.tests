@@ -4,12 +4,13 @@ import ./ledger { Place }
 import ./printer { Printer, Setup }
 import ./samples { labels_with }
 
-fn outcomes_of(file: [u8]) -> List<Outcome> {
+fn outcomes_of(file: [u8], more_labels: Str = "") -> List<Outcome> {
   var printer = Printer("spool", Setup {}), sheets = List<Sheet>()
   for line in file.split('\n') { sheets.append(printer.print(line)) }
   sheets.append(printer.finish())
 
-  var archive = Archive(labels_with(bank.more_labels)), outcomes = List<Outcome>()
+  var archive = Archive(labels_with("{bank.more_labels}\n{more_labels}"))
+  var outcomes = List<Outcome>()
   for sheet in sheets { outcomes.append(archive.add(sheet)) }
   outcomes.append(archive.finish())
 
@@ -794,4 +795,35 @@ test "a dash beside a balance is no minus, if its entries, its mark or another d
 test "a balance doesn't lose its thousands" {
   rows = ["Opening balance    1 234.56", headings, shop[..50], "Closing balance    1 224.56"]
   expect money_of(northgate("1", "1 of 1", rows)) == ["1234.56", "SHOP -10.00", "1224.56"]
+}
+
+// The entries cancel out, so no total could show that any figure had lost its thousands.
+test "an amount is read whole or not at all, however its digits are grouped" {
+  (decimal, point) = each(("point", "."), ("comma", ","))
+  group = each("", " ", "'", if point == "." { "," } else { "." })
+  (sign, whole) = (each("", "-"), each("1|234", "12|034|567"))
+  balance = "{sign}{whole.replace("|", group)}{point}00"
+  amount = "1{group}010{point}00"
+  link = each("    ", " ", ": ", " at 31 Jan ", "\n")
+  rows = [
+    "Opening balance{link}{balance}",
+    "Date    Details      Paid out     Paid in",
+    "04 Jan  RENT         {amount}",
+    "20 Jan  PAY                      {amount}",
+    "Closing balance{link}{balance}",
+  ]
+
+  outcomes = outcomes_of(northgate("1", "1 of 1", rows.map(row => row[..])), "decimal: {decimal}")
+  [:accepted(record)] = outcomes else {
+    // After one blank, a number may belong to the words before it.
+    expect group == " " and not link.ends_with("  ") and link != "\n"
+    expect outcomes is [:rejected(reject, _)] and reject.reason == "unreadable"
+    return
+  }
+
+  expect [record.opening, record.closing].all(
+    read => "{read}" == "{sign}{whole.replace("|", "")}.00"
+  )
+  expect record.entries.map(entry => "{entry.description} {entry.amount}")
+    == ["RENT -1010.00", "PAY 1010.00"]
 }
