@@ -33,6 +33,7 @@
 - A line's second carried-forward amount, or one beside an opening or closing balance outside a table, has to be the balance there, or at the start or end of its page or statement. An amount on the next line is only a carried-forward label's if it stands under that label, with no text beside it.
 - If several amounts follow a label, a total of debits or credits is the first, and an opening or closing balance is the last. The others are only checked on a balance's row in a table. A total's label among column headings is just a heading.
 - An amount has to show two decimal places. A minus, brackets, DR, DB, D, OD, O/D, DEBIT or OVERDRAWN makes it a debit or an overdrawn balance, and a plus, CR, C or CREDIT a credit. Such a word may stand alone at any distance after it. Among plain debits, a minus is a reversal, which counts as a credit.
+- Blanks may group an amount's thousands, if it starts a line or follows a gap. A total such as `Closing balance 1 234.56`, with no gap before the 1, is `unreadable`, since that could belong to the words before it.
 - A dash that stands further off isn't read as a minus. If one is beside a balance, the statement is a reject, unless entries whose signs are printed change that balance. Two dashes together only fill empty columns.
 - A clear heading is never overruled to make the totals agree, and a page's columns are never taken from another page's.
 - Unsigned amounts in one column are settled one by one only if there are at most 10 between two printed figures. A statement with more than 4,096 readings open at once is a reject. Beyond these, a match could be chance.

@@ -2,7 +2,7 @@
 import ./ledger { Money }
 
 pub table Notation | decimal_mark: Ascii | group_marks: AsciiSet {
-  point            | '.'                 | ascii_set(",'")
+  point            | '.'                 | ascii_set(",' ")
   comma            | ','                 | ascii_set(".' ")
 }
 
@@ -41,6 +41,11 @@ pub fn Figure.signed(self) -> Money {
 pub fn is_currency_sign(text: Str) -> Bool { currency_signs.any(sign => sign == text) }
 
 pub fn is_dash(text: Str) -> Bool { text.has('-') and without_currency(text) == "-" }
+
+// Returns true if the first text could be the thousands of the second, as in "1 234.56".
+pub fn could_be_thousands(before: Str, amount: Str, notation: Notation) -> Bool {
+  parse("{before} {amount}", notation) is not none
+}
 
 // Reads text such as 1,234.56, (12.00), -$5.00, 12.00 CR or ***12.00. It has to show its cents.
 pub fn parse(text: Str, notation: Notation) -> Figure? {

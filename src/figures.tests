@@ -1,5 +1,6 @@
 table Sample     | text: Str   | magnitude: Money | mark: Mark {
   plain          | "1,234.56"  | 1234.56          | :unmarked
+  spaced         | "1 234.56"  | 1234.56          | :unmarked
   bare_cents     | ".05"       | 0.05             | :unmarked
   filled         | "$***12.00" | 12.00            | :unmarked
   leading_minus  | "-£5.00"    | 5.00             | :minus
@@ -20,7 +21,7 @@ test "a decimal comma goes with points or spaces between the thousands" {
 }
 
 test "other numbers aren't amounts" {
-  text = each("12", "1.5", "1.234", "4.50%", "1O.00", "12,34.00", "15.12.98", "-5.00-", "1 234.00")
+  text = each("12", "1.5", "1.234", "4.50%", "1O.00", "12,34.00", "15.12.98", "-5.00-", "12 34.00")
   expect parse(text, each(Notation.all)) is none
   expect parse("99999999999999999999.00", :point) is none
 }

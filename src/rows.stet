@@ -406,7 +406,10 @@ fn is_sum_of(word: Word, amounts: [Word]) -> Bool {
 
 // Outside a table, a label with no amount may be a title, such as "Totals for January 1999".
 fn Contents.add_loose_total(edit self, line: Line, row: Row) {
-  if line.words.any(word => word.is_damaged_amount()) { @mark_damaged(line) }
+  if line.words.any(word => word.is_damaged_amount()) or row.words.any(word => word.may_be_cut) {
+    @mark_damaged(line)
+  }
+
   if not row.words.is_empty() { @loose_totals.push(row) }
 }
 

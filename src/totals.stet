@@ -167,7 +167,7 @@ fn printed_with(kind: Kind, amounts: [Word], line: Line, labels: Labels) -> Prin
     kind,
     figures: amounts.filter(word => word.figure is not none),
     period: period_on(without_counts(line.words, labels), labels),
-    is_damaged: amounts.any(word => word.is_damaged_amount()),
+    is_damaged: amounts.any(word => word.is_damaged_amount() or word.may_be_cut),
   }
 }
 

@@ -14,6 +14,7 @@ pub data Word {
   starts_cell: Bool,             // It's first on its line, or follows two or more blanks.
   follows_leader: Bool = false,  // Those blanks were printed as dots, right up to it.
   figure: Figure? = none,
+  may_be_cut: Bool = false,  // It's an amount, and the number before it could be its thousands.
 }
 
 // A run of this many dots leads the eye to a value, and counts as blanks.
@@ -184,7 +185,13 @@ fn figure_at(pieces: [Word], at: Size, notation: Notation, label_keys: [Text]) -
       span.end = pieces[end - 2].span.end + 1 + last.text.char_count()
     }
 
-    return (Word { text, key: key_of(text), span, starts_cell: first.starts_cell, figure }, end)
+    may_be_cut = not first.starts_cell
+      and pieces[at - 1].has_digit()
+      and figures.could_be_thousands(pieces[at - 1].text, text, notation)
+    return (
+      Word { text, key: key_of(text), span, starts_cell: first.starts_cell, figure, may_be_cut },
+      end,
+    )
   }
 
   none
