@@ -827,3 +827,10 @@ test "an amount is read whole or not at all, however its digits are grouped" {
   expect record.entries.map(entry => "{entry.description} {entry.amount}")
     == ["RENT -1010.00", "PAY 1010.00"]
 }
+
+test "pages aren't put together by their sort code, if a mask follows it after a gap" {
+  expect verdicts_of([
+    northgate("20-45-67    ****3456", "1 of 2", first_half),
+    northgate("20-45-67    ****9999", "2 of 2", second_half, "MR D PRYCE"),
+  ]) == ["unplaced_page", "unplaced_page"]
+}
