@@ -834,3 +834,28 @@ test "pages aren't put together by their sort code, if a mask follows it after a
     northgate("20-45-67    ****9999", "2 of 2", second_half, "MR D PRYCE"),
   ]) == ["unplaced_page", "unplaced_page"]
 }
+
+test "a masked piece of an account is taken after any gap that a plain one would be" {
+  mask = each("*", "X", "x", "#", "•", "\u{FFFD}").repeat(each(2, 4))
+  shape =
+    each("?3456", "? 3456", "?-3456", "?  ?  3456", "1002 ? 3456", "10?3456", "...3456", "…3456")
+  printed = "20-45-67{" ".repeat(each(1, 2, 4, 8))}{shape.replace("?", mask)}"
+  expect verdicts_of([northgate(printed, "1 of 1", whole_table)]) == ["unplaced_page"]
+
+  // With a customer, the digits that are shown still tell two accounts apart.
+  accounts = [printed, printed.replace("3456", "9999")]
+  pages = accounts.map(account => northgate("{account}\nHeld by A SMITH", "1 of 1", whole_table))
+  expect verdicts_of(pages) == accounts.map(account => account.words().list().join(" "))
+}
+
+test "marks that are a gap away from a whole number aren't part of it" {
+  beside = each(
+    "*",
+    "•   0345 000 111",
+    "*** NEW RATES ***",
+    "EXXON HOUSE",
+    "Ref #12",
+    "*** continued ***",
+  )
+  expect verdicts_of([northgate("10023456    {beside}", "1 of 1", whole_table)]) == ["10023456"]
+}
