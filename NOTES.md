@@ -1,7 +1,6 @@
 # Notes
 
 ## Open questions
-- Is a masked number ever printed a gap away from its sort code, as in `20-45-67    ****3456`? The rule for an account's pieces stops before the mask, so only `20-45-67` is read. Without a `customer`, that branch's customers are then taken for one.
 - What does a `total`, `subtotal` or `page total` row add up if it's above a page's first entry and under no column headings? It could be a summary of the entries below it. It has to be right one way or the other, as the rule below says, so an unrelated figure with such a label makes a reject.
 
 ## Rules that must always hold

@@ -46,9 +46,9 @@ Each line of the labels file is `NAME: WORDS`, as in [examples/labels.txt](examp
 There are also three settings: `dates: day first` or `month first`, which is required; `decimal: point` (the default) or `comma`; and `amounts: first line` or `last line`, for the line of a wrapped entry that has its amount, which is otherwise worked out.
 
 ## Account numbers
-The print can't always show where a number ends, so there's one rule. The number runs to the first gap, which is two or more blanks. It takes any groups of three or more digits and dashes that are up to three blanks on. Then it takes each further piece that's up to eight blanks on, has a gap or the line's end after it, and is only digits and dashes, or one letter. It stops at such a piece if it reads as a date or stands under another heading. Each gap is recorded as one blank, as in `20-45-67 10023456`.
+The print can't always show where a number ends, so there's one rule. The number runs to the first gap, which is two or more blanks. It takes any groups of three or more digits and dashes that are up to three blanks on. Then it takes each further piece that's up to eight blanks on, has a gap or the line's end after it, and is only digits and dashes, or one letter, or a masked number such as `****3456`. It stops at such a piece if it reads as a date or stands under another heading. Each gap is recorded as one blank, as in `20-45-67 10023456`.
 
-**Accounts that differ only beyond that are taken for one.** That goes for a piece that's nine blanks away, for `AB`, `01A` or `****3456` after a gap, and for `1002 3456` or a sort code such as `12-03-45` after four blanks. Give a `customer` label if your print has those. An unrelated figure that fits the rule is taken as part of the number.
+**Accounts that differ only beyond that are taken for one.** That goes for a piece that's nine blanks away, for `AB` or `01A` after a gap, and for `1002 3456` or a sort code such as `12-03-45` after four blanks. Give a `customer` label if your print has those. An unrelated figure that fits the rule is taken as part of the number.
 
 A page whose number is masked needs a `customer`, or it's an `unplaced_page`. The known masks are `*`, `#`, `xx`, `XX`, the bullet `•`, characters that were struck over, and two or more dots (or `…`) straight before the last four digits or fewer, as in `...3456`. Dots before a longer number are only a leader. Any other mask, such as `x3456` or `... 3456`, passes for a whole number.
 

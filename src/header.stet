@@ -163,7 +163,7 @@ fn Value.account_end(self, labels: Labels) -> Size {
     end += 1
   }
 
-  while @has_further_piece(end, labels) { end += 1 }
+  while @has_further_piece(end, labels) { end = words.cell_end(@words, end) }
   end
 }
 
@@ -171,10 +171,12 @@ fn Value.account_end(self, labels: Labels) -> Size {
 fn Value.has_further_piece(self, at: Size, labels: Labels) -> Bool {
   piece = @words.get(at) else return false
   is_letter = piece.text.char_count() == 1 and not piece.is_ornament()
-  (is_digits_and_dashes(piece.text) or is_letter)
+  cell = first_cell(@words[at..])
+  is_plain = (is_digits_and_dashes(piece.text) or is_letter)
+    and cell.size == 1
+    and dates.leading_date(cell, labels.order) is none
+  (is_plain or masks.fills(cell))
     and @gap_before(at) <= max_account_gap
-    and words.cell_end(@words, at) == at + 1
-    and dates.leading_date(@words[at..], labels.order) is none
     and not @is_under_other(piece)
 }
 

@@ -1,13 +1,28 @@
 // The marks that a bank prints in place of an account number's digits.
+import ./figures
 import ./words { Word }
 
 // U+0095 is a Windows bullet that was read as Latin-1, and U+FFFD was struck over.
 const known: List<Text> = ["*", "xx", "XX", "#", "•", "\u{95}", "\u{FFFD}"]
 
+// What else a masked number may have, besides digits.
+const other_characters: List<Text> = ["x", "X", "-", ".", "…", " "]
+
 // Dots or a lone bullet only lead to a number that has more digits than this.
 const max_shown_digits = 4
 
 pub fn is_in(text: Str) -> Bool { mark_count(text) > 0 }
+
+// Returns true if the cell is nothing but a masked number, or the mask of one.
+pub fn fills(cell: [Word]) -> Bool {
+  text = words.text_of(cell)
+  var rest = copy text
+  for mark in known + other_characters { rest = rest.replace(mark, "") }
+  figures.is_digits(rest)
+    and (mark_count(text) >= 2
+      or cell.any(word => not word.is_ornament() and is_in(word.text))
+      or is_dotted(cell))
+}
 
 // Returns the mask that the words before a number end with, if any. It takes two marks, since one
 // may finish the label, as in "Account # 1234".
