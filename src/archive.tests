@@ -859,3 +859,20 @@ test "marks that are a gap away from a whole number aren't part of it" {
   )
   expect verdicts_of([northgate("10023456    {beside}", "1 of 1", whole_table)]) == ["10023456"]
 }
+
+test "a wrong total is a reject under its label, or after a column of counts" {
+  wrong = each(
+    "Page total\n11.00",
+    "Totals    1    10.00    1    50.01",
+    "Carried forward\n                                                                   140.01",
+  )
+
+  expect verdicts_of([northgate("1", "1 of 1", whole_table + ["", wrong])]) == ["totals_differ"]
+}
+
+test "a summary that's under a statement's date isn't taken for a table" {
+  summary = "Statement date   Total paid out\n31 Jan 1999      10.00"
+  expect verdicts_of([with_period(summary)]) == ["1"]
+  wrong = ["Upcoming payments", summary.replace("10.00", "11.00")]
+  expect verdicts_of([northgate("1", "1 of 1", whole_table + wrong)]) == ["totals_differ"]
+}
