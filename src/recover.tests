@@ -299,3 +299,44 @@ test "a total's label isn't taken for the mark of the amount before it" {
   totals = "Closing balance  14.00\nDebit   1.0?   Credit   5.0?"
   expect_checked(shop_and_pay + totals, "debit total: Debit\ncredit total: Credit")
 }
+
+// Each is a total's label, and its amounts at the end of `shop_and_pay`.
+const right_totals: List<(Text, List<Text>)> = [
+  ("Opening balance", ["10.0?"]),
+  ("Closing balance", ["14.0?"]),
+  ("Carried forward", ["14.0?"]),
+  ("Total paid out", ["1.0?"]),
+  ("Total paid in", ["5.0?"]),
+  ("Totals", ["1.0?", "5.0?"]),
+  ("Page total", ["1.0?", "5.0?", "14.0?"]),
+  ("Subtotal", ["1.0?"]),
+]
+
+test "every kind of total is checked under its label, whatever label is beside it" {
+  (label, amounts) = each(right_totals)
+  (heading, value) = each(("", ""), ("Statement date   ", "31 Jan 1999"), ("Branch   ", "LEEDS"))
+  (last_heading, last_value) = each(("", ""), ("Overdraft limit", "500.00"))
+  top = (heading + label).pad_end(50) + last_heading
+  bottom = (value.pad_end(heading.size) + amounts.join("  ")).pad_end(50) + last_value
+  expect_checked("{shop_and_pay}Closing balance  14.00\nUpcoming payments\n{top}\n{bottom}")
+  if label != "Carried forward" {
+    expect_checked("{top}\n{bottom}\n\n{shop_and_pay}Closing balance  14.00")
+  }
+}
+
+test "a sum or a carried-forward amount is checked in its column, a line below its label" {
+  lines = each(
+    "        Page total\n                           1.0?     5.0?",
+    "        Totals\n                           1.0?     5.0?    14.0?",
+    "        Carried forward\n                                            14.0?",
+  )
+
+  expect_checked("{shop_and_pay}{lines}\nClosing balance  14.00")
+  expect_checked("{shop_and_pay}Closing balance  14.00\n{lines}")
+}
+
+test "no count between a sum's amounts hides one" {
+  line = "        {each("Totals    ", "Page total", "Subtotal  ")}  {each(" 1", "12")}     1.0?  {each("1", "0")}  5.0?"
+  expect_checked("{shop_and_pay}{line}\nClosing balance  14.00")
+  expect_checked("{line}\n{shop_and_pay}Closing balance  14.00")
+}
