@@ -29,8 +29,9 @@
 - A debit and a credit of the whole balance, on the two sides of a page break with no known carried-forward line, are taken for one in unknown words, and make a reject.
 - A sum above a table has to be right either where it stands, or as a summary of what follows: a `total` for the statement or up to that page's end, a `page total` for that page, and a `subtotal` up to the next one. Its debits and credits may be in either order, a lone amount may be either of those, the net or the balance, and it doesn't help to settle columns or years. With no amount, it's just a title.
 - A sum on a `table end` line or below it is checked too, unless its amounts add up the other amounts that are listed there, such as upcoming payments. One that's all zeros is always taken for the statement's.
-- A line's second carried-forward amount, or one beside an opening or closing balance outside a table, has to be the balance there, or at the start or end of its page or statement. An amount on the next line is only a carried-forward label's if it stands under that label, with no text beside it.
-- If several amounts follow a label, a total of debits or credits is the first, and an opening or closing balance is the last. The others are only checked on a balance's row in a table. A total's label among column headings is just a heading.
+- A line's second carried-forward amount, or one beside an opening or closing balance outside a table, has to be the balance there, or at the start or end of its page or statement.
+- An amount on the next line is only a sum's or a carried-forward label's if it stands under that label with no text beside it, or if the two lines have nothing else. A bare number between a sum's amounts is a count, and isn't checked.
+- If several amounts follow a label, a total of debits or credits is the first, and an opening or closing balance is the last. The others are only checked on a balance's row in a table. A total's label among column headings is just a heading. A period's label, such as "Statement date", doesn't make a line one of column headings.
 - An amount has to show two decimal places. A minus, brackets, DR, DB, D, OD, O/D, DEBIT or OVERDRAWN makes it a debit or an overdrawn balance, and a plus, CR, C or CREDIT a credit. Such a word may stand alone at any distance after it. Among plain debits, a minus is a reversal, which counts as a credit.
 - Blanks may group an amount's thousands, if it starts a line or follows a gap. A total such as `Closing balance 1 234.56`, with no gap before the 1, is `unreadable`, since that could belong to the words before it.
 - A dash that stands further off isn't read as a minus. If one is beside a balance, the statement is a reject, unless entries whose signs are printed change that balance. Two dashes together only fill empty columns.

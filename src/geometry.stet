@@ -1,6 +1,6 @@
 // Works out where a table's dates, descriptions and amounts are on the page.
 import ./dates
-import ./labels { Kind }
+import ./labels { Found, Kind }
 import ./lines { Line }
 import ./words { Span, Word }
 
@@ -33,21 +33,32 @@ fn Heading.is_text(self) -> Bool { @kind is :date_column | :description_column }
 // Returns the line's column headings, or nothing if it isn't a line of headings.
 pub fn headings_on(line: Line) -> List<Heading> {
   if line.words.any(word => word.figure is not none) { return [] }
-  var headings = List<Heading>(), covered = 0, label_words = 0
+  var headings = List<Heading>(), covered = 0, label_words = 0, has_text = false
   for found in line.found {
     heading = Heading { kind: found.kind, span: line.span_of(found) }
     if found.at < covered or not (heading.is_money() or heading.is_text()) { continue }
     headings.push(heading)
     covered = found.end
     label_words += found.end - found.at
+    has_text = has_text or (heading.is_text() and not is_part_of_period(line, found))
   }
 
   // A sentence can mention a date and a balance, but it has other words and no gaps.
   is_heading = headings.any(heading => heading.is_money())
-    and headings.any(heading => heading.is_text())
+    and has_text
     and line.words.count(word => word.starts_cell) >= 2
     and label_words * 3 >= line.words.count(word => not word.is_ornament())
   if is_heading { headings } else { [] }
+}
+
+// "Statement date" heads a summary, and not a column of dates.
+fn is_part_of_period(line: Line, found: Found) -> Bool {
+  line.found.any(other => {
+    other.kind is :period
+      and other.at <= found.at
+      and found.end <= other.end
+      and other.end - other.at > found.end - found.at
+  })
 }
 
 // Takes the lines that could be entries, and the totals, in order. Dated entries are the surest

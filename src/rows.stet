@@ -344,12 +344,12 @@ fn Contents.add_totals(
 
     if total.kind is :carried {
       if has_summary and not is_inside {
-        if not marked.is_summary(total) { @add_loose_total(line, row) }
+        if not marked.is_summary(total) { @add_loose_total(line, total, row) }
         continue
       }
 
       if marked.totals[..index].any(other => other.kind is :carried) {
-        @add_loose_total(line, row)
+        @add_loose_total(line, total, row)
         continue
       }
 
@@ -368,7 +368,7 @@ fn Contents.add_totals(
       }
 
       if state is :above | :ended {
-        @add_loose_total(line, sum)
+        @add_loose_total(line, total, sum)
         continue
       }
 
@@ -405,8 +405,9 @@ fn is_sum_of(word: Word, amounts: [Word]) -> Bool {
 }
 
 // Outside a table, a label with no amount may be a title, such as "Totals for January 1999".
-fn Contents.add_loose_total(edit self, line: Line, row: Row) {
-  if line.words.any(word => word.is_damaged_amount()) or row.words.any(word => word.may_be_cut) {
+fn Contents.add_loose_total(edit self, line: Line, total: Printed, row: Row) {
+  has_amounts = total.uses_next_line or not row.words.is_empty()
+  if (has_amounts and total.is_damaged) or line.words.any(word => word.is_damaged_amount()) {
     @mark_damaged(line)
   }
 

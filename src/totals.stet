@@ -122,9 +122,19 @@ fn leads_to_carried(before: [Word]) -> Bool {
 fn carried_under(line: Line, found: Found, next: Line) -> Word? {
   start = line.cell_start(found.at)
   if not leads_to_carried(line.words[start..found.at]) { return none }
-  under = next.under(Span { ..line.span_of(found), start: line.words[start].span.start })
+  under = if next.words.size == 1 and is_alone_above_amounts(line, next) {
+    next.words[..]
+  } else {
+    next.under(Span { ..line.span_of(found), start: line.words[start].span.start })
+  }
+
   word = try under.first()
   if word.figure is not none and words.cell_end(under, 0) == 1 { word } else { none }
+}
+
+// Those amounts can only be the label's, so they may be in their own columns and not under it.
+fn is_alone_above_amounts(label: Line, next: Line) -> Bool {
+  words.cell_spans(label.words).size == 1 and next.words.all(is_amount)
 }
 
 // Only dates, counts and the like may share the label's cell, so "TOTAL FUEL STOP" is still a
@@ -139,27 +149,39 @@ fn total_at(line: Line, found: Found, below: read Line?, labels: Labels) -> Prin
   cell = line.words[found.at..words.cell_end(line.words, found.at)]
   rest = without_counts(line.words[found.end..], labels)
   first = rest.find_where(word => is_amount(word) or not is_filler(word)) else rest.size
-  amounts = amounts_at(rest[first..])
+  amounts = amounts_at(rest[first..], has_counts: is_sum(found.kind))
   shares_cell = rest.get(first) is some(word) and word.span.start < cell[cell.size - 1].span.end
   if amounts.is_empty() and shares_cell { return none }
 
-  var printed = printed_with(found.kind, amounts, line, labels)
+  printed = printed_with(found.kind, amounts, line, labels)
   if not printed.figures.is_empty() or printed.is_damaged { return printed }
-  if is_sum(found.kind) and not rest[..first].any(word => word.has_digit()) { return none }
 
-  // An amount on the next line may stand under the label or its count.
-  span = line.span_of(found)
-  end = max(span.end, cell.last_where(is_count_noun)?.span.end else 0)
-  if below is some(next)
-      and next.under(Span { ..span, end }).first() is some(word)
-      and word.figure is not none {
-    printed.figures.push(word)
-    printed.uses_next_line = true
-  } else {
-    printed.is_damaged = true
+  // With no date or count, a sum's label may be a title or a line of a description.
+  could_be_text = is_sum(found.kind) and not rest[..first].any(word => word.has_digit())
+  under = if below is some(next) { words_under(line, found, next) } else { [] }
+  shares_text = not under.is_empty() and not under[..words.cell_end(under, 0)].all(is_amount)
+  if not (under.first() is some(word) and is_amount(word)) or (could_be_text and shares_text) {
+    return if could_be_text { none } else { Printed { ..printed, is_damaged: true } }
   }
 
-  printed
+  own = if is_sum(found.kind) { amounts_at(under, has_counts: true) } else { under[..1] }
+  Printed { ..printed_with(found.kind, own, line, labels), uses_next_line: true }
+}
+
+// Returns the next line's words from under the label or its count, up to the next label's.
+fn words_under(line: Line, found: Found, next: Line) -> [Word] {
+  from next
+
+  if is_sum(found.kind) and is_alone_above_amounts(line, next) { return next.words }
+  cell_end = words.cell_end(line.words, found.at)
+  span = line.span_of(found)
+  end = max(span.end, line.words[found.at..cell_end].last_where(is_count_noun)?.span.end else 0)
+  under = next.under(Span { ..span, end })
+  other = line.words[cell_end..].first_where(word => not is_filler(word)) else return under
+  under[
+    ..under.find_where(word => word.span.start >= end and word.span.end > other.span.start)
+      else under.size
+  ]
 }
 
 fn printed_with(kind: Kind, amounts: [Word], line: Line, labels: Labels) -> Printed {
@@ -173,9 +195,14 @@ fn printed_with(kind: Kind, amounts: [Word], line: Line, labels: Labels) -> Prin
 
 fn is_amount(word: Word) -> Bool { word.figure is not none or word.is_damaged_amount() }
 
-// Returns the amounts that the words start with, along with any punctuation among them.
-fn amounts_at(rest: [Word]) -> [Word] {
-  rest[..rest.find_where(word => not is_amount(word) and not word.is_ornament()) else rest.size]
+// Returns the amounts that the words start with, along with any punctuation among them. A sum may
+// have a bare count before each of its amounts.
+fn amounts_at(rest: [Word], has_counts: Bool = false) -> [Word] {
+  end = rest.find_where(word => {
+    not (is_amount(word) or word.is_ornament() or (has_counts and figures.is_digits(word.text)))
+  })
+
+  rest[..end else rest.size]
 }
 
 // Leaves out each count such as "(2 items)", which is never checked, nor read as part of a date.
