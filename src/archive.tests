@@ -876,3 +876,8 @@ test "a summary that's under a statement's date isn't taken for a table" {
   wrong = ["Upcoming payments", summary.replace("10.00", "11.00")]
   expect verdicts_of([northgate("1", "1 of 1", whole_table + wrong)]) == ["totals_differ"]
 }
+
+test "an opening balance isn't dated by the statement's date beside it" {
+  page = with_period("Statement date 31 Jan 1999    Opening balance  100.00")
+  expect dates_of([page]) == ["1999-01-31", "1999-01-04", "1999-01-20"]
+}
