@@ -102,3 +102,19 @@ test "every total on a line is found, with its own amount" (
     expect not total.is_damaged
   }
 }
+
+test "each total has its own date, and no other label's" (
+  printed: List<(Wording, Bool)>,
+  place: u8,
+) {
+  var cells = List<Text>()
+  for index, (wording, is_dated) in printed.first_items(28) {
+    cells.push("{wording.words}{if is_dated { " at {index + 1} Jan 1999" } else { "" }}   1.00")
+  }
+
+  other = each("Statement date  31 Dec 1999", "Account number 12-03-45", "A/C No  1998")
+  cells.insert(place % (cells.size + 1), other)
+  found = find_all(lines_of(cells.join("   ")), 0, labels_with())
+  expect found.map(total => total.period.map(period => Int(period.end.day)) else 0)
+    == List.filled_by(cells.size - 1, index => if printed[index].1 { index + 1 } else { 0 })
+}
