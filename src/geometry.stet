@@ -36,7 +36,7 @@ pub fn headings_on(line: Line) -> List<Heading> {
   var headings = List<Heading>(), covered = 0, label_words = 0, has_text = false
   for found in line.found {
     heading = Heading { kind: found.kind, span: line.span_of(found) }
-    if found.at < covered or not (heading.is_money() or heading.is_text()) { continue }
+    if found.at < covered or not labels.is_column(found.kind) { continue }
     headings.push(heading)
     covered = found.end
     label_words += found.end - found.at

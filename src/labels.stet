@@ -27,6 +27,11 @@ pub type Kind =
   | table_end
   | ignore
 
+pub fn is_column(kind: Kind) -> Bool {
+  kind is :date_column | :description_column | :debit_column | :credit_column | :amount_column
+    | :balance_column
+}
+
 // The line of a wrapped entry that has its amount.
 pub type AmountLine = first_line | last_line
 

@@ -56,6 +56,15 @@ pub fn Line.after(self, found: Found) -> Size {
   at
 }
 
+// Returns the words around the label, without the cells that may hold another label's value.
+pub fn Line.words_of(self, found: Found) -> [Word] {
+  start = @cell_start(found.at)
+  end = words.cell_end(@words, found.at)
+  is_first = not @found.any(other => other.at < start and not labels.is_column(other.kind))
+  next = @found.first_where(other => other.at >= end and not labels.is_column(other.kind))
+  @words[(if is_first { 0 } else { start })..(next?.at else @words.size)]
+}
+
 pub fn Line.span_of(self, found: Found) -> Span {
   Span { start: @words[found.at].span.start, end: @words[found.end - 1].span.end }
 }

@@ -104,14 +104,14 @@ fn carried_at(line: Line, found: Found, below: read Line?, labels: Labels) -> Pr
   rest = line.words[found.end..]
   first = rest.find_where(is_amount) else rest.size
   if first == rest.size and below is some(next) and carried_under(line, found, next) is some(word) {
-    return Printed { ..printed_with(:carried, [word], line, labels), uses_next_line: true }
+    return Printed { ..printed_with([word], line, found, labels), uses_next_line: true }
   }
 
   if not leads_to_carried(line.words[..found.at]) and line.words.all(word => word.figure is none) {
     return none
   }
 
-  printed_with(:carried, amounts_at(rest[first..]), line, labels)
+  printed_with(amounts_at(rest[first..]), line, found, labels)
 }
 
 fn leads_to_carried(before: [Word]) -> Bool {
@@ -153,7 +153,7 @@ fn total_at(line: Line, found: Found, below: read Line?, labels: Labels) -> Prin
   shares_cell = rest.get(first) is some(word) and word.span.start < cell[cell.size - 1].span.end
   if amounts.is_empty() and shares_cell { return none }
 
-  printed = printed_with(found.kind, amounts, line, labels)
+  printed = printed_with(amounts, line, found, labels)
   if not printed.figures.is_empty() or printed.is_damaged { return printed }
 
   // With no date or count, a sum's label may be a title or a line of a description.
@@ -165,7 +165,7 @@ fn total_at(line: Line, found: Found, below: read Line?, labels: Labels) -> Prin
   }
 
   own = if is_sum(found.kind) { amounts_at(under, has_counts: true) } else { under[..1] }
-  Printed { ..printed_with(found.kind, own, line, labels), uses_next_line: true }
+  Printed { ..printed_with(own, line, found, labels), uses_next_line: true }
 }
 
 // Returns the next line's words from under the label or its count, up to the next label's.
@@ -184,11 +184,11 @@ fn words_under(line: Line, found: Found, next: Line) -> [Word] {
   ]
 }
 
-fn printed_with(kind: Kind, amounts: [Word], line: Line, labels: Labels) -> Printed {
+fn printed_with(amounts: [Word], line: Line, found: Found, labels: Labels) -> Printed {
   Printed {
-    kind,
+    kind: found.kind,
     figures: amounts.filter(word => word.figure is not none),
-    period: period_on(without_counts(line.words, labels), labels),
+    period: period_on(without_counts(line.words_of(found), labels), labels),
     is_damaged: amounts.any(word => word.is_damaged_amount() or word.may_be_cut),
   }
 }
@@ -235,7 +235,7 @@ fn is_filler(word: Word) -> Bool {
     or dates.month_named(word.key) is not none
 }
 
-// Returns the first date, month or year on the line, if it has a year.
+// Returns the first date, month or year among the words, if it has a year.
 fn period_on(line: [Word], labels: Labels) -> Period? {
   for at, word in line {
     if not is_filler(word) or word.figure is not none { continue }
