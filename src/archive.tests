@@ -881,3 +881,18 @@ test "an opening balance isn't dated by the statement's date beside it" {
   page = with_period("Statement date 31 Jan 1999    Opening balance  100.00")
   expect dates_of([page]) == ["1999-01-31", "1999-01-04", "1999-01-20"]
 }
+
+// Page 2 starts with a dated balance, and then an entry that has no date.
+fn after_dated_balance(date: Str, balance: Str = brought) -> List<Text> {
+  rows = [
+    Text(headings),
+    date + balance[date.size..],
+    pay.replace("20 Jan", "      "),
+    Text(closing),
+  ]
+  [northgate("1", "1 of 2", first_half), northgate("1", "2 of 2", rows.map(row => row[..]))]
+}
+
+test "an entry with no date has that of the brought-forward line above it" {
+  expect dates_of(after_dated_balance("20 Jan"))[1..] == ["1999-01-04", "1999-01-20"]
+}
