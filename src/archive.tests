@@ -896,3 +896,20 @@ fn after_dated_balance(date: Str, balance: Str = brought) -> List<Text> {
 test "an entry with no date has that of the brought-forward line above it" {
   expect dates_of(after_dated_balance("20 Jan"))[1..] == ["1999-01-04", "1999-01-20"]
 }
+
+// The period's first or last day may be printed there whatever day the entries have reached.
+test "a balance that starts a page dates the entries below it, unless it may be the period's date" {
+  balance = each(
+    brought,
+    "        Brought forward",
+    brought.replace("Balance brought forward", "Uebertrag".pad_end(23)),
+    " ".repeat(68) + "90.00",
+  )
+  day = each(1, 4, 5, 20, 30, 31)
+  dates = dates_of(after_dated_balance("{day.zero_pad(2)} Jan", balance))
+  if day == 31 {
+    expect dates == ["ambiguous"]
+  } else {
+    expect dates[1..] == ["1999-01-04", "1999-01-{max(day, 4).zero_pad(2)}"]
+  }
+}
