@@ -32,6 +32,8 @@ pub fn PrintedDate.in_year(self, year: Int) -> Date? {
   Date.of(year, @month, @day)
 }
 
+pub fn PrintedDate.is_day(self, date: Date) -> Bool { @in_year(date.year) == date }
+
 // Returns none if no year is printed.
 pub fn PrintedDate.in_full(self) -> Date? { @in_year(full_year(try @year)) }
 

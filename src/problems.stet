@@ -18,6 +18,7 @@ pub type Problem =
   | ambiguous_columns
   | ambiguous_sign(Place)
   | ambiguous_dates(Place)
+  | ambiguous_day(Place)
   | ambiguous_wrapping(Place)
   | undated_entry(Place)
   | no_period
@@ -34,7 +35,8 @@ pub table reason_of(problem: Problem) -> Str {
   :damaged_line(_) or :unreadable_columns(_) or :unchecked_total(_) => "unreadable"
   :no_opening_balance or :no_closing_balance         => "missing_balance"
   :totals_differ(_, _)                               => "totals_differ"
-  :ambiguous_columns or :ambiguous_sign(_) or :ambiguous_dates(_) or :ambiguous_wrapping(_) or :ambiguous_year(_) => "ambiguous"
+  :ambiguous_columns or :ambiguous_sign(_) or :ambiguous_wrapping(_) => "ambiguous"
+  :ambiguous_dates(_) or :ambiguous_day(_) or :ambiguous_year(_) => "ambiguous"
   :undated_entry(_) or :no_period or :date_outside_period(_) => "bad_date"
   :carried_forward_entry(_)                          => "carried_forward"
   :duplicate(_)                                      => "duplicate"
@@ -56,6 +58,7 @@ pub fn Problem.message(self) -> Text {
     :ambiguous_columns => "the printed totals don't settle which amounts are debits and credits"
     :ambiguous_sign(place) => "{at(place)}: the dash beside this balance could be a minus"
     :ambiguous_dates(place) => "{at(place)}: this table's dates could be part of its descriptions"
+    :ambiguous_day(place) => "{at(place)}: the date above this entry could be the statement's"
     :ambiguous_wrapping(place) => "{at(place)}: this text could belong to the entry above or below"
     :undated_entry(place) => "{at(place)}: the first entry has no date"
     :no_period => "there's no statement period or date with a year"

@@ -25,11 +25,11 @@ pub fn recover(bundle: Bundle, labels: Labels) -> Statement {
   opening = whole.opening()
   (closing_place, closing) = whole.closing()
   settled = settle.settle(whole, opening)
-  stitched = stitch.stitch(whole, settled.meanings, labels.amount_line)
+  reach = Period { ..period, start: period.start else whole.summary(:opening)?.date }
+  stitched = stitch.stitch(whole, settled.meanings, reach, labels.amount_line)
   check_page_breaks(bundle.pages, stitched.drafts, opening)
   check_dashes(bundle.pages, stitched.drafts)
 
-  reach = Period { ..period, start: period.start else whole.summary(:opening)?.date }
   full_dates = settle_years(stitched.drafts, reach, markers_of(whole, settled.meanings))
   var entries = List<Entry>()
   for index, draft in stitched.drafts {

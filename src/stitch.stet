@@ -2,7 +2,7 @@
 import json { Json }
 import ./body { Body }
 import ./columns { Meaning, Movement }
-import ./dates { PrintedDate }
+import ./dates { Period, PrintedDate }
 import ./labels { AmountLine }
 import ./ledger { Money, Place }
 import ./problems { Problem }
@@ -25,9 +25,21 @@ pub data Note is Json { text: Text, lines: List<Place> }
 pub data Stitched { drafts: List<Draft> = [], notes: List<Note> = [] }
 
 // What one line contributes.
-data Piece { place: Place, date: PrintedDate?, text: Text, movement: Movement?, balance: Money? }
+data Piece {
+  row: Size,
+  place: Place,
+  date: PrintedDate?,
+  text: Text,
+  movement: Movement?,
+  balance: Money?,
+}
 
-pub fn stitch(body: Body, meanings: [Meaning], amount_line: AmountLine?) -> Stitched {
+pub fn stitch(
+  body: Body,
+  meanings: [Meaning],
+  period: Period,
+  amount_line: AmountLine?,
+) -> Stitched {
   var stitched = Stitched { notes: loose_notes(body) }
   blocks = blocks_of(body, meanings, edit stitched.notes)
   style = amount_line else evident_style(blocks)
@@ -40,6 +52,14 @@ pub fn stitch(body: Body, meanings: [Meaning], amount_line: AmountLine?) -> Stit
       amount_at = part.find_where(piece => piece.movement is not none) else {
         add_note(edit stitched.notes, part)
         continue
+      }
+
+      // A bank may print the period's first or last day beside every page's balance.
+      if balance_date(body, meanings, part[0].row) is some(printed)
+          and printed != date
+          and not (period.start is some(start) and printed.is_day(start)) {
+        if printed.is_day(period.end) { fail Problem.ambiguous_day(part[0].place) }
+        date = printed
       }
 
       with_amount = part[amount_at]
@@ -78,6 +98,19 @@ fn loose_notes(body: Body) -> List<Note> {
 fn opening_date(body: Body, meanings: [Meaning]) -> PrintedDate? {
   first = try meanings.find_where(meaning => meaning.movement is not none)
   body.rows[..first].filter_map(row => row.date).last()
+}
+
+// Returns the nearest date above the row on its page, if that's the date of a balance.
+fn balance_date(body: Body, meanings: [Meaning], row: Size) -> PrintedDate? {
+  for index in reverse 0..row + 1 {
+    if body.row_pages[index] != body.row_pages[row] { break }
+    date = body.rows[index].date else continue
+    kind = body.rows[index].kind
+    is_bare_balance = meanings[index].movement is none and not meanings[index].stated.is_empty()
+    return if kind is :carried or (kind is :item and is_bare_balance) { date } else { none }
+  }
+
+  none
 }
 
 // A block is a run of lines with no gap, of which only the first may have a date. The totals and
@@ -136,6 +169,7 @@ fn piece_of(body: Body, index: Size, meaning: Meaning) -> Piece {
   }
 
   Piece {
+    row: index,
     place: body.place(index),
     date: row.date,
     text: words.text_of(described),

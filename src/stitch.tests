@@ -2,10 +2,14 @@ import ./samples { body_of }
 
 const heading = "Date    Details     Paid out  Balance\n"
 
+fn january() -> Period {
+  dates.parse_period("January 1999", :day_first) else panic("that's a period")
+}
+
 // Shows each entry with its day, and then each note. A bar starts a new page.
 fn stitched_from(text: Str, amount_line: AmountLine? = none) -> List<Text> {
   whole = body_of(heading + text.replace("|", "|" + heading))
-  result = stitch(whole, settle.settle(whole, 10.00).meanings, amount_line)
+  result = stitch(whole, settle.settle(whole, 10.00).meanings, january(), amount_line)
   result.drafts.map(draft => "{draft.date.day} {draft.description} {draft.amount}")
     + result.notes.map(note => "note {note.text}")
 }
@@ -99,6 +103,6 @@ test "an entry's balance is never the one from before its amount" {
       """
   )
 
-  drafts = stitch(whole, settle.settle(whole, 10.00).meanings, :last_line).drafts
+  drafts = stitch(whole, settle.settle(whole, 10.00).meanings, january(), :last_line).drafts
   expect drafts[1].description == "GAS METER 7" and drafts[1].balance == 7.00
 }
