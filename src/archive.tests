@@ -913,3 +913,19 @@ test "a balance that starts a page dates the entries below it, unless it may be 
     expect dates[1..] == ["1999-01-04", "1999-01-{max(day, 4).zero_pad(2)}"]
   }
 }
+
+// Only one blank sets each description off from its date.
+fn tight(description: Str) -> Text {
+  northgate("1", "1 of 1", [
+    headings.replace(" Details", "Details "),
+    opening,
+    "04 Jan " + description.pad_end(38) + "10.00",
+    pay.replace(" PAY", "PAY "),
+    closing,
+  ])
+}
+
+test "the first word of a description isn't taken for the end of its date" {
+  description = each("ST MARYS HOSPITAL", "99 CENTS STORE", "24 HOUR SHOP")
+  expect money_of(tight(description)) == ["100.00", "{description} -10.00", "PAY 50.00", "140.00"]
+}
