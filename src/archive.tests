@@ -929,3 +929,29 @@ test "the first word of a description isn't taken for the end of its date" {
   description = each("ST MARYS HOSPITAL", "99 CENTS STORE", "24 HOUR SHOP")
   expect money_of(tight(description)) == ["100.00", "{description} -10.00", "PAY 50.00", "140.00"]
 }
+
+test "a number that starts where descriptions do is never a year" {
+  description = "{each(0, 24, 76, 98, 99, 1998, 1999, 2001).zero_pad(2)} SHOP"
+  full =
+    tight(description).replace("Statement period  {whole_january}", "Statement date  31 Jan 1999")
+  (page, count) = each(
+    (full, 2),
+    (
+      full
+        .replace("Details", "       ")
+        .replace("Date ", "     ")
+        .replace("Paid out    Paid in     Balance", ""),
+      2,
+    ),
+    (full.replace(pay.replace(" PAY", "PAY "), "").replace("140.00", " 90.00"), 1),
+  )
+
+  expect money_of(page).has("{description} -10.00")
+  expect dates_of([page])[1..] == ["1999-01-04", "1999-01-20"].map(date => Text(date))[..count]
+}
+
+test "a year is still one if the descriptions start after it" {
+  page = tight("99 SHOP").replace("Details   ", "   Details").replace("Jan PAY   ", "Jan 99 PAY")
+  text = page.replace(closing, "01 Mar sees our new rates\n" + closing)
+  expect money_of(text)[1].starts_with("SHOP -") and dates_of([text])[1] == "1999-01-04"
+}

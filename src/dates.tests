@@ -35,3 +35,15 @@ expect period_shown("14 Jan 03") == "2003-01-14"
 test "a period needs its year, real dates, and a start that isn't after its end" {
   expect period_shown(each("1 Dec to 31 Dec", "30 Feb 1999", "2/1/99 - 1/1/99")) == "none"
 }
+
+test "no word that follows a date is part of it, unless it could be its year" (
+  letters: [Letter; 2],
+) {
+  word = letters.map(letter => "{Char(letter)}").join("")
+  date = each("04 Jan", "4th Jan", "Jan 4", "04JAN", "04JAN99", "04/01")
+  for text in [word, "ST", "ND", "RD", "TH"] {
+    expect date_shown("{date} {text} MARY").ends_with(" {text} MARY")
+  }
+}
+
+type Letter = u8 where 'A' <= it <= 'Z'
