@@ -115,7 +115,8 @@ fn parts_of(text: Str) -> List<Text>? {
     } else if text[at].is_letter() {
       while at < text.size and text[at].is_letter() { at += 1 }
       name = text[start..at].lower_ascii()
-      if not ordinal_endings.has(name) { parts.push(name) }
+      is_ending = start > 0 and text[start - 1].is_digit() and ordinal_endings.has(name)
+      if not is_ending { parts.push(name) }
     } else if text[at] is ' ' | '/' | '-' | '.' | ',' {
       at += 1
     } else {

@@ -27,7 +27,33 @@ pub fn read_all(texts: [Text], labels: Labels) -> List<Line> {
     })
   }
 
+  drop_false_years(edit lines, labels)
   lines
+}
+
+// The number in "04 Jan 99 CENTS STORE" isn't a year if it stands where descriptions start.
+fn drop_false_years(edit lines: List<Line>, labels: Labels) {
+  starts = Set.of(lines.filter_map(line => line.description_start()))
+  for edit line in lines {
+    if line.date?.year is none or line.words.get(line.date_size)?.starts_cell != false { continue }
+    year_at = line.date_size - 1
+    if starts.has(line.words[year_at].span.start)
+        and dates.leading_date(line.words[..year_at], labels.order) is some((date, size)) {
+      line.date = date
+      line.date_size = size
+    }
+  }
+}
+
+// Only their heading, or an entry whose date has no year, is sure to show that column.
+fn Line.description_start(self) -> Int? {
+  if @date is none {
+    return @captions(:description_column).first().map(found => @span_of(found).start)
+  }
+
+  is_entry =
+    @date?.year is none and @words.any(word => word.figure is not none and word.starts_cell)
+  if is_entry { @words.get(@date_size)?.span.start } else { none }
 }
 
 pub fn Line.has_label(self, kind: Kind) -> Bool { @found.any(found => found.kind == kind) }
