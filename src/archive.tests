@@ -955,3 +955,21 @@ test "a year is still one if the descriptions start after it" {
   text = page.replace(closing, "01 Mar sees our new rates\n" + closing)
   expect money_of(text)[1].starts_with("SHOP -") and dates_of([text])[1] == "1999-01-04"
 }
+
+test "a line of a description isn't lost for looking like a label" {
+  tyres = [headings, opening, shop, "        BF GOODRICH TYRES", "        LEEDS", pay, closing]
+  expect contents_of([northgate("1", "1 of 1", tyres)])
+    == ["SHOP LEEDS -10.00 at 1:8 1:10", "PAY 50.00 at 1:11", "note BF GOODRICH TYRES at 1:9"]
+  abroad = [headings, opening, shop, "        DATE 03/01  AMOUNT USD 15", pay, closing]
+  expect contents_of([northgate("1", "1 of 1", abroad)])
+    == ["SHOP DATE 03/01 AMOUNT USD 15 -10.00 at 1:8 1:9", "PAY 50.00 at 1:10"]
+}
+
+const gas = "        GAS                                   5.00"
+const refund = "        REFUND                                           5.00"
+
+test "entries aren't lost below a brought-forward line that has text above it" {
+  second = [headings, lettings, brought, gas, refund, pay, closing]
+  pages = [northgate("1", "1 of 2", first_half), northgate("1", "2 of 2", second)]
+  expect money_of(spooled(pages))[2..] == ["GAS -5.00", "REFUND 5.00", "PAY 50.00", "140.00"]
+}
