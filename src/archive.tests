@@ -973,3 +973,35 @@ test "entries aren't lost below a brought-forward line that has text above it" {
   pages = [northgate("1", "1 of 2", first_half), northgate("1", "2 of 2", second)]
   expect money_of(spooled(pages))[2..] == ["GAS -5.00", "REFUND 5.00", "PAY 50.00", "140.00"]
 }
+
+// Each has a label's words in it.
+const lookalikes: List<Text> = [
+  "BF GOODRICH",
+  "C F MARTIN GUITARS",
+  "BALANCE FORWARD CONTRACT",
+  "DATE 03/01  AMOUNT USD 15",
+  "DETAILS ON FILE  BALANCE 2 OF 3",
+  "TOTALS",
+  "PAGE TURNERS",
+  "END OF STATEMENT FEE",
+]
+
+test "every word and entry among a table's rows is kept, and no label of the page's" (seed: u32) {
+  var rng = random.new(seed), printed = List<Text>()
+  var pages: List<List<Text>> = [[headings, opening, shop], [headings, brought, gas, refund, pay]]
+  for _ in 0..1 + rng.below(3) {
+    text = rng.choice(lookalikes) else panic("there are some")
+    printed.push(text)
+    (page, first) = if rng.chance(0.3) { (0, 3) } else { (1, 1) }
+    pages[page].insert(first + rng.below(pages[page].size + 1 - first), "        {text}")
+  }
+
+  pages[0].push(carried)
+  pages[1].extend(["        End of statement", Text(closing)])
+  file = spooled(List.filled_by(2, at => northgate("1", "{at + 1}", [pages[at].join("\n")[..]])))
+  [record] = records_of(file) else panic("it was rejected")
+  expect record.entries.map(entry => entry.amount.units) == [-1000, -500, 500, 5000]
+  kept = record.entries.map(entry => entry.description) + record.notes.map(note => note.text)
+  expect kept.join(" ").words().list().sorted()
+    == "SHOP GAS REFUND PAY {printed.join(" ")}".words().list().sorted()
+}
