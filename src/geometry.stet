@@ -33,7 +33,7 @@ fn Heading.is_text(self) -> Bool { @kind is :date_column | :description_column }
 // Returns the line's column headings, or nothing if it isn't a line of headings.
 pub fn headings_on(line: Line) -> List<Heading> {
   if line.words.any(word => word.figure is not none) { return [] }
-  var headings = List<Heading>(), covered = 0, label_words = 0, has_text = false
+  var headings = List<Heading>(), covered = 0, label_words = 0, has_text = false, has_money = false
   for found in line.found {
     heading = Heading { kind: found.kind, span: line.span_of(found) }
     if found.at < covered or not labels.is_column(found.kind) { continue }
@@ -41,14 +41,20 @@ pub fn headings_on(line: Line) -> List<Heading> {
     covered = found.end
     label_words += found.end - found.at
     has_text = has_text or (heading.is_text() and not is_part_of_period(line, found))
+    has_money = has_money or (heading.is_money() and not has_value(line, found))
   }
 
   // A sentence can mention a date and a balance, but it has other words and no gaps.
-  is_heading = headings.any(heading => heading.is_money())
+  is_heading = has_money
     and has_text
     and line.words.count(word => word.starts_cell) >= 2
     and label_words * 3 >= line.words.count(word => not word.is_ornament())
   if is_heading { headings } else { [] }
+}
+
+// A description may quote a figure, as in "AMOUNT USD 15".
+fn has_value(line: Line, found: Found) -> Bool {
+  line.words[found.end..words.cell_end(line.words, found.end - 1)].any(word => word.has_digit())
 }
 
 // "Statement date" heads a summary, and not a column of dates.

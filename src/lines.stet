@@ -63,6 +63,14 @@ pub fn Line.starts_with(self, kind: Kind) -> Bool {
   @found.any(found => found.kind == kind and @words[..found.at].all(word => word.is_ornament()))
 }
 
+// Returns true if the line has nothing but the label and punctuation.
+pub fn Line.is_just(self, kind: Kind) -> Bool {
+  @starts_with(kind)
+    and @found.any(
+      found => found.kind == kind and @words[found.end..].all(word => word.is_ornament())
+    )
+}
+
 pub fn Line.cell_start(self, at: Size) -> Size {
   @words[..at + 1].find_last_where(word => word.starts_cell) else 0
 }

@@ -32,7 +32,7 @@ pub data Summary { kind: Kind, line: Int, amount: Money, date: Date? }
 
 pub data Contents {
   tables: List<Table> = [],
-  loose_rows: List<Row> = [],  // Text above the tables that's kept, but is never part of an entry.
+  loose_rows: List<Row> = [],    // Text that's kept, but is never part of an entry.
   loose_totals: List<Row> = [],  // Totals that aren't rows of a table.
   summaries: List<Summary> = [],
   labelled: List<Labelled> = [],
@@ -84,7 +84,7 @@ pub fn read(page: [Line], labels: Labels) -> Contents {
 
 fn Marked.could_be_item(self) -> Bool {
   is_page_number = @line.date is none and not header.page_numbers(@line).is_empty()
-  @totals.is_empty() and not @is_ignored and not is_page_number
+  @totals.is_empty() and not @is_ignored and not is_page_number and not @line.is_just(:last_page)
 }
 
 fn Marked.has_amount(self) -> Bool {
@@ -129,6 +129,9 @@ fn Contents.add_section(
     (0, 0)
   }
 
+  last_row = section[..end].find_last_where(
+    marked => marked.is_foot() or is_dated_item(marked, shape)
+  ) else 0
   var rows = List<Row>(), touches = false
   var state: State = if lacks_entries { :sums_only } else { :above }
   for index, marked in section {
@@ -166,7 +169,15 @@ fn Contents.add_section(
       @listed.append(line.words.filter(word => word.figure is not none))
     }
 
-    @add_totals(marked, shape, edit rows, edit state)
+    // "BF GOODRICH" could be a carried-forward line, so it can't be part of an entry.
+    if state is :inside
+        and not marked.totals.is_empty()
+        and marked.totals.all(total => total.could_be_text) {
+      @loose_rows.push(item_row(line, shape, touches: false))
+      if index < last_row { continue }
+    }
+
+    @add_totals(marked, shape, edit rows, edit state, table_goes_on: index < last_row)
     @outside.push(line)
     touches = false
   }
@@ -237,14 +248,16 @@ fn first_row(section: [Marked], shape: Geometry) -> Size? {
   // An entry whose amount is on the next page may come straight after the opening balance.
   if section[..start].find_where(marked => marked.totals.any(total => total.kind is :opening))
       is some(opening) {
-    dated = section[opening..start].find_where(
-      marked => marked.could_be_item() and shape.is_dated(marked.line)
-    )
+    dated = section[opening..start].find_where(marked => is_dated_item(marked, shape))
     if not shape.has_dated_entries and dated is some(distance) { start = opening + distance }
   }
 
   while start > 0 and is_item_inside(section[start - 1], shape) { start -= 1 }
   start
+}
+
+fn is_dated_item(marked: Marked, shape: Geometry) -> Bool {
+  marked.could_be_item() and shape.is_dated(marked.line)
 }
 
 fn is_item_inside(marked: Marked, shape: Geometry) -> Bool {
@@ -326,6 +339,7 @@ fn Contents.add_totals(
   shape: Geometry,
   edit rows: List<Row>,
   edit state: State,
+  table_goes_on: Bool,
 ) {
   line = marked.line
   is_inside = state is :inside
@@ -353,9 +367,11 @@ fn Contents.add_totals(
         continue
       }
 
+      // With only text above it, a line that more of the table follows brings its balance forward.
+      is_brought = rows.is_empty() or (table_goes_on and rows.all(is_only_text))
       if state is :paused {
         state = :inside
-      } else if is_inside and not rows.is_empty() {
+      } else if is_inside and not is_brought {
         state = :paused
       }
 
@@ -387,6 +403,10 @@ fn Contents.add_totals(
 
     if total.is_damaged { @mark_damaged(line) }
   }
+}
+
+fn is_only_text(row: Row) -> Bool {
+  row.kind is :item and row.date is none and row.words.all(word => word.figure is none)
 }
 
 // Returns true if each of the total's amounts is the sum of those listed above it, or of them all.

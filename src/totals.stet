@@ -12,6 +12,7 @@ pub data Printed {
   period: Period?,
   is_damaged: Bool = false,  // An amount that should be there is missing or can't be read.
   uses_next_line: Bool = false,
+  could_be_text: Bool = false,  // It has no amount, and goes on as a description might.
 }
 
 // These are about the whole statement, wherever they're printed.
@@ -111,7 +112,10 @@ fn carried_at(line: Line, found: Found, below: read Line?, labels: Labels) -> Pr
     return none
   }
 
-  printed_with(amounts_at(rest[first..]), line, found, labels)
+  Printed {
+    ..printed_with(amounts_at(rest[first..]), line, found, labels),
+    could_be_text: first == rest.size and rest.first() is some(word) and not is_filler(word),
+  }
 }
 
 fn leads_to_carried(before: [Word]) -> Bool {
