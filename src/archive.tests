@@ -1005,3 +1005,8 @@ test "every word and entry among a table's rows is kept, and no label of the pag
   expect kept.join(" ").words().list().sorted()
     == "SHOP GAS REFUND PAY {printed.join(" ")}".words().list().sorted()
 }
+
+test "a torn page is a reject, even if the entries that it lost have no dates" {
+  top = northgate("1", "1 of 1", [closing_90, headings, opening, shop])
+  expect verdicts_of([top, "{gas}\n{refund}"]) == ["missing_page", "unplaced_page"]
+}
