@@ -1010,3 +1010,17 @@ test "a torn page is a reject, even if the entries that it lost have no dates" {
   top = northgate("1", "1 of 1", [closing_90, headings, opening, shop])
   expect verdicts_of([top, "{gas}\n{refund}"]) == ["missing_page", "unplaced_page"]
 }
+
+test "a form feed between any two lines of a page never loses an entry" {
+  rows = [closing, headings, opening, shop, gas, refund, pay, gas, "        LEEDS", refund]
+  lines = northgate("1", "1 of 1", rows).lines()
+  cut = each(0..lines.size + 1)
+  for record in records_of(spooled([lines[..cut].join("\n"), lines[cut..].join("\n")])) {
+    expect record.entries.size == 6
+  }
+}
+
+test "a leaflet isn't the rest of a page, unless its amounts are in that page's columns" {
+  top = northgate("1", "1 of 1", [closing_90, headings, opening, shop])
+  expect verdicts_of([top, "Loans from   500.00"]) == ["1", "skipped"]
+}
