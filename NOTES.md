@@ -24,7 +24,7 @@
 - Account numbers are compared as they're printed. A leader of dots isn't part of one, even where it masks it: ....3456 is recorded as 3456.
 - A mask may be one blank after its digits, as in 1002 ••••, and dots may follow a sort code, as in 20-45-67 ...3456. A single mark that stands apart, as in "Account # 1234", isn't a mask, unless it's a star before the number, or a bullet before at most four digits. Nor is a frame around the line.
 - A piece of an account number is only under another heading if the number is under its own label, and the piece is clear of that label. Text above a number that follows its label isn't a heading.
-- A page that breaks off among its entries is a reject if the next sheet has entries or totals but no account and no page number.
+- A page that breaks off among its entries is a reject if the next sheet has entries or totals but no account and no page number. Any amount in one of that page's columns counts as an entry.
 - A statement needs a period with a year, an opening balance and a closing balance. A balance that's brought forward before any entry can open it. A carried-forward line only closes it if its words are a `closing` label too.
 - A debit and a credit of the whole balance, on the two sides of a page break with no known carried-forward line, are taken for one in unknown words, and make a reject.
 - A sum above a table has to be right either where it stands, or as a summary of what follows: a `total` for the statement or up to that page's end, a `page total` for that page, and a `subtotal` up to the next one. Its debits and credits may be in either order, a lone amount may be either of those, the net or the balance, and it doesn't help to settle columns or years. With no amount, it's just a title.

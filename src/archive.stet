@@ -46,10 +46,14 @@ pub fn Archive.add(edit self, sheet: Sheet) -> List<Outcome> {
       == (old self).times_held(source) + Int(sheet.source == source)
   }
 
-  reading = pages.read(sheet, @labels)
+  var reading = pages.read(sheet, @labels)
 
   // A stray form feed splits a page in two. If the entries on the second part cancel out, no total
   // would show that they're lost.
+  if reading is :insert and @latest is some(page) and page.could_go_on(sheet, @labels) {
+    reading = :unplaced(:no_header)
+  }
+
   if reading is :unplaced(:no_header) and edit @latest is some(page) {
     page.is_torn = not page.has_foot()
   }

@@ -4,6 +4,7 @@ import ./labels { Labels }
 import ./lines
 import ./printer { Sheet }
 import ./rows { Labelled, Row, Summary, Table }
+import ./words { Word }
 
 // Only `read` makes one, so nothing that was found on it can be changed before the last check.
 pub type Page {
@@ -55,6 +56,17 @@ pub fn read(sheet: Sheet, labels: Labels) -> Reading {
 }
 
 pub fn Page.number(self) -> Int { @header.page.number }
+
+// Returns true if the page breaks off, and the sheet has an amount in one of its columns.
+pub fn Page.could_go_on(self, sheet: Sheet, labels: Labels) -> Bool {
+  if @has_foot() { return false }
+  edges = Set.of(@tables.flat_map(part => part.rows.flat_map(row => amount_edges(row.words))))
+  lines.read_all(sheet.lines, labels).any(line => edges.has_any(Set.of(amount_edges(line.words))))
+}
+
+fn amount_edges(line: [Word]) -> List<Int> {
+  line.filter(word => word.figure is not none and word.starts_cell).map(word => word.edge())
+}
 
 // Returns true if a line below the page's entries carries its balance forward or closes it.
 pub fn Page.has_foot(self) -> Bool {
