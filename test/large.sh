@@ -46,8 +46,15 @@ print_archive 1 5000 > long.prn
 check "$("$PROGRAM" --labels labels --out long long.prn)" "1 accepted, 0 rejected, 0 skipped"
 check "$(tr '{' '\n' < long/statements.jsonl | grep -c '"SHOP HIGH STREET","amount":-2.25')" 50000
 
-# Fixed-length records have no line ends, so the whole file is one line. It has to be refused quickly.
-print_archive 1000 3 | tr -d '\f' | awk '{ printf "%-80s", $0 }' > records.prn
-code=0
-timeout 20 "$PROGRAM" --labels labels --out records records.prn > summary || code=$?
-check "$code $(cat summary)" "1 0 accepted, 1 rejected, 0 skipped"
+# A file is refused quickly if it has lost its form feeds, or its line ends too, as one of
+# fixed-length records has.
+check_refused() {
+  code=0
+  timeout 20 "$PROGRAM" --labels labels --out "$1" "$1.prn" > summary || code=$?
+  check "$code $(cat summary)" "1 0 accepted, 1 rejected, 0 skipped"
+}
+
+print_archive 1000 3 | tr -d '\f' > unpaged.prn
+awk '{ printf "%-80s", $0 }' unpaged.prn > records.prn
+tr -s ' \n' ' ' < unpaged.prn > squeezed.prn
+for name in unpaged records squeezed; do check_refused $name; done
