@@ -23,6 +23,7 @@ pub table Unplaced | message: Str {
   two_customers    | "the page names more than one account or customer"
   no_page_number   | "the page has no page number"
   two_page_numbers | "the page has more than one page number"
+  no_line_ends     | "a line is far wider than any paper, so the file may have lost its line ends"
   two_periods      | "the page has more than one period"
 }
 

@@ -25,6 +25,9 @@ pub Page is Equal
 // An insert is a sheet with no sign of being part of a statement, such as a banner or a leaflet.
 pub type Reading = page(Page) | unplaced(Unplaced) | insert
 
+// No printer comes near this, and the time to search a line grows with the square of its length.
+const max_line_bytes = 100_000
+
 pub fn read(sheet: Sheet, labels: Labels) -> Reading {
   claim if result is :page(page) { page.sheet == sheet }
   claim if result is :page(page)
@@ -32,6 +35,7 @@ pub fn read(sheet: Sheet, labels: Labels) -> Reading {
     page.labelled == found.labelled and page.carried_lines == found.carried_lines
   }
 
+  if sheet.lines.any(line => line.size > max_line_bytes) { return :unplaced(:no_line_ends) }
   contents = rows.read(lines.read_all(sheet.lines, labels), labels)
   page_header = header.read(contents.outside, labels) catch reason {
     is_statement_like = not contents.summaries.is_empty()

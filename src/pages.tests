@@ -19,3 +19,8 @@ test "only a sheet with no sign of a statement is an insert" {
   expect reading_of(text) is :unplaced(:no_header)
   expect reading_of("Page 2") is :unplaced(:no_account)
 }
+
+test "a page may have a very long line, but not one that could be a whole file" {
+  page = "Account number 1   Page 1\n" + "=".repeat(max_line_bytes)
+  expect reading_of(page) is :page(_) and reading_of(page + "=") is :unplaced(:no_line_ends)
+}
