@@ -24,3 +24,11 @@ test "a page may have a very long line, but not one that could be a whole file" 
   page = "Account number 1   Page 1\n" + "=".repeat(max_line_bytes)
   expect reading_of(page) is :page(_) and reading_of(page + "=") is :unplaced(:no_line_ends)
 }
+
+test "a page's number may be beside a carried-forward line that has no amount" {
+  label = each("Brought forward", "Brought forward balance")
+  text = "A/C No 1\nDate    Details   Amount\n  {label}    Page 2\n02 Jan  SHOP        5.00"
+  :page(page) = reading_of(text) else panic("it has an account and a page number")
+  expect page.number() == 2
+  expect page.loose_rows.is_empty() == (label == "Brought forward")
+}

@@ -174,7 +174,10 @@ fn Contents.add_section(
         and not marked.totals.is_empty()
         and marked.totals.all(total => total.could_be_text) {
       @loose_rows.push(item_row(line, shape, touches: false))
-      if index < last_row { continue }
+      if index < last_row {
+        @outside.push(line)
+        continue
+      }
     }
 
     @add_totals(marked, shape, edit rows, edit state, table_goes_on: index < last_row)

@@ -114,7 +114,10 @@ fn carried_at(line: Line, found: Found, below: read Line?, labels: Labels) -> Pr
 
   Printed {
     ..printed_with(amounts_at(rest[first..]), line, found, labels),
-    could_be_text: first == rest.size and rest.first() is some(word) and not is_filler(word),
+    could_be_text: first == rest.size
+      and rest.first() is some(word)
+      and not word.starts_cell
+      and not is_filler(word),
   }
 }
 
