@@ -1,6 +1,13 @@
 # Notes
 
 ## Open questions
+- Should a total on an `ignore` line be checked? It isn't, so `Continued overleaf   Page total 11.00` passes though it's wrong, against rule 8. But `ignore` is the only way to pass over an unrelated figure that has a total's label.
+- Should the other amounts on a total's line be checked? `Totals  Debits 11.00`, `Totals  GBP 11.00`, the second amount of `Total paid out  10.00  51.00`, and an amount under `Date   Total paid out` can all be wrong unnoticed. Checking them would reject statements that print an unrelated figure there.
+- Can a `customer` have a gap in it, as in `MR  A SMITH`? Only `MR` is read, so two customers whose masked numbers look alike are then taken for one. Reading on would take in whatever is printed beside the name.
+- Does the archive have account numbers that README.md's rule cuts short, such as `20-45-67    1002 3456`, or masks that it doesn't know, such as `x3456`? Without a `customer`, two customers' pages can then be joined, against rule 3.
+- Can an entry be dated after its statement's date? If no start is printed, `01 Feb` on a statement of 31 Jan 1999 is taken for 1 Feb 1998, unless the order of the other entries rules that out.
+- Is an overdrawn balance ever marked by a word that isn't listed below, such as `100.00 S`? It's taken to be in credit, and no total shows that if the month is quiet or every sign is `inferred`.
+- Is a page's number ever repeated at its foot? If a stray form feed tears such a page, the second part is rejected alone. The statement is still accepted if its closing balance is in the first part, and the entries that it lost cancel out.
 - What does a `total`, `subtotal` or `page total` row add up if it's above a page's first entry and under no column headings? It could be a summary of the entries below it. It has to be right one way or the other, as the rule below says, so an unrelated figure with such a label makes a reject.
 
 ## Rules that must always hold

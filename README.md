@@ -23,7 +23,7 @@ A page reference gives the printed `page` number, the `file`, and which `sheet` 
 
     {"date":"1999-01-02","description":"STANDING ORDER TO RIVERSIDE LETTINGS","amount":-425.00,"balance":1101.31,"inferred":false,"lines":[{"page":1,"line":16},{"page":2,"line":4}]}
 
-A debit is negative. `balance` is there if one was printed. `inferred` means that the totals gave the amount its sign, since no heading or mark did. `notes` keeps text that was printed among the entries, or alone above a later page's first one, but isn't part of one.
+A debit is negative. `balance` is there if one was printed. `inferred` means that the totals gave the amount its sign, since no heading or mark did. `notes` keeps text that was printed among the entries, or alone above a later page's first one, but isn't part of one. Text that doesn't start where descriptions do, or up to four columns further in, is stripped.
 
 A `reason` is one of missing_page, miscounted_pages, unplaced_page, totals_differ, missing_balance, unreadable, bad_date, ambiguous, carried_forward and duplicate.
 
@@ -33,7 +33,7 @@ Each line of the labels file is `NAME: WORDS`, as in [examples/labels.txt](examp
 | Name | The words that are printed |
 |-|-|
 | `account`, `period`, `page` | before the account number, the period or statement date, and the page number. These are required. |
-| `customer` | before anything else on every page that tells customers apart, such as a sort code |
+| `customer` | before anything else on every page that tells customers apart, such as a sort code. Its value runs to the first gap of two blanks. |
 | `last page` | only on a statement's last page. It's needed if pages don't say "of 3". |
 | `opening`, `closing` | before those balances |
 | `carried` | on carried-forward lines. "Carried forward", "brought forward" and the like are always known. |
@@ -61,7 +61,7 @@ Every statement goes through one last check, at run time, before its record is m
 - No line that was recognized as a carried-forward line is part of an entry.
 - Its pages are numbered from 1 with no gap, they match any printed page count, and either such a count or the last page's words show that there are no more.
 
-The second of those leaves out sums below a `table end` line, and any further amounts beside a balance or a total of debits or credits. No total is looked for on an `ignore` line or among column headings.
+The second of those leaves out sums below a `table end` line, and any further amounts beside a balance or a total of debits or credits. No total is looked for on an `ignore` line or among column headings, such as `Date   Total paid out`.
 
 These are proved too:
 - A total's label that starts a line or follows a gap, with an amount straight after it, is always recognized, unless its line has a count of items or the label is part of another total's.
@@ -75,8 +75,8 @@ Reading the print is only tested: cutting files into sheets, and finding words, 
 
 So are placing a page that prints no period, settling columns and years without a guess, accepting good statements, and writing the outcomes to the files.
 
-The tests include a pretend bank that prints random statements in changing layouts and wordings, with subtotals, summaries, masked accounts, and periods of a month or of years. They lose, mix and damage its pages, put each figure a cent out, and plant wrong totals anywhere on a page. Signs and years are also compared with trying every choice.
+The tests include a pretend bank that prints random statements in changing layouts and wordings, with subtotals, summaries, masked accounts, and periods of a month or of years. They lose, mix and damage its pages, put each figure a cent out, and plant wrong totals anywhere on a page. Signs and years are also compared with trying every choice. Other tests vary how periods, masks, overdrafts and thousands are spaced, and put text that looks like a label among the entries.
 
-Totals can't vouch for a date or a description. Nor can they notice two errors that cancel out, such as a damaged amount and an `inferred` sign.
+Totals can't vouch for a date or a description. Nor can they notice two errors that cancel out, such as a damaged amount and an `inferred` sign, or an unknown mark on both the opening and the closing balance.
 
 It reads about 20 MB a second. It keeps only unfinished statements in memory, along with a small key for each accepted one.
