@@ -1024,3 +1024,27 @@ test "a leaflet isn't the rest of a page, unless its amounts are in that page's 
   top = northgate("1", "1 of 1", [closing_90, headings, opening, shop])
   expect verdicts_of([top, "Loans from   500.00"]) == ["1", "skipped"]
 }
+
+// Prints a page of the masked account ****3456, which only its customer tells from others.
+fn held_by(name: Str, page: Str, rest: [Str]) -> Text {
+  northgate("****3456", page, rest, "Held by  {name}  ")
+}
+
+// Shows each record's customer, or else why the pages were rejected.
+fn customers_of(pages: [Text]) -> List<Text> {
+  outcomes_of(spooled(pages)).map(outcome => match outcome {
+    :accepted(record) => record.customer else "nobody"
+    :rejected(reject, _) => reject.reason
+    :skipped(_) => "skipped"
+  })
+}
+
+test "two customers with the same title aren't taken for one" {
+  quiet = [opening, closing_100]
+  expect customers_of([
+    held_by("MR  A SMITH", "1 of 2", first_half),
+    held_by("MR  D PRYCE", "2 of 2", second_half),
+    held_by("MR  A SMITH", "1 of 1", quiet).replace("Jan", "Mar"),
+    held_by("MR  D PRYCE", "1 of 1", quiet).replace("Jan", "Mar"),
+  ]) == ["missing_page", "missing_page", "MR A SMITH", "MR D PRYCE"]
+}
