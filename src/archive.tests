@@ -1048,3 +1048,49 @@ test "two customers with the same title aren't taken for one" {
     held_by("MR  D PRYCE", "1 of 1", quiet).replace("Jan", "Mar"),
   ]) == ["missing_page", "missing_page", "MR A SMITH", "MR D PRYCE"]
 }
+
+const name_pieces: List<Text> = ["MR", "A", "A PAGE", "MAY", "& SONS", "20-45-67", "1999", "É ROY"]
+
+const name_neighbors: List<Text> = [
+  "",
+  "  Page ?",
+  "   - Sheet ? -",
+  "  A/C No ****3456",
+  "    31 Jan 1999",
+  "  (31/01/99)",
+  "   January 1999",
+  "  (continued)",
+  "         LEEDS",
+]
+
+// Prints a page with the customer beside its label or under it, with any gaps between its pieces,
+// and something else after them.
+fn with_customer(edit rng: Rng, pieces: [Text], page: Str, rest: [Str]) -> Text {
+  var name = copy pieces[0]
+  for piece in pieces[1..] { name.add(" ".repeat(2 + rng.below(7)) + piece) }
+  neighbor = (rng.choice(name_neighbors) else panic("there are some")).replace("?", page)
+  width = max(name.char_count(), 7) + 2 + rng.below(7)
+  heading = match rng.below(4) {
+    0 => "Held by  {name}{neighbor}"
+    1 => "Held by\n{name}{neighbor}"
+    2 => "{"Held by".pad_end(width)}A/C No\n{name.pad_end(width)}****3456"
+    else => "{"Held by".pad_end(width + 4)}Details\n{name.pad_end(width)}ST ANNS SQUARE"
+  }
+
+  "A/C No ****3456   Page {page}   Statement period January 1999\n{heading}\n\n{rest.join("\n")}"
+}
+
+test "every piece of a customer is recorded, and tells their pages from another's" (seed: u32) {
+  var rng = random.new(seed)
+  mine = rng.sample(name_pieces, 1 + rng.below(4))
+  var theirs = copy mine
+  theirs[rng.below(mine.size)] = "PRYCE"
+
+  my_first = with_customer(edit rng, mine, "1 of 2", first_half)
+  their_first = with_customer(edit rng, theirs, "1 of 2", first_half)
+  my_second = with_customer(edit rng, mine, "2 of 2", second_half)
+  their_second = with_customer(edit rng, theirs, "2 of 2", second_half)
+  expect customers_of([my_first, their_second]) == ["missing_page", "missing_page"]
+  expect customers_of([my_first, their_first, my_second, their_second])
+    == [mine.join(" "), theirs.join(" ")]
+}
