@@ -3,7 +3,6 @@
 ## Open questions
 - Should a total on an `ignore` line be checked? It isn't, so `Continued overleaf   Page total 11.00` passes though it's wrong, against rule 8. But `ignore` is the only way to pass over an unrelated figure that has a total's label.
 - Should the other amounts on a total's line be checked? `Totals  Debits 11.00`, `Totals  GBP 11.00`, the second amount of `Total paid out  10.00  51.00`, and an amount under `Date   Total paid out` can all be wrong unnoticed. Checking them would reject statements that print an unrelated figure there.
-- Can a `customer` have a gap in it, as in `MR  A SMITH`? Only `MR` is read, so two customers whose masked numbers look alike are then taken for one. Reading on would take in whatever is printed beside the name.
 - Does the archive have account numbers that README.md's rule cuts short, such as `20-45-67    1002 3456`, or masks that it doesn't know, such as `x3456`? Without a `customer`, two customers' pages can then be joined, against rule 3.
 - Can an entry be dated after its statement's date? If no start is printed, `01 Feb` on a statement of 31 Jan 1999 is taken for 1 Feb 1998, unless the order of the other entries rules that out.
 - Is an overdrawn balance ever marked by a word that isn't listed below, such as `100.00 S`? It's taken to be in credit, and no total shows that if the month is quiet or every sign is `inferred`.
@@ -17,7 +16,7 @@
 4. A missing page always makes the statement a reject.
 5. An unclear column or a missing year is never guessed. If the print allows two answers, the statement is a reject.
 6. No page vanishes. Each one that isn't blank is in one record, in one reject, or listed as skipped.
-7. Pages whose account numbers differ in any piece are never put together, or called duplicates. README.md says what a number's pieces are.
+7. Pages whose account numbers or customers differ in any piece are never put together, or called duplicates. README.md says what their pieces are.
 8. A statement that disagrees with a labelled total is never accepted.
 
 ## Other rules
@@ -30,7 +29,7 @@
 - A statement's pages have to come in order, though they may run on into the next file, or be mixed with other customers' pages. A spare copy of the first or last page is rejected alone, and the statement is accepted. Any other page that's printed twice makes its statement a reject.
 - Account numbers are compared as they're printed. A leader of dots isn't part of one, even where it masks it: ....3456 is recorded as 3456.
 - A mask may be one blank after its digits, as in 1002 ••••, and dots may follow a sort code, as in 20-45-67 ...3456. A single mark that stands apart, as in "Account # 1234", isn't a mask, unless it's a star before the number, or a bullet before at most four digits. Nor is a frame around the line.
-- A piece of an account number is only under another heading if the number is under its own label, and the piece is clear of that label. Text above a number that follows its label isn't a heading.
+- A piece of an account number or a customer is only under another heading if the value is under its own label, and the piece is clear of that label. Text above a value that follows its label isn't a heading.
 - A page that breaks off among its entries is a reject if the next sheet has entries or totals but no account and no page number. Any amount in one of that page's columns counts as an entry.
 - A statement needs a period with a year, an opening balance and a closing balance. A balance that's brought forward before any entry can open it. A carried-forward line only closes it if its words are a `closing` label too.
 - A debit and a credit of the whole balance, on the two sides of a page break with no known carried-forward line, are taken for one in unknown words, and make a reject.

@@ -33,7 +33,7 @@ Each line of the labels file is `NAME: WORDS`, as in [examples/labels.txt](examp
 | Name | The words that are printed |
 |-|-|
 | `account`, `period`, `page` | before the account number, the period or statement date, and the page number. These are required. |
-| `customer` | before anything else on every page that tells customers apart, such as a sort code. Its value runs to the first gap of two blanks. |
+| `customer` | before anything else on every page that tells customers apart, such as a sort code. |
 | `last page` | only on a statement's last page. It's needed if pages don't say "of 3". |
 | `opening`, `closing` | before those balances |
 | `carried` | on carried-forward lines. "Carried forward", "brought forward" and the like are always known. |
@@ -51,6 +51,11 @@ The print can't always show where a number ends, so there's one rule. The number
 **Accounts that differ only beyond that are taken for one.** That goes for a piece that's nine blanks away, for `AB` or `01A` after a gap, and for `1002 3456` or a sort code such as `12-03-45` after four blanks. Give a `customer` label if your print has those. An unrelated figure that fits the rule is taken as part of the number.
 
 A page whose number is masked needs a `customer`, or it's an `unplaced_page`. The known masks are `*`, `#`, `xx`, `XX`, the bullet `•`, characters that were struck over, and two or more dots (or `…`) straight before the last four digits or fewer, as in `...3456`. Dots before a longer number are only a leader. Any other mask, such as `x3456` or `... 3456`, passes for a whole number.
+
+## Customers
+A `customer` takes each further piece of its line that's up to eight blanks on. It stops at a piece that starts with another label or a date, or stands under another heading. Each gap is recorded as one blank, as in `MR A SMITH`.
+
+**Customers that differ only beyond that are taken for one.** That goes for a piece that's nine blanks away, and for one that only looks like a label or a date: `MR  PAGE` is read as `MR`, and so is `MR  B F SMITH` if `B/F` is a label. Unrelated text that fits the rule is taken as part of the customer, so it has to be the same on every page. A heading beside the label, as in `Name   Branch`, is itself read as the customer unless it's a label too.
 
 ## What's proved
 The proofs start from what was read: the words, labels and amounts on each line, and each page's account, customer, period and number.

@@ -67,6 +67,19 @@ pub fn leading_date(line: [Word], order: Order) -> (PrintedDate, Size)? {
   none
 }
 
+// Returns how many of the first words are a date or a month with its year, in brackets or not.
+pub fn date_word_count(line: [Word], order: Order) -> Size? {
+  if line.is_empty() { return none }
+  if leading_date(line, order) is some((_, size)) { return size }
+  for size in reverse 1..min(words.cell_end(line, 0), 3) + 1 {
+    text = words.text_of(line[..size]).trim_chars(ascii_set("()[]:*"))
+    is_month = size == 2 and whole_month_or_year(text) is not none
+    if is_month or parse_date(text, order) is not none { return size }
+  }
+
+  none
+}
+
 // Reads dates such as 15 Dec 1998, 15DEC98, Dec 15th, 15/12, 15.12.98 and 1998-12-15.
 fn parse_date(text: Str, order: Order) -> PrintedDate? {
   parts = try parts_of(text)

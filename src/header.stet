@@ -38,15 +38,15 @@ data Value {
 
 data Account { number: Text, is_masked: Bool }
 
-// The most blanks between two pieces of an account number.
-const max_account_gap = 8
+// The most blanks between two pieces of an account number or a customer.
+const max_piece_gap = 8
 
 const continuation_keys: List<Text> = ["continued", "contd", "cont"]
 
 // Takes the lines that aren't part of an entry, since a description can name another account.
 pub fn read(lines: [Line], labels: Labels) -> Header {
   accounts = values(lines, :account, value => account_in(value, labels))
-  customers = values(lines, :customer, value => customer_in(value.words, labels))
+  customers = values(lines, :customer, value => customer_in(value, labels))
   var numbers = List<PageNumber>()
   for line in lines {
     for number in page_numbers(line) { numbers.push_unique(number) }
@@ -84,7 +84,7 @@ pub fn read(lines: [Line], labels: Labels) -> Header {
 pub fn is_on(lines: [Line], labels: Labels) -> Bool {
   lines.any(line => not page_numbers(line).is_empty())
     or not values(lines, :account, value => account_in(value, labels)).is_empty()
-    or not values(lines, :customer, value => customer_in(value.words, labels)).is_empty()
+    or not values(lines, :customer, value => customer_in(value, labels)).is_empty()
     or not values(lines, :period, value => period_in(value, labels)).is_empty()
 }
 
@@ -177,12 +177,12 @@ fn Value.has_further_piece(self, at: Size, labels: Labels) -> Bool {
     and cell.size == 1
     and dates.leading_date(cell, labels.order) is none
   (is_plain or masks.fills(cell))
-    and @gap_before(at) <= max_account_gap
-    and not @is_under_other(piece)
+    and @gap_before(at) <= max_piece_gap
+    and not @is_under_other(piece.span)
 }
 
-fn Value.is_under_other(self, word: Word) -> Bool {
-  @headings.find_where(heading => heading.overlaps(word.span)) is some(over) and over > 0
+fn Value.is_under_other(self, span: Span) -> Bool {
+  @headings.find_where(heading => heading.overlaps(span)) is some(over) and over > 0
 }
 
 fn Value.gap_before(self, at: Size) -> Int { @words[at].span.start - @words[at - 1].span.end }
@@ -193,11 +193,27 @@ fn is_digits_and_dashes(text: Str) -> Bool {
   text.bytes.all(byte => byte.is_digit() or byte == '-')
 }
 
-fn customer_in(value: [Word], labels: Labels) -> Text? {
-  cell = first_cell(value)
-  if labels.find_all(cell).any(found => found.at == 0) { return none }
-  name = without_continued(cell)
-  if name.is_empty() { none } else { name }
+fn customer_in(value: Value, labels: Labels) -> Text? {
+  cell = first_cell(value.words)
+  if starts_with_label(cell, labels) or without_continued(cell).is_empty() { return none }
+  var end = cell.size
+  while value.continues_customer(end, labels) { end = words.cell_end(value.words, end) }
+  without_continued(value.words[..end])
+}
+
+// The print can't always show where a name ends. README.md gives this rule's limits.
+fn Value.continues_customer(self, at: Size, labels: Labels) -> Bool {
+  piece = first_cell(@words[at..])
+  last = piece.last() else return false
+  lead = piece.find_where(word => not word.is_ornament()) else 0
+  @gap_before(at) <= max_piece_gap
+    and not starts_with_label(piece[lead..], labels)
+    and dates.date_word_count(@words[at + lead..], labels.order) is none
+    and not @is_under_other(Span { start: piece[0].span.start, end: last.span.end })
+}
+
+fn starts_with_label(cell: [Word], labels: Labels) -> Bool {
+  labels.find_all(cell).any(found => found.at == 0)
 }
 
 // A period's start must never pass for the statement's date, or its entries would be a year early.
@@ -228,7 +244,7 @@ fn period_in(value: Value, labels: Labels) -> Period? {
   date = (try alone).end
   is_start = range.size < value.words.size
     or value.label.last()?.key == "from"
-    or (starts_later(beside, date, labels) and not value.is_under_other(beside[0]))
+    or (starts_later(beside, date, labels) and not value.is_under_other(beside[0].span))
     or starts_later(below, date, labels)
   if is_start { none } else { alone }
 }
