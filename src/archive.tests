@@ -1097,3 +1097,25 @@ test "every piece of a customer is recorded, and tells their pages from another'
   expect customers_of([my_first, their_first, my_second, their_second])
     == [mine.join(" "), theirs.join(" ")]
 }
+
+const cancelling: [Str] = [headings, gas, refund]
+
+// The page's heading closes the statement, so no total could show that later entries are lost.
+fn summarized(page: Str, line: Str) -> Text {
+  northgate("1", page, [
+    "Opening balance  100.00",
+    "Closing balance  90.00",
+    line,
+    "",
+    headings,
+    shop,
+  ])
+}
+
+test "the end of a statement's period isn't the end of the statement" {
+  first = summarized("1", "End of statement period  31 Jan 1999")
+  expect verdicts_of([first]) == ["missing_page"]
+  last = northgate("1", "2", cancelling + ["", "*** End of statement ***"])
+  expect money_of(spooled([first, last]))
+    == ["100.00", "SHOP -10.00", "GAS -5.00", "REFUND 5.00", "90.00"]
+}
