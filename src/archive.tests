@@ -1119,3 +1119,31 @@ test "the end of a statement's period isn't the end of the statement" {
   expect money_of(spooled([first, last]))
     == ["100.00", "SHOP -10.00", "GAS -5.00", "REFUND 5.00", "90.00"]
 }
+
+// What may follow the last page's words, and what makes them the start of some other phrase.
+const endings: List<Text> = [
+  "31 Jan 1999", "31/01/99", "(Jan 31)", "January 1999", "12", "#4", "90.00 CR", "***", "-",
+]
+
+const other_words: List<Text> = ["period", "date:", "(fee)", "may", "on", "A4", "No.2"]
+
+test "the last page's words count just if no other word shares their cell" (seed: u32) {
+  var rng = random.new(seed), cell = rng.sample(endings, rng.below(4))
+  is_last = rng.chance(0.5)
+  if not is_last {
+    word = rng.choice(other_words) else panic("there are some")
+
+    // Beside a number, "may" would be a month.
+    cell = if word == "may" { [word, "follow"] } else { cell }
+    cell.insert(rng.below(cell.size + 1), word)
+  }
+
+  beside = rng.choice(["", "  Thank you"]) else panic("there are some")
+  page = summarized("1", "End of statement {cell.join(" ")}{beside}")
+  expect verdicts_of([page]) == [Text(if is_last { "1" } else { "missing_page" })]
+}
+
+test "a description on a bare page isn't stripped for starting with the last page's words" {
+  expect contents_of(after_standing_order([["        END OF STATEMENT FEE", closing_90]]))
+    == ["STANDING ORDER TO END OF STATEMENT FEE -10.00 at 1:8 2:6"]
+}
