@@ -34,7 +34,7 @@ Each line of the labels file is `NAME: WORDS`, as in [examples/labels.txt](examp
 |-|-|
 | `account`, `period`, `page` | before the account number, the period or statement date, and the page number. These are required. |
 | `customer` | before anything else on every page that tells customers apart, such as a sort code. |
-| `last page` | only on a statement's last page. It's needed if pages don't say "of 3". |
+| `last page` | only on a statement's last page. It's needed if pages don't say "of 3". The words only count if nothing but a date, a number, an amount or punctuation follows them before a gap or the line's end. So `End of statement period` doesn't count, but `End of statement  period` does, and `End of statement. Thank you` needs a label of its whole wording. |
 | `opening`, `closing` | before those balances |
 | `carried` | on carried-forward lines. "Carried forward", "brought forward" and the like are always known. |
 | `debit total`, `credit total` | before the whole statement's totals |

@@ -15,7 +15,7 @@ fn loose_rows(page: [Marked], start: Size, shape: Geometry, labels: Labels) -> L
 
   var rows = List<Row>(), touches = false
   for marked in page[heading_end(page[..start], labels) else start..start] {
-    is_kept = marked.is_text() and shape.is_aligned(marked.line)
+    is_kept = marked.is_text(labels) and shape.is_aligned(marked.line)
     if is_kept { rows.push(item_row(marked.line, shape, touches)) }
     touches = is_kept
   }
@@ -42,7 +42,7 @@ fn description_rest(page: [Marked], shape: Geometry, labels: Labels) -> (Size, S
     for index in reverse searched + distance..foot {
       if page[index].totals.any(total => totals.is_sum(total.kind)) { continue }
       start = geometry.text_starts(shape.body(page[index].line)).first() else break
-      if not page[index].is_text() or not (column <= start <= column + geometry.max_indent) {
+      if not page[index].is_text(labels) or not (column <= start <= column + geometry.max_indent) {
         break
       }
 
@@ -83,8 +83,8 @@ fn is_entry(marked: Marked, shape: Geometry) -> Bool {
   is_item_inside(marked, shape) and (shape.is_dated(marked.line) or marked.has_amount())
 }
 
-fn Marked.is_text(self) -> Bool {
-  @could_be_item() and not is_boxed(@line) and @line.captions(:last_page).is_empty()
+fn Marked.is_text(self, labels: Labels) -> Bool {
+  @could_be_item() and not is_boxed(@line) and not header.says_last(@line, labels)
 }
 
 fn is_foot_kind(kind: Kind) -> Bool { kind is :closing | :carried | :page_total }

@@ -76,7 +76,7 @@ pub fn read(lines: [Line], labels: Labels) -> Header {
     owner: Owner { account: account.number, customer: customers.first() },
     page,
     period: periods.first(),
-    says_last: lines.any(line => not line.captions(:last_page).is_empty()),
+    says_last: lines.any(line => says_last(line, labels)),
   }
 }
 
@@ -86,6 +86,27 @@ pub fn is_on(lines: [Line], labels: Labels) -> Bool {
     or not values(lines, :account, value => account_in(value, labels)).is_empty()
     or not values(lines, :customer, value => customer_in(value, labels)).is_empty()
     or not values(lines, :period, value => period_in(value, labels)).is_empty()
+}
+
+// Another word in their cell makes the last page's words part of some other phrase, such as "End of
+// statement period".
+pub fn says_last(line: Line, labels: Labels) -> Bool {
+  line.captions(:last_page)
+    .any(found => is_wordless(line.words[found.end..words.cell_end(line.words, found.at)], labels))
+}
+
+// Returns true if there's nothing but dates, numbers, amounts and punctuation.
+fn is_wordless(cell: [Word], labels: Labels) -> Bool {
+  var dated_until = 0
+  for at, word in cell {
+    if dates.date_word_count(cell[at..], labels.order) is some(count) {
+      dated_until = max(dated_until, at + count)
+    }
+
+    if at >= dated_until and word.has_letter() and word.figure is none { return false }
+  }
+
+  true
 }
 
 // Returns the different values that follow a label of this kind, or else stand under it.

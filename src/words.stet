@@ -25,6 +25,8 @@ const max_figure_words = 5
 
 pub fn Word.has_digit(self) -> Bool { @key.bytes.any(byte => byte.is_digit()) }
 
+pub fn Word.has_letter(self) -> Bool { not figures.is_digits(@key) }
+
 // Returns true for a word that's all punctuation, such as a rule or the side of a box.
 pub fn Word.is_ornament(self) -> Bool { @key.is_empty() }
 
