@@ -1147,3 +1147,8 @@ test "a description on a bare page isn't stripped for starting with the last pag
   expect contents_of(after_standing_order([["        END OF STATEMENT FEE", closing_90]]))
     == ["STANDING ORDER TO END OF STATEMENT FEE -10.00 at 1:8 2:6"]
 }
+
+test "a torn page is a reject, even if its second part repeats the page number" {
+  rest = "05 Jan{gas[6..]}\n06 Jan{refund[6..]}\n\nPage 1 of 1"
+  expect verdicts_of([summarized("1 of 1", ""), rest]) == ["missing_page", "unplaced_page"]
+}
