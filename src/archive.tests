@@ -1152,3 +1152,21 @@ test "a torn page is a reject, even if its second part repeats the page number" 
   rest = "05 Jan{gas[6..]}\n06 Jan{refund[6..]}\n\nPage 1 of 1"
   expect verdicts_of([summarized("1 of 1", ""), rest]) == ["missing_page", "unplaced_page"]
 }
+
+// All of the entries cancel out, and the closing balance is above them.
+test "a form feed never loses an entry, whatever is at the foot of the page" {
+  footer = each("", "Page 1 of 1", "- Sheet 1/1 -", "Statement date 31 Jan 1999   Page 1 of 1")
+  rows = [closing_100, headings, opening, "05 Jan{gas[6..]}", refund, gas, refund, "", footer]
+  lines = northgate("1", "1 of 1", rows.map(row => row[..])).lines()
+  cut = each(0..lines.size + 1)
+  for record in records_of(spooled([lines[..cut].join("\n"), lines[cut..].join("\n")])) {
+    expect record.entries.size == 4
+  }
+}
+
+test "a sheet with no account doesn't reject a page that has its foot, or another number" {
+  stray = "{gas}\n{refund}\nPage "
+  expect verdicts_of([northgate("1", "1 of 1", whole_table), stray + "1 of 1"])
+    == ["1", "unplaced_page"]
+  expect verdicts_of([summarized("1 of 1", ""), stray + "2 of 2"]) == ["1", "unplaced_page"]
+}
