@@ -6,7 +6,6 @@
 - Does the archive have account numbers that README.md's rule cuts short, such as `20-45-67    1002 3456`, or masks that it doesn't know, such as `x3456`? Without a `customer`, two customers' pages can then be joined, against rule 3.
 - Can an entry be dated after its statement's date? If no start is printed, `01 Feb` on a statement of 31 Jan 1999 is taken for 1 Feb 1998, unless the order of the other entries rules that out.
 - Is an overdrawn balance ever marked by a word that isn't listed below, such as `100.00 S`? It's taken to be in credit, and no total shows that if the month is quiet or every sign is `inferred`.
-- Is a page's number ever repeated at its foot? If a stray form feed tears such a page, the second part is rejected alone. The statement is still accepted if its closing balance is in the first part, and the entries that it lost cancel out.
 - What does a `total`, `subtotal` or `page total` row add up if it's above a page's first entry and under no column headings? It could be a summary of the entries below it. It has to be right one way or the other, as the rule below says, so an unrelated figure with such a label makes a reject.
 
 ## Rules that must always hold
@@ -30,7 +29,7 @@
 - Account numbers are compared as they're printed. A leader of dots isn't part of one, even where it masks it: ....3456 is recorded as 3456.
 - A mask may be one blank after its digits, as in 1002 ••••, and dots may follow a sort code, as in 20-45-67 ...3456. A single mark that stands apart, as in "Account # 1234", isn't a mask, unless it's a star before the number, or a bullet before at most four digits. Nor is a frame around the line.
 - A piece of an account number or a customer is only under another heading if the value is under its own label, and the piece is clear of that label. Text above a value that follows its label isn't a heading.
-- A page that breaks off among its entries is a reject if the next sheet has entries or totals but no account and no page number. Any amount in one of that page's columns counts as an entry.
+- A page that breaks off below its column headings or among its entries is a reject if the next sheet has no account, and has either the same page number, or no page number but entries or totals. Any amount in one of that page's columns counts as an entry.
 - A statement needs a period with a year, an opening balance and a closing balance. A balance that's brought forward before any entry can open it. A carried-forward line only closes it if its words are a `closing` label too.
 - A debit and a credit of the whole balance, on the two sides of a page break with no known carried-forward line, are taken for one in unknown words, and make a reject.
 - A sum above a table has to be right either where it stands, or as a summary of what follows: a `total` for the statement or up to that page's end, a `page total` for that page, and a `subtotal` up to the next one. Its debits and credits may be in either order, a lone amount may be either of those, the net or the balance, and it doesn't help to settle columns or years. With no amount, it's just a title.

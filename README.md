@@ -82,6 +82,8 @@ So are placing a page that prints no period, settling columns and years without 
 
 The tests include a pretend bank that prints random statements in changing layouts and wordings, with subtotals, summaries, masked accounts, and periods of a month or of years. They lose, mix and damage its pages, put each figure a cent out, and plant wrong totals anywhere on a page. Signs and years are also compared with trying every choice. Other tests vary how periods, masks, overdrafts and thousands are spaced, and put text that looks like a label among the entries.
 
+A stray form feed is only noticed if the page breaks off below its column headings or among its entries. One that's above them, or below a carried-forward or closing line, leaves what looks like a whole page, so entries after it are lost if they cancel out.
+
 Totals can't vouch for a date or a description. Nor can they notice two errors that cancel out, such as a damaged amount and an `inferred` sign, or an unknown mark on both the opening and the closing balance.
 
 It reads about 20 MB a second. It keeps only unfinished statements in memory, along with a small key for each accepted one.

@@ -54,8 +54,10 @@ pub fn Archive.add(edit self, sheet: Sheet) -> List<Outcome> {
     reading = :unplaced(:no_header)
   }
 
-  if reading is :unplaced(:no_header) and edit @latest is some(page) {
-    page.is_torn = not page.has_foot()
+  if reading is :unplaced(reason) and edit @latest is some(page) {
+    could_be_rest =
+      reason is :no_header or (reason is :no_account and page.is_numbered_like(sheet, @labels))
+    page.is_torn = could_be_rest and not page.has_foot()
   }
 
   var outcomes = @sort_latest()

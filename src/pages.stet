@@ -17,6 +17,7 @@ pub type Page {
   pub readonly labelled: List<Labelled>,
   pub readonly carried_lines: List<Int>,
   pub readonly damaged_line: Int?,
+  headings_line: Int?,
   pub is_torn: Bool = false,  // The sheet after it may be the rest of it.
 }
 
@@ -56,6 +57,7 @@ pub fn read(sheet: Sheet, labels: Labels) -> Reading {
     labelled: take contents.labelled,
     carried_lines: take contents.carried_lines,
     damaged_line: contents.damaged_line,
+    headings_line: contents.headings_line,
   })
 }
 
@@ -68,6 +70,12 @@ pub fn Page.could_go_on(self, sheet: Sheet, labels: Labels) -> Bool {
   lines.read_all(sheet.lines, labels).any(line => edges.has_any(Set.of(amount_edges(line.words))))
 }
 
+// Returns true if the sheet prints this page's number, as the page's foot might.
+pub fn Page.is_numbered_like(self, sheet: Sheet, labels: Labels) -> Bool {
+  lines.read_all(sheet.lines, labels)
+    .any(line => header.page_numbers(line).any(printed => printed.number == @number()))
+}
+
 fn amount_edges(line: [Word]) -> List<Int> {
   line.filter(word => word.figure is not none and word.starts_cell).map(word => word.edge())
 }
@@ -75,7 +83,7 @@ fn amount_edges(line: [Word]) -> List<Int> {
 // Returns true if a line below the page's entries carries its balance forward or closes it.
 pub fn Page.has_foot(self) -> Bool {
   items = @tables.flat_map(part => part.rows.filter(row => row.kind is :item).map(row => row.line))
-  last = items.last() else @carried_lines.first() else 0
+  last = items.last() else @carried_lines.first() else @headings_line else 0
   @carried_lines.any(line => line > last)
     or @summaries.any(summary => summary.kind is :closing and summary.line > last)
 }

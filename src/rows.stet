@@ -38,9 +38,10 @@ pub data Contents {
   labelled: List<Labelled> = [],
   carried_lines: List<Int> = [],
   damaged_line: Int? = none,
-  has_ended: Bool = false,   // A label has ended the page's tables.
-  listed: List<Word> = [],   // The amounts below that label.
-  outside: List<Line> = [],  // The lines that aren't items.
+  headings_line: Int? = none,  // The first line of column headings.
+  has_ended: Bool = false,     // A label has ended the page's tables.
+  listed: List<Word> = [],     // The amounts below that label.
+  outside: List<Line> = [],    // The lines that aren't items.
 }
 
 // After a carried-forward or closing line, only a dated entry or another such line resumes a table.
@@ -72,6 +73,7 @@ pub fn read(page: [Line], labels: Labels) -> Contents {
     if marked.headings.is_empty() { continue }
     contents.add_section(all[start..index], headings, labels, is_last: false)
     contents.outside.push(marked.line)
+    contents.headings_line = contents.headings_line else marked.line.number
     start = index + 1
     headings = marked.headings
   }
