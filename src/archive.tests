@@ -1170,3 +1170,19 @@ test "a sheet with no account doesn't reject a page that has its foot, or anothe
     == ["1", "unplaced_page"]
   expect verdicts_of([summarized("1 of 1", ""), stray + "2 of 2"]) == ["1", "unplaced_page"]
 }
+
+// Nothing happens in this month, so no total could show the balance's sign.
+fn quiet_month(first: Str, last: Str) -> List<Text> {
+  money_of(northgate("1", "1 of 1", ["Opening balance  {first}", "Closing balance  {last}"]))
+}
+
+test "an overdraft with an unknown mark isn't recorded as credit" {
+  for balance in ["100.00 S", "100.00 OVDN", "100.00 owing"] {
+    expect quiet_month(balance, balance) == ["unreadable"]
+  }
+
+  expect quiet_month("100.00 GBP", "100.00 GBP") == ["100.00", "100.00"]
+  expect quiet_month("100.00 DR", "100.00 DR at 31 Jan 1999") == ["-100.00", "-100.00"]
+  expect quiet_month("100.00 on 1 Jan 1999", "100.00 at 31 Jan 1999") == ["100.00", "100.00"]
+  expect quiet_month("100.00 CR", "100.00 CR") == ["100.00", "100.00"]
+}
