@@ -1186,3 +1186,46 @@ test "an overdraft with an unknown mark isn't recorded as credit" {
   expect quiet_month("100.00 on 1 Jan 1999", "100.00 at 31 Jan 1999") == ["100.00", "100.00"]
   expect quiet_month("100.00 CR", "100.00 CR") == ["100.00", "100.00"]
 }
+
+// Each prints an opening or a closing balance in place of its question mark.
+const balance_places: List<Text> = [
+  "Opening balance  ?\nClosing balance  100.00",
+  "Opening balance  100.00\nClosing balance  ?",
+  "Opening balance\n?\nClosing balance  100.00",
+  "Opening balance  100.00\nClosing balance\n?",
+  "Brought forward  ?\nClosing balance  100.00",
+  "{headings}\n        Opening balance  ?\n{closing_100}",
+  "{headings}\n        Brought forward  100.00\n        Final balance c/f  ?",
+]
+
+fn with_balance(place: Str, balance: Str) -> Text {
+  page = northgate("1", "1 of 1", [place.replace("?", balance)])
+  [outcome] = outcomes_of(page, "closing: Final balance c/f") else panic("there's one sheet")
+  match outcome {
+    :accepted(record) => "{record.opening} {record.closing}"
+    :rejected(reject, _) => reject.reason
+    :skipped(_) => "skipped"
+  }
+}
+
+test "a balance is unreadable if the word after it could say that it's overdrawn" {
+  word = each("S", "(S)", "in debit", "Ovd", "gbp", "OVDN", "0D", "dû", "on loan", "as at")
+  balance =
+    each("100.00 {word}", "100.00 CR {word}", "100.00 DR,", "100.00 GBP DR", "100.00 GBP   DR")
+  expect with_balance(each(balance_places), balance) == "unreadable"
+}
+
+test "a mark, a label, a currency or a date may follow a balance, and anything after a gap" {
+  date = each("", "at ", "on ", "as at ", "AS OF ") + each("31 Jan 1999", "Jan 31", "31/01/99")
+  after = each(date, "({date})", "EUR {date}", "CR", "GBP", "GBP CR", "Page 1", "***", " owing us")
+  expect with_balance(each(balance_places), "100.00 {after}") == "100.00 100.00"
+}
+
+expect quiet_month("-100.00 overdrawn", "(100.00) DR") == ["-100.00", "-100.00"]
+
+test "any word may follow a balance that's only carried to the next page" {
+  expect verdicts_of([
+    northgate("1", "1 of 2", [headings, opening, shop, carried + " to page 2"]),
+    northgate("1", "2 of 2", [headings, brought + " from page 1", pay, closing]),
+  ]) == ["1"]
+}
