@@ -5,7 +5,6 @@
 - Should the other amounts on a total's line be checked? `Totals  Debits 11.00`, `Totals  GBP 11.00`, the second amount of `Total paid out  10.00  51.00`, and an amount under `Date   Total paid out` can all be wrong unnoticed. Checking them would reject statements that print an unrelated figure there.
 - Does the archive have account numbers that README.md's rule cuts short, such as `20-45-67    1002 3456`, or masks that it doesn't know, such as `x3456`? Without a `customer`, two customers' pages can then be joined, against rule 3.
 - Can an entry be dated after its statement's date? If no start is printed, `01 Feb` on a statement of 31 Jan 1999 is taken for 1 Feb 1998, unless the order of the other entries rules that out.
-- Is an overdrawn balance ever marked by a word that isn't listed below, such as `100.00 S`? It's taken to be in credit, and no total shows that if the month is quiet or every sign is `inferred`.
 - What does a `total`, `subtotal` or `page total` row add up if it's above a page's first entry and under no column headings? It could be a summary of the entries below it. It has to be right one way or the other, as the rule below says, so an unrelated figure with such a label makes a reject.
 
 ## Rules that must always hold
@@ -38,6 +37,7 @@
 - An amount on the next line is only a sum's or a carried-forward label's if it stands under that label with no text beside it, or if the two lines have nothing else. A bare number between a sum's amounts is a count, and isn't checked.
 - If several amounts follow a label, a total of debits or credits is the first, and an opening or closing balance is the last. The others are only checked on a balance's row in a table. A total's label among column headings is just a heading. A period's label, such as "Statement date", doesn't make a line one of column headings.
 - An amount has to show two decimal places. A minus, brackets, DR, DB, D, OD, O/D, DEBIT or OVERDRAWN makes it a debit or an overdrawn balance, and a plus, CR, C or CREDIT a credit. Such a word may stand alone at any distance after it. Among plain debits, a minus is a reversal, which counts as a credit.
+- An unknown word after a carried-forward amount only makes it `unreadable` if that amount opens or closes the statement. A number or punctuation isn't a word. A known overdraft mark that can't be read with its balance, as in `100.00 GBP DR`, makes it `unreadable` too.
 - Blanks may group an amount's thousands, if it starts a line or follows a gap. A total such as `Closing balance 1 234.56`, with no gap before the 1, is `unreadable`, since that could belong to the words before it.
 - A dash that stands further off isn't read as a minus. If one is beside a balance, the statement is a reject, unless entries whose signs are printed change that balance. Two dashes together only fill empty columns.
 - A clear heading is never overruled to make the totals agree, and a page's columns are never taken from another page's.

@@ -57,6 +57,11 @@ A `customer` takes each further piece of its line that's up to eight blanks on. 
 
 **Customers that differ only beyond that are taken for one.** That goes for a piece that's nine blanks away, and for one that only looks like a label or a date: `MR  PAGE` is read as `MR`, and so is `MR  B F SMITH` if `B/F` is a label. Unrelated text that fits the rule is taken as part of the customer, so it has to be the same on every page. A heading beside the label, as in `Name   Branch`, is itself read as the customer unless it's a label too.
 
+## Overdrafts
+An opening or closing balance is `unreadable` if an unknown word is one blank after it, as in `100.00 owing`. A known mark such as `DR` is allowed there. So is another label, three capitals, which are taken for a currency, and a date, with or without `at`, `on`, `as at` or `as of`.
+
+**An overdraft that's marked in any other way is taken to be in credit.** That goes for `100.00 OVD`, `100.00 *`, `100.00  S` with its gap, and a word after the currency or the date. No total shows that if the month is quiet or every sign is `inferred`.
+
 ## What's proved
 The proofs start from what was read: the words, labels and amounts on each line, and each page's account, customer, period and number.
 

@@ -111,5 +111,6 @@ fn has_balance_or_entry(row: Row) -> Bool {
 
 fn Body.carried_balance(self, row: Size, page: Int) -> Money? {
   if @rows[row].kind is not :carried or @row_pages[row] != page { return none }
+  if @rows[row].has_unread_mark { fail Problem.damaged_line(@place(row)) }
   @rows[row].words.last()?.figure?.signed()
 }

@@ -38,6 +38,13 @@ pub fn Figure.signed(self) -> Money {
   if @mark is :minus | :debit { -@magnitude } else { @magnitude }
 }
 
+// Takes a word's letters and digits.
+pub fn mark_named(key: Str) -> Mark? {
+  (_, mark) =
+    try suffixes.first_where(((suffix, _)) => suffix.replace("/", "").lower_ascii() == key)
+  mark
+}
+
 pub fn is_currency_sign(text: Str) -> Bool { currency_signs.any(sign => sign == text) }
 
 pub fn is_dash(text: Str) -> Bool { text.has('-') and without_currency(text) == "-" }

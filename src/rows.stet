@@ -23,6 +23,7 @@ pub data Row {
   period: Period? = none,
   touches: Bool = false,  // Nothing separates this item from the one before it.
   has_closing_label: Bool = false,
+  has_unread_mark: Bool = false,
 }
 
 pub data Table { headings: List<Heading>, rows: List<Row> }
@@ -359,6 +360,7 @@ fn Contents.add_totals(
       words: total.figures,
       period: total.period,
       has_closing_label: line.has_label(:closing),
+      has_unread_mark: total.has_unread_mark,
     }
 
     if total.kind is :carried {
@@ -401,6 +403,7 @@ fn Contents.add_totals(
       }
 
       if total.kind is :closing and is_inside and not is_carried { state = :paused }
+      if total.has_unread_mark { @mark_damaged(line) }
       @add_summary(line, total, total.figures.last())
     } else {
       @add_summary(line, total, total.figures.first())

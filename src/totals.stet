@@ -1,4 +1,5 @@
 // Finds the lines on which a statement prints its balances and totals.
+import ./balance_marks
 import ./dates { Period }
 import ./figures
 import ./labels { Found, Kind, Labels }
@@ -12,7 +13,8 @@ pub data Printed {
   period: Period?,
   is_damaged: Bool = false,  // An amount that should be there is missing or can't be read.
   uses_next_line: Bool = false,
-  could_be_text: Bool = false,  // It has no amount, and goes on as a description might.
+  has_unread_mark: Bool = false,  // As a balance, its last amount could be overdrawn.
+  could_be_text: Bool = false,    // It has no amount, and goes on as a description might.
 }
 
 // These are about the whole statement, wherever they're printed.
@@ -105,7 +107,7 @@ fn carried_at(line: Line, found: Found, below: read Line?, labels: Labels) -> Pr
   rest = line.words[found.end..]
   first = rest.find_where(is_amount) else rest.size
   if first == rest.size and below is some(next) and carried_under(line, found, next) is some(word) {
-    return Printed { ..printed_with([word], line, found, labels), uses_next_line: true }
+    return printed_with([word], line, found, labels, next)
   }
 
   if not leads_to_carried(line.words[..found.at]) and line.words.all(word => word.figure is none) {
@@ -172,7 +174,7 @@ fn total_at(line: Line, found: Found, below: read Line?, labels: Labels) -> Prin
   }
 
   own = if is_sum(found.kind) { amounts_at(under, has_counts: true) } else { under[..1] }
-  Printed { ..printed_with(own, line, found, labels), uses_next_line: true }
+  printed_with(own, line, found, labels, below)
 }
 
 // Returns the next line's words from under the label or its count, up to the next label's.
@@ -191,12 +193,22 @@ fn words_under(line: Line, found: Found, next: Line) -> [Word] {
   ]
 }
 
-fn printed_with(amounts: [Word], line: Line, found: Found, labels: Labels) -> Printed {
+// Takes the next line too, if the amounts are on that.
+fn printed_with(
+  amounts: [Word],
+  line: Line,
+  found: Found,
+  labels: Labels,
+  next: read Line? = none,
+) -> Printed {
   Printed {
     kind: found.kind,
     figures: amounts.filter(word => word.figure is not none),
     period: period_on(without_counts(line.words_of(found), labels), labels),
     is_damaged: amounts.any(word => word.is_damaged_amount() or word.may_be_cut),
+    uses_next_line: next is not none,
+    has_unread_mark: amounts.last_where(word => word.figure is not none) is some(last)
+      and balance_marks.has_unread(next else line, last, labels),
   }
 }
 
