@@ -1229,3 +1229,24 @@ test "any word may follow a balance that's only carried to the next page" {
     northgate("1", "2 of 2", [headings, brought + " from page 1", pay, closing]),
   ]) == ["1"]
 }
+
+const swapped_table: [Str] = [
+  headings,
+  opening,
+  "04 Jan  SHOP                                            10.00       90.00",
+  "20 Jan  PAY                                  50.00                 140.00",
+  closing,
+]
+
+// Shows each entry's amount, and whether the totals gave it its sign.
+fn signs_of(rows: [Str]) -> List<Text> {
+  page = northgate("1", "1 of 1", rows)
+  [record] = records_of(page) else return verdicts_of([page])
+  record.entries.map(entry => "{entry.amount}{if entry.is_inferred { " inferred" } else { "" }}")
+}
+
+test "a total that's left of the columns doesn't overrule their headings" {
+  total = ["", "Totals  10.00  50.00"]
+  expect signs_of(swapped_table + total) == ["totals_differ"]
+  expect signs_of(whole_table + total) == ["-10.00", "50.00"]
+}
