@@ -16,6 +16,7 @@
 6. No page vanishes. Each one that isn't blank is in one record, in one reject, or listed as skipped.
 7. Pages whose account numbers or customers differ in any piece are never put together, or called duplicates. README.md says what their pieces are.
 8. A statement that disagrees with a labelled total is never accepted.
+9. A clear heading is never overruled.
 
 ## Other rules
 - A page that lacks its account or its page number, counting from 1 in each statement, is never attached by its position, so its statement is a reject.
@@ -40,7 +41,8 @@
 - An unknown word after a carried-forward amount only makes it `unreadable` if that amount opens or closes the statement. A number or punctuation isn't a word. A known overdraft mark that can't be read with its balance, as in `100.00 GBP DR`, makes it `unreadable` too.
 - Blanks may group an amount's thousands, if it starts a line or follows a gap. A total such as `Closing balance 1 234.56`, with no gap before the 1, is `unreadable`, since that could belong to the words before it.
 - A dash that stands further off isn't read as a minus. If one is beside a balance, the statement is a reject, unless entries whose signs are printed change that balance. Two dashes together only fill empty columns.
-- A clear heading is never overruled to make the totals agree, and a page's columns are never taken from another page's.
+- A heading is clear if it's squarely over one column of the entries' amounts, and over no other. A heading of debits or credits is also clear for a plain amount that ends just where it does. A page's columns are never taken from another page's.
+- An amount of a sum in a table is in a column if it's squarely under that column's entries or its clear heading. Any other may be that sum's debits, credits, net or balance. If a balance's row has several amounts and none is in a column, they're its debits, its credits and its balance, in that order.
 - Unsigned amounts in one column are settled one by one only if there are at most 10 between two printed figures. A statement with more than 4,096 readings open at once is a reject. Beyond these, a match could be chance.
 - An entry with no date has the date above it, even that of a balance on its page. The period's first day beside such a balance is passed over, and its last day makes a reject, unless the entries have reached it. A second date or a reference before the description stays in the description.
 - A number that's one blank after a day and a month is their year, unless the page's heading or its other entries show that descriptions start there.

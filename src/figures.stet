@@ -1,5 +1,5 @@
 // Amounts of money, as statements print them.
-import ./ledger { Money }
+import ./ledger { Measure, Money }
 
 pub table Notation | decimal_mark: Ascii | group_marks: AsciiSet {
   point            | '.'                 | ascii_set(",' ")
@@ -36,6 +36,10 @@ const suffixes: List<(Text, Mark)> = [
 // The value as a balance, which is negative when the account is overdrawn.
 pub fn Figure.signed(self) -> Money {
   if @mark is :minus | :debit { -@magnitude } else { @magnitude }
+}
+
+pub fn Figure.value_as(self, measure: Measure) -> Money {
+  if measure is :debits | :credits { @magnitude } else { @signed() }
 }
 
 // Takes a word's letters and digits.

@@ -1,7 +1,6 @@
 // Outside a table, no column says what a total's amounts add up, and it may be a summary of the
 // entries below it. So it has to be right in one of the ways that its label allows.
 import ./body { Body }
-import ./figures { Figure }
 import ./ledger { Measure, Money, Place, Tally, Total }
 import ./problems { Problem }
 import ./rows { Row, RowKind }
@@ -85,7 +84,7 @@ fn Landmarks.runs_for(self, place: Place, kind: RowKind) -> List<(Size, Size)> {
       }
     }
     :carried => [(0, page_end), (0, page_start), (0, @amounts.size), (0, 0), (0, here)]
-    :item => panic("an item isn't a total")
+    :item | :balance => panic("these are only rows of a table")
   }
 }
 
@@ -102,11 +101,7 @@ fn readings(place: Place, row: Row, runs: [(Size, Size)]) -> List<List<Total>> {
       measure: layout[at],
       first,
       end,
-      printed: value_of(amounts[at], layout[at]),
+      printed: amounts[at].value_as(layout[at]),
     })
   }))
-}
-
-fn value_of(figure: Figure, measure: Measure) -> Money {
-  if measure is :debits | :credits { figure.magnitude } else { figure.signed() }
 }

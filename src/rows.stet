@@ -13,7 +13,8 @@ import ./totals { Printed }
 import ./words { Word }
 
 // An item is a line of an entry, or else text or a balance that's printed among the entries.
-pub type RowKind = item | carried | total | page_total | subtotal
+// A balance is an opening or closing one that has sums beside it.
+pub type RowKind = item | carried | balance | total | page_total | subtotal
 
 pub data Row {
   line: Int,
@@ -399,7 +400,7 @@ fn Contents.add_totals(
     } else if total.kind is :opening | :closing {
       if is_inside and marked.is_carried(total) { continue }
       if total.figures.size > 1 and state is :inside | :paused {
-        rows.push(Row { ..row, kind: :total })
+        rows.push(Row { ..row, kind: :balance })
       }
 
       if total.kind is :closing and is_inside and not is_carried { state = :paused }

@@ -63,7 +63,7 @@ pub fn settle(body: Body, opening: Money) -> Settled {
   })
 
   [winner] = search.candidates else fail Problem.ambiguous_columns
-  replay(body, all_readings, search.picks_of(winner))
+  replay(body, opening, all_readings, search.picks_of(winner))
 }
 
 fn Search.try_readings(edit self, body: Body, layout: Layout, readings: [List<Meaning>]) {
@@ -73,11 +73,12 @@ fn Search.try_readings(edit self, body: Body, layout: Layout, readings: [List<Me
     }
   }
 
+  opening = @opening
   for row in layout.first..layout.end {
     @add_row(body.row_pages[row], reading => readings[reading][row - layout.first].movement)
     @keep_matching(candidate => {
-      stated = readings[candidate.reading][row - layout.first].stated
-      candidate.progress.totals_on(body.place(row), body.rows[row].kind, stated)
+      meaning = readings[candidate.reading][row - layout.first]
+      candidate.progress.totals_on(body.place(row), body.rows[row].kind, meaning, opening)
     })
 
     if body.rows[row].kind is :subtotal {
@@ -150,7 +151,12 @@ fn Search.picks_of(self, candidate: Candidate) -> List<Size> {
 }
 
 // Takes the choices with the last one first.
-fn replay(body: Body, all_readings: [List<List<Meaning>>], take picks: List<Size>) -> Settled {
+fn replay(
+  body: Body,
+  opening: Money,
+  all_readings: [List<List<Meaning>>],
+  take picks: List<Size>,
+) -> Settled {
   var settled = Settled { meanings: [], amounts: [], totals: [] }, progress = Progress {}
   for readings in all_readings {
     for unsettled in readings[picks.pop() else panic("a reading was chosen for each layout")] {
@@ -167,7 +173,7 @@ fn replay(body: Body, all_readings: [List<List<Meaning>>], take picks: List<Size
       }
 
       kind = body.rows[row].kind
-      for (total, _) in progress.totals_on(body.place(row), kind, meaning.stated) {
+      for (total, _) in progress.totals_on(body.place(row), kind, meaning, opening) {
         settled.totals.push(total)
       }
 
@@ -199,14 +205,17 @@ fn Progress.totals_on(
   self,
   place: Place,
   kind: RowKind,
-  stated: [(Measure, Money)],
+  meaning: Meaning,
+  opening: Money,
 ) -> List<(Total, Tally)> {
   start = match kind {
     :page_total => @page_start
     :subtotal => @last_subtotal
-    :item | :carried | :total => Position {}
+    :item | :carried | :balance | :total => Position {}
   }
 
+  stated =
+    meaning.stated + meaning.open.map(amount => amount.reading(opening, start.tally, @now.tally))
   stated.map(
     ((measure, printed)) => (
       Total { place, measure, first: start.count, end: @now.count, printed },
