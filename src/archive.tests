@@ -1284,3 +1284,9 @@ test "an amount that reaches from one column into the next doesn't hide their he
   signs = signs_of(whole_table[..4] + rest)
   expect signs.first_items(2) == ["-10.00", "50.00"] or signs == ["totals_differ"]
 }
+
+test "a sum is checked if words come before its amounts" {
+  expect signs_of(whole_table + ["", "Totals  Debits 11.00  Credits 50.00"]) == ["totals_differ"]
+  expect signs_of(whole_table + ["", "Totals  GBP 11.00"]) == ["totals_differ"]
+  expect signs_of(whole_table + ["", "Totals  Debits 10.00  Credits 50.00"]) == ["-10.00", "50.00"]
+}
