@@ -1,3 +1,4 @@
+import random
 import ./bundles { Sorter }
 import ./samples { labels_with, pages_of }
 
@@ -339,4 +340,65 @@ test "no count between a sum's amounts hides one" {
   line = "        {each("Totals    ", "Page total", "Subtotal  ")}  {each(" 1", "12")}     1.0?  {each("1", "0")}  5.0?"
   expect_checked("{shop_and_pay}{line}\nClosing balance  14.00")
   expect_checked("{line}\n{shop_and_pay}Closing balance  14.00")
+}
+
+// The debits, credits, net and balance at the end of `shop_and_pay`.
+const right_sums: List<Text> = ["1.0?", "5.0?", "4.0?", "14.0?"]
+
+const sum_words: List<Text> = ["", "GBP ", "Out: ", "money in  ", "2 cheques ", "of which (net) "]
+
+// Each has a line in place of its question mark.
+const sum_places: List<Text> = [
+  "?\n{shop_and_pay}Closing balance  14.00",
+  "{shop_and_pay}?\nClosing balance  14.00",
+  "{shop_and_pay}Closing balance  14.00\n\n?",
+  "{shop_and_pay}Closing balance  14.00\n{upcoming}?",
+]
+
+test "each amount on a sum's line is checked, whatever words come before it" (seed: u32) {
+  var rng = random.new(seed), line = pick(edit rng, ["Totals", "Page total:", "Subtotal (2 items)"])
+
+  // The gap puts every amount to the right of the columns.
+  line = line.pad_end(55)
+  for index in 0..1 + rng.below(4) {
+    choices = if index == 0 { sum_words[1..] } else { sum_words[..] }
+    line.add("{pick(edit rng, choices)}{pick(edit rng, right_sums)}{pick(edit rng, ["  ", ",  "])}")
+  }
+
+  expect_checked(pick(edit rng, sum_places).replace("?", line))
+}
+
+fn pick(edit rng: random.Rng, choices: [Text]) -> Text { choices[rng.below(choices.size)] }
+
+test "amounts with and without words before them are checked together" {
+  line = each(
+    "Totals  1.0?  In 5.0?",
+    "Totals  Total paid out 1.0?  Net 4.0?",
+    "Totals  GBP 1.0?  Closing balance 14.0?  Page total  GBP 5.0?",
+    "Totals  Debits 1.0?  Credits 5.0?  Balance 14.0?",
+  )
+
+  expect_checked(each(sum_places).replace("?", line))
+}
+
+test "a column or a label says which of a sum's amounts one is" {
+  line = each(
+    "Totals  GBP                5.00     1.00",
+    "Totals                 GBP 5.00",
+    "Totals  Debits 5.00",
+    "Totals  GBP 1.00   Paid in: 4.00",
+    "Totals  Total paid in 1.00",
+  )
+
+  expect outcome_of("{shop_and_pay}{line}\nClosing balance  14.00").contains("the entries give")
+}
+
+test "each amount belongs to the nearest sum before it" {
+  text = "{shop_page}|{pay_page}\nPage total  Out ?   Totals  Out 1.00"
+  expect outcome_of(text.replace("?", "0.00")).ends_with("PAY 5.00")
+  expect outcome_of(text.replace("?", "1.00")).contains("the entries give")
+}
+
+test "an amount that can't be read isn't passed over for having words before it" {
+  expect outcome_of(each(sum_places).replace("?", "Totals  GBP 1.O0")).ends_with("can't be read")
 }
