@@ -2,7 +2,6 @@
 
 ## Open questions
 - Should a total on an `ignore` line be checked? It isn't, so `Continued overleaf   Page total 11.00` passes though it's wrong, against rule 8. But `ignore` is the only way to pass over an unrelated figure that has a total's label.
-- Should the other amounts on a total's line be checked? `Totals  Debits 11.00`, `Totals  GBP 11.00`, the second amount of `Total paid out  10.00  51.00`, and an amount under `Date   Total paid out` can all be wrong unnoticed. Checking them would reject statements that print an unrelated figure there.
 - Does the archive have account numbers that README.md's rule cuts short, such as `20-45-67    1002 3456`, or masks that it doesn't know, such as `x3456`? Without a `customer`, two customers' pages can then be joined, against rule 3.
 - Can an entry be dated after its statement's date? If no start is printed, `01 Feb` on a statement of 31 Jan 1999 is taken for 1 Feb 1998, unless the order of the other entries rules that out.
 - What does a `total`, `subtotal` or `page total` row add up if it's above a page's first entry and under no column headings? It could be a summary of the entries below it. It has to be right one way or the other, as the rule below says, so an unrelated figure with such a label makes a reject.
@@ -36,7 +35,8 @@
 - A sum on a `table end` line or below it is checked too, unless its amounts add up the other amounts that are listed there, such as upcoming payments. One that's all zeros is always taken for the statement's.
 - A line's second carried-forward amount, or one beside an opening or closing balance outside a table, has to be the balance there, or at the start or end of its page or statement.
 - An amount on the next line is only a sum's or a carried-forward label's if it stands under that label with no text beside it, or if the two lines have nothing else. A bare number between a sum's amounts is a count, and isn't checked.
-- If several amounts follow a label, a total of debits or credits is the first, and an opening or closing balance is the last. The others are only checked on a balance's row in a table. A total's label among column headings is just a heading. A period's label, such as "Statement date", doesn't make a line one of column headings.
+- A later amount on a sum's line belongs to the nearest sum before it that has a gap after its label. A date or a count may come before that gap. An amount that shares its cell with words is only in a column if it ends where that column does. A `debit column`, `credit column` or `balance column` label straight before it says which it is, wherever it stands.
+- If several amounts follow a label, a total of debits or credits is the first, and an opening or closing balance is the last. The others are only checked on a balance's row in a table, or as a sum's later amounts. A total's label among column headings is just a heading. A period's label, such as "Statement date", doesn't make a line one of column headings.
 - An amount has to show two decimal places. A minus, brackets, DR, DB, D, OD, O/D, DEBIT or OVERDRAWN makes it a debit or an overdrawn balance, and a plus, CR, C or CREDIT a credit. Such a word may stand alone at any distance after it. Among plain debits, a minus is a reversal, which counts as a credit.
 - An unknown word after a carried-forward amount only makes it `unreadable` if that amount opens or closes the statement. A number or punctuation isn't a word. A known overdraft mark that can't be read with its balance, as in `100.00 GBP DR`, makes it `unreadable` too.
 - Blanks may group an amount's thousands, if it starts a line or follows a gap. A total such as `Closing balance 1 234.56`, with no gap before the 1, is `unreadable`, since that could belong to the words before it.

@@ -57,6 +57,9 @@ A `customer` takes each further piece of its line that's up to eight blanks on. 
 
 **Customers that differ only beyond that are taken for one.** That goes for a piece that's nine blanks away, and for one that only looks like a label or a date: `MR  PAGE` is read as `MR`, and so is `MR  B F SMITH` if `B/F` is a label. Unrelated text that fits the rule is taken as part of the customer, so it has to be the same on every page. A heading beside the label, as in `Name   Branch`, is itself read as the customer unless it's a label too.
 
+## Totals
+Where a `total`, `page total` or `subtotal` label has a gap after it, each later amount on its line is checked, whatever words come before it. Unless a column or a label says which it is, it may be that sum's debits, credits, net or balance. So `Totals  Debits 50.00  Credits 10.00` passes with its amounts the wrong way round, unless those words are column labels. An unrelated figure on such a line makes a reject, and so does an entry such as `TOTALS  FUEL STOP`.
+
 ## Overdrafts
 An opening or closing balance is `unreadable` if an unknown word is one blank after it, as in `100.00 owing`. A known mark such as `DR` is allowed there. So is another label, three capitals, which are taken for a currency, and a date, with or without `at`, `on`, `as at` or `as of`.
 

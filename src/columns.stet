@@ -324,7 +324,7 @@ fn unmarked_side(column_marks: [Mark]) -> Side {
 
 // Reads a row that isn't an item, given the role of each column that has one.
 fn read_totals(row: Row, columns: [Column], role_at: fn(Size) -> Role?) -> Meaning? {
-  var meaning = Meaning {}
+  var meaning = Meaning { open: row.open }
   for word in row.words {
     figure = word.figure else continue
     if column_of(word, columns) is some(at) and role_at(at) is some(role) {

@@ -8,6 +8,7 @@ import ./settle { Settled }
 
 // What the amounts of one row may be, from the left.
 const layouts: List<List<Measure>> = [
+  [],
   [:debits],
   [:credits],
   [:net],
@@ -31,7 +32,19 @@ pub fn read(whole: Body, opening: Money, settled: Settled) -> List<Total> {
   landmarks = landmarks_of(whole, settled)
   tallies = ledger.running_tallies(settled.amounts)
   whole.loose_totals.flat_map(((place, row)) => {
-    all = readings(place, row, landmarks.runs_for(place, row.kind))
+    all = landmarks.runs_for(place, row.kind).flat_map(((first, end)) => {
+      open = row.open.map(amount => amount.reading(opening, tallies[first], tallies[end]))
+      readings(row).map(stated => {
+        (stated + copy open).map(((measure, printed)) => Total {
+          place,
+          measure,
+          first,
+          end,
+          printed,
+        })
+      })
+    })
+
     chosen =
       all.find_where(reading => reading.all(total => is_right(total, opening, tallies))) else 0
     copy all.get(chosen) else fail Problem.unreadable_columns(place)
@@ -88,20 +101,14 @@ fn Landmarks.runs_for(self, place: Place, kind: RowKind) -> List<(Size, Size)> {
   }
 }
 
-fn readings(place: Place, row: Row, runs: [(Size, Size)]) -> List<List<Total>> {
+fn readings(row: Row) -> List<List<(Measure, Money)>> {
   amounts = row.words.filter_map(word => word.figure)
   fitting = layouts.filter(layout => {
     layout.size == amounts.size
       and (row.kind is not :carried or layout.size > 1 or layout[0] is :balance)
   })
 
-  runs.flat_map(((first, end)) => fitting.map(layout => {
-    List.filled_by(layout.size, at => Total {
-      place,
-      measure: layout[at],
-      first,
-      end,
-      printed: amounts[at].value_as(layout[at]),
-    })
-  }))
+  fitting.map(
+    layout => List.filled_by(layout.size, at => (layout[at], amounts[at].value_as(layout[at])))
+  )
 }

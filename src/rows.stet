@@ -9,6 +9,7 @@ import ./header
 import ./labels { Kind, Labels }
 import ./ledger { Money, Tally }
 import ./lines { Line }
+import ./sums { OpenAmount }
 import ./totals { Printed }
 import ./words { Word }
 
@@ -20,7 +21,8 @@ pub data Row {
   line: Int,
   kind: RowKind,
   date: PrintedDate?,
-  words: List<Word>,  // Only the amounts that stand in a column have a figure.
+  words: List<Word>,            // Only the amounts that stand in a column have a figure.
+  open: List<OpenAmount> = [],  // A sum's other amounts, which can't be in a column.
   period: Period? = none,
   touches: Bool = false,  // Nothing separates this item from the one before it.
   has_closing_label: Bool = false,
@@ -386,12 +388,13 @@ fn Contents.add_totals(
       rows.push(row)
     } else if totals.is_sum(total.kind) {
       if state is :ended and adds_up(total, @listed) { continue }
-      sum = Row {
-        ..row,
-        kind: RowKind.from_name(total.kind.name) else panic("each sum is a kind of row"),
-      }
-
-      if state is :above | :ended {
+      is_loose = state is :above | :ended
+      sum = sum_row(
+        row,
+        total,
+        word => not is_loose and (word.starts_cell or shape.is_on_edge(word)),
+      )
+      if is_loose {
         @add_loose_total(line, total, sum)
         continue
       }
@@ -412,6 +415,25 @@ fn Contents.add_totals(
 
     if total.is_damaged { @mark_damaged(line) }
   }
+}
+
+// An amount that has words before it is left open, unless it could be in a column and has no label.
+fn sum_row(row: Row, total: Printed, could_be_in_column: fn(Word) -> Bool) -> Row {
+  var sum = Row {
+    ..row,
+    kind: RowKind.from_name(total.kind.name) else panic("each sum is a kind of row"),
+    words: copy total.figures[..total.figures.size - total.later.size],
+  }
+
+  for one in total.later {
+    if one.measure is none and could_be_in_column(one.word) {
+      sum.words.push(one.word)
+    } else if one.word.figure is some(figure) {
+      sum.open.push(OpenAmount { figure, measure: one.measure })
+    }
+  }
+
+  sum
 }
 
 fn is_only_text(row: Row) -> Bool {
@@ -435,12 +457,12 @@ fn is_sum_of(word: Word, amounts: [Word]) -> Bool {
 
 // Outside a table, a label with no amount may be a title, such as "Totals for January 1999".
 fn Contents.add_loose_total(edit self, line: Line, total: Printed, row: Row) {
-  has_amounts = total.uses_next_line or not row.words.is_empty()
+  has_amounts = total.uses_next_line or not total.figures.is_empty()
   if (has_amounts and total.is_damaged) or line.words.any(word => word.is_damaged_amount()) {
     @mark_damaged(line)
   }
 
-  if not row.words.is_empty() { @loose_totals.push(row) }
+  if not total.figures.is_empty() { @loose_totals.push(row) }
 }
 
 fn Contents.add_summary(edit self, line: Line, total: Printed, word: Word?) {

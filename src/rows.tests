@@ -107,6 +107,7 @@ test "each labelled amount is listed, wherever it stands" {
   expect contents.labelled.map(one => "{one.line} {one.kind.name} {one.figure.magnitude}") == [
     "1 total 1.00",
     "1 total 2.00",
+    "1 total 4.00",
     "1 credit_total 3.00",
     "3 carried 5.00",
     "6 closing 9.00",

@@ -3,6 +3,7 @@ import ./balance_marks
 import ./dates { Period }
 import ./figures
 import ./labels { Found, Kind, Labels }
+import ./ledger { Measure }
 import ./lines { Line }
 import ./words { Span, Word }
 
@@ -11,11 +12,15 @@ pub data Printed {
   kind: Kind,
   figures: List<Word>,
   period: Period?,
+  later: List<Later> = [],   // Those of a sum's figures that have other words before them.
   is_damaged: Bool = false,  // An amount that should be there is missing or can't be read.
   uses_next_line: Bool = false,
   has_unread_mark: Bool = false,  // As a balance, its last amount could be overdrawn.
   could_be_text: Bool = false,    // It has no amount, and goes on as a description might.
 }
+
+// It has a measure if a column's label is straight before it, as in "Paid out 10.00".
+pub data Later { word: Word, measure: Measure? }
 
 // These are about the whole statement, wherever they're printed.
 pub fn is_summary(kind: Kind) -> Bool { kind is :opening | :closing | :debit_total | :credit_total }
@@ -84,7 +89,8 @@ pub fn find_all(lines: [Line], index: Size, labels: Labels) -> List<Printed> {
         all.push(printed)
       }
     } else if found.at >= covered and (is_summary(found.kind) or is_sum(found.kind)) {
-      all.push(total_at(line, found, lines.get(index + 1), labels) else continue)
+      own = total_at(line, found, lines.get(index + 1), labels)
+      all.push(with_later_amounts(own, line, found, labels) else continue)
       covered = found.end
     }
   }
@@ -151,10 +157,7 @@ fn is_alone_above_amounts(label: Line, next: Line) -> Bool {
 fn total_at(line: Line, found: Found, below: read Line?, labels: Labels) -> Printed? {
   claim if is_plain(line, found) { result is some(printed) and reads(printed, line, found) }
 
-  before = without_counts(line.words[line.cell_start(found.at)..found.at], labels)
-  lead = before.find_last_where(word => word.figure is not none).map(at => at + 1) else 0
-  if not before[lead..].all(is_filler) { return none }
-
+  if follows_text(line, found, labels) { return none }
   cell = line.words[found.at..words.cell_end(line.words, found.at)]
   rest = without_counts(line.words[found.end..], labels)
   first = rest.find_where(word => is_amount(word) or not is_filler(word)) else rest.size
@@ -175,6 +178,99 @@ fn total_at(line: Line, found: Found, below: read Line?, labels: Labels) -> Prin
 
   own = if is_sum(found.kind) { amounts_at(under, has_counts: true) } else { under[..1] }
   printed_with(own, line, found, labels, below)
+}
+
+fn follows_text(line: Line, found: Found, labels: Labels) -> Bool {
+  before = without_counts(line.words[line.cell_start(found.at)..found.at], labels)
+  lead = before.find_last_where(word => word.figure is not none).map(at => at + 1) else 0
+  not before[lead..].all(is_filler)
+}
+
+// A sum's label with a gap after it is about every later amount on its line that no other total is.
+fn with_later_amounts(take own: Printed?, line: Line, found: Found, labels: Labels) -> Printed? {
+  claim if (old own) is some(plain) and reads(plain, line, found) {
+    result is some(printed) and reads(printed, line, found)
+  }
+
+  if not is_sum_with_gap(line, found, labels) { return own }
+  later = later_amounts(line, found, own.map(printed => printed.figures) else [], labels)
+  if later.is_empty() { return own }
+  var printed = match take own {
+    some(plain) if plain.uses_next_line or not plain.figures.is_empty() => plain
+    else => printed_with([], line, found, labels)
+  }
+
+  printed.is_damaged = printed.is_damaged or later.any(one => is_damaged(one.word))
+  printed.later = later.filter(one => one.word.figure is not none)
+  printed.figures.append(printed.later.map(one => one.word))
+  printed
+}
+
+// A date or a count may come between the label and the gap.
+fn is_sum_with_gap(line: Line, found: Found, labels: Labels) -> Bool {
+  is_sum(found.kind)
+    and not follows_text(line, found, labels)
+    and without_counts(line.words[found.end..words.cell_end(line.words, found.at)], labels)
+      .all(word => is_filler(word) and not is_amount(word))
+}
+
+fn later_amounts(line: Line, found: Found, own: [Word], labels: Labels) -> List<Later> {
+  var taken = Set.of(own.map(word => word.span))
+  var named = Map<Size, Measure>()
+  var end = line.words.size
+  for other in line.found {
+    if other.at < found.end { continue }
+    if is_sum_with_gap(line, other, labels) {
+      end = other.at
+      break
+    }
+
+    taken.extend(values_of(line, other, labels).map(word => word.span))
+    starts_phrase = line.words[other.at].starts_cell or is_amount(line.words[other.at - 1])
+    if starts_phrase and measure_under(other.kind) is some(measure) {
+      named[line.after(other)] = measure
+    }
+  }
+
+  var later = List<Later>()
+  for at in found.end..end {
+    word = without_stop(line.words[at], labels)
+    if is_amount(word) and not taken.has(word.span) {
+      later.push(Later { word, measure: named.get(at) })
+    }
+  }
+
+  later
+}
+
+// Returns the amounts on the line that this label is about, if it's a total's.
+fn values_of(line: Line, found: Found, labels: Labels) -> List<Word> {
+  if found.kind is :carried {
+    return carried_at(line, found, none, labels)?.figures else []
+  }
+
+  if not is_summary(found.kind) and not is_sum(found.kind) { return [] }
+  amounts = total_at(line, found, none, labels)?.figures else return []
+  var values = List<Word>()
+  for at, word in amounts {
+    if is_value(found.kind, at, amounts.size) { values.push(word) }
+  }
+
+  values
+}
+
+table measure_under(column: Kind) -> Measure? {
+  :debit_column   => :debits
+  :credit_column  => :credits
+  :balance_column => :balance
+  else            => none
+}
+
+// Among words, an amount may end a phrase, as in "out 10.00, in 50.00".
+fn without_stop(word: Word, labels: Labels) -> Word {
+  figure =
+    word.figure else figures.parse(word.text.trim_end_chars(ascii_set(",;.")), labels.notation)
+  Word { ..word, figure }
 }
 
 // Returns the next line's words from under the label or its count, up to the next label's.
@@ -205,7 +301,7 @@ fn printed_with(
     kind: found.kind,
     figures: amounts.filter(word => word.figure is not none),
     period: period_on(without_counts(line.words_of(found), labels), labels),
-    is_damaged: amounts.any(word => word.is_damaged_amount() or word.may_be_cut),
+    is_damaged: amounts.any(is_damaged),
     uses_next_line: next is not none,
     has_unread_mark: amounts.last_where(word => word.figure is not none) is some(last)
       and balance_marks.has_unread(next else line, last, labels),
@@ -213,6 +309,8 @@ fn printed_with(
 }
 
 fn is_amount(word: Word) -> Bool { word.figure is not none or word.is_damaged_amount() }
+
+fn is_damaged(word: Word) -> Bool { word.is_damaged_amount() or word.may_be_cut }
 
 // Returns the amounts that the words start with, along with any punctuation among them. A sum may
 // have a bare count before each of its amounts.

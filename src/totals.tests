@@ -62,7 +62,8 @@ test "a count hides no amount, and isn't a date" {
 }
 
 test "only a whole number makes a count" {
-  expect shown("TOTALS {each("", "A4", "2.5", "(")} ITEMS   5.00") == ""
+  expect shown("TOTALS {each("", "A4 ", "2.5 ", "( ")}ITEMS   5.00") == ""
+  expect shown("TOTALS  ITEMS   5.00") == "total 5.00"
   expect shown("TOTALS 2 ITEMS RETURNED   5.00") == ""
 }
 
@@ -118,3 +119,5 @@ test "each total has its own date, and no other label's" (
   expect found.map(total => total.period.map(period => Int(period.end.day)) else 0)
     == List.filled_by(cells.size - 1, index => if printed[index].1 { index + 1 } else { 0 })
 }
+
+expect shown("Totals 1.00   Limit 500.00") == "total 1.00"
