@@ -1290,3 +1290,10 @@ test "a sum is checked if words come before its amounts" {
   expect signs_of(whole_table + ["", "Totals  GBP 11.00"]) == ["totals_differ"]
   expect signs_of(whole_table + ["", "Totals  Debits 10.00  Credits 50.00"]) == ["-10.00", "50.00"]
 }
+
+test "dashes that fill an empty column stay out of the description" {
+  rent = "04 Jan  RENT - JANUARY                       10.00          -       90.00"
+  paid = "20 Jan  PAY                                     --      50.00      140.00"
+  expect contents_of([northgate("1", "1 of 1", [headings, opening, rent, paid, closing])])
+    == ["RENT - JANUARY -10.00 at 1:8", "PAY 50.00 at 1:9"]
+}
