@@ -1297,3 +1297,46 @@ test "dashes that fill an empty column stay out of the description" {
   expect contents_of([northgate("1", "1 of 1", [headings, opening, rent, paid, closing])])
     == ["RENT - JANUARY -10.00 at 1:8", "PAY 50.00 at 1:9"]
 }
+
+test "any dashes may fill the empty columns, and those of a description are kept" {
+  dashes = each("-", "--", "-----", "–", "—", "-.--", "- -")
+
+  // Each cell is ten columns wide, and the dashes stand anywhere that's clear of an amount.
+  empty = (dashes + " ".repeat(each(0, 1, 2))).pad_start(10)
+  description = each("RENT - MAY", "RENT  -  MAY", "RENT -", "RENT  -", "- RENT")
+  rows = [
+    ("        Opening balance", "", "", "100.00"),
+    ("04 Jan  {description}", "10.00", empty, "90.00"),
+    ("        LEEDS", empty, empty, empty),
+    ("20 Jan  GAS", "5.00", empty, empty),
+    ("", empty, empty, "85.00"),
+    ("21 Jan  PAY", empty, "55.00", "140.00"),
+  ]
+
+  var lines = rows.map(((text, debit, credit, balance)) => {
+    text.pad_end(30) + debit.pad_start(10) + credit.pad_start(10) + balance.pad_start(10)
+  })
+
+  if each(true, false) {
+    lines.insert(0, "Date    Details                 Paid out   Paid in   Balance")
+  }
+
+  page = northgate("1", "1 of 1", [lines.join("\n")[..], closing])
+  [record] = records_of(page) else panic("it was rejected")
+  expect record.entries.map(entry => "{entry.description} {entry.amount}")
+    == ["{description.words().list().join(" ")} LEEDS -10.00", "GAS -5.00", "PAY 55.00"]
+  expect record.notes.is_empty()
+}
+
+test "a column may have nothing but dashes, and no heading" {
+  rows = [opening, pay.replace("         50.00      140", "--       50.00      150")]
+  expect contents_of([
+    northgate("1", "1 of 1", rows.map(row => row[..]) + ["Closing balance 150.00"]),
+  ]) == ["PAY 50.00 at 1:7"]
+}
+
+test "a line with such dashes isn't taken for a second line of headings" {
+  rest = lettings.pad_end(49) + "-          -"
+  expect contents_of(after_standing_order([[headings, rest, closing_90]]))
+    == ["STANDING ORDER TO RIVERSIDE LETTINGS -10.00 at 1:8 2:7"]
+}
