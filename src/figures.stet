@@ -53,6 +53,12 @@ pub fn is_currency_sign(text: Str) -> Bool { currency_signs.any(sign => sign == 
 
 pub fn is_dash(text: Str) -> Bool { text.has('-') and without_currency(text) == "-" }
 
+// Returns true for text such as "--" or "-.--", which may be printed where there's no amount.
+pub fn is_dashes(text: Str) -> Bool {
+  marks = without_currency(text).char_list().filter(mark => mark is not '.' | ',')
+  not marks.is_empty() and marks.all(mark => mark is '-' | '–' | '—')
+}
+
 // Returns true if the first text could be the thousands of the second, as in "1 234.56".
 pub fn could_be_thousands(before: Str, amount: Str, notation: Notation) -> Bool {
   parse("{before} {amount}", notation) is not none

@@ -1,5 +1,6 @@
 // Works out where a table's dates, descriptions and amounts are on the page.
 import ./dates
+import ./figures
 import ./labels { Found, Kind }
 import ./lines { Line }
 import ./words { Span, Word }
@@ -20,6 +21,9 @@ const date_slack = 2
 
 // How far a wrapped line may be indented past its description.
 pub const max_indent = 4
+
+// The most blanks before a dash that ends a description, in a table with no headings.
+const max_dash_gap = 4
 
 // A description may follow a second date and a code such as DD, and wrap under its own cell.
 const margins_per_line = 3
@@ -219,6 +223,23 @@ pub fn Geometry.is_column_amount(self, body: [Word], at: Size) -> Bool {
   stands_apart(body, at) or (body[at].figure is not none and @is_on_edge(body[at]))
 }
 
+// Returns true if the word at `at` is dashes that fill an empty column of amounts.
+pub fn Geometry.fills_column(self, body: [Word], at: Size) -> Bool {
+  word = body[at]
+  if not word.is_ornament() or not figures.is_dashes(word.text) or shares_text(body, at) {
+    return false
+  }
+
+  money = @headings.filter(heading => heading.is_money())
+  if @is_on_edge(word) or money.any(heading => heading.span.overlaps(word.span)) { return true }
+  if body[at..].any(is_text) { return false }
+  if money.first() is some(first) { return word.span.start > first.span.start }
+
+  // With no heading, nothing else may show where a column is that has only dashes.
+  text_end = body[..at].last_where(is_text)?.span.end else @margins.min() else 0
+  word.span.start - text_end > max_dash_gap
+}
+
 pub fn has_amount(body: [Word]) -> Bool {
   for at in 0..body.size {
     if stands_apart(body, at) { return true }
@@ -229,19 +250,22 @@ pub fn has_amount(body: [Word]) -> Bool {
 
 // Returns true for an amount that shares its cell with no text.
 fn stands_apart(body: [Word], at: Size) -> Bool {
-  if body[at].figure is none { return false }
-  start = body[..at + 1].find_last_where(word => word.starts_cell) else 0
-  body[start..words.cell_end(body, at)].all(word => word.figure is not none or word.is_ornament())
+  body[at].figure is not none and not shares_text(body, at)
 }
+
+fn shares_text(body: [Word], at: Size) -> Bool {
+  start = body[..at + 1].find_last_where(word => word.starts_cell) else 0
+  body[start..words.cell_end(body, at)].any(is_text)
+}
+
+fn is_text(word: Word) -> Bool { word.figure is none and not word.is_ornament() }
 
 // Returns the column of each cell that holds text.
 pub fn text_starts(body: [Word]) -> List<Int> {
   var starts = List<Int>(), at = 0
   while at < body.size {
     end = words.cell_end(body, at)
-    if body[at..end].any(word => word.figure is none and not word.is_ornament()) {
-      starts.push(body[at].span.start)
-    }
+    if body[at..end].any(is_text) { starts.push(body[at].span.start) }
 
     at = end
   }

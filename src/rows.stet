@@ -289,6 +289,7 @@ fn is_boxed(line: Line) -> Bool {
 fn continues_headings(line: Line, headings: [Heading]) -> Bool {
   line.date is none and line.words.all(word => not word.has_digit()) and line.words.any(word => {
     word.starts_cell
+      and not figures.is_dashes(word.text)
       and headings.any(heading => heading.is_money() and heading.span.overlaps(word.span))
   })
 }
@@ -314,8 +315,9 @@ fn item_row(line: Line, shape: Geometry, touches: Bool) -> Row {
     touches,
   }
 
-  for at in 0..body.size {
+  for at in reverse 0..body.size {
     if not shape.is_column_amount(body, at) { row.words[at].figure = none }
+    if shape.fills_column(body, at) { _ = row.words.remove(at) }
   }
 
   row
