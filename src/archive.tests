@@ -1340,3 +1340,11 @@ test "a line with such dashes isn't taken for a second line of headings" {
   expect contents_of(after_standing_order([[headings, rest, closing_90]]))
     == ["STANDING ORDER TO RIVERSIDE LETTINGS -10.00 at 1:8 2:7"]
 }
+
+test "a carried-forward line that wraps stays out of the descriptions" {
+  forward = "        FORWARD                                                     90.00"
+  expect contents_of([
+    northgate("1", "1 of 2", [headings, opening, shop, "        BALANCE CARRIED", forward]),
+    northgate("1", "2 of 2", [headings, "        BALANCE BROUGHT", forward, pay, closing]),
+  ]) == ["SHOP -10.00 at 1:8", "PAY 50.00 at 2:9"]
+}
