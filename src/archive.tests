@@ -1348,3 +1348,61 @@ test "a carried-forward line that wraps stays out of the descriptions" {
     northgate("1", "2 of 2", [headings, "        BALANCE BROUGHT", forward, pay, closing]),
   ]) == ["SHOP -10.00 at 1:8", "PAY 50.00 at 2:9"]
 }
+
+// Each bar is where the wording wraps.
+const wrapped_wordings: List<Text> = [
+  "CARRIED|FORWARD",
+  "Balance|carried forward",
+  "BALANCE|BROUGHT|FORWARD",
+  "Balance|  c/f",
+  "** Balance|forward **",
+  "Amount carried|forward",
+  "CARRIED FOR-|WARD TO PAGE 2",
+  "To next|page",
+]
+
+// In the columns of entries, the two amounts would cancel out.
+test "a carried-forward wording is one line wherever it wraps, and its amount is checked" {
+  pieces = each(wrapped_wordings).split('|').list()
+  (with_amount, ends) = (each(0, pieces.size - 1), each((73, 73), (50, 61)))
+  amount = each("90.00", "90.01")
+  [foot, top] = [ends.0, ends.1].map(end => {
+    var lines = pieces.map(piece => "        {piece}")
+    lines[with_amount] = lines[with_amount].pad_end(end - amount.size) + amount
+    lines.join("\n")
+  }) else panic("there are two")
+
+  contents = contents_of([
+    northgate("1", "1 of 2", [headings, opening, shop, foot]),
+    northgate("1", "2 of 2", [headings, top, lettings, pay, closing]),
+  ])
+
+  if amount != "90.00" {
+    expect contents == ["totals_differ"]
+    return
+  }
+
+  below = 7 + pieces.size
+  expect contents
+    == ["SHOP RIVERSIDE LETTINGS -10.00 at 1:8 2:{below}", "PAY 50.00 at 2:{below + 1}"]
+}
+
+test "a description that only ends or starts like such a wording is kept" {
+  (first, second) = each(
+    ("GOODS CARRIED", "FORWARD"),
+    ("GOODS CARRIED", "FORWARD FREIGHT"),
+    ("TRANSFER OF", "BALANCE"),
+  )
+
+  rows = [headings, opening, shop.replace("SHOP".pad_end(first.size), first), "        {second}"]
+  expect contents_of([
+    northgate("1", "1 of 2", [rows.join("\n")[..], carried]),
+    northgate("1", "2 of 2", second_half),
+  ]) == ["{first} {second} -10.00 at 1:8 1:9", "PAY 50.00 at 2:8"]
+}
+
+test "a wording that wraps is a note if it has other words and no amount" {
+  rows = [headings, opening, shop, "        BALANCE", "        FORWARD CONTRACT", pay, closing]
+  expect contents_of([northgate("1", "1 of 1", rows)])
+    == ["SHOP -10.00 at 1:8", "PAY 50.00 at 1:11", "note BALANCE FORWARD CONTRACT at 1:9 1:10"]
+}
