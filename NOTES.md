@@ -48,6 +48,7 @@
 - An entry with no date has the date above it, even that of a balance on its page. The period's first day beside such a balance is passed over, and its last day makes a reject, unless the entries have reached it. A second date or a reference before the description stays in the description.
 - A number that's one blank after a day and a month is their year, unless the page's heading or its other entries show that descriptions start there.
 - Text between two amounts goes with the one above, unless the statement shows that its descriptions lead down to their amounts. If it shows both, it's a reject unless the labels say which.
+- A carried-forward wording that wraps is one line, with its amount on either half or under them. The first line has no other cell of text, the second starts under it and has no date, and only one has amounts. `BALANCE` alone counts as a first half. After any other word, as in `AMOUNT CARRIED`, it needs an amount, no date, and no word after the wording.
 - A line of a table that has a carried-forward label and then other words, but no amount, is a note, as `BF GOODRICH` is.
 - Text that starts where descriptions do, and touches an entry, is part of it. If it stands apart it's a note, and other text is stripped.
 - On a later page with no column headings and no brought-forward line, text needs a blank line between it and the page's heading, which runs down to the last line that gives an account, a customer, a period or a page number. If the page has no entries, text directly above its closing balance, carried-forward line or page total, starting in that label's column, is the next part of the description. A total or a subtotal may come between them. Text that stands alone above the page's first entry, and starts where descriptions do, is a note.

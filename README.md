@@ -36,7 +36,7 @@ Each line of the labels file is `NAME: WORDS`, as in [examples/labels.txt](examp
 | `customer` | before anything else on every page that tells customers apart, such as a sort code. |
 | `last page` | only on a statement's last page. It's needed if pages don't say "of 3". The words only count if nothing but a date, a number, an amount or punctuation follows them before a gap or the line's end. So `End of statement period` doesn't count, but `End of statement  period` does, and `End of statement. Thank you` needs a label of its whole wording. |
 | `opening`, `closing` | before those balances |
-| `carried` | on carried-forward lines. "Carried forward", "brought forward" and the like are always known. |
+| `carried` | on carried-forward lines. "Carried forward", "brought forward" and the like are always known. A wording may wrap onto the next line, so a description's last line is lost if it's just `BALANCE` and is straight above `Carried forward`. |
 | `debit total`, `credit total` | before the whole statement's totals |
 | `total`, `page total`, `subtotal` | on rows that add up the columns since the statement's start, the page's start, or the last subtotal |
 | `date column`, `description column`, `debit column`, `credit column`, `amount column`, `balance column` | over those columns, if there are headings |

@@ -232,11 +232,12 @@ pub fn Geometry.fills_column(self, body: [Word], at: Size) -> Bool {
 
   money = @headings.filter(heading => heading.is_money())
   if @is_on_edge(word) or money.any(heading => heading.span.overlaps(word.span)) { return true }
-  if body[at..].any(is_text) { return false }
+  if body[at..].any(later => later.is_text()) { return false }
   if money.first() is some(first) { return word.span.start > first.span.start }
 
   // With no heading, nothing else may show where a column is that has only dashes.
-  text_end = body[..at].last_where(is_text)?.span.end else @margins.min() else 0
+  text_end =
+    body[..at].last_where(earlier => earlier.is_text())?.span.end else @margins.min() else 0
   word.span.start - text_end > max_dash_gap
 }
 
@@ -255,17 +256,15 @@ fn stands_apart(body: [Word], at: Size) -> Bool {
 
 fn shares_text(body: [Word], at: Size) -> Bool {
   start = body[..at + 1].find_last_where(word => word.starts_cell) else 0
-  body[start..words.cell_end(body, at)].any(is_text)
+  body[start..words.cell_end(body, at)].any(word => word.is_text())
 }
-
-fn is_text(word: Word) -> Bool { word.figure is none and not word.is_ornament() }
 
 // Returns the column of each cell that holds text.
 pub fn text_starts(body: [Word]) -> List<Int> {
   var starts = List<Int>(), at = 0
   while at < body.size {
     end = words.cell_end(body, at)
-    if body[at..end].any(is_text) { starts.push(body[at].span.start) }
+    if body[at..end].any(word => word.is_text()) { starts.push(body[at].span.start) }
 
     at = end
   }

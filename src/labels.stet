@@ -112,6 +112,14 @@ fn parse_label(index: Int, name: Str, value: Str) -> Label {
 
 pub fn Labels.has(self, kind: Kind) -> Bool { @longest_first.any(label => label.kind == kind) }
 
+// Returns false if no carried-forward wording has the one word straight before the other. Any of
+// them may start with "Balance".
+pub fn Labels.could_wrap(self, first: Word, second: Word) -> Bool {
+  pair = first.key + second.key
+  first.key == "balance"
+    or @longest_first.any(label => label.kind is :carried and label.key.contains(pair))
+}
+
 // Returns every label on the line, from the left. Of those that start at one word, the longest is
 // first. Case, punctuation and single blanks don't count, and a label stays inside one cell.
 pub fn Labels.find_all(self, line: [Word]) -> List<Found> {

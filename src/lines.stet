@@ -2,13 +2,15 @@
 import ./dates { PrintedDate }
 import ./labels { Found, Kind, Labels }
 import ./words { Span, Word }
+import ./wraps
 
 pub data Line {
   number: Int,  // Its position on the page, from 1.
   words: List<Word>,
   found: List<Found>,
   date: PrintedDate?,
-  date_size: Size,  // How many words the date takes.
+  date_size: Size,             // How many words the date takes.
+  wraps_onto: List<Int> = [],  // The lines below it that its carried-forward wording takes.
 }
 
 // Leaves out rules such as "-----", which neither join nor separate the lines around them.
@@ -18,13 +20,20 @@ pub fn read_all(texts: [Text], labels: Labels) -> List<Line> {
     line = words.split(text, labels.notation, labels.total_keys)
     if not line.is_empty() and line.all(word => word.is_ornament()) { continue }
     leading = dates.leading_date(line, labels.order)
-    lines.push(Line {
+    var next = Line {
       number: index + 1,
       found: labels.find_all(line),
       words: line,
       date: leading.map(((date, _)) => date),
       date_size: leading.map(((_, size)) => size) else 0,
-    })
+    }
+
+    while lines.last() is some(above) and wraps.joined(above, next, labels) is some(whole) {
+      next = whole
+      _ = lines.pop()
+    }
+
+    lines.push(next)
   }
 
   drop_false_years(edit lines, labels)

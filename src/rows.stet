@@ -19,6 +19,7 @@ pub type RowKind = item | carried | balance | total | page_total | subtotal
 
 pub data Row {
   line: Int,
+  wraps_onto: List<Int> = [],
   kind: RowKind,
   date: PrintedDate?,
   words: List<Word>,            // Only the amounts that stand in a column have a figure.
@@ -309,6 +310,7 @@ fn item_row(line: Line, shape: Geometry, touches: Bool) -> Row {
   body = shape.body(line)
   var row = Row {
     line: line.number,
+    wraps_onto: line.wraps_onto,
     kind: :item,
     date: date_of(line, shape),
     words: copy body,

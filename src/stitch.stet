@@ -87,7 +87,10 @@ fn loose_notes(body: Body) -> List<Note> {
       note.text.add(" {text}")
       note.lines.push(place)
     } else {
-      notes.push(Note { text, lines: [place] })
+      notes.push(Note {
+        text,
+        lines: [place] + row.wraps_onto.map(line => Place { ..place, line }),
+      })
     }
   }
 

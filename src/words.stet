@@ -30,6 +30,8 @@ pub fn Word.has_letter(self) -> Bool { not figures.is_digits(@key) }
 // Returns true for a word that's all punctuation, such as a rule or the side of a box.
 pub fn Word.is_ornament(self) -> Bool { @key.is_empty() }
 
+pub fn Word.is_text(self) -> Bool { @figure is none and not @is_ornament() }
+
 // The column where an amount's digits end. It's what amounts line up on, whatever their marks.
 pub fn Word.edge(self) -> Int {
   last_digit = @text.bytes.find_last_where(byte => byte.is_digit()) else return @span.end
