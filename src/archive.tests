@@ -1406,3 +1406,9 @@ test "a wording that wraps is a note if it has other words and no amount" {
   expect contents_of([northgate("1", "1 of 1", rows)])
     == ["SHOP -10.00 at 1:8", "PAY 50.00 at 1:11", "note BALANCE FORWARD CONTRACT at 1:9 1:10"]
 }
+
+test "a carried-forward label with no amount is a note, even if a month follows it" {
+  rows = [headings, opening, shop, pay, "        CARRIED FORWARD FROM DEC", closing]
+  expect contents_of([northgate("1", "1 of 1", rows)])
+    == ["SHOP -10.00 at 1:8", "PAY 50.00 at 1:9", "note CARRIED FORWARD FROM DEC at 1:10"]
+}
