@@ -1412,3 +1412,26 @@ test "a carried-forward label with no amount is a note, even if a month follows 
   expect contents_of([northgate("1", "1 of 1", rows)])
     == ["SHOP -10.00 at 1:8", "PAY 50.00 at 1:9", "note CARRIED FORWARD FROM DEC at 1:10"]
 }
+
+// The entries below it have no dates and cancel out, so no total could show that they were lost.
+test "a carried-forward label with any words and no amount is a note, and the table goes on" {
+  label = each("CARRIED FORWARD", "Balance b/f", "BF")
+  rest =
+    each(" FROM DEC", " to page 2", " 1998", " 31 Dec", " - THE MILL", " GOODRICH", "  FROM DEC")
+  rows = [headings, opening, shop, "        {label}{rest}", gas, refund, closing_90]
+  note = "{label}{rest}".words().list().join(" ")
+  expect contents_of([northgate("1", "1 of 1", rows.map(row => row[..]))])
+    == ["SHOP -10.00 at 1:8", "GAS -5.00 at 1:10", "REFUND 5.00 at 1:11", "note {note} at 1:9"]
+}
+
+test "such a line still dates the entries below it" {
+  pages =
+    after_dated_balance("20 Jan", "        Brought forward {each("from page 1", "at 20 Jan")}")
+  expect dates_of(pages)[1..] == ["1999-01-04", "1999-01-20"]
+}
+
+test "a carried-forward label with only punctuation or another label after it is no note" {
+  line = "        Carried forward{each("", ":", " ***", "    -", "    Continued overleaf")}"
+  expect contents_of([northgate("1", "1 of 1", [headings, opening, shop, line[..], closing_90])])
+    == ["SHOP -10.00 at 1:8"]
+}
