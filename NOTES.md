@@ -49,7 +49,7 @@
 - A number that's one blank after a day and a month is their year, unless the page's heading or its other entries show that descriptions start there.
 - Text between two amounts goes with the one above, unless the statement shows that its descriptions lead down to their amounts. If it shows both, it's a reject unless the labels say which.
 - A carried-forward wording that wraps is one line, with its amount on either half or under them. The first line has no other cell of text, the second starts under it and has no date, and only one has amounts. `BALANCE` alone counts as a first half. After any other word, as in `AMOUNT CARRIED`, it needs an amount, no date, and no word after the wording.
-- A line of a table that has a carried-forward label and then other words, but no amount, is a note, as `BF GOODRICH` is.
+- A line of a table that has a carried-forward label and then other words, but no amount, is a note, as `BF GOODRICH` and `CARRIED FORWARD FROM DEC` are. Another label in a cell of its own doesn't count as words.
 - Text that starts where descriptions do, and touches an entry, is part of it. If it stands apart it's a note, and other text is stripped.
 - On a later page with no column headings and no brought-forward line, text needs a blank line between it and the page's heading, which runs down to the last line that gives an account, a customer, a period or a page number. If the page has no entries, text directly above its closing balance, carried-forward line or page total, starting in that label's column, is the next part of the description. A total or a subtotal may come between them. Text that stands alone above the page's first entry, and starts where descriptions do, is a note.
 - Where the period allows several years, entries are taken to be in date order. A statement that prints no start reaches back one year from its date, unless its opening line, its first entry or a subtotal gives an earlier one.

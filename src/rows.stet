@@ -182,6 +182,7 @@ fn Contents.add_section(
         and marked.totals.all(total => total.could_be_text) {
       @loose_rows.push(item_row(line, shape, touches: false))
       if index < last_row {
+        rows.push(Row { line: line.number, kind: :carried, date: date_of(line, shape), words: [] })
         @outside.push(line)
         continue
       }
@@ -441,7 +442,7 @@ fn sum_row(row: Row, total: Printed, could_be_in_column: fn(Word) -> Bool) -> Ro
 }
 
 fn is_only_text(row: Row) -> Bool {
-  row.kind is :item and row.date is none and row.words.all(word => word.figure is none)
+  row.kind is :item | :carried and row.date is none and row.words.all(word => word.figure is none)
 }
 
 // Returns true if each of the total's amounts is the sum of those listed above it, or of them all.

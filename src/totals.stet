@@ -122,11 +122,15 @@ fn carried_at(line: Line, found: Found, below: read Line?, labels: Labels) -> Pr
 
   Printed {
     ..printed_with(amounts_at(rest[first..]), line, found, labels),
-    could_be_text: first == rest.size
-      and rest.first() is some(word)
-      and not word.starts_cell
-      and not is_filler(word),
+    could_be_text: first == rest.size and has_words_after(line, found),
   }
+}
+
+// Another label that starts a cell, such as a page's number, is no part of this one's phrase.
+fn has_words_after(line: Line, found: Found) -> Bool {
+  distance = line.words[found.end..].find_where(word => not word.is_ornament()) else return false
+  at = found.end + distance
+  line.cell_start(at) < found.end or not line.found.any(other => other.at == at)
 }
 
 fn leads_to_carried(before: [Word]) -> Bool {
