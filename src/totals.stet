@@ -301,6 +301,11 @@ fn printed_with(
   labels: Labels,
   next: read Line? = none,
 ) -> Printed {
+  claim result.kind == found.kind
+  claim if amounts.size > 0 and amounts[0].figure is not none {
+    result.figures.size > 0 and result.figures[0] == amounts[0]
+  }
+
   Printed {
     kind: found.kind,
     figures: amounts.filter(word => word.figure is not none),
