@@ -42,7 +42,7 @@
 - Blanks may group an amount's thousands, if it starts a line or follows a gap. A total such as `Closing balance 1 234.56`, with no gap before the 1, is `unreadable`, since that could belong to the words before it.
 - A dash that stands further off isn't read as a minus. If one is beside a balance, the statement is a reject, unless entries whose signs are printed change that balance. Two dashes together only fill empty columns.
 - A heading is clear if it's squarely over one column of the entries' amounts, and over no other. A heading of debits or credits is also clear for a plain amount that ends just where it does. A page's columns are never taken from another page's.
-- An amount of a sum in a table is in a column if it's squarely under that column's entries or its clear heading. Any other may be that sum's debits, credits, net or balance. If a balance's row has several amounts and none is in a column, they're its debits, its credits and its balance, in that order.
+- An amount of a sum in a table is in a column if it's squarely under that column's entries or its clear heading. If the row's amounts aren't each in a column of their own, only a heading of debits, credits or balances counts. Any other amount may be that sum's debits, credits, net or balance. If a balance's row has several amounts and none is in a column, they're its debits, its credits and its balance, in that order.
 - Dashes that stand apart from any text, in or among the columns of amounts, are left out of descriptions and notes. With no headings, so are any that are more than four blanks after a line's last word.
 - Unsigned amounts in one column are settled one by one only if there are at most 10 between two printed figures. A statement with more than 4,096 readings open at once is a reject. Beyond these, a match could be chance.
 - An entry with no date has the date above it, even that of a balance on its page. The period's first day beside such a balance is passed over, and its last day makes a reject, unless the entries have reached it. A second date or a reference before the description stays in the description.

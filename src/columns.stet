@@ -100,6 +100,7 @@ fn columns_of(headings: [Heading], rows: [Row]) -> List<Column> {
 
   for word in joining {
     if column_of(word, columns) is some(at) and word.figure is some(figure) {
+      columns[at].edges.push_unique(word.edge())
       columns[at].marks.push_unique(figure.mark)
     }
   }
@@ -324,17 +325,21 @@ fn unmarked_side(column_marks: [Mark]) -> Side {
 
 // Reads a row that isn't an item, given the role of each column that has one.
 fn read_totals(row: Row, columns: [Column], role_at: fn(Size) -> Role?) -> Meaning? {
+  // If the row is out of line, its amounts may be in columns by chance, so only headings count.
+  filled = Set.of(row.words.filter_map(word => column_of(word, columns))).size
+  is_in_line = filled == row.words.size
   var meaning = Meaning { open: row.open }
   for word in row.words {
     figure = word.figure else continue
-    if column_of(word, columns) is some(at) and role_at(at) is some(role) {
+    if column_of(word, columns) is some(at)
+        and (if is_in_line { role_at(at) } else { columns[at].sure_role() }) is some(role) {
       meaning.stated.push(try total_of(figure, role, side_of(figure.mark, role, columns[at].marks)))
     } else {
       meaning.open.push(OpenAmount { figure })
     }
   }
 
-  if not is_balance(row) or not meaning.stated.is_empty() { return meaning }
+  if not is_balance(row) or filled > 0 { return meaning }
 
   // With none of its amounts in a column, a balance's row has them in the usual order.
   order: [Measure] = [:debits, :credits, :balance]

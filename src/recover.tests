@@ -402,3 +402,9 @@ test "each amount belongs to the nearest sum before it" {
 test "an amount that can't be read isn't passed over for having words before it" {
   expect outcome_of(each(sum_places).replace("?", "Totals  GBP 1.O0")).ends_with("can't be read")
 }
+
+test "a sum that's out of line isn't held to a column that has no heading" {
+  rows = "Opening balance  10.00\n\n02 Jan  SHOP     1.00     9.00\n03 Jan  PAY      5.00    14.00"
+  line = "Totals{" ".repeat(each(2..11))}1.0?{" ".repeat(each(2..9))}5.0?"
+  expect_checked("{rows}\n{line}\nClosing balance  14.00")
+}
