@@ -1,20 +1,17 @@
 # Notes
 
 ## Open questions
-- Should a total on an `ignore` line be checked? It isn't, so `Continued overleaf   Page total 11.00` passes though it's wrong, against rule 8. But `ignore` is the only way to pass over an unrelated figure that has a total's label.
-- Does the archive have account numbers that README.md's rule cuts short, such as `20-45-67    1002 3456`, or masks that it doesn't know, such as `x3456`? Without a `customer`, two customers' pages can then be joined, against rule 3.
-- Can an entry be dated after its statement's date? If no start is printed, `01 Feb` on a statement of 31 Jan 1999 is taken for 1 Feb 1998, unless the order of the other entries rules that out.
-- What does a `total`, `subtotal` or `page total` row add up if it's above a page's first entry and under no column headings? It could be a summary of the entries below it. It has to be right one way or the other, as the rule below says, so an unrelated figure with such a label makes a reject.
+There are none.
 
 ## Rules that must always hold
 1. A statement is accepted only when its entries reproduce its printed totals to the cent.
 2. A carried-forward line never becomes an entry.
-3. A page is never attached to another customer's statement.
+3. A page is never attached to another customer's statement. README.md says how far accounts, masks and customers can be told apart.
 4. A missing page always makes the statement a reject.
 5. An unclear column or a missing year is never guessed. If the print allows two answers, the statement is a reject.
 6. No page vanishes. Each one that isn't blank is in one record, in one reject, or listed as skipped.
 7. Pages whose account numbers or customers differ in any piece are never put together, or called duplicates. README.md says what their pieces are.
-8. A statement that disagrees with a labelled total is never accepted.
+8. A statement that disagrees with a labelled total is never accepted. That covers each opening, closing and carried-forward balance, each total of debits or credits, and each amount of a `total`, `page total` or `subtotal`. It leaves out totals on an `ignore` line, labels among column headings, further amounts beside a balance or a total of debits or credits, amounts after other words if a sum's label has no gap after it, and a sum below a `table end` that adds up what's listed there.
 9. A clear heading is never overruled.
 
 ## Other rules
@@ -31,7 +28,7 @@
 - A page that breaks off below its column headings or among its entries is a reject if the next sheet has no account, and has either the same page number, or no page number but entries or totals. Any amount in one of that page's columns counts as an entry.
 - A statement needs a period with a year, an opening balance and a closing balance. A balance that's brought forward before any entry can open it. A carried-forward line only closes it if its words are a `closing` label too.
 - A debit and a credit of the whole balance, on the two sides of a page break with no known carried-forward line, are taken for one in unknown words, and make a reject.
-- A sum above a table has to be right either where it stands, or as a summary of what follows: a `total` for the statement or up to that page's end, a `page total` for that page, and a `subtotal` up to the next one. Its debits and credits may be in either order, a lone amount may be either of those, the net or the balance, and it doesn't help to settle columns or years. With no amount, it's just a title.
+- A sum above a table has to be right either where it stands, or as a summary of what follows: a `total` for the statement or up to that page's end, a `page total` for that page, and a `subtotal` up to the next one. Its debits and credits may be in either order. A lone amount, or one after other words, may be either of those, the net or the balance. It doesn't help to settle columns or years. With no amount, it's just a title.
 - A sum on a `table end` line or below it is checked too, unless its amounts add up the other amounts that are listed there, such as upcoming payments. One that's all zeros is always taken for the statement's.
 - A line's second carried-forward amount, or one beside an opening or closing balance outside a table, has to be the balance there, or at the start or end of its page or statement.
 - An amount on the next line is only a sum's or a carried-forward label's if it stands under that label with no text beside it, or if the two lines have nothing else. A bare number between a sum's amounts is a count, and isn't checked.

@@ -58,7 +58,18 @@ A `customer` takes each further piece of its line that's up to eight blanks on. 
 **Customers that differ only beyond that are taken for one.** That goes for a piece that's nine blanks away, and for one that only looks like a label or a date: `MR  PAGE` is read as `MR`, and so is `MR  B F SMITH` if `B/F` is a label. Unrelated text that fits the rule is taken as part of the customer, so it has to be the same on every page. A heading beside the label, as in `Name   Branch`, is itself read as the customer unless it's a label too.
 
 ## Totals
-Where a `total`, `page total` or `subtotal` label has a gap after it, each later amount on its line is checked, whatever words come before it. Unless a column or a label says which it is, it may be that sum's debits, credits, net or balance. So `Totals  Debits 50.00  Credits 10.00` passes with its amounts the wrong way round, unless those words are column labels. An unrelated figure on such a line makes a reject, and so does an entry such as `TOTALS  FUEL STOP`.
+Where a `total`, `page total` or `subtotal` label has a gap after it, each later amount on its line is checked, whatever words come before it. Unless a column or a label says which it is, it may be that sum's debits, credits, net or balance. So `Totals  Debits 50.00  Credits 10.00` passes with its amounts the wrong way round, unless those words are column labels. An unrelated figure on such a line makes a reject, and so does an entry such as `TOTALS  FUEL STOP`. So does a sum that's out of line, if one of its amounts lands under the wrong heading.
+
+A sum above a table could be about the entries before it or a summary of those below it, so it passes if it's right either way. An unrelated figure with such a label makes a reject.
+
+**These can be wrong unnoticed:**
+- A total on an `ignore` line, as in `Continued overleaf   Page total 11.00`. That's how to pass over an unrelated figure that has a total's label.
+- A further amount beside a total of debits or credits, such as the second in `Total paid out  10.00  51.00`, or beside a balance that isn't a row of a table.
+- An amount under a total's label that's among column headings, as in `Date   Total paid out`.
+- An amount after other words, if the sum's label has no gap after it, such as the second in `Totals 10.00  Credits 51.00`.
+
+## Years
+A statement that prints no start reaches back one year from its date. **So an entry that's dated after its statement gets the year before:** `01 Feb` on a statement of 31 Jan 1999 is recorded as 1 Feb 1998, unless the order of the other entries rules that out.
 
 ## Overdrafts
 An opening or closing balance is `unreadable` if an unknown word is one blank after it, as in `100.00 owing`. A known mark such as `DR` is allowed there. So is another label, three capitals, which are taken for a currency, and a date, with or without `at`, `on`, `as at` or `as of`.
@@ -74,7 +85,7 @@ Every statement goes through one last check, at run time, before its record is m
 - No line that was recognized as a carried-forward line is part of an entry.
 - Its pages are numbered from 1 with no gap, they match any printed page count, and either such a count or the last page's words show that there are no more.
 
-The second of those leaves out sums below a `table end` line, and any further amounts beside a balance or a total of debits or credits. No total is looked for on an `ignore` line or among column headings, such as `Date   Total paid out`.
+The second of those leaves out sums below a `table end` line, and the amounts that are listed under Totals above.
 
 These are proved too:
 - A total's label that starts a line or follows a gap, with an amount straight after it, is always recognized, unless its line has a count of items or the label is part of another total's.
@@ -84,14 +95,14 @@ These are proved too:
 - A statement that passes is accepted, unless one was already accepted for the same account, customer and last day.
 
 ## What's only tested
-Reading the print is only tested: cutting files into sheets, and finding words, amounts, labels, accounts with their pieces and masks, customers, periods, page numbers, columns, running balances, dates and descriptions. So is recognizing a total that has a date, a count or other words after its label, or its amount below it.
+Reading the print is only tested: cutting files into sheets, and finding words, amounts, labels, accounts with their pieces and masks, customers, periods, page numbers, columns, running balances, dates and descriptions. So is recognizing a total that has a date, a count or other words after its label, or its amount below it, a sum's later amounts, a carried-forward wording that wraps, an unknown word after a balance, the last page's words and a torn page.
 
-So are placing a page that prints no period, settling columns and years without a guess, accepting good statements, and writing the outcomes to the files.
+So are placing a page that prints no period, holding entries to clear headings, settling columns and years without a guess, accepting good statements, and writing the outcomes to the files.
 
-The tests include a pretend bank that prints random statements in changing layouts and wordings, with subtotals, summaries, masked accounts, and periods of a month or of years. They lose, mix and damage its pages, put each figure a cent out, and plant wrong totals anywhere on a page. Signs and years are also compared with trying every choice. Other tests vary how periods, masks, overdrafts and thousands are spaced, and put text that looks like a label among the entries.
+The tests include a pretend bank that prints random statements in changing layouts and wordings, with subtotals, summaries, masked accounts, and periods of a month or of years. They lose, mix and damage its pages, put each figure a cent out, and plant wrong totals anywhere on a page. Signs and years are also compared with trying every choice. Other tests vary how periods, masks, customers, overdrafts and thousands are spaced, move totals out of line, and put dashes and text that looks like a label among the entries.
 
 A stray form feed is only noticed if the page breaks off below its column headings or among its entries. One that's above them, or below a carried-forward or closing line, leaves what looks like a whole page, so entries after it are lost if they cancel out.
 
-Totals can't vouch for a date or a description. Nor can they notice two errors that cancel out, such as a damaged amount and an `inferred` sign, or an unknown mark on both the opening and the closing balance.
+Totals can't vouch for a date or a description. Nor can they notice two errors that cancel out, such as a damaged amount and an `inferred` sign, or a mark that's passed over on both the opening and the closing balance.
 
 It reads about 20 MB a second. It keeps only unfinished statements in memory, along with a small key for each accepted one.
