@@ -18,6 +18,9 @@ pub spec fn is_within(date: Date, period: Period) -> Bool {
 // A period's two-digit year is in the century that starts here.
 const first_short_year = 1950
 
+// The most words in a date.
+pub const max_words = 3
+
 const month_names: List<Text> = [
   "january", "february", "march", "april", "may", "june",
   "july", "august", "september", "october", "november", "december",
@@ -59,7 +62,7 @@ pub fn leading_date(line: [Word], order: Order) -> (PrintedDate, Size)? {
   is_padded =
     line.get(1) is some(day) and day.text.size <= 2 and day.span.start - first.span.end == 2
   cell_size = words.cell_end(line, if is_padded and not first.has_digit() { 1 } else { 0 })
-  for size in reverse 1..min(cell_size, 3) + 1 {
+  for size in reverse 1..min(cell_size, max_words) + 1 {
     if line[size - 1].is_ornament() { continue }
     if parse_date(words.text_of(line[..size]), order) is some(date) { return (date, size) }
   }
@@ -71,7 +74,7 @@ pub fn leading_date(line: [Word], order: Order) -> (PrintedDate, Size)? {
 pub fn date_word_count(line: [Word], order: Order) -> Size? {
   if line.is_empty() { return none }
   if leading_date(line, order) is some((_, size)) { return size }
-  for size in reverse 1..min(words.cell_end(line, 0), 3) + 1 {
+  for size in reverse 1..min(words.cell_end(line, 0), max_words) + 1 {
     text = words.text_of(line[..size]).trim_chars(ascii_set("()[]:*"))
     is_month = size == 2 and whole_month_or_year(text) is not none
     if is_month or parse_date(text, order) is not none { return size }

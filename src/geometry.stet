@@ -223,22 +223,32 @@ pub fn Geometry.is_column_amount(self, body: [Word], at: Size) -> Bool {
   stands_apart(body, at) or (body[at].figure is not none and @is_on_edge(body[at]))
 }
 
-// Returns true if the word at `at` is dashes that fill an empty column of amounts.
-pub fn Geometry.fills_column(self, body: [Word], at: Size) -> Bool {
-  word = body[at]
-  if not word.is_ornament() or not figures.is_dashes(word.text) or shares_text(body, at) {
-    return false
+// Leaves out the dashes that fill an empty column of amounts.
+pub fn Geometry.without_fillers(self, take body: List<Word>) -> List<Word> {
+  if not body.any(is_dashes) { return body }
+  text_end = body.last_where(word => word.is_text())?.span.end else @margins.min() else 0
+  var kept = List<Word>(), at = 0
+  while at < body.size {
+    cell = body[at..words.cell_end(body, at)]
+    has_text = cell.any(word => word.is_text())
+    kept.append(
+      cell.filter(word => has_text or not (is_dashes(word) and @is_among_amounts(word, text_end)))
+    )
+    at += cell.size
   }
 
+  kept
+}
+
+fn is_dashes(word: Word) -> Bool { word.is_ornament() and figures.is_dashes(word.text) }
+
+fn Geometry.is_among_amounts(self, word: Word, text_end: Int) -> Bool {
   money = @headings.filter(heading => heading.is_money())
   if @is_on_edge(word) or money.any(heading => heading.span.overlaps(word.span)) { return true }
-  if body[at..].any(later => later.is_text()) { return false }
-  if money.first() is some(first) { return word.span.start > first.span.start }
 
   // With no heading, nothing else may show where a column is that has only dashes.
-  text_end =
-    body[..at].last_where(earlier => earlier.is_text())?.span.end else @margins.min() else 0
-  word.span.start - text_end > max_dash_gap
+  first = money.first() else return word.span.start - text_end > max_dash_gap
+  word.span.start > max(first.span.start, text_end)
 }
 
 pub fn has_amount(body: [Word]) -> Bool {
@@ -251,12 +261,9 @@ pub fn has_amount(body: [Word]) -> Bool {
 
 // Returns true for an amount that shares its cell with no text.
 fn stands_apart(body: [Word], at: Size) -> Bool {
-  body[at].figure is not none and not shares_text(body, at)
-}
-
-fn shares_text(body: [Word], at: Size) -> Bool {
+  if body[at].figure is none { return false }
   start = body[..at + 1].find_last_where(word => word.starts_cell) else 0
-  body[start..words.cell_end(body, at)].any(word => word.is_text())
+  not body[start..words.cell_end(body, at)].any(word => word.is_text())
 }
 
 // Returns the column of each cell that holds text.

@@ -99,7 +99,7 @@ pub fn says_last(line: Line, labels: Labels) -> Bool {
 fn is_wordless(cell: [Word], labels: Labels) -> Bool {
   var dated_until = 0
   for at, word in cell {
-    if dates.date_word_count(cell[at..], labels.order) is some(count) {
+    if dates.date_word_count(cell[at..].first_items(dates.max_words), labels.order) is some(count) {
       dated_until = max(dated_until, at + count)
     }
 

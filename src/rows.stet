@@ -318,11 +318,11 @@ fn item_row(line: Line, shape: Geometry, touches: Bool) -> Row {
     touches,
   }
 
-  for at in reverse 0..body.size {
+  for at in 0..body.size {
     if not shape.is_column_amount(body, at) { row.words[at].figure = none }
-    if shape.fills_column(body, at) { _ = row.words.remove(at) }
   }
 
+  row.words = shape.without_fillers(take row.words)
   row
 }
 

@@ -58,3 +58,14 @@ print_archive 1000 3 | tr -d '\f' > unpaged.prn
 awk '{ printf "%-80s", $0 }' unpaged.prn > records.prn
 tr -s ' \n' ' ' < unpaged.prn > squeezed.prn
 for name in unpaged records squeezed; do check_refused $name; done
+
+# A line that's nearly as long as one may be is read quickly, even if it's all one cell.
+awk 'BEGIN {
+  print "Account 1   Page 1 of 1   Period January 1999\nOpening balance  1.00"
+  printf "02 Jan  SHOP   1.00+  "
+  for (at = 0; at < 45000; at++) printf "- "
+  printf "\nClosing balance  2.00\nEnd of statement"
+  for (at = 0; at < 45000; at++) printf " 1"
+}' > wide.prn
+echo 'last page: End of statement' >> labels
+check "$(timeout 10 "$PROGRAM" --labels labels --out wide wide.prn)" "1 accepted, 0 rejected, 0 skipped"
