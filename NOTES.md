@@ -13,6 +13,10 @@ There are none.
 7. Pages whose account numbers or customers differ in any piece are never put together, or called duplicates. README.md says what their pieces are.
 8. A statement that disagrees with a labelled total is never accepted. That covers each opening, closing and carried-forward balance, each total of debits or credits, and each amount of a `total`, `page total` or `subtotal`. It leaves out totals on an `ignore` line, labels among column headings, further amounts beside a balance or a total of debits or credits, amounts after other words if a sum's label has no gap after it, and a sum below a `table end` that adds up what's listed there.
 9. A clear heading is never overruled.
+10. A history is whole only if each record follows on from the one before, in its dates and to the cent, and each of its rejected statements has a record.
+11. Statements of different accounts or customers are never in one history.
+12. A statement that a named earlier folder holds is never recorded again.
+13. An earlier folder never changes.
 
 ## Other rules
 - A page that lacks its account or its page number, counting from 1 in each statement, is never attached by its position, so its statement is a reject.
@@ -20,7 +24,7 @@ There are none.
 - A page that doesn't print its period is attached only if it comes straight after the statement's previous page. Only a sheet with no account and no page number, such as a banner, may come between them. If two of one customer's statements are side by side, and the end of the first and the start of the second are both lost, only their balances and dates can then show it.
 - An entry that's dated outside its statement's period makes it a reject.
 - A balance is the customer's money, which credits raise. Entries run oldest first, with their dates in the first column. So credit card and loan statements aren't supported.
-- Of two statements for one account and closing date, the first that passes is kept. A later one is rejected as a duplicate, even if it differs.
+- Of two statements for one account, customer and closing date, the first that passes is kept, and the records of earlier folders come first, in the order that they're named. A later one is rejected as a duplicate, even if it differs. One that doesn't pass keeps its own reason.
 - A statement's pages have to come in order, though they may run on into the next file, or be mixed with other customers' pages. A spare copy of the first or last page is rejected alone, and the statement is accepted. Any other page that's printed twice makes its statement a reject.
 - Account numbers are compared as they're printed. A leader of dots isn't part of one, even where it masks it: ....3456 is recorded as 3456.
 - A mask may be one blank after its digits, as in 1002 ••••, and dots may follow a sort code, as in 20-45-67 ...3456. A single mark that stands apart, as in "Account # 1234", isn't a mask, unless it's a star before the number, or a bullet before at most four digits. Nor is a frame around the line.
@@ -55,3 +59,9 @@ There are none.
 - A sheet with a line of more than 100,000 bytes is an `unplaced_page`, since its file has probably lost its line ends.
 - A page that prints two different periods, or no period and two different statement dates, is an `unplaced_page`.
 - A period's two-digit year is from 1950 to 2049.
+- An earlier folder's line is damaged if it isn't a record or a reject as this program writes them. That includes a blank line, an unknown field, a period that ends before it starts, and a record whose entries don't lead from its opening balance to its closing one. Rejects are checked even without `--history`.
+- A run is refused if its output would be in an earlier folder, at any depth.
+- Each record in a history is compared with the one before, in order of their last days, unless a `rejected` break is between them. A pair has at most one break: `overlap`, or else `gap`, or else `balance`.
+- A reject is matched with a record by its account, customer and last day alone. So a duplicate makes a `rejected` break if the folder with its record isn't named.
+- Histories are sorted by the characters of the account and the customer, so account 10 comes before account 9.
+- A run without `--history` leaves any history.jsonl in its folder alone, even one from a run that didn't finish.
