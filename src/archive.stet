@@ -5,7 +5,7 @@ import ./header { Owner }
 import ./labels { Labels }
 import ./pages { Page }
 import ./printer { Sheet, Source }
-import ./problems { Problem }
+import ./problems { Origin, Problem }
 import ./records { PageReference, Record, Reject }
 import ./recover
 
@@ -15,7 +15,7 @@ pub type Archive {
   labels: Labels,
   latest: Page? = none,  // It waits here until the next sheet shows whether it was torn.
   sorter: Sorter = Sorter.new(),
-  accepted: Map<(Owner, Int), Source> = Map(),  // It's keyed by the period's last day.
+  accepted: Map<(Owner, Int), Origin> = Map(),  // It's keyed by the period's last day.
 }
 
 // How many times its record, its reject or its line in skipped.jsonl names this sheet.
@@ -36,6 +36,12 @@ pub fn Archive.new(take labels: Labels) -> Archive {
   claim every source: Source { result.times_held(source) == 0 }
 
   Archive { labels }
+}
+
+// Counts an earlier run's record as already accepted.
+pub fn Archive.recall(edit self, record: Record, folder: Str) {
+  key = key_of(record.owner(), record.period)
+  if not @accepted.has(key) { @accepted[key] = :earlier_run(folder) }
 }
 
 // Returns the outcomes that this sheet settles, which may be those of earlier sheets.
@@ -133,7 +139,7 @@ fn Archive.outcome_of(edit self, bundle: Bundle) -> Outcome {
 
   key = key_of(bundle.owner, record.period)
   if @accepted.get(key) is some(first) { return rejected(bundle, :duplicate(first)) }
-  @accepted[key] = bundle.pages[0].sheet.source
+  @accepted[key] = :this_run(bundle.pages[0].sheet.source)
   :accepted(record)
 }
 

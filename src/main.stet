@@ -4,7 +4,8 @@ import io
 import json
 import system
 import ./archive { Archive, Outcome }
-import ./labels { InvalidLabels, Labels }
+import ./earlier { Damage }
+import ./labels { InvalidLabels }
 import ./printer { Printer, Setup }
 
 // Recovers bank statements from archived print files.
@@ -13,6 +14,7 @@ data Options {
   out: cli.File,             // the folder for the records and the rejects
   asa: Bool,                 // each line starts with a carriage control character
   page_length: PageLength?,  // start a page after every N lines, as well as at each form feed
+  earlier: List<cli.File>,   // a finished run's folder, whose records count as already accepted
   files: Files,              // the print files, in the order that they were printed
 }
 
@@ -22,6 +24,7 @@ type Files = List<cli.File> where it.size > 0
 Options is cli.Cli {
   labels as "--labels FILE"
   out as "--out FOLDER"
+  earlier as "--earlier FOLDER"
   files as "FILE"
 }
 
@@ -35,8 +38,26 @@ const rejects_name = "rejects.jsonl"
 const reprints_name = "rejects.txt"
 const skipped_name = "skipped.jsonl"
 
-fn read_archive(options: Options, take known: Labels, handle: fn(Outcome) fails io.Error) {
-  var archive = Archive(known)
+fn each_earlier_line(file: Path, handle: fn([u8]) fails Damage) {
+  var number = 0
+  io.reader(file).each_line(line => {
+    number += 1
+    handle(line)
+  }) catch Damage(damage) {
+    fail Refusal { message: "{file}: line {number}: {damage.message}" }
+  }
+}
+
+// It needs no lock. The records are read first, and once they're there the rejects are final too.
+fn read_earlier(folder: Path, edit archive: Archive) {
+  each_earlier_line("{folder}/{records_name}", line => {
+    archive.recall(earlier.parse_record(line), "{folder}")
+  })
+
+  each_earlier_line("{folder}/{rejects_name}", line => { _ = earlier.parse_reject(line) })
+}
+
+fn read_archive(options: Options, edit archive: Archive, handle: fn(Outcome) fails io.Error) {
   setup = Setup { has_carriage_control: options.asa, page_length: options.page_length }
   for file in options.files {
     var printer = Printer("{file.path()}", setup)
@@ -55,13 +76,13 @@ fn read_archive(options: Options, take known: Labels, handle: fn(Outcome) fails 
 }
 
 // The records are saved last, so a folder that has them holds the whole of a finished run.
-fn write_outcomes(options: Options, take known: Labels, folder: Path) -> Counts {
+fn write_outcomes(options: Options, edit archive: Archive, folder: Path) -> Counts {
   var counts = Counts {}
   io.save_with("{folder}/{records_name}", add_record => {
     io.save_with("{folder}/{rejects_name}", add_reject => {
       io.save_with("{folder}/{reprints_name}", add_reprint => {
         io.save_with("{folder}/{skipped_name}", add_skipped => {
-          read_archive(options, known, outcome => match outcome {
+          read_archive(options, edit archive, outcome => match outcome {
             :accepted(record) => {
               add_record(json.encode(record) + "\n")
               counts.accepted += 1
@@ -105,11 +126,14 @@ fn run(options: Options) -> Counts {
     fail Refusal { message: "{options.labels.path()}: {invalid.message}" }
   }
 
+  var archive = Archive(known)
+  for finished in options.earlier { read_earlier(finished.path(), edit archive) }
+
   folder = options.out.path()
   io.make_private_folders(folder)
   _lock = io.lock("{folder}/")
   check_folder(options, folder)
-  write_outcomes(options, known, folder)
+  write_outcomes(options, edit archive, folder)
 }
 
 fn main() -> u8 {

@@ -142,3 +142,162 @@ test "each sheet of each file is written out once, and each rejected one is repr
     expect read_file("out/rejects.txt") == reprints.join("")
   })
 }
+
+const ticket_labels = """
+  dates: day first
+  account: Account number
+  customer: Name
+  period: Statement period
+  period: Statement date
+  page: Page
+  last page: End of statement
+  opening: Opening balance
+  closing: Closing balance
+  debit total: Total paid out
+  credit total: Total paid in
+  page total: Page total
+  subtotal: Subtotal
+  date column: Date
+  description column: Details
+  debit column: Paid out
+  credit column: Paid in
+  amount column: Amount
+  balance column: Balance
+
+  """
+
+const jan = "1 Jan 1999 to 31 Jan 1999"
+const feb = "1 Feb 1999 to 28 Feb 1999"
+const mar = "1 Mar 1999 to 31 Mar 1999"
+const pay = "31 Jan  PAY                                             40.00\n"
+
+// Prints a statement of one page.
+fn slip(
+  account: Str,
+  period: Str,
+  opening: Str,
+  entries: Str,
+  closing: Str,
+  name: Str = "",
+) -> Text {
+  holder = if name.is_empty() { "" } else { "Name  {name}" }
+  label = if period.contains(" to ") { "Statement period" } else { "Statement date" }
+  """
+    NORTHGATE BANK                                         Page 1 of 1
+
+    {holder.pad_end(30)}Account number  {account}
+    {label}  {period}
+
+    Date    Details                           Paid out    Paid in     Balance
+            Opening balance{opening.pad_start(50)}
+    {entries}        Closing balance{closing.pad_start(50)}
+
+    """
+}
+
+fn quiet(account: Str, period: Str, balance: Str, name: Str = "") -> Text {
+  slip(account, period, balance, "", balance, name)
+}
+
+fn paid_in_january(account: Str, closing: Str = "140.00") -> Text {
+  slip(account, jan, "100.00", pay, closing)
+}
+
+fn with_ticket_labels(scene: fn()) {
+  with_tool(() => {
+    write_file("labels", ticket_labels)
+    scene()
+  })
+}
+
+// Runs the tool on a new print file that has these pages.
+fn run_on(pages: [Text], folder: Str, options: Str = "") -> CommandResult {
+  write_file("{folder}.prn", pages.join("\u{C}"))
+  run_command("--labels labels --out {folder} {options} {folder}.prn")
+}
+
+fn reasons_in_out() -> List<Text> {
+  lines_in<Reject>("rejects.jsonl").map(reject => "{reject.reason}: {reject.message}")
+}
+
+test "an earlier folder's statement is a duplicate, and the first folder that has it is named"
+    with scenarios {
+  with_ticket_labels(() => {
+    _ = run_on([quiet("1", jan, "5.00"), quiet("1", feb, "5.00")], "first")
+    _ = run_on([quiet("1", feb, "5.00")], "second")
+    pages = [quiet("1", "31 Jan 1999", "6.00"), quiet("1", feb, "5.00"), quiet("1", mar, "5.00")]
+    expect run_on(pages, "out", "--earlier second --earlier first")
+      == CommandResult { exit_code: 1, stdout: "1 accepted, 2 rejected, 0 skipped\n" }
+    expect reasons_in_out() == [
+      "duplicate: this statement was already accepted in first",
+      "duplicate: this statement was already accepted in second",
+    ]
+    expect lines_in<Record>("statements.jsonl").map(record => "{record.period.end}")
+      == ["1999-03-31"]
+    expect read_file("out/rejects.txt") == pages[0] + "\u{C}" + pages[1] + "\u{C}"
+  })
+}
+
+test "another customer's record or an earlier reject doesn't make a duplicate" with scenarios {
+  with_ticket_labels(() => {
+    _ = run_on([quiet("1", jan, "5.00", "A LEE"), paid_in_january("2", "140.01")], "first")
+    pages = [
+      quiet("1", jan, "5.00"),
+      quiet("1", jan, "5.00", "B LEE"),
+      quiet("3", jan, "5.00", "A LEE"),
+      paid_in_january("2"),
+    ]
+
+    expect run_on(pages, "out", "--earlier first")
+      == CommandResult { stdout: "4 accepted, 0 rejected, 0 skipped\n" }
+  })
+}
+
+test "a folder that was written before there was --earlier can be named" with scenarios {
+  with_tool(() => {
+    write_file("old/statements.jsonl", expected_records)
+    write_file("old/rejects.jsonl", expected_rejects)
+    expect run_command("{usual} --earlier old january").stdout
+      == "0 accepted, 2 rejected, 1 skipped\n"
+  })
+}
+
+test "whatever a run accepts, a run that names its folder doesn't" (seed: u32) with scenarios {
+  var rng = random.new(seed), pages = List<Text>()
+  for customer in [Customer {}, Customer { name: "É \"Q\" O'NEIL\\" }] {
+    pages.append(bank.make_up(edit rng, customer, 0).pages)
+  }
+
+  with_tool(() => {
+    write_file("labels", sample_labels.utf8_lossy() + bank.more_labels)
+    _ = run_on(pages, "first")
+    expect run_on(pages, "out", "--earlier first").exit_code == 1
+    expect read_file("out/statements.jsonl") == ""
+    expect reasons_in_out().count(reason => reason.starts_with("duplicate"))
+      == read_file("first/statements.jsonl")?.count("\n")
+  })
+}
+
+test "an earlier folder's missing or damaged file is named, and nothing is written" with scenarios {
+  record = `{"account":"10000001","period":{"start":"1999-01-01","end":"1999-01-31"},"opening":140.00,"closing":140.00,"pages":[{"page":1,"file":"a.prn","sheet":1}],"entries":[],"notes":[]}`
+  cut = `{"account":"10000001","period":{"start":"1999-01-01","end":"`
+  with_ticket_labels(() => {
+    pages = [quiet("10000001", feb, "140.00")]
+    expect run_on(pages, "out", "--earlier old")
+      == refused("\"old/statements.jsonl\": no such file or folder")
+
+    write_file("old/statements.jsonl", "{record}\n")
+    expect run_on(pages, "out", "--earlier old")
+      == refused("\"old/rejects.jsonl\": no such file or folder")
+
+    write_file("old/rejects.jsonl", "{record}\n")
+    expect run_on(pages, "out", "--earlier old")
+      == refused("old/rejects.jsonl: line 1: it can't be read as a reject, near byte 84")
+
+    write_file("old/rejects.jsonl", "")
+    write_file("old/statements.jsonl", "{record}\n{cut}\n")
+    expect run_on(pages, "out", "--earlier old")
+      == refused("old/statements.jsonl: line 2: it can't be read as a record, near byte 61")
+    expect read_file("out/statements.jsonl") is none and read_file("out/rejects.jsonl") is none
+  })
+}

@@ -25,7 +25,10 @@ pub type Problem =
   | date_outside_period(Place)
   | ambiguous_year(Place)
   | carried_forward_entry(Place)
-  | duplicate(Source)
+  | duplicate(Origin)
+
+// Where a statement was first accepted.
+pub type Origin = this_run(Source) | earlier_run(folder: Text)
 
 // The name that rejects.jsonl gives it, which other programs may rely on.
 pub table reason_of(problem: Problem) -> Str {
@@ -65,8 +68,9 @@ pub fn Problem.message(self) -> Text {
     :date_outside_period(place) => "{at(place)}: no year fits this date into the statement"
     :ambiguous_year(place) => "{at(place)}: more than one year fits this date"
     :carried_forward_entry(place) => "{at(place)}: this entry looks like a carried-forward line"
-    :duplicate(first) =>
+    :duplicate(:this_run(first)) =>
       "this statement was already accepted from {first.file}, sheet {first.sheet}"
+    :duplicate(:earlier_run(folder)) => "this statement was already accepted in {folder}"
   }
 }
 

@@ -2,7 +2,7 @@
 import json { Json }
 import ./bundles { Bundle }
 import ./dates { Period }
-import ./header { Unplaced }
+import ./header { Owner, Unplaced }
 import ./ledger { Money }
 import ./pages { Page }
 import ./printer { Sheet, Source }
@@ -13,7 +13,8 @@ import ./stitch { Note }
 // Where a page is in the archive, and the number that's printed on it.
 pub data PageReference is Json { page: Int? = none, file: Text, sheet: Int }
 
-// `record_of` makes one from a statement that passed the last check. No other module can change it.
+// `record_of` makes one from a statement that passed the last check, or it's read back from an
+// earlier run. No other module can change it.
 pub type Record {
   pub readonly account: Text,
   pub readonly customer: Text?,
@@ -26,6 +27,8 @@ pub type Record {
 }
 
 pub Record is Json
+
+pub fn Record.owner(self) -> Owner { Owner { account: @account, customer: @customer } }
 
 pub data Reject is Json {
   reason: Text,
