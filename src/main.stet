@@ -121,15 +121,26 @@ fn check_folder(options: Options, folder: Path) {
   }
 }
 
+fn check_apart(folder: Path, finished: Path) {
+  if io.is_within(folder, finished) {
+    fail Refusal {
+      message: "{folder} would change the earlier folder {finished}, so choose another",
+    }
+  }
+}
+
 fn run(options: Options) -> Counts {
   known = labels.parse(io.read_text(options.labels.path())) catch InvalidLabels(invalid) {
     fail Refusal { message: "{options.labels.path()}: {invalid.message}" }
   }
 
-  var archive = Archive(known)
-  for finished in options.earlier { read_earlier(finished.path(), edit archive) }
-
   folder = options.out.path()
+  var archive = Archive(known)
+  for finished in options.earlier {
+    read_earlier(finished.path(), edit archive)
+    check_apart(folder, finished.path())
+  }
+
   io.make_private_folders(folder)
   _lock = io.lock("{folder}/")
   check_folder(options, folder)

@@ -301,3 +301,21 @@ test "an earlier folder's missing or damaged file is named, and nothing is writt
     expect read_file("out/statements.jsonl") is none and read_file("out/rejects.jsonl") is none
   })
 }
+
+test "a run can't write in an earlier folder" with scenarios {
+  with_tool(() => {
+    _ = run_command("{usual} january")
+    folder = each("out", "./out/", "out/more", "out/more/still")
+    expect run_command("--labels labels --out {folder} --earlier out january")
+      == refused("{folder} would change the earlier folder out, so choose another")
+    expect read_file("out/statements.jsonl") == expected_records.utf8()
+    expect read_file("out/rejects.jsonl") == expected_rejects.utf8()
+    expect run_command("{usual}2 --earlier out january").exit_code == 1
+  })
+}
+
+test "a run that names an unfinished folder sees all of it or none" with scenarios {
+  with_tool(() => {
+    check_concurrent("{usual} january", "{usual}2 --earlier out january")
+  })
+}
