@@ -41,6 +41,7 @@ pub type Labels {
   pub readonly order: Order,
   pub readonly notation: Notation,
   pub readonly amount_line: AmountLine?,
+  pub readonly longest_period: Int,     // In days, for a statement that prints no start.
   pub readonly total_keys: List<Text>,  // A total's label may be a word such as "Credit".
   longest_first: List<Label>,
 }
@@ -50,6 +51,7 @@ pub data Found { kind: Kind, at: Size, end: Size }
 
 pub data InvalidLabels { message: Text }
 
+const usual_longest_period = 35
 const required: List<Kind> = [:account, :period, :page]
 
 // These are known whatever the file says, so that a missing label can't turn one into an entry.
@@ -59,7 +61,7 @@ const usual_carried_labels: List<Text> = [
 ]
 
 pub fn parse(text: Str) -> Labels {
-  var labels = List<Label>(), notation = Notation.point
+  var labels = List<Label>(), notation = Notation.point, longest_period = usual_longest_period
   var order: Order? = none, amount_line: AmountLine? = none
   for index, line in text.lines() {
     if line.is_blank() or line.trim().starts_with("#") { continue }
@@ -71,6 +73,8 @@ pub fn parse(text: Str) -> Labels {
         Notation.from_name(case_name(value)) else fail invalid(index, "expected point or comma")
       "amounts" => amount_line = AmountLine.from_name(case_name(value))
         else fail invalid(index, "expected first line or last line")
+      "longest_period" => longest_period =
+        parse_days(value.trim()) else fail invalid(index, "expected a whole number of days, from 1")
       else => labels.push(parse_label(index, name, value))
     }
   }
@@ -90,6 +94,7 @@ pub fn parse(text: Str) -> Labels {
     order: order else fail InvalidLabels { message: "add dates: day first, or dates: month first" },
     notation,
     amount_line,
+    longest_period,
     total_keys: labels
       .filter(label => label.kind is :debit_total | :credit_total)
       .map(label => label.key),
@@ -98,6 +103,13 @@ pub fn parse(text: Str) -> Labels {
 }
 
 fn case_name(text: Str) -> Text { text.lower_ascii().words().list().join("_") }
+
+fn parse_days(text: Str) -> Int? {
+  if text.trim_start_chars("0").is_empty() or not figures.is_digits(text) { return none }
+
+  // No two dates are this far apart, so a number that's too large for an Int means the same.
+  text.to_int() else Int.max_value()
+}
 
 fn invalid(index: Int, message: Str) -> InvalidLabels {
   InvalidLabels { message: "line {index + 1}: {message}" }

@@ -18,6 +18,24 @@ test "settings are read" {
   expect labels.amount_line == :last_line
 }
 
+test "the longest period is 35 days, or any whole number from 1" {
+  (setting, days) = each(
+    ("", 35),
+    ("longest period: 1", 1),
+    ("Longest  Period:095 ", 95),
+    ("longest period: 99999999999999999999", Int.max_value()),
+  )
+
+  expect labels_with(setting).longest_period == days
+}
+
+test "any other longest period is a mistake" {
+  days = each("", "0", "00", "-5", "9.5", "95 days", "long")
+  expect parse("longest period: {days}") fails InvalidLabels {
+    message: "line 1: expected a whole number of days, from 1",
+  }
+}
+
 test "a mistake is reported with its line" {
   (text, message) = each(
     ("# note\n\nacount: A", "line 3: unknown name: acount"),
