@@ -170,6 +170,7 @@ const jan = "1 Jan 1999 to 31 Jan 1999"
 const feb = "1 Feb 1999 to 28 Feb 1999"
 const mar = "1 Mar 1999 to 31 Mar 1999"
 const pay = "31 Jan  PAY                                             40.00\n"
+const shop = "28 Feb  SHOP                                 10.00\n"
 
 // Prints a statement of one page.
 fn slip(
@@ -317,5 +318,181 @@ test "a run can't write in an earlier folder" with scenarios {
 test "a run that names an unfinished folder sees all of it or none" with scenarios {
   with_tool(() => {
     check_concurrent("{usual} january", "{usual}2 --earlier out january")
+  })
+}
+
+fn summaries(exit_code: u8, accepted: Int, rejected: Int, second_line: Str) -> CommandResult {
+  CommandResult {
+    exit_code,
+    stdout: "{accepted} accepted, {rejected} rejected, 0 skipped\n{second_line}\n",
+  }
+}
+
+fn history_in(folder: Str) -> List<Text> {
+  samples.texts_of(read_file("{folder}/history.jsonl") else panic("the run finished"))
+}
+
+test "histories are whole however they were printed, and each customer has their own"
+    with scenarios {
+  with_ticket_labels(() => {
+    pages = [
+      quiet("10000001", mar, "130.00"),
+      paid_in_january("10000001"),
+      slip("10000001", "31 Jan 1999 to 28 Feb 1999", "140.00", shop, "130.00"),
+      quiet("****3456", jan, "5.00", "MR A SMITH"),
+      quiet("****3456", mar, "9.00", "MR D PRYCE"),
+    ]
+
+    expect run_on(pages, "out", "--history")
+      == summaries(0, 5, 0, "3 whole, 0 broken (0 gap, 0 overlap, 0 balance, 0 rejected)")
+    expect history_in("out") == [
+      `{"account":"****3456","customer":"MR A SMITH","statements":1,"from":"1999-01-01","to":"1999-01-31","breaks":[]}`,
+      `{"account":"****3456","customer":"MR D PRYCE","statements":1,"from":"1999-03-01","to":"1999-03-31","breaks":[]}`,
+      `{"account":"10000001","statements":3,"from":"1999-01-01","to":"1999-03-31","breaks":[]}`,
+    ]
+  })
+}
+
+test "gaps, overlaps and balances that differ are breaks" with scenarios {
+  with_ticket_labels(() => {
+    var pages = List<Text>()
+    for (account, period, balance) in [
+      ("10000001", mar, "140.00"),
+      ("10000002", "30 Jan 1999 to 28 Feb 1999", "7.00"),
+      ("10000003", feb, "140.01"),
+      ("10000004", "2 Feb 1999 to 28 Feb 1999", "7.00"),
+      ("10000005", feb, "140.00-"),
+      ("10000006", feb, "140.00"),
+    ] {
+      pages.append([paid_in_january(account), quiet(account, period, balance)])
+    }
+
+    expect run_on(pages, "out", "--history")
+      == summaries(1, 12, 0, "1 whole, 5 broken (2 gap, 1 overlap, 2 balance, 0 rejected)")
+    expect history_in("out")[0]
+      == `{"account":"10000001","statements":2,"from":"1999-01-01","to":"1999-03-31","breaks":[{"kind":"gap","end":"1999-03-31","opening":140.00,"previous_end":"1999-01-31","previous_closing":140.00}]}`
+  })
+}
+
+test "statements that print no start may be the longest period apart" with scenarios {
+  with_ticket_labels(() => {
+    var pages = List<Text>()
+    for (account, date, balance) in [
+      ("10000001", "7 Mar 1999", "140.00"),
+      ("10000002", "8 Mar 1999", "140.00"),
+      ("10000003", "30 Apr 1999", "150.00"),
+    ] {
+      pages.append([quiet(account, "31 Jan 1999", "140.00"), quiet(account, date, balance)])
+    }
+
+    expect run_on(pages, "out", "--history")
+      == summaries(1, 6, 0, "1 whole, 2 broken (2 gap, 0 overlap, 0 balance, 0 rejected)")
+
+    write_file("labels", ticket_labels + "longest period: 95\n")
+    expect run_on(pages, "out2", "--history")
+      == summaries(1, 6, 0, "2 whole, 1 broken (0 gap, 0 overlap, 1 balance, 0 rejected)")
+  })
+}
+
+test "a reject breaks its history until a later run mends it" with scenarios {
+  with_ticket_labels(() => {
+    printed = [
+      paid_in_january("10000001"),
+      slip("10000001", feb, "140.00", shop, "130.01"),
+      quiet("10000001", mar, "130.00"),
+      paid_in_january("10000002", "140.01"),
+    ]
+
+    expect run_on(printed, "first", "--history")
+      == summaries(1, 2, 2, "0 whole, 2 broken (0 gap, 0 overlap, 0 balance, 2 rejected)")
+
+    mended = [
+      slip("10000001", feb, "140.00", shop, "130.00"),
+      paid_in_january("10000002"),
+      printed[0],
+    ]
+    expect run_on(mended, "second", "--earlier first")
+      == CommandResult { exit_code: 1, stdout: "2 accepted, 1 rejected, 0 skipped\n" }
+    expect read_file("second/history.jsonl") is none
+
+    expect run_command("{usual} --history --earlier second --earlier first --earlier second")
+      == summaries(0, 0, 0, "2 whole, 0 broken (0 gap, 0 overlap, 0 balance, 0 rejected)")
+    expect read_file("out/statements.jsonl") == ""
+    expect run_command("{usual}2 --history --earlier first")
+      == summaries(1, 0, 0, "0 whole, 2 broken (0 gap, 0 overlap, 0 balance, 2 rejected)")
+    expect history_in("out2") == history_in("first")
+  })
+}
+
+test "a history takes a shared record from the folder that's named first" with scenarios {
+  with_ticket_labels(() => {
+    _ = run_on([quiet("1", jan, "5.00")], "right")
+    _ = run_on([quiet("1", jan, "6.00")], "wrong")
+    pages = [quiet("1", feb, "5.00")]
+    expect run_on(pages, "out", "--history --earlier right --earlier wrong")
+      == summaries(0, 1, 0, "1 whole, 0 broken (0 gap, 0 overlap, 0 balance, 0 rejected)")
+    expect run_on(pages, "out2", "--history --earlier wrong --earlier right")
+      == summaries(1, 1, 0, "0 whole, 1 broken (0 gap, 0 overlap, 1 balance, 0 rejected)")
+  })
+}
+
+test "with --history, a reject or having no history isn't a success" with scenarios {
+  with_ticket_labels(() => {
+    page = quiet("1", jan, "5.00")
+    expect run_on([page, page], "out", "--history")
+      == summaries(1, 1, 1, "1 whole, 0 broken (0 gap, 0 overlap, 0 balance, 0 rejected)")
+    expect run_on([], "empty", "--history")
+      == summaries(1, 0, 0, "0 whole, 0 broken (0 gap, 0 overlap, 0 balance, 0 rejected)")
+    expect history_in("empty") == []
+  })
+}
+
+test "print files may only be left out with both options" with scenarios {
+  with_tool(() => {
+    expect run_command("{usual} {each("", "--history", "--earlier old")}")
+      == refused("too few arguments for FILE...: expected at least 1 (see --help)")
+  })
+}
+
+test "history.jsonl doesn't replace an input" with scenarios {
+  with_tool(() => {
+    write_file("out/history.jsonl", january)
+    expect run_command("{usual} --history out/history.jsonl")
+      == refused("out/history.jsonl is an input, and would be replaced")
+    expect run_command("{usual} out/history.jsonl").exit_code == 1
+  })
+}
+
+test "whatever fails, records are only there along with their history" with scenarios {
+  with_tool(() => {
+    _ = run_command("{usual}2 --history january")
+    simulate(() => { _ = run_command("{usual} --history january") })
+    if read_file("out/statements.jsonl") is none { _ = run_command("{usual} --history january") }
+    expect read_file("out/statements.jsonl") == expected_records.utf8()
+    expect read_file("out/rejects.jsonl") == expected_rejects.utf8()
+    expect history_in("out") == history_in("out2") and history_in("out").size == 2
+  })
+}
+
+test "histories are the same from one run or two, and change no other file" (seed: u32)
+    with scenarios {
+  var rng = random.new(seed), pages = List<Text>()
+  for _ in 0..10 {
+    period = rng.choice([jan, feb, mar, "28 Feb 1999"]) else panic("there are some")
+    name = if rng.chance(0.5) { "A LEE" } else { "" }
+    pages.push(slip("1", period, "{rng.below(2)}.00", "", "{rng.below(2)}.00", name))
+  }
+
+  cut = rng.below(pages.size + 1)
+  with_ticket_labels(() => {
+    _ = run_on(pages, "out", "--history")
+    _ = run_on(pages[..cut], "first")
+    _ = run_on(pages[cut..], "second", "--history --earlier first")
+    expect history_in("second") == history_in("out")
+
+    _ = run_command("{usual}2 out.prn")
+    for name in [records_name, rejects_name, reprints_name, skipped_name] {
+      expect read_file("out/{name}") == read_file("out2/{name}")
+    }
   })
 }
