@@ -69,3 +69,26 @@ awk 'BEGIN {
 }' > wide.prn
 echo 'last page: End of statement' >> labels
 check "$(timeout 10 "$PROGRAM" --labels labels --out wide wide.prn)" "1 accepted, 0 rejected, 0 skipped"
+
+# An earlier run's records are read back, however many or long they are.
+code=0
+"$PROGRAM" --labels labels --out again --earlier many --history many.prn > summary || code=$?
+check "$code $(cat summary)" "1 0 accepted, 10000 rejected, 0 skipped
+9900 whole, 100 broken (0 gap, 0 overlap, 0 balance, 100 rejected)"
+check "$(grep -c 'already accepted in many' again/rejects.jsonl)" 9900
+check "$("$PROGRAM" --labels labels --out longer --earlier long --history | tail -n 1)" \
+  "1 whole, 0 broken (0 gap, 0 overlap, 0 balance, 0 rejected)"
+
+# One account has a statement for the first 28 days of each month for 300 years, newest first.
+awk 'BEGIN {
+  for (year = 2199; year >= 1900; year--) for (month = 12; month >= 1; month--)
+    for (day = 28; day >= 1; day--) {
+      printf "Account 1   Page 1 of 1   Period %d/%d/%d\n\n", day, month, year
+      printf "Opening balance  1.00\nClosing balance  1.00\n\f"
+    }
+}' > daily.prn
+echo 'longest period: 3' >> labels
+code=0
+timeout 60 "$PROGRAM" --labels labels --out daily --history daily.prn > summary || code=$?
+check "$code $(cat summary)" "1 100800 accepted, 0 rejected, 0 skipped
+0 whole, 1 broken (2099 gap, 0 overlap, 0 balance, 0 rejected)"
