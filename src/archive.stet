@@ -32,6 +32,11 @@ pub spec fn Archive.times_held(self, source: Source) -> Int {
   @sorter.times_held(source) + Int(@latest is some(page) and page.sheet.source == source)
 }
 
+// A record with this account, customer and last day was accepted, by this run or an earlier one.
+pub spec fn Archive.has_recorded(self, record: Record) -> Bool {
+  @accepted.has(key_of(record.owner(), record.period))
+}
+
 pub fn Archive.new(take labels: Labels) -> Archive {
   claim every source: Source { result.times_held(source) == 0 }
 
@@ -40,6 +45,16 @@ pub fn Archive.new(take labels: Labels) -> Archive {
 
 // Counts an earlier run's record as already accepted.
 pub fn Archive.recall(edit self, record: Record, folder: Str) {
+  claim every other: Record {
+    @has_recorded(other)
+      == ((old self).has_recorded(other)
+        or (other.account == record.account
+          and other.customer == record.customer
+          and other.period.end.day_number() == record.period.end.day_number()))
+  }
+
+  claim every source: Source { @times_held(source) == (old self).times_held(source) }
+
   key = key_of(record.owner(), record.period)
   if not @accepted.has(key) { @accepted[key] = :earlier_run(folder) }
 }
@@ -50,6 +65,15 @@ pub fn Archive.add(edit self, sheet: Sheet) -> List<Outcome> {
   claim every source: Source {
     result.sum(outcome => outcome.times_named(source)) + @times_held(source)
       == (old self).times_held(source) + Int(sheet.source == source)
+  }
+
+  // What was recorded is never forgotten, or recorded again.
+  claim every record: Record {
+    if (old self).has_recorded(record) { @has_recorded(record) }
+  }
+
+  claim every outcome in result {
+    if outcome is :accepted(record) { not (old self).has_recorded(record) }
   }
 
   var reading = pages.read(sheet, @labels)
@@ -87,6 +111,10 @@ pub fn Archive.finish(edit self) -> List<Outcome> {
     result.sum(outcome => outcome.times_named(source)) == (old self).times_held(source)
   }
 
+  claim every outcome in result {
+    if outcome is :accepted(record) { not (old self).has_recorded(record) }
+  }
+
   outcomes = @sort_latest()
   outcomes + @outcomes_for(replace(edit @sorter, Sorter()).finish())
 }
@@ -98,6 +126,14 @@ fn Archive.sort_latest(edit self) -> List<Outcome> {
       == (old self).times_held(source)
   }
 
+  claim every key: (Owner, Int) {
+    if (old @accepted).has(key) { @accepted.has(key) }
+  }
+
+  claim every outcome in result {
+    if outcome is :accepted(record) { not (old self).has_recorded(record) }
+  }
+
   page = @latest.take() else return []
   @outcomes_for(@sorter.add(page))
 }
@@ -107,6 +143,14 @@ fn Archive.outcomes_for(edit self, finished: [Bundle]) -> List<Outcome> {
   claim every source: Source {
     result.sum(outcome => outcome.times_named(source))
       == finished.sum(bundle => bundle.times_held(source))
+  }
+
+  claim every key: (Owner, Int) {
+    if (old @accepted).has(key) { @accepted.has(key) }
+  }
+
+  claim every outcome in result {
+    if outcome is :accepted(record) { not (old self).has_recorded(record) }
   }
 
   finished.map(bundle => @outcome_of(bundle))
@@ -127,6 +171,7 @@ fn Archive.outcome_of(edit self, bundle: Bundle) -> Outcome {
       == not (old @accepted).has(key_of(passed.owner, passed.contents.period))
   }
 
+  claim if result is :accepted(record) { not (old self).has_recorded(record) }
   claim every key: (Owner, Int) {
     @accepted.has(key)
       == ((old @accepted).has(key)
