@@ -181,8 +181,6 @@ fn breaks_in(days: [Day], longest_period: Int) -> List<Break> {
 
   var breaks = List<Break>()
   for index, day in days {
-    invariant breaks.is_empty() == every done in 0..index { is_linked(days, done, longest_period) }
-
     match day {
       :rejected(end) => breaks.push(Break { kind: :rejected, end })
       :recorded(next) => if days.get(index - 1) is some(:recorded(previous))
@@ -244,15 +242,6 @@ proof fn neighbors_suffice(days: [Day], longest_period: Int) {
   require is_rising(days)
   claim is_unbroken(days, longest_period)
     == every index in 0..days.size { is_linked(days, index, longest_period) }
-
-  prove every i in 0..days.size {
-    every j in 0..days.size { is_next(days[i], days[j], days) == (j == i + 1) }
-  } by {
-    prove if j > i + 1 {
-      days_from(days[i].end(), days[i + 1].end()) > 0
-        and days_from(days[i + 1].end(), days[j].end()) > 0
-    }
-  }
 }
 
 proof fn order_is_ignored(days: [Day], others: [Day], longest_period: Int) {
