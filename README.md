@@ -10,7 +10,7 @@ Build it with `stet build`, and then:
 
 Name the print files in the order that they were printed. They may be UTF-8 or Latin-1, with pages that end at form feeds. Add `--asa` if each line starts with a carriage control character, or `--page-length 66` if pages are just counted out in lines.
 
-It exits with 0 if it accepted something and rejected nothing, with 1 after any other finished run, and with 2 if it couldn't finish. It won't write to a folder that already has records.
+It exits with 0 if it accepted something and rejected nothing, with 1 after any other finished run, and with 2 if it couldn't finish. `--history` has its own rule, below. It won't write to a folder that already has records.
 
 | File | What it holds |
 |-|-|
@@ -18,6 +18,7 @@ It exits with 0 if it accepted something and rejected nothing, with 1 after any 
 | rejects.jsonl | A line for each reject: a `reason`, a `message`, its `pages`, and its account and period if they're known. |
 | rejects.txt | The rejected pages as a plain print file, to mend and run again. |
 | skipped.jsonl | The sheets with no sign of a statement, such as banners and leaflets. |
+| history.jsonl | With `--history`, a line for each account and customer. |
 
 A page reference gives the printed `page` number, the `file`, and which `sheet` of that file it is, not counting blank ones. An entry looks like this:
 
@@ -26,6 +27,43 @@ A page reference gives the printed `page` number, the `file`, and which `sheet` 
 A debit is negative. `balance` is there if one was printed. `inferred` means that the totals gave the amount its sign, since no heading or mark did. `notes` keeps text that was printed among the entries, or alone above a later page's first one, but isn't part of one. Text that doesn't start where descriptions do, or up to four columns further in, is stripped.
 
 A `reason` is one of missing_page, miscounted_pages, unplaced_page, totals_differ, missing_balance, unreadable, bad_date, ambiguous, carried_forward and duplicate.
+
+## Earlier runs
+`--earlier FOLDER` names a finished run's output, and may be repeated. Its records count as already accepted, so a statement that passes with the same account, customer and last day is a `duplicate`, and the message names that folder. If several folders have that record, the first that's named counts. Earlier records aren't written again or counted as accepted. **So name every earlier folder each time,** since a run's folder has only its own records.
+
+An earlier folder is never changed, and `--out` can't be inside one. If its statements.jsonl or rejects.jsonl is missing or damaged, the run names the file and any bad line, writes no records and exits with 2. Whole lines that were removed can't be noticed, and nor can an edit that leaves a valid line whose entries add up.
+
+## Histories
+`--history` makes a history for each account and customer, from the records and rejects of this run and the earlier ones. With `--earlier` too, the print files may be left out:
+
+    $ tmp/main --labels examples/labels.txt --out tmp/all --history --earlier tmp/january
+    0 accepted, 0 rejected, 0 skipped
+    1 whole, 1 broken (0 gap, 0 overlap, 0 balance, 1 rejected)
+
+The second line counts the histories, and then their breaks. A history is whole if it has no breaks. The run exits with 0 only if it rejected nothing, there's a history, and all are whole. Any other finished run exits with 1.
+
+Records are taken in order of their last days, and each is compared with the one before. A pair has at most one of the first three breaks, the first that fits.
+
+| Break | What it means |
+|-|-|
+| `overlap` | It starts before the previous last day. Starting on that day is fine. |
+| `gap` | It starts more than one day after the previous last day, even if the balances agree. If it prints no start, the last days are more than 35 days apart, or the labels' `longest period`. |
+| `balance` | Its opening balance isn't the previous closing balance. |
+| `rejected` | This last day has a reject but no record. The records on either side aren't compared. |
+
+history.jsonl is sorted by account and then customer, with no customer first:
+
+    {"account":"10000001","statements":2,"from":"1999-01-01","to":"1999-03-31","breaks":[{"kind":"gap","end":"1999-03-31","opening":140.00,"previous_end":"1999-01-31","previous_closing":140.00}]}
+
+Any `customer` follows `account`. `statements` counts the records. `from` is the first record's start, or else its last day, and `to` is the last record's last day. With no records, both are left out. Breaks are in order of `end`, and a `rejected` one has only `kind` and `end`.
+
+**A whole history can't show:**
+- Months that were lost from either end, or an account that was lost altogether. Compare `from` and `to` with what you expect.
+- A reject with no account or no period, such as any `unplaced_page`. It's in no history, and doesn't affect the exit code if it's an earlier run's.
+- A lost statement before one that prints no start, if it left the balance as it was and the last days on either side are within the longest period. Nor can it show an overlap with such a statement.
+- That a reject differs from the record with its last day, or that two earlier folders disagree about a record.
+- That two histories are one account's. If the number or the customer is printed differently from some month on, or the labels change how they're read, each part is judged alone.
+- That one history is two accounts', if they're taken for one, as Account numbers and Customers below describe.
 
 ## Labels
 Each line of the labels file is `NAME: WORDS`, as in [examples/labels.txt](examples/labels.txt). Repeat a name for each wording that the bank used. Case and punctuation don't count. A value may follow its label or stand under it. **A total is only checked if you give its whole wording,** apart from dates, words such as "for this period", and a count such as "(2 items)" or "1 item". The count itself isn't checked.
@@ -43,7 +81,7 @@ Each line of the labels file is `NAME: WORDS`, as in [examples/labels.txt](examp
 | `table end` | at the start of a line below which the page has no more entries |
 | `ignore` | at the start of advertising that would pass for part of the table. No total on that line is checked. |
 
-There are also three settings: `dates: day first` or `month first`, which is required; `decimal: point` (the default) or `comma`; and `amounts: first line` or `last line`, for the line of a wrapped entry that has its amount, which is otherwise worked out.
+There are also four settings: `dates: day first` or `month first`, which is required; `decimal: point` (the default) or `comma`; `amounts: first line` or `last line`, for the line of a wrapped entry that has its amount, which is otherwise worked out; and `longest period: 35` (the default) or any other whole number from 1, for the most days in a history's statement that prints no start.
 
 ## Account numbers
 The print can't always show where a number ends, so there's one rule. The number runs to the first gap, which is two or more blanks. It takes any groups of three or more digits and dashes that are up to three blanks on. Then it takes each further piece that's up to eight blanks on, has a gap or the line's end after it, and is only digits and dashes, or one letter, or a masked number such as `****3456`. It stops at such a piece if it reads as a date or stands under another heading. Each gap is recorded as one blank, as in `20-45-67 10023456`.
@@ -93,11 +131,16 @@ These are proved too:
 - A record has just the account, customer, balances, entries, notes and pages of the statement that was checked. Its period is one that those pages print, and every entry is dated within it.
 - No page vanishes. Each sheet that's read is named once, by a record, a reject or a skipped line.
 - A statement that passes is accepted, unless one was already accepted for the same account, customer and last day.
+- Once an earlier run's record has been read back, no statement with its account, customer and last day is accepted.
+- A record or a reject only goes in the history of its own account and customer. A reject never takes a record's place, and of two records with one last day, the first is kept.
+- A history is whole if, and only if, each of its rejects' last days has a record, and each record follows on from the one before it, in its dates and to the cent.
 
 ## What's only tested
 Reading the print is only tested: cutting files into sheets, and finding words, amounts, labels, accounts with their pieces and masks, customers, periods, page numbers, columns, running balances, dates and descriptions. So is recognizing a total that has a date, a count or other words after its label, or its amount below it, a sum's later amounts, a carried-forward wording that wraps, an unknown word after a balance, the last page's words and a torn page.
 
 So are placing a page that prints no period, holding entries to clear headings, settling columns and years without a guess, accepting good statements, and writing the outcomes to the files.
+
+So are reading earlier folders back, noticing their damage and leaving them unchanged, passing each record and reject to the histories, each break's kind and fields, a history's count and dates, the order of histories, the summary and the exit code. Random histories are compared with a plain walk through the calendar.
 
 The tests include a pretend bank that prints random statements in changing layouts and wordings, with subtotals, summaries, masked accounts, and periods of a month or of years. They lose, mix and damage its pages, put each figure a cent out, and plant wrong totals anywhere on a page. Signs and years are also compared with trying every choice. Other tests vary how periods, masks, customers, overdrafts and thousands are spaced, move totals out of line, and put dashes and text that looks like a label among the entries.
 
@@ -105,4 +148,4 @@ A stray form feed is only noticed if the page breaks off below its column headin
 
 Totals can't vouch for a date or a description. Nor can they notice two errors that cancel out, such as a damaged amount and an `inferred` sign, or a mark that's passed over on both the opening and the closing balance.
 
-It reads about 20 MB a second. It keeps only unfinished statements in memory, along with a small key for each accepted one.
+It reads about 20 MB a second. It keeps only unfinished statements in memory, along with a small key for each accepted or earlier one. Earlier records are read one at a time. `--history` also keeps each statement's dates and balances, and took 550 MB in all for a million accounts of one statement each.
