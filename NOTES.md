@@ -60,8 +60,6 @@ There are none.
 - A page that prints two different periods, or no period and two different statement dates, is an `unplaced_page`.
 - A period's two-digit year is from 1950 to 2049.
 - An earlier folder's line is damaged if it isn't a record or a reject as this program writes them. That includes a blank line, an unknown field, a period that ends before it starts, and a record whose entries don't lead from its opening balance to its closing one. Rejects are checked even without `--history`.
-- A run is refused if its output would be in an earlier folder, at any depth.
-- Each record in a history is compared with the one before, in order of their last days, unless a `rejected` break is between them. A pair has at most one break: `overlap`, or else `gap`, or else `balance`.
 - A reject is matched with a record by its account, customer and last day alone. So a duplicate makes a `rejected` break if the folder with its record isn't named.
 - Histories are sorted by the characters of the account and the customer, so account 10 comes before account 9.
 - A run without `--history` leaves any history.jsonl in its folder alone, even one from a run that didn't finish.
