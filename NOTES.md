@@ -1,7 +1,7 @@
 # Notes
 
 ## Open questions
-There are none.
+1. Should a statement of about a year or more be a reject when a date with no year fits both the `days before period` and the period? The ticket gives such an entry the earlier year. But with 7, on a statement for all of 1999, a last entry of `28 Dec` could be 1998 or 1999, and rule 5 forbids a guess. So it's `ambiguous`, even above `Subtotal for December 1999`, since an early entry may stand anywhere. Running the reject again without the setting reads it as before.
 
 ## Rules that must always hold
 1. A statement is accepted only when its entries reproduce its printed totals to the cent.
@@ -17,13 +17,17 @@ There are none.
 11. Statements of different accounts or customers are never in one history.
 12. A statement that a named earlier folder holds is never recorded again.
 13. An earlier folder never changes.
+14. No entry is recorded with a date after its period, or more days before a printed start than `days before period` allows.
+15. Without `days before period`, or with 0, every entry is dated within its period, and no statement is read any differently.
 
 ## Other rules
 - A page that lacks its account or its page number, counting from 1 in each statement, is never attached by its position, so its statement is a reject.
 - A statement needs "Page 2 of 3", or words that only a last page has. Without either, a lost last page couldn't be noticed, so it's a reject.
 - A page that doesn't print its period is attached only if it comes straight after the statement's previous page. Only a sheet with no account and no page number, such as a banner, may come between them. If two of one customer's statements are side by side, and the end of the first and the start of the second are both lost, only their balances and dates can then show it.
-- An entry that's dated outside its statement's period makes it a reject.
-- A balance is the customer's money, which credits raise. Entries run oldest first, with their dates in the first column. So credit card and loan statements aren't supported.
+- An entry that's dated outside its statement's period makes it a reject, unless it's early: dated in the `days before period` that lead up to a printed start. An opening line's date isn't a printed start.
+- An early entry may stand anywhere, even above a subtotal for a later month, and doesn't help to settle the other entries' years. An entry with no date takes an early date from above it like any other.
+- A date that fits both the early days and the period is early only if the other entries and the dated totals are in date order, and its day in the period would be out of that order by more than `days before period`. Otherwise it's `ambiguous`.
+- A balance is the customer's money, which credits raise. Entries run oldest first, apart from early ones, with their dates in the first column. So credit card and loan statements aren't supported.
 - Of two statements for one account, customer and closing date, the first that passes is kept, and the records of earlier folders come first, in the order that they're named. A later one is rejected as a duplicate, even if it differs. One that doesn't pass keeps its own reason.
 - A statement's pages have to come in order, though they may run on into the next file, or be mixed with other customers' pages. A spare copy of the first or last page is rejected alone, and the statement is accepted. Any other page that's printed twice makes its statement a reject.
 - Account numbers are compared as they're printed. A leader of dots isn't part of one, even where it masks it: ....3456 is recorded as 3456.
@@ -53,7 +57,7 @@ There are none.
 - A line of a table that has a carried-forward label and then other words, but no amount, is a note, as `BF GOODRICH` and `CARRIED FORWARD FROM DEC` are. Another label in a cell of its own doesn't count as words.
 - Text that starts where descriptions do, and touches an entry, is part of it. If it stands apart it's a note, and other text is stripped.
 - On a later page with no column headings and no brought-forward line, text needs a blank line between it and the page's heading, which runs down to the last line that gives an account, a customer, a period or a page number. If the page has no entries, text directly above its closing balance, carried-forward line or page total, starting in that label's column, is the next part of the description. A total or a subtotal may come between them. Text that stands alone above the page's first entry, and starts where descriptions do, is a note.
-- Where the period allows several years, entries are taken to be in date order. A statement that prints no start reaches back one year from its date, unless its opening line, its first entry or a subtotal gives an earlier one.
+- Where the period allows several years, entries that aren't early are taken to be in date order. A statement that prints no start reaches back one year from its date, unless its opening line, its first entry or a subtotal gives an earlier one.
 - A total's date may be anywhere on its line, except after another label.
 - A period's two dates are joined by "to", "through", "thru", "until" or a dash, and may be a gap or a line apart. A single date that follows "from", or has a later one straight after it or under it, isn't taken for the statement's date, unless the later one is under another heading.
 - A sheet with a line of more than 100,000 bytes is an `unplaced_page`, since its file has probably lost its line ends.
