@@ -11,6 +11,10 @@ pub data PrintedDate { day: Int, month: Int, year: Int? = none }
 // A period that's printed as a single date has no start.
 pub data Period is Json { start: Date? = none, end: Date }
 
+// How many days before its period's first day an entry may be dated.
+pub const max_days_before = 31
+pub type DaysBefore = Int where 0 <= it <= max_days_before
+
 pub spec fn is_within(date: Date, period: Period) -> Bool {
   date <= period.end and if period.start is some(start) { start <= date }
 }

@@ -1,5 +1,5 @@
 // The labels file, which says in what words a bank prints each part of a statement.
-import ./dates { Order }
+import ./dates { DaysBefore, Order }
 import ./figures { Notation }
 import ./words { Word }
 
@@ -41,6 +41,7 @@ pub type Labels {
   pub readonly order: Order,
   pub readonly notation: Notation,
   pub readonly amount_line: AmountLine?,
+  pub readonly days_before: DaysBefore,
   pub readonly longest_period: Int,     // In days, for a statement that prints no start.
   pub readonly total_keys: List<Text>,  // A total's label may be a word such as "Credit".
   longest_first: List<Label>,
@@ -62,7 +63,7 @@ const usual_carried_labels: List<Text> = [
 
 pub fn parse(text: Str) -> Labels {
   var labels = List<Label>(), notation = Notation.point, longest_period = usual_longest_period
-  var order: Order? = none, amount_line: AmountLine? = none
+  var order: Order? = none, amount_line: AmountLine? = none, days_before: DaysBefore = 0
   for index, line in text.lines() {
     if line.is_blank() or line.trim().starts_with("#") { continue }
     (name, some(value)) = line.cut(':') else fail invalid(index, "expected NAME: VALUE")
@@ -75,6 +76,10 @@ pub fn parse(text: Str) -> Labels {
         else fail invalid(index, "expected first line or last line")
       "longest_period" => longest_period =
         parse_days(value.trim()) else fail invalid(index, "expected a whole number of days, from 1")
+      "days_before_period" => days_before = parse_days_before(value.trim()) else fail invalid(
+        index,
+        "expected a whole number of days, from 0 to {dates.max_days_before}",
+      )
       else => labels.push(parse_label(index, name, value))
     }
   }
@@ -94,6 +99,7 @@ pub fn parse(text: Str) -> Labels {
     order: order else fail InvalidLabels { message: "add dates: day first, or dates: month first" },
     notation,
     amount_line,
+    days_before,
     longest_period,
     total_keys: labels
       .filter(label => label.kind is :debit_total | :credit_total)
@@ -110,6 +116,8 @@ fn parse_days(text: Str) -> Int? {
   // No two dates are this far apart, so a number that's too large for an Int means the same.
   text.to_int() else Int.max_value()
 }
+
+fn parse_days_before(text: Str) -> DaysBefore? { DaysBefore.of(try text.parse_digits(10)) }
 
 fn invalid(index: Int, message: Str) -> InvalidLabels {
   InvalidLabels { message: "line {index + 1}: {message}" }

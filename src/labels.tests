@@ -36,6 +36,20 @@ test "any other longest period is a mistake" {
   }
 }
 
+test "the days before the period are 0, or any whole number up to 31" {
+  days = each(0..32)
+  expect labels_with().days_before == 0
+  expect labels_with("days before period: {days}").days_before == days
+  expect labels_with("Days  Before Period:{days.zero_pad(3)} ").days_before == days
+}
+
+test "any other days before the period are a mistake" {
+  days = each("", "32", "-1", "-0", "+7", "7.0", "7 days", "week", "99999999999999999999")
+  expect parse("\ndays before period: {days}") fails InvalidLabels {
+    message: "line 2: expected a whole number of days, from 0 to 31",
+  }
+}
+
 test "a mistake is reported with its line" {
   (text, message) = each(
     ("# note\n\nacount: A", "line 3: unknown name: acount"),
