@@ -15,8 +15,10 @@ pub data Period is Json { start: Date? = none, end: Date }
 pub const max_days_before = 31
 pub type DaysBefore = Int where 0 <= it <= max_days_before
 
-pub spec fn is_within(date: Date, period: Period) -> Bool {
-  date <= period.end and if period.start is some(start) { start <= date }
+// The date isn't after the period, or more than this many days before its start.
+pub spec fn is_within(date: Date, period: Period, days_before: Int) -> Bool {
+  date <= period.end
+    and if period.start is some(start) { start.day_number() - date.day_number() <= days_before }
 }
 
 // A period's two-digit year is in the century that starts here.

@@ -3,7 +3,7 @@ import time { Date }
 import ./body { Body }
 import ./bundles { Bundle }
 import ./columns { Meaning }
-import ./dates { Period }
+import ./dates { DaysBefore, Period }
 import ./labels { Labels }
 import ./ledger { Money, Place, Tally }
 import ./loose_totals
@@ -19,6 +19,13 @@ pub fn recover(bundle: Bundle, labels: Labels) -> Statement {
     result.pages == bundle.pages and result.owner == bundle.owner
   }
 
+  // No entry is dated after the period, or further before its start than the labels allow.
+  claim if succeeds {
+    every entry in result.contents.entries {
+      dates.is_within(entry.date, result.contents.period, labels.days_before)
+    }
+  }
+
   statement.check_pages(bundle)
   period = bundle.period else fail Problem.no_period
   whole = body.of(bundle.pages)
@@ -30,7 +37,10 @@ pub fn recover(bundle: Bundle, labels: Labels) -> Statement {
   check_page_breaks(bundle.pages, stitched.drafts, opening)
   check_dashes(bundle.pages, stitched.drafts)
 
-  full_dates = settle_years(stitched.drafts, reach, markers_of(whole, settled.meanings))
+  // An opening line's date isn't a printed start, so no entry may come before it.
+  days_before: DaysBefore = if period.start is none { 0 } else { labels.days_before }
+  full_dates =
+    settle_years(stitched.drafts, reach, markers_of(whole, settled.meanings), days_before)
   var entries = List<Entry>()
   for index, draft in stitched.drafts {
     entries.push(Entry {
@@ -45,6 +55,7 @@ pub fn recover(bundle: Bundle, labels: Labels) -> Statement {
 
   statement.accept(bundle, Proposal {
     period,
+    days_before,
     opening,
     closing,
     closing_place,
@@ -97,8 +108,13 @@ fn is_bare_break(pages: [Page], above: Place, below: Place) -> Bool {
     and not pages[below.page - 1].carried_lines.any(line => line < below.line)
 }
 
-fn settle_years(drafts: [Draft], period: Period, markers: [Marker]) -> List<Date> {
-  years.settle(drafts.map(draft => draft.date), period, markers) catch unsettled {
+fn settle_years(
+  drafts: [Draft],
+  period: Period,
+  markers: [Marker],
+  days_before: DaysBefore,
+) -> List<Date> {
+  years.settle(drafts.map(draft => draft.date), period, markers, days_before) catch unsettled {
     fail match unsettled {
       :no_year_fits(index) => Problem.date_outside_period(drafts[index].lines[0])
       :several_years_fit(index) => Problem.ambiguous_year(drafts[index].lines[0])

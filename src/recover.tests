@@ -130,9 +130,13 @@ const shop_and_pay = """
   """
 
 // Each question mark is the last digit of a total. It's right as a 0, and a cent out as a 1.
-fn expect_checked(text: Str, more_labels: Str = "") {
+fn expect_checked(
+  text: Str,
+  more_labels: Str = "",
+  entries: Str = "1999-01-02 SHOP -1.00; 1999-01-03 PAY 5.00",
+) {
   right = text.replace("?", "0")
-  expect outcome_of(right, more_labels: more_labels) == "1999-01-02 SHOP -1.00; 1999-01-03 PAY 5.00"
+  expect outcome_of(right, more_labels: more_labels) == entries
   for at in 0..text.size {
     if text[at] != '?' { continue }
     wrong = "{right[..at]}1{right[at + 1..]}"
@@ -294,6 +298,40 @@ test "an opening line's date is the start of a statement that prints none" {
   text = plain.replace("Opening balance", "Opening balance on 1 Jan 1997")
   expect outcome_of(plain, "31 Dec 1998") == "1998-01-02 SHOP -1.00"
   expect outcome_of(text, "31 Dec 1998") == "page 1, line 5: more than one year fits this date"
+}
+
+const week_before = "days before period: 7"
+
+test "a statement that prints no start has no early entries" {
+  text = plain.replace("Opening balance", "Opening balance on 5 Jan 1999")
+  expect outcome_of(text, "31 Jan 1999", week_before)
+    == "page 1, line 5: no year fits this date into the statement"
+  expect outcome_of(plain, "4 Jan 1999", week_before) == "1999-01-02 SHOP -1.00"
+  expect outcome_of(plain, "1 Jan 1999", week_before) == "1998-01-02 SHOP -1.00"
+}
+
+test "an early entry counts in the totals where it stands, and gives its date to the next" {
+  text = """
+    Date    Details                Debits  Credits  Balance
+            Opening balance                           10.00
+    02 Jan  SHOP                     1.00              9.0?
+    30 Dec  CARD                     2.00              7.0?
+            CARD                     3.00
+            Subtotal for Jan 1999    6.0?     0.0?
+    Closing balance  4.00
+    """
+
+  expect_checked(
+    text,
+    week_before,
+    "1999-01-02 SHOP -1.00; 1998-12-30 CARD -2.00; 1998-12-30 CARD -3.00",
+  )
+}
+
+test "the period's first day beside a balance is still passed over with early days" {
+  second = pay_page.replace("03 Jan", "01 Jan  B/F                                  9.00\n      ")
+  expect outcome_of("{shop_page}|{second}", more_labels: week_before)
+    == "1999-01-02 SHOP -1.00; 1999-01-02 PAY 5.00"
 }
 
 test "a total's label isn't taken for the mark of the amount before it" {

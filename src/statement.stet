@@ -2,7 +2,7 @@
 import json { Json }
 import time { Date }
 import ./bundles { Bundle }
-import ./dates { Period }
+import ./dates { DaysBefore, Period }
 import ./header { Owner }
 import ./ledger { Money, Place, Total }
 import ./pages { Page }
@@ -23,6 +23,7 @@ pub Entry is Json { is_inferred as "inferred" }
 
 pub data Proposal {
   period: Period,
+  days_before: DaysBefore = 0,
   opening: Money,
   closing: Money,
   closing_place: Place,
@@ -68,9 +69,11 @@ pub type Statement {
   }
   // Every page is this customer's.
   claim every page in @pages { page.header.owner == @owner }
-  // Its period is the one that its pages print, and every entry is dated within it.
+  // Its period is the one that its pages print, and every entry is dated within it or just before.
   claim bundles.is_period_of(@contents.period, @pages)
-  claim every entry in @contents.entries { dates.is_within(entry.date, @contents.period) }
+  claim every entry in @contents.entries {
+    dates.is_within(entry.date, @contents.period, @contents.days_before)
+  }
   // No page is missing.
   claim bundles.is_whole(@pages)
 
@@ -107,7 +110,10 @@ pub fn check_pages(bundle: Bundle) {
 
 pub fn accept(bundle: Bundle, take proposal: Proposal) -> Statement {
   proved require bundle.period == proposal.period
-  proved require every entry in proposal.entries { dates.is_within(entry.date, proposal.period) }
+  proved require every entry in proposal.entries {
+    dates.is_within(entry.date, proposal.period, proposal.days_before)
+  }
+
   claim if succeeds {
     result.contents == old proposal and result.pages == bundle.pages
   }

@@ -1,6 +1,6 @@
 // Gives each entry the one year that fits the statement's period and its dated subtotals.
 import time { Date }
-import ./dates { Period, PrintedDate }
+import ./dates { DaysBefore, Period, PrintedDate }
 
 // A dated subtotal or balance that's printed after `position` entries. If it's for a whole month or
 // year, the entries from `first` up to it are all in that period.
@@ -11,18 +11,33 @@ pub type Unsettled = no_year_fits(Size) | several_years_fit(Size)
 
 data Range { low: Date, high: Date }
 
-pub fn settle(printed: [PrintedDate], period: Period, markers: [Marker]) -> List<Date> {
+pub fn settle(
+  printed: [PrintedDate],
+  period: Period,
+  markers: [Marker],
+  days_before: DaysBefore,
+) -> List<Date> {
   claim if succeeds { result.size == printed.size }
   claim if succeeds {
-    every date in result { dates.is_within(date, period) }
+    every date in result { dates.is_within(date, period, days_before) }
   }
 
   // With no start, only the dates that print their years are settled by the period alone.
   widest = Range { low: period.start else years_before(period.end, 100), high: period.end }
+  early = early_days(period, days_before)
   var settled = List<Date>()
   for index, date in printed {
+    if day_among(date, early) is some(day) {
+      if earliest(date, widest) is not none { fail Unsettled.several_years_fit(index) }
+      settled.push(day)
+      continue
+    }
+
     first = earliest(date, widest) else fail Unsettled.no_year_fits(index)
-    if latest(date, widest) != first { return settle_in_order(printed, period, markers) }
+    if latest(date, widest) != first {
+      return settle_in_order(printed, period, markers, days_before)
+    }
+
     settled.push(first)
   }
 
@@ -30,18 +45,21 @@ pub fn settle(printed: [PrintedDate], period: Period, markers: [Marker]) -> List
 }
 
 // Entries are printed in order, so each is as early as the one before it allows, and as late as the
-// one after it allows. Its year is settled when those two agree.
-fn settle_in_order(printed: [PrintedDate], period: Period, markers: [Marker]) -> List<Date> {
+// one after it allows. Its year is settled when those two agree. An early entry may stand
+// anywhere, so it's passed over.
+fn settle_in_order(
+  printed: [PrintedDate],
+  period: Period,
+  markers: [Marker],
+  days_before: DaysBefore,
+) -> List<Date> {
   claim if succeeds { result.size == printed.size }
   claim if succeeds {
-    every date in result { dates.is_within(date, period) }
+    every date in result { dates.is_within(date, period, days_before) }
   }
 
-  var ranges = List.filled(printed.size, Range {
-    low: period.start else assumed_start(printed, period, markers),
-    high: period.end,
-  })
-
+  whole = Range { low: period.start else assumed_start(printed, period, markers), high: period.end }
+  var ranges = List.filled(printed.size, whole)
   for marker in markers {
     invariant every range in ranges {
       range.high <= period.end and if period.start is some(start) { start <= range.low }
@@ -50,26 +68,42 @@ fn settle_in_order(printed: [PrintedDate], period: Period, markers: [Marker]) ->
     narrow(edit ranges, marker)
   }
 
-  var settled = List<Date>()
+  early = early_days(period, days_before)
+  var settled = List<Date>(), low = whole.low
   for index, date in printed {
-    low = later(ranges[index].low, settled.last() else ranges[index].low)
-    settled.push(
-      earliest(date, Range { ..ranges[index], low }) else fail Unsettled.no_year_fits(index)
-    )
+    low = later(low, ranges[index].low)
+    if day_among(date, early) is some(day) {
+      settled.push(day)
+      continue
+    }
+
+    low = earliest(date, Range { ..ranges[index], low }) else fail Unsettled.no_year_fits(index)
+    settled.push(low)
   }
 
   var high = period.end
   for index, date in reverse printed {
     high = earlier(high, ranges[index].high)
-    if latest(date, Range { low: settled[index], high }) != settled[index] {
-      fail Unsettled.several_years_fit(index)
+    if settled[index] < whole.low {
+      if earliest(date, whole) is not none { fail Unsettled.several_years_fit(index) }
+      continue
     }
 
-    high = settled[index]
+    high = latest(date, Range { low: settled[index], high }) else fail Unsettled.no_year_fits(index)
+    if high != settled[index] { fail Unsettled.several_years_fit(index) }
   }
 
   settled
 }
+
+// Returns the days before the period that an early entry may have, if there are any.
+fn early_days(period: Period, days_before: DaysBefore) -> Range? {
+  if days_before == 0 { return none }
+  start = try period.start
+  Range { low: moved(start, -days_before), high: moved(start, -1) }
+}
+
+fn day_among(date: PrintedDate, days: Range?) -> Date? { earliest(date, try days) }
 
 // A statement that prints no start is taken to reach back a year from the first date that it gives.
 fn assumed_start(printed: [PrintedDate], period: Period, markers: [Marker]) -> Date {
@@ -130,9 +164,11 @@ fn later(a: Date, b: Date) -> Date {
   if a < b { b } else { a }
 }
 
-fn day_after(date: Date) -> Date {
-  date.plus_days(1) else panic("printed years are far from the limit")
+fn moved(date: Date, days: Int) -> Date {
+  date.plus_days(days) else panic("printed years are far from the limit")
 }
+
+fn day_after(date: Date) -> Date { moved(date, 1) }
 
 // Returns the first day of the span of this many years that ends on `end`.
 fn years_before(end: Date, years: Int) -> Date {

@@ -3,9 +3,14 @@ fn period_of(text: Str) -> Period {
 }
 
 // Each entry is on the 15th of its month.
-fn years_of(months: [Int], period: Str, markers: [Marker] = []) -> List<Int> {
+fn years_of(
+  months: [Int],
+  period: Str,
+  markers: [Marker] = [],
+  days_before: DaysBefore = 0,
+) -> List<Int> {
   printed = months.map(month => PrintedDate { day: 15, month })
-  settle(printed, period_of(period), markers).map(date => Int(date.year))
+  settle(printed, period_of(period), markers, days_before).map(date => Int(date.year))
 }
 
 fn marker(first: Size, position: Size, period: Str) -> Marker {
@@ -35,7 +40,7 @@ test "a statement with only a date reaches back a year, unless a subtotal is old
 test "29 February needs a leap year, and a printed year is kept" {
   period = period_of("1 Jan 1998 to 31 Dec 2001")
   printed = [PrintedDate { day: 29, month: 2 }, PrintedDate { day: 1, month: 1, year: 99 }]
-  expect settle(printed, period, []).map(date => Int(date.year)) == [2000, 1999]
+  expect settle(printed, period, [], 0).map(date => Int(date.year)) == [2000, 1999]
 }
 
 type Month = Int where 1 <= it <= 12
@@ -61,4 +66,44 @@ test "years are settled just when exactly one choice of them fits" (
     [only] => expect years_of(printed, "1/1/97 - 31/12/98", markers) == only
     else => expect years_of(printed, "1/1/97 - 31/12/98", markers) fails :several_years_fit(_)
   }
+}
+
+test "each of the days before a month is early, with or without its year, and no other day is" {
+  period = period_of(each("January 1900", "March 1996", "March 1999", "January 2000"))
+  start = period.start else panic("a month has a start")
+  days_before: DaysBefore = each(0, 1, 7, 31)
+  for distance in -40..70 {
+    day = start.plus_days(distance) else panic("that's a date")
+    years: List<Int?> = [none, day.year, day.year % 100]
+    for year in years {
+      printed = [PrintedDate { day: day.day, month: day.month, year }]
+      if distance >= -days_before and day <= period.end {
+        expect settle(printed, period, [], days_before) == [day]
+      } else {
+        expect settle(printed, period, [], days_before) fails :no_year_fits(0)
+      }
+    }
+  }
+}
+
+test "an early entry may stand anywhere in a long period, and settles no other entry's year" {
+  period = period_of("1 Jan 1997 to 31 Dec 1998")
+  early = PrintedDate { day: 28, month: 12, year: 1996 }
+  at = each(0..4)
+  var printed = [3, 9, 2].map(month => PrintedDate { day: 15, month })
+  var years: List<Int> = [1997, 1997, 1998]
+  printed.insert(at, early)
+  years.insert(at, 1996)
+  expect settle(printed, period, [], 7).map(date => Int(date.year)) == years
+  expect settle(printed, period, [], 3) fails :no_year_fits(_)
+  expect settle([PrintedDate { day: 15, month: 3 }, early], period, [], 7) fails :several_years_fit(
+    0
+  )
+}
+
+test "a date that fits both the early days and the period isn't guessed" {
+  expect years_of([3, 12], "1999", days_before: 31) fails :several_years_fit(1)
+  expect years_of([12], "1999", days_before: 17) fails :several_years_fit(0)
+  expect years_of([12], "1999", days_before: 16) == [1999]
+  expect years_of([3, 2, 12], "1/1/97 - 31/12/98", days_before: 31) fails :several_years_fit(2)
 }
