@@ -82,6 +82,21 @@ test "a statement reads back exactly, unless its print is unclear and allows two
   }
 }
 
+test "allowing early entries never moves an entry that's inside its period" (
+  seed: u32,
+  days_before: dates.DaysBefore,
+) {
+  original = made_up(seed)
+  before = outcomes_of(spooled(original.pages))
+  after = outcomes_of(spooled(original.pages), "days before period: {days_before}")
+  is_long = original.start.months_until(original.end) > 1
+  if days_before > 0 and is_long and after is [:rejected(reject, _)] and after != before {
+    expect reject.message.ends_with("more than one year fits this date")
+  } else {
+    expect after == before
+  }
+}
+
 test "most unclear statements are settled" {
   unclear = List
     .filled_by(200, seed => made_up(u32(seed)))

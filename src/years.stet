@@ -25,10 +25,10 @@ pub fn settle(
   // With no start, only the dates that print their years are settled by the period alone.
   widest = Range { low: period.start else years_before(period.end, 100), high: period.end }
   early = early_days(period, days_before)
-  var settled = List<Date>()
+  var settled = List<Date>(), doubtful: Size? = none
   for index, date in printed {
     if day_among(date, early) is some(day) {
-      if earliest(date, widest) is not none { fail Unsettled.several_years_fit(index) }
+      if earliest(date, widest) is not none { doubtful = doubtful else index }
       settled.push(day)
       continue
     }
@@ -41,12 +41,16 @@ pub fn settle(
     settled.push(first)
   }
 
-  settled
+  // An early date that fits the period too is left to the entries' order, if they're in order.
+  index = doubtful else return settled
+  settle_in_order(printed, period, markers, days_before) catch :no_year_fits(_) {
+    fail Unsettled.several_years_fit(index)
+  }
 }
 
 // Entries are printed in order, so each is as early as the one before it allows, and as late as the
 // one after it allows. Its year is settled when those two agree. An early entry may stand
-// anywhere, so it's passed over.
+// anywhere, so its year is settled when its place rules out every such day in the period.
 fn settle_in_order(
   printed: [PrintedDate],
   period: Period,
@@ -68,11 +72,18 @@ fn settle_in_order(
     narrow(edit ranges, marker)
   }
 
+  // A marker below an early entry limits the entry above that one.
   early = early_days(period, days_before)
+  for index in reverse 1..printed.size {
+    if day_among(printed[index], early) is none { continue }
+    ranges[index - 1].high = earlier(ranges[index - 1].high, ranges[index].high)
+  }
+
   var settled = List<Date>(), low = whole.low
   for index, date in printed {
     low = later(low, ranges[index].low)
     if day_among(date, early) is some(day) {
+      ranges[index].low = low
       settled.push(day)
       continue
     }
@@ -85,12 +96,16 @@ fn settle_in_order(
   for index, date in reverse printed {
     high = earlier(high, ranges[index].high)
     if settled[index] < whole.low {
-      if earliest(date, whole) is not none { fail Unsettled.several_years_fit(index) }
+      nearby = around(ranges[index].low, high, days_before, whole)
+      if earliest(date, nearby) is not none { fail Unsettled.several_years_fit(index) }
       continue
     }
 
-    high = latest(date, Range { low: settled[index], high }) else fail Unsettled.no_year_fits(index)
-    if high != settled[index] { fail Unsettled.several_years_fit(index) }
+    if latest(date, Range { low: settled[index], high }) != settled[index] {
+      fail Unsettled.several_years_fit(index)
+    }
+
+    high = settled[index]
   }
 
   settled
@@ -104,6 +119,15 @@ fn early_days(period: Period, days_before: DaysBefore) -> Range? {
 }
 
 fn day_among(date: PrintedDate, days: Range?) -> Date? { earliest(date, try days) }
+
+// Returns the days of the period that an entry could have, if it stands between these two dates. A
+// purchase inside the period could be printed as many days late as an early one.
+fn around(above: Date, below: Date, days_before: DaysBefore, whole: Range) -> Range {
+  Range {
+    low: later(whole.low, moved(earlier(above, below), -days_before)),
+    high: earlier(whole.high, moved(later(above, below), days_before)),
+  }
+}
 
 // A statement that prints no start is taken to reach back a year from the first date that it gives.
 fn assumed_start(printed: [PrintedDate], period: Period, markers: [Marker]) -> Date {

@@ -107,3 +107,58 @@ test "a date that fits both the early days and the period isn't guessed" {
   expect years_of([12], "1999", days_before: 16) == [1999]
   expect years_of([3, 2, 12], "1/1/97 - 31/12/98", days_before: 31) fails :several_years_fit(2)
 }
+
+test "such a date is early if the entries' order or a subtotal rules out the period's" {
+  expect years_of([12, 3], "1999", days_before: 31) == [1998, 1999]
+  expect years_of([1, 12, 3], "1999", days_before: 31) == [1999, 1998, 1999]
+  expect years_of([12], "1999", [marker(0, 1, "January 1999")], 31) == [1998]
+  expect years_of([12], "1999", [marker(0, 1, "December 1999")], 31) fails :several_years_fit(0)
+  expect years_of([3, 12, 9, 2], "1/1/97 - 31/12/98", days_before: 31) == [1997, 1996, 1997, 1998]
+}
+
+test "entries or totals that are out of order rule nothing out" {
+  expect years_of([12, 3, 1], "1999", days_before: 31) fails :several_years_fit(0)
+  expect years_of([3, 12], "1999", [marker(0, 2, "1 Jan 1999")], 31) fails :several_years_fit(1)
+
+  markers = [marker(0, 1, "December 1999"), marker(1, 1, "1 Jan 1999")]
+  expect years_of([12], "1999", markers, 31) fails :several_years_fit(0)
+}
+
+test "a purchase that's printed a few days late in December isn't moved back a year" {
+  late = PrintedDate { day: 26, month: 12 }
+  year = period_of("1999")
+  expect settle([late, PrintedDate { day: 19, month: 12 }], year, [], 7) fails :several_years_fit(0)
+  expect settle([late, PrintedDate { day: 18, month: 12 }], year, [], 7)[0].year == 1998
+
+  longer = period_of("1 Jan 1999 to 31 Jan 2000")
+  expect settle(
+    [PrintedDate { day: 2, month: 1, year: 2000 }, late],
+    longer,
+    [],
+    7,
+  ) fails :several_years_fit(1)
+  expect settle([PrintedDate { day: 3, month: 1, year: 2000 }, late], longer, [], 7)[1].year == 1998
+}
+
+// The period starts in July, so 15 June is early. No two different days are within 16 of each
+// other.
+test "with early days too, years are settled just when exactly one choice of them fits" {
+  months: List<Int> = [each(3, 6, 7, 11), each(3, 6, 7, 11), each(3, 6, 7, 11)]
+  (position, marked) = (each(0..4), each((1997, 9), (1998, 5), (1998, 9), (1999, 5)))
+  var fitting = List<List<Int>>()
+  for choice in 0..27 {
+    years: List<Int> = [1997 + choice / 9, 1997 + choice / 3 % 3, 1997 + choice % 3]
+    var days = List.filled_by(3, index => (years[index], months[index]))
+    days.insert(position, marked)
+    days.retain(day => day != (1997, 6))
+    if days.is_sorted() and days.all(day => (1997, 7) <= day <= (1999, 6)) { fitting.push(years) }
+  }
+
+  period = "1/7/97 - 30/6/99"
+  markers = [marker(0, position, "15/{marked.1}/{marked.0}")]
+  match fitting {
+    [] => expect years_of(months, period, markers, 16) fails :no_year_fits(_)
+    [only] => expect years_of(months, period, markers, 16) == only
+    else => expect years_of(months, period, markers, 16) fails :several_years_fit(_)
+  }
+}
