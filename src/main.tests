@@ -496,3 +496,145 @@ test "histories are the same from one run or two, and change no other file" (see
     }
   })
 }
+
+// Prints a statement that opens at 100.00, and has a purchase of 10.00 on each of these dates.
+fn purchases(account: Str, period: Str, printed: [Str], closing: Str) -> Text {
+  entries =
+    printed.map(date => "{date.pad_end(13)}CARD PURCHASE                   10.00\n").join("")
+  """
+    NORTHGATE BANK                                         Page 1 of 1
+
+    MRS A OKAFOR                  Account number  {account}
+                                  Statement period  {period}
+
+    Date         Details                      Paid out    Paid in     Balance
+            Opening balance                                            100.00
+    {entries}        Closing balance{closing.pad_start(50)}
+
+    """
+}
+
+fn early_purchases() -> List<Text> {
+  [
+    purchases("10000001", jan, ["25 Dec", "04 Jan"], "80.00"),
+    purchases("10000002", jan, ["04 Jan", "30 Dec", "05 Jan"], "70.00"),
+    purchases("10000003", jan, ["31 Dec 1998", "04 Jan 1999"], "80.00"),
+  ]
+}
+
+fn with_days_before(days: Int, scene: fn()) {
+  with_tool(() => {
+    write_file("labels", "{ticket_labels}days before period: {days}\n")
+    scene()
+  })
+}
+
+fn dates_in_out() -> List<Text> {
+  lines_in<Record>("statements.jsonl")
+    .map(record => { record.entries.map(entry => "{entry.date}").join(" ") })
+}
+
+fn bad_date_on(line: Int) -> Text {
+  "bad_date: page 1, line {line}: no year fits this date into the statement"
+}
+
+test "early entries keep their places, and the period stays as it's printed" with scenarios {
+  with_days_before(7, () => {
+    expect run_on(early_purchases(), "out")
+      == CommandResult { stdout: "3 accepted, 0 rejected, 0 skipped\n" }
+    expect dates_in_out()
+      == ["1998-12-25 1999-01-04", "1999-01-04 1998-12-30 1999-01-05", "1998-12-31 1999-01-04"]
+    expect lines_in<Record>("statements.jsonl").all(record => {
+      json.encode(record.period) == `{"start":"1999-01-01","end":"1999-01-31"}`
+    })
+  })
+}
+
+test "an early entry is a bad date without the setting, or with 0" with scenarios {
+  with_tool(() => {
+    write_file("labels", ticket_labels + each("", "days before period: 0"))
+    expect run_on(early_purchases(), "out")
+      == CommandResult { exit_code: 1, stdout: "0 accepted, 3 rejected, 0 skipped\n" }
+    expect reasons_in_out() == [bad_date_on(8), bad_date_on(9), bad_date_on(8)]
+  })
+}
+
+test "the setting excuses no other date, and no total" with scenarios {
+  with_days_before(7, () => {
+    pages = [
+      purchases("10000001", jan, ["24 Dec", "04 Jan"], "80.00"),
+      purchases("10000002", jan, ["04 Jan", "01 Feb"], "80.00"),
+      purchases("10000003", jan, ["30 Dec 1997"], "90.00"),
+      purchases("10000004", jan, ["30 Dec"], "90.01"),
+    ]
+
+    expect run_on(pages, "out")
+      == CommandResult { exit_code: 1, stdout: "0 accepted, 4 rejected, 0 skipped\n" }
+    expect reasons_in_out() == [
+      bad_date_on(8),
+      bad_date_on(9),
+      bad_date_on(8),
+      "totals_differ: page 1, line 9: the printed balance is 90.01, but the entries give 90.00",
+    ]
+  })
+}
+
+test "29 February counts among the days before a period" with scenarios {
+  with_days_before(7, () => {
+    leap_march = "1 Mar 1996 to 31 Mar 1996"
+    pages = [
+      purchases("10000001", leap_march, ["23 Feb", "29 Feb"], "80.00"),
+      purchases("10000002", mar, ["22 Feb"], "90.00"),
+      purchases("10000003", leap_march, ["22 Feb"], "90.00"),
+    ]
+
+    expect run_on(pages, "out")
+      == CommandResult { exit_code: 1, stdout: "2 accepted, 1 rejected, 0 skipped\n" }
+    expect dates_in_out() == ["1996-02-23 1996-02-29", "1999-02-22"]
+    expect reasons_in_out() == [bad_date_on(8)]
+  })
+}
+
+test "a whole year's statement is a reject if its last days could be the year before's"
+    with scenarios {
+  with_days_before(7, () => {
+    year = "1 Jan 1999 to 31 Dec 1999"
+    pages = [
+      purchases("10000001", year, ["04 Jan", "28 Dec"], "80.00"),
+      purchases("10000002", year, ["28 Dec", "04 Jan"], "80.00"),
+      purchases("10000003", year, ["28 Dec 1999", "28 Dec 1998"], "80.00"),
+    ]
+
+    _ = run_on(pages, "out")
+    expect reasons_in_out() == ["ambiguous: page 1, line 9: more than one year fits this date"]
+    expect dates_in_out() == ["1998-12-28 1999-01-04", "1999-12-28 1998-12-28"]
+  })
+}
+
+test "early entries make no overlap, and a run without the setting reads them back" with scenarios {
+  with_days_before(31, () => {
+    pages = [
+      purchases("10000001", jan, ["01 Dec", "29 Jan"], "80.00"),
+      purchases("10000001", feb, ["28 Jan", "03 Feb"], "60.00").replace("100.00", " 80.00"),
+    ]
+
+    whole = "1 whole, 0 broken (0 gap, 0 overlap, 0 balance, 0 rejected)"
+    expect run_on(pages, "first", "--history") == summaries(0, 2, 0, whole)
+    _ = run_on(pages, "out", "--earlier first")
+    expect reasons_in_out()
+      == List.filled(2, Text("duplicate: this statement was already accepted in first"))
+
+    write_file("plain", ticket_labels)
+    expect run_command("--labels plain --out second --history --earlier first")
+      == summaries(0, 0, 0, whole)
+    expect history_in("second") == history_in("first")
+  })
+}
+
+test "more than 31 days before the period stops the run" with scenarios {
+  with_days_before(32, () => {
+    expect run_on(early_purchases(), "out")
+      == refused("labels: line 20: expected a whole number of days, from 0 to 31")
+    expect read_file("out/statements.jsonl") is none
+  })
+}

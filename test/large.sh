@@ -79,6 +79,17 @@ check "$(grep -c 'already accepted in many' again/rejects.jsonl)" 9900
 check "$("$PROGRAM" --labels labels --out longer --earlier long --history | tail -n 1)" \
   "1 whole, 0 broken (0 gap, 0 overlap, 0 balance, 0 rejected)"
 
+# Half of a very long statement's entries are early. In a period of 99 years, each could be inside
+# it too, but for the entries below it.
+{ cat labels; echo 'days before period: 31'; } > early-labels
+sed -e 's/^02 Jan  SHOP/01 Dec  SHOP/' -e 's/^        PAY/02 Jan  PAY/' long.prn > early.prn
+sed -e 's/January 1999/1 Jan 1900 to 31 Dec 1998/' -e 's|^02 Jan  PAY|2/1/00  PAY|' early.prn > ages.prn
+for name in early ages; do
+  check "$(timeout 60 "$PROGRAM" --labels early-labels --out $name $name.prn)" "1 accepted, 0 rejected, 0 skipped"
+done
+check "$(tr '{' '\n' < early/statements.jsonl | grep -c '"1998-12-01","description":"SHOP HIGH')" 50000
+check "$(tr '{' '\n' < ages/statements.jsonl | grep -c '"1899-12-01","description":"SHOP HIGH')" 50000
+
 # One account has a statement for the first 28 days of each month for 300 years, newest first.
 awk 'BEGIN {
   for (year = 2199; year >= 1900; year--) for (month = 12; month >= 1; month--)
