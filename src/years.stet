@@ -81,6 +81,9 @@ fn settle_in_order(
 
   var settled = List<Date>(), low = whole.low
   for index, date in printed {
+    invariant whole.low <= low and every range in ranges { range.high <= period.end }
+    invariant every day in settled { dates.is_within(day, period, days_before) }
+
     low = later(low, ranges[index].low)
     if day_among(date, early) is some(day) {
       ranges[index].low = low
@@ -113,12 +116,21 @@ fn settle_in_order(
 
 // Returns the days before the period that an early entry may have, if there are any.
 fn early_days(period: Period, days_before: DaysBefore) -> Range? {
+  claim if result is some(days) {
+    dates.is_within(days.low, period, days_before) and days.high <= period.end
+  }
+
   if days_before == 0 { return none }
   start = try period.start
+  if start > period.end { panic("a printed period never ends before it starts") }
   Range { low: moved(start, -days_before), high: moved(start, -1) }
 }
 
-fn day_among(date: PrintedDate, days: Range?) -> Date? { earliest(date, try days) }
+fn day_among(date: PrintedDate, days: Range?) -> Date? {
+  claim if result is some(day) { days is some(range) and range.low <= day <= range.high }
+
+  earliest(date, try days)
+}
 
 // Returns the days of the period that an entry could have, if it stands between these two dates. A
 // purchase inside the period could be printed as many days late as an early one.
