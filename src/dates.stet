@@ -41,7 +41,14 @@ pub fn PrintedDate.in_year(self, year: Int) -> Date? {
   Date.of(year, @month, @day)
 }
 
-pub fn PrintedDate.is_day(self, date: Date) -> Bool { @in_year(date.year) == date }
+pub fn PrintedDate.is_day(self, date: Date) -> Bool {
+  claim result
+    == (date.day == @day
+      and date.month == @month
+      and (@year is none or @year == Int(date.year) or @year == Int(date.year) % 100))
+
+  @in_year(date.year) == date
+}
 
 // Returns none if no year is printed.
 pub fn PrintedDate.in_full(self) -> Date? { @in_year(full_year(try @year)) }

@@ -19,6 +19,10 @@ pub fn settle(
 ) -> List<Date> {
   claim if succeeds { result.size == printed.size }
   claim if succeeds {
+    every index, date in printed { date.is_day(result[index]) }
+  }
+
+  claim if succeeds {
     every date in result { dates.is_within(date, period, days_before) }
   }
 
@@ -58,6 +62,10 @@ fn settle_in_order(
   days_before: DaysBefore,
 ) -> List<Date> {
   claim if succeeds { result.size == printed.size }
+  claim if succeeds {
+    every index, date in printed { date.is_day(result[index]) }
+  }
+
   claim if succeeds {
     every date in result { dates.is_within(date, period, days_before) }
   }
@@ -127,7 +135,9 @@ fn early_days(period: Period, days_before: DaysBefore) -> Range? {
 }
 
 fn day_among(date: PrintedDate, days: Range?) -> Date? {
-  claim if result is some(day) { days is some(range) and range.low <= day <= range.high }
+  claim if result is some(day) {
+    days is some(range) and range.low <= day <= range.high and date.is_day(day)
+  }
 
   earliest(date, try days)
 }
@@ -175,7 +185,7 @@ fn narrow(edit ranges: List<Range>, marker: Marker) {
 }
 
 fn earliest(date: PrintedDate, range: Range) -> Date? {
-  claim if result is some(full) { range.low <= full <= range.high }
+  claim if result is some(full) { range.low <= full <= range.high and date.is_day(full) }
 
   for year in range.low.year..range.high.year + 1 {
     if date.in_year(year) is some(full) and range.low <= full <= range.high { return full }
