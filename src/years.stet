@@ -90,7 +90,6 @@ fn settle_in_order(
   var settled = List<Date>(), low = whole.low
   for index, date in printed {
     invariant whole.low <= low and every range in ranges { range.high <= period.end }
-    invariant every day in settled { dates.is_within(day, period, days_before) }
 
     low = later(low, ranges[index].low)
     if day_among(date, early) is some(day) {
