@@ -81,7 +81,7 @@ Each line of the labels file is `NAME: WORDS`, as in [examples/labels.txt](examp
 | `table end` | at the start of a line below which the page has no more entries |
 | `ignore` | at the start of advertising that would pass for part of the table. No total on that line is checked. |
 
-There are also four settings: `dates: day first` or `month first`, which is required; `decimal: point` (the default) or `comma`; `amounts: first line` or `last line`, for the line of a wrapped entry that has its amount, which is otherwise worked out; and `longest period: 35` (the default) or any other whole number from 1, for the most days in a history's statement that prints no start.
+There are also five settings: `dates: day first` or `month first`, which is required; `decimal: point` (the default) or `comma`; `amounts: first line` or `last line`, for the line of a wrapped entry that has its amount, which is otherwise worked out; `days before period: 0` (the default) or any other whole number up to 31, for early entries, below; and `longest period: 35` (the default) or any other whole number from 1, for the most days in a history's statement that prints no start.
 
 ## Account numbers
 The print can't always show where a number ends, so there's one rule. The number runs to the first gap, which is two or more blanks. It takes any groups of three or more digits and dashes that are up to three blanks on. Then it takes each further piece that's up to eight blanks on, has a gap or the line's end after it, and is only digits and dashes, or one letter, or a masked number such as `****3456`. It stops at such a piece if it reads as a date or stands under another heading. Each gap is recorded as one blank, as in `20-45-67 10023456`.
@@ -109,6 +109,11 @@ A sum above a table could be about the entries before it or a summary of those b
 ## Years
 A statement that prints no start reaches back one year from its date. **So an entry that's dated after its statement gets the year before:** `01 Feb` on a statement of 31 Jan 1999 is recorded as 1 Feb 1998, unless the order of the other entries rules that out.
 
+## Early entries
+A card purchase may be printed with the day that it was made. With `days before period: 7`, an entry may be dated up to seven days before its period's printed start. So on a statement for January 1999, `25 Dec` is recorded as 1998-12-25, while `24 Dec` and `01 Feb` are each a `bad_date`. Such an entry may stand anywhere, keeps its place and counts in the totals. The record's `period` stays as it's printed, and histories and duplicates go by that. A later run can read the record back whatever its own labels say. The setting does nothing for a statement that prints no start.
+
+**In a period of about a year or more, the setting can make a new reject.** On a statement for all of 1999, `28 Dec` could be in 1998 or 1999. It's recorded as 1998 if the order of the entries or a dated subtotal rules out 1999, as when `04 Jan` comes below it. Otherwise it's `ambiguous`, even as the last entry. If you know that it isn't early, run that reject again without the setting.
+
 ## Overdrafts
 An opening or closing balance is `unreadable` if an unknown word is one blank after it, as in `100.00 owing`. A known mark such as `DR` is allowed there. So is another label, three capitals, which are taken for a currency, and a date, with or without `at`, `on`, `as at` or `as of`.
 
@@ -128,7 +133,9 @@ The second of those leaves out sums below a `table end` line, and the amounts th
 These are proved too:
 - A total's label that starts a line or follows a gap, with an amount straight after it, is always recognized, unless its line has a count of items or the label is part of another total's.
 - Pages are only put together if the same account and customer were read from each, and their periods agree. They agree if they have the same last day, and the same first day where that's printed.
-- A record has just the account, customer, balances, entries, notes and pages of the statement that was checked. Its period is one that those pages print, and every entry is dated within it.
+- A record has just the account, customer, balances, entries, notes and pages of the statement that was checked. Its period is one that those pages print.
+- No entry is dated after its period, or more days before a printed start than `days before period` allows.
+- The step that settles years never changes a date's day or month, or a year that it prints.
 - No page vanishes. Each sheet that's read is named once, by a record, a reject or a skipped line.
 - A statement that passes is accepted, unless one was already accepted for the same account, customer and last day.
 - Once an earlier run's record has been read back, no statement with its account, customer and last day is accepted.
@@ -138,7 +145,7 @@ These are proved too:
 ## What's only tested
 Reading the print is only tested: cutting files into sheets, and finding words, amounts, labels, accounts with their pieces and masks, customers, periods, page numbers, columns, running balances, dates and descriptions. So is recognizing a total that has a date, a count or other words after its label, or its amount below it, a sum's later amounts, a carried-forward wording that wraps, an unknown word after a balance, the last page's words and a torn page.
 
-So are placing a page that prints no period, holding entries to clear headings, settling columns and years without a guess, accepting good statements, and writing the outcomes to the files.
+So are placing a page that prints no period, holding entries to clear headings, settling columns and years without a guess, reading the settings, accepting good statements and early entries, reading a statement with no start the same whatever `days before period` says, and writing the outcomes to the files.
 
 So are reading earlier folders back, noticing their damage and leaving them unchanged, passing each record and reject to the histories, each break's kind and fields, a history's count and dates, the order of histories, the summary and the exit code. Random histories are compared with a plain walk through the calendar.
 
