@@ -120,27 +120,28 @@ An opening or closing balance is `unreadable` if an unknown word is one blank af
 **An overdraft that's marked in any other way is taken to be in credit.** That goes for `100.00 OVD`, `100.00 *`, `100.00  S` with its gap, and a word after the currency or the date. No total shows that if the month is quiet or every sign is `inferred`.
 
 ## What's proved
-The proofs start from what was read: the words, labels and amounts on each line, and each page's account, customer, period and number.
+The proofs start from what was read: the words, labels, dates and amounts on each line, and each page's account, customer, period and number. **They don't show that the print was read correctly.** A total that wasn't recognized isn't checked, and two accounts that were read alike count as one. [REVIEWS.md](REVIEWS.md) has cases of both.
 
 Every statement goes through one last check, at run time, before its record is made. That check is proved to let a statement through only if:
 - Its entries lead from its opening balance to its closing balance, and reproduce the `balance` of each entry that has one, to the cent.
-- They reproduce every total and carried-forward balance that was recognized on its pages, wherever it stands. An opening or closing balance, or a total of debits or credits, is checked against the whole statement. For a sum or a carried-forward amount, the proof only says that it's right for some run of the entries. Choosing that run, and the column, is only tested.
+- They reproduce each recognized opening balance, closing balance, total of debits and total of credits, taken over the whole statement.
+- They reproduce each recognized carried-forward balance, and each amount of a `total`, `page total` or `subtotal`. Here the proof only says that the amount is right for some run of the entries. Choosing that run, and the column, is only tested. So is taking the opening or closing balance from a carried-forward line.
 - No line that was recognized as a carried-forward line is part of an entry.
-- Its pages are numbered from 1 with no gap, they match any printed page count, and either such a count or the last page's words show that there are no more.
+- Its pages are numbered from 1 with no gap, and match any printed page count. Either that count or the last page's words show that there are no more.
 
-The second of those leaves out sums below a `table end` line, and the amounts that are listed under Totals above.
+Those proofs leave out sums below a `table end` line, further amounts beside a balance, and what's listed under Totals above as wrong unnoticed.
 
 These are proved too:
-- A total's label that starts a line or follows a gap, with an amount straight after it, is always recognized, unless its line has a count of items or the label is part of another total's.
-- Pages are only put together if the same account and customer were read from each, and their periods agree. They agree if they have the same last day, and the same first day where that's printed.
+- A total is always recognized if its label starts a line or follows a gap, and the next word was read as an amount. An amount with a comma after it, as in `11.00,`, isn't read as one. This leaves out an `ignore` line, a line with the word "item" or "items", and a label that's part of another total's.
+- Pages are only put together if the same account and customer were read from each. Those that print a period have the same last day, and the same first day where that's printed.
 - A record has just the account, customer, balances, entries, notes and pages of the statement that was checked. Its period is one that those pages print.
-- No entry is dated after its period, or more days before a printed start than `days before period` allows.
-- The step that settles years never changes a date's day or month, or a year that it prints.
-- No page vanishes. Each sheet that's read is named once, by a record, a reject or a skipped line.
+- No entry's recorded date is after its period, or more days before a printed start than `days before period` allows. With no printed start, nothing is proved about how early it can be.
+- Settling an entry's year never changes the day, the month or a four-digit year that was read. A two-digit year keeps its digits, but its century isn't proved: with no printed start, `01 Feb 99` on a statement of 31 Jan 1999 is recorded in 1899.
+- No page vanishes. Each sheet that's read is named once, by a record, a reject or a skipped line. Which sheets are skipped is only tested.
 - A statement that passes is accepted, unless one was already accepted for the same account, customer and last day.
 - Once an earlier run's record has been read back, no statement with its account, customer and last day is accepted.
 - A record or a reject only goes in the history of its own account and customer. A reject never takes a record's place, and of two records with one last day, the first is kept.
-- A history is whole if, and only if, each of its rejects' last days has a record, and each record follows on from the one before it, in its dates and to the cent.
+- A history is whole if, and only if, there's a record for each of its rejects' last days, and no record has an `overlap`, a `gap` or a `balance` break with the one before it. Histories, above, says what a whole one can't show.
 
 ## What's only tested
 Reading the print is only tested: cutting files into sheets, and finding words, amounts, labels, accounts with their pieces and masks, customers, periods, page numbers, columns, running balances, dates and descriptions. So is recognizing a total that has a date, a count or other words after its label, or its amount below it, a sum's later amounts, a carried-forward wording that wraps, an unknown word after a balance, the last page's words and a torn page.
