@@ -1450,3 +1450,19 @@ test "a carried-forward label with only punctuation or another label after it is
   expect contents_of([northgate("1", "1 of 1", [headings, opening, shop, line[..], closing_90])])
     == ["SHOP -10.00 at 1:8"]
 }
+
+test "the address below an account isn't taken for it" {
+  address = "1 HIGH STREET BRANCH"
+  expect verdicts_of([
+    headed("Page 1 of 2\nAccount number  SAV 10000001\n{address}", first_half),
+    headed("Page 2 of 2\nAccount number  SAV 20000002\n{address}", second_half),
+    headed("Page 1 of 1\nAccount number  SAV  10000003\n{address}", whole_table),
+    headed("Page 1 of 1\nAccount number  Branch\n10000004        LEEDS", whole_table),
+    headed("Account number  Page 1 of 1\n10000005", whole_table),
+  ]) == ["unplaced_page", "unplaced_page", "unplaced_page", "10000004", "10000005"]
+}
+
+// Prints a page for January that starts with these lines.
+fn headed(lines: Str, rest: [Str]) -> Text {
+  "{lines}\nStatement period  {whole_january}\n\n{rest.join("\n")}"
+}
