@@ -1466,3 +1466,47 @@ test "the address below an account isn't taken for it" {
 fn headed(lines: Str, rest: [Str]) -> Text {
   "{lines}\nStatement period  {whole_january}\n\n{rest.join("\n")}"
 }
+
+// Each has the account's label and number in place of its question mark. The rest is the same for
+// all of a branch's customers.
+const branch_headings: List<Text> = [
+  "?",
+  "?\n1 HIGH STREET BRANCH",
+  "?\n20-45-67",
+  "?\n   0345 000 111   LEEDS",
+  "?\n*** LEEDS ***",
+  "A/C No 20-45-67\n?\n20-45-67",
+  "?\n\nA/C No 20-45-67",
+]
+
+test "accounts that start with words are never taken for one, whatever the branch prints around them" (
+  seed: u32,
+) {
+  var rng = random.new(seed), lead = ""
+  for word in rng.sample(["SAV", "ISA", "(current)", "No.", "É", "-"], 2 + rng.below(2)) {
+    gap = if rng.chance(0.2) { ".".repeat(4 + rng.below(20)) } else { " ".repeat(1 + rng.below(8)) }
+    lead.add(if lead.is_empty() { gap.pad_end(2) } else { gap })
+    lead.add(word)
+  }
+
+  number = rng.choice(["1000000?", "A?", "****345?", "12-03-4?"]) else panic("there are some")
+  line = "Account number{lead}{" ".repeat(1 + rng.below(8))}{number}"
+  heading = (rng.choice(branch_headings) else panic("there are some")).replace("?", line)
+  expect verdicts_of([
+    headed("Page 1 of 2   Held by SMITH\n{heading.replace("?", "1")}", first_half),
+    headed("Page 2 of 2   Held by SMITH\n{heading.replace("?", "2")}", second_half),
+  ]) == ["unplaced_page", "unplaced_page"]
+}
+
+test "an account still stands under its label if the digits beside that are something else's" {
+  lines = each(
+    "Account number  Branch\n10023456",
+    "Account number         Sort code 20-45-67\n10023456",
+    "Account number  Branch         0412\n10023456",
+    "Account number  Branch  Statement date 31 Jan 1999\n10023456",
+    "Account number  31 Jan 1999\n10023456",
+    "Account number\n10023456\nAccount number queries: call 0345 000 111",
+  )
+
+  expect verdicts_of([headed("Page 1 of 1\n{lines}", whole_table)]) == ["10023456"]
+}
