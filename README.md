@@ -88,6 +88,8 @@ The print can't always show where a number ends, so there's one rule. The number
 
 **Accounts that differ only beyond that are taken for one.** That goes for a piece that's nine blanks away, for `AB` or `01A` after a gap, and for `1002 3456` or a sort code such as `12-03-45` after four blanks. Give a `customer` label if your print has those. An unrelated figure that fits the rule is taken as part of the number.
 
+A page is an `unplaced_page` if a gap, words and then a digit follow the label, as in `Account number  SAV 10000001`, whatever is on the line below. **The line below can still be taken for the account** if another label or a gap of more than eight blanks comes before that digit, or if a date or an amount is straight after the label. Without the gap, as in `Account number: SAV 10000001`, the label is passed over, so the page is only placed if it gives an account somewhere else.
+
 A page whose number is masked needs a `customer`, or it's an `unplaced_page`. The known masks are `*`, `#`, `xx`, `XX`, the bullet `•`, characters that were struck over, and two or more dots (or `…`) straight before the last four digits or fewer, as in `...3456`. Dots before a longer number are only a leader. Any other mask, such as `x3456` or `... 3456`, passes for a whole number.
 
 ## Customers

@@ -19,6 +19,7 @@ pub data Header { owner: Owner, page: PageNumber, period: Period?, says_last: Bo
 pub table Unplaced | message: Str {
   no_header        | "the page has no account number and no page number"
   no_account       | "the page has no account number"
+  worded_account   | "words come between an account's label and its number"
   masked_account   | "the account number is masked, and nothing else says whose page it is"
   two_customers    | "the page names more than one account or customer"
   no_page_number   | "the page has no page number"
@@ -54,6 +55,10 @@ pub fn read(lines: [Line], labels: Labels) -> Header {
 
   if accounts.is_empty() and numbers.is_empty() { fail Unplaced.no_header }
   account = accounts.first() else fail Unplaced.no_account
+  if lines.any(line => line.captions(:account).any(found => has_worded_number(line, found))) {
+    fail Unplaced.worded_account
+  }
+
   if accounts.any(other => other.number != account.number) or customers.size > 1 {
     fail Unplaced.two_customers
   }
@@ -145,9 +150,13 @@ fn values<T: Equal + Copy + Owned>(lines: [Line], kind: Kind, parse: fn(Value) -
 // column, as "Date" may, has none.
 fn line_below(lines: [Line], index: Size, found: Found) -> read Line? {
   line = lines[index]
-  if line.after(found) < words.cell_end(line.words, found.at) { return none }
+  if not ends_cell(line, found) { return none }
   if geometry.headings_on(line).any(heading => heading.span == line.span_of(found)) { return none }
   lines.get(index + 1)
+}
+
+fn ends_cell(line: Line, found: Found) -> Bool {
+  line.after(found) >= words.cell_end(line.words, found.at)
 }
 
 fn first_cell(value: [Word]) -> [Word] {
@@ -160,10 +169,28 @@ fn without_continued(value: [Word]) -> Text {
   words.text_of(value[..last + 1])
 }
 
+fn could_start_account(word: Word) -> Bool { word.has_digit() or masks.is_in(word.text) }
+
+// "SAV 10000001" may be the account, or another field such as "Branch 0412". So whatever else was
+// read as the account, such as the line below, could be the same for every customer.
+fn has_worded_number(line: Line, found: Found) -> Bool {
+  first = line.after(found)
+  if not ends_cell(line, found) { return false }
+  for at in first..line.words.size {
+    word = line.words[at]
+    is_far =
+      word.span.start - line.words[at - 1].span.end > max_piece_gap and not word.follows_leader
+    if is_far or line.found.any(other => other.at == at) { return false }
+    if at == first and could_start_account(word) { return false }
+    if word.has_digit() { return true }
+  }
+
+  false
+}
+
 fn account_in(value: Value, labels: Labels) -> Account? {
   first = try value.words.first()
-  if not first.has_digit() and not masks.is_in(first.text) { return none }
-  if first.figure is not none { return none }
+  if not could_start_account(first) or first.figure is not none { return none }
 
   // A date that's printed nearby would be the same for every customer. A sort code has dashes.
   is_date = dates.leading_date(value.words, labels.order) is not none
