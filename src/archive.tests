@@ -1510,3 +1510,13 @@ test "an account still stands under its label if the digits beside that are some
 
   expect verdicts_of([headed("Page 1 of 1\n{lines}", whole_table)]) == ["10023456"]
 }
+
+test "a customer whose name starts like a label is still a customer" {
+  expect customers_of([
+    headed("Page 1 of 2\nAccount number  10000001\nHeld by: PAGE J", first_half),
+    headed("Page 2 of 2\nAccount number  10000001\nHeld by: PAGE K", second_half),
+    headed("Page 1 of 1\nAccount number  10000002\nHeld by: B F SMITH", whole_table),
+    headed("Page 1 of 1\nAccount number  10000002\nHeld by  SHEET METAL CO", whole_table),
+    headed("Page 1 of 1\nHeld by   Account number\nPAGE J    10000002", whole_table),
+  ]) == ["missing_page", "B F SMITH", "SHEET METAL CO", "PAGE J", "missing_page"]
+}
