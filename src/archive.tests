@@ -2,7 +2,7 @@ import random { Rng }
 import ./bank { Customer, Original }
 import ./ledger { Place }
 import ./printer { Printer, Setup }
-import ./samples { labels_with }
+import ./samples { labels_with, sample_labels }
 
 fn outcomes_of(file: [u8], more_labels: Str = "") -> List<Outcome> {
   var printer = Printer("spool", Setup {}), sheets = List<Sheet>()
@@ -1519,4 +1519,29 @@ test "a customer whose name starts like a label is still a customer" {
     headed("Page 1 of 1\nAccount number  10000002\nHeld by  SHEET METAL CO", whole_table),
     headed("Page 1 of 1\nHeld by   Account number\nPAGE J    10000002", whole_table),
   ]) == ["missing_page", "B F SMITH", "SHEET METAL CO", "PAGE J", "missing_page"]
+}
+
+// Returns every wording in the labels file, and the words that mark a page as a later one.
+fn known_wordings() -> List<Text> {
+  file = "{sample_labels.utf8_lossy()}\n{bank.more_labels}"
+  given = file.lines().filter_map(line => line.cut(':').1.map(value => Text(value.trim())))
+  given + ["Cont", "Continued", "Carried forward"]
+}
+
+test "a name is recorded and tells its pages from another's, whatever it starts with" {
+  start = each(known_wordings())
+  form = each("Held by: ?", "Held by   ?", "Held by\n?", "Held by      Details\n?")
+  [mine, theirs] =
+    ["LEE", "ROY"].map(name => form.replace("?", "{start} {name}")) else panic("there are two")
+  pages = [(mine, 1), (theirs, 1), (mine, 2), (theirs, 2)].map(((name, page)) => {
+    headed("A/C No 1   Page {page} of 2\n{name}", if page == 1 { first_half } else { second_half })
+  })
+
+  expect customers_of(pages) == ["{start} LEE", "{start} ROY"]
+}
+
+test "a label, or a label with a digit after it, is never a name" {
+  beside = each("Page 1 of 1", "Details", "Details:", "Details (continued)", "(continued)")
+  heading = "A/C No 1   Page 1 of 1\nHeld by   {beside}\nA SMITH"
+  expect customers_of([headed(heading, whole_table)]) == ["A SMITH"]
 }
