@@ -93,7 +93,9 @@ A page is an `unplaced_page` if a gap, words and then a digit follow the label, 
 A page whose number is masked needs a `customer`, or it's an `unplaced_page`. The known masks are `*`, `#`, `xx`, `XX`, the bullet `•`, characters that were struck over, and two or more dots (or `…`) straight before the last four digits or fewer, as in `...3456`. Dots before a longer number are only a leader. Any other mask, such as `x3456` or `... 3456`, passes for a whole number.
 
 ## Customers
-A `customer` takes each further piece of its line that's up to eight blanks on. It stops at a piece that starts with another label or a date, or stands under another heading. Each gap is recorded as one blank, as in `MR A SMITH`.
+A `customer`'s first piece, beside or under its label, counts whatever it starts with, as `PAGE J` and `B F SMITH` do. **It's passed over if it's just a label, or starts with one and has a digit.** So `PAGE  J` with its gap, and `PAGE 3 LTD`, give the line below or no customer, and two such customers can be taken for one. The words `continued`, `contd` and `cont` count as labels here, and a name is cut at one that isn't its first word, so `ACME CONT HIRE` is read as `ACME`.
+
+A customer takes each further piece of its line that's up to eight blanks on. It stops at a piece that starts with another label or a date, or stands under another heading. Each gap is recorded as one blank, as in `MR A SMITH`.
 
 **Customers that differ only beyond that are taken for one.** That goes for a piece that's nine blanks away, and for one that only looks like a label or a date: `MR  PAGE` is read as `MR`, and so is `MR  B F SMITH` if `B/F` is a label. Unrelated text that fits the rule is taken as part of the customer, so it has to be the same on every page. A heading beside the label, as in `Name   Branch`, is itself read as the customer unless it's a label too.
 

@@ -117,8 +117,12 @@ fn is_wordless(cell: [Word], labels: Labels) -> Bool {
 // Returns the different values that follow a label of this kind, or else stand under it.
 fn values<T: Equal + Copy + Owned>(lines: [Line], kind: Kind, parse: fn(Value) -> T?) -> List<T> {
   var all = List<T>()
+
+  // A value may start with its own label's words. Each of these is a line's index and a column.
+  var value_starts = Set<(Int, Int)>()
   for index, line in lines {
     for found in line.captions(kind) {
+      if value_starts.has((index, line.span_of(found).start)) { continue }
       label = line.words[found.at..found.end]
       at = line.after(found)
       beside = Value {
@@ -130,6 +134,7 @@ fn values<T: Equal + Copy + Owned>(lines: [Line], kind: Kind, parse: fn(Value) -
 
       if parse(beside) is some(value) {
         all.push_unique(value)
+        value_starts.add((index, beside.words[0].span.start))
       } else if line_below(lines, index, found) is some(below) {
         under = Value {
           label,
@@ -138,7 +143,10 @@ fn values<T: Equal + Copy + Owned>(lines: [Line], kind: Kind, parse: fn(Value) -
           headings: words.cell_spans(line.words[found.at..]),
         }
 
-        if parse(under) is some(value) { all.push_unique(value) }
+        if parse(under) is some(value) {
+          all.push_unique(value)
+          value_starts.add((index + 1, under.words[0].span.start))
+        }
       }
     }
   }
@@ -163,8 +171,11 @@ fn first_cell(value: [Word]) -> [Word] {
   if value.is_empty() { value } else { value[..words.cell_end(value, 0)] }
 }
 
-fn without_continued(value: [Word]) -> Text {
-  end = value.find_where(word => continuation_keys.has(word.key)) else value.size
+fn is_continued(word: Word) -> Bool { continuation_keys.has(word.key) }
+
+// The first `kept` words stay, whatever they are.
+fn without_continued(value: [Word], kept: Size = 0) -> Text {
+  end = value[kept..].find_where(is_continued).map(at => kept + at) else value.size
   last = value[..end].find_last_where(word => not word.is_ornament()) else return ""
   words.text_of(value[..last + 1])
 }
@@ -243,10 +254,19 @@ fn is_digits_and_dashes(text: Str) -> Bool {
 
 fn customer_in(value: Value, labels: Labels) -> Text? {
   cell = first_cell(value.words)
-  if starts_with_label(cell, labels) or without_continued(cell).is_empty() { return none }
+  first = try cell.find_where(word => not word.is_ornament())
+  if is_other_field(cell, first, labels) { return none }
   var end = cell.size
   while value.continues_customer(end, labels) { end = words.cell_end(value.words, end) }
-  without_continued(value.words[..end])
+  without_continued(value.words[..end], kept: first + 1)
+}
+
+// A name may start like a label, as "PAGE J" does. A label is alone, or has a value with a digit.
+fn is_other_field(cell: [Word], first_word: Size, labels: Labels) -> Bool {
+  label_end = labels.find_all(cell).first_where(found => found.at == 0)?.end
+  if label_end is none and not is_continued(cell[first_word]) { return false }
+  cell.any(word => word.has_digit())
+    or cell[(label_end else 0)..].all(word => word.is_ornament() or is_continued(word))
 }
 
 // The print can't always show where a name ends. README.md gives this rule's limits.
