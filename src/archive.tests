@@ -1545,3 +1545,11 @@ test "a label, or a label with a digit after it, is never a name" {
   heading = "A/C No 1   Page 1 of 1\nHeld by   {beside}\nA SMITH"
   expect customers_of([headed(heading, whole_table)]) == ["A SMITH"]
 }
+
+test "a period's start isn't taken for the statement's date, for want of a joining word" {
+  link = each("    To: ", "\nTo: ", "  —  ", "  --  ", "  till  ", "  up to  ")
+  expect dates_of([with_period("Statement period  1 Jan 1999{link}31 Jan 1999")])
+    == ["1999-01-01 1999-01-31", "1999-01-04", "1999-01-20"]
+  expect dates_of([with_period("Statement date  31 Jan 1999    Next statement  28 Feb 1999")])
+    == ["1999-01-31", "1999-01-04", "1999-01-20"]
+}
