@@ -703,6 +703,29 @@ test "a period's two dates are read together, however they're spaced or wrapped"
   expect dates_of([with_period(period)]) == ["1999-01-01 1999-02-01", "1999-01-04", "1999-01-20"]
 }
 
+const joining_words: List<Text> = ["to", "Through", "thru", "UNTIL", "till", "up to", "Up To"]
+const joining_dashes: List<Text> = ["-", "–", "—", "--", "——", "-–—", "- -", "----------"]
+
+test "any joining word or dashes make one period, and never leave its start as its end" {
+  link = each(joining_words.flat_map(word => [word, "{word}:", "{word} :"]) + joining_dashes)
+  (start, end) = each(("1 Jan 1999", "1 Feb 1999"), ("01/01/99", "01/02/99"))
+
+  // Only punctuation may touch a date.
+  is_dashes = joining_dashes.has(link)
+  before = each(if is_dashes { "" } else { " " }, " ", "    ", "\n")
+  after = each(if is_dashes or link.ends_with(":") { "" } else { " " }, " ", "    ", next_line)
+  if before == "\n" and after == next_line { return }
+
+  period = "Statement period  {start}{before}{link}{after}"
+  expect dates_of([with_period(period + end)])
+    == ["1999-01-01 1999-02-01", "1999-01-04", "1999-01-20"]
+
+  // A dash that touches what follows could be a minus, so it doesn't show that a date is damaged.
+  if after == " " or after == "    " {
+    expect dates_of([with_period(period + end.replace("99", "9Q"))]) == ["bad_date"]
+  }
+}
+
 test "what may be a period's start is never taken for the whole of it" {
   rest = each(
     "1 Jan 1999   31 Jan 1999",
@@ -724,6 +747,10 @@ test "other dates and dashes around a statement's date aren't part of it" {
     "Statement date  31 Jan 1999\nLimit valid until 30 Jun 1999",
     "Statement date  31 Jan 1999   31/01/99",
     "Statement date  31 Jan 1999   - Leeds -",
+    "Statement date  31 Jan 1999   ---\n14 MILL LANE",
+    "Statement date  31 Jan 1999   To: MRS A OKAFOR",
+    "Statement date  31 Jan 1999   Up 5% on the year",
+    "Statement date  31 Jan 1999   -100.00",
     "Statement date  31 Jan 1999   To report a lost card, call us",
     "Statement date   Next statement\n31 Jan 1999      28 Feb 1999",
   )
