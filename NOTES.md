@@ -59,7 +59,7 @@
 - On a later page with no column headings and no brought-forward line, text needs a blank line between it and the page's heading, which runs down to the last line that gives an account, a customer, a period or a page number. If the page has no entries, text directly above its closing balance, carried-forward line or page total, starting in that label's column, is the next part of the description. A total or a subtotal may come between them. Text that stands alone above the page's first entry, and starts where descriptions do, is a note.
 - Where the period allows several years, entries that aren't early are taken to be in date order. A statement that prints no start reaches back one year from its date, unless its opening line, its first entry or a subtotal gives an earlier one.
 - A total's date may be anywhere on its line, except after another label.
-- A period's two dates are joined by "to", "through", "thru", "until" or a dash, and may be a gap or a line apart. A single date that follows "from", or has a later one straight after it or under it, isn't taken for the statement's date, unless the later one is under another heading.
+- A single date that follows "from", or has a later one straight after it or under it, isn't taken for the statement's date, unless the later one is under another heading.
 - A sheet with a line of more than 100,000 bytes is an `unplaced_page`, since its file has probably lost its line ends.
 - A page that prints two different periods, or no period and two different statement dates, is an `unplaced_page`.
 - A period's two-digit year is from 1950 to 2049.

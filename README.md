@@ -110,6 +110,11 @@ A sum above a table could be about the entries before it or a summary of those b
 - An amount under a total's label that's among column headings, as in `Date   Total paid out`.
 - An amount after other words, if the sum's label has no gap after it, such as the second in `Totals 10.00  Credits 51.00`.
 
+## Periods
+A period's two dates are joined by dashes, or by `to`, `through`, `thru`, `until`, `till` or `up to`, with or without a colon. They may be a gap or a line apart. If a number that isn't a date follows those, as in `31 Jan 1999   Up to 56 days free`, the statement is a `bad_date`.
+
+**After a gap, any other word makes the first date the statement's date.** That's right for `31 Jan 1999   Next statement  28 Feb 1999`, but `1 Jan 1999  bis  31 Jan 1999` puts each entry with no year a year early.
+
 ## Years
 A statement that prints no start reaches back one year from its date. **So an entry that's dated after its statement gets the year before:** `01 Feb` on a statement of 31 Jan 1999 is recorded as 1 Feb 1998, unless the order of the other entries rules that out.
 

@@ -295,16 +295,22 @@ fn period_in(value: Value, labels: Labels) -> Period? {
   is_one_date = alone?.start is none
   beside = range[cell.size..]
   below = value.below(last)
+  if beside.last() is some(link)
+      and dates.link_size(beside) == beside.size
+      and joined(text, beside + value.below(link), labels) is some(period) {
+    return period
+  }
+
   for more in [beside, below] {
-    link_size = Int(more.first() is some(word) and dates.is_link(word))
-    if link_size == 0 and not dates.is_link(last) { continue }
+    if joined(text, more, labels) is some(period) { return period }
+
+    // What follows a link may be an end that can't be read.
+    link_size = dates.link_size(more)
+    if link_size == 0 and not text.ends_with("-") { continue }
     end = first_cell(more[link_size..])
     could_be_date = is_one_date and end.first() is some(word) and dates.could_start_date(word)
     if could_be_date or dates.parse_period(words.text_of(end), labels.order) is not none {
-      return dates.parse_period(
-        "{text} {words.text_of(more[..link_size + end.size])}",
-        labels.order,
-      )
+      return none
     }
   }
 
@@ -315,6 +321,15 @@ fn period_in(value: Value, labels: Labels) -> Period? {
     or (starts_later(beside, date, labels) and not value.is_under_other(beside[0].span))
     or starts_later(below, date, labels)
   if is_start { none } else { alone }
+}
+
+// Returns the period that the text starts, if the next words give its end.
+fn joined(text: Str, more: [Word], labels: Labels) -> Period? {
+  link_size = dates.link_size(more)
+  end = dates.with_plain_links(words.text_of(first_cell(more[link_size..])))
+  if dates.parse_period(end.trim(), labels.order) is none { return none }
+  period = try dates.parse_period("{text} {words.text_of(more[..link_size])} {end}", labels.order)
+  if period.start is none { none } else { period }
 }
 
 // Returns what the next line has under the label and its value, past any other period's label.

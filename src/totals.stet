@@ -37,8 +37,8 @@ const connecting_words: List<Text> = [
   "as", "at", "for", "from", "month", "of", "on", "period", "statement", "the", "this", "to",
 ]
 
-// The most words in a period, as in "December 15, 1998 to January 14, 1999".
-const max_period_words = 7
+// The most words in a period, as in "December 15, 1998 up to January 14, 1999".
+const max_period_words = 8
 
 // The label starts its cell and has an amount straight after it, on a line with no count of items.
 spec fn is_plain(line: Line, found: Found) -> Bool {
