@@ -1580,3 +1580,28 @@ test "a period's start isn't taken for the statement's date, for want of a joini
   expect dates_of([with_period("Statement date  31 Jan 1999    Next statement  28 Feb 1999")])
     == ["1999-01-31", "1999-01-04", "1999-01-20"]
 }
+
+const garage = "        GARAGE                               20.00"
+const closing_70 = "        Closing balance                                             70.00"
+
+// Moves the descriptions three columns to the right, to leave room for a longer date.
+fn widened(rows: [Str]) -> Text { rows.map(row => row[..8] + "   " + row[8..]).join("\n") }
+
+test "an entry whose date can't be read isn't given the one before it" {
+  date = each("I8 Jan", "32 Jan", "18 Jan*", "Mon 18 Jan")
+  second = widened([headings, brought, garage, closing_70])
+  expect dates_of([
+    northgate("1", "1 of 2", [widened(first_half)[..]]),
+    northgate("1", "2 of 2", [
+      second.replace("           GARAGE", date.pad_end(11) + "GARAGE")[..],
+    ]),
+  ]) == ["unreadable"]
+}
+
+test "such a date doesn't vanish for being alone above its entry, though advertising does" {
+  advert = "\nCall 0800 123456 to ask about a loan.\n"
+  expect verdicts_of([
+    northgate("1", "1 of 1", [headings, opening, shop, "I2 Jan", garage, closing_70]),
+    northgate("2", "1 of 1", [headings, opening, shop, advert, garage, closing_70]),
+  ]) == ["unreadable", "2"]
+}
