@@ -1605,3 +1605,79 @@ test "such a date doesn't vanish for being alone above its entry, though adverti
     northgate("2", "1 of 1", [headings, opening, shop, advert, garage, closing_70]),
   ]) == ["unreadable", "2"]
 }
+
+const misprinted_dates: List<Text> = [
+  "I8 Jan", "32 Jan", "18 Jan*", "*18 Jan", "Mon 18 Jan", "Mon  18/01", "18 Jam", "18.01", "18",
+  "1801",
+]
+
+// Each has the date of GARAGE in place of its question mark.
+const date_places: List<Text> = [
+  "?GARAGE                               20.00",
+  "?GARAGE\n           LEEDS                                20.00",
+  "?\n           GARAGE                               20.00",
+  "?\n           GARAGE\n           LEEDS                                20.00",
+  "?                                     20.00",
+]
+
+// Page 2 has these lines, and perhaps a good date on its balance or on another entry.
+fn with_second_page(lines: Str, good_date: Str, details: Str = "Details") -> List<Text> {
+  top = widened([headings.replace("Details  ", details.pad_end(9))[..], brought])
+  other = "\n20 Jan     FEE                                   0.00"
+  second = match good_date {
+    "balance" => top.replace("\n      ", "\n04 Jan") + "\n{lines}"
+    "entry" => "{top}\n{lines}{other}"
+    else => "{top}\n{lines}"
+  }
+
+  [
+    northgate("1", "1 of 2", [widened(first_half)[..]]),
+    northgate("1", "2 of 2", [second[..], widened([closing_70])[..]]),
+  ]
+}
+
+test "an entry has the date that's printed for it, or its statement is unreadable" {
+  place = each(date_places)
+  good_date = each("nowhere", "balance", "entry")
+  details = each("Details", "  Details", "Entries")
+  right = with_second_page(place.replace("?", "18 Jan".pad_end(11)), good_date, details)
+  expect dates_of(right)[1..3] == ["1999-01-04", "1999-01-18"]
+  for date in misprinted_dates {
+    wrong = with_second_page(place.replace("?", date.pad_end(11)), good_date, details)
+    expect (date, dates_of(wrong)) == (date, [Text("unreadable")])
+  }
+}
+
+test "a date that can't be read isn't passed over if its entry's amount is overleaf" {
+  date = each("I8 Jan", "18 Jan*", "Mon 18 Jan").pad_end(11)
+  start = each("{date}GARAGE", "{date}\n           GARAGE")
+  expect verdicts_of([
+    northgate("1", "1 of 3", [widened(first_half)[..]]),
+    northgate("1", "2 of 3", [widened([headings, brought])[..], start[..], widened([carried])[..]]),
+    northgate("1", "3 of 3", [widened([headings, brought, garage, closing_70])[..]]),
+  ]) == ["unreadable"]
+}
+
+test "advertising with a digit is stripped, unless it stands just where an entry's date would" {
+  advert = each(
+    "Call 0800 123456 to ask about a loan.\n?",
+    "Call 08001 to ask about a loan.\n?",
+    "Call 0800\n\n?",
+    "?\n\nCall 0800\n           Ask us about a loan.\n",
+    "* 24/7 *\n?",
+    "Save now\n?",
+    "?\nForm 12\n",
+  )
+
+  entry = each("           ", "04 Jan     ") + garage[8..]
+  pages = with_second_page(advert.replace("?", entry), each("nowhere", "balance", "entry"))
+  expect money_of(spooled(pages))[1..3] == ["SHOP -10.00", "GARAGE -20.00"]
+}
+
+test "a month or a year may head entries that have their own dates" {
+  title = each("1999", "Jan 1999")
+  expect dates_of(with_second_page("{title}\n18 Jan     {garage[8..]}", "nowhere"))[1..]
+    == ["1999-01-04", "1999-01-18"]
+  expect dates_of(with_second_page("{title}\n           {garage[8..]}", "nowhere"))
+    == ["unreadable"]
+}
