@@ -115,6 +115,11 @@ A period's two dates are joined by dashes, or by `to`, `through`, `thru`, `until
 
 **After a gap, any other word makes the first date the statement's date.** That's right for `31 Jan 1999   Next statement  28 Feb 1999`, but `1 Jan 1999  bis  31 Jan 1999` puts each entry with no year a year early.
 
+## Dates that can't be read
+Text with a digit that's under the first `date column` heading, and left of the descriptions, has to be a date if it's beside an entry or alone straight above one. Otherwise the statement is `unreadable`, as it is for `I8 Jan`, `18 Jan*`, `Mon 18 Jan`, or a short advertisement such as `Call 0800` in that place. A month or a year, such as `Jan 1999`, may stand above an entry that has its own date.
+
+**An entry can still take the date above it** if its own has no digit left, is misprinted beside a balance, or is alone with a blank line or a page break below it. So can one whose page has no date heading, or whose date runs into a description that has its amount on a later line. A date that's misprinted as another date is never noticed.
+
 ## Years
 A statement that prints no start reaches back one year from its date. **So an entry that's dated after its statement gets the year before:** `01 Feb` on a statement of 31 Jan 1999 is recorded as 1 Feb 1998, unless the order of the other entries rules that out.
 

@@ -1681,3 +1681,9 @@ test "a month or a year may head entries that have their own dates" {
   expect dates_of(with_second_page("{title}\n           {garage[8..]}", "nowhere"))
     == ["unreadable"]
 }
+
+test "a description isn't taken for a date because a wide date heading reaches over it" {
+  wide = headings.replace("Date    Details     ", "Date posted  Details")
+  rows = [wide[..], opening, shop, "        24 HOUR GARAGE                       20.00", closing_70]
+  expect outcomes_of(northgate("1", "1 of 1", rows), "date column: Date posted") is [:accepted(_)]
+}

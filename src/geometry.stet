@@ -194,6 +194,11 @@ fn Geometry.add_edges(edit self, line: Line) {
   }
 }
 
+// Returns the first heading of this kind.
+pub fn Geometry.heading(self, kind: Kind) -> Heading? {
+  @headings.first_where(heading => heading.kind == kind)
+}
+
 pub fn Geometry.is_in_date_column(self, word: Word) -> Bool {
   @date_start is some(start) and (word.span.start - start).abs() <= date_slack
 }

@@ -1,5 +1,5 @@
 // Picks a page's table rows out from among its headings, summaries and advertising.
-part bare_pages, marking
+part bare_pages, marking, unread_dates
 
 import time { Date }
 import ./dates { Period, PrintedDate }
@@ -139,7 +139,7 @@ fn Contents.add_section(
   last_row = section[..end].find_last_where(
     marked => marked.is_foot() or is_dated_item(marked, shape)
   ) else 0
-  var rows = List<Row>(), touches = false
+  var rows = List<Row>(), touches = false, undated = List<Size>()
   var state: State = if lacks_entries { :sums_only } else { :above }
   for index, marked in section {
     if index == end { state = :ended } else if index == start and start < end { state = :inside }
@@ -147,6 +147,10 @@ fn Contents.add_section(
     if rest_start <= index < rest_end and marked.totals.is_empty() {
       rows.push(item_row(line, shape, touches: true))
       continue
+    }
+
+    if state is :inside and lacks_headed_date(line, shape) and marked.could_be_item() {
+      undated.push(index)
     }
 
     is_subheading = index == 0 and continues_headings(line, headings)
@@ -191,6 +195,10 @@ fn Contents.add_section(
     @add_totals(marked, shape, edit rows, edit state, table_goes_on: index < last_row)
     @outside.push(line)
     touches = false
+  }
+
+  if find_unread_date(section[..end], undated, shape, labels) is some(index) {
+    @mark_damaged(section[index].line)
   }
 
   if end < section.size and (start < end or not @tables.is_empty()) { @has_ended = true }
