@@ -1687,3 +1687,30 @@ test "a description isn't taken for a date because a wide date heading reaches o
   rows = [wide[..], opening, shop, "        24 HOUR GARAGE                       20.00", closing_70]
   expect outcomes_of(northgate("1", "1 of 1", rows), "date column: Date posted") is [:accepted(_)]
 }
+
+// Prints a statement that pays out 10.00, with this line at its foot.
+fn with_total(line: Str) -> Text {
+  northgate("1", "1 of 1", [headings, opening, shop, closing_90, line])
+}
+
+// Prints a statement whose first page ends at 90.00, with this line to carry that forward.
+fn with_carried(line: Str) -> List<Text> {
+  [
+    northgate("1", "1 of 2", [headings, opening, shop, line]),
+    northgate("1", "2 of 2", [headings, brought, "18 Jan" + garage[6..], closing_70]),
+  ]
+}
+
+test "a total that's joined to its label is still checked" {
+  expect verdicts_of([with_total("Total paid out{each("...", "$")}11.00")]) == ["totals_differ"]
+  expect verdicts_of([with_total("Total paid out*****11.00")]) == ["totals_differ"]
+  expect verdicts_of([with_total("Total paid out------11.00")]) == ["unreadable"]
+  expect verdicts_of([with_total("Total paid out{each("...", "$")}10.00")]) == ["1"]
+}
+
+test "so is a carried-forward balance, which stays out of the descriptions" {
+  expect contents_of(with_carried("        Balance carried forward...90.00"))
+    == ["SHOP -10.00 at 1:8", "GARAGE -20.00 at 2:8"]
+  expect verdicts_of(with_carried("        Balance carried forward...91.00")) == ["totals_differ"]
+  expect verdicts_of(with_carried(carried.replace("90.00", "91.00*"))) == ["unreadable"]
+}
