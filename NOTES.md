@@ -5,7 +5,7 @@
 
 ## Rules that must always hold
 1. A statement is accepted only when its entries reproduce its printed totals to the cent.
-2. A carried-forward line never becomes an entry.
+2. A carried-forward line never becomes an entry, or part of one.
 3. A page is never attached to another customer's statement. README.md says how far accounts, masks and customers can be told apart.
 4. A missing page always makes the statement a reject.
 5. An unclear column or a missing year is never guessed. If the print allows two answers, the statement is a reject.

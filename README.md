@@ -104,7 +104,13 @@ Where a `total`, `page total` or `subtotal` label has a gap after it, each later
 
 A sum above a table could be about the entries before it or a summary of those below it, so it passes if it's right either way. An unrelated figure with such a label makes a reject.
 
+Punctuation or a currency sign that touches the amount of a total, a balance or a carried-forward line doesn't hide it. The amount is checked after dots, stars, `$`, `£`, `€`, `¥` or one of `,;:=_)]`, as in `Total paid out...10.00`, and before a point, a comma or a semicolon. Anything else could be a sign, so `90.00*` and `Total paid out------10.00` are `unreadable`, even if they're right.
+
 **These can be wrong unnoticed:**
+- An amount that's joined to a letter, or by one point to a digit, as in `Carried forward91.00` and `Carried forward to page 2.91.00`. The first joins a description too.
+- An amount that reads as a rate or a date, such as `11.00%` or `11.01.`, if its line has another amount.
+- A carried-forward amount that's on the next line with other words, as in `to page 2   91.00`.
+- A total that's one blank after a word, such as the second in `Total paid out 10.00 GBP Total paid in 51.00`.
 - A total on an `ignore` line, as in `Continued overleaf   Page total 11.00`. That's how to pass over an unrelated figure that has a total's label.
 - A further amount beside a total of debits or credits, such as the second in `Total paid out  10.00  51.00`, or beside a balance that isn't a row of a table.
 - An amount under a total's label that's among column headings, as in `Date   Total paid out`.
@@ -146,7 +152,7 @@ Every statement goes through one last check, at run time, before its record is m
 Those proofs leave out sums below a `table end` line, further amounts beside a balance, and what's listed under Totals above as wrong unnoticed.
 
 These are proved too:
-- A total is always recognized if its label starts a line or follows a gap, and the next word was read as an amount. An amount with a comma after it, as in `11.00,`, isn't read as one. This leaves out an `ignore` line, a line with the word "item" or "items", and a label that's part of another total's.
+- A total is always recognized if its label starts a line or follows a gap, and the next word was read as an amount. Reading one that punctuation touches is only tested. This leaves out an `ignore` line, a line with the word "item" or "items", and a label that's part of another total's.
 - Pages are only put together if the same account and customer were read from each. Those that print a period have the same last day, and the same first day where that's printed.
 - A record has just the account, customer, balances, entries, notes and pages of the statement that was checked. Its period is one that those pages print.
 - No entry's recorded date is after its period, or more days before a printed start than `days before period` allows. With no printed start, nothing is proved about how early it can be.

@@ -1765,6 +1765,12 @@ test "a right total passes after dots or a currency sign, and before a stop" {
   expect contents[0] == "SHOP -10.00 at 1:8" and not contents.any(one => one.starts_with("note"))
 }
 
+test "dots that lead to an amount's currency don't make its line an entry's" {
+  line = "        Balance carried forward{each("..", "...", "…")}GBP "
+  expect contents_of(with_carried(line + "90.00")) == ["SHOP -10.00 at 1:8", "GARAGE -20.00 at 2:8"]
+  expect verdicts_of(with_carried(line + "91.00")) == ["totals_differ"]
+}
+
 test "a balance that's joined to its label keeps its sign and its thousands, or is unreadable" {
   (printed, read) = each(
     ("...-1,234.50", "-1234.50"),

@@ -101,7 +101,7 @@ pub fn date_word_count(line: [Word], order: Order) -> Size? {
 }
 
 // Reads dates such as 15 Dec 1998, 15DEC98, Dec 15th, 15/12, 15.12.98 and 1998-12-15.
-fn parse_date(text: Str, order: Order) -> PrintedDate? {
+pub fn parse_date(text: Str, order: Order) -> PrintedDate? {
   parts = try parts_of(text)
   if not (2 <= parts.size <= 3) { return none }
   if month_named(parts[0]) is some(month) { return date_of(parts[1], month, parts.get(2)) }

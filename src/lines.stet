@@ -1,6 +1,7 @@
 // A printed line, with the date and the labels that are on it.
 import ./dates { PrintedDate }
 import ./labels { Found, Kind, Labels }
+import ./touching
 import ./words { Span, Word }
 import ./wraps
 
@@ -15,19 +16,46 @@ pub data Line {
 
 // Leaves out rules such as "-----", which neither join nor separate the lines around them.
 pub fn read_all(texts: [Text], labels: Labels) -> List<Line> {
-  var lines = List<Line>()
+  var printed = List<Line>(), freed = Map<Int, Line>()
   for index, text in texts {
-    line = words.split(text, labels.notation, labels.total_keys)
-    if not line.is_empty() and line.all(word => word.is_ornament()) { continue }
-    leading = dates.leading_date(line, labels.order)
-    var next = Line {
-      number: index + 1,
-      found: labels.find_all(line),
-      words: line,
-      date: leading.map(((date, _)) => date),
-      date_size: leading.map(((_, size)) => size) else 0,
+    split = words.split(text, labels.notation, labels.total_keys)
+    if not split.is_empty() and split.all(word => word.is_ornament()) { continue }
+    line = line_of(index + 1, split, labels)
+    if touching.freed_words(text, line, labels) is some(second) {
+      freed[line.number] = line_of(line.number, second, labels)
     }
 
+    printed.push(line)
+  }
+
+  if not freed.is_empty() {
+    second = printed.map(line => copy freed.get(line.number) else copy line)
+    hiding = touching.hiding_lines(unwrapped(printed, labels), unwrapped(second, labels), labels)
+    for index, line in second {
+      if hiding.has(line.number) { printed[index] = line }
+    }
+  }
+
+  var lines = unwrapped(printed, labels)
+  drop_false_years(edit lines, labels)
+  lines
+}
+
+fn line_of(number: Int, take split: List<Word>, labels: Labels) -> Line {
+  leading = dates.leading_date(split, labels.order)
+  Line {
+    number,
+    found: labels.find_all(split),
+    words: split,
+    date: leading.map(((date, _)) => date),
+    date_size: leading.map(((_, size)) => size) else 0,
+  }
+}
+
+fn unwrapped(take printed: List<Line>, labels: Labels) -> List<Line> {
+  var lines = List<Line>()
+  for line in take printed {
+    var next = line
     while lines.last() is some(above) and wraps.joined(above, next, labels) is some(whole) {
       next = whole
       _ = lines.pop()
@@ -36,7 +64,6 @@ pub fn read_all(texts: [Text], labels: Labels) -> List<Line> {
     lines.push(next)
   }
 
-  drop_false_years(edit lines, labels)
   lines
 }
 

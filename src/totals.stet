@@ -319,7 +319,9 @@ fn printed_with(
 
 fn is_amount(word: Word) -> Bool { word.figure is not none or word.is_damaged_amount() }
 
-fn is_damaged(word: Word) -> Bool { word.is_damaged_amount() or word.may_be_cut }
+fn is_damaged(word: Word) -> Bool {
+  word.is_damaged_amount() or word.may_be_cut or word.has_doubtful_sign
+}
 
 // Returns the amounts that the words start with, along with any punctuation among them. A sum may
 // have a bare count before each of its amounts.

@@ -15,6 +15,7 @@ pub data Word {
   follows_leader: Bool = false,  // Those blanks were printed as dots, right up to it.
   figure: Figure? = none,
   may_be_cut: Bool = false,  // It's an amount, and the number before it could be its thousands.
+  has_doubtful_sign: Bool = false,  // It's an amount, and punctuation on it could be its sign.
 }
 
 // A run of this many dots leads the eye to a value, and counts as blanks.

@@ -1,0 +1,225 @@
+// Punctuation that touches an amount hides it, along with any label that's joined to it. So such a
+// line gets a second reading with that punctuation blanked out, which counts if it changes a total.
+import unicode
+import ./dates
+import ./figures { Figure, Notation }
+import ./labels { Kind, Labels }
+import ./lines { Line }
+import ./totals
+import ./words { Span, Word }
+
+// These can't be an amount's sign, and nor can a currency sign. A star after it could be.
+const harmless_before = ".…,;:=_*)]"
+const harmless_after = ".…,;"
+
+// The decimal mark and two digits.
+const cents_size = 3
+
+// The most groups of three digits that blanks may set off in an amount.
+const max_groups = 3
+
+// The columns of an amount, without and with the punctuation on either side.
+data Touched { bare: Span, whole: Span }
+
+// Returns the words of the line's second reading, if it has one.
+pub fn freed_words(text: Str, line: Line, labels: Labels) -> List<Word>? {
+  if not line.words.any(word => could_hide_amount(word) or has_leader(word)) { return none }
+  var printed = text.char_list(), doubtful = Set<Int>(), ends = Set<Int>()
+  for word in line.words {
+    if has_leader(word) { blank_leaders(edit printed, word.span) }
+  }
+
+  for at, word in line.words {
+    if not could_hide_amount(word) { continue }
+    for end in word.span.start + 1..=word.span.end {
+      units_end = if ends_cents(printed, word.span, end, labels.notation) {
+        end - cents_size
+      } else if end == word.span.end and ends_thousands(line, at, labels) {
+        end
+      } else {
+        continue
+      }
+
+      amount = touched_at(printed, word.span, units_end, end, labels.notation) else continue
+      if is_date_or_rate(line, at, printed, amount, labels) { continue }
+      if not blank_around(edit printed, amount, labels.notation) { doubtful.add(amount.bare.start) }
+      ends.add(amount.whole.end)
+    }
+  }
+
+  blanked = text_of(printed)
+  if blanked == text { return none }
+  var freed = words.split(blanked, labels.notation, labels.total_keys)
+  for edit word in freed {
+    for column in word.span.start..word.span.end {
+      if word.figure is not none and doubtful.has(column) { word.has_doubtful_sign = true }
+    }
+
+    // The word after "100.00," could still say that it's overdrawn, so no gap may hide it.
+    if ends.has(word.span.start) or ends.has(word.span.start - 1) { word.starts_cell = false }
+  }
+
+  freed
+}
+
+fn could_hide_amount(word: Word) -> Bool {
+  word.figure is none and word.key.size < word.text.size and word.has_digit()
+}
+
+fn has_leader(word: Word) -> Bool { word.text.contains("..") or word.text.contains("…") }
+
+// Dots between letters may lead to an amount's currency, as in "forward...GBP 90.00".
+fn blank_leaders(edit printed: List<Char>, word: Span) {
+  for start in word.start + 1..word.end {
+    if not unicode.is_letter(printed[start - 1]) { continue }
+    size = printed[start..word.end].find_where(character => character is not '.' | '…') else return
+    if not unicode.is_letter(printed[start + size]) { continue }
+    for column in start..start + size { printed[column] = ' ' }
+  }
+}
+
+// Returns true if a decimal mark and just two digits come before this column of the word.
+fn ends_cents(printed: [Char], word: Span, end: Size, notation: Notation) -> Bool {
+  mark = Char(notation.decimal_mark)
+  after = printed[end..word.end]
+  end - word.start >= cents_size
+    and printed[end - cents_size] == mark
+    and printed[end - cents_size + 1..end].all(character => character.is_digit())
+    and after.first()?.is_digit() != true
+    and not (after.first() == mark and after.get(1)?.is_digit() == true)
+}
+
+// Returns true if the word may end with the start of an amount, as in "forward...1 234.56".
+fn ends_thousands(line: Line, at: Size, labels: Labels) -> Bool {
+  next = line.words.get(at + 1) else return false
+  not next.starts_cell
+    and next.text.size >= 3
+    and figures.is_digits(next.text.first_bytes(3))
+    and figures.is_digits(line.words[at].text.last_bytes(1))
+    and line.words[at + 1..].first_items(max_groups)
+      .any(word => word.text.has(labels.notation.decimal_mark))
+    and dates.leading_date(line.words[at..at + 1], labels.order) is none
+}
+
+// Takes the columns where an amount's units and cents end. Letters count as its mark or as damage.
+fn touched_at(
+  printed: [Char],
+  word: Span,
+  units_end: Size,
+  cents_end: Size,
+  notation: Notation,
+) -> Touched? {
+  var start = units_end, end = cents_end
+  while start > word.start
+      and (is_alphanumeric(printed[start - 1]) or is_inside_number(printed, start - 1)) {
+    start -= 1
+
+    // A date such as 15.12.98 has a second point.
+    if printed[start] == Char(notation.decimal_mark) { return none }
+  }
+
+  // Unlike "$.12", neither "p.12" nor "page...12" has an amount.
+  lacks_units = not printed[start..units_end].any(character => character.is_digit())
+  follows_dot = start > word.start and printed[start - 1] == '.'
+  if lacks_units and (start < units_end or follows_dot) { return none }
+
+  while end < word.end and unicode.is_letter(printed[end]) { end += 1 }
+  var whole = Span { start, end }
+  while whole.start > word.start and is_punctuation(printed[whole.start - 1]) { whole.start -= 1 }
+  while whole.end < word.end and is_punctuation(printed[whole.end]) { whole.end += 1 }
+  bare = Span { start, end }
+  if whole == bare { none } else { Touched { bare, whole } }
+}
+
+fn is_alphanumeric(character: Char) -> Bool { character.is_digit() or unicode.is_letter(character) }
+
+fn is_punctuation(character: Char) -> Bool { character != ' ' and not is_alphanumeric(character) }
+
+fn is_inside_number(printed: [Char], at: Size) -> Bool {
+  printed[at] is '.' | ',' | '\''
+    and printed.get(at - 1)?.is_digit() == true
+    and printed[at + 1].is_digit()
+}
+
+// "31.01." and "4.50%" are only taken for amounts where a label would otherwise have none.
+fn is_date_or_rate(line: Line, at: Size, printed: [Char], amount: Touched, labels: Labels) -> Bool {
+  word = line.words[at]
+  if word.has_letter() or word.text.starts_with(".") { return false }
+  with_mark = text_of(printed[amount.bare.start..min(amount.bare.end + 1, amount.whole.end)])
+  is_date = with_mark.ends_with(".") and dates.parse_date(with_mark, labels.order) is not none
+  if not is_date and not with_mark.ends_with("%") { return false }
+  if is_date and line.words.size > 1 and (at == 0 or line.words.get(at + 1)?.figure is not none) {
+    return true
+  }
+
+  line.words.any(other => other.figure is not none)
+    and not line.found.any(found => line.after(found) == at)
+}
+
+// Keeps a sign that can be read. Returns false if what it blanked out could have been one.
+fn blank_around(edit printed: List<Char>, amount: Touched, notation: Notation) -> Bool {
+  Touched { bare, whole } = amount
+  var signed = whole
+  while signed.start < bare.start and is_harmless(printed[signed.start], harmless_before) {
+    signed.start += 1
+  }
+
+  while signed.end > bare.end and is_harmless(printed[signed.end - 1], harmless_after) {
+    signed.end -= 1
+  }
+
+  // A dash that touches the label may only lead to the amount.
+  is_joined = signed.start == whole.start
+    and printed.get(whole.start - 1) is some(before)
+    and is_alphanumeric(before)
+  is_read = signed == bare
+    or (not is_joined
+      and figures.parse(text_of(printed[signed.start..signed.end]), notation) is not none)
+  kept = if is_read { signed } else { bare }
+  for column in whole.start..whole.end {
+    if column < kept.start or column >= kept.end { printed[column] = ' ' }
+  }
+
+  is_read
+}
+
+fn is_harmless(character: Char, harmless: Str) -> Bool {
+  harmless.contains("{character}") or figures.is_currency_sign("{character}")
+}
+
+fn text_of(printed: [Char]) -> Text {
+  var text = ""
+  for character in printed { text.push_char(character) }
+  text
+}
+
+// What a total says, wherever its words stand.
+data Stated { kind: Kind, figures: List<Figure?>, is_damaged: Bool }
+
+// Takes a page's two readings, and returns the numbers of the lines whose second reading counts.
+pub fn hiding_lines(first: [Line], second: [Line], labels: Labels) -> Set<Int> {
+  var before = Map<Int, List<Stated>>(), numbers = Set<Int>()
+  for index, line in first {
+    before[line.number] = totals.find_all(first, index, labels).map(stated)
+  }
+
+  for index, line in second {
+    found = totals.find_all(second, index, labels)
+    known = before.get(line.number) else []
+    loses_total = known.any(one => not found.any(total => total.kind == one.kind))
+    if loses_total or found.map(stated) == known { continue }
+    numbers.add(line.number)
+    numbers.extend(line.wraps_onto)
+    if found.any(total => total.uses_next_line) { numbers.add(second[index + 1].number) }
+  }
+
+  numbers
+}
+
+fn stated(total: totals.Printed) -> Stated {
+  Stated {
+    kind: total.kind,
+    figures: total.figures.map(word => word.figure),
+    is_damaged: total.is_damaged,
+  }
+}
