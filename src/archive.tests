@@ -1814,3 +1814,25 @@ test "a description keeps the punctuation around its figures, even beside a labe
     northgate("1", "1 of 1", [headings, opening, shop, "        {text}"[..], closing_90]),
   ]) == ["SHOP {text} -10.00 at 1:8 1:9"]
 }
+
+// A ledger strikes its balance in the middle of a page, as a debit and then a credit.
+fn struck(down: Str, up: Str, balance: Str) -> List<Text> {
+  rows = [
+    "        {down}".pad_end(45) + balance,
+    "        {up}".pad_end(56) + balance,
+    "18 Jan" + garage[6..],
+  ]
+
+  [northgate("1", "1 of 1", [headings, opening, shop, rows.join("\n")[..], closing_70])]
+}
+
+test "a balance that's carried down isn't a debit and a credit" {
+  (down, up) = each(
+    ("Balance c/d", "Balance b/d"),
+    ("Balance carried down", "Balance brought down"),
+    ("Balance fwd", "Balance fwd"),
+  )
+
+  expect contents_of(struck(down, up, "90.00")) == ["SHOP -10.00 at 1:8", "GARAGE -20.00 at 1:11"]
+  expect contents_of(struck(down, up, "91.00")) == ["totals_differ"]
+}
