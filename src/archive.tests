@@ -1836,3 +1836,58 @@ test "a balance that's carried down isn't a debit and a credit" {
   expect contents_of(struck(down, up, "90.00")) == ["SHOP -10.00 at 1:8", "GARAGE -20.00 at 1:11"]
   expect contents_of(struck(down, up, "91.00")) == ["totals_differ"]
 }
+
+// No labels file has to give these.
+const usual_wordings: List<Text> = [
+  "Carried forward",
+  "Brought forward",
+  "Balance forward",
+  "Carried fwd",
+  "Brought fwd",
+  "Balance fwd",
+  "Balance c/f",
+  "Balance b/f",
+  "Balance c/fwd",
+  "Balance b/fwd",
+  "Balance c/d",
+  "Balance b/d",
+  "Balance carried down",
+  "Balance brought down",
+]
+
+test "no usual wording becomes an entry or part of one, wherever it stands, and each is checked" {
+  plain = each(usual_wordings)
+  wording = each(
+    plain,
+    plain.upper_ascii(),
+    plain.replace("/", ".") + ".",
+    plain.replace(" ", "\n        "),
+  )
+  (balance, is_right) = each(("90.00", true), ("90.01", false))
+  last_line = wording.size - (wording.bytes.find_last('\n').map(at => at + 9) else 0)
+  [debit, credit, own] = [37, 48, 60].map(width => {
+    "        {wording}{" ".repeat(width - last_line)}{balance}"
+  }) else panic("there are three")
+
+  rest = "18 Jan" + garage[6..] + "\n{closing_70}"
+  for tables in [
+    [Text("{shop}\n{debit}\n{credit}\n{rest}")] + List<Text>(),
+    ["{shop}\n{own}\n{rest}"],
+    ["{shop}\n{debit}", "{credit}\n{rest}"],
+    ["{shop}\n        {wording}", "{own}\n{rest}"],
+  ] {
+    pages = List.filled_by(tables.size, at => {
+      northgate("1", "{at + 1} of {tables.size}", [
+        headings,
+        if at == 0 { opening } else { "" },
+        tables[at][..],
+      ])
+    })
+
+    if is_right {
+      expect money_of(spooled(pages)) == ["100.00", "SHOP -10.00", "GARAGE -20.00", "70.00"]
+    } else {
+      expect verdicts_of(pages) == ["totals_differ"]
+    }
+  }
+}
