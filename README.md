@@ -74,7 +74,7 @@ Each line of the labels file is `NAME: WORDS`, as in [examples/labels.txt](examp
 | `customer` | before anything else on every page that tells customers apart, such as a sort code. |
 | `last page` | only on a statement's last page. It's needed if pages don't say "of 3". The words only count if nothing but a date, a number, an amount or punctuation follows them before a gap or the line's end. So `End of statement period` doesn't count, but `End of statement  period` does, and `End of statement. Thank you` needs a label of its whole wording. |
 | `opening`, `closing` | before those balances |
-| `carried` | on carried-forward lines. "Carried forward", "brought forward" and the like are always known. A wording may wrap onto the next line, so a description's last line is lost if it's just `BALANCE` and is straight above `Carried forward`. |
+| `carried` | on carried-forward lines. Some are always known, as Carried-forward lines below says. A wording may wrap onto the next line, so a description's last line is lost if it's just `BALANCE` and is straight above `Carried forward`. |
 | `debit total`, `credit total` | before the whole statement's totals |
 | `total`, `page total`, `subtotal` | on rows that add up the columns since the statement's start, the page's start, or the last subtotal |
 | `date column`, `description column`, `debit column`, `credit column`, `amount column`, `balance column` | over those columns, if there are headings |
@@ -115,6 +115,11 @@ Punctuation or a currency sign that touches the amount of a total, a balance or 
 - A further amount beside a total of debits or credits, such as the second in `Total paid out  10.00  51.00`, or beside a balance that isn't a row of a table.
 - An amount under a total's label that's among column headings, as in `Date   Total paid out`.
 - An amount after other words, if the sum's label has no gap after it, such as the second in `Totals 10.00  Credits 51.00`.
+
+## Carried-forward lines
+These are known without a label: `carried` or `brought` before `forward` or `fwd`, and `balance` before `forward`, `fwd`, `c/f`, `b/f`, `c/fwd`, `b/fwd`, `c/d`, `b/d`, `carried down` or `brought down`. An entry that has one in its description, such as `BALANCE CD 1234`, is taken for a carried-forward line, and so makes a reject.
+
+**Any other wording needs a `carried` label,** even `Bal c/d` or `Carried down`. Without one, a debit and a credit of the whole balance make a reject at a page break, but become entries in the middle of a page. A carried 0.00 in unknown words can become an entry anywhere.
 
 ## Periods
 A period's two dates are joined by dashes, or by `to`, `through`, `thru`, `until`, `till` or `up to`, with or without a colon. They may be a gap or a line apart. If a number that isn't a date follows those, as in `31 Jan 1999   Up to 56 days free`, the statement is a `bad_date`.

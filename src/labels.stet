@@ -57,8 +57,20 @@ const required: List<Kind> = [:account, :period, :page]
 
 // These are known whatever the file says, so that a missing label can't turn one into an entry.
 const usual_carried_labels: List<Text> = [
-  "carried forward", "brought forward", "balance forward", "carried fwd", "brought fwd",
-  "balance c/f", "balance b/f", "balance c/fwd", "balance b/fwd",
+  "carried forward",
+  "brought forward",
+  "balance forward",
+  "carried fwd",
+  "brought fwd",
+  "balance c/f",
+  "balance b/f",
+  "balance c/fwd",
+  "balance b/fwd",
+  "balance fwd",
+  "balance c/d",
+  "balance b/d",
+  "balance carried down",
+  "balance brought down",
 ]
 
 pub fn parse(text: Str) -> Labels {

@@ -56,9 +56,9 @@ fn unwrapped(take printed: List<Line>, labels: Labels) -> List<Line> {
   var lines = List<Line>()
   for line in take printed {
     var next = line
-    while lines.last() is some(above) and wraps.joined(above, next, labels) is some(whole) {
+    while wraps.joined_upward(lines, next, labels) is some((whole, taken)) {
       next = whole
-      _ = lines.pop()
+      lines.truncate(lines.size - taken)
     }
 
     lines.push(next)

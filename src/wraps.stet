@@ -3,8 +3,17 @@ import ./labels { Labels }
 import ./lines { Line }
 import ./words { Span, Word }
 
+// Returns the line joined to the last one or two above it, and how many of those it took. No two
+// lines of "Balance", "carried" and "down" are a wording by themselves.
+pub fn joined_upward(above: [Line], line: Line, labels: Labels) -> (Line, Size)? {
+  last = try above.last()
+  if joined(last, line, labels) is some(whole) { return (whole, 1) }
+  rest = try joined(last, line, labels, is_partial: true)
+  (try joined(try above.get(above.size - 2), rest, labels), 2)
+}
+
 // Returns the two as one line, with the second half moved up to follow the first.
-pub fn joined(above: Line, below: Line, labels: Labels) -> Line? {
+fn joined(above: Line, below: Line, labels: Labels, is_partial: Bool = false) -> Line? {
   if below.date is not none { return none }
   seam = 1 + try above.words.find_last_where(word => word.is_text())
   first = try below.words.find_where(word => not word.is_ornament())
@@ -39,7 +48,7 @@ pub fn joined(above: Line, below: Line, labels: Labels) -> Line? {
     label.at < seam and label.end == seam + tail.size and above.date is none and amount_lines == 1
   })
 
-  if not is_wrapped { return none }
+  if not is_wrapped and not is_partial { return none }
   Line { ..above, words: all, found, wraps_onto: [below.number] + below.wraps_onto }
 }
 
