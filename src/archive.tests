@@ -1891,3 +1891,18 @@ test "no usual wording becomes an entry or part of one, wherever it stands, and 
     }
   }
 }
+
+test "a two-digit year doesn't put an entry decades before a statement that prints no start" {
+  (start, expected) = each(
+    ("04 Jan 76 FUELS", "bad_date"),
+    ("01 Feb 99  SHOP", "bad_date"),
+    ("30 Jan 89  SHOP", "bad_date"),
+    ("31 Jan 89  SHOP", "1989-01-31"),
+    ("30 Jan 1989  SHOP", "1989-01-30"),
+  )
+
+  top = if start.ends_with("FUELS") { opening } else { widened([headings, opening]) }
+  rows = "{top}\n{start.pad_end(48)}10.00\n{closing_90}"
+  expect dates_of(["Page 1 of 1\nA/C No 1\nStatement date  31 Jan 1999\n\n{rows}"]).last()
+    == expected
+}
