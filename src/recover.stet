@@ -39,8 +39,9 @@ pub fn recover(bundle: Bundle, labels: Labels) -> Statement {
 
   // An opening line's date isn't a printed start, so no entry may come before it.
   days_before: DaysBefore = if period.start is none { 0 } else { labels.days_before }
+  markers = markers_of(whole, settled.meanings)
   full_dates =
-    settle_years(stitched.drafts, reach, markers_of(whole, settled.meanings), days_before)
+    settle_years(stitched.drafts, reach, markers, days_before, has_start: period.start is not none)
   var entries = List<Entry>()
   for index, draft in stitched.drafts {
     entries.push(Entry {
@@ -113,7 +114,18 @@ fn settle_years(
   period: Period,
   markers: [Marker],
   days_before: DaysBefore,
+  has_start: Bool,  // The period's start is printed, and isn't just an opening line's date.
 ) -> List<Date> {
+  // With no printed start, a two-digit year never puts an entry more than ten years back.
+  claim if succeeds and not has_start {
+    every index, draft in drafts {
+      if draft.date.year is some(year) and year < 100 {
+        (result[index].year + 10, result[index].month, result[index].day)
+          >= (Int(period.end.year), period.end.month, period.end.day)
+      }
+    }
+  }
+
   years.settle(drafts.map(draft => draft.date), period, markers, days_before) catch unsettled {
     fail match unsettled {
       :no_year_fits(index) => Problem.date_outside_period(drafts[index].lines[0])

@@ -446,3 +446,36 @@ test "a sum that's out of line isn't held to a column that has no heading" {
   line = "Totals{" ".repeat(each(2..11))}1.0?{" ".repeat(each(2..9))}5.0?"
   expect_checked("{rows}\n{line}\nClosing balance  14.00")
 }
+
+test "with no printed start, a two-digit year is kept just if it's in the last ten years" {
+  (date, end) = each(
+    ("31 Jan 1999", (1999, 1, 31)),
+    ("29 Feb 2004", (2004, 2, 29)),
+    ("1 Jan 2060", (2060, 1, 1)),
+  )
+  (month, day) = each((1, 1), (1, 30), (1, 31), (2, 28), (3, 1))
+  opening = each("Opening balance", "Opening balance on 1 Jan 1900")
+  for digits in 0..100 {
+    text =
+      "{opening}  10.00\n\n{day}/{month}/{digits.zero_pad(2)}  SHOP  1.00-\nClosing balance  9.00"
+    fitting = List.filled_by(11, back => end.0 - back).filter(year => {
+      year % 100 == digits and (year + 10, month, day) >= end and (year, month, day) <= end
+    })
+
+    expect outcome_of(text, date) == match fitting {
+      [year] => "{year}-{month.zero_pad(2)}-{day.zero_pad(2)} SHOP -1.00"
+      else => "page 1, line 5: no year fits this date into the statement"
+    }
+  }
+}
+
+test "such a year is a bad date wherever it stands, and a printed start allows any" {
+  fuels = "04 Jan 76 FUELS  1.00-"
+  rows = each("{fuels}\n05 Jan  SHOP     1.00-", "03 Jan  SHOP     1.00-\n{fuels}")
+  text = "Opening balance  10.00\n\n{rows}\nClosing balance  8.00"
+  expect outcome_of(text, "31 Jan 1999").ends_with("no year fits this date into the statement")
+  expect outcome_of(
+    "Opening balance  10.00\n\n{fuels}\nClosing balance  9.00",
+    "1 Jan 1970 to 31 Jan 1999",
+  ) == "1976-01-04 FUELS -1.00"
+}
