@@ -134,6 +134,8 @@ Text with a digit that's under the first `date column` heading, and left of the 
 ## Years
 A statement that prints no start reaches back one year from its date. **So an entry that's dated after its statement gets the year before:** `01 Feb` on a statement of 31 Jan 1999 is recorded as 1 Feb 1998, unless the order of the other entries rules that out.
 
+With no printed start, an entry is a `bad_date` if its two-digit year puts it more than ten years before the statement's date. On that statement, `31 Jan 89` passes, and `30 Jan 89` and `01 Feb 99` don't. A four-digit year has no such limit. **Within the ten years, a description's number can still pass for a year:** a lone `04 Jan 95 FUELS`, with no heading to show where descriptions start, is recorded in 1995.
+
 ## Early entries
 A card purchase may be printed with the day that it was made. With `days before period: 7`, an entry may be dated up to seven days before its period's printed start. So on a statement for January 1999, `25 Dec` is recorded as 1998-12-25, while `24 Dec` and `01 Feb` are each a `bad_date`. Such an entry may stand anywhere, keeps its place and counts in the totals. The record's `period` stays as it's printed, and histories and duplicates go by that. A later run can read the record back whatever its own labels say. The setting does nothing for a statement that prints no start.
 
@@ -160,8 +162,9 @@ These are proved too:
 - A total is always recognized if its label starts a line or follows a gap, and the next word was read as an amount. Reading one that punctuation touches is only tested. This leaves out an `ignore` line, a line with the word "item" or "items", and a label that's part of another total's.
 - Pages are only put together if the same account and customer were read from each. Those that print a period have the same last day, and the same first day where that's printed.
 - A record has just the account, customer, balances, entries, notes and pages of the statement that was checked. Its period is one that those pages print.
-- No entry's recorded date is after its period, or more days before a printed start than `days before period` allows. With no printed start, nothing is proved about how early it can be.
-- Settling an entry's year never changes the day, the month or a four-digit year that was read. A two-digit year keeps its digits, but its century isn't proved: with no printed start, `01 Feb 99` on a statement of 31 Jan 1999 is recorded in 1899.
+- No entry's recorded date is after its period, or more days before a printed start than `days before period` allows.
+- Settling an entry's year never changes the day, the month or a four-digit year that was read. A two-digit year keeps its digits.
+- When years are settled with no printed start, a two-digit year never puts an entry more than ten years before the statement's date. Telling that step whether a start was printed is only tested, and nothing is proved about how early such a statement's other entries can be.
 - No page vanishes. Each sheet that's read is named once, by a record, a reject or a skipped line. Which sheets are skipped is only tested.
 - A statement that passes is accepted, unless one was already accepted for the same account, customer and last day.
 - Once an earlier run's record has been read back, no statement with its account, customer and last day is accepted.
@@ -169,7 +172,7 @@ These are proved too:
 - A history is whole if, and only if, there's a record for each of its rejects' last days, and no record has an `overlap`, a `gap` or a `balance` break with the one before it. Histories, above, says what a whole one can't show.
 
 ## What's only tested
-Reading the print is only tested: cutting files into sheets, and finding words, amounts, labels, accounts with their pieces and masks, customers, periods, page numbers, columns, running balances, dates and descriptions. So is recognizing a total that has a date, a count or other words after its label, or its amount below it, a sum's later amounts, a carried-forward wording that wraps, an unknown word after a balance, the last page's words and a torn page.
+Reading the print is only tested: cutting files into sheets, and finding words, amounts, labels, accounts with their pieces and masks, customers, periods, page numbers, columns, running balances, dates and descriptions. So is recognizing a total that has a date, a count or other words after its label, or its amount below it, a sum's later amounts, a carried-forward wording that wraps, a date that can't be read, an unknown word after a balance, the last page's words and a torn page.
 
 So are placing a page that prints no period, holding entries to clear headings, settling columns and years without a guess, reading the settings, accepting good statements and early entries, reading a statement with no start the same whatever `days before period` says, and writing the outcomes to the files.
 

@@ -116,6 +116,10 @@ fn settle_years(
   days_before: DaysBefore,
   has_start: Bool,  // The period's start is printed, and isn't just an opening line's date.
 ) -> List<Date> {
+  claim if succeeds {
+    every index, draft in drafts { draft.date.is_day(result[index]) }
+  }
+
   // With no printed start, a two-digit year never puts an entry more than ten years back.
   claim if succeeds and not has_start {
     every index, draft in drafts {
@@ -126,7 +130,11 @@ fn settle_years(
     }
   }
 
-  years.settle(drafts.map(draft => draft.date), period, markers, days_before) catch unsettled {
+  {
+    printed = drafts.map(draft => draft.date)
+    known = if has_start { printed } else { years.with_centuries(printed, period.end) }
+    years.settle(known, period, markers, days_before)
+  } catch unsettled {
     fail match unsettled {
       :no_year_fits(index) => Problem.date_outside_period(drafts[index].lines[0])
       :several_years_fit(index) => Problem.ambiguous_year(drafts[index].lines[0])

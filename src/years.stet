@@ -11,6 +11,30 @@ pub type Unsettled = no_year_fits(Size) | several_years_fit(Size)
 
 data Range { low: Date, high: Date }
 
+// How far a two-digit year may reach back from a statement that prints no start.
+const max_short_years = 10
+
+// For a statement that prints no start, writes out each two-digit year. One that's further back is
+// more likely a misprint, or a description's number as in "04 Jan 76 FUELS".
+pub fn with_centuries(printed: [PrintedDate], end: Date) -> List<PrintedDate> {
+  if end.year < 100 + max_short_years { panic("printed years are far from the limit") }
+  var full = List<PrintedDate>()
+  for index, date in printed {
+    full.push(with_century(date, end) else fail Unsettled.no_year_fits(index))
+  }
+
+  full
+}
+
+fn with_century(date: PrintedDate, end: Date) -> PrintedDate? {
+  some(digits) = date.year else return date
+  if digits is not 0..=99 { return date }
+  year = end.year - (end.year - digits).floor_mod(100)
+  is_recent =
+    (year + max_short_years, date.month, date.day) >= (Int(end.year), Int(end.month), Int(end.day))
+  if is_recent { PrintedDate { ..date, year } } else { none }
+}
+
 pub fn settle(
   printed: [PrintedDate],
   period: Period,
