@@ -14,6 +14,9 @@ pub data Line {
   wraps_onto: List<Int> = [],  // The lines below it that its carried-forward wording takes.
 }
 
+// How far apart a total's lines may be, if its wording takes three and its amount is under them.
+const total_reach = 3
+
 // Leaves out rules such as "-----", which neither join nor separate the lines around them.
 pub fn read_all(texts: [Text], labels: Labels) -> List<Line> {
   var printed = List<Line>(), freed = Map<Int, Line>()
@@ -22,23 +25,31 @@ pub fn read_all(texts: [Text], labels: Labels) -> List<Line> {
     if not split.is_empty() and split.all(word => word.is_ornament()) { continue }
     line = line_of(index + 1, split, labels)
     if touching.freed_words(text, line, labels) is some(second) {
-      freed[line.number] = line_of(line.number, second, labels)
+      freed[printed.size] = line_of(line.number, second, labels)
     }
 
     printed.push(line)
   }
 
-  if not freed.is_empty() {
-    second = printed.map(line => copy freed.get(line.number) else copy line)
-    hiding = touching.hiding_lines(unwrapped(printed, labels), unwrapped(second, labels), labels)
-    for index, line in second {
-      if hiding.has(line.number) { printed[index] = line }
-    }
-  }
-
+  if not freed.is_empty() { uncover_totals(edit printed, freed, labels) }
   var lines = unwrapped(printed, labels)
   drop_false_years(edit lines, labels)
   lines
+}
+
+// Takes the second readings by their lines' indexes, and puts in each one that changes a total.
+fn uncover_totals(edit printed: List<Line>, freed: Map<Int, Line>, labels: Labels) {
+  var first = List<Line>(), second = List<Line>()
+  for index, line in printed {
+    if not any near in index - total_reach..=index + total_reach { freed.has(near) } { continue }
+    first.push(line)
+    second.push(freed.get(index) else line)
+  }
+
+  hiding = touching.hiding_lines(unwrapped(first, labels), unwrapped(second, labels), labels)
+  for index, line in freed {
+    if hiding.has(line.number) { printed[index] = line }
+  }
 }
 
 fn line_of(number: Int, take split: List<Word>, labels: Labels) -> Line {

@@ -23,14 +23,19 @@ data Touched { bare: Span, whole: Span }
 
 // Returns the words of the line's second reading, if it has one.
 pub fn freed_words(text: Str, line: Line, labels: Labels) -> List<Word>? {
-  if not line.words.any(word => could_hide_amount(word) or has_leader(word)) { return none }
-  var printed = text.char_list(), doubtful = Set<Int>(), ends = Set<Int>()
-  for word in line.words {
-    if has_leader(word) { blank_leaders(edit printed, word.span) }
+  var suspects = List<Size>()
+  for at in 0..line.words.size {
+    if could_hide_amount(line, at, labels) { suspects.push(at) }
   }
 
-  for at, word in line.words {
-    if not could_hide_amount(word) { continue }
+  if suspects.is_empty() and not has_leader(text) { return none }
+  var printed = text.char_list(), doubtful = Set<Int>(), ends = Set<Int>()
+  for word in line.words {
+    if has_leader(word.text) { blank_leaders(edit printed, word.span) }
+  }
+
+  for at in suspects {
+    word = line.words[at]
     for end in word.span.start + 1..=word.span.end {
       units_end = if ends_cents(printed, word.span, end, labels.notation) {
         end - cents_size
@@ -62,11 +67,15 @@ pub fn freed_words(text: Str, line: Line, labels: Labels) -> List<Word>? {
   freed
 }
 
-fn could_hide_amount(word: Word) -> Bool {
-  word.figure is none and word.key.size < word.text.size and word.has_digit()
+fn could_hide_amount(line: Line, at: Size, labels: Labels) -> Bool {
+  word = line.words[at]
+  word.figure is none
+    and word.key.size < word.text.size
+    and word.has_digit()
+    and (word.text.has(labels.notation.decimal_mark) or ends_thousands(line, at, labels))
 }
 
-fn has_leader(word: Word) -> Bool { word.text.contains("..") or word.text.contains("…") }
+fn has_leader(text: Str) -> Bool { text.contains("..") or text.contains("…") }
 
 // Dots between letters may lead to an amount's currency, as in "forward...GBP 90.00".
 fn blank_leaders(edit printed: List<Char>, word: Span) {

@@ -6,14 +6,15 @@ import ./words { Span, Word }
 // Returns the line joined to the last one or two above it, and how many of those it took. No two
 // lines of "Balance", "carried" and "down" are a wording by themselves.
 pub fn joined_upward(above: [Line], line: Line, labels: Labels) -> (Line, Size)? {
-  last = try above.last()
-  if joined(last, line, labels) is some(whole) { return (whole, 1) }
-  rest = try joined(last, line, labels, is_partial: true)
-  (try joined(try above.get(above.size - 2), rest, labels), 2)
+  (two, is_wording) = try joined(try above.last(), line, labels)
+  if is_wording { return (two, 1) }
+  (three, is_long_wording) = try joined(try above.get(above.size - 2), two, labels)
+  if is_long_wording { (three, 2) } else { none }
 }
 
-// Returns the two as one line, with the second half moved up to follow the first.
-fn joined(above: Line, below: Line, labels: Labels, is_partial: Bool = false) -> Line? {
+// Returns the two as one line, with the second half moved up to follow the first, and whether a
+// whole wording crosses the seam.
+fn joined(above: Line, below: Line, labels: Labels) -> (Line, Bool)? {
   if below.date is not none { return none }
   seam = 1 + try above.words.find_last_where(word => word.is_text())
   first = try below.words.find_where(word => not word.is_ornament())
@@ -48,8 +49,7 @@ fn joined(above: Line, below: Line, labels: Labels, is_partial: Bool = false) ->
     label.at < seam and label.end == seam + tail.size and above.date is none and amount_lines == 1
   })
 
-  if not is_wrapped and not is_partial { return none }
-  Line { ..above, words: all, found, wraps_onto: [below.number] + below.wraps_onto }
+  (Line { ..above, words: all, found, wraps_onto: [below.number] + below.wraps_onto }, is_wrapped)
 }
 
 fn has_figure(line: Line) -> Bool { line.words.any(word => word.figure is not none) }
