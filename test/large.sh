@@ -70,6 +70,18 @@ awk 'BEGIN {
 echo 'last page: End of statement' >> labels
 check "$(timeout 10 "$PROGRAM" --labels labels --out wide wide.prn)" "1 accepted, 0 rejected, 0 skipped"
 
+# Every page of a very long statement has its balances joined to their labels, and advertising with
+# a digit under the date heading. One such balance that's wrong is still found.
+{ cat labels; printf 'date column: Date\nbalance column: Balance\n'; } > headed-labels
+awk '{ sub(/forward +/, "forward..."); print }
+  /Period/ { printf "%-8s%52s\n", "Date", "Balance" }
+  /PAY/ { print "Call 0800 123456 for loans from 9.99%." }' long.prn > joined.prn
+check "$(timeout 60 "$PROGRAM" --labels headed-labels --out joined joined.prn)" "1 accepted, 0 rejected, 0 skipped"
+check "$(tr '{' '\n' < joined/statements.jsonl | grep -c '"PAY","amount":5.25')" 50000
+sed 's/Carried forward...75100.00/Carried forward...75100.01/' joined.prn > misjoined.prn
+timeout 60 "$PROGRAM" --labels headed-labels --out misjoined misjoined.prn > summary || true
+check "$(grep -c 'page 2500, .* balance is 75100.01' misjoined/rejects.jsonl)" 1
+
 # An earlier run's records are read back, however many or long they are.
 code=0
 "$PROGRAM" --labels labels --out again --earlier many --history many.prn > summary || code=$?
