@@ -1,7 +1,7 @@
 # Notes
 
 ## Open questions
-1. Should a statement of about a year or more be a reject when a date with no year fits both the `days before period` and the period? The ticket gives such an entry the earlier year. But with 7, on a statement for all of 1999, a last entry of `28 Dec` could be 1998 or 1999, and rule 5 forbids a guess. So it's `ambiguous`, even above `Subtotal for December 1999`, since an early entry may stand anywhere. Running the reject again without the setting reads it as before.
+1. Should the totals that README.md lists as wrong unnoticed be checked too? The ticket says that a statement that disagrees with a labelled total is never accepted, but only asks for amounts that punctuation touches. So a wrong `91.00` in `to page 2   91.00`, on the line below `Carried forward`, still passes, and rule 8 leaves it out.
 
 ## Rules that must always hold
 1. A statement is accepted only when its entries reproduce its printed totals to the cent.
@@ -11,7 +11,7 @@
 5. An unclear column or a missing year is never guessed. If the print allows two answers, the statement is a reject.
 6. No page vanishes. Each one that isn't blank is in one record, in one reject, or listed as skipped.
 7. Pages whose account numbers or customers differ in any piece are never put together, or called duplicates. README.md says what their pieces are.
-8. A statement that disagrees with a labelled total is never accepted. That covers each opening, closing and carried-forward balance, each total of debits or credits, and each amount of a `total`, `page total` or `subtotal`. It leaves out totals on an `ignore` line, labels among column headings, further amounts beside a balance or a total of debits or credits, amounts after other words if a sum's label has no gap after it, and a sum below a `table end` that adds up what's listed there.
+8. A statement that disagrees with a labelled total is never accepted. That covers each opening, closing and carried-forward balance, each total of debits or credits, and each amount of a `total`, `page total` or `subtotal`. It leaves out what README.md lists under Totals as wrong unnoticed, and a sum below a `table end` that adds up what's listed there.
 9. A clear heading is never overruled.
 10. A history is whole only if each record follows on from the one before, in its dates and to the cent, and each of its rejected statements has a record.
 11. Statements of different accounts or customers are never in one history.
@@ -26,11 +26,12 @@
 - A page that doesn't print its period is attached only if it comes straight after the statement's previous page. Only a sheet with no account and no page number, such as a banner, may come between them. If two of one customer's statements are side by side, and the end of the first and the start of the second are both lost, only their balances and dates can then show it.
 - An entry that's dated outside its statement's period makes it a reject, unless it's early: dated in the `days before period` that lead up to a printed start. An opening line's date isn't a printed start.
 - An early entry may stand anywhere, even above a subtotal for a later month, and doesn't help to settle the other entries' years. An entry with no date takes an early date from above it like any other.
-- A date that fits both the early days and the period is early only if the other entries and the dated totals are in date order, and its day in the period would be out of that order by more than `days before period`. Otherwise it's `ambiguous`.
+- A date that fits both the early days and the period is early only if the other entries and the dated totals are in date order, and its day in the period would be out of that order by more than `days before period`. Otherwise it's `ambiguous`, even above a subtotal for its month in the period.
 - A balance is the customer's money, which credits raise. Entries run oldest first, apart from early ones, with their dates in the first column. So credit card and loan statements aren't supported.
 - Of two statements for one account, customer and closing date, the first that passes is kept, and the records of earlier folders come first, in the order that they're named. A later one is rejected as a duplicate, even if it differs. One that doesn't pass keeps its own reason.
 - A statement's pages have to come in order, though they may run on into the next file, or be mixed with other customers' pages. A spare copy of the first or last page is rejected alone, and the statement is accepted. Any other page that's printed twice makes its statement a reject.
 - Account numbers are compared as they're printed. A leader of dots isn't part of one, even where it masks it: ....3456 is recorded as 3456.
+- Words between an account's label and a digit leave the page unplaced, even if it gives an account somewhere else. A leader of dots among them isn't a gap, however long it is.
 - A mask may be one blank after its digits, as in 1002 ••••, and dots may follow a sort code, as in 20-45-67 ...3456. A single mark that stands apart, as in "Account # 1234", isn't a mask, unless it's a star before the number, or a bullet before at most four digits. Nor is a frame around the line.
 - A piece of an account number or a customer is only under another heading if the value is under its own label, and the piece is clear of that label. Text above a value that follows its label isn't a heading.
 - A page that breaks off below its column headings or among its entries is a reject if the next sheet has no account, and has either the same page number, or no page number but entries or totals. Any amount in one of that page's columns counts as an entry.
@@ -53,7 +54,7 @@
 - An entry with no date has the date above it, even that of a balance on its page. The period's first day beside such a balance is passed over, and its last day makes a reject, unless the entries have reached it. A second date or a reference before the description stays in the description.
 - A number that's one blank after a day and a month is their year, unless the page's heading or its other entries show that descriptions start there.
 - Text between two amounts goes with the one above, unless the statement shows that its descriptions lead down to their amounts. If it shows both, it's a reject unless the labels say which.
-- A carried-forward wording that wraps is one line, with its amount on either half or under them. The first line has no other cell of text, the second starts under it and has no date, and only one has amounts. `BALANCE` alone counts as a first half. After any other word, as in `AMOUNT CARRIED`, it needs an amount, no date, and no word after the wording.
+- A carried-forward wording that wraps, onto a second line or a third, is one line, with its amount on any of them or under them. The first line has no other cell of text, the second starts under it and has no date, and only one has amounts. `BALANCE` alone counts as a first half. After any other word, as in `AMOUNT CARRIED`, it needs an amount, no date, and no word after the wording.
 - A line of a table that has a carried-forward label and then other words, but no amount, is a note, as `BF GOODRICH` and `CARRIED FORWARD FROM DEC` are. Another label in a cell of its own doesn't count as words.
 - Text that starts where descriptions do, and touches an entry, is part of it. If it stands apart it's a note, and other text is stripped.
 - On a later page with no column headings and no brought-forward line, text needs a blank line between it and the page's heading, which runs down to the last line that gives an account, a customer, a period or a page number. If the page has no entries, text directly above its closing balance, carried-forward line or page total, starting in that label's column, is the next part of the description. A total or a subtotal may come between them. Text that stands alone above the page's first entry, and starts where descriptions do, is a note.
@@ -63,6 +64,7 @@
 - A sheet with a line of more than 100,000 bytes is an `unplaced_page`, since its file has probably lost its line ends.
 - A page that prints two different periods, or no period and two different statement dates, is an `unplaced_page`.
 - A period's two-digit year is from 1950 to 2049.
+- Ten years before a statement of 29 February is 1 March.
 - An earlier folder's line is damaged if it isn't a record or a reject as this program writes them. That includes a blank line, an unknown field, a period that ends before it starts, and a record whose entries don't lead from its opening balance to its closing one. Rejects are checked even without `--history`.
 - A reject is matched with a record by its account, customer and last day alone. So a duplicate makes a `rejected` break if the folder with its record isn't named.
 - Histories are sorted by the characters of the account and the customer, so account 10 comes before account 9.

@@ -24,7 +24,7 @@ A page reference gives the printed `page` number, the `file`, and which `sheet` 
 
     {"date":"1999-01-02","description":"STANDING ORDER TO RIVERSIDE LETTINGS","amount":-425.00,"balance":1101.31,"inferred":false,"lines":[{"page":1,"line":16},{"page":2,"line":4}]}
 
-A debit is negative. `balance` is there if one was printed. `inferred` means that the totals gave the amount its sign, since no heading or mark did. `notes` keeps text that was printed among the entries, or alone above a later page's first one, but isn't part of one. Text that doesn't start where descriptions do, or up to four columns further in, is stripped.
+A debit is negative. `balance` is there if one was printed. `inferred` means that the totals gave the amount its sign, since no heading or mark did. `notes` keeps text that was printed among the entries, or alone above a later page's first one, but isn't part of one. Text that doesn't start where descriptions do, or up to four columns further in, is stripped. A description's line that's only a figure, such as `2.78`, can be taken for an amount and make a reject.
 
 A `reason` is one of missing_page, miscounted_pages, unplaced_page, totals_differ, missing_balance, unreadable, bad_date, ambiguous, carried_forward and duplicate.
 
@@ -122,9 +122,9 @@ These are known without a label: `carried` or `brought` before `forward` or `fwd
 **Any other wording needs a `carried` label,** even `Bal c/d` or `Carried down`. Without one, a debit and a credit of the whole balance make a reject at a page break, but become entries in the middle of a page. A carried 0.00 in unknown words can become an entry anywhere.
 
 ## Periods
-A period's two dates are joined by dashes, or by `to`, `through`, `thru`, `until`, `till` or `up to`, with or without a colon. They may be a gap or a line apart. If a number that isn't a date follows those, as in `31 Jan 1999   Up to 56 days free`, the statement is a `bad_date`.
+A period's two dates are joined by dashes, or by `to`, `through`, `thru`, `until`, `till` or `up to`, with or without a colon. They may be a gap apart, or on two lines if the second starts under the first one's label, date or joining word. If a number that isn't a date follows those, as in `31 Jan 1999   Up to 56 days free`, the statement is a `bad_date`.
 
-**After a gap, any other word makes the first date the statement's date.** That's right for `31 Jan 1999   Next statement  28 Feb 1999`, but `1 Jan 1999  bis  31 Jan 1999` puts each entry with no year a year early.
+**After a gap, any other word makes the first date the statement's date.** That's right for `31 Jan 1999   Next statement  28 Feb 1999`, but `1 Jan 1999  bis  31 Jan 1999` puts each entry with no year a year early. So does an end that's further right on the next line.
 
 ## Dates that can't be read
 Text with a digit that's under the first `date column` heading, and left of the descriptions, has to be a date if it's beside an entry or alone straight above one. Otherwise the statement is `unreadable`, as it is for `I8 Jan`, `18 Jan*`, `Mon 18 Jan`, or a short advertisement such as `Call 0800` in that place. A month or a year, such as `Jan 1999`, may stand above an entry that has its own date.
@@ -138,6 +138,8 @@ With no printed start, an entry is a `bad_date` if its two-digit year puts it mo
 
 ## Early entries
 A card purchase may be printed with the day that it was made. With `days before period: 7`, an entry may be dated up to seven days before its period's printed start. So on a statement for January 1999, `25 Dec` is recorded as 1998-12-25, while `24 Dec` and `01 Feb` are each a `bad_date`. Such an entry may stand anywhere, keeps its place and counts in the totals. The record's `period` stays as it's printed, and histories and duplicates go by that. A later run can read the record back whatever its own labels say. The setting does nothing for a statement that prints no start.
+
+Without the setting, an early date that fits the period is put in it: `30 Dec` on a statement for all of 1999 is recorded in 1999, even as its first entry.
 
 **In a period of about a year or more, the setting can make a new reject.** On a statement for all of 1999, `28 Dec` could be in 1998 or 1999. It's recorded as 1998 if the order of the entries or a dated subtotal rules out 1999, as when `04 Jan` comes below it. Otherwise it's `ambiguous`, even as the last entry. If you know that it isn't early, run that reject again without the setting.
 
@@ -178,7 +180,7 @@ So are placing a page that prints no period, holding entries to clear headings, 
 
 So are reading earlier folders back, noticing their damage and leaving them unchanged, passing each record and reject to the histories, each break's kind and fields, a history's count and dates, the order of histories, the summary and the exit code. Random histories are compared with a plain walk through the calendar.
 
-The tests include a pretend bank that prints random statements in changing layouts and wordings, with subtotals, summaries, masked accounts, and periods of a month or of years. They lose, mix and damage its pages, put each figure a cent out, and plant wrong totals anywhere on a page. Signs and years are also compared with trying every choice. Other tests vary how periods, masks, customers, overdrafts and thousands are spaced, move totals out of line, and put dashes and text that looks like a label among the entries.
+The tests include a pretend bank that prints random statements in changing layouts and wordings, with subtotals, summaries, masked accounts, and periods of a month or of years. They lose, mix and damage its pages, put each figure a cent out, and plant wrong totals anywhere on a page. Signs and years are also compared with trying every choice. Other tests vary how periods, masks, customers, overdrafts and thousands are spaced, move totals out of line, and put dashes and text that looks like a label among the entries. They also start accounts with words and names with labels, misprint dates, and put each punctuation mark against each kind of total.
 
 A stray form feed is only noticed if the page breaks off below its column headings or among its entries. One that's above them, or below a carried-forward or closing line, leaves what looks like a whole page, so entries after it are lost if they cancel out.
 
