@@ -1,24 +1,17 @@
 # Notes
 
-## Open questions
-1. Should the totals that README.md lists as wrong unnoticed be checked too? The ticket says that a statement that disagrees with a labelled total is never accepted, but only asks for amounts that punctuation touches. So a wrong `91.00` in `to page 2   91.00`, on the line below `Carried forward`, still passes, and rule 8 leaves it out.
-
 ## Rules that must always hold
-1. A statement is accepted only when its entries reproduce its printed totals to the cent.
+1. A statement is accepted only when its entries reproduce its labelled totals to the cent. That covers each opening, closing and carried-forward balance, each total of debits or credits, and each amount of a `total`, `page total` or `subtotal`. It leaves out totals on an `ignore` line, labels among column headings, further amounts beside a balance or a total of debits or credits, amounts after other words if a sum's label has no gap after it, and a sum below a `table end` that adds up what's listed there.
 2. A carried-forward line never becomes an entry, or part of one.
-3. A page is never attached to another customer's statement. README.md says how far accounts, masks and customers can be told apart.
+3. A page is never attached to another customer's statement. Pages whose account numbers or customers differ in any piece are never put together, called duplicates or put in one history. README.md says what their pieces are.
 4. A missing page always makes the statement a reject.
 5. An unclear column or a missing year is never guessed. If the print allows two answers, the statement is a reject.
 6. No page vanishes. Each one that isn't blank is in one record, in one reject, or listed as skipped.
-7. Pages whose account numbers or customers differ in any piece are never put together, or called duplicates. README.md says what their pieces are.
-8. A statement that disagrees with a labelled total is never accepted. That covers each opening, closing and carried-forward balance, each total of debits or credits, and each amount of a `total`, `page total` or `subtotal`. It leaves out what README.md lists under Totals as wrong unnoticed, and a sum below a `table end` that adds up what's listed there.
-9. A clear heading is never overruled.
-10. A history is whole only if each record follows on from the one before, in its dates and to the cent, and each of its rejected statements has a record.
-11. Statements of different accounts or customers are never in one history.
-12. A statement that a named earlier folder holds is never recorded again.
-13. An earlier folder never changes.
-14. No entry is recorded with a date after its period, or more days before a printed start than `days before period` allows.
-15. Without `days before period`, or with 0, every entry is dated within its period, and no statement is read any differently.
+7. A clear heading is never overruled.
+8. A history is whole only if each record follows on from the one before, in its dates and to the cent, and each of its rejected statements has a record.
+9. A statement that a named earlier folder holds is never recorded again.
+10. An earlier folder never changes.
+11. No entry is recorded with a date after its period, or more days before a printed start than `days before period` allows, which is none without that setting.
 
 ## Other rules
 - A page that lacks its account or its page number, counting from 1 in each statement, is never attached by its position, so its statement is a reject.

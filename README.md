@@ -106,7 +106,7 @@ A sum above a table could be about the entries before it or a summary of those b
 
 Punctuation or a currency sign that touches the amount of a total, a balance or a carried-forward line doesn't hide it. The amount is checked after dots, stars, `$`, `£`, `€`, `¥` or one of `,;:=_)]`, as in `Total paid out...10.00`, and before a point, a comma or a semicolon. Anything else could be a sign, so `90.00*` and `Total paid out------10.00` are `unreadable`, even if they're right.
 
-**These can be wrong unnoticed:**
+**These can be wrong unnoticed.** The first four are known faults, since they ought to be checked:
 - An amount that's joined to a letter, or by one point to a digit, as in `Carried forward91.00` and `Carried forward to page 2.91.00`. The first joins a description too.
 - An amount that reads as a rate or a date, such as `11.00%` or `11.01.`, if its line has another amount.
 - A carried-forward amount that's on the next line with other words, as in `to page 2   91.00`.
