@@ -1,5 +1,6 @@
 import random { Rng }
 import ./bank { Customer, Original }
+import ./draws { pick }
 import ./ledger { Place }
 import ./printer { Printer, Setup }
 import ./samples { labels_with, sample_labels }
@@ -210,7 +211,7 @@ test "a wrong total makes a reject, wherever it stands on any page" (seed: u32, 
   var pages = made_up(seed).pages, rng = random.new(placing)
   edit page = pages[rng.below(pages.size)]
   var lines = page.lines().map(line => Text(line))
-  label = rng.choice(total_labels) else panic("there are some")
+  label = pick(edit rng, total_labels)
   total = " ".repeat(2 + rng.below(30)) + label + " ".repeat(1 + rng.below(40)) + "999,999.99"
   if rng.chance(0.7) {
     lines.insert(rng.below(lines.size + 1), total[rng.below(3)..])
@@ -376,7 +377,7 @@ fn with_account(edit rng: Rng, pieces: [Text], page: Str, rest: [Str]) -> Text {
   var number = copy pieces[0]
   for piece in pieces[1..] { number.add(" ".repeat(2 + rng.below(7)) + piece) }
   gap = " ".repeat(4 + rng.below(5))
-  neighbor = rng.choice(account_neighbors) else panic("there are some")
+  neighbor = pick(edit rng, account_neighbors)
   width = max(number.char_count(), 6)
   heading = match rng.below(3) {
     0 => "THE NORTHGATE SAVINGS BANK OF LEEDS\nA/C No  {number}{gap}{neighbor}"
@@ -1032,7 +1033,7 @@ test "every word and entry among a table's rows is kept, and no label of the pag
   var rng = random.new(seed), printed = List<Text>()
   var pages: List<List<Text>> = [[headings, opening, shop], [headings, brought, gas, refund, pay]]
   for _ in 0..1 + rng.below(3) {
-    text = rng.choice(lookalikes) else panic("there are some")
+    text = pick(edit rng, lookalikes)
     printed.push(text)
     (page, first) = if rng.chance(0.3) { (0, 3) } else { (1, 1) }
     pages[page].insert(first + rng.below(pages[page].size + 1 - first), "        {text}")
@@ -1110,7 +1111,7 @@ const name_neighbors: List<Text> = [
 fn with_customer(edit rng: Rng, pieces: [Text], page: Str, rest: [Str]) -> Text {
   var name = copy pieces[0]
   for piece in pieces[1..] { name.add(" ".repeat(2 + rng.below(7)) + piece) }
-  neighbor = (rng.choice(name_neighbors) else panic("there are some")).replace("?", page)
+  neighbor = pick(edit rng, name_neighbors).replace("?", page)
   width = max(name.char_count(), 7) + 2 + rng.below(7)
   heading = match rng.below(4) {
     0 => "Held by  {name}{neighbor}"
@@ -1173,14 +1174,14 @@ test "the last page's words count just if no other word shares their cell" (seed
   var rng = random.new(seed), cell = rng.sample(endings, rng.below(4))
   is_last = rng.chance(0.5)
   if not is_last {
-    word = rng.choice(other_words) else panic("there are some")
+    word = pick(edit rng, other_words)
 
     // Beside a number, "may" would be a month.
     cell = if word == "may" { [word, "follow"] } else { cell }
     cell.insert(rng.below(cell.size + 1), word)
   }
 
-  beside = rng.choice(["", "  Thank you"]) else panic("there are some")
+  beside = pick(edit rng, ["", "  Thank you"])
   page = summarized("1", "End of statement {cell.join(" ")}{beside}")
   expect verdicts_of([page]) == [Text(if is_last { "1" } else { "missing_page" })]
 }
@@ -1516,9 +1517,9 @@ test "accounts that start with words are never taken for one, whatever the branc
     lead.add(word)
   }
 
-  number = rng.choice(["1000000?", "A?", "****345?", "12-03-4?"]) else panic("there are some")
+  number = pick(edit rng, ["1000000?", "A?", "****345?", "12-03-4?"])
   line = "Account number{lead}{" ".repeat(1 + rng.below(8))}{number}"
-  heading = (rng.choice(branch_headings) else panic("there are some")).replace("?", line)
+  heading = pick(edit rng, branch_headings).replace("?", line)
   expect verdicts_of([
     headed("Page 1 of 2   Held by SMITH\n{heading.replace("?", "1")}", first_half),
     headed("Page 2 of 2   Held by SMITH\n{heading.replace("?", "2")}", second_half),

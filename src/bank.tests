@@ -2,6 +2,7 @@
 // the program that reads them back.
 import random { Rng }
 import time { Date }
+import ./draws { pick }
 
 pub data Transaction { date: Date, description: List<Text>, cents: Int }
 
@@ -196,8 +197,6 @@ pub fn make_up(edit rng: Rng, customer: Customer, periods_later: Int) -> Origina
   original
 }
 
-fn pick<T: Copy>(edit rng: Rng, choices: [T]) -> T { choices[rng.below(choices.size)] }
-
 fn print_heading(
   edit rng: Rng,
   habits: Habits,
@@ -316,7 +315,7 @@ fn print_table(
   )
   for at, line in lines {
     if line.date is not none and at > 0 and rng.chance(0.2) {
-      text.add("\n{rng.choice(advertising) else ""}\n\n")
+      text.add("\n{pick(edit rng, advertising)}\n\n")
     }
 
     if line.subtotal is some(sums) {

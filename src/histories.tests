@@ -1,4 +1,5 @@
 import random
+import ./draws { pick }
 
 // A record, or a reject if it has no balances. Its days count from the end of 1999.
 data Sample {
@@ -146,7 +147,7 @@ fn plain_history(all: [Sample], account: Str, customer: Text?, longest: Int) -> 
 test "histories agree with a walk through the calendar" (seed: u32) {
   var rng = random.new(seed), samples = List<Sample>()
   for _ in 0..rng.below(40) {
-    (account, customer) = rng.choice(owners) else panic("there are some")
+    (account, customer) = pick(edit rng, owners)
     end = rng.below(last_day + 1)
     start: Int? = if rng.chance(0.7) { end - rng.below(5) } else { none }
     sample = Sample { account, customer, start, end, balances: (rng.below(2), -rng.below(2)) }

@@ -2,6 +2,7 @@
 import random
 import server/scenarios { CommandResult, check_concurrent, read_file, run_command, write_file }
 import ./bank { Customer }
+import ./draws { pick }
 import ./records { PageReference, Record, Reject }
 import ./samples { sample_labels }
 
@@ -109,9 +110,7 @@ test "each sheet of each file is written out once, and each rejected one is repr
   var rng = random.new(seed), pages = List<Text>()
   for name in ["A SMITH", "B JONES", "C LEE"] {
     pages.append(bank.make_up(edit rng, Customer { name }, 0).pages)
-    pages.push(
-      rng.choice(["JOB 4471 START", "Page 2", "Closing balance  5.00"]) else panic("there are some")
-    )
+    pages.push(pick(edit rng, ["JOB 4471 START", "Page 2", "Closing balance  5.00"]))
   }
 
   _ = pages.remove(rng.below(pages.size))
@@ -478,7 +477,7 @@ test "histories are the same from one run or two, and change no other file" (see
     with scenarios {
   var rng = random.new(seed), pages = List<Text>()
   for _ in 0..10 {
-    period = rng.choice([jan, feb, mar, "28 Feb 1999"]) else panic("there are some")
+    period = pick(edit rng, [jan, feb, mar, "28 Feb 1999"])
     name = if rng.chance(0.5) { "A LEE" } else { "" }
     pages.push(slip("1", period, "{rng.below(2)}.00", "", "{rng.below(2)}.00", name))
   }

@@ -1,5 +1,6 @@
 import random
 import ./bundles { Sorter }
+import ./draws { pick }
 import ./samples { labels_with, pages_of }
 
 // Returns the entries, or else the reason for the reject. A bar starts a new page.
@@ -394,10 +395,11 @@ const sum_places: List<Text> = [
 ]
 
 test "each amount on a sum's line is checked, whatever words come before it" (seed: u32) {
-  var rng = random.new(seed), line = pick(edit rng, ["Totals", "Page total:", "Subtotal (2 items)"])
+  var rng = random.new(seed)
+  label = pick(edit rng, ["Totals", "Page total:", "Subtotal (2 items)"])
 
   // The gap puts every amount to the right of the columns.
-  line = line.pad_end(55)
+  var line = label.pad_end(55)
   for index in 0..1 + rng.below(4) {
     choices = if index == 0 { sum_words[1..] } else { sum_words[..] }
     line.add("{pick(edit rng, choices)}{pick(edit rng, right_sums)}{pick(edit rng, ["  ", ",  "])}")
@@ -405,8 +407,6 @@ test "each amount on a sum's line is checked, whatever words come before it" (se
 
   expect_checked(pick(edit rng, sum_places).replace("?", line))
 }
-
-fn pick(edit rng: random.Rng, choices: [Text]) -> Text { choices[rng.below(choices.size)] }
 
 test "amounts with and without words before them are checked together" {
   line = each(
