@@ -1,42 +1,10 @@
 import random { Rng }
 import ./bank { Customer, Original }
 import ./draws { pick }
-import ./ledger { Place }
-import ./printer { Printer, Setup }
-import ./samples { labels_with, sample_labels }
-
-fn outcomes_of(file: [u8], more_labels: Str = "") -> List<Outcome> {
-  var printer = Printer("spool", Setup {}), sheets = List<Sheet>()
-  for line in file.split('\n') { sheets.append(printer.print(line)) }
-  sheets.append(printer.finish())
-
-  var archive = Archive(labels_with("{bank.more_labels}\n{more_labels}"))
-  var outcomes = List<Outcome>()
-  for sheet in sheets { outcomes.append(archive.add(sheet)) }
-  outcomes.append(archive.finish())
-
-  // No page vanishes, and none is used twice.
-  used = outcomes.flat_map(outcome => match outcome {
-    :accepted(record) => record.pages.map(page => page.sheet)
-    :rejected(reject, _) => reject.pages.map(page => page.sheet)
-    :skipped(page) => [page.sheet] + List<Int>()
-  })
-
-  expect used.sorted() == sheets.map(sheet => sheet.source.sheet)
-
-  // Whatever the print, the last check never has to catch a total that was dropped on the way.
-  expect not outcomes.any(outcome => {
-    outcome is :rejected(reject, _) and reject.message.contains("couldn't be checked")
-  })
-
-  outcomes
+import ./samples { sample_labels }
+import ./spool {
+  contents_of, dates_of, money_of, outcomes_of, records_of, spooled, verdicts_by, verdicts_of,
 }
-
-fn records_of(file: [u8]) -> List<Record> {
-  outcomes_of(file).filter_map(outcome => if outcome is :accepted(record) { record } else { none })
-}
-
-fn spooled(pages: [Text]) -> Text { pages.join("\u{C}") }
 
 fn made_up(seed: u32, customer: Customer = Customer {}, periods_later: Int = 0) -> Original {
   var rng = random.new(seed)
@@ -311,15 +279,6 @@ test "a page that a stray form feed has split is a reject, even if the lost entr
   expect records_of(spooled([top + "Closing balance  9.00", rest])).size == 1
 }
 
-// Shows each record's account, or else why the pages were rejected.
-fn verdicts_of(pages: [Text]) -> List<Text> {
-  outcomes_of(spooled(pages)).map(outcome => match outcome {
-    :accepted(record) => record.account
-    :rejected(reject, _) => reject.reason
-    :skipped(_) => "skipped"
-  })
-}
-
 // Prints a page whose table starts on line 6.
 fn northgate(account: Str, page: Str, rest: [Str], name: Str = "MRS A OKAFOR") -> Text {
   """
@@ -446,15 +405,6 @@ fn after_standing_order(later: [List<Str>]) -> List<Text> {
 
   pages
 }
-
-// Shows each entry and then each note, with its pages and lines.
-fn contents_of(pages: [Text]) -> List<Text> {
-  [record] = records_of(spooled(pages)) else return verdicts_of(pages)
-  record.entries.map(entry => "{entry.description} {entry.amount} at {shown(entry.lines)}")
-    + record.notes.map(note => "note {note.text} at {shown(note.lines)}")
-}
-
-fn shown(places: [Place]) -> Text { places.map(place => "{place.page}:{place.line}").join(" ") }
 
 test "a description may end on a page that has nothing else but the closing balance" {
   expect contents_of(after_standing_order([[lettings, closing_90]]))
@@ -674,14 +624,6 @@ test "a footer doesn't set the margins of a bare page whose only entry has its a
 
 const whole_january = "1 Jan 1999 to 31 Jan 1999"
 
-// Shows the period and each entry's date.
-fn dates_of(pages: [Text]) -> List<Text> {
-  [record] = records_of(spooled(pages)) else return verdicts_of(pages)
-  period = record.period
-  span: Text = if period.start is some(start) { "{start} {period.end}" } else { "{period.end}" }
-  [span] + record.entries.map(entry => "{entry.date}")
-}
-
 test "a period isn't cut short at a gap" {
   page = northgate("1", "1 of 1", whole_table).replace(whole_january, "1 Jan 1999  -  31 Jan 1999")
   expect dates_of([page]) == ["1999-01-01 1999-01-31", "1999-01-04", "1999-01-20"]
@@ -785,16 +727,9 @@ test "a sheet that prints two statements' headings is never one statement's page
   expect verdicts_of([sheet]) == [Text(if is_one { "1" } else { "unplaced_page" })]
 }
 
-// Shows the opening balance, each entry and the closing balance.
-fn money_of(page: Str) -> List<Text> {
-  [record] = records_of(page) else return verdicts_of([Text(page)])
-  entries = record.entries.map(entry => "{entry.description} {entry.amount}")
-  ["{record.opening}"] + entries + ["{record.closing}"]
-}
-
 // The account goes from 100.00 to 110.00, and only that shows which side its entry is on. Each
 // balance is printed in place of the question mark.
-fn with_balances(form: Str) -> Text {
+fn unsigned_entry_page(form: Str) -> Text {
   northgate("1", "1 of 1", [
     "Date    Details          Amount     Balance",
     "        Opening balance              " + form.replace("?", "100.00"),
@@ -804,15 +739,15 @@ fn with_balances(form: Str) -> Text {
 }
 
 test "an overdraft is still one if its mark has a column of its own" {
-  expect money_of(with_balances("? | DR")) == ["-100.00", "SHOP -10.00", "-110.00"]
+  expect money_of(unsigned_entry_page("? | DR")) == ["-100.00", "SHOP -10.00", "-110.00"]
 }
 
 test "a balance's mark counts in any spelling, and at any distance" {
   gap = " ".repeat(each(0, 1, 2, 3, 9))
   debit = each("DR", "Dr.", "(DR)", "DB", "D", "OD", "O/D", "overdrawn", "Debit")
-  expect money_of(with_balances("?{gap}{debit}")) == ["-100.00", "SHOP -10.00", "-110.00"]
+  expect money_of(unsigned_entry_page("?{gap}{debit}")) == ["-100.00", "SHOP -10.00", "-110.00"]
   credit = each("CR", "Cr.", "C", "CREDIT")
-  expect money_of(with_balances("?{gap}{credit}")) == ["100.00", "SHOP 10.00", "110.00"]
+  expect money_of(unsigned_entry_page("?{gap}{credit}")) == ["100.00", "SHOP 10.00", "110.00"]
 }
 
 // A dash that stands apart may be a minus in a fixed column, or only fill an empty one.
@@ -820,7 +755,7 @@ const dashed_forms: [Str] = ["-   ?", "-$   ?", "-  $  ?", "?   -"]
 
 test "a dash beside a balance isn't passed over, if the statement adds up either way" {
   form = each(dashed_forms)
-  expect money_of(with_balances(form)) == ["ambiguous"]
+  expect money_of(unsigned_entry_page(form)) == ["ambiguous"]
   balance = form.replace("?", "100.00")
   quiet = ["{each("Opening balance", "B/F")}  {balance}", "Closing balance  {balance}"]
   expect money_of(northgate("1", "1 of 1", quiet)) == ["ambiguous"]
@@ -1075,11 +1010,7 @@ fn held_by(name: Str, page: Str, rest: [Str]) -> Text {
 
 // Shows each record's customer, or else why the pages were rejected.
 fn customers_of(pages: [Text]) -> List<Text> {
-  outcomes_of(spooled(pages)).map(outcome => match outcome {
-    :accepted(record) => record.customer else "nobody"
-    :rejected(reject, _) => reject.reason
-    :skipped(_) => "skipped"
-  })
+  verdicts_by(pages, record => record.customer else "nobody")
 }
 
 test "two customers with the same title aren't taken for one" {
@@ -1241,27 +1172,23 @@ const balance_places: List<Text> = [
   "{headings}\n        Brought forward  100.00\n        Final balance c/f  ?",
 ]
 
-fn with_balance(place: Str, balance: Str) -> Text {
+// Shows the opening and closing balances that are read with this one in its place.
+fn balances_read(place: Str, balance: Str) -> List<Text> {
   page = northgate("1", "1 of 1", [place.replace("?", balance)])
-  [outcome] = outcomes_of(page, "closing: Final balance c/f") else panic("there's one sheet")
-  match outcome {
-    :accepted(record) => "{record.opening} {record.closing}"
-    :rejected(reject, _) => reject.reason
-    :skipped(_) => "skipped"
-  }
+  verdicts_by([page], record => "{record.opening} {record.closing}", "closing: Final balance c/f")
 }
 
 test "a balance is unreadable if the word after it could say that it's overdrawn" {
   word = each("S", "(S)", "in debit", "Ovd", "gbp", "OVDN", "0D", "dû", "on loan", "as at")
   balance =
     each("100.00 {word}", "100.00 CR {word}", "100.00 DR,", "100.00 GBP DR", "100.00 GBP   DR")
-  expect with_balance(each(balance_places), balance) == "unreadable"
+  expect balances_read(each(balance_places), balance) == ["unreadable"]
 }
 
 test "a mark, a label, a currency or a date may follow a balance, and anything after a gap" {
   date = each("", "at ", "on ", "as at ", "AS OF ") + each("31 Jan 1999", "Jan 31", "31/01/99")
   after = each(date, "({date})", "EUR {date}", "CR", "GBP", "GBP CR", "Page 1", "***", " owing us")
-  expect with_balance(each(balance_places), "100.00 {after}") == "100.00 100.00"
+  expect balances_read(each(balance_places), "100.00 {after}") == ["100.00 100.00"]
 }
 
 expect quiet_month("-100.00 overdrawn", "(100.00) DR") == ["-100.00", "-100.00"]
