@@ -1,6 +1,11 @@
 import random { Rng }
 import ./bank { Customer, Original }
 import ./draws { pick }
+import ./prints {
+  brought, carried, closing, closing_100, closing_70, closing_90, first_half, garage, gas, headings,
+  lettings, northgate, opening, page_with, pay, refund, second_half, shop, whole_january,
+  whole_table,
+}
 import ./samples { sample_labels }
 import ./spool {
   contents_of, dates_of, money_of, outcomes_of, records_of, spooled, verdicts_by, verdicts_of,
@@ -279,31 +284,6 @@ test "a page that a stray form feed has split is a reject, even if the lost entr
   expect records_of(spooled([top + "Closing balance  9.00", rest])).size == 1
 }
 
-// Prints a page whose table starts on line 6.
-fn northgate(account: Str, page: Str, rest: [Str], name: Str = "MRS A OKAFOR") -> Text {
-  """
-    NORTHGATE BANK                                         Page {page}
-
-    {name.pad_end(30)}Account number  {account}
-                                  Statement period  1 Jan 1999 to 31 Jan 1999
-
-    {rest.join("\n")}
-
-    """
-}
-
-const headings = "Date    Details                           Paid out    Paid in     Balance"
-const opening = "        Opening balance                                            100.00"
-const shop = "04 Jan  SHOP                                 10.00                  90.00"
-const carried = "        Balance carried forward                                     90.00"
-const brought = "        Balance brought forward                                     90.00"
-const pay = "20 Jan  PAY                                             50.00      140.00"
-const closing = "        Closing balance                                            140.00"
-
-const whole_table: [Str] = [headings, opening, shop, pay, closing]
-const first_half: [Str] = [headings, opening, shop, carried]
-const second_half: [Str] = [headings, brought, pay, closing]
-
 test "two accounts at one branch aren't duplicates" {
   expect verdicts_of([
     northgate("20-45-67    10023456", "1 of 1", whole_table),
@@ -332,7 +312,7 @@ const account_neighbors: List<Text> = ["", "14 MILL LANE", "A SMITH", "GB", "31-
 
 // Prints a page with the account beside its label or under it, with any gaps between its pieces,
 // and something else after them.
-fn with_account(edit rng: Rng, pieces: [Text], page: Str, rest: [Str]) -> Text {
+fn with_account(edit rng: Rng, pieces: [Text], page: Str, rest: [Text]) -> Text {
   var number = copy pieces[0]
   for piece in pieces[1..] { number.add(" ".repeat(2 + rng.below(7)) + piece) }
   gap = " ".repeat(4 + rng.below(5))
@@ -344,7 +324,7 @@ fn with_account(edit rng: Rng, pieces: [Text], page: Str, rest: [Str]) -> Text {
     else => "{"A/C No".pad_end(width)}{gap}Branch\n{number.pad_end(width)}{gap}0412"
   }
 
-  "Page {page}\n{heading}\nStatement period January 1999\n\n{rest.join("\n")}"
+  page_with("Page {page}\n{heading}", rest, "Statement period January 1999")
 }
 
 test "every piece of an account is recorded, and tells its pages from another's" (seed: u32) {
@@ -390,12 +370,10 @@ test "dots mask a short number, and only lead to a long one" {
 }
 
 const standing_order = "04 Jan  STANDING ORDER TO                    10.00                  90.00"
-const lettings = "        RIVERSIDE LETTINGS"
-const closing_90 = "        Closing balance                                             90.00"
 const telephone = "   *** Telephone banking: call 0345 000 111 ***"
 
 // Page 1 ends with a standing order, and these are the pages after it.
-fn after_standing_order(later: [List<Str>]) -> List<Text> {
+fn after_standing_order(later: [List<Text>]) -> List<Text> {
   count = later.size + 1
   var pages =
     [northgate("10023456", "1 of {count}", [headings, opening, standing_order])] + List<Text>()
@@ -439,7 +417,7 @@ test "a page's heading, a first page and a page that brings a balance forward gi
     == ["STANDING ORDER TO -10.00 at 1:8", "PAY 50.00 at 2:9"]
   expect contents_of([northgate("1", "1 of 1", [opening, lettings, "", shop, closing_90])])
     == ["SHOP -10.00 at 1:9"]
-  quiet = [opening, "        No transactions", closing_90.replace(" 90.00", "100.00")]
+  quiet: List<Text> = [opening, "        No transactions", closing_90.replace(" 90.00", "100.00")]
   expect contents_of([northgate("1", "1 of 1", quiet)]).is_empty()
 }
 
@@ -524,8 +502,8 @@ test "a description may end above any foot of a page, whatever is around it" {
 }
 
 test "a total with a count of items is checked" {
-  wrong = ["", "Total paid out (2 items)   11.00"]
-  right = ["", "Total paid out (1 item)   10.00", "Total paid in 1 item      50.00"]
+  wrong: List<Text> = ["", "Total paid out (2 items)   11.00"]
+  right: List<Text> = ["", "Total paid out (1 item)   10.00", "Total paid in 1 item      50.00"]
   expect verdicts_of([
     northgate("10023456", "1 of 1", whole_table + wrong),
     northgate("10099999", "1 of 1", whole_table + right, "MR D PRYCE"),
@@ -555,11 +533,11 @@ test "every total is checked, whatever count follows its label" {
     " (1998 items)",
   )
   line = "        {label}{count}".pad_end(45) + amounts
-  statement = [headings, opening, shop, pay, line, closing]
+  statement: List<Text> = [headings, opening, shop, pay, line, closing]
   expect contents_of([northgate("1", "1 of 1", statement)])
     == ["SHOP -10.00 at 1:8", "PAY 50.00 at 1:9"]
 
-  wrong = [headings, opening, shop, pay, line.trim_suffix("0") + "1", closing]
+  wrong: List<Text> = [headings, opening, shop, pay, line.trim_suffix("0") + "1", closing]
   expect verdicts_of([northgate("1", "1 of 1", wrong)]) == ["totals_differ"]
 }
 
@@ -622,16 +600,9 @@ test "a footer doesn't set the margins of a bare page whose only entry has its a
   ])) == ["STANDING ORDER TO -10.00 at 1:8", "HARTLEY LTD 50.00 at 2:10 3:6"]
 }
 
-const whole_january = "1 Jan 1999 to 31 Jan 1999"
-
 test "a period isn't cut short at a gap" {
   page = northgate("1", "1 of 1", whole_table).replace(whole_january, "1 Jan 1999  -  31 Jan 1999")
   expect dates_of([page]) == ["1999-01-01 1999-01-31", "1999-01-04", "1999-01-20"]
-}
-
-// Prints the lines that give the period, with the rest of a sound statement.
-fn with_period(lines: Str) -> Text {
-  "A/C No 1   Page 1 of 1\n{lines}\n\n{whole_table.join("\n")}"
 }
 
 const next_line = "\n                  "
@@ -643,7 +614,8 @@ test "a period's two dates are read together, however they're spaced or wrapped"
   link = each("to", "TO", "through", "thru", "until", "-", "–")
   (before, after) = each((" ", "  "), ("   ", " "), ("  ", "      "), ("\n  ", " "), (" ", "\n  "))
   period = "{label}{start}{before}{link}{after}{end}{each("", "     Leeds branch")}"
-  expect dates_of([with_period(period)]) == ["1999-01-01 1999-02-01", "1999-01-04", "1999-01-20"]
+  expect dates_of([page_with(period: period)])
+    == ["1999-01-01 1999-02-01", "1999-01-04", "1999-01-20"]
 }
 
 const joining_words: List<Text> = ["to", "Through", "thru", "UNTIL", "till", "up to", "Up To"]
@@ -660,12 +632,12 @@ test "any joining word or dashes make one period, and never leave its start as i
   if before == "\n" and after == next_line { return }
 
   period = "Statement period  {start}{before}{link}{after}"
-  expect dates_of([with_period(period + end)])
+  expect dates_of([page_with(period: period + end)])
     == ["1999-01-01 1999-02-01", "1999-01-04", "1999-01-20"]
 
   // A dash that touches what follows could be a minus, so it doesn't show that a date is damaged.
   if after == " " or after == "    " {
-    expect dates_of([with_period(period + end.replace("99", "9Q"))]) == ["bad_date"]
+    expect dates_of([page_with(period: period + end.replace("99", "9Q"))]) == ["bad_date"]
   }
 }
 
@@ -681,7 +653,7 @@ test "what may be a period's start is never taken for the whole of it" {
     "1 Jan 1999\nStatement period to  31 Jan 19Q9",
   )
 
-  expect dates_of([with_period("Statement period  {rest}")]) == ["bad_date"]
+  expect dates_of([page_with(period: "Statement period  {rest}")]) == ["bad_date"]
 }
 
 test "other dates and dashes around a statement's date aren't part of it" {
@@ -698,10 +670,8 @@ test "other dates and dashes around a statement's date aren't part of it" {
     "Statement date   Next statement\n31 Jan 1999      28 Feb 1999",
   )
 
-  expect dates_of([with_period(lines)]) == ["1999-01-31", "1999-01-04", "1999-01-20"]
+  expect dates_of([page_with(period: lines)]) == ["1999-01-31", "1999-01-04", "1999-01-20"]
 }
-
-const closing_100 = "        Closing balance                                            100.00"
 
 test "a quiet month doesn't vanish into the one before it, if the form feed between them is lost" {
   january = northgate("1", "1 of 1", [opening, closing_100])
@@ -751,27 +721,32 @@ test "a balance's mark counts in any spelling, and at any distance" {
 }
 
 // A dash that stands apart may be a minus in a fixed column, or only fill an empty one.
-const dashed_forms: [Str] = ["-   ?", "-$   ?", "-  $  ?", "?   -"]
+const dashed_forms: List<Text> = ["-   ?", "-$   ?", "-  $  ?", "?   -"]
 
 test "a dash beside a balance isn't passed over, if the statement adds up either way" {
   form = each(dashed_forms)
   expect money_of(unsigned_entry_page(form)) == ["ambiguous"]
   balance = form.replace("?", "100.00")
-  quiet = ["{each("Opening balance", "B/F")}  {balance}", "Closing balance  {balance}"]
+  quiet: List<Text> = ["{each("Opening balance", "B/F")}  {balance}", "Closing balance  {balance}"]
   expect money_of(northgate("1", "1 of 1", quiet)) == ["ambiguous"]
 }
 
 test "a dash beside a balance is no minus, if its entries, its mark or another dash show that" {
   dashed = whole_table.map(line => line.replace("balance      ", "balance   -  "))
-  expect money_of(northgate("1", "1 of 1", dashed.map(line => line[..])))
+  expect money_of(northgate("1", "1 of 1", dashed))
     == ["100.00", "SHOP -10.00", "PAY 50.00", "140.00"]
   (balance, read) = each(("-   5.00 CR", "5.00"), ("-   -   5.00", "5.00"), ("-   0.00", "0.00"))
-  quiet = ["Opening balance  {balance}", "Closing balance  {balance}"]
+  quiet: List<Text> = ["Opening balance  {balance}", "Closing balance  {balance}"]
   expect money_of(northgate("1", "1 of 1", quiet)) == [read, read]
 }
 
 test "a balance doesn't lose its thousands" {
-  rows = ["Opening balance    1 234.56", headings, shop[..50], "Closing balance    1 224.56"]
+  rows: List<Text> = [
+    "Opening balance    1 234.56",
+    headings,
+    shop[..50],
+    "Closing balance    1 224.56",
+  ]
   expect money_of(northgate("1", "1 of 1", rows)) == ["1234.56", "SHOP -10.00", "1224.56"]
 }
 
@@ -783,7 +758,7 @@ test "an amount is read whole or not at all, however its digits are grouped" {
   balance = "{sign}{whole.replace("|", group)}{point}00"
   amount = "1{group}010{point}00"
   link = each("    ", " ", ": ", " at 31 Jan ", "\n")
-  rows = [
+  rows: List<Text> = [
     "Opening balance{link}{balance}",
     "Date    Details      Paid out     Paid in",
     "04 Jan  RENT         {amount}",
@@ -791,7 +766,7 @@ test "an amount is read whole or not at all, however its digits are grouped" {
     "Closing balance{link}{balance}",
   ]
 
-  outcomes = outcomes_of(northgate("1", "1 of 1", rows.map(row => row[..])), "decimal: {decimal}")
+  outcomes = outcomes_of(northgate("1", "1 of 1", rows), "decimal: {decimal}")
   [:accepted(record)] = outcomes else {
     // After one blank, a number may belong to the words before it.
     expect group == " " and not link.ends_with("  ") and link != "\n"
@@ -850,25 +825,25 @@ test "a wrong total is a reject under its label, or after a column of counts" {
 
 test "a summary that's under a statement's date isn't taken for a table" {
   summary = "Statement date   Total paid out\n31 Jan 1999      10.00"
-  expect verdicts_of([with_period(summary)]) == ["1"]
-  wrong = ["Upcoming payments", summary.replace("10.00", "11.00")]
+  expect verdicts_of([page_with(period: summary)]) == ["1"]
+  wrong: List<Text> = ["Upcoming payments", summary.replace("10.00", "11.00")]
   expect verdicts_of([northgate("1", "1 of 1", whole_table + wrong)]) == ["totals_differ"]
 }
 
 test "an opening balance isn't dated by the statement's date beside it" {
-  page = with_period("Statement date 31 Jan 1999    Opening balance  100.00")
+  page = page_with(period: "Statement date 31 Jan 1999    Opening balance  100.00")
   expect dates_of([page]) == ["1999-01-31", "1999-01-04", "1999-01-20"]
 }
 
 // Page 2 starts with a dated balance, and then an entry that has no date.
 fn after_dated_balance(date: Str, balance: Str = brought) -> List<Text> {
-  rows = [
-    Text(headings),
+  rows: List<Text> = [
+    headings,
     date + balance[date.size..],
     pay.replace("20 Jan", "      "),
-    Text(closing),
+    closing,
   ]
-  [northgate("1", "1 of 2", first_half), northgate("1", "2 of 2", rows.map(row => row[..]))]
+  [northgate("1", "1 of 2", first_half), northgate("1", "2 of 2", rows)]
 }
 
 test "an entry with no date has that of the brought-forward line above it" {
@@ -935,19 +910,24 @@ test "a year is still one if the descriptions start after it" {
 }
 
 test "a line of a description isn't lost for looking like a label" {
-  tyres = [headings, opening, shop, "        BF GOODRICH TYRES", "        LEEDS", pay, closing]
+  tyres: List<Text> = [
+    headings,
+    opening,
+    shop,
+    "        BF GOODRICH TYRES",
+    "        LEEDS",
+    pay,
+    closing,
+  ]
   expect contents_of([northgate("1", "1 of 1", tyres)])
     == ["SHOP LEEDS -10.00 at 1:8 1:10", "PAY 50.00 at 1:11", "note BF GOODRICH TYRES at 1:9"]
-  abroad = [headings, opening, shop, "        DATE 03/01  AMOUNT USD 15", pay, closing]
+  abroad: List<Text> = [headings, opening, shop, "        DATE 03/01  AMOUNT USD 15", pay, closing]
   expect contents_of([northgate("1", "1 of 1", abroad)])
     == ["SHOP DATE 03/01 AMOUNT USD 15 -10.00 at 1:8 1:9", "PAY 50.00 at 1:10"]
 }
 
-const gas = "        GAS                                   5.00"
-const refund = "        REFUND                                           5.00"
-
 test "entries aren't lost below a brought-forward line that has text above it" {
-  second = [headings, lettings, brought, gas, refund, pay, closing]
+  second: List<Text> = [headings, lettings, brought, gas, refund, pay, closing]
   pages = [northgate("1", "1 of 2", first_half), northgate("1", "2 of 2", second)]
   expect money_of(spooled(pages))[2..] == ["GAS -5.00", "REFUND 5.00", "PAY 50.00", "140.00"]
 }
@@ -976,7 +956,7 @@ test "every word and entry among a table's rows is kept, and no label of the pag
 
   pages[0].push(carried)
   pages[1].extend(["        End of statement", Text(closing)])
-  file = spooled(List.filled_by(2, at => northgate("1", "{at + 1}", [pages[at].join("\n")[..]])))
+  file = spooled(List.filled_by(2, at => northgate("1", "{at + 1}", [pages[at].join("\n")])))
   [record] = records_of(file) else panic("it was rejected")
   expect record.entries.map(entry => entry.amount.units) == [-1000, -500, 500, 5000]
   kept = record.entries.map(entry => entry.description) + record.notes.map(note => note.text)
@@ -990,7 +970,18 @@ test "a torn page is a reject, even if the entries that it lost have no dates" {
 }
 
 test "a form feed between any two lines of a page never loses an entry" {
-  rows = [closing, headings, opening, shop, gas, refund, pay, gas, "        LEEDS", refund]
+  rows: List<Text> = [
+    closing,
+    headings,
+    opening,
+    shop,
+    gas,
+    refund,
+    pay,
+    gas,
+    "        LEEDS",
+    refund,
+  ]
   lines = northgate("1", "1 of 1", rows).lines()
   cut = each(0..lines.size + 1)
   for record in records_of(spooled([lines[..cut].join("\n"), lines[cut..].join("\n")])) {
@@ -1004,7 +995,7 @@ test "a leaflet isn't the rest of a page, unless its amounts are in that page's 
 }
 
 // Prints a page of the masked account ****3456, which only its customer tells from others.
-fn held_by(name: Str, page: Str, rest: [Str]) -> Text {
+fn held_by(name: Str, page: Str, rest: [Text]) -> Text {
   northgate("****3456", page, rest, "Held by  {name}  ")
 }
 
@@ -1014,7 +1005,7 @@ fn customers_of(pages: [Text]) -> List<Text> {
 }
 
 test "two customers with the same title aren't taken for one" {
-  quiet = [opening, closing_100]
+  quiet: List<Text> = [opening, closing_100]
   expect customers_of([
     held_by("MR  A SMITH", "1 of 2", first_half),
     held_by("MR  D PRYCE", "2 of 2", second_half),
@@ -1039,7 +1030,7 @@ const name_neighbors: List<Text> = [
 
 // Prints a page with the customer beside its label or under it, with any gaps between its pieces,
 // and something else after them.
-fn with_customer(edit rng: Rng, pieces: [Text], page: Str, rest: [Str]) -> Text {
+fn with_customer(edit rng: Rng, pieces: [Text], page: Str, rest: [Text]) -> Text {
   var name = copy pieces[0]
   for piece in pieces[1..] { name.add(" ".repeat(2 + rng.below(7)) + piece) }
   neighbor = pick(edit rng, name_neighbors).replace("?", page)
@@ -1072,7 +1063,7 @@ test "every piece of a customer is recorded, and tells their pages from another'
     == [mine.join(" "), theirs.join(" ")]
 }
 
-const cancelling: [Str] = [headings, gas, refund]
+const cancelling: List<Text> = [headings, gas, refund]
 
 // The page's heading closes the statement, so no total could show that later entries are lost.
 fn summarized(page: Str, line: Str) -> Text {
@@ -1130,8 +1121,18 @@ test "a torn page is a reject, even if its second part repeats the page number" 
 // All of the entries cancel out, and the closing balance is above them.
 test "a form feed never loses an entry, whatever is at the foot of the page" {
   footer = each("", "Page 1 of 1", "- Sheet 1/1 -", "Statement date 31 Jan 1999   Page 1 of 1")
-  rows = [closing_100, headings, opening, "05 Jan{gas[6..]}", refund, gas, refund, "", footer]
-  lines = northgate("1", "1 of 1", rows.map(row => row[..])).lines()
+  rows: List<Text> = [
+    closing_100,
+    headings,
+    opening,
+    "05 Jan{gas[6..]}",
+    refund,
+    gas,
+    refund,
+    "",
+    footer,
+  ]
+  lines = northgate("1", "1 of 1", rows).lines()
   cut = each(0..lines.size + 1)
   for record in records_of(spooled([lines[..cut].join("\n"), lines[cut..].join("\n")])) {
     expect record.entries.size == 4
@@ -1200,7 +1201,7 @@ test "any word may follow a balance that's only carried to the next page" {
   ]) == ["1"]
 }
 
-const swapped_table: [Str] = [
+const swapped_table: List<Text> = [
   headings,
   opening,
   "04 Jan  SHOP                                            10.00       90.00",
@@ -1209,14 +1210,14 @@ const swapped_table: [Str] = [
 ]
 
 // Shows each entry's amount, and whether the totals gave it its sign.
-fn signs_of(rows: [Str]) -> List<Text> {
+fn signs_of(rows: [Text]) -> List<Text> {
   page = northgate("1", "1 of 1", rows)
   [record] = records_of(page) else return verdicts_of([page])
   record.entries.map(entry => "{entry.amount}{if entry.is_inferred { " inferred" } else { "" }}")
 }
 
 test "a total that's left of the columns doesn't overrule their headings" {
-  total = ["", "Totals  10.00  50.00"]
+  total: List<Text> = ["", "Totals  10.00  50.00"]
   expect signs_of(swapped_table + total) == ["totals_differ"]
   expect signs_of(whole_table + total) == ["-10.00", "50.00"]
 }
@@ -1225,31 +1226,37 @@ test "wherever a row of totals puts its amounts, the entries are on their headin
   label = each("Totals", "Subtotal", "Closing balance", "Carried forward")
   (first, second) = (" ".repeat(each(2..50)), " ".repeat(each(1, 2, 6)))
   row = "{label}{first}10.00{second}50.00{second}140.00"
-  expect signs_of(swapped_table[..4] + [row[..], closing]).size == 1
+  expect signs_of(swapped_table[..4] + [row, closing]).size == 1
 
   // An amount that's under a heading may be under the wrong one.
-  signs = signs_of(whole_table[..4] + [row[..], closing])
+  signs = signs_of(whole_table[..4] + [row, closing])
   expect signs == ["-10.00", "50.00"] or (row.size > 42 and signs == ["totals_differ"])
 }
 
 test "amounts that are out of line don't change the sides of those under a clear heading" {
   (first, second) = (each(22..37), each(22..37))
-  fees = ["21 Jan  FEE".pad_end(first) + "1.00-", "22 Jan  REFUND".pad_end(second) + "1.00+"]
-  rest = fees.map(row => row[..]) + [closing]
+  fees: List<Text> = [
+    "21 Jan  FEE".pad_end(first) + "1.00-",
+    "22 Jan  REFUND".pad_end(second) + "1.00+",
+  ]
+  rest = fees + [closing]
   expect signs_of(swapped_table[..4] + rest).size == 1
   expect signs_of(whole_table[..4] + rest).first_items(2) == ["-10.00", "50.00"]
 }
 
 test "an amount under the heading of balances is never an entry" {
-  rows = [headings, opening, shop, "05 Jan  FEE    1.00-", "06 Jan  REFUND  1.00+"]
-  moved = ["07 Jan  GAS".pad_end(69) + "5.00-", "08 Jan  BACK".pad_end(69) + "5.00+"]
-  expect signs_of(rows + moved.map(row => row[..]) + [closing_90]) == ["totals_differ"]
+  rows: List<Text> = [headings, opening, shop, "05 Jan  FEE    1.00-", "06 Jan  REFUND  1.00+"]
+  moved: List<Text> = ["07 Jan  GAS".pad_end(69) + "5.00-", "08 Jan  BACK".pad_end(69) + "5.00+"]
+  expect signs_of(rows + moved + [closing_90]) == ["totals_differ"]
 }
 
 test "an amount that reaches from one column into the next doesn't hide their headings" {
   width = each(46..60)
-  fees = ["21 Jan  FEE".pad_end(width) + "1,000.00-", "22 Jan  REFUND".pad_end(width) + "1,000.00+"]
-  rest = fees.map(row => row[..]) + [closing]
+  fees: List<Text> = [
+    "21 Jan  FEE".pad_end(width) + "1,000.00-",
+    "22 Jan  REFUND".pad_end(width) + "1,000.00+",
+  ]
+  rest = fees + [closing]
   expect signs_of(swapped_table[..4] + rest).size == 1
   signs = signs_of(whole_table[..4] + rest)
   expect signs.first_items(2) == ["-10.00", "50.00"] or signs == ["totals_differ"]
@@ -1291,7 +1298,7 @@ test "any dashes may fill the empty columns, and those of a description are kept
     lines.insert(0, "Date    Details                 Paid out   Paid in   Balance")
   }
 
-  page = northgate("1", "1 of 1", [lines.join("\n")[..], closing])
+  page = northgate("1", "1 of 1", [lines.join("\n"), closing])
   [record] = records_of(page) else panic("it was rejected")
   expect record.entries.map(entry => "{entry.description} {entry.amount}")
     == ["{description.words().list().join(" ")} LEEDS -10.00", "GAS -5.00", "PAY 55.00"]
@@ -1299,10 +1306,9 @@ test "any dashes may fill the empty columns, and those of a description are kept
 }
 
 test "a column may have nothing but dashes, and no heading" {
-  rows = [opening, pay.replace("         50.00      140", "--       50.00      150")]
-  expect contents_of([
-    northgate("1", "1 of 1", rows.map(row => row[..]) + ["Closing balance 150.00"]),
-  ]) == ["PAY 50.00 at 1:7"]
+  rows: List<Text> = [opening, pay.replace("         50.00      140", "--       50.00      150")]
+  expect contents_of([northgate("1", "1 of 1", rows + ["Closing balance 150.00"])])
+    == ["PAY 50.00 at 1:7"]
 }
 
 test "a line with such dashes isn't taken for a second line of headings" {
@@ -1364,21 +1370,34 @@ test "a description that only ends or starts like such a wording is kept" {
     ("TRANSFER OF", "BALANCE"),
   )
 
-  rows = [headings, opening, shop.replace("SHOP".pad_end(first.size), first), "        {second}"]
+  rows: List<Text> = [
+    headings,
+    opening,
+    shop.replace("SHOP".pad_end(first.size), first),
+    "        {second}",
+  ]
   expect contents_of([
-    northgate("1", "1 of 2", [rows.join("\n")[..], carried]),
+    northgate("1", "1 of 2", [rows.join("\n"), carried]),
     northgate("1", "2 of 2", second_half),
   ]) == ["{first} {second} -10.00 at 1:8 1:9", "PAY 50.00 at 2:8"]
 }
 
 test "a wording that wraps is a note if it has other words and no amount" {
-  rows = [headings, opening, shop, "        BALANCE", "        FORWARD CONTRACT", pay, closing]
+  rows: List<Text> = [
+    headings,
+    opening,
+    shop,
+    "        BALANCE",
+    "        FORWARD CONTRACT",
+    pay,
+    closing,
+  ]
   expect contents_of([northgate("1", "1 of 1", rows)])
     == ["SHOP -10.00 at 1:8", "PAY 50.00 at 1:11", "note BALANCE FORWARD CONTRACT at 1:9 1:10"]
 }
 
 test "a carried-forward label with no amount is a note, even if a month follows it" {
-  rows = [headings, opening, shop, pay, "        CARRIED FORWARD FROM DEC", closing]
+  rows: List<Text> = [headings, opening, shop, pay, "        CARRIED FORWARD FROM DEC", closing]
   expect contents_of([northgate("1", "1 of 1", rows)])
     == ["SHOP -10.00 at 1:8", "PAY 50.00 at 1:9", "note CARRIED FORWARD FROM DEC at 1:10"]
 }
@@ -1388,9 +1407,9 @@ test "a carried-forward label with any words and no amount is a note, and the ta
   label = each("CARRIED FORWARD", "Balance b/f", "BF")
   rest =
     each(" FROM DEC", " to page 2", " 1998", " 31 Dec", " - THE MILL", " GOODRICH", "  FROM DEC")
-  rows = [headings, opening, shop, "        {label}{rest}", gas, refund, closing_90]
+  rows: List<Text> = [headings, opening, shop, "        {label}{rest}", gas, refund, closing_90]
   note = "{label}{rest}".words().list().join(" ")
-  expect contents_of([northgate("1", "1 of 1", rows.map(row => row[..]))])
+  expect contents_of([northgate("1", "1 of 1", rows)])
     == ["SHOP -10.00 at 1:8", "GAS -5.00 at 1:10", "REFUND 5.00 at 1:11", "note {note} at 1:9"]
 }
 
@@ -1402,24 +1421,19 @@ test "such a line still dates the entries below it" {
 
 test "a carried-forward label with only punctuation or another label after it is no note" {
   line = "        Carried forward{each("", ":", " ***", "    -", "    Continued overleaf")}"
-  expect contents_of([northgate("1", "1 of 1", [headings, opening, shop, line[..], closing_90])])
+  expect contents_of([northgate("1", "1 of 1", [headings, opening, shop, line, closing_90])])
     == ["SHOP -10.00 at 1:8"]
 }
 
 test "the address below an account isn't taken for it" {
   address = "1 HIGH STREET BRANCH"
   expect verdicts_of([
-    headed("Page 1 of 2\nAccount number  SAV 10000001\n{address}", first_half),
-    headed("Page 2 of 2\nAccount number  SAV 20000002\n{address}", second_half),
-    headed("Page 1 of 1\nAccount number  SAV  10000003\n{address}", whole_table),
-    headed("Page 1 of 1\nAccount number  Branch\n10000004        LEEDS", whole_table),
-    headed("Account number  Page 1 of 1\n10000005", whole_table),
+    page_with("Page 1 of 2\nAccount number  SAV 10000001\n{address}", first_half),
+    page_with("Page 2 of 2\nAccount number  SAV 20000002\n{address}", second_half),
+    page_with("Page 1 of 1\nAccount number  SAV  10000003\n{address}", whole_table),
+    page_with("Page 1 of 1\nAccount number  Branch\n10000004        LEEDS", whole_table),
+    page_with("Account number  Page 1 of 1\n10000005", whole_table),
   ]) == ["unplaced_page", "unplaced_page", "unplaced_page", "10000004", "10000005"]
-}
-
-// Prints a page for January that starts with these lines.
-fn headed(lines: Str, rest: [Str]) -> Text {
-  "{lines}\nStatement period  {whole_january}\n\n{rest.join("\n")}"
 }
 
 // Each has the account's label and number in place of its question mark. The rest is the same for
@@ -1448,8 +1462,8 @@ test "accounts that start with words are never taken for one, whatever the branc
   line = "Account number{lead}{" ".repeat(1 + rng.below(8))}{number}"
   heading = pick(edit rng, branch_headings).replace("?", line)
   expect verdicts_of([
-    headed("Page 1 of 2   Held by SMITH\n{heading.replace("?", "1")}", first_half),
-    headed("Page 2 of 2   Held by SMITH\n{heading.replace("?", "2")}", second_half),
+    page_with("Page 1 of 2   Held by SMITH\n{heading.replace("?", "1")}", first_half),
+    page_with("Page 2 of 2   Held by SMITH\n{heading.replace("?", "2")}", second_half),
   ]) == ["unplaced_page", "unplaced_page"]
 }
 
@@ -1463,16 +1477,16 @@ test "an account still stands under its label if the digits beside that are some
     "Account number\n10023456\nAccount number queries: call 0345 000 111",
   )
 
-  expect verdicts_of([headed("Page 1 of 1\n{lines}", whole_table)]) == ["10023456"]
+  expect verdicts_of([page_with("Page 1 of 1\n{lines}", whole_table)]) == ["10023456"]
 }
 
 test "a customer whose name starts like a label is still a customer" {
   expect customers_of([
-    headed("Page 1 of 2\nAccount number  10000001\nHeld by: PAGE J", first_half),
-    headed("Page 2 of 2\nAccount number  10000001\nHeld by: PAGE K", second_half),
-    headed("Page 1 of 1\nAccount number  10000002\nHeld by: B F SMITH", whole_table),
-    headed("Page 1 of 1\nAccount number  10000002\nHeld by  SHEET METAL CO", whole_table),
-    headed("Page 1 of 1\nHeld by   Account number\nPAGE J    10000002", whole_table),
+    page_with("Page 1 of 2\nAccount number  10000001\nHeld by: PAGE J", first_half),
+    page_with("Page 2 of 2\nAccount number  10000001\nHeld by: PAGE K", second_half),
+    page_with("Page 1 of 1\nAccount number  10000002\nHeld by: B F SMITH", whole_table),
+    page_with("Page 1 of 1\nAccount number  10000002\nHeld by  SHEET METAL CO", whole_table),
+    page_with("Page 1 of 1\nHeld by   Account number\nPAGE J    10000002", whole_table),
   ]) == ["missing_page", "B F SMITH", "SHEET METAL CO", "PAGE J", "missing_page"]
 }
 
@@ -1489,7 +1503,10 @@ test "a name is recorded and tells its pages from another's, whatever it starts 
   [mine, theirs] =
     ["LEE", "ROY"].map(name => form.replace("?", "{start} {name}")) else panic("there are two")
   pages = [(mine, 1), (theirs, 1), (mine, 2), (theirs, 2)].map(((name, page)) => {
-    headed("A/C No 1   Page {page} of 2\n{name}", if page == 1 { first_half } else { second_half })
+    page_with(
+      "A/C No 1   Page {page} of 2\n{name}",
+      if page == 1 { first_half } else { second_half },
+    )
   })
 
   expect customers_of(pages) == ["{start} LEE", "{start} ROY"]
@@ -1498,31 +1515,26 @@ test "a name is recorded and tells its pages from another's, whatever it starts 
 test "a label, or a label with a digit after it, is never a name" {
   beside = each("Page 1 of 1", "Details", "Details:", "Details (continued)", "(continued)")
   heading = "A/C No 1   Page 1 of 1\nHeld by   {beside}\nA SMITH"
-  expect customers_of([headed(heading, whole_table)]) == ["A SMITH"]
+  expect customers_of([page_with(heading, whole_table)]) == ["A SMITH"]
 }
 
 test "a period's start isn't taken for the statement's date, for want of a joining word" {
   link = each("    To: ", "\nTo: ", "  —  ", "  --  ", "  till  ", "  up to  ")
-  expect dates_of([with_period("Statement period  1 Jan 1999{link}31 Jan 1999")])
+  expect dates_of([page_with(period: "Statement period  1 Jan 1999{link}31 Jan 1999")])
     == ["1999-01-01 1999-01-31", "1999-01-04", "1999-01-20"]
-  expect dates_of([with_period("Statement date  31 Jan 1999    Next statement  28 Feb 1999")])
+  expect dates_of([page_with(period: "Statement date  31 Jan 1999    Next statement  28 Feb 1999")])
     == ["1999-01-31", "1999-01-04", "1999-01-20"]
 }
 
-const garage = "        GARAGE                               20.00"
-const closing_70 = "        Closing balance                                             70.00"
-
 // Moves the descriptions three columns to the right, to leave room for a longer date.
-fn widened(rows: [Str]) -> Text { rows.map(row => row[..8] + "   " + row[8..]).join("\n") }
+fn widened(rows: [Text]) -> Text { rows.map(row => row[..8] + "   " + row[8..]).join("\n") }
 
 test "an entry whose date can't be read isn't given the one before it" {
   date = each("I8 Jan", "32 Jan", "18 Jan*", "Mon 18 Jan")
   second = widened([headings, brought, garage, closing_70])
   expect dates_of([
-    northgate("1", "1 of 2", [widened(first_half)[..]]),
-    northgate("1", "2 of 2", [
-      second.replace("           GARAGE", date.pad_end(11) + "GARAGE")[..],
-    ]),
+    northgate("1", "1 of 2", [widened(first_half)]),
+    northgate("1", "2 of 2", [second.replace("           GARAGE", date.pad_end(11) + "GARAGE")]),
   ]) == ["unreadable"]
 }
 
@@ -1550,7 +1562,7 @@ const date_places: List<Text> = [
 
 // Page 2 has these lines, and perhaps a good date on its balance or on another entry.
 fn with_second_page(lines: Str, good_date: Str, details: Str = "Details") -> List<Text> {
-  top = widened([headings.replace("Details  ", details.pad_end(9))[..], brought])
+  top = widened([headings.replace("Details  ", details.pad_end(9)), brought])
   other = "\n20 Jan     FEE                                   0.00"
   second = match good_date {
     "balance" => top.replace("\n      ", "\n04 Jan") + "\n{lines}"
@@ -1559,8 +1571,8 @@ fn with_second_page(lines: Str, good_date: Str, details: Str = "Details") -> Lis
   }
 
   [
-    northgate("1", "1 of 2", [widened(first_half)[..]]),
-    northgate("1", "2 of 2", [second[..], widened([closing_70])[..]]),
+    northgate("1", "1 of 2", [widened(first_half)]),
+    northgate("1", "2 of 2", [second, widened([closing_70])]),
   ]
 }
 
@@ -1580,9 +1592,9 @@ test "a date that can't be read isn't passed over if its entry's amount is overl
   date = each("I8 Jan", "18 Jan*", "Mon 18 Jan").pad_end(11)
   start = each("{date}GARAGE", "{date}\n           GARAGE")
   expect verdicts_of([
-    northgate("1", "1 of 3", [widened(first_half)[..]]),
-    northgate("1", "2 of 3", [widened([headings, brought])[..], start[..], widened([carried])[..]]),
-    northgate("1", "3 of 3", [widened([headings, brought, garage, closing_70])[..]]),
+    northgate("1", "1 of 3", [widened(first_half)]),
+    northgate("1", "2 of 3", [widened([headings, brought]), start, widened([carried])]),
+    northgate("1", "3 of 3", [widened([headings, brought, garage, closing_70])]),
   ]) == ["unreadable"]
 }
 
@@ -1612,7 +1624,13 @@ test "a month or a year may head entries that have their own dates" {
 
 test "a description isn't taken for a date because a wide date heading reaches over it" {
   wide = headings.replace("Date    Details     ", "Date posted  Details")
-  rows = [wide[..], opening, shop, "        24 HOUR GARAGE                       20.00", closing_70]
+  rows: List<Text> = [
+    wide,
+    opening,
+    shop,
+    "        24 HOUR GARAGE                       20.00",
+    closing_70,
+  ]
   expect outcomes_of(northgate("1", "1 of 1", rows), "date column: Date posted") is [:accepted(_)]
 }
 
@@ -1718,8 +1736,8 @@ test "a balance that's joined to its label keeps its sign and its thousands, or 
     ("...1,23,456.50", "unreadable"),
   )
 
-  rows = ["Opening balance{printed}", "Closing balance{printed}"]
-  shown = money_of(northgate("1", "1 of 1", rows.map(row => row[..])))
+  rows: List<Text> = ["Opening balance{printed}", "Closing balance{printed}"]
+  shown = money_of(northgate("1", "1 of 1", rows))
   expect shown == List.filled(if read == "unreadable" { 1 } else { 2 }, Text(read))
 }
 
@@ -1739,19 +1757,19 @@ test "a date or a rate on a total's line isn't one of its amounts" {
 test "a description keeps the punctuation around its figures, even beside a label's words" {
   text = each("REF...12.50 LEEDS", "TOTALS FUEL $2.78/L", "CLOSING BALANCE FEE (2.50, WAIVED)")
   expect contents_of([
-    northgate("1", "1 of 1", [headings, opening, shop, "        {text}"[..], closing_90]),
+    northgate("1", "1 of 1", [headings, opening, shop, "        {text}", closing_90]),
   ]) == ["SHOP {text} -10.00 at 1:8 1:9"]
 }
 
 // A ledger strikes its balance in the middle of a page, as a debit and then a credit.
 fn struck(down: Str, up: Str, balance: Str) -> List<Text> {
-  rows = [
+  rows: List<Text> = [
     "        {down}".pad_end(45) + balance,
     "        {up}".pad_end(56) + balance,
     "18 Jan" + garage[6..],
   ]
 
-  [northgate("1", "1 of 1", [headings, opening, shop, rows.join("\n")[..], closing_70])]
+  [northgate("1", "1 of 1", [headings, opening, shop, rows.join("\n"), closing_70])]
 }
 
 test "a balance that's carried down isn't a debit and a credit" {
@@ -1808,7 +1826,7 @@ test "no usual wording becomes an entry or part of one, wherever it stands, and 
       northgate("1", "{at + 1} of {tables.size}", [
         headings,
         if at == 0 { opening } else { "" },
-        tables[at][..],
+        tables[at],
       ])
     })
 
