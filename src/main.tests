@@ -3,6 +3,7 @@ import random
 import server/scenarios { CommandResult, check_concurrent, read_file, run_command, write_file }
 import ./bank { Customer }
 import ./draws { pick }
+import ./prints { northgate }
 import ./records { PageReference, Record, Reject }
 import ./samples { sample_labels }
 
@@ -142,7 +143,7 @@ test "each sheet of each file is written out once, and each rejected one is repr
   })
 }
 
-const ticket_labels = """
+const northgate_labels = """
   dates: day first
   account: Account number
   customer: Name
@@ -168,44 +169,41 @@ const ticket_labels = """
 const jan = "1 Jan 1999 to 31 Jan 1999"
 const feb = "1 Feb 1999 to 28 Feb 1999"
 const mar = "1 Mar 1999 to 31 Mar 1999"
-const pay = "31 Jan  PAY                                             40.00\n"
-const shop = "28 Feb  SHOP                                 10.00\n"
+const pay = "31 Jan       PAY                                        40.00"
+const shop = "28 Feb       SHOP                            10.00"
 
-// Prints a statement of one page.
+// Prints a statement of one page, with room for dates that have their years.
 fn slip(
   account: Str,
   period: Str,
   opening: Str,
-  entries: Str,
+  entries: [Text],
   closing: Str,
   name: Str = "",
 ) -> Text {
   holder = if name.is_empty() { "" } else { "Name  {name}" }
   label = if period.contains(" to ") { "Statement period" } else { "Statement date" }
-  """
-    NORTHGATE BANK                                         Page 1 of 1
+  var rows: List<Text> = [
+    "Date         Details                      Paid out    Paid in     Balance",
+    "        Opening balance{opening.pad_start(50)}",
+  ]
 
-    {holder.pad_end(30)}Account number  {account}
-    {label}  {period}
-
-    Date    Details                           Paid out    Paid in     Balance
-            Opening balance{opening.pad_start(50)}
-    {entries}        Closing balance{closing.pad_start(50)}
-
-    """
+  rows.extend(entries)
+  rows.push("        Closing balance{closing.pad_start(50)}")
+  northgate(account, "1 of 1", rows, holder, "{label}  {period}")
 }
 
 fn quiet(account: Str, period: Str, balance: Str, name: Str = "") -> Text {
-  slip(account, period, balance, "", balance, name)
+  slip(account, period, balance, [], balance, name)
 }
 
 fn paid_in_january(account: Str, closing: Str = "140.00") -> Text {
-  slip(account, jan, "100.00", pay, closing)
+  slip(account, jan, "100.00", [pay], closing)
 }
 
-fn with_ticket_labels(scene: fn()) {
+fn with_northgate_labels(scene: fn()) {
   with_tool(() => {
-    write_file("labels", ticket_labels)
+    write_file("labels", northgate_labels)
     scene()
   })
 }
@@ -222,7 +220,7 @@ fn reasons_in_out() -> List<Text> {
 
 test "an earlier folder's statement is a duplicate, and the first folder that has it is named"
     with scenarios {
-  with_ticket_labels(() => {
+  with_northgate_labels(() => {
     _ = run_on([quiet("1", jan, "5.00"), quiet("1", feb, "5.00")], "first")
     _ = run_on([quiet("1", feb, "5.00")], "second")
     pages = [quiet("1", "31 Jan 1999", "6.00"), quiet("1", feb, "5.00"), quiet("1", mar, "5.00")]
@@ -239,7 +237,7 @@ test "an earlier folder's statement is a duplicate, and the first folder that ha
 }
 
 test "another customer's record or an earlier reject doesn't make a duplicate" with scenarios {
-  with_ticket_labels(() => {
+  with_northgate_labels(() => {
     _ = run_on([quiet("1", jan, "5.00", "A LEE"), paid_in_january("2", "140.01")], "first")
     pages = [
       quiet("1", jan, "5.00"),
@@ -281,7 +279,7 @@ test "whatever a run accepts, a run that names its folder doesn't" (seed: u32) w
 test "an earlier folder's missing or damaged file is named, and nothing is written" with scenarios {
   record = `{"account":"10000001","period":{"start":"1999-01-01","end":"1999-01-31"},"opening":140.00,"closing":140.00,"pages":[{"page":1,"file":"a.prn","sheet":1}],"entries":[],"notes":[]}`
   cut = `{"account":"10000001","period":{"start":"1999-01-01","end":"`
-  with_ticket_labels(() => {
+  with_northgate_labels(() => {
     pages = [quiet("10000001", feb, "140.00")]
     expect run_on(pages, "out", "--earlier old")
       == refused("\"old/statements.jsonl\": no such file or folder")
@@ -333,11 +331,11 @@ fn history_in(folder: Str) -> List<Text> {
 
 test "histories are whole however they were printed, and each customer has their own"
     with scenarios {
-  with_ticket_labels(() => {
+  with_northgate_labels(() => {
     pages = [
       quiet("10000001", mar, "130.00"),
       paid_in_january("10000001"),
-      slip("10000001", "31 Jan 1999 to 28 Feb 1999", "140.00", shop, "130.00"),
+      slip("10000001", "31 Jan 1999 to 28 Feb 1999", "140.00", [shop], "130.00"),
       quiet("****3456", jan, "5.00", "MR A SMITH"),
       quiet("****3456", mar, "9.00", "MR D PRYCE"),
     ]
@@ -353,7 +351,7 @@ test "histories are whole however they were printed, and each customer has their
 }
 
 test "gaps, overlaps and balances that differ are breaks" with scenarios {
-  with_ticket_labels(() => {
+  with_northgate_labels(() => {
     var pages = List<Text>()
     for (account, period, balance) in [
       ("10000001", mar, "140.00"),
@@ -374,7 +372,7 @@ test "gaps, overlaps and balances that differ are breaks" with scenarios {
 }
 
 test "statements that print no start may be the longest period apart" with scenarios {
-  with_ticket_labels(() => {
+  with_northgate_labels(() => {
     var pages = List<Text>()
     for (account, date, balance) in [
       ("10000001", "7 Mar 1999", "140.00"),
@@ -387,17 +385,17 @@ test "statements that print no start may be the longest period apart" with scena
     expect run_on(pages, "out", "--history")
       == summaries(1, 6, 0, "1 whole, 2 broken (2 gap, 0 overlap, 0 balance, 0 rejected)")
 
-    write_file("labels", ticket_labels + "longest period: 95\n")
+    write_file("labels", northgate_labels + "longest period: 95\n")
     expect run_on(pages, "out2", "--history")
       == summaries(1, 6, 0, "2 whole, 1 broken (0 gap, 0 overlap, 1 balance, 0 rejected)")
   })
 }
 
 test "a reject breaks its history until a later run mends it" with scenarios {
-  with_ticket_labels(() => {
+  with_northgate_labels(() => {
     printed = [
       paid_in_january("10000001"),
-      slip("10000001", feb, "140.00", shop, "130.01"),
+      slip("10000001", feb, "140.00", [shop], "130.01"),
       quiet("10000001", mar, "130.00"),
       paid_in_january("10000002", "140.01"),
     ]
@@ -406,7 +404,7 @@ test "a reject breaks its history until a later run mends it" with scenarios {
       == summaries(1, 2, 2, "0 whole, 2 broken (0 gap, 0 overlap, 0 balance, 2 rejected)")
 
     mended = [
-      slip("10000001", feb, "140.00", shop, "130.00"),
+      slip("10000001", feb, "140.00", [shop], "130.00"),
       paid_in_january("10000002"),
       printed[0],
     ]
@@ -424,7 +422,7 @@ test "a reject breaks its history until a later run mends it" with scenarios {
 }
 
 test "a history takes a shared record from the folder that's named first" with scenarios {
-  with_ticket_labels(() => {
+  with_northgate_labels(() => {
     _ = run_on([quiet("1", jan, "5.00")], "right")
     _ = run_on([quiet("1", jan, "6.00")], "wrong")
     pages = [quiet("1", feb, "5.00")]
@@ -436,7 +434,7 @@ test "a history takes a shared record from the folder that's named first" with s
 }
 
 test "with --history, a reject or having no history isn't a success" with scenarios {
-  with_ticket_labels(() => {
+  with_northgate_labels(() => {
     page = quiet("1", jan, "5.00")
     expect run_on([page, page], "out", "--history")
       == summaries(1, 1, 1, "1 whole, 0 broken (0 gap, 0 overlap, 0 balance, 0 rejected)")
@@ -479,11 +477,11 @@ test "histories are the same from one run or two, and change no other file" (see
   for _ in 0..10 {
     period = pick(edit rng, [jan, feb, mar, "28 Feb 1999"])
     name = if rng.chance(0.5) { "A LEE" } else { "" }
-    pages.push(slip("1", period, "{rng.below(2)}.00", "", "{rng.below(2)}.00", name))
+    pages.push(slip("1", period, "{rng.below(2)}.00", [], "{rng.below(2)}.00", name))
   }
 
   cut = rng.below(pages.size + 1)
-  with_ticket_labels(() => {
+  with_northgate_labels(() => {
     _ = run_on(pages, "out", "--history")
     _ = run_on(pages[..cut], "first")
     _ = run_on(pages[cut..], "second", "--history --earlier first")
@@ -498,19 +496,8 @@ test "histories are the same from one run or two, and change no other file" (see
 
 // Prints a statement that opens at 100.00, and has a purchase of 10.00 on each of these dates.
 fn purchases(account: Str, period: Str, printed: [Str], closing: Str) -> Text {
-  entries =
-    printed.map(date => "{date.pad_end(13)}CARD PURCHASE                   10.00\n").join("")
-  """
-    NORTHGATE BANK                                         Page 1 of 1
-
-    MRS A OKAFOR                  Account number  {account}
-                                  Statement period  {period}
-
-    Date         Details                      Paid out    Paid in     Balance
-            Opening balance                                            100.00
-    {entries}        Closing balance{closing.pad_start(50)}
-
-    """
+  entries = printed.map(date => "{date.pad_end(13)}CARD PURCHASE                   10.00")
+  slip(account, period, "100.00", entries, closing)
 }
 
 fn early_purchases() -> List<Text> {
@@ -523,7 +510,7 @@ fn early_purchases() -> List<Text> {
 
 fn with_days_before(days: Int, scene: fn()) {
   with_tool(() => {
-    write_file("labels", "{ticket_labels}days before period: {days}\n")
+    write_file("labels", "{northgate_labels}days before period: {days}\n")
     scene()
   })
 }
@@ -551,7 +538,7 @@ test "early entries keep their places, and the period stays as it's printed" wit
 
 test "an early entry is a bad date without the setting, or with 0" with scenarios {
   with_tool(() => {
-    write_file("labels", ticket_labels + each("", "days before period: 0"))
+    write_file("labels", northgate_labels + each("", "days before period: 0"))
     expect run_on(early_purchases(), "out")
       == CommandResult { exit_code: 1, stdout: "0 accepted, 3 rejected, 0 skipped\n" }
     expect reasons_in_out() == [bad_date_on(8), bad_date_on(9), bad_date_on(8)]
@@ -623,7 +610,7 @@ test "early entries make no overlap, and a run without the setting reads them ba
     expect reasons_in_out()
       == List.filled(2, Text("duplicate: this statement was already accepted in first"))
 
-    write_file("plain", ticket_labels)
+    write_file("plain", northgate_labels)
     expect run_command("--labels plain --out second --history --earlier first")
       == summaries(0, 0, 0, whole)
     expect history_in("second") == history_in("first")
