@@ -3,8 +3,8 @@ import ./bank { Customer, Original }
 import ./draws { pick }
 import ./prints {
   brought, carried, closing, closing_100, closing_70, closing_90, first_half, garage, gas, headings,
-  lettings, northgate, opening, page_with, pay, refund, second_half, shop, whole_january,
-  whole_table,
+  lettings, northgate, opening, page_with, pay, refund, second_half, shop, undated_pay,
+  whole_january, whole_table,
 }
 import ./samples { sample_labels }
 import ./spool {
@@ -370,6 +370,7 @@ test "dots mask a short number, and only lead to a long one" {
 }
 
 const standing_order = "04 Jan  STANDING ORDER TO                    10.00                  90.00"
+const hartley_rest = "        LTD                                             50.00      140.00"
 const telephone = "   *** Telephone banking: call 0345 000 111 ***"
 
 // Page 1 ends with a standing order, and these are the pages after it.
@@ -417,7 +418,7 @@ test "a page's heading, a first page and a page that brings a balance forward gi
     == ["STANDING ORDER TO -10.00 at 1:8", "PAY 50.00 at 2:9"]
   expect contents_of([northgate("1", "1 of 1", [opening, lettings, "", shop, closing_90])])
     == ["SHOP -10.00 at 1:9"]
-  quiet: List<Text> = [opening, "        No transactions", closing_90.replace(" 90.00", "100.00")]
+  quiet: List<Text> = [opening, "        No transactions", closing_100]
   expect contents_of([northgate("1", "1 of 1", quiet)]).is_empty()
 }
 
@@ -428,7 +429,7 @@ test "a note doesn't come between an entry and its amount on the next page" {
       lettings,
       "        LEEDS",
       "",
-      shop.replace("04 Jan", "      "),
+      "        SHOP                                 10.00                  90.00",
       closing_90,
     ]),
   ]) == ["CARD PAYMENT SHOP -10.00 at 1:8 2:9", "note RIVERSIDE LETTINGS LEEDS at 2:6 2:7"]
@@ -436,19 +437,20 @@ test "a note doesn't come between an entry and its amount on the next page" {
 
 test "an entry may start above a bare page's total, and have its amount on the next page" {
   total = "        Page total                            0.00       0.00"
-  amount = pay.replace("20 Jan  PAY", "        LTD")
   expect contents_of(after_standing_order([
     [lettings, "20 Jan  HARTLEY", total, carried],
-    [amount, closing],
+    [hartley_rest, closing],
   ])) == ["STANDING ORDER TO RIVERSIDE LETTINGS -10.00 at 1:8 2:6", "HARTLEY LTD 50.00 at 2:7 3:6"]
 }
 
 test "advertising that lines up with an amount in the footer is still stripped" {
   advert = "See page 9 of our leaflet"
-  undated = pay.replace("20 Jan", "      ")
-  foot = carried.replace(" 90.00", "140.00") + "\n\nOverdraft limit      500.00"
-  expect contents_of(after_standing_order([[advert, "", undated, "", advert, "", foot], [closing]]))
-    == ["STANDING ORDER TO -10.00 at 1:8", "PAY 50.00 at 2:8"]
+  carried_140 = "        Balance carried forward                                    140.00"
+  foot = "{carried_140}\n\nOverdraft limit      500.00"
+  expect contents_of(after_standing_order([
+    [advert, "", undated_pay, "", advert, "", foot],
+    [closing],
+  ])) == ["STANDING ORDER TO -10.00 at 1:8", "PAY 50.00 at 2:8"]
 }
 
 test "a closing balance in a page's heading isn't its foot" {
@@ -596,7 +598,7 @@ test "a footer doesn't set the margins of a bare page whose only entry has its a
   foot = "{carried}\n\nOverdraft limit      500.00"
   expect contents_of(after_standing_order([
     [subtotal, "", "See page 9 of our leaflet", "", "20 Jan  HARTLEY", foot],
-    [pay.replace("20 Jan  PAY", "        LTD"), closing],
+    [hartley_rest, closing],
   ])) == ["STANDING ORDER TO -10.00 at 1:8", "HARTLEY LTD 50.00 at 2:10 3:6"]
 }
 
@@ -732,7 +734,14 @@ test "a dash beside a balance isn't passed over, if the statement adds up either
 }
 
 test "a dash beside a balance is no minus, if its entries, its mark or another dash show that" {
-  dashed = whole_table.map(line => line.replace("balance      ", "balance   -  "))
+  dashed: List<Text> = [
+    headings,
+    "        Opening balance   -                                        100.00",
+    shop,
+    pay,
+    "        Closing balance   -                                        140.00",
+  ]
+
   expect money_of(northgate("1", "1 of 1", dashed))
     == ["100.00", "SHOP -10.00", "PAY 50.00", "140.00"]
   (balance, read) = each(("-   5.00 CR", "5.00"), ("-   -   5.00", "5.00"), ("-   0.00", "0.00"))
@@ -744,7 +753,7 @@ test "a balance doesn't lose its thousands" {
   rows: List<Text> = [
     "Opening balance    1 234.56",
     headings,
-    shop[..50],
+    "04 Jan  SHOP                                 10.00",
     "Closing balance    1 224.56",
   ]
   expect money_of(northgate("1", "1 of 1", rows)) == ["1234.56", "SHOP -10.00", "1224.56"]
@@ -836,27 +845,25 @@ test "an opening balance isn't dated by the statement's date beside it" {
 }
 
 // Page 2 starts with a dated balance, and then an entry that has no date.
-fn after_dated_balance(date: Str, balance: Str = brought) -> List<Text> {
-  rows: List<Text> = [
-    headings,
-    date + balance[date.size..],
-    pay.replace("20 Jan", "      "),
-    closing,
+fn after_dated_balance(date: Str, balance: Str) -> List<Text> {
+  [
+    northgate("1", "1 of 2", first_half),
+    northgate("1", "2 of 2", [headings, "{date}  {balance}", undated_pay, closing]),
   ]
-  [northgate("1", "1 of 2", first_half), northgate("1", "2 of 2", rows)]
 }
 
 test "an entry with no date has that of the brought-forward line above it" {
-  expect dates_of(after_dated_balance("20 Jan"))[1..] == ["1999-01-04", "1999-01-20"]
+  balance = "Balance brought forward                                     90.00"
+  expect dates_of(after_dated_balance("20 Jan", balance))[1..] == ["1999-01-04", "1999-01-20"]
 }
 
 // The period's first or last day may be printed there whatever day the entries have reached.
 test "a balance that starts a page dates the entries below it, unless it may be the period's date" {
   balance = each(
-    brought,
-    "        Brought forward",
-    brought.replace("Balance brought forward", "Uebertrag".pad_end(23)),
-    " ".repeat(68) + "90.00",
+    "Balance brought forward                                     90.00",
+    "Brought forward",
+    "Uebertrag                                                   90.00",
+    "                                                            90.00",
   )
   day = each(1, 4, 5, 20, 30, 31)
   dates = dates_of(after_dated_balance("{day.zero_pad(2)} Jan", balance))
@@ -868,44 +875,43 @@ test "a balance that starts a page dates the entries below it, unless it may be 
 }
 
 // Only one blank sets each description off from its date.
-fn tight(description: Str) -> Text {
-  northgate("1", "1 of 1", [
-    headings.replace(" Details", "Details "),
-    opening,
-    "04 Jan " + description.pad_end(38) + "10.00",
-    pay.replace(" PAY", "PAY "),
-    closing,
-  ])
-}
+const tight_headings = "Date   Details                            Paid out    Paid in     Balance"
+const tight_pay = "20 Jan PAY                                              50.00      140.00"
+
+fn tight_entry(description: Str) -> Text { "04 Jan {description.pad_end(38)}10.00" }
 
 test "the first word of a description isn't taken for the end of its date" {
   description = each("ST MARYS HOSPITAL", "99 CENTS STORE", "24 HOUR SHOP")
-  expect money_of(tight(description)) == ["100.00", "{description} -10.00", "PAY 50.00", "140.00"]
+  rows: List<Text> = [tight_headings, opening, tight_entry(description), tight_pay, closing]
+  expect money_of(northgate("1", "1 of 1", rows))
+    == ["100.00", "{description} -10.00", "PAY 50.00", "140.00"]
 }
 
 test "a number that starts where descriptions do is never a year" {
   description = "{each(0, 24, 76, 98, 99, 1998, 1999, 2001).zero_pad(2)} SHOP"
-  full =
-    tight(description).replace("Statement period  {whole_january}", "Statement date  31 Jan 1999")
-  (page, count) = each(
-    (full, 2),
-    (
-      full
-        .replace("Details", "       ")
-        .replace("Date ", "     ")
-        .replace("Paid out    Paid in     Balance", ""),
-      2,
-    ),
-    (full.replace(pay.replace(" PAY", "PAY "), "").replace("140.00", " 90.00"), 1),
-  )
+  entry = tight_entry(description)
+  layouts: List<(List<Text>, Size)> = [
+    ([tight_headings, opening, entry, tight_pay, closing], 2),
+    (["", opening, entry, tight_pay, closing], 2),
+    ([tight_headings, opening, entry, "", closing_90], 1),
+  ]
 
+  (rows, count) = each(layouts)
+  page = northgate("1", "1 of 1", rows, period: "Statement date  31 Jan 1999")
   expect money_of(page).has("{description} -10.00")
   expect dates_of([page])[1..] == ["1999-01-04", "1999-01-20"].map(date => Text(date))[..count]
 }
 
 test "a year is still one if the descriptions start after it" {
-  page = tight("99 SHOP").replace("Details   ", "   Details").replace("Jan PAY   ", "Jan 99 PAY")
-  text = page.replace(closing, "01 Mar sees our new rates\n" + closing)
+  text = northgate("1", "1 of 1", [
+    "Date      Details                         Paid out    Paid in     Balance",
+    opening,
+    "04 Jan 99 SHOP                               10.00",
+    "20 Jan 99 PAY                                           50.00      140.00",
+    "01 Mar sees our new rates",
+    closing,
+  ])
+
   expect money_of(text)[1].starts_with("SHOP -") and dates_of([text])[1] == "1999-01-04"
 }
 
@@ -1114,7 +1120,13 @@ test "a description on a bare page isn't stripped for starting with the last pag
 }
 
 test "a torn page is a reject, even if its second part repeats the page number" {
-  rest = "05 Jan{gas[6..]}\n06 Jan{refund[6..]}\n\nPage 1 of 1"
+  rest = """
+    05 Jan  GAS                                   5.00
+    06 Jan  REFUND                                           5.00
+
+    Page 1 of 1
+    """
+
   expect verdicts_of([summarized("1 of 1", ""), rest]) == ["missing_page", "unplaced_page"]
 }
 
@@ -1125,7 +1137,7 @@ test "a form feed never loses an entry, whatever is at the foot of the page" {
     closing_100,
     headings,
     opening,
-    "05 Jan{gas[6..]}",
+    "05 Jan  GAS                                   5.00",
     refund,
     gas,
     refund,
@@ -1201,12 +1213,14 @@ test "any word may follow a balance that's only carried to the next page" {
   ]) == ["1"]
 }
 
-const swapped_table: List<Text> = [
+// A table as far as its closing balance, and then the same with each amount on the wrong side.
+const right_rows: List<Text> = [headings, opening, shop, pay]
+
+const swapped_rows: List<Text> = [
   headings,
   opening,
   "04 Jan  SHOP                                            10.00       90.00",
   "20 Jan  PAY                                  50.00                 140.00",
-  closing,
 ]
 
 // Shows each entry's amount, and whether the totals gave it its sign.
@@ -1217,19 +1231,19 @@ fn signs_of(rows: [Text]) -> List<Text> {
 }
 
 test "a total that's left of the columns doesn't overrule their headings" {
-  total: List<Text> = ["", "Totals  10.00  50.00"]
-  expect signs_of(swapped_table + total) == ["totals_differ"]
-  expect signs_of(whole_table + total) == ["-10.00", "50.00"]
+  foot: List<Text> = [closing, "", "Totals  10.00  50.00"]
+  expect signs_of(swapped_rows + foot) == ["totals_differ"]
+  expect signs_of(right_rows + foot) == ["-10.00", "50.00"]
 }
 
 test "wherever a row of totals puts its amounts, the entries are on their headings' sides" {
   label = each("Totals", "Subtotal", "Closing balance", "Carried forward")
   (first, second) = (" ".repeat(each(2..50)), " ".repeat(each(1, 2, 6)))
   row = "{label}{first}10.00{second}50.00{second}140.00"
-  expect signs_of(swapped_table[..4] + [row, closing]).size == 1
+  expect signs_of(swapped_rows + [row, closing]).size == 1
 
   // An amount that's under a heading may be under the wrong one.
-  signs = signs_of(whole_table[..4] + [row, closing])
+  signs = signs_of(right_rows + [row, closing])
   expect signs == ["-10.00", "50.00"] or (row.size > 42 and signs == ["totals_differ"])
 }
 
@@ -1240,13 +1254,17 @@ test "amounts that are out of line don't change the sides of those under a clear
     "22 Jan  REFUND".pad_end(second) + "1.00+",
   ]
   rest = fees + [closing]
-  expect signs_of(swapped_table[..4] + rest).size == 1
-  expect signs_of(whole_table[..4] + rest).first_items(2) == ["-10.00", "50.00"]
+  expect signs_of(swapped_rows + rest).size == 1
+  expect signs_of(right_rows + rest).first_items(2) == ["-10.00", "50.00"]
 }
 
 test "an amount under the heading of balances is never an entry" {
   rows: List<Text> = [headings, opening, shop, "05 Jan  FEE    1.00-", "06 Jan  REFUND  1.00+"]
-  moved: List<Text> = ["07 Jan  GAS".pad_end(69) + "5.00-", "08 Jan  BACK".pad_end(69) + "5.00+"]
+  moved: List<Text> = [
+    "07 Jan  GAS                                                          5.00-",
+    "08 Jan  BACK                                                         5.00+",
+  ]
+
   expect signs_of(rows + moved + [closing_90]) == ["totals_differ"]
 }
 
@@ -1257,8 +1275,8 @@ test "an amount that reaches from one column into the next doesn't hide their he
     "22 Jan  REFUND".pad_end(width) + "1,000.00+",
   ]
   rest = fees + [closing]
-  expect signs_of(swapped_table[..4] + rest).size == 1
-  signs = signs_of(whole_table[..4] + rest)
+  expect signs_of(swapped_rows + rest).size == 1
+  signs = signs_of(right_rows + rest)
   expect signs.first_items(2) == ["-10.00", "50.00"] or signs == ["totals_differ"]
 }
 
@@ -1306,13 +1324,16 @@ test "any dashes may fill the empty columns, and those of a description are kept
 }
 
 test "a column may have nothing but dashes, and no heading" {
-  rows: List<Text> = [opening, pay.replace("         50.00      140", "--       50.00      150")]
+  rows: List<Text> = [
+    opening,
+    "20 Jan  PAY                                    --       50.00      150.00",
+  ]
   expect contents_of([northgate("1", "1 of 1", rows + ["Closing balance 150.00"])])
     == ["PAY 50.00 at 1:7"]
 }
 
 test "a line with such dashes isn't taken for a second line of headings" {
-  rest = lettings.pad_end(49) + "-          -"
+  rest = "        RIVERSIDE LETTINGS                       -          -"
   expect contents_of(after_standing_order([[headings, rest, closing_90]]))
     == ["STANDING ORDER TO RIVERSIDE LETTINGS -10.00 at 1:8 2:7"]
 }
@@ -1373,7 +1394,7 @@ test "a description that only ends or starts like such a wording is kept" {
   rows: List<Text> = [
     headings,
     opening,
-    shop.replace("SHOP".pad_end(first.size), first),
+    "04 Jan  {first.pad_end(37)}10.00                  90.00",
     "        {second}",
   ]
   expect contents_of([
@@ -1414,8 +1435,7 @@ test "a carried-forward label with any words and no amount is a note, and the ta
 }
 
 test "such a line still dates the entries below it" {
-  pages =
-    after_dated_balance("20 Jan", "        Brought forward {each("from page 1", "at 20 Jan")}")
+  pages = after_dated_balance("20 Jan", "Brought forward {each("from page 1", "at 20 Jan")}")
   expect dates_of(pages)[1..] == ["1999-01-04", "1999-01-20"]
 }
 
@@ -1526,23 +1546,31 @@ test "a period's start isn't taken for the statement's date, for want of a joini
     == ["1999-01-31", "1999-01-04", "1999-01-20"]
 }
 
-// Moves the descriptions three columns to the right, to leave room for a longer date.
-fn widened(rows: [Text]) -> Text { rows.map(row => row[..8] + "   " + row[8..]).join("\n") }
+// These leave room for a longer date.
+const wide_headings = "Date       Details                           Paid out    Paid in     Balance"
+const wide_opening = "           Opening balance                                            100.00"
+const wide_shop = "04 Jan     SHOP                                 10.00                  90.00"
+const wide_carried = "           Balance carried forward                                     90.00"
+const wide_brought = "           Balance brought forward                                     90.00"
+const wide_garage = "           GARAGE                               20.00"
+const wide_closing = "           Closing balance                                             70.00"
+const wide_first_half: List<Text> = [wide_headings, wide_opening, wide_shop, wide_carried]
 
 test "an entry whose date can't be read isn't given the one before it" {
   date = each("I8 Jan", "32 Jan", "18 Jan*", "Mon 18 Jan")
-  second = widened([headings, brought, garage, closing_70])
+  entry = "{date.pad_end(11)}GARAGE                               20.00"
   expect dates_of([
-    northgate("1", "1 of 2", [widened(first_half)]),
-    northgate("1", "2 of 2", [second.replace("           GARAGE", date.pad_end(11) + "GARAGE")]),
+    northgate("1", "1 of 2", wide_first_half),
+    northgate("1", "2 of 2", [wide_headings, wide_brought, entry, wide_closing]),
   ]) == ["unreadable"]
 }
 
 test "such a date doesn't vanish for being alone above its entry, though advertising does" {
   advert = "\nCall 0800 123456 to ask about a loan.\n"
+  entry = "        GARAGE                               20.00"
   expect verdicts_of([
-    northgate("1", "1 of 1", [headings, opening, shop, "I2 Jan", garage, closing_70]),
-    northgate("2", "1 of 1", [headings, opening, shop, advert, garage, closing_70]),
+    northgate("1", "1 of 1", [headings, opening, shop, "I2 Jan", entry, closing_70]),
+    northgate("2", "1 of 1", [headings, opening, shop, advert, entry, closing_70]),
   ]) == ["unreadable", "2"]
 }
 
@@ -1562,18 +1590,19 @@ const date_places: List<Text> = [
 
 // Page 2 has these lines, and perhaps a good date on its balance or on another entry.
 fn with_second_page(lines: Str, good_date: Str, details: Str = "Details") -> List<Text> {
-  top = widened([headings.replace("Details  ", details.pad_end(9)), brought])
-  other = "\n20 Jan     FEE                                   0.00"
-  second = match good_date {
-    "balance" => top.replace("\n      ", "\n04 Jan") + "\n{lines}"
-    "entry" => "{top}\n{lines}{other}"
-    else => "{top}\n{lines}"
+  balance_date = if good_date == "balance" { "04 Jan" } else { "" }
+  var rows: List<Text> = [
+    "Date       {details.pad_end(34)}Paid out    Paid in     Balance",
+    "{balance_date.pad_end(11)}Balance brought forward                                     90.00",
+    lines,
+  ]
+
+  if good_date == "entry" {
+    rows.push("20 Jan     FEE                                   0.00")
   }
 
-  [
-    northgate("1", "1 of 2", [widened(first_half)]),
-    northgate("1", "2 of 2", [second, widened([closing_70])]),
-  ]
+  rows.push(wide_closing)
+  [northgate("1", "1 of 2", wide_first_half), northgate("1", "2 of 2", rows)]
 }
 
 test "an entry has the date that's printed for it, or its statement is unreadable" {
@@ -1592,9 +1621,9 @@ test "a date that can't be read isn't passed over if its entry's amount is overl
   date = each("I8 Jan", "18 Jan*", "Mon 18 Jan").pad_end(11)
   start = each("{date}GARAGE", "{date}\n           GARAGE")
   expect verdicts_of([
-    northgate("1", "1 of 3", [widened(first_half)]),
-    northgate("1", "2 of 3", [widened([headings, brought]), start, widened([carried])]),
-    northgate("1", "3 of 3", [widened([headings, brought, garage, closing_70])]),
+    northgate("1", "1 of 3", wide_first_half),
+    northgate("1", "2 of 3", [wide_headings, wide_brought, start, wide_carried]),
+    northgate("1", "3 of 3", [wide_headings, wide_brought, wide_garage, wide_closing]),
   ]) == ["unreadable"]
 }
 
@@ -1609,21 +1638,21 @@ test "advertising with a digit is stripped, unless it stands just where an entry
     "?\nForm 12\n",
   )
 
-  entry = each("           ", "04 Jan     ") + garage[8..]
+  entry = each(wide_garage, "04 Jan     GARAGE                               20.00")
   pages = with_second_page(advert.replace("?", entry), each("nowhere", "balance", "entry"))
   expect money_of(spooled(pages))[1..3] == ["SHOP -10.00", "GARAGE -20.00"]
 }
 
 test "a month or a year may head entries that have their own dates" {
   title = each("1999", "Jan 1999")
-  expect dates_of(with_second_page("{title}\n18 Jan     {garage[8..]}", "nowhere"))[1..]
+  dated = "18 Jan     GARAGE                               20.00"
+  expect dates_of(with_second_page("{title}\n{dated}", "nowhere"))[1..]
     == ["1999-01-04", "1999-01-18"]
-  expect dates_of(with_second_page("{title}\n           {garage[8..]}", "nowhere"))
-    == ["unreadable"]
+  expect dates_of(with_second_page("{title}\n{wide_garage}", "nowhere")) == ["unreadable"]
 }
 
 test "a description isn't taken for a date because a wide date heading reaches over it" {
-  wide = headings.replace("Date    Details     ", "Date posted  Details")
+  wide = "Date posted  Details                      Paid out    Paid in     Balance"
   rows: List<Text> = [
     wide,
     opening,
@@ -1643,7 +1672,7 @@ fn with_total(line: Str) -> Text {
 fn with_carried(line: Str) -> List<Text> {
   [
     northgate("1", "1 of 2", [headings, opening, shop, line]),
-    northgate("1", "2 of 2", [headings, brought, "18 Jan" + garage[6..], closing_70]),
+    northgate("1", "2 of 2", [headings, brought, garage, closing_70]),
   ]
 }
 
@@ -1658,7 +1687,8 @@ test "so is a carried-forward balance, which stays out of the descriptions" {
   expect contents_of(with_carried("        Balance carried forward...90.00"))
     == ["SHOP -10.00 at 1:8", "GARAGE -20.00 at 2:8"]
   expect verdicts_of(with_carried("        Balance carried forward...91.00")) == ["totals_differ"]
-  expect verdicts_of(with_carried(carried.replace("90.00", "91.00*"))) == ["unreadable"]
+  starred = "        Balance carried forward                                     91.00*"
+  expect verdicts_of(with_carried(starred)) == ["unreadable"]
 }
 
 // Each has its amount in place of the question mark, and then the amount that's right.
@@ -1766,7 +1796,7 @@ fn struck(down: Str, up: Str, balance: Str) -> List<Text> {
   rows: List<Text> = [
     "        {down}".pad_end(45) + balance,
     "        {up}".pad_end(56) + balance,
-    "18 Jan" + garage[6..],
+    garage,
   ]
 
   [northgate("1", "1 of 1", [headings, opening, shop, rows.join("\n"), closing_70])]
@@ -1815,7 +1845,7 @@ test "no usual wording becomes an entry or part of one, wherever it stands, and 
     "        {wording}{" ".repeat(width - last_line)}{balance}"
   }) else panic("there are three")
 
-  rest = "18 Jan" + garage[6..] + "\n{closing_70}"
+  rest = "{garage}\n{closing_70}"
   for tables in [
     [Text("{shop}\n{debit}\n{credit}\n{rest}")] + List<Text>(),
     ["{shop}\n{own}\n{rest}"],
@@ -1847,8 +1877,8 @@ test "a two-digit year doesn't put an entry decades before a statement that prin
     ("30 Jan 1989  SHOP", "1989-01-30"),
   )
 
-  top = if start.ends_with("FUELS") { opening } else { widened([headings, opening]) }
-  rows = "{top}\n{start.pad_end(48)}10.00\n{closing_90}"
-  expect dates_of(["Page 1 of 1\nA/C No 1\nStatement date  31 Jan 1999\n\n{rows}"]).last()
-    == expected
+  top: Text = if start.ends_with("FUELS") { opening } else { "{wide_headings}\n{wide_opening}" }
+  rows: List<Text> = [top, "{start.pad_end(48)}10.00", closing_90]
+  page = page_with("Page 1 of 1\nA/C No 1", rows, "Statement date  31 Jan 1999")
+  expect dates_of([page]).last() == expected
 }

@@ -11,8 +11,9 @@ pub const carried = "        Balance carried forward                            
 pub const brought = "        Balance brought forward                                     90.00"
 pub const gas = "        GAS                                   5.00"
 pub const refund = "        REFUND                                           5.00"
-pub const garage = "        GARAGE                               20.00"
+pub const garage = "18 Jan  GARAGE                               20.00"
 pub const pay = "20 Jan  PAY                                             50.00      140.00"
+pub const undated_pay = "        PAY                                             50.00      140.00"
 pub const closing = "        Closing balance                                            140.00"
 pub const closing_100 = "        Closing balance                                            100.00"
 pub const closing_90 = "        Closing balance                                             90.00"
