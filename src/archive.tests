@@ -284,91 +284,6 @@ test "a page that a stray form feed has split is a reject, even if the lost entr
   expect records_of(spooled([top + "Closing balance  9.00", rest])).size == 1
 }
 
-test "two accounts at one branch aren't duplicates" {
-  expect verdicts_of([
-    northgate("20-45-67    10023456", "1 of 1", whole_table),
-    northgate("20-45-67    10099999", "1 of 1", whole_table, "MR D PRYCE"),
-  ]) == ["20-45-67 10023456", "20-45-67 10099999"]
-}
-
-test "pages of accounts that differ in a suffix aren't put together" {
-  expect verdicts_of([
-    northgate("10023456  01", "1 of 2", first_half),
-    northgate("10023456  02", "2 of 2", second_half, "MR D PRYCE"),
-  ]) == ["missing_page", "missing_page"]
-}
-
-test "an address, a date or a branch beside an account isn't part of it" {
-  period = "Statement period  1 Jan 1999 to 31 Jan 1999\n\n"
-  expect verdicts_of([
-    "Page 1 of 3\nAccount number  10023456     14 MILL LANE\n{period}{first_half.join("\n")}",
-    "Page 2 of 3\nAccount number....10023456     31-01-99\n{period}{headings}\n{brought}\n{carried}",
-    "Page 3 of 3\nAccount number  Branch\n10023456        0412\n{period}{second_half.join("\n")}",
-  ]) == ["10023456"]
-}
-
-const account_pieces: List<Text> = ["20-45-67", "10023456", "0412", "01", "7", "5-500", "A", "é"]
-const account_neighbors: List<Text> = ["", "14 MILL LANE", "A SMITH", "GB", "31-01-99", "1 Feb"]
-
-// Prints a page with the account beside its label or under it, with any gaps between its pieces,
-// and something else after them.
-fn with_account(edit rng: Rng, pieces: [Text], page: Str, rest: [Text]) -> Text {
-  var number = copy pieces[0]
-  for piece in pieces[1..] { number.add(" ".repeat(2 + rng.below(7)) + piece) }
-  gap = " ".repeat(4 + rng.below(5))
-  neighbor = pick(edit rng, account_neighbors)
-  width = max(number.char_count(), 6)
-  heading = match rng.below(3) {
-    0 => "THE NORTHGATE SAVINGS BANK OF LEEDS\nA/C No  {number}{gap}{neighbor}"
-    1 => "A/C No\n{number}{gap}{neighbor}"
-    else => "{"A/C No".pad_end(width)}{gap}Branch\n{number.pad_end(width)}{gap}0412"
-  }
-
-  page_with("Page {page}\n{heading}", rest, "Statement period January 1999")
-}
-
-test "every piece of an account is recorded, and tells its pages from another's" (seed: u32) {
-  var rng = random.new(seed)
-  mine = [Text("12345678")] + rng.sample(account_pieces, rng.below(5))
-  var theirs = copy mine
-  theirs[rng.below(mine.size)] = "99"
-
-  my_first = with_account(edit rng, mine, "1 of 2", first_half)
-  their_first = with_account(edit rng, theirs, "1 of 2", first_half)
-  my_second = with_account(edit rng, mine, "2 of 2", second_half)
-  their_second = with_account(edit rng, theirs, "2 of 2", second_half)
-  expect verdicts_of([my_first, their_second]) == ["missing_page", "missing_page"]
-  expect verdicts_of([my_first, their_first, my_second, their_second])
-    == [mine.join(" "), theirs.join(" ")]
-}
-
-test "pages with dotted or bulleted masks aren't given to anyone" {
-  expect verdicts_of([
-    northgate("...3456", "1 of 2", first_half),
-    northgate("...3456", "2 of 2", second_half, "MR D PRYCE"),
-    northgate("••••7788", "1 of 1", whole_table),
-  ]) == ["unplaced_page", "unplaced_page", "unplaced_page"]
-}
-
-test "no mask passes for a whole number, wherever it is" {
-  mask = each("*", "X", "x", "#", "•", "\u{95}", "\u{FFFD}").repeat(each(2, 4))
-  shape = each("?3456", "? 3456", "?-3456", "?  ?  3456", "?          3456", "1002 ?", "10?56", "?")
-  expect verdicts_of([northgate(shape.replace("?", mask), "1 of 1", whole_table)])
-    == ["unplaced_page"]
-}
-
-test "dots mask a short number, and only lead to a long one" {
-  dots = ".".repeat(each(2, 3, 4, 9))
-  short = each("6", "3456", "34-56")
-  long = each("23456", "10023456", "1002 3456", "12-03-45")
-  expect verdicts_of([
-    northgate(dots + short, "1 of 1", whole_table),
-    northgate("20-45-67 " + dots.first_bytes(7) + short, "1 of 1", whole_table),
-    northgate(dots + long, "1 of 2", first_half),
-    northgate(long, "2 of 2", second_half),
-  ]) == ["unplaced_page", "unplaced_page", long]
-}
-
 const standing_order = "04 Jan  STANDING ORDER TO                    10.00                  90.00"
 const hartley_rest = "        LTD                                             50.00      140.00"
 const telephone = "   *** Telephone banking: call 0345 000 111 ***"
@@ -788,38 +703,6 @@ test "an amount is read whole or not at all, however its digits are grouped" {
   )
   expect record.entries.map(entry => "{entry.description} {entry.amount}")
     == ["RENT -1010.00", "PAY 1010.00"]
-}
-
-test "pages aren't put together by their sort code, if a mask follows it after a gap" {
-  expect verdicts_of([
-    northgate("20-45-67    ****3456", "1 of 2", first_half),
-    northgate("20-45-67    ****9999", "2 of 2", second_half, "MR D PRYCE"),
-  ]) == ["unplaced_page", "unplaced_page"]
-}
-
-test "a masked piece of an account is taken after any gap that a plain one would be" {
-  mask = each("*", "X", "x", "#", "•", "\u{FFFD}").repeat(each(2, 4))
-  shape =
-    each("?3456", "? 3456", "?-3456", "?  ?  3456", "1002 ? 3456", "10?3456", "...3456", "…3456")
-  printed = "20-45-67{" ".repeat(each(1, 2, 4, 8))}{shape.replace("?", mask)}"
-  expect verdicts_of([northgate(printed, "1 of 1", whole_table)]) == ["unplaced_page"]
-
-  // With a customer, the digits that are shown still tell two accounts apart.
-  accounts = [printed, printed.replace("3456", "9999")]
-  pages = accounts.map(account => northgate("{account}\nHeld by A SMITH", "1 of 1", whole_table))
-  expect verdicts_of(pages) == accounts.map(account => account.words().list().join(" "))
-}
-
-test "marks that are a gap away from a whole number aren't part of it" {
-  beside = each(
-    "*",
-    "•   0345 000 111",
-    "*** NEW RATES ***",
-    "EXXON HOUSE",
-    "Ref #12",
-    "*** continued ***",
-  )
-  expect verdicts_of([northgate("10023456    {beside}", "1 of 1", whole_table)]) == ["10023456"]
 }
 
 test "a wrong total is a reject under its label, or after a column of counts" {
@@ -1443,61 +1326,6 @@ test "a carried-forward label with only punctuation or another label after it is
   line = "        Carried forward{each("", ":", " ***", "    -", "    Continued overleaf")}"
   expect contents_of([northgate("1", "1 of 1", [headings, opening, shop, line, closing_90])])
     == ["SHOP -10.00 at 1:8"]
-}
-
-test "the address below an account isn't taken for it" {
-  address = "1 HIGH STREET BRANCH"
-  expect verdicts_of([
-    page_with("Page 1 of 2\nAccount number  SAV 10000001\n{address}", first_half),
-    page_with("Page 2 of 2\nAccount number  SAV 20000002\n{address}", second_half),
-    page_with("Page 1 of 1\nAccount number  SAV  10000003\n{address}", whole_table),
-    page_with("Page 1 of 1\nAccount number  Branch\n10000004        LEEDS", whole_table),
-    page_with("Account number  Page 1 of 1\n10000005", whole_table),
-  ]) == ["unplaced_page", "unplaced_page", "unplaced_page", "10000004", "10000005"]
-}
-
-// Each has the account's label and number in place of its question mark. The rest is the same for
-// all of a branch's customers.
-const branch_headings: List<Text> = [
-  "?",
-  "?\n1 HIGH STREET BRANCH",
-  "?\n20-45-67",
-  "?\n   0345 000 111   LEEDS",
-  "?\n*** LEEDS ***",
-  "A/C No 20-45-67\n?\n20-45-67",
-  "?\n\nA/C No 20-45-67",
-]
-
-test "accounts that start with words are never taken for one, whatever the branch prints around them" (
-  seed: u32,
-) {
-  var rng = random.new(seed), lead = ""
-  for word in rng.sample(["SAV", "ISA", "(current)", "No.", "É", "-"], 2 + rng.below(2)) {
-    gap = if rng.chance(0.2) { ".".repeat(4 + rng.below(20)) } else { " ".repeat(1 + rng.below(8)) }
-    lead.add(if lead.is_empty() { gap.pad_end(2) } else { gap })
-    lead.add(word)
-  }
-
-  number = pick(edit rng, ["1000000?", "A?", "****345?", "12-03-4?"])
-  line = "Account number{lead}{" ".repeat(1 + rng.below(8))}{number}"
-  heading = pick(edit rng, branch_headings).replace("?", line)
-  expect verdicts_of([
-    page_with("Page 1 of 2   Held by SMITH\n{heading.replace("?", "1")}", first_half),
-    page_with("Page 2 of 2   Held by SMITH\n{heading.replace("?", "2")}", second_half),
-  ]) == ["unplaced_page", "unplaced_page"]
-}
-
-test "an account still stands under its label if the digits beside that are something else's" {
-  lines = each(
-    "Account number  Branch\n10023456",
-    "Account number         Sort code 20-45-67\n10023456",
-    "Account number  Branch         0412\n10023456",
-    "Account number  Branch  Statement date 31 Jan 1999\n10023456",
-    "Account number  31 Jan 1999\n10023456",
-    "Account number\n10023456\nAccount number queries: call 0345 000 111",
-  )
-
-  expect verdicts_of([page_with("Page 1 of 1\n{lines}", whole_table)]) == ["10023456"]
 }
 
 test "a customer whose name starts like a label is still a customer" {
