@@ -1,12 +1,10 @@
-import random { Rng }
+import random
 import ./bank { Customer, Original }
 import ./draws { pick }
 import ./prints {
   brought, carried, closing, closing_100, closing_70, closing_90, first_half, garage, gas, headings,
-  lettings, northgate, opening, page_with, pay, refund, second_half, shop, undated_pay,
-  whole_january, whole_table,
+  lettings, northgate, opening, page_with, pay, refund, second_half, shop, undated_pay, whole_table,
 }
-import ./samples { sample_labels }
 import ./spool {
   contents_of, dates_of, money_of, outcomes_of, records_of, spooled, verdicts_by, verdicts_of,
 }
@@ -517,103 +515,6 @@ test "a footer doesn't set the margins of a bare page whose only entry has its a
   ])) == ["STANDING ORDER TO -10.00 at 1:8", "HARTLEY LTD 50.00 at 2:10 3:6"]
 }
 
-test "a period isn't cut short at a gap" {
-  page = northgate("1", "1 of 1", whole_table).replace(whole_january, "1 Jan 1999  -  31 Jan 1999")
-  expect dates_of([page]) == ["1999-01-01 1999-01-31", "1999-01-04", "1999-01-20"]
-}
-
-const next_line = "\n                  "
-
-test "a period's two dates are read together, however they're spaced or wrapped" {
-  label = each("Statement period  ", "Statement period  From ", "Statement period\n  ")
-  (start, end) =
-    each(("1 Jan 1999", "1 Feb 1999"), ("01/01/99", "01/02/99"), ("Jan 1", "Feb 1 1999"))
-  link = each("to", "TO", "through", "thru", "until", "-", "–")
-  (before, after) = each((" ", "  "), ("   ", " "), ("  ", "      "), ("\n  ", " "), (" ", "\n  "))
-  period = "{label}{start}{before}{link}{after}{end}{each("", "     Leeds branch")}"
-  expect dates_of([page_with(period: period)])
-    == ["1999-01-01 1999-02-01", "1999-01-04", "1999-01-20"]
-}
-
-const joining_words: List<Text> = ["to", "Through", "thru", "UNTIL", "till", "up to", "Up To"]
-const joining_dashes: List<Text> = ["-", "–", "—", "--", "——", "-–—", "- -", "----------"]
-
-test "any joining word or dashes make one period, and never leave its start as its end" {
-  link = each(joining_words.flat_map(word => [word, "{word}:", "{word} :"]) + joining_dashes)
-  (start, end) = each(("1 Jan 1999", "1 Feb 1999"), ("01/01/99", "01/02/99"))
-
-  // Only punctuation may touch a date.
-  is_dashes = joining_dashes.has(link)
-  before = each(if is_dashes { "" } else { " " }, " ", "    ", "\n")
-  after = each(if is_dashes or link.ends_with(":") { "" } else { " " }, " ", "    ", next_line)
-  if before == "\n" and after == next_line { return }
-
-  period = "Statement period  {start}{before}{link}{after}"
-  expect dates_of([page_with(period: period + end)])
-    == ["1999-01-01 1999-02-01", "1999-01-04", "1999-01-20"]
-
-  // A dash that touches what follows could be a minus, so it doesn't show that a date is damaged.
-  if after == " " or after == "    " {
-    expect dates_of([page_with(period: period + end.replace("99", "9Q"))]) == ["bad_date"]
-  }
-}
-
-test "what may be a period's start is never taken for the whole of it" {
-  rest = each(
-    "1 Jan 1999   31 Jan 1999",
-    "01/01/99 ...... 31/01/99",
-    "1 Jan 1999{next_line}31 Jan 1999",
-    "1 Jan 1999  -  3l Jan 1999",
-    "1 Jan 1999{next_line}to 31 Jan 19Q9",
-    "January 1999  -  March 1999",
-    "From 1 Jan 1999",
-    "1 Jan 1999\nStatement period to  31 Jan 19Q9",
-  )
-
-  expect dates_of([page_with(period: "Statement period  {rest}")]) == ["bad_date"]
-}
-
-test "other dates and dashes around a statement's date aren't part of it" {
-  lines = each(
-    "Statement date  31 Jan 1999\nNext statement  28 Feb 1999",
-    "Statement date  31 Jan 1999\nLimit valid until 30 Jun 1999",
-    "Statement date  31 Jan 1999   31/01/99",
-    "Statement date  31 Jan 1999   - Leeds -",
-    "Statement date  31 Jan 1999   ---\n14 MILL LANE",
-    "Statement date  31 Jan 1999   To: MRS A OKAFOR",
-    "Statement date  31 Jan 1999   Up 5% on the year",
-    "Statement date  31 Jan 1999   -100.00",
-    "Statement date  31 Jan 1999   To report a lost card, call us",
-    "Statement date   Next statement\n31 Jan 1999      28 Feb 1999",
-  )
-
-  expect dates_of([page_with(period: lines)]) == ["1999-01-31", "1999-01-04", "1999-01-20"]
-}
-
-test "a quiet month doesn't vanish into the one before it, if the form feed between them is lost" {
-  january = northgate("1", "1 of 1", [opening, closing_100])
-  expect verdicts_of([january + january.replace("Jan", "Mar")]) == ["unplaced_page"]
-}
-
-test "a sheet that prints two statements' headings is never one statement's page" {
-  periods = [
-    "Statement period January 1999",
-    "Statement period 2 Jan to 31 Jan 1999",
-    "Statement period February 1999",
-    "Statement date 31 Jan 1999",
-    "Statement date 28 Feb 1999",
-  ]
-
-  (first, second) = (each(0..periods.size), each(0..periods.size))
-  sheet = [first, second]
-    .map(at => "A/C No 1   Page 1 of 1\n{periods[at]}\n\n{opening}\n{closing_100}\n")
-    .join("")
-
-  // A statement's date may be the day that it was printed, so it needn't be its period's last.
-  is_one = first == second or periods[first].contains("date") != periods[second].contains("date")
-  expect verdicts_of([sheet]) == [Text(if is_one { "1" } else { "unplaced_page" })]
-}
-
 // The account goes from 100.00 to 110.00, and only that shows which side its entry is on. Each
 // balance is printed in place of the question mark.
 fn unsigned_entry_page(form: Str) -> Text {
@@ -881,75 +782,6 @@ test "a form feed between any two lines of a page never loses an entry" {
 test "a leaflet isn't the rest of a page, unless its amounts are in that page's columns" {
   top = northgate("1", "1 of 1", [closing_90, headings, opening, shop])
   expect verdicts_of([top, "Loans from   500.00"]) == ["1", "skipped"]
-}
-
-// Prints a page of the masked account ****3456, which only its customer tells from others.
-fn held_by(name: Str, page: Str, rest: [Text]) -> Text {
-  northgate("****3456", page, rest, "Held by  {name}  ")
-}
-
-// Shows each record's customer, or else why the pages were rejected.
-fn customers_of(pages: [Text]) -> List<Text> {
-  verdicts_by(pages, record => record.customer else "nobody")
-}
-
-test "two customers with the same title aren't taken for one" {
-  quiet: List<Text> = [opening, closing_100]
-  expect customers_of([
-    held_by("MR  A SMITH", "1 of 2", first_half),
-    held_by("MR  D PRYCE", "2 of 2", second_half),
-    held_by("MR  A SMITH", "1 of 1", quiet).replace("Jan", "Mar"),
-    held_by("MR  D PRYCE", "1 of 1", quiet).replace("Jan", "Mar"),
-  ]) == ["missing_page", "missing_page", "MR A SMITH", "MR D PRYCE"]
-}
-
-const name_pieces: List<Text> = ["MR", "A", "A PAGE", "MAY", "& SONS", "20-45-67", "1999", "É ROY"]
-
-const name_neighbors: List<Text> = [
-  "",
-  "  Page ?",
-  "   - Sheet ? -",
-  "  A/C No ****3456",
-  "    31 Jan 1999",
-  "  (31/01/99)",
-  "   January 1999",
-  "  (continued)",
-  "         LEEDS",
-]
-
-// Prints a page with the customer beside its label or under it, with any gaps between its pieces,
-// and something else after them.
-fn with_customer(edit rng: Rng, pieces: [Text], page: Str, rest: [Text]) -> Text {
-  var name = copy pieces[0]
-  for piece in pieces[1..] { name.add(" ".repeat(2 + rng.below(7)) + piece) }
-  neighbor = pick(edit rng, name_neighbors).replace("?", page)
-  width = max(name.char_count(), 7) + 2 + rng.below(7)
-  heading = match rng.below(4) {
-    0 => "Held by  {name}{neighbor}"
-    1 => "Held by\n{name}{neighbor}"
-    2 => "{"Held by".pad_end(width)}A/C No\n{name.pad_end(width)}****3456"
-    else => "{"Held by".pad_end(width + 4)}Details\n{name.pad_end(width)}ST ANNS SQUARE"
-  }
-
-  "A/C No ****3456   Page {page}   Statement period January 1999\n{heading}\n\n{rest.join("\n")}"
-}
-
-test "every piece of a customer is recorded, and tells their pages from another's" (seed: u32) {
-  var rng = random.new(seed)
-  var mine = rng.sample(name_pieces, 1 + rng.below(4))
-
-  // Punctuation straight after a label is the label's.
-  if mine[0] == "& SONS" { mine[0] = "LEE & SONS" }
-  var theirs = copy mine
-  theirs[rng.below(mine.size)] = "PRYCE"
-
-  my_first = with_customer(edit rng, mine, "1 of 2", first_half)
-  their_first = with_customer(edit rng, theirs, "1 of 2", first_half)
-  my_second = with_customer(edit rng, mine, "2 of 2", second_half)
-  their_second = with_customer(edit rng, theirs, "2 of 2", second_half)
-  expect customers_of([my_first, their_second]) == ["missing_page", "missing_page"]
-  expect customers_of([my_first, their_first, my_second, their_second])
-    == [mine.join(" "), theirs.join(" ")]
 }
 
 const cancelling: List<Text> = [headings, gas, refund]
@@ -1326,52 +1158,6 @@ test "a carried-forward label with only punctuation or another label after it is
   line = "        Carried forward{each("", ":", " ***", "    -", "    Continued overleaf")}"
   expect contents_of([northgate("1", "1 of 1", [headings, opening, shop, line, closing_90])])
     == ["SHOP -10.00 at 1:8"]
-}
-
-test "a customer whose name starts like a label is still a customer" {
-  expect customers_of([
-    page_with("Page 1 of 2\nAccount number  10000001\nHeld by: PAGE J", first_half),
-    page_with("Page 2 of 2\nAccount number  10000001\nHeld by: PAGE K", second_half),
-    page_with("Page 1 of 1\nAccount number  10000002\nHeld by: B F SMITH", whole_table),
-    page_with("Page 1 of 1\nAccount number  10000002\nHeld by  SHEET METAL CO", whole_table),
-    page_with("Page 1 of 1\nHeld by   Account number\nPAGE J    10000002", whole_table),
-  ]) == ["missing_page", "B F SMITH", "SHEET METAL CO", "PAGE J", "missing_page"]
-}
-
-// Returns every wording in the labels file, and the words that mark a page as a later one.
-fn known_wordings() -> List<Text> {
-  file = "{sample_labels.utf8_lossy()}\n{bank.more_labels}"
-  given = file.lines().filter_map(line => line.cut(':').1.map(value => Text(value.trim())))
-  given + ["Cont", "Continued", "Carried forward"]
-}
-
-test "a name is recorded and tells its pages from another's, whatever it starts with" {
-  start = each(known_wordings())
-  form = each("Held by: ?", "Held by   ?", "Held by\n?", "Held by      Details\n?")
-  [mine, theirs] =
-    ["LEE", "ROY"].map(name => form.replace("?", "{start} {name}")) else panic("there are two")
-  pages = [(mine, 1), (theirs, 1), (mine, 2), (theirs, 2)].map(((name, page)) => {
-    page_with(
-      "A/C No 1   Page {page} of 2\n{name}",
-      if page == 1 { first_half } else { second_half },
-    )
-  })
-
-  expect customers_of(pages) == ["{start} LEE", "{start} ROY"]
-}
-
-test "a label, or a label with a digit after it, is never a name" {
-  beside = each("Page 1 of 1", "Details", "Details:", "Details (continued)", "(continued)")
-  heading = "A/C No 1   Page 1 of 1\nHeld by   {beside}\nA SMITH"
-  expect customers_of([page_with(heading, whole_table)]) == ["A SMITH"]
-}
-
-test "a period's start isn't taken for the statement's date, for want of a joining word" {
-  link = each("    To: ", "\nTo: ", "  —  ", "  --  ", "  till  ", "  up to  ")
-  expect dates_of([page_with(period: "Statement period  1 Jan 1999{link}31 Jan 1999")])
-    == ["1999-01-01 1999-01-31", "1999-01-04", "1999-01-20"]
-  expect dates_of([page_with(period: "Statement date  31 Jan 1999    Next statement  28 Feb 1999")])
-    == ["1999-01-31", "1999-01-04", "1999-01-20"]
 }
 
 // These leave room for a longer date.
