@@ -1,17 +1,13 @@
 import random
-import ./bank { Customer, Original }
+import ./bank { Customer, Original, made_up }
 import ./draws { pick }
 import ./prints {
-  brought, carried, closing, closing_100, closing_70, closing_90, first_half, garage, gas, headings,
-  lettings, northgate, opening, page_with, pay, refund, second_half, shop, undated_pay, whole_table,
+  after_standing_order, brought, carried, closing, closing_100, closing_70, closing_90, first_half,
+  garage, gas, headings, lettings, northgate, opening, page_with, pay, refund, second_half, shop,
+  summarized, undated_pay, whole_table,
 }
 import ./spool {
   contents_of, dates_of, money_of, outcomes_of, records_of, spooled, verdicts_by, verdicts_of,
-}
-
-fn made_up(seed: u32, customer: Customer = Customer {}, periods_later: Int = 0) -> Original {
-  var rng = random.new(seed)
-  bank.make_up(edit rng, customer, periods_later)
 }
 
 // If the account numbers are masked, only the names tell the two apart.
@@ -282,140 +278,6 @@ test "a page that a stray form feed has split is a reject, even if the lost entr
   expect records_of(spooled([top + "Closing balance  9.00", rest])).size == 1
 }
 
-const standing_order = "04 Jan  STANDING ORDER TO                    10.00                  90.00"
-const hartley_rest = "        LTD                                             50.00      140.00"
-const telephone = "   *** Telephone banking: call 0345 000 111 ***"
-
-// Page 1 ends with a standing order, and these are the pages after it.
-fn after_standing_order(later: [List<Text>]) -> List<Text> {
-  count = later.size + 1
-  var pages =
-    [northgate("10023456", "1 of {count}", [headings, opening, standing_order])] + List<Text>()
-  for rest in later {
-    pages.push(northgate("10023456", "{pages.size + 1} of {count}", rest))
-  }
-
-  pages
-}
-
-test "a description may end on a page that has nothing else but the closing balance" {
-  expect contents_of(after_standing_order([[lettings, closing_90]]))
-    == ["STANDING ORDER TO RIVERSIDE LETTINGS -10.00 at 1:8 2:6"]
-}
-
-test "text that stands alone above a later page's first entry is a note" {
-  expect contents_of(after_standing_order([[lettings, "", telephone, "", pay, closing]]))
-    == ["STANDING ORDER TO -10.00 at 1:8", "PAY 50.00 at 2:10", "note RIVERSIDE LETTINGS at 2:6"]
-}
-
-test "other text on a bare page stays out of the description" {
-  text = each(
-    "RIVERSIDE LETTINGS",
-    "          RIVERSIDE LETTINGS",
-    "        RIVERSIDE LETTINGS\n",
-    "        *** SAVE WITH US ***",
-    "        Account number 10023456",
-    "        End of statement",
-  )
-
-  expect contents_of(after_standing_order([[text, closing_90]]))
-    == ["STANDING ORDER TO -10.00 at 1:8"]
-}
-
-test "a page's heading, a first page and a page that brings a balance forward give no such text" {
-  plain: List<Text> = ["STANDING ORDER TO -10.00 at 1:8"]
-  pages = after_standing_order([[lettings, closing_90]])
-  expect contents_of([pages[0], pages[1].replace("1999\n\n", "1999\n")]) == plain
-  expect contents_of([pages[0], "\n{lettings}\n\n" + pages[1].replace(lettings, "")]) == plain
-  expect contents_of(after_standing_order([[lettings, "", brought, pay, closing]]))
-    == ["STANDING ORDER TO -10.00 at 1:8", "PAY 50.00 at 2:9"]
-  expect contents_of([northgate("1", "1 of 1", [opening, lettings, "", shop, closing_90])])
-    == ["SHOP -10.00 at 1:9"]
-  quiet: List<Text> = [opening, "        No transactions", closing_100]
-  expect contents_of([northgate("1", "1 of 1", quiet)]).is_empty()
-}
-
-test "a note doesn't come between an entry and its amount on the next page" {
-  expect contents_of([
-    northgate("1", "1 of 2", [headings, opening, "04 Jan  CARD PAYMENT"]),
-    northgate("1", "2 of 2", [
-      lettings,
-      "        LEEDS",
-      "",
-      "        SHOP                                 10.00                  90.00",
-      closing_90,
-    ]),
-  ]) == ["CARD PAYMENT SHOP -10.00 at 1:8 2:9", "note RIVERSIDE LETTINGS LEEDS at 2:6 2:7"]
-}
-
-test "an entry may start above a bare page's total, and have its amount on the next page" {
-  total = "        Page total                            0.00       0.00"
-  expect contents_of(after_standing_order([
-    [lettings, "20 Jan  HARTLEY", total, carried],
-    [hartley_rest, closing],
-  ])) == ["STANDING ORDER TO RIVERSIDE LETTINGS -10.00 at 1:8 2:6", "HARTLEY LTD 50.00 at 2:7 3:6"]
-}
-
-test "advertising that lines up with an amount in the footer is still stripped" {
-  advert = "See page 9 of our leaflet"
-  carried_140 = "        Balance carried forward                                    140.00"
-  foot = "{carried_140}\n\nOverdraft limit      500.00"
-  expect contents_of(after_standing_order([
-    [advert, "", undated_pay, "", advert, "", foot],
-    [closing],
-  ])) == ["STANDING ORDER TO -10.00 at 1:8", "PAY 50.00 at 2:8"]
-}
-
-test "a closing balance in a page's heading isn't its foot" {
-  pages = after_standing_order([[lettings, closing_90]])
-  expect contents_of([pages[0], pages[1].replace("1999\n\n", "1999\n{closing_90}\n\n")])
-    == ["STANDING ORDER TO RIVERSIDE LETTINGS -10.00 at 1:8 2:7"]
-}
-
-// Leaves out the column headings and the brought-forward line of every page but the first.
-fn with_bare_pages(original: Original) -> Text {
-  later = original.pages[1..].map(page => {
-    page.lines()
-      .filter(line => not line.contains(original.wording.brought) and not line.contains("Details"))
-      .join("\n")
-  })
-
-  spooled(original.pages[..1] + later)
-}
-
-test "most statements whose later pages are bare are accepted" {
-  files = List.filled_by(100, seed => with_bare_pages(made_up(u32(seed))))
-  expect files.count(file => records_of(file).size == 1) >= 80
-}
-
-test "no word of a description is lost on a bare page" (seed: u32) {
-  original = made_up(seed)
-  for record in records_of(with_bare_pages(original)) {
-    expect record.entries.map(entry => entry.amount.units)
-      == original.transactions.map(real => real.cents)
-    kept = record.entries.map(entry => entry.description) + record.notes.map(note => note.text)
-    printed = original.transactions.flat_map(real => real.description)
-    expect kept.join(" ").words().list().sorted() == printed.join(" ").words().list().sorted()
-  }
-}
-
-test "a description may end above any foot of a page, whatever is around it" {
-  above =
-    each("", "{telephone}\n", "***  Borrow  900.00  today  ***\n\n", "        Continued overleaf\n")
-  total = each("", "        Page total                            0.00       0.00\n")
-  below = each("", "\n\nOverdraft limit      500.00", "\n        Thank you for your custom")
-  text = "{above}{lettings}\n          LEEDS\n{total}"
-  pages = if each(true, false) {
-    after_standing_order([[text + closing_90 + below]])
-  } else {
-    after_standing_order([[text + carried + below], [closing_90]])
-  }
-
-  line = 6 + above.count("\n")
-  expect contents_of(pages)
-    == ["STANDING ORDER TO RIVERSIDE LETTINGS LEEDS -10.00 at 1:8 2:{line} 2:{line + 1}"]
-}
-
 test "a total with a count of items is checked" {
   wrong: List<Text> = ["", "Total paid out (2 items)   11.00"]
   right: List<Text> = ["", "Total paid out (1 item)   10.00", "Total paid in 1 item      50.00"]
@@ -456,16 +318,6 @@ test "every total is checked, whatever count follows its label" {
   expect verdicts_of([northgate("1", "1 of 1", wrong)]) == ["totals_differ"]
 }
 
-test "every sum is checked on a bare page that has no entries" {
-  (label, amounts) =
-    each(("Totals", "10.00  0.00"), ("Subtotal", "10.00  0.00"), ("Page total", "0.00  0.00"))
-  line = "        {label}{each("", " (1 item)")}".pad_end(45) + amounts
-  above = each("", lettings)
-  expect verdicts_of(after_standing_order([[above, line, closing_90]])) == ["10023456"]
-  wrong = line.trim_suffix("0") + "1"
-  expect verdicts_of(after_standing_order([[above, wrong, closing_90]])) == ["totals_differ"]
-}
-
 test "a spare first or last page is rejected alone, but a spare middle page rejects its statement" {
   [first, middle, last] =
     after_standing_order([[brought, carried], [brought, closing_90]]) else panic("there are three")
@@ -498,21 +350,6 @@ test "a page whose total is cut off by a stray form feed is a reject" {
   top = northgate("1", "1 of 1", [closing, headings, opening, shop, pay])
   expect verdicts_of([top, "        Page total       11.00   50.00"])
     == ["missing_page", "unplaced_page"]
-}
-
-test "a description may end above a sum that's above a bare page's foot" {
-  sum = "        {each("Subtotal", "Totals  ")}                             10.00       0.00"
-  expect contents_of(after_standing_order([[lettings, sum, closing_90]]))
-    == ["STANDING ORDER TO RIVERSIDE LETTINGS -10.00 at 1:8 2:6"]
-}
-
-test "a footer doesn't set the margins of a bare page whose only entry has its amount overleaf" {
-  subtotal = "        Subtotal                             10.00       0.00"
-  foot = "{carried}\n\nOverdraft limit      500.00"
-  expect contents_of(after_standing_order([
-    [subtotal, "", "See page 9 of our leaflet", "", "20 Jan  HARTLEY", foot],
-    [hartley_rest, closing],
-  ])) == ["STANDING ORDER TO -10.00 at 1:8", "HARTLEY LTD 50.00 at 2:10 3:6"]
 }
 
 // The account goes from 100.00 to 110.00, and only that shows which side its entry is on. Each
@@ -786,18 +623,6 @@ test "a leaflet isn't the rest of a page, unless its amounts are in that page's 
 
 const cancelling: List<Text> = [headings, gas, refund]
 
-// The page's heading closes the statement, so no total could show that later entries are lost.
-fn summarized(page: Str, line: Str) -> Text {
-  northgate("1", page, [
-    "Opening balance  100.00",
-    "Closing balance  90.00",
-    line,
-    "",
-    headings,
-    shop,
-  ])
-}
-
 test "the end of a statement's period isn't the end of the statement" {
   first = summarized("1", "End of statement period  31 Jan 1999")
   expect verdicts_of([first]) == ["missing_page"]
@@ -827,11 +652,6 @@ test "the last page's words count just if no other word shares their cell" (seed
   beside = pick(edit rng, ["", "  Thank you"])
   page = summarized("1", "End of statement {cell.join(" ")}{beside}")
   expect verdicts_of([page]) == [Text(if is_last { "1" } else { "missing_page" })]
-}
-
-test "a description on a bare page isn't stripped for starting with the last page's words" {
-  expect contents_of(after_standing_order([["        END OF STATEMENT FEE", closing_90]]))
-    == ["STANDING ORDER TO END OF STATEMENT FEE -10.00 at 1:8 2:6"]
 }
 
 test "a torn page is a reject, even if its second part repeats the page number" {

@@ -102,6 +102,11 @@ const advertising: List<Text> = [
   "See page 9 of our leaflet",
 ]
 
+pub fn made_up(seed: u32, customer: Customer = Customer {}, periods_later: Int = 0) -> Original {
+  var rng = random.new(seed)
+  make_up(edit rng, customer, periods_later)
+}
+
 // Two statements from the same random numbers are twins, with the same layout and figures. One may
 // be some periods later than the other.
 pub fn make_up(edit rng: Rng, customer: Customer, periods_later: Int) -> Original {

@@ -50,3 +50,29 @@ pub fn northgate(
 
   page_with(letterhead, rows, " ".repeat(30) + period)
 }
+
+const standing_order = "04 Jan  STANDING ORDER TO                    10.00                  90.00"
+
+// Page 1 ends with a standing order, and these are the pages after it.
+pub fn after_standing_order(later: [List<Text>]) -> List<Text> {
+  count = later.size + 1
+  var pages =
+    [northgate("10023456", "1 of {count}", [headings, opening, standing_order])] + List<Text>()
+  for rest in later {
+    pages.push(northgate("10023456", "{pages.size + 1} of {count}", rest))
+  }
+
+  pages
+}
+
+// The page's heading closes the statement, so no total could show that later entries are lost.
+pub fn summarized(page: Str, line: Str) -> Text {
+  northgate("1", page, [
+    "Opening balance  100.00",
+    "Closing balance  90.00",
+    line,
+    "",
+    headings,
+    shop,
+  ])
+}
