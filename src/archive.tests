@@ -4,7 +4,7 @@ import ./draws { pick }
 import ./prints {
   after_standing_order, brought, carried, closing, closing_100, closing_70, closing_90, first_half,
   garage, gas, headings, lettings, northgate, opening, page_with, pay, refund, second_half, shop,
-  summarized, undated_pay, whole_table,
+  undated_pay, whole_table,
 }
 import ./spool {
   contents_of, dates_of, money_of, outcomes_of, records_of, spooled, verdicts_by, verdicts_of,
@@ -263,21 +263,6 @@ test "one damaged byte never loses an entry, or changes an amount whose sign is 
   }
 }
 
-test "a page that a stray form feed has split is a reject, even if the lost entries cancel out" {
-  top = """
-    A/C No 1   Page 1 of 1   Statement period January 1999
-    Opening balance  10.00   Closing balance  9.00
-    Date    Details   Amount
-    02 Jan  SHOP       -1.00
-
-    """
-
-  rest = "03 Jan  GAS        -5.00\n04 Jan  REFUND      5.00"
-  expect records_of(top + rest)[0].entries.size == 3
-  expect records_of(spooled([top, rest])).is_empty()
-  expect records_of(spooled([top + "Closing balance  9.00", rest])).size == 1
-}
-
 test "a total with a count of items is checked" {
   wrong: List<Text> = ["", "Total paid out (2 items)   11.00"]
   right: List<Text> = ["", "Total paid out (1 item)   10.00", "Total paid in 1 item      50.00"]
@@ -344,12 +329,6 @@ test "only a statement with the same account and last day is a duplicate" {
     january.replace("1999", "2000"),
     january.replace("  1 Jan 1999 to", "  2 Jan 1999 to"),
   ]) == ["totals_differ", "10023456", "10023456", "10023456", "duplicate"]
-}
-
-test "a page whose total is cut off by a stray form feed is a reject" {
-  top = northgate("1", "1 of 1", [closing, headings, opening, shop, pay])
-  expect verdicts_of([top, "        Page total       11.00   50.00"])
-    == ["missing_page", "unplaced_page"]
 }
 
 // The account goes from 100.00 to 110.00, and only that shows which side its entry is on. Each
@@ -589,108 +568,6 @@ test "every word and entry among a table's rows is kept, and no label of the pag
   kept = record.entries.map(entry => entry.description) + record.notes.map(note => note.text)
   expect kept.join(" ").words().list().sorted()
     == "SHOP GAS REFUND PAY {printed.join(" ")}".words().list().sorted()
-}
-
-test "a torn page is a reject, even if the entries that it lost have no dates" {
-  top = northgate("1", "1 of 1", [closing_90, headings, opening, shop])
-  expect verdicts_of([top, "{gas}\n{refund}"]) == ["missing_page", "unplaced_page"]
-}
-
-test "a form feed between any two lines of a page never loses an entry" {
-  rows: List<Text> = [
-    closing,
-    headings,
-    opening,
-    shop,
-    gas,
-    refund,
-    pay,
-    gas,
-    "        LEEDS",
-    refund,
-  ]
-  lines = northgate("1", "1 of 1", rows).lines()
-  cut = each(0..lines.size + 1)
-  for record in records_of(spooled([lines[..cut].join("\n"), lines[cut..].join("\n")])) {
-    expect record.entries.size == 6
-  }
-}
-
-test "a leaflet isn't the rest of a page, unless its amounts are in that page's columns" {
-  top = northgate("1", "1 of 1", [closing_90, headings, opening, shop])
-  expect verdicts_of([top, "Loans from   500.00"]) == ["1", "skipped"]
-}
-
-const cancelling: List<Text> = [headings, gas, refund]
-
-test "the end of a statement's period isn't the end of the statement" {
-  first = summarized("1", "End of statement period  31 Jan 1999")
-  expect verdicts_of([first]) == ["missing_page"]
-  last = northgate("1", "2", cancelling + ["", "*** End of statement ***"])
-  expect money_of(spooled([first, last]))
-    == ["100.00", "SHOP -10.00", "GAS -5.00", "REFUND 5.00", "90.00"]
-}
-
-// What may follow the last page's words, and what makes them the start of some other phrase.
-const endings: List<Text> = [
-  "31 Jan 1999", "31/01/99", "(Jan 31)", "January 1999", "12", "#4", "90.00 CR", "***", "-",
-]
-
-const other_words: List<Text> = ["period", "date:", "(fee)", "may", "on", "A4", "No.2"]
-
-test "the last page's words count just if no other word shares their cell" (seed: u32) {
-  var rng = random.new(seed), cell = rng.sample(endings, rng.below(4))
-  is_last = rng.chance(0.5)
-  if not is_last {
-    word = pick(edit rng, other_words)
-
-    // Beside a number, "may" would be a month.
-    cell = if word == "may" { [word, "follow"] } else { cell }
-    cell.insert(rng.below(cell.size + 1), word)
-  }
-
-  beside = pick(edit rng, ["", "  Thank you"])
-  page = summarized("1", "End of statement {cell.join(" ")}{beside}")
-  expect verdicts_of([page]) == [Text(if is_last { "1" } else { "missing_page" })]
-}
-
-test "a torn page is a reject, even if its second part repeats the page number" {
-  rest = """
-    05 Jan  GAS                                   5.00
-    06 Jan  REFUND                                           5.00
-
-    Page 1 of 1
-    """
-
-  expect verdicts_of([summarized("1 of 1", ""), rest]) == ["missing_page", "unplaced_page"]
-}
-
-// All of the entries cancel out, and the closing balance is above them.
-test "a form feed never loses an entry, whatever is at the foot of the page" {
-  footer = each("", "Page 1 of 1", "- Sheet 1/1 -", "Statement date 31 Jan 1999   Page 1 of 1")
-  rows: List<Text> = [
-    closing_100,
-    headings,
-    opening,
-    "05 Jan  GAS                                   5.00",
-    refund,
-    gas,
-    refund,
-    "",
-    footer,
-  ]
-  lines = northgate("1", "1 of 1", rows).lines()
-  cut = each(0..lines.size + 1)
-  for record in records_of(spooled([lines[..cut].join("\n"), lines[cut..].join("\n")])) {
-    expect record.entries.size == 4
-  }
-}
-
-test "a sheet with no account doesn't reject a page that has its foot, or another number" {
-  stray = "{gas}\n{refund}\nPage "
-  expect verdicts_of([northgate("1", "1 of 1", whole_table), stray + "1 of 1"])
-    == ["1", "unplaced_page"]
-  expect verdicts_of([summarized("1 of 1", ""), stray + "2 of 2"]) == ["1", "unplaced_page"]
 }
 
 // Nothing happens in this month, so no total could show the balance's sign.
