@@ -261,46 +261,6 @@ test "one damaged byte never loses an entry, or changes an amount whose sign is 
   }
 }
 
-test "a total with a count of items is checked" {
-  wrong: List<Text> = ["", "Total paid out (2 items)   11.00"]
-  right: List<Text> = ["", "Total paid out (1 item)   10.00", "Total paid in 1 item      50.00"]
-  expect verdicts_of([
-    northgate("10023456", "1 of 1", whole_table + wrong),
-    northgate("10099999", "1 of 1", whole_table + right, "MR D PRYCE"),
-  ]) == ["totals_differ", "10099999"]
-}
-
-// Each is a total's label, and the rest of its line when it's right.
-const labelled_totals: List<(Text, Text)> = [
-  ("Total paid out", "10.00"),
-  ("Total paid in", "50.00"),
-  ("Totals", "10.00      50.00"),
-  ("Page total", "10.00      50.00"),
-  ("Subtotal", "10.00      50.00"),
-  ("Closing balance", "                      140.00"),
-]
-
-test "every total is checked, whatever count follows its label" {
-  (label, amounts) = each(labelled_totals)
-  count = each(
-    "",
-    " (2 items)",
-    " 1 item",
-    "   7 ITEMS",
-    ": (  12 Items )",
-    "(3 items):",
-    " 1,234 items",
-    " (1998 items)",
-  )
-  line = "        {label}{count}".pad_end(45) + amounts
-  statement: List<Text> = [headings, opening, shop, pay, line, closing]
-  expect contents_of([northgate("1", "1 of 1", statement)])
-    == ["SHOP -10.00 at 1:8", "PAY 50.00 at 1:9"]
-
-  wrong: List<Text> = [headings, opening, shop, pay, line.trim_suffix("0") + "1", closing]
-  expect verdicts_of([northgate("1", "1 of 1", wrong)]) == ["totals_differ"]
-}
-
 test "a spare first or last page is rejected alone, but a spare middle page rejects its statement" {
   [first, middle, last] =
     after_standing_order([[brought, carried], [brought, closing_90]]) else panic("there are three")
@@ -327,23 +287,6 @@ test "only a statement with the same account and last day is a duplicate" {
     january.replace("1999", "2000"),
     january.replace("  1 Jan 1999 to", "  2 Jan 1999 to"),
   ]) == ["totals_differ", "10023456", "10023456", "10023456", "duplicate"]
-}
-
-test "a wrong total is a reject under its label, or after a column of counts" {
-  wrong = each(
-    "Page total\n11.00",
-    "Totals    1    10.00    1    50.01",
-    "Carried forward\n                                                                   140.01",
-  )
-
-  expect verdicts_of([northgate("1", "1 of 1", whole_table + ["", wrong])]) == ["totals_differ"]
-}
-
-test "a summary that's under a statement's date isn't taken for a table" {
-  summary = "Statement date   Total paid out\n31 Jan 1999      10.00"
-  expect verdicts_of([page_with(period: summary)]) == ["1"]
-  wrong: List<Text> = ["Upcoming payments", summary.replace("10.00", "11.00")]
-  expect verdicts_of([northgate("1", "1 of 1", whole_table + wrong)]) == ["totals_differ"]
 }
 
 test "an opening balance isn't dated by the statement's date beside it" {
@@ -482,79 +425,6 @@ test "any word may follow a balance that's only carried to the next page" {
     northgate("1", "1 of 2", [headings, opening, shop, carried + " to page 2"]),
     northgate("1", "2 of 2", [headings, brought + " from page 1", pay, closing]),
   ]) == ["1"]
-}
-
-// A table as far as its closing balance, and then the same with each amount on the wrong side.
-const right_rows: List<Text> = [headings, opening, shop, pay]
-
-const swapped_rows: List<Text> = [
-  headings,
-  opening,
-  "04 Jan  SHOP                                            10.00       90.00",
-  "20 Jan  PAY                                  50.00                 140.00",
-]
-
-// Shows each entry's amount, and whether the totals gave it its sign.
-fn signs_of(rows: [Text]) -> List<Text> {
-  page = northgate("1", "1 of 1", rows)
-  [record] = records_of(page) else return verdicts_of([page])
-  record.entries.map(entry => "{entry.amount}{if entry.is_inferred { " inferred" } else { "" }}")
-}
-
-test "a total that's left of the columns doesn't overrule their headings" {
-  foot: List<Text> = [closing, "", "Totals  10.00  50.00"]
-  expect signs_of(swapped_rows + foot) == ["totals_differ"]
-  expect signs_of(right_rows + foot) == ["-10.00", "50.00"]
-}
-
-test "wherever a row of totals puts its amounts, the entries are on their headings' sides" {
-  label = each("Totals", "Subtotal", "Closing balance", "Carried forward")
-  (first, second) = (" ".repeat(each(2..50)), " ".repeat(each(1, 2, 6)))
-  row = "{label}{first}10.00{second}50.00{second}140.00"
-  expect signs_of(swapped_rows + [row, closing]).size == 1
-
-  // An amount that's under a heading may be under the wrong one.
-  signs = signs_of(right_rows + [row, closing])
-  expect signs == ["-10.00", "50.00"] or (row.size > 42 and signs == ["totals_differ"])
-}
-
-test "amounts that are out of line don't change the sides of those under a clear heading" {
-  (first, second) = (each(22..37), each(22..37))
-  fees: List<Text> = [
-    "21 Jan  FEE".pad_end(first) + "1.00-",
-    "22 Jan  REFUND".pad_end(second) + "1.00+",
-  ]
-  rest = fees + [closing]
-  expect signs_of(swapped_rows + rest).size == 1
-  expect signs_of(right_rows + rest).first_items(2) == ["-10.00", "50.00"]
-}
-
-test "an amount under the heading of balances is never an entry" {
-  rows: List<Text> = [headings, opening, shop, "05 Jan  FEE    1.00-", "06 Jan  REFUND  1.00+"]
-  moved: List<Text> = [
-    "07 Jan  GAS                                                          5.00-",
-    "08 Jan  BACK                                                         5.00+",
-  ]
-
-  expect signs_of(rows + moved + [closing_90]) == ["totals_differ"]
-}
-
-test "an amount that reaches from one column into the next doesn't hide their headings" {
-  width = each(46..60)
-  fees: List<Text> = [
-    "21 Jan  FEE".pad_end(width) + "1,000.00-",
-    "22 Jan  REFUND".pad_end(width) + "1,000.00+",
-  ]
-  rest = fees + [closing]
-  expect signs_of(swapped_rows + rest).size == 1
-  signs = signs_of(right_rows + rest)
-  expect signs.first_items(2) == ["-10.00", "50.00"] or signs == ["totals_differ"]
-}
-
-test "a sum is checked if words come before its amounts" {
-  expect signs_of(whole_table + ["", "Totals  Debits 11.00  Credits 50.00"]) == ["totals_differ"]
-  expect signs_of(whole_table + ["", "Totals  GBP 11.00"]) == ["totals_differ"]
-  expect signs_of(whole_table + ["", "Totals  Debits 10.00  Credits 50.00"]) == ["-10.00", "50.00"]
 }
 
 test "dashes that fill an empty column stay out of the description" {

@@ -1,4 +1,8 @@
+import ./prints {
+  brought, carried, closing, headings, northgate, opening, page_with, pay, shop, whole_table,
+}
 import ./samples { labels_with, lines_of }
+import ./spool { contents_of, verdicts_of }
 
 // Shows what's found on the first line.
 fn shown(text: Str) -> Text {
@@ -121,3 +125,60 @@ test "each total has its own date, and no other label's" (
 }
 
 expect shown("Totals 1.00   Limit 500.00") == "total 1.00"
+
+test "a total with a count of items is checked" {
+  wrong: List<Text> = ["", "Total paid out (2 items)   11.00"]
+  right: List<Text> = ["", "Total paid out (1 item)   10.00", "Total paid in 1 item      50.00"]
+  expect verdicts_of([
+    northgate("10023456", "1 of 1", whole_table + wrong),
+    northgate("10099999", "1 of 1", whole_table + right, "MR D PRYCE"),
+  ]) == ["totals_differ", "10099999"]
+}
+
+// Each is a total's label, and the rest of its line when it's right.
+const labelled_totals: List<(Text, Text)> = [
+  ("Total paid out", "10.00"),
+  ("Total paid in", "50.00"),
+  ("Totals", "10.00      50.00"),
+  ("Page total", "10.00      50.00"),
+  ("Subtotal", "10.00      50.00"),
+  ("Closing balance", "                      140.00"),
+]
+
+test "every total is checked, whatever count follows its label" {
+  (label, amounts) = each(labelled_totals)
+  count = each(
+    "",
+    " (2 items)",
+    " 1 item",
+    "   7 ITEMS",
+    ": (  12 Items )",
+    "(3 items):",
+    " 1,234 items",
+    " (1998 items)",
+  )
+  line = "        {label}{count}".pad_end(45) + amounts
+  statement: List<Text> = [headings, opening, shop, pay, line, closing]
+  expect contents_of([northgate("1", "1 of 1", statement)])
+    == ["SHOP -10.00 at 1:8", "PAY 50.00 at 1:9"]
+
+  wrong: List<Text> = [headings, opening, shop, pay, line.trim_suffix("0") + "1", closing]
+  expect verdicts_of([northgate("1", "1 of 1", wrong)]) == ["totals_differ"]
+}
+
+test "a wrong total is a reject under its label, or after a column of counts" {
+  wrong = each(
+    "Page total\n11.00",
+    "Totals    1    10.00    1    50.01",
+    "Carried forward\n                                                                   140.01",
+  )
+
+  expect verdicts_of([northgate("1", "1 of 1", whole_table + ["", wrong])]) == ["totals_differ"]
+}
+
+test "a summary that's under a statement's date isn't taken for a table" {
+  summary = "Statement date   Total paid out\n31 Jan 1999      10.00"
+  expect verdicts_of([page_with(period: summary)]) == ["1"]
+  wrong: List<Text> = ["Upcoming payments", summary.replace("10.00", "11.00")]
+  expect verdicts_of([northgate("1", "1 of 1", whole_table + wrong)]) == ["totals_differ"]
+}
