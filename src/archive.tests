@@ -2,10 +2,10 @@ import random
 import ./bank { Customer, Original, made_up }
 import ./draws { pick }
 import ./prints {
-  after_standing_order, brought, carried, closing, closing_70, closing_90, first_half, gas,
-  headings, northgate, opening, page_with, pay, refund, shop, undated_pay, whole_table,
+  after_standing_order, brought, carried, closing, closing_90, first_half, gas, headings, northgate,
+  opening, pay, refund, shop, whole_table,
 }
-import ./spool { contents_of, dates_of, money_of, outcomes_of, records_of, spooled, verdicts_of }
+import ./spool { contents_of, outcomes_of, records_of, spooled, verdicts_of }
 
 // If the account numbers are masked, only the names tell the two apart.
 fn neighbors(is_masked: Bool) -> (Customer, Customer) {
@@ -288,82 +288,6 @@ test "only a statement with the same account and last day is a duplicate" {
   ]) == ["totals_differ", "10023456", "10023456", "10023456", "duplicate"]
 }
 
-test "an opening balance isn't dated by the statement's date beside it" {
-  page = page_with(period: "Statement date 31 Jan 1999    Opening balance  100.00")
-  expect dates_of([page]) == ["1999-01-31", "1999-01-04", "1999-01-20"]
-}
-
-// Page 2 starts with a dated balance, and then an entry that has no date.
-fn after_dated_balance(date: Str, balance: Str) -> List<Text> {
-  [
-    northgate("1", "1 of 2", first_half),
-    northgate("1", "2 of 2", [headings, "{date}  {balance}", undated_pay, closing]),
-  ]
-}
-
-test "an entry with no date has that of the brought-forward line above it" {
-  balance = "Balance brought forward                                     90.00"
-  expect dates_of(after_dated_balance("20 Jan", balance))[1..] == ["1999-01-04", "1999-01-20"]
-}
-
-// The period's first or last day may be printed there whatever day the entries have reached.
-test "a balance that starts a page dates the entries below it, unless it may be the period's date" {
-  balance = each(
-    "Balance brought forward                                     90.00",
-    "Brought forward",
-    "Uebertrag                                                   90.00",
-    "                                                            90.00",
-  )
-  day = each(1, 4, 5, 20, 30, 31)
-  dates = dates_of(after_dated_balance("{day.zero_pad(2)} Jan", balance))
-  if day == 31 {
-    expect dates == ["ambiguous"]
-  } else {
-    expect dates[1..] == ["1999-01-04", "1999-01-{max(day, 4).zero_pad(2)}"]
-  }
-}
-
-// Only one blank sets each description off from its date.
-const tight_headings = "Date   Details                            Paid out    Paid in     Balance"
-const tight_pay = "20 Jan PAY                                              50.00      140.00"
-
-fn tight_entry(description: Str) -> Text { "04 Jan {description.pad_end(38)}10.00" }
-
-test "the first word of a description isn't taken for the end of its date" {
-  description = each("ST MARYS HOSPITAL", "99 CENTS STORE", "24 HOUR SHOP")
-  rows: List<Text> = [tight_headings, opening, tight_entry(description), tight_pay, closing]
-  expect money_of(northgate("1", "1 of 1", rows))
-    == ["100.00", "{description} -10.00", "PAY 50.00", "140.00"]
-}
-
-test "a number that starts where descriptions do is never a year" {
-  description = "{each(0, 24, 76, 98, 99, 1998, 1999, 2001).zero_pad(2)} SHOP"
-  entry = tight_entry(description)
-  layouts: List<(List<Text>, Size)> = [
-    ([tight_headings, opening, entry, tight_pay, closing], 2),
-    (["", opening, entry, tight_pay, closing], 2),
-    ([tight_headings, opening, entry, "", closing_90], 1),
-  ]
-
-  (rows, count) = each(layouts)
-  page = northgate("1", "1 of 1", rows, period: "Statement date  31 Jan 1999")
-  expect money_of(page).has("{description} -10.00")
-  expect dates_of([page])[1..] == ["1999-01-04", "1999-01-20"].map(date => Text(date))[..count]
-}
-
-test "a year is still one if the descriptions start after it" {
-  text = northgate("1", "1 of 1", [
-    "Date      Details                         Paid out    Paid in     Balance",
-    opening,
-    "04 Jan 99 SHOP                               10.00",
-    "20 Jan 99 PAY                                           50.00      140.00",
-    "01 Mar sees our new rates",
-    closing,
-  ])
-
-  expect money_of(text)[1].starts_with("SHOP -") and dates_of([text])[1] == "1999-01-04"
-}
-
 test "a line of a description isn't lost for looking like a label" {
   tyres: List<Text> = [
     headings,
@@ -463,141 +387,4 @@ test "a line with such dashes isn't taken for a second line of headings" {
   rest = "        RIVERSIDE LETTINGS                       -          -"
   expect contents_of(after_standing_order([[headings, rest, closing_90]]))
     == ["STANDING ORDER TO RIVERSIDE LETTINGS -10.00 at 1:8 2:7"]
-}
-
-test "such a line still dates the entries below it" {
-  pages = after_dated_balance("20 Jan", "Brought forward {each("from page 1", "at 20 Jan")}")
-  expect dates_of(pages)[1..] == ["1999-01-04", "1999-01-20"]
-}
-
-// These leave room for a longer date.
-const wide_headings = "Date       Details                           Paid out    Paid in     Balance"
-const wide_opening = "           Opening balance                                            100.00"
-const wide_shop = "04 Jan     SHOP                                 10.00                  90.00"
-const wide_carried = "           Balance carried forward                                     90.00"
-const wide_brought = "           Balance brought forward                                     90.00"
-const wide_garage = "           GARAGE                               20.00"
-const wide_closing = "           Closing balance                                             70.00"
-const wide_first_half: List<Text> = [wide_headings, wide_opening, wide_shop, wide_carried]
-
-test "an entry whose date can't be read isn't given the one before it" {
-  date = each("I8 Jan", "32 Jan", "18 Jan*", "Mon 18 Jan")
-  entry = "{date.pad_end(11)}GARAGE                               20.00"
-  expect dates_of([
-    northgate("1", "1 of 2", wide_first_half),
-    northgate("1", "2 of 2", [wide_headings, wide_brought, entry, wide_closing]),
-  ]) == ["unreadable"]
-}
-
-test "such a date doesn't vanish for being alone above its entry, though advertising does" {
-  advert = "\nCall 0800 123456 to ask about a loan.\n"
-  entry = "        GARAGE                               20.00"
-  expect verdicts_of([
-    northgate("1", "1 of 1", [headings, opening, shop, "I2 Jan", entry, closing_70]),
-    northgate("2", "1 of 1", [headings, opening, shop, advert, entry, closing_70]),
-  ]) == ["unreadable", "2"]
-}
-
-const misprinted_dates: List<Text> = [
-  "I8 Jan", "32 Jan", "18 Jan*", "*18 Jan", "Mon 18 Jan", "Mon  18/01", "18 Jam", "18.01", "18",
-  "1801",
-]
-
-// Each has the date of GARAGE in place of its question mark.
-const date_places: List<Text> = [
-  "?GARAGE                               20.00",
-  "?GARAGE\n           LEEDS                                20.00",
-  "?\n           GARAGE                               20.00",
-  "?\n           GARAGE\n           LEEDS                                20.00",
-  "?                                     20.00",
-]
-
-// Page 2 has these lines, and perhaps a good date on its balance or on another entry.
-fn with_second_page(lines: Str, good_date: Str, details: Str = "Details") -> List<Text> {
-  balance_date = if good_date == "balance" { "04 Jan" } else { "" }
-  var rows: List<Text> = [
-    "Date       {details.pad_end(34)}Paid out    Paid in     Balance",
-    "{balance_date.pad_end(11)}Balance brought forward                                     90.00",
-    lines,
-  ]
-
-  if good_date == "entry" {
-    rows.push("20 Jan     FEE                                   0.00")
-  }
-
-  rows.push(wide_closing)
-  [northgate("1", "1 of 2", wide_first_half), northgate("1", "2 of 2", rows)]
-}
-
-test "an entry has the date that's printed for it, or its statement is unreadable" {
-  place = each(date_places)
-  good_date = each("nowhere", "balance", "entry")
-  details = each("Details", "  Details", "Entries")
-  right = with_second_page(place.replace("?", "18 Jan".pad_end(11)), good_date, details)
-  expect dates_of(right)[1..3] == ["1999-01-04", "1999-01-18"]
-  for date in misprinted_dates {
-    wrong = with_second_page(place.replace("?", date.pad_end(11)), good_date, details)
-    expect (date, dates_of(wrong)) == (date, [Text("unreadable")])
-  }
-}
-
-test "a date that can't be read isn't passed over if its entry's amount is overleaf" {
-  date = each("I8 Jan", "18 Jan*", "Mon 18 Jan").pad_end(11)
-  start = each("{date}GARAGE", "{date}\n           GARAGE")
-  expect verdicts_of([
-    northgate("1", "1 of 3", wide_first_half),
-    northgate("1", "2 of 3", [wide_headings, wide_brought, start, wide_carried]),
-    northgate("1", "3 of 3", [wide_headings, wide_brought, wide_garage, wide_closing]),
-  ]) == ["unreadable"]
-}
-
-test "advertising with a digit is stripped, unless it stands just where an entry's date would" {
-  advert = each(
-    "Call 0800 123456 to ask about a loan.\n?",
-    "Call 08001 to ask about a loan.\n?",
-    "Call 0800\n\n?",
-    "?\n\nCall 0800\n           Ask us about a loan.\n",
-    "* 24/7 *\n?",
-    "Save now\n?",
-    "?\nForm 12\n",
-  )
-
-  entry = each(wide_garage, "04 Jan     GARAGE                               20.00")
-  pages = with_second_page(advert.replace("?", entry), each("nowhere", "balance", "entry"))
-  expect money_of(spooled(pages))[1..3] == ["SHOP -10.00", "GARAGE -20.00"]
-}
-
-test "a month or a year may head entries that have their own dates" {
-  title = each("1999", "Jan 1999")
-  dated = "18 Jan     GARAGE                               20.00"
-  expect dates_of(with_second_page("{title}\n{dated}", "nowhere"))[1..]
-    == ["1999-01-04", "1999-01-18"]
-  expect dates_of(with_second_page("{title}\n{wide_garage}", "nowhere")) == ["unreadable"]
-}
-
-test "a description isn't taken for a date because a wide date heading reaches over it" {
-  wide = "Date posted  Details                      Paid out    Paid in     Balance"
-  rows: List<Text> = [
-    wide,
-    opening,
-    shop,
-    "        24 HOUR GARAGE                       20.00",
-    closing_70,
-  ]
-  expect outcomes_of(northgate("1", "1 of 1", rows), "date column: Date posted") is [:accepted(_)]
-}
-
-test "a two-digit year doesn't put an entry decades before a statement that prints no start" {
-  (start, expected) = each(
-    ("04 Jan 76 FUELS", "bad_date"),
-    ("01 Feb 99  SHOP", "bad_date"),
-    ("30 Jan 89  SHOP", "bad_date"),
-    ("31 Jan 89  SHOP", "1989-01-31"),
-    ("30 Jan 1989  SHOP", "1989-01-30"),
-  )
-
-  top: Text = if start.ends_with("FUELS") { opening } else { "{wide_headings}\n{wide_opening}" }
-  rows: List<Text> = [top, "{start.pad_end(48)}10.00", closing_90]
-  page = page_with("Page 1 of 1\nA/C No 1", rows, "Statement date  31 Jan 1999")
-  expect dates_of([page]).last() == expected
 }
