@@ -1,11 +1,12 @@
+// Whole statements from the pretend bank, and which pages belong together. Each other subject has a
+// file of its own, such as accounts.tests.
 import random
 import ./bank { Customer, Original, made_up }
 import ./draws { pick }
 import ./prints {
-  after_standing_order, brought, carried, closing, closing_90, first_half, gas, headings, northgate,
-  opening, pay, refund, shop, whole_table,
+  after_standing_order, brought, carried, closing_90, first_half, northgate, whole_table,
 }
-import ./spool { contents_of, outcomes_of, records_of, spooled, verdicts_of }
+import ./spool { outcomes_of, records_of, spooled, verdicts_of }
 
 // If the account numbers are masked, only the names tell the two apart.
 fn neighbors(is_masked: Bool) -> (Customer, Customer) {
@@ -129,6 +130,84 @@ test "a page never goes to another period's statement, even one with the same fi
     or verdicts == List.filled(if later.repeats_period { 2 } else { 3 }, Text("missing_page"))
 }
 
+// A page of one of the statements in a run.
+data Printed { statement: Size, page: Size }
+
+test "of two customers' mixed statements, just those that are whole and can be followed are accepted" (
+  seed: u32,
+  is_masked: Bool,
+) {
+  (me, neighbor) = neighbors(is_masked)
+  originals = [
+    made_up(seed, me),
+    made_up(seed, me, 1),
+    made_up(seed, neighbor),
+    made_up(seed, neighbor, 1),
+  ]
+
+  // Each customer's pages stay in order, and one of them may be lost.
+  var rng = random.new(seed), run = List<Printed>()
+  var queues = [0, 2].map(first => [first, first + 1].flat_map(statement => {
+    List.filled_by(originals[statement].pages.size, page => Printed { statement, page })
+  }))
+
+  for edit queue in queues {
+    if rng.chance(0.5) { _ = queue.remove(rng.below(queue.size)) }
+  }
+
+  while queues.any(queue => not queue.is_empty()) {
+    edit queue = queues[rng.below(2)]
+    for _ in 0..min(1 + rng.below(4), queue.size) { run.push(queue.remove(0)) }
+  }
+
+  records = records_of(spooled(run.map(at => originals[at.statement].pages[at.page])))
+  var matched = 0
+  for statement, original in originals {
+    sheets =
+      List.filled_by(run.size, at => at + 1).filter(sheet => run[sheet - 1].statement == statement)
+    is_followed = sheets.size == original.pages.size
+      and (original.repeats_period or sheets[sheets.size - 1] - sheets[0] == sheets.size - 1)
+    record = records.first_where(record => record.pages.map(page => page.sheet) == sheets) else {
+      expect not is_followed or records_of(spooled(original.pages)).is_empty()
+      continue
+    }
+
+    expect is_followed
+    expect_same(record, original)
+    matched += 1
+  }
+
+  expect records.size == matched
+}
+
+// January's second page is lost, and February's first can't be read. The balances happen to agree.
+test "a page with no period isn't attached across a page that couldn't be placed" {
+  first = northgate("10023456", "1 of 2", first_half)
+  second = "Account number 10023456   Page 2 of 2\n\n{brought}\n{closing_90}"
+  unplaced = each(northgate("", "1 of 2", first_half), northgate("10023456", "l of 2", first_half))
+  expect verdicts_of([first, unplaced, second]) == ["unplaced_page", "missing_page", "missing_page"]
+  expect verdicts_of([first, "JOB 4471 START", second]) == ["skipped", "10023456"]
+}
+
+test "a spare first or last page is rejected alone, but a spare middle page rejects its statement" {
+  [first, middle, last] =
+    after_standing_order([[brought, carried], [brought, closing_90]]) else panic("there are three")
+  expect verdicts_of([first, first, middle, last]) == ["missing_page", "10023456"]
+  expect verdicts_of([first, middle, last, last]) == ["10023456", "missing_page"]
+  expect verdicts_of([first, middle, middle, last]) == ["missing_page", "missing_page"]
+}
+
+test "only a statement with the same account and last day is a duplicate" {
+  january = northgate("10023456", "1 of 1", whole_table)
+  expect verdicts_of([
+    january.replace("140.00", "140.01"),
+    january,
+    january.replace("Jan", "Mar"),
+    january.replace("1999", "2000"),
+    january.replace("  1 Jan 1999 to", "  2 Jan 1999 to"),
+  ]) == ["totals_differ", "10023456", "10023456", "10023456", "duplicate"]
+}
+
 // Returns the position of the last digit of each balance, total and entry's amount.
 fn last_cents(file: Str) -> List<Int> {
   var positions = List<Int>(), start = 0
@@ -187,56 +266,6 @@ test "a wrong total makes a reject, wherever it stands on any page" (seed: u32, 
   expect records_of(spooled(pages)).is_empty()
 }
 
-// A page of one of the statements in a run.
-data Printed { statement: Size, page: Size }
-
-test "of two customers' mixed statements, just those that are whole and can be followed are accepted" (
-  seed: u32,
-  is_masked: Bool,
-) {
-  (me, neighbor) = neighbors(is_masked)
-  originals = [
-    made_up(seed, me),
-    made_up(seed, me, 1),
-    made_up(seed, neighbor),
-    made_up(seed, neighbor, 1),
-  ]
-
-  // Each customer's pages stay in order, and one of them may be lost.
-  var rng = random.new(seed), run = List<Printed>()
-  var queues = [0, 2].map(first => [first, first + 1].flat_map(statement => {
-    List.filled_by(originals[statement].pages.size, page => Printed { statement, page })
-  }))
-
-  for edit queue in queues {
-    if rng.chance(0.5) { _ = queue.remove(rng.below(queue.size)) }
-  }
-
-  while queues.any(queue => not queue.is_empty()) {
-    edit queue = queues[rng.below(2)]
-    for _ in 0..min(1 + rng.below(4), queue.size) { run.push(queue.remove(0)) }
-  }
-
-  records = records_of(spooled(run.map(at => originals[at.statement].pages[at.page])))
-  var matched = 0
-  for statement, original in originals {
-    sheets =
-      List.filled_by(run.size, at => at + 1).filter(sheet => run[sheet - 1].statement == statement)
-    is_followed = sheets.size == original.pages.size
-      and (original.repeats_period or sheets[sheets.size - 1] - sheets[0] == sheets.size - 1)
-    record = records.first_where(record => record.pages.map(page => page.sheet) == sheets) else {
-      expect not is_followed or records_of(spooled(original.pages)).is_empty()
-      continue
-    }
-
-    expect is_followed
-    expect_same(record, original)
-    matched += 1
-  }
-
-  expect records.size == matched
-}
-
 test "one damaged byte never loses an entry, or changes an amount whose sign is printed" (
   seed: u32,
   position: u32,
@@ -258,133 +287,4 @@ test "one damaged byte never loses an entry, or changes an amount whose sign is 
       expect amounts == original.transactions.map(real => real.cents)
     }
   }
-}
-
-test "a spare first or last page is rejected alone, but a spare middle page rejects its statement" {
-  [first, middle, last] =
-    after_standing_order([[brought, carried], [brought, closing_90]]) else panic("there are three")
-  expect verdicts_of([first, first, middle, last]) == ["missing_page", "10023456"]
-  expect verdicts_of([first, middle, last, last]) == ["10023456", "missing_page"]
-  expect verdicts_of([first, middle, middle, last]) == ["missing_page", "missing_page"]
-}
-
-// January's second page is lost, and February's first can't be read. The balances happen to agree.
-test "a page with no period isn't attached across a page that couldn't be placed" {
-  first = northgate("10023456", "1 of 2", first_half)
-  second = "Account number 10023456   Page 2 of 2\n\n{brought}\n{closing_90}"
-  unplaced = each(northgate("", "1 of 2", first_half), northgate("10023456", "l of 2", first_half))
-  expect verdicts_of([first, unplaced, second]) == ["unplaced_page", "missing_page", "missing_page"]
-  expect verdicts_of([first, "JOB 4471 START", second]) == ["skipped", "10023456"]
-}
-
-test "only a statement with the same account and last day is a duplicate" {
-  january = northgate("10023456", "1 of 1", whole_table)
-  expect verdicts_of([
-    january.replace("140.00", "140.01"),
-    january,
-    january.replace("Jan", "Mar"),
-    january.replace("1999", "2000"),
-    january.replace("  1 Jan 1999 to", "  2 Jan 1999 to"),
-  ]) == ["totals_differ", "10023456", "10023456", "10023456", "duplicate"]
-}
-
-test "a line of a description isn't lost for looking like a label" {
-  tyres: List<Text> = [
-    headings,
-    opening,
-    shop,
-    "        BF GOODRICH TYRES",
-    "        LEEDS",
-    pay,
-    closing,
-  ]
-  expect contents_of([northgate("1", "1 of 1", tyres)])
-    == ["SHOP LEEDS -10.00 at 1:8 1:10", "PAY 50.00 at 1:11", "note BF GOODRICH TYRES at 1:9"]
-  abroad: List<Text> = [headings, opening, shop, "        DATE 03/01  AMOUNT USD 15", pay, closing]
-  expect contents_of([northgate("1", "1 of 1", abroad)])
-    == ["SHOP DATE 03/01 AMOUNT USD 15 -10.00 at 1:8 1:9", "PAY 50.00 at 1:10"]
-}
-
-// Each has a label's words in it.
-const lookalikes: List<Text> = [
-  "BF GOODRICH",
-  "C F MARTIN GUITARS",
-  "BALANCE FORWARD CONTRACT",
-  "DATE 03/01  AMOUNT USD 15",
-  "DETAILS ON FILE  BALANCE 2 OF 3",
-  "TOTALS",
-  "PAGE TURNERS",
-  "END OF STATEMENT FEE",
-]
-
-test "every word and entry among a table's rows is kept, and no label of the page's" (seed: u32) {
-  var rng = random.new(seed), printed = List<Text>()
-  var pages: List<List<Text>> = [[headings, opening, shop], [headings, brought, gas, refund, pay]]
-  for _ in 0..1 + rng.below(3) {
-    text = pick(edit rng, lookalikes)
-    printed.push(text)
-    (page, first) = if rng.chance(0.3) { (0, 3) } else { (1, 1) }
-    pages[page].insert(first + rng.below(pages[page].size + 1 - first), "        {text}")
-  }
-
-  pages[0].push(carried)
-  pages[1].extend(["        End of statement", Text(closing)])
-  file = spooled(List.filled_by(2, at => northgate("1", "{at + 1}", [pages[at].join("\n")])))
-  [record] = records_of(file) else panic("it was rejected")
-  expect record.entries.map(entry => entry.amount.units) == [-1000, -500, 500, 5000]
-  kept = record.entries.map(entry => entry.description) + record.notes.map(note => note.text)
-  expect kept.join(" ").words().list().sorted()
-    == "SHOP GAS REFUND PAY {printed.join(" ")}".words().list().sorted()
-}
-
-test "dashes that fill an empty column stay out of the description" {
-  rent = "04 Jan  RENT - JANUARY                       10.00          -       90.00"
-  paid = "20 Jan  PAY                                     --      50.00      140.00"
-  expect contents_of([northgate("1", "1 of 1", [headings, opening, rent, paid, closing])])
-    == ["RENT - JANUARY -10.00 at 1:8", "PAY 50.00 at 1:9"]
-}
-
-test "any dashes may fill the empty columns, and those of a description are kept" {
-  dashes = each("-", "--", "-----", "–", "—", "-.--", "- -")
-
-  // Each cell is ten columns wide, and the dashes stand anywhere that's clear of an amount.
-  empty = (dashes + " ".repeat(each(0, 1, 2))).pad_start(10)
-  description = each("RENT - MAY", "RENT  -  MAY", "RENT -", "RENT  -", "- RENT")
-  rows = [
-    ("        Opening balance", "", "", "100.00"),
-    ("04 Jan  {description}", "10.00", empty, "90.00"),
-    ("        LEEDS", empty, empty, empty),
-    ("20 Jan  GAS", "5.00", empty, empty),
-    ("", empty, empty, "85.00"),
-    ("21 Jan  PAY", empty, "55.00", "140.00"),
-  ]
-
-  var lines = rows.map(((text, debit, credit, balance)) => {
-    text.pad_end(30) + debit.pad_start(10) + credit.pad_start(10) + balance.pad_start(10)
-  })
-
-  if each(true, false) {
-    lines.insert(0, "Date    Details                 Paid out   Paid in   Balance")
-  }
-
-  page = northgate("1", "1 of 1", [lines.join("\n"), closing])
-  [record] = records_of(page) else panic("it was rejected")
-  expect record.entries.map(entry => "{entry.description} {entry.amount}")
-    == ["{description.words().list().join(" ")} LEEDS -10.00", "GAS -5.00", "PAY 55.00"]
-  expect record.notes.is_empty()
-}
-
-test "a column may have nothing but dashes, and no heading" {
-  rows: List<Text> = [
-    opening,
-    "20 Jan  PAY                                    --       50.00      150.00",
-  ]
-  expect contents_of([northgate("1", "1 of 1", rows + ["Closing balance 150.00"])])
-    == ["PAY 50.00 at 1:7"]
-}
-
-test "a line with such dashes isn't taken for a second line of headings" {
-  rest = "        RIVERSIDE LETTINGS                       -          -"
-  expect contents_of(after_standing_order([[headings, rest, closing_90]]))
-    == ["STANDING ORDER TO RIVERSIDE LETTINGS -10.00 at 1:8 2:7"]
 }
