@@ -1,6 +1,6 @@
 // Column headings, which no total or stray amount may overrule.
-import ./prints { closing, closing_90, headings, northgate, opening, pay, shop, whole_table }
-import ./spool { records_of, verdicts_of }
+import ./prints { closing, closing_90, headings, opening, pay, shop }
+import ./spool { signs_of }
 
 // A table as far as its closing balance, and then the same with each amount on the wrong side.
 const right_rows: List<Text> = [headings, opening, shop, pay]
@@ -11,13 +11,6 @@ const swapped_rows: List<Text> = [
   "04 Jan  SHOP                                            10.00       90.00",
   "20 Jan  PAY                                  50.00                 140.00",
 ]
-
-// Shows each entry's amount, and whether the totals gave it its sign.
-fn signs_of(rows: [Text]) -> List<Text> {
-  page = northgate("1", "1 of 1", rows)
-  [record] = records_of(page) else return verdicts_of([page])
-  record.entries.map(entry => "{entry.amount}{if entry.is_inferred { " inferred" } else { "" }}")
-}
 
 test "a total that's left of the columns doesn't overrule their headings" {
   foot: List<Text> = [closing, "", "Totals  10.00  50.00"]
@@ -67,10 +60,4 @@ test "an amount that reaches from one column into the next doesn't hide their he
   expect signs_of(swapped_rows + rest).size == 1
   signs = signs_of(right_rows + rest)
   expect signs.first_items(2) == ["-10.00", "50.00"] or signs == ["totals_differ"]
-}
-
-test "a sum is checked if words come before its amounts" {
-  expect signs_of(whole_table + ["", "Totals  Debits 11.00  Credits 50.00"]) == ["totals_differ"]
-  expect signs_of(whole_table + ["", "Totals  GBP 11.00"]) == ["totals_differ"]
-  expect signs_of(whole_table + ["", "Totals  Debits 10.00  Credits 50.00"]) == ["-10.00", "50.00"]
 }

@@ -3,6 +3,7 @@ import ./archive { Archive, Outcome }
 import ./bank
 import ./ledger { Place }
 import ./printer { Printer, Setup, Sheet }
+import ./prints { northgate }
 import ./records { Record }
 import ./samples { labels_with }
 
@@ -73,4 +74,11 @@ pub fn money_of(page: Str) -> List<Text> {
   [record] = records_of(page) else return verdicts_of([Text(page)])
   entries = record.entries.map(entry => "{entry.description} {entry.amount}")
   ["{record.opening}"] + entries + ["{record.closing}"]
+}
+
+// Prints these rows on one page. Shows each entry's amount, and if the totals gave it its sign.
+pub fn signs_of(rows: [Text]) -> List<Text> {
+  page = northgate("1", "1 of 1", rows)
+  [record] = records_of(page) else return verdicts_of([page])
+  record.entries.map(entry => "{entry.amount}{if entry.is_inferred { " inferred" } else { "" }}")
 }

@@ -2,7 +2,7 @@ import ./prints {
   brought, carried, closing, headings, northgate, opening, page_with, pay, shop, whole_table,
 }
 import ./samples { labels_with, lines_of }
-import ./spool { contents_of, verdicts_of }
+import ./spool { contents_of, signs_of, verdicts_of }
 
 // Shows what's found on the first line.
 fn shown(text: Str) -> Text {
@@ -181,4 +181,10 @@ test "a summary that's under a statement's date isn't taken for a table" {
   expect verdicts_of([page_with(period: summary)]) == ["1"]
   wrong: List<Text> = ["Upcoming payments", summary.replace("10.00", "11.00")]
   expect verdicts_of([northgate("1", "1 of 1", whole_table + wrong)]) == ["totals_differ"]
+}
+
+test "a sum is checked if words come before its amounts" {
+  expect signs_of(whole_table + ["", "Totals  Debits 11.00  Credits 50.00"]) == ["totals_differ"]
+  expect signs_of(whole_table + ["", "Totals  GBP 11.00"]) == ["totals_differ"]
+  expect signs_of(whole_table + ["", "Totals  Debits 10.00  Credits 50.00"]) == ["-10.00", "50.00"]
 }
