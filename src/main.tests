@@ -218,6 +218,212 @@ fn reasons_in_out() -> List<Text> {
   lines_in<Reject>("rejects.jsonl").map(reject => "{reject.reason}: {reject.message}")
 }
 
+// Shows each record's entries.
+fn entries_in(folder: Str) -> List<Text> {
+  file = read_file("{folder}/statements.jsonl") else panic("the run finished")
+  file.lines().map(line => {
+    entries = json.decode<Record>(line).entries.map(entry => {
+      "{entry.date} {entry.description} {entry.amount}{if entry.is_inferred { " inferred" } else { "" }}"
+    })
+
+    entries.join("; ")
+  })
+}
+
+const shop_page = """
+  Page 1 of 2
+  Account number  10000001
+  Statement period  1 Jan 1999 to 31 Jan 1999
+
+  Date       Details                         Paid out   Paid in   Balance
+             Opening balance                                       100.00
+  04 Jan     SHOP                               10.00
+             Balance carried forward                                90.00
+
+  """
+
+const garage_page = """
+  Page 2 of 2
+  Account number  10000001
+  Statement period  1 Jan 1999 to 31 Jan 1999
+
+  Date       Details                         Paid out   Paid in   Balance
+             Balance brought forward                                90.00
+  18 Jan     GARAGE                             20.00
+             Closing balance                                        70.00
+
+  """
+
+const shop_and_garage = "1999-01-04 SHOP -10.00; 1999-01-18 GARAGE -20.00"
+
+test "carriage control may skip a line, underline headings and strike a total twice"
+    with scenarios {
+  with_northgate_labels(() => {
+    write_file(
+      "print",
+      """
+        1JOB 4471 START
+        1Page 1 of 2
+         Account number  10000001
+         Statement period  1 Jan 1999 to 31 Jan 1999
+        0Date       Details                         Paid out   Paid in   Balance
+        +____       _______                         ____ ___   ____ __   _______
+                    Opening balance                                       100.00
+         04 Jan     SHOP                               10.00
+                    Balance carried forward                                90.00
+        1Page 2 of 2
+         Account number  10000001
+         Statement period  1 Jan 1999 to 31 Jan 1999
+        0Date       Details                         Paid out   Paid in   Balance
+        +____       _______                         ____ ___   ____ __   _______
+                    Balance brought forward                                90.00
+         18 Jan     GARAGE                             20.00
+                    Closing balance                                        70.00
+        +           Closing balance                                        70.00
+        """,
+    )
+
+    expect run_command("{usual} --asa print")
+      == CommandResult { stdout: "1 accepted, 0 rejected, 1 skipped\n" }
+    expect entries_in("out") == [shop_and_garage]
+  })
+}
+
+test "two statements' pages may be counted out in lines, with each file's side by side"
+    with scenarios {
+  with_northgate_labels(() => {
+    for (name, page) in [("a", shop_page), ("b", garage_page)] {
+      twelve_lines = page + "\n".repeat(4)
+      write_file(name, twelve_lines + twelve_lines.replace("10000001", "10000002"))
+    }
+
+    expect run_command("{usual} --page-length 12 a b")
+      == CommandResult { stdout: "2 accepted, 0 rejected, 0 skipped\n" }
+    expect entries_in("out") == [shop_and_garage, shop_and_garage]
+  })
+}
+
+test "the labels may put months first, a comma before cents and amounts on last lines"
+    with scenarios {
+  page = """
+    Page 1 of 1
+    Account number  10000001
+    Statement period  01/01/1999 to 01/31/1999
+
+    Date       Details                         Paid out   Paid in   Balance
+               Opening balance                                     2.000,00
+    01/04      SHOP                               10,50
+               STANDING ORDER TO
+               RIVERSIDE LETTINGS              1.200,00
+    01/18      PAY                                          50,25
+               Closing balance                                       839,75
+    """
+
+  with_tool(() => {
+    month_first = northgate_labels.replace("day first", "month first")
+    write_file("labels", "{month_first}decimal: comma\namounts: last line\n")
+    expect run_on([page], "out") == CommandResult { stdout: "1 accepted, 0 rejected, 0 skipped\n" }
+    expect entries_in("out") == [
+      "1999-01-04 SHOP -10.50; 1999-01-04 STANDING ORDER TO RIVERSIDE LETTINGS -1200.00; 1999-01-18 PAY 50.25",
+    ]
+  })
+}
+
+test "the totals settle columns that have no headings, unless two answers add up" with scenarios {
+  settled = """
+    Page 1 of 1
+    Account number  10000001
+    Statement period  1 Jan 1999 to 31 Jan 1999
+
+               Opening balance                                       100.00
+    04 Jan     SHOP                               10.00
+    18 Jan     PAY                                          50.00
+               Closing balance                                       140.00
+    """
+
+  even = settled.replace("10000001", "10000002").replace("50.00", "10.00").replace("140.", "100.")
+  with_northgate_labels(() => {
+    expect run_on([settled, even], "out")
+      == CommandResult { exit_code: 1, stdout: "1 accepted, 1 rejected, 0 skipped\n" }
+    expect entries_in("out") == ["1999-01-04 SHOP -10.00 inferred; 1999-01-18 PAY 50.00 inferred"]
+    expect reasons_in_out()
+      == ["ambiguous: the printed totals don't settle which amounts are debits and credits"]
+  })
+}
+
+test "dated subtotals settle the years, unless an entry is left with two" with scenarios {
+  settled = """
+    Page 1 of 1
+    Account number  10000001
+    Statement period  1 Jan 1995 to 31 Dec 1999
+
+    Date       Details                         Paid out   Paid in   Balance
+               Opening balance                                       100.00
+    02 Mar     SHOP                               10.00
+               Subtotal for March 1996            10.00      0.00
+    03 Sep     PAY                                          50.00
+               Subtotal for 1998                   0.00     50.00
+               Closing balance                                       140.00
+    """
+
+  undated = settled.replace("10000001", "10000002").replace("for 1998", "        ")
+  with_northgate_labels(() => {
+    expect run_on([settled, undated], "out")
+      == CommandResult { exit_code: 1, stdout: "1 accepted, 1 rejected, 0 skipped\n" }
+    expect entries_in("out") == ["1996-03-02 SHOP -10.00; 1998-09-03 PAY 50.00"]
+    expect reasons_in_out() == ["ambiguous: page 1, line 9: more than one year fits this date"]
+  })
+}
+
+test "a label mends a reject, and a run into the mended folder changes nothing" with scenarios {
+  rejected: List<Text> = [
+    shop_page.replace(
+      "Balance carried forward                                90.00",
+      "To next page                       90.00",
+    ),
+    garage_page.replace(
+      "Balance brought forward                                90.00",
+      "From last page                               90.00",
+    ),
+  ]
+
+  sound = """
+    Page 1 of 1
+    Account number  10000002
+    Statement period  1 Jan 1999 to 31 Jan 1999
+
+    Date       Details                         Paid out   Paid in   Balance
+               Opening balance                                       100.00
+    04 Jan     SHOP                               10.00
+               Closing balance                                        90.00
+
+    Upcoming payments
+    02 Feb     RENT                              400.00
+    03 Feb     GAS                                25.00
+               Totals                            425.00
+    """
+
+  with_tool(() => {
+    write_file("labels", "{northgate_labels}total: Totals\ntable end: Upcoming payments\n")
+    expect run_on(rejected + [sound], "out")
+      == CommandResult { exit_code: 1, stdout: "1 accepted, 1 rejected, 0 skipped\n" }
+    expect entries_in("out") == ["1999-01-04 SHOP -10.00"]
+    expect reasons_in_out()
+      == ["carried_forward: page 1, line 8: this entry looks like a carried-forward line"]
+
+    write_file("more", "{northgate_labels}carried: To next page\ncarried: From last page\n")
+    expect run_command("--labels more --out second --earlier out out/rejects.txt")
+      == CommandResult { stdout: "1 accepted, 0 rejected, 0 skipped\n" }
+    expect entries_in("second") == [shop_and_garage]
+
+    names = [records_name, rejects_name, reprints_name, skipped_name]
+    before = names.map(name => read_file("second/{name}"))
+    expect run_command("--labels more --out second out.prn")
+      == refused("second already has statements.jsonl, so choose another folder")
+    expect names.map(name => read_file("second/{name}")) == before
+  })
+}
+
 test "an earlier folder's statement is a duplicate, and the first folder that has it is named"
     with scenarios {
   with_northgate_labels(() => {
