@@ -1,5 +1,5 @@
 // Picks a page's table rows out from among its headings, summaries and advertising.
-part bare_pages, marking, unread_dates
+part bare_pages, marking, total_rows, unread_dates
 
 import time { Date }
 import ./dates { Period, PrintedDate }
@@ -49,9 +49,24 @@ pub data Contents {
   outside: List<Line> = [],    // The lines that aren't items.
 }
 
-// After a carried-forward or closing line, only a dated entry or another such line resumes a table.
-// A bare page with no entries starts as `sums_only`, since its sums are about the pages before it.
-type State = above | sums_only | inside | paused | ended
+// Where a line stands in relation to its section's table.
+type State =
+  | above
+  | sums_only  // On a bare page with no entries, where sums are about the pages before it.
+  | inside
+  | paused  // Below a foot, where the only item is a dated one.
+  | ended
+
+type Event = first_line | item | brought_forward | carried_forward | closing | end_label
+
+// How a table starts, pauses, resumes and ends.
+table next_state(state: State, event: Event) -> State {
+  :above or :sums_only | :first_line                  => :inside
+  :inside              | :carried_forward or :closing => :paused
+  :paused              | :item or :brought_forward or :carried_forward => :inside
+  _                    | :end_label                   => :ended
+  _                    | _                            => state
+}
 
 pub fn read(page: [Line], labels: Labels) -> Contents {
   // Whatever is found on a line is listed for the last check, wherever the line stands.
@@ -103,9 +118,7 @@ fn Marked.is_carried(self, total: Printed) -> Bool {
   @totals.any(other => other.kind is :carried and other.figures == total.figures)
 }
 
-fn Marked.is_summary(self, total: Printed) -> Bool {
-  @totals.any(other => totals.is_summary(other.kind) and other.figures == total.figures)
-}
+fn Marked.has_total(self, kind: Kind) -> Bool { @totals.any(total => total.kind == kind) }
 
 fn Marked.ends_table(self) -> Bool { @line.starts_with(:table_end) }
 
@@ -142,7 +155,8 @@ fn Contents.add_section(
   var rows = List<Row>(), touches = false, undated = List<Size>()
   var state: State = if lacks_entries { :sums_only } else { :above }
   for index, marked in section {
-    if index == end { state = :ended } else if index == start and start < end { state = :inside }
+    if index == start { state = next_state(state, :first_line) }
+    if index == end { state = next_state(state, :end_label) }
     line = marked.line
     if rest_start <= index < rest_end and marked.totals.is_empty() {
       rows.push(item_row(line, shape, touches: true))
@@ -167,7 +181,7 @@ fn Contents.add_section(
         @mark_damaged(line)
       }
 
-      state = :inside
+      state = next_state(state, :item)
       touches = true
       continue
     }
@@ -192,7 +206,11 @@ fn Contents.add_section(
       }
     }
 
-    @add_totals(marked, shape, edit rows, edit state, table_goes_on: index < last_row)
+    if @add_totals(marked, shape, state, edit rows, table_goes_on: index < last_row)
+        is some(event) {
+      state = next_state(state, event)
+    }
+
     @outside.push(line)
     touches = false
   }
@@ -351,139 +369,4 @@ fn is_damaged_entry(line: Line, shape: Geometry) -> Bool {
     and line.words[..words.cell_end(line.words, 0)].any(word => word.has_digit())
     and geometry.text_starts(line.words)
       .any(start => start > first.span.start and shape.margins.has(start))
-}
-
-// An amount can have a carried-forward label and a summary's label too, as "Balance brought
-// forward" may. It's the first kind inside a table, and the second anywhere else.
-fn Contents.add_totals(
-  edit self,
-  marked: Marked,
-  shape: Geometry,
-  edit rows: List<Row>,
-  edit state: State,
-  table_goes_on: Bool,
-) {
-  line = marked.line
-  is_inside = state is :inside
-  has_summary = marked.totals.any(total => total.kind is :opening | :closing)
-  is_carried = marked.totals.any(total => total.kind is :carried)
-
-  for index, total in marked.totals {
-    row = Row {
-      line: line.number,
-      kind: :carried,
-      date: date_of(line, shape),
-      words: total.figures,
-      period: total.period,
-      has_closing_label: line.has_label(:closing),
-      has_unread_mark: total.has_unread_mark,
-    }
-
-    if total.kind is :carried {
-      if has_summary and not is_inside {
-        if not marked.is_summary(total) { @add_loose_total(line, total, row) }
-        continue
-      }
-
-      if marked.totals[..index].any(other => other.kind is :carried) {
-        @add_loose_total(line, total, row)
-        continue
-      }
-
-      // With only text above it, a line that more of the table follows brings its balance forward.
-      is_brought = rows.is_empty() or (table_goes_on and rows.all(is_only_text))
-      if state is :paused {
-        state = :inside
-      } else if is_inside and not is_brought {
-        state = :paused
-      }
-
-      rows.push(row)
-    } else if totals.is_sum(total.kind) {
-      if state is :ended and adds_up(total, @listed) { continue }
-      is_loose = state is :above | :ended
-      sum = sum_row(
-        row,
-        total,
-        word => not is_loose and (word.starts_cell or shape.is_on_edge(word)),
-      )
-      if is_loose {
-        @add_loose_total(line, total, sum)
-        continue
-      }
-
-      rows.push(sum)
-    } else if total.kind is :opening | :closing {
-      if is_inside and marked.is_carried(total) { continue }
-      if total.figures.size > 1 and state is :inside | :paused {
-        rows.push(Row { ..row, kind: :balance })
-      }
-
-      if total.kind is :closing and is_inside and not is_carried { state = :paused }
-      if total.has_unread_mark { @mark_damaged(line) }
-      @add_summary(line, total, total.figures.last())
-    } else {
-      @add_summary(line, total, total.figures.first())
-    }
-
-    if total.is_damaged { @mark_damaged(line) }
-  }
-}
-
-// An amount that has words before it is left open, unless it could be in a column and has no label.
-fn sum_row(row: Row, total: Printed, could_be_in_column: fn(Word) -> Bool) -> Row {
-  var sum = Row {
-    ..row,
-    kind: RowKind.from_name(total.kind.name) else panic("each sum is a kind of row"),
-    words: copy total.figures[..total.figures.size - total.later.size],
-  }
-
-  for one in total.later {
-    if one.measure is none and could_be_in_column(one.word) {
-      sum.words.push(one.word)
-    } else if one.word.figure is some(figure) {
-      sum.open.push(OpenAmount { figure, measure: one.measure })
-    }
-  }
-
-  sum
-}
-
-fn is_only_text(row: Row) -> Bool {
-  row.kind is :item | :carried and row.date is none and row.words.all(word => word.figure is none)
-}
-
-// Returns true if each of the total's amounts is the sum of those listed above it, or of them all.
-fn adds_up(total: Printed, listed: [Word]) -> Bool {
-  total.figures.any(word => word.figure?.magnitude != 0) and total.figures.all(word => {
-    is_sum_of(word, listed)
-      or is_sum_of(word, listed.filter(above => above.span.overlaps(word.span)))
-  })
-}
-
-fn is_sum_of(word: Word, amounts: [Word]) -> Bool {
-  var tally = Tally {}
-  for figure in amounts.filter_map(amount => amount.figure) { tally = tally.plus(figure.signed()) }
-  net = tally.credits - tally.debits
-  word.figure is some(printed) and i128(printed.magnitude.units) == max(net, -net)
-}
-
-// Outside a table, a label with no amount may be a title, such as "Totals for January 1999".
-fn Contents.add_loose_total(edit self, line: Line, total: Printed, row: Row) {
-  has_amounts = total.uses_next_line or not total.figures.is_empty()
-  if (has_amounts and total.is_damaged) or line.words.any(word => word.is_damaged_amount()) {
-    @mark_damaged(line)
-  }
-
-  if not total.figures.is_empty() { @loose_totals.push(row) }
-}
-
-fn Contents.add_summary(edit self, line: Line, total: Printed, word: Word?) {
-  figure = word?.figure else return
-  @summaries.push(Summary {
-    kind: total.kind,
-    line: line.number,
-    amount: if total.kind is :opening | :closing { figure.signed() } else { figure.magnitude },
-    date: total.period?.end,
-  })
 }
