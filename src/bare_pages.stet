@@ -2,6 +2,27 @@
 // blank line shows where its heading stops, and the last page's description may go on.
 part of rows
 
+// What's kept from such a page besides its table. Any other section has the defaults.
+data BarePage {
+  loose_rows: List<Row> = [],
+  lacks_entries: Bool = false,
+  rest: (Size, Size)? = none,  // The first line of the description's rest, and the foot below it.
+}
+
+// Takes the index of the table's first line.
+fn bare_page(page: [Marked], start: Size, shape: Geometry, labels: Labels) -> BarePage {
+  lacks_entries = not has_entries(page, shape)
+  BarePage {
+    loose_rows: loose_rows(page, start, shape, labels),
+    lacks_entries,
+    rest: if lacks_entries { description_rest(page, shape, labels) } else { none },
+  }
+}
+
+fn BarePage.is_description_rest(self, index: Size) -> Bool {
+  @rest is some((first, foot)) and first <= index < foot
+}
+
 fn is_later_page(page: [Marked]) -> Bool {
   page.any(marked => header.page_numbers(marked.line).any(printed => printed.number > 1))
 }

@@ -1,5 +1,5 @@
 // Picks a page's table rows out from among its headings, summaries and advertising.
-part bare_pages, marking, total_rows, unread_dates
+part bare_pages, marking, sections, total_rows, unread_dates
 
 import time { Date }
 import ./dates { Period, PrintedDate }
@@ -68,6 +68,16 @@ table next_state(state: State, event: Event) -> State {
   _                    | _                            => state
 }
 
+type Role =
+  | item
+  | description_rest  // On a bare page with no entries, it finishes the last page's entry.
+  | totals
+  | label_or_text
+  | stripped
+
+// A section's table, as far as it has been read.
+data OpenTable { rows: List<Row> = [], follows_item: Bool = false }
+
 pub fn read(page: [Line], labels: Labels) -> Contents {
   // Whatever is found on a line is listed for the last check, wherever the line stands.
   claim every index, line in page {
@@ -122,176 +132,118 @@ fn Marked.has_total(self, kind: Kind) -> Bool { @totals.any(total => total.kind 
 
 fn Marked.ends_table(self) -> Bool { @line.starts_with(:table_end) }
 
-// A section is what's under one line of headings, or above the first.
+// Follows the table's state down the section. Nothing else changes it.
 fn Contents.add_section(
   edit self,
-  section: [Marked],
+  lines: [Marked],
   headings: [Heading],
   labels: Labels,
   is_last: Bool,
 ) {
-  end = if @has_ended {
-    0
-  } else {
-    section.find_where(marked => marked.ends_table()) else section.size
-  }
-
-  (shape, start) = locate_table(section[..end], headings, is_last)
-  is_bare = is_last and headings.is_empty() and is_later_page(section)
-  if is_bare {
-    @loose_rows = loose_rows(section[..end], start, shape, labels)
-  }
-
-  lacks_entries = is_bare and not has_entries(section[..end], shape)
-  (rest_start, rest_end) = if lacks_entries {
-    description_rest(section[..end], shape, labels) else (0, 0)
-  } else {
-    (0, 0)
-  }
-
-  last_row = section[..end].find_last_where(
-    marked => marked.is_foot() or is_dated_item(marked, shape)
-  ) else 0
-  var rows = List<Row>(), touches = false, undated = List<Size>()
-  var state: State = if lacks_entries { :sums_only } else { :above }
-  for index, marked in section {
-    if index == start { state = next_state(state, :first_line) }
-    if index == end { state = next_state(state, :end_label) }
-    line = marked.line
-    if rest_start <= index < rest_end and marked.totals.is_empty() {
-      rows.push(item_row(line, shape, touches: true))
-      continue
-    }
-
-    if state is :inside and lacks_headed_date(line, shape) and marked.could_be_item() {
-      undated.push(index)
-    }
-
-    is_subheading = index == 0 and continues_headings(line, headings)
-    if marked.could_be_item() and not is_subheading and is_item(line, shape, state) {
-      is_first = not rows.any(row => row.kind is :item) and not @has_items()
-      rows.push(
-        item_row(
-          line,
-          shape,
-          if is_first { continues_page(section, index, shape) } else { touches },
-        )
-      )
-      if shape.body(line).any(word => word.is_damaged_amount() and shape.is_on_edge(word)) {
-        @mark_damaged(line)
-      }
-
-      state = next_state(state, :item)
-      touches = true
-      continue
-    }
-
-    if state is :inside and marked.could_be_item() and is_damaged_entry(line, shape) {
-      @mark_damaged(line)
-    }
-
-    if state is :ended and marked.has_amount() {
-      @listed.append(line.words.filter(word => word.figure is not none))
-    }
-
-    // "BF GOODRICH" could be a carried-forward line, so it can't be part of an entry.
-    if state is :inside
-        and not marked.totals.is_empty()
-        and marked.totals.all(total => total.could_be_text) {
-      @loose_rows.push(item_row(line, shape, touches: false))
-      if index < last_row {
-        rows.push(Row { line: line.number, kind: :carried, date: date_of(line, shape), words: [] })
-        @outside.push(line)
-        continue
-      }
-    }
-
-    if @add_totals(marked, shape, state, edit rows, table_goes_on: index < last_row)
-        is some(event) {
+  section = section_of(lines, headings, labels, is_last, has_ended: @has_ended)
+  @loose_rows.extend(section.bare.loose_rows)
+  var state: State = if section.bare.lacks_entries { :sums_only } else { :above }
+  var open = OpenTable {}, inside = List<Size>()
+  for index in 0..lines.size {
+    if index == section.start { state = next_state(state, :first_line) }
+    if index == section.end { state = next_state(state, :end_label) }
+    if state is :inside { inside.push(index) }
+    if @add_line(section, index, state, edit open) is some(event) {
       state = next_state(state, event)
     }
-
-    @outside.push(line)
-    touches = false
   }
 
-  if find_unread_date(section[..end], undated, shape, labels) is some(index) {
-    @mark_damaged(section[index].line)
+  if find_unread_date(section, inside, labels) is some(index) { @mark_damaged(lines[index].line) }
+  if state is :ended and (not inside.is_empty() or not @tables.is_empty()) { @has_ended = true }
+  if not open.rows.is_empty() {
+    @tables.push(Table { headings: copy headings, rows: take open.rows })
   }
-
-  if end < section.size and (start < end or not @tables.is_empty()) { @has_ended = true }
-  if not rows.is_empty() { @tables.push(Table { headings: copy headings, rows }) }
 }
 
-// Returns the table's geometry, and the index of its first line.
-fn locate_table(section: [Marked], headings: [Heading], is_last: Bool) -> (Geometry, Size) {
-  var shape = measure(section, headings), reach = section.size
-
-  // With no dated entries to go by, an amount at the foot of the page mustn't set the margins.
-  if not shape.has_dated_entries {
-    reach = last_balance(section).map(index => index + 1) else section.size
-    shape = measure(section[..reach], headings)
+// Returns what the line does to the table, if anything.
+fn Contents.add_line(
+  edit self,
+  section: Section,
+  index: Size,
+  state: State,
+  edit open: OpenTable,
+) -> Event? {
+  marked = section.lines[index]
+  match section.role_of(index, state) {
+    :item => {
+      @add_item(section, index, edit open)
+      :item
+    }
+    :description_rest => {
+      open.rows.push(item_row(marked.line, section.shape, touches: true))
+      none
+    }
+    :totals => @add_totals(section, index, state, edit open)
+    :label_or_text => @add_label_or_text(section, index, edit open)
+    :stripped => {
+      @strip(marked, section.shape, state, edit open)
+      none
+    }
   }
-
-  if not headings.is_empty() { return (shape, 0) }
-
-  // The top of a page is only a table if it has dated entries, or if no other table follows.
-  if not is_last and not shape.has_dated_entries { return (shape, section.size) }
-  start = first_row(section[..reach], shape) else section.size
-  (shape, start)
 }
 
-fn measure(section: [Marked], headings: [Heading]) -> Geometry {
-  geometry.measure(
-    headings,
-    section.filter(marked => marked.could_be_item()).map(marked => marked.line),
-    section.filter(marked => not marked.totals.is_empty()).map(marked => marked.line),
-  )
+fn Section.role_of(self, index: Size, state: State) -> Role {
+  marked = @lines[index]
+  if not marked.totals.is_empty() {
+    could_be_text = state is :inside and marked.totals.all(total => total.could_be_text)
+    return if could_be_text { :label_or_text } else { :totals }
+  }
+
+  if @bare.is_description_rest(index) { return :description_rest }
+  if index == 0 and continues_headings(marked.line, @shape.headings) { return :stripped }
+  if marked.could_be_item() and is_item(marked.line, @shape, state) { :item } else { :stripped }
 }
 
-// Returns the line that closes the section's balance or carries it forward, as opposed to one that
-// brings it forward.
-fn last_balance(section: [Marked]) -> Size? {
-  is_balance =
-    section.map(marked => marked.totals.any(total => total.kind is :opening | :carried | :closing))
-  last = try is_balance.find_last_where(is_one => is_one)
-  follows_amount =
-    is_balance[..last].has(true) or section[..last].any(marked => marked.has_amount())
-
-  // An entry may start above it, and have its amount on the next page.
-  follows_date = section[last].is_foot() and section[..last].any(marked => {
-    marked.could_be_item() and geometry.text_column(marked.line) == section[last].foot_column()
-  })
-
-  if follows_amount or follows_date or section[last].totals.any(total => total.kind is :closing) {
-    last
-  } else {
-    none
+fn Contents.add_item(edit self, section: Section, index: Size, edit open: OpenTable) {
+  (line, shape) = (section.lines[index].line, section.shape)
+  is_first = not open.rows.any(row => row.kind is :item) and not @has_items()
+  touches = if is_first { continues_page(section.lines, index, shape) } else { open.follows_item }
+  open.rows.push(item_row(line, shape, touches))
+  open.follows_item = true
+  if shape.body(line).any(word => word.is_damaged_amount() and shape.is_on_edge(word)) {
+    @mark_damaged(line)
   }
+}
+
+// "BF GOODRICH" could be a carried-forward line, so it's a note and not part of an entry. With more
+// of the table below it, it neither pauses the table nor parts the items on either side.
+fn Contents.add_label_or_text(
+  edit self,
+  section: Section,
+  index: Size,
+  edit open: OpenTable,
+) -> Event? {
+  (line, shape) = (section.lines[index].line, section.shape)
+  @loose_rows.push(item_row(line, shape, touches: false))
+  if not section.goes_on_below(index) { return @add_totals(section, index, :inside, edit open) }
+  open.rows.push(Row { line: line.number, kind: :carried, date: date_of(line, shape), words: [] })
+  @outside.push(line)
+  none
+}
+
+fn Contents.strip(edit self, marked: Marked, shape: Geometry, state: State, edit open: OpenTable) {
+  line = marked.line
+  if state is :inside and marked.could_be_item() and is_damaged_entry(line, shape) {
+    @mark_damaged(line)
+  }
+
+  // A sum further down may be of these amounts, and not of the entries.
+  if state is :ended and marked.has_amount() {
+    @listed.append(line.words.filter(word => word.figure is not none))
+  }
+
+  @outside.push(line)
+  open.follows_item = false
 }
 
 fn Contents.has_items(self) -> Bool { @tables.any(part => part.rows.any(row => row.kind is :item)) }
 
 fn Contents.mark_damaged(edit self, line: Line) { @damaged_line = @damaged_line else line.number }
-
-// Returns where a table with no headings starts: at its first amount or carried-forward line, or at
-// the description that leads down to that.
-fn first_row(section: [Marked], shape: Geometry) -> Size? {
-  var start = try section.find_where(marked => {
-    if not marked.totals.is_empty() { return marked.totals.all(total => total.kind is :carried) }
-    is_item_inside(marked, shape) and geometry.has_amount(shape.body(marked.line))
-  })
-
-  // An entry whose amount is on the next page may come straight after the opening balance.
-  if section[..start].find_where(marked => marked.totals.any(total => total.kind is :opening))
-      is some(opening) {
-    dated = section[opening..start].find_where(marked => is_dated_item(marked, shape))
-    if not shape.has_dated_entries and dated is some(distance) { start = opening + distance }
-  }
-
-  while start > 0 and is_item_inside(section[start - 1], shape) { start -= 1 }
-  start
-}
 
 fn is_dated_item(marked: Marked, shape: Geometry) -> Bool {
   marked.could_be_item() and shape.is_dated(marked.line)

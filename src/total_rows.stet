@@ -4,12 +4,12 @@ part of rows
 // Returns what the line does to the table, if anything.
 fn Contents.add_totals(
   edit self,
-  marked: Marked,
-  shape: Geometry,
+  section: Section,
+  at: Size,
   state: State,
-  edit rows: List<Row>,
-  table_goes_on: Bool,
+  edit open: OpenTable,
 ) -> Event? {
+  (marked, shape) = (section.lines[at], section.shape)
   line = marked.line
   var event: Event? = none
   for index, total in marked.totals {
@@ -25,20 +25,22 @@ fn Contents.add_totals(
 
     match total.kind {
       :carried if marked.is_carried_row(index, state) => {
-        event = carried_event(rows, table_goes_on)
-        @add_row(line, total, row, edit rows)
+        event = carried_event(open.rows, section.goes_on_below(at))
+        @add_row(line, total, row, edit open.rows)
       }
       :carried => if state is :inside or not marked.is_balance(total) {
         @add_loose_total(line, total, row)
       }
-      :total | :page_total | :subtotal => @add_sum(line, total, row, shape, state, edit rows)
+      :total | :page_total | :subtotal => @add_sum(line, total, row, shape, state, edit open.rows)
       :opening | :closing => if state is not :inside or not marked.is_carried(total) {
-        @add_balance(line, total, row, state, edit rows)
+        @add_balance(line, total, row, state, edit open.rows)
       }
       else => @add_summary(line, total, total.figures.first())
     }
   }
 
+  @outside.push(line)
+  open.follows_item = false
   if marked.has_total(:closing) and not marked.has_total(:carried) { :closing } else { event }
 }
 

@@ -12,23 +12,28 @@ fn lacks_headed_date(line: Line, shape: Geometry) -> Bool {
     and not is_boxed(line)
 }
 
-// Takes the indexes of such lines, and returns the first whose text should be an entry's date.
-fn find_unread_date(section: [Marked], suspects: [Size], shape: Geometry, labels: Labels) -> Size? {
+// Takes the indexes of the lines inside the table, and returns the first whose text under the date
+// heading should be an entry's date.
+fn find_unread_date(section: Section, inside: [Size], labels: Labels) -> Size? {
+  (lines, shape) = (section.lines[..section.end], section.shape)
+  suspects = inside.filter(
+    index => lacks_headed_date(lines[index].line, shape) and lines[index].could_be_item()
+  )
   if suspects.is_empty() { return none }
   heading = shape.heading(:date_column) else panic("the suspects are under it")
-  margin = description_margin(section, heading, shape)
+  margin = description_margin(lines, heading, shape)
   suspects.first_where(index => {
-    line = section[index].line.words
+    line = lines[index].line.words
     left = line[..line.find_where(word => word.span.start >= margin) else line.size]
     left.any(word => word.has_digit())
       and left[left.size - 1].span.end > heading.span.start
-      and is_dating_entry(section[index..], left, margin, shape, labels)
+      and is_dating_entry(lines[index..], left, margin, shape, labels)
   })
 }
 
 // The table's own margins won't do, since they may come from the very lines that are in doubt.
-fn description_margin(section: [Marked], dates_heading: Heading, shape: Geometry) -> Int {
-  starts = section.filter_map(marked => {
+fn description_margin(lines: [Marked], dates_heading: Heading, shape: Geometry) -> Int {
+  starts = lines.filter_map(marked => {
     if not is_entry(marked, shape) { return none }
     start = try geometry.text_starts(shape.body(marked.line)).first()
     if shape.is_dated(marked.line) or start >= dates_heading.span.end { start } else { none }
