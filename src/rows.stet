@@ -153,7 +153,10 @@ fn Contents.add_section(
     }
   }
 
-  if find_unread_date(section, inside, labels) is some(index) { @mark_damaged(lines[index].line) }
+  if find_headed_misprint(section, inside, labels) is some(index) {
+    @mark_damaged(lines[index].line)
+  }
+
   if state is :ended and (not inside.is_empty() or not @tables.is_empty()) { @has_ended = true }
   if not open.rows.is_empty() {
     @tables.push(Table { headings: copy headings, rows: take open.rows })
@@ -228,7 +231,7 @@ fn Contents.add_label_or_text(
 
 fn Contents.strip(edit self, marked: Marked, shape: Geometry, state: State, edit open: OpenTable) {
   line = marked.line
-  if state is :inside and marked.could_be_item() and is_damaged_entry(line, shape) {
+  if state is :inside and marked.could_be_item() and is_stripped_entry(line, shape) {
     @mark_damaged(line)
   }
 
@@ -306,19 +309,4 @@ fn item_row(line: Line, shape: Geometry, touches: Bool) -> Row {
 
 fn date_of(line: Line, shape: Geometry) -> PrintedDate? {
   if shape.is_dated(line) { line.date } else { none }
-}
-
-// A line that isn't an item is stripped, unless it's too much like an entry whose date is damaged.
-fn is_damaged_entry(line: Line, shape: Geometry) -> Bool {
-  first = line.words.first() else return false
-  for at, word in line.words {
-    if word.starts_cell and shape.is_column_amount(line.words, at) and shape.is_on_edge(word) {
-      return true
-    }
-  }
-
-  shape.is_in_date_column(first)
-    and line.words[..words.cell_end(line.words, 0)].any(word => word.has_digit())
-    and geometry.text_starts(line.words)
-      .any(start => start > first.span.start and shape.margins.has(start))
 }

@@ -1,24 +1,32 @@
 // An entry with no date takes the one above it, so a date that can't be read mustn't pass for a
-// description or for advertising. The heading shows their column, even if no date on the page does.
+// description or for advertising. It takes two checks, since each sees what the other can't:
+// - `is_stripped_entry` goes by the columns of the page's other entries, so it needs no headings.
+//   But it only sees lines that aren't items, and misses a date that's alone on its line.
+// - `find_headed_misprint` goes by the date heading, so it needs one. It also sees a date that's
+//   alone, and a page with no good date, where the misprints set the margin and so pass for items.
 part of rows
 
-// Returns true if the line starts under the date heading with something other than its date.
-fn lacks_headed_date(line: Line, shape: Geometry) -> Bool {
+// Returns true if a line that's about to be stripped is too much like an entry: it has an amount in
+// a column, or a digit where dates are and text where descriptions are.
+fn is_stripped_entry(line: Line, shape: Geometry) -> Bool {
   first = line.words.first() else return false
-  heading = shape.heading(:date_column) else return false
-  first.span.start < heading.span.end
-    and not shape.is_dated(line)
-    and not (line.date is not none and shape.is_aligned(line))
-    and not is_boxed(line)
+  for at, word in line.words {
+    if word.starts_cell and shape.is_column_amount(line.words, at) and shape.is_on_edge(word) {
+      return true
+    }
+  }
+
+  shape.is_in_date_column(first)
+    and line.words[..words.cell_end(line.words, 0)].any(word => word.has_digit())
+    and geometry.text_starts(line.words)
+      .any(start => start > first.span.start and shape.margins.has(start))
 }
 
 // Takes the indexes of the lines inside the table, and returns the first whose text under the date
 // heading should be an entry's date.
-fn find_unread_date(section: Section, inside: [Size], labels: Labels) -> Size? {
+fn find_headed_misprint(section: Section, inside: [Size], labels: Labels) -> Size? {
   (lines, shape) = (section.lines[..section.end], section.shape)
-  suspects = inside.filter(
-    index => lacks_headed_date(lines[index].line, shape) and lines[index].could_be_item()
-  )
+  suspects = inside.filter(index => may_have_misprinted_date(lines[index], shape))
   if suspects.is_empty() { return none }
   heading = shape.heading(:date_column) else panic("the suspects are under it")
   margin = description_margin(lines, heading, shape)
@@ -29,6 +37,18 @@ fn find_unread_date(section: Section, inside: [Size], labels: Labels) -> Size? {
       and left[left.size - 1].span.end > heading.span.start
       and is_dating_entry(lines[index..], left, margin, shape, labels)
   })
+}
+
+// Returns true if the line starts under the date heading with something other than its date.
+fn may_have_misprinted_date(marked: Marked, shape: Geometry) -> Bool {
+  line = marked.line
+  first = line.words.first() else return false
+  heading = shape.heading(:date_column) else return false
+  first.span.start < heading.span.end
+    and not shape.is_dated(line)
+    and not (line.date is not none and shape.is_aligned(line))
+    and not is_boxed(line)
+    and marked.could_be_item()
 }
 
 // The table's own margins won't do, since they may come from the very lines that are in doubt.
