@@ -61,18 +61,12 @@ fn Printer.feed(edit self, count: Int) {
 }
 
 fn Printer.eject(edit self) {
-  var lines = @lines.map(line => line_text(line))
+  var lines = @lines.map(line => Text.from_chars(line))
   @lines.clear()
   last = lines.find_last_where(line => not line.is_blank()) else return
   lines.truncate(last + 1)
   @sheet_count += 1
   @finished.push(Sheet { source: Source { file: @file, sheet: @sheet_count }, lines })
-}
-
-fn line_text(line: [Char]) -> Text {
-  var text = ""
-  for character in line { text.push_char(character) }
-  text
 }
 
 // Types the text over whatever the line already holds.

@@ -52,7 +52,7 @@ pub fn freed_words(text: Str, line: Line, labels: Labels) -> List<Word>? {
     }
   }
 
-  blanked = text_of(printed)
+  blanked = Text.from_chars(printed)
   if blanked == text { return none }
   var freed = words.split(blanked, labels.notation, labels.total_keys)
   for edit word in freed {
@@ -154,7 +154,8 @@ fn is_inside_number(printed: [Char], at: Size) -> Bool {
 fn is_date_or_rate(line: Line, at: Size, printed: [Char], amount: Touched, labels: Labels) -> Bool {
   word = line.words[at]
   if word.has_letter() or word.text.starts_with(".") { return false }
-  with_mark = text_of(printed[amount.bare.start..min(amount.bare.end + 1, amount.whole.end)])
+  with_mark =
+    Text.from_chars(printed[amount.bare.start..min(amount.bare.end + 1, amount.whole.end)])
   is_date = with_mark.ends_with(".") and dates.parse_date(with_mark, labels.order) is not none
   if not is_date and not with_mark.ends_with("%") { return false }
   if is_date and line.words.size > 1 and (at == 0 or line.words.get(at + 1)?.figure is not none) {
@@ -183,7 +184,7 @@ fn blank_around(edit printed: List<Char>, amount: Touched, notation: Notation) -
     and is_alphanumeric(before)
   is_read = signed == bare
     or (not is_joined
-      and figures.parse(text_of(printed[signed.start..signed.end]), notation) is not none)
+      and figures.parse(Text.from_chars(printed[signed.start..signed.end]), notation) is not none)
   kept = if is_read { signed } else { bare }
   for column in whole.start..whole.end {
     if column < kept.start or column >= kept.end { printed[column] = ' ' }
@@ -194,12 +195,6 @@ fn blank_around(edit printed: List<Char>, amount: Touched, notation: Notation) -
 
 fn is_harmless(character: Char, harmless: Str) -> Bool {
   harmless.contains("{character}") or figures.is_currency_sign("{character}")
-}
-
-fn text_of(printed: [Char]) -> Text {
-  var text = ""
-  for character in printed { text.push_char(character) }
-  text
 }
 
 // What a total says, wherever its words stand.
