@@ -1,7 +1,7 @@
 // A printed line, with the date and the labels that are on it.
 import ./dates { PrintedDate }
 import ./labels { Found, Kind, Labels }
-import ./touching
+import ./second_reading
 import ./words { Span, Word }
 import ./wraps
 
@@ -14,45 +14,22 @@ pub data Line {
   wraps_onto: List<Int> = [],  // The lines below it that its carried-forward wording takes.
 }
 
-// How far apart a total's lines may be, if its wording takes three and its amount is under them.
-const total_reach = 3
-
 // Leaves out rules such as "-----", which neither join nor separate the lines around them.
 pub fn read_all(texts: [Text], labels: Labels) -> List<Line> {
-  var printed = List<Line>(), freed = Map<Int, Line>()
+  var printed = List<Line>()
   for index, text in texts {
     split = words.split(text, labels.notation, labels.total_keys)
     if not split.is_empty() and split.all(word => word.is_ornament()) { continue }
-    line = line_of(index + 1, split, labels)
-    if touching.freed_words(text, line, labels) is some(second) {
-      freed[printed.size] = line_of(line.number, second, labels)
-    }
-
-    printed.push(line)
+    printed.push(Line(index + 1, split, labels))
   }
 
-  if not freed.is_empty() { uncover_totals(edit printed, freed, labels) }
-  var lines = unwrapped(printed, labels)
+  second_reading.uncover_totals(edit printed, texts, labels)
+  var lines = wraps.join_all(printed, labels)
   drop_false_years(edit lines, labels)
   lines
 }
 
-// Takes the second readings by their lines' indexes, and puts in each one that changes a total.
-fn uncover_totals(edit printed: List<Line>, freed: Map<Int, Line>, labels: Labels) {
-  var first = List<Line>(), second = List<Line>()
-  for index, line in printed {
-    if not any near in index - total_reach..=index + total_reach { freed.has(near) } { continue }
-    first.push(line)
-    second.push(freed.get(index) else line)
-  }
-
-  hiding = touching.hiding_lines(unwrapped(first, labels), unwrapped(second, labels), labels)
-  for index, line in freed {
-    if hiding.has(line.number) { printed[index] = line }
-  }
-}
-
-fn line_of(number: Int, take split: List<Word>, labels: Labels) -> Line {
+pub fn Line.new(number: Int, take split: List<Word>, labels: Labels) -> Line {
   leading = dates.leading_date(split, labels.order)
   Line {
     number,
@@ -61,21 +38,6 @@ fn line_of(number: Int, take split: List<Word>, labels: Labels) -> Line {
     date: leading.map(((date, _)) => date),
     date_size: leading.map(((_, size)) => size) else 0,
   }
-}
-
-fn unwrapped(take printed: List<Line>, labels: Labels) -> List<Line> {
-  var lines = List<Line>()
-  for line in take printed {
-    var next = line
-    while wraps.joined_upward(lines, next, labels) is some((whole, taken)) {
-      next = whole
-      lines.truncate(lines.size - taken)
-    }
-
-    lines.push(next)
-  }
-
-  lines
 }
 
 // The number in "04 Jan 99 CENTS STORE" isn't a year if it stands where descriptions start.

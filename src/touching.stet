@@ -1,12 +1,10 @@
-// Punctuation that touches an amount hides it, along with any label that's joined to it. So such a
-// line gets a second reading with that punctuation blanked out, which counts if it changes a total.
+// Finds the punctuation that touches an amount, and blanks it out for a line's second reading.
 import unicode
 import ./dates
-import ./figures { Figure, Notation }
-import ./labels { Kind, Labels }
+import ./figures { Notation }
+import ./labels { Labels }
 import ./lines { Line }
-import ./totals
-import ./words { Span, Word }
+import ./words { Span }
 
 // These can't be an amount's sign, and nor can a currency sign. A star after it could be.
 const harmless_before = ".…,;:=_*)]"
@@ -21,50 +19,40 @@ const max_groups = 3
 // The columns of an amount, without and with the punctuation on either side.
 data Touched { bare: Span, whole: Span }
 
-// Returns the words of the line's second reading, if it has one.
-pub fn freed_words(text: Str, line: Line, labels: Labels) -> List<Word>? {
+// A line's text, with blanks in place of the punctuation that touched its amounts.
+pub data Blanked {
+  text: Text,
+  // Where each amount starts whose punctuation could have been its sign.
+  doubtful_starts: Set<Int>,
+  blank_ends: Set<Int>,  // The column after each amount's punctuation.
+}
+
+// Takes a line's text and its first reading. Returns none if there's nothing to blank out.
+pub fn blank(text: Str, line: Line, labels: Labels) -> Blanked? {
   var suspects = List<Size>()
   for at in 0..line.words.size {
     if could_hide_amount(line, at, labels) { suspects.push(at) }
   }
 
   if suspects.is_empty() and not has_leader(text) { return none }
-  var printed = text.char_list(), doubtful = Set<Int>(), ends = Set<Int>()
+  var printed = text.char_list(), doubtful_starts = Set<Int>(), blank_ends = Set<Int>()
   for word in line.words {
     if has_leader(word.text) { blank_leaders(edit printed, word.span) }
   }
 
+  // A word may hold several amounts, and each is found among what the one before it has left.
   for at in suspects {
-    word = line.words[at]
-    for end in word.span.start + 1..=word.span.end {
-      units_end = if ends_cents(printed, word.span, end, labels.notation) {
-        end - cents_size
-      } else if end == word.span.end and ends_thousands(line, at, labels) {
-        end
-      } else {
-        continue
-      }
-
-      amount = touched_at(printed, word.span, units_end, end, labels.notation) else continue
-      if is_date_or_rate(line, at, printed, amount, labels) { continue }
-      if not blank_around(edit printed, amount, labels.notation) { doubtful.add(amount.bare.start) }
-      ends.add(amount.whole.end)
+    span = line.words[at].span
+    for end in span.start + 1..=span.end {
+      amount = amount_ending_at(printed, line, at, end, labels) else continue
+      is_sign_read = blank_around(edit printed, amount, labels.notation)
+      if not is_sign_read { doubtful_starts.add(amount.bare.start) }
+      blank_ends.add(amount.whole.end)
     }
   }
 
   blanked = Text.from_chars(printed)
-  if blanked == text { return none }
-  var freed = words.split(blanked, labels.notation, labels.total_keys)
-  for edit word in freed {
-    for column in word.span.start..word.span.end {
-      if word.figure is not none and doubtful.has(column) { word.has_doubtful_sign = true }
-    }
-
-    // The word after "100.00," could still say that it's overdrawn, so no gap may hide it.
-    if ends.has(word.span.start) or ends.has(word.span.start - 1) { word.starts_cell = false }
-  }
-
-  freed
+  if blanked == text { none } else { Blanked { text: blanked, doubtful_starts, blank_ends } }
 }
 
 fn could_hide_amount(line: Line, at: Size, labels: Labels) -> Bool {
@@ -85,6 +73,21 @@ fn blank_leaders(edit printed: List<Char>, word: Span) {
     if not unicode.is_letter(printed[start + size]) { continue }
     for column in start..start + size { printed[column] = ' ' }
   }
+}
+
+// Returns the touched amount in the word at `at` whose digits end at this column, if there is one.
+fn amount_ending_at(printed: [Char], line: Line, at: Size, end: Size, labels: Labels) -> Touched? {
+  word = line.words[at].span
+  units_end = if ends_cents(printed, word, end, labels.notation) {
+    end - cents_size
+  } else if end == word.end and ends_thousands(line, at, labels) {
+    end
+  } else {
+    return none
+  }
+
+  amount = try touched_at(printed, word, units_end, end, labels.notation)
+  if is_date_or_rate(line, at, printed, amount, labels) { none } else { amount }
 }
 
 // Returns true if a decimal mark and just two digits come before this column of the word.
@@ -195,35 +198,4 @@ fn blank_around(edit printed: List<Char>, amount: Touched, notation: Notation) -
 
 fn is_harmless(character: Char, harmless: Str) -> Bool {
   harmless.contains("{character}") or figures.is_currency_sign("{character}")
-}
-
-// What a total says, wherever its words stand.
-data Stated { kind: Kind, figures: List<Figure?>, is_damaged: Bool }
-
-// Takes a page's two readings, and returns the numbers of the lines whose second reading counts.
-pub fn hiding_lines(first: [Line], second: [Line], labels: Labels) -> Set<Int> {
-  var before = Map<Int, List<Stated>>(), numbers = Set<Int>()
-  for index, line in first {
-    before[line.number] = totals.find_all(first, index, labels).map(stated)
-  }
-
-  for index, line in second {
-    found = totals.find_all(second, index, labels)
-    known = before.get(line.number) else []
-    loses_total = known.any(one => not found.any(total => total.kind == one.kind))
-    if loses_total or found.map(stated) == known { continue }
-    numbers.add(line.number)
-    numbers.extend(line.wraps_onto)
-    if found.any(total => total.uses_next_line) { numbers.add(second[index + 1].number) }
-  }
-
-  numbers
-}
-
-fn stated(total: totals.Printed) -> Stated {
-  Stated {
-    kind: total.kind,
-    figures: total.figures.map(word => word.figure),
-    is_damaged: total.is_damaged,
-  }
 }

@@ -3,9 +3,24 @@ import ./labels { Labels }
 import ./lines { Line }
 import ./words { Span, Word }
 
+pub fn join_all(take printed: List<Line>, labels: Labels) -> List<Line> {
+  var lines = List<Line>()
+  for line in take printed {
+    var next = line
+    while joined_upward(lines, next, labels) is some((whole, taken)) {
+      next = whole
+      lines.truncate(lines.size - taken)
+    }
+
+    lines.push(next)
+  }
+
+  lines
+}
+
 // Returns the line joined to the last one or two above it, and how many of those it took. No two
 // lines of "Balance", "carried" and "down" are a wording by themselves.
-pub fn joined_upward(above: [Line], line: Line, labels: Labels) -> (Line, Size)? {
+fn joined_upward(above: [Line], line: Line, labels: Labels) -> (Line, Size)? {
   (two, is_wording) = try joined(try above.last(), line, labels)
   if is_wording { return (two, 1) }
   (three, is_long_wording) = try joined(try above.get(above.size - 2), two, labels)
