@@ -5,6 +5,7 @@ import ./figures
 import ./labels { Found, Kind, Labels }
 import ./ledger { Measure }
 import ./lines { Line }
+import ./touching
 import ./words { Span, Word }
 
 // A label with its amounts, such as "Subtotal for March 1998   12.00   30.00".
@@ -238,7 +239,7 @@ fn later_amounts(line: Line, found: Found, own: [Word], labels: Labels) -> List<
 
   var later = List<Later>()
   for at in found.end..end {
-    word = without_stop(line.words[at], labels)
+    word = touching.without_stop(line.words[at], labels)
     if is_amount(word) and not taken.has(word.span) {
       later.push(Later { word, measure: named.get(at) })
     }
@@ -268,13 +269,6 @@ table measure_under(column: Kind) -> Measure? {
   :credit_column  => :credits
   :balance_column => :balance
   else            => none
-}
-
-// Among words, an amount may end a phrase, as in "out 10.00, in 50.00".
-fn without_stop(word: Word, labels: Labels) -> Word {
-  figure =
-    word.figure else figures.parse(word.text.trim_end_chars(ascii_set(",;.")), labels.notation)
-  Word { ..word, figure }
 }
 
 // Returns the next line's words from under the label or its count, up to the next label's.

@@ -1,10 +1,13 @@
-// Finds the punctuation that touches an amount, and blanks it out for a line's second reading.
+// Punctuation that touches an amount. Four or more dots never get here, since words.stet reads them
+// as blanks on every line. Anything else may belong to a description, so it only goes for a total:
+// - `blank` removes it from both sides of each amount, for a second reading of the whole line.
+// - `without_stop` removes it from the end of one word, which is already known to be a sum's.
 import unicode
 import ./dates
 import ./figures { Notation }
 import ./labels { Labels }
 import ./lines { Line }
-import ./words { Span }
+import ./words { Span, Word }
 
 // These can't be an amount's sign, and nor can a currency sign. A star after it could be.
 const harmless_before = ".…,;:=_*)]"
@@ -37,7 +40,7 @@ pub fn blank(text: Str, line: Line, labels: Labels) -> Blanked? {
   if suspects.is_empty() and not has_leader(text) { return none }
   var printed = text.char_list(), doubtful_starts = Set<Int>(), blank_ends = Set<Int>()
   for word in line.words {
-    if has_leader(word.text) { blank_leaders(edit printed, word.span) }
+    if has_leader(word.text) { blank_dots_between_letters(edit printed, word.span) }
   }
 
   // A word may hold several amounts, and each is found among what the one before it has left.
@@ -66,7 +69,7 @@ fn could_hide_amount(line: Line, at: Size, labels: Labels) -> Bool {
 fn has_leader(text: Str) -> Bool { text.contains("..") or text.contains("…") }
 
 // Dots between letters may lead to an amount's currency, as in "forward...GBP 90.00".
-fn blank_leaders(edit printed: List<Char>, word: Span) {
+fn blank_dots_between_letters(edit printed: List<Char>, word: Span) {
   for start in word.start + 1..word.end {
     if not unicode.is_letter(printed[start - 1]) { continue }
     size = printed[start..word.end].find_where(character => character is not '.' | '…') else return
@@ -198,4 +201,12 @@ fn blank_around(edit printed: List<Char>, amount: Touched, notation: Notation) -
 
 fn is_harmless(character: Char, harmless: Str) -> Bool {
   harmless.contains("{character}") or figures.is_currency_sign("{character}")
+}
+
+// Among a sum's words, an amount may end a phrase, as in "out 10.00, in 11.01.". The second reading
+// isn't enough there, since it leaves "11.01." to be a date.
+pub fn without_stop(word: Word, labels: Labels) -> Word {
+  figure =
+    word.figure else figures.parse(word.text.trim_end_chars(ascii_set(",;.")), labels.notation)
+  Word { ..word, figure }
 }

@@ -123,6 +123,10 @@ test "a date or a rate on a total's line isn't one of its amounts" {
   expect verdicts_of([with_total(line)]) == ["1"]
 }
 
+test "a sum's later amount is checked before a point, even if it could be a date" {
+  expect verdicts_of([with_total("Totals  out 10.00, in 11.01.")]) == ["totals_differ"]
+}
+
 test "a description keeps the punctuation around its figures, even beside a label's words" {
   text = each("REF...12.50 LEEDS", "TOTALS FUEL $2.78/L", "CLOSING BALANCE FEE (2.50, WAIVED)")
   expect contents_of([

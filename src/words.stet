@@ -18,7 +18,8 @@ pub data Word {
   has_doubtful_sign: Bool = false,  // It's an amount, and punctuation on it could be its sign.
 }
 
-// A run of this many dots leads the eye to a value, and counts as blanks.
+// A run of this many dots leads the eye to a value, and counts as blanks on any line. Fewer may be
+// part of a description or a mask, so touching.stet only blanks those to uncover a total.
 const leader = "...."
 
 // The most words in one amount, as in "1 234 567 890,00 CR".
@@ -121,7 +122,7 @@ fn is_dash_at(words: [Word], at: Int) -> Bool {
   words.get(at) is some(word) and figures.is_dash(word.text)
 }
 
-fn blank_leaders(line: Str) -> Text {
+fn blank_long_leaders(line: Str) -> Text {
   var text = "", rest = line
   while rest.cut_text(leader) is (before, some(after)) {
     unled = after.trim_start_chars(".")
@@ -135,7 +136,7 @@ fn blank_leaders(line: Str) -> Text {
 // A colon after a letter ends a word too, as in "Account:12345678", and so does a count in
 // brackets.
 fn split_at_blanks(printed: Str) -> List<Word> {
-  line = blank_leaders(printed)
+  line = blank_long_leaders(printed)
   var words = List<Word>(), at = 0, column = 0
   while at < line.size {
     first = line.bytes.skip(at, " ")
