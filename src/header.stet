@@ -2,8 +2,8 @@
 import json { Json }
 import time { Date }
 import ./dates { Period }
-import ./geometry
-import ./labels { Found, Kind, Labels }
+import ./fields { Value, ends_cell, first_cell, is_continued, max_piece_gap, without_continued }
+import ./labels { Found, Labels }
 import ./lines { Line }
 import ./masks
 import ./words { Span, Word }
@@ -28,26 +28,12 @@ pub table Unplaced | message: Str {
   two_periods      | "the page has more than one period"
 }
 
-// Where a label's value may be printed.
-data Value {
-  label: [Word],
-  words: [Word],  // From there to the end of the line.
-  next_line: read Line?,
-  before: [Word] = [],        // If it follows its label, the rest of that line.
-  headings: List<Span> = [],  // If it's under its label, that cell and the ones after it.
-}
-
 data Account { number: Text, is_masked: Bool }
-
-// The most blanks between two pieces of an account number or a customer.
-const max_piece_gap = 8
-
-const continuation_keys: List<Text> = ["continued", "contd", "cont"]
 
 // Takes the lines that aren't part of an entry, since a description can name another account.
 pub fn read(lines: [Line], labels: Labels) -> Header {
-  accounts = values(lines, :account, value => account_in(value, labels))
-  customers = values(lines, :customer, value => customer_in(value, labels))
+  accounts = fields.values(lines, :account, value => account_in(value, labels))
+  customers = fields.values(lines, :customer, value => customer_in(value, labels))
   var numbers = List<PageNumber>()
   for line in lines {
     for number in page_numbers(line) { numbers.push_unique(number) }
@@ -71,7 +57,7 @@ pub fn read(lines: [Line], labels: Labels) -> Header {
   if numbers.size > 1 { fail Unplaced.two_page_numbers }
 
   // A statement's date may be the day that it was printed, so a whole period comes first.
-  var periods = values(lines, :period, value => period_in(value, labels))
+  var periods = fields.values(lines, :period, value => period_in(value, labels))
   if periods.any(period => period.start is not none) {
     periods.retain(period => period.start is not none)
   }
@@ -88,9 +74,9 @@ pub fn read(lines: [Line], labels: Labels) -> Header {
 // Returns true if the lines give an account, a customer, a period or a page number.
 pub fn is_on(lines: [Line], labels: Labels) -> Bool {
   lines.any(line => not page_numbers(line).is_empty())
-    or not values(lines, :account, value => account_in(value, labels)).is_empty()
-    or not values(lines, :customer, value => customer_in(value, labels)).is_empty()
-    or not values(lines, :period, value => period_in(value, labels)).is_empty()
+    or not fields.values(lines, :account, value => account_in(value, labels)).is_empty()
+    or not fields.values(lines, :customer, value => customer_in(value, labels)).is_empty()
+    or not fields.values(lines, :period, value => period_in(value, labels)).is_empty()
 }
 
 // Another word in their cell makes the last page's words part of some other phrase, such as "End of
@@ -112,72 +98,6 @@ fn is_wordless(cell: [Word], labels: Labels) -> Bool {
   }
 
   true
-}
-
-// Returns the different values that follow a label of this kind, or else stand under it.
-fn values<T: Equal + Copy + Owned>(lines: [Line], kind: Kind, parse: fn(Value) -> T?) -> List<T> {
-  var all = List<T>()
-
-  // A value may start with its own label's words. Each of these is a line's index and a column.
-  var value_starts = Set<(Int, Int)>()
-  for index, line in lines {
-    for found in line.captions(kind) {
-      if value_starts.has((index, line.span_of(found).start)) { continue }
-      label = line.words[found.at..found.end]
-      at = line.after(found)
-      beside = Value {
-        label,
-        words: line.words[at..],
-        next_line: lines.get(index + 1),
-        before: line.words[..at],
-      }
-
-      if parse(beside) is some(value) {
-        all.push_unique(value)
-        value_starts.add((index, beside.words[0].span.start))
-      } else if line_below(lines, index, found) is some(below) {
-        under = Value {
-          label,
-          words: below.under(line.span_of(found)),
-          next_line: lines.get(index + 2),
-          headings: words.cell_spans(line.words[found.at..]),
-        }
-
-        if parse(under) is some(value) {
-          all.push_unique(value)
-          value_starts.add((index + 1, under.words[0].span.start))
-        }
-      }
-    }
-  }
-
-  all
-}
-
-// Only a label that ends its cell can have its value on the next line. One that heads a table's
-// column, as "Date" may, has none.
-fn line_below(lines: [Line], index: Size, found: Found) -> read Line? {
-  line = lines[index]
-  if not ends_cell(line, found) { return none }
-  if geometry.headings_on(line).any(heading => heading.span == line.span_of(found)) { return none }
-  lines.get(index + 1)
-}
-
-fn ends_cell(line: Line, found: Found) -> Bool {
-  line.after(found) >= words.cell_end(line.words, found.at)
-}
-
-fn first_cell(value: [Word]) -> [Word] {
-  if value.is_empty() { value } else { value[..words.cell_end(value, 0)] }
-}
-
-fn is_continued(word: Word) -> Bool { continuation_keys.has(word.key) }
-
-// The first `kept` words stay, whatever they are.
-fn without_continued(value: [Word], kept: Size = 0) -> Text {
-  end = value[kept..].find_where(is_continued).map(at => kept + at) else value.size
-  last = value[..end].find_last_where(word => not word.is_ornament()) else return ""
-  words.text_of(value[..last + 1])
 }
 
 fn could_start_account(word: Word) -> Bool { word.has_digit() or masks.is_in(word.text) }
@@ -207,44 +127,38 @@ fn account_in(value: Value, labels: Labels) -> Account? {
   is_date = dates.leading_date(value.words, labels.order) is not none
   if is_date and not is_number(masks.without_leader(first.text)) { return none }
 
-  printed = masks.at_end(value.before) + value.words[..value.account_end(labels)]
+  printed = masks.at_end(value.before) + value.words[..account_end(value, labels)]
   number = without_continued(printed)
   is_masked = masks.is_in(number) or masks.is_beside(printed, value.before)
   Account { number: if is_masked { number } else { masks.without_leader(number) }, is_masked }
 }
 
-fn Value.account_end(self, labels: Labels) -> Size {
+fn account_end(value: Value, labels: Labels) -> Size {
   // A mask may stand apart from the digits that it leaves.
-  shown = @words.find_where(word => not word.is_ornament()) else 0
-  var end = words.cell_end(@words, if is_number(@words[shown].text) { shown } else { 0 })
+  shown = value.words.find_where(word => not word.is_ornament()) else 0
+  var end = words.cell_end(value.words, if is_number(value.words[shown].text) { shown } else { 0 })
 
   // A branch's code and the number after it may be a few blanks apart, whatever follows them.
-  while @words.get(end) is some(next) and is_number(next.text) and @gap_before(end) <= 3 {
+  while value.words.get(end) is some(next) and is_number(next.text) and value.gap_before(end) <= 3 {
     end += 1
   }
 
-  while @has_further_piece(end, labels) { end = words.cell_end(@words, end) }
+  while has_further_piece(value, end, labels) { end = words.cell_end(value.words, end) }
   end
 }
 
 // The print can't always show where an account number ends. README.md gives this rule's limits.
-fn Value.has_further_piece(self, at: Size, labels: Labels) -> Bool {
-  piece = @words.get(at) else return false
+fn has_further_piece(value: Value, at: Size, labels: Labels) -> Bool {
+  piece = value.words.get(at) else return false
   is_letter = piece.text.char_count() == 1 and not piece.is_ornament()
-  cell = first_cell(@words[at..])
+  cell = first_cell(value.words[at..])
   is_plain = (is_digits_and_dashes(piece.text) or is_letter)
     and cell.size == 1
     and dates.leading_date(cell, labels.order) is none
   (is_plain or masks.fills(cell))
-    and @gap_before(at) <= max_piece_gap
-    and not @is_under_other(piece.span)
+    and value.gap_before(at) <= max_piece_gap
+    and not value.is_under_other(piece.span)
 }
-
-fn Value.is_under_other(self, span: Span) -> Bool {
-  @headings.find_where(heading => heading.overlaps(span)) is some(over) and over > 0
-}
-
-fn Value.gap_before(self, at: Size) -> Int { @words[at].span.start - @words[at - 1].span.end }
 
 fn is_number(text: Str) -> Bool { text.size >= 3 and is_digits_and_dashes(text) }
 
@@ -257,7 +171,7 @@ fn customer_in(value: Value, labels: Labels) -> Text? {
   first = try cell.find_where(word => not word.is_ornament())
   if is_other_field(cell, first, labels) { return none }
   var end = cell.size
-  while value.continues_customer(end, labels) { end = words.cell_end(value.words, end) }
+  while continues_customer(value, end, labels) { end = words.cell_end(value.words, end) }
   without_continued(value.words[..end], kept: first + 1)
 }
 
@@ -270,14 +184,14 @@ fn is_other_field(cell: [Word], first_word: Size, labels: Labels) -> Bool {
 }
 
 // The print can't always show where a name ends. README.md gives this rule's limits.
-fn Value.continues_customer(self, at: Size, labels: Labels) -> Bool {
-  piece = first_cell(@words[at..])
+fn continues_customer(value: Value, at: Size, labels: Labels) -> Bool {
+  piece = first_cell(value.words[at..])
   last = piece.last() else return false
   lead = piece.find_where(word => not word.is_ornament()) else 0
-  @gap_before(at) <= max_piece_gap
+  value.gap_before(at) <= max_piece_gap
     and not starts_with_label(piece[lead..], labels)
-    and dates.date_word_count(@words[at + lead..], labels.order) is none
-    and not @is_under_other(Span { start: piece[0].span.start, end: last.span.end })
+    and dates.date_word_count(value.words[at + lead..], labels.order) is none
+    and not value.is_under_other(Span { start: piece[0].span.start, end: last.span.end })
 }
 
 fn starts_with_label(cell: [Word], labels: Labels) -> Bool {
@@ -294,10 +208,10 @@ fn period_in(value: Value, labels: Labels) -> Period? {
   alone = dates.parse_period(text, labels.order)
   is_one_date = alone?.start is none
   beside = range[cell.size..]
-  below = value.below(last)
+  below = words_below(value, last)
   if beside.last() is some(link)
       and dates.link_size(beside) == beside.size
-      and joined(text, beside + value.below(link), labels) is some(period) {
+      and joined(text, beside + words_below(value, link), labels) is some(period) {
     return period
   }
 
@@ -333,9 +247,9 @@ fn joined(text: Str, more: [Word], labels: Labels) -> Period? {
 }
 
 // Returns what the next line has under the label and its value, past any other period's label.
-fn Value.below(self, last: Word) -> [Word] {
-  line = @next_line else return []
-  rest = line.under(Span { start: @label[0].span.start, end: last.span.end })
+fn words_below(value: Value, last: Word) -> [Word] {
+  line = value.next_line else return []
+  rest = line.under(Span { start: value.label[0].span.start, end: last.span.end })
   found = line.captions(:period).first_where(found => found.at == line.words.size - rest.size)
     else return rest
   line.words[found.end..]
