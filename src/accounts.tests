@@ -4,7 +4,26 @@ import ./draws { pick }
 import ./prints {
   brought, carried, first_half, headings, northgate, page_with, second_half, whole_table,
 }
+import ./samples { header_of }
 import ./spool { verdicts_of }
+
+fn account_of(text: Str) -> Text { header_of("Page 1\nA/C No {text}").owner.account }
+
+test account_of {
+  "1234        01"                              => "1234 01"
+  "1234         01"                             => "1234"
+  "20-45-67  1234 01"                           => "20-45-67 1234 01"
+  "1234  -  01  -"                              => "1234 - 01"
+  "1234    01    (continued)"                   => "1234 01"
+  "1234    56 78"                               => "1234"
+  "1234    01  140 MILL LANE"                   => "1234 01"
+  "1234  12-03-45"                              => "1234 12-03-45"
+  "1234    12-03-45"                            => "1234"
+  "1234    1999-01-31"                          => "1234"
+  "   Sort code\n1234          7"               => "1234"
+  "            Branch\n1234    01         0412" => "1234 01"
+  "   ---\n1234      01"                        => "1234 01"
+}
 
 test "two accounts at one branch aren't duplicates" {
   expect verdicts_of([
@@ -118,6 +137,45 @@ test "an account still stands under its label if the digits beside that are some
   )
 
   expect verdicts_of([page_with("Page 1 of 1\n{lines}", whole_table)]) == ["10023456"]
+}
+
+test "a masked account needs a customer beside it" {
+  text = "A/C No {each("****1234", "**** 1234", "XXXX-1234")}   Page 1\nName: A SMITH"
+  expect header_of(text) fails :masked_account
+  expect header_of(text, "customer: Name").owner.customer == "A SMITH"
+}
+
+test "a masked number is recorded with its mask, unless that's a leader" {
+  (printed, recorded) = each(
+    ("...3456", "...3456"),
+    ("…3456", "…3456"),
+    ("......3456", "3456"),
+    (": ••••  ••••  7788", "•••• •••• 7788"),
+    ("\n•••• 7788", "•••• 7788"),
+    ("\n....3456", "3456"),
+  )
+
+  text = "Page 1   Name A\nA/C No {printed}"
+  expect header_of(text) fails :masked_account
+  expect header_of(text, "customer: Name").owner.account == recorded
+}
+
+expect header_of("A/C No 3456   Page 1\nA/C No....3456") fails :masked_account
+expect header_of("A/C No • 7788   Page 1") fails :masked_account
+expect account_of("• 10023456") == "10023456"
+
+test "punctuation around a whole number isn't a mask" {
+  line = each(
+    "A/C No # 1234",
+    "A/C No. 1234",
+    "A/C No ...... 1234",
+    "A/C No 1234 *",
+    "A/C No 1234......Leeds",
+    "A/C No 1234 *** continued ***",
+    "*** A/C No 1234 ******",
+  )
+
+  expect header_of("Page 1\n{line}").owner.account == "1234"
 }
 
 test "pages with dotted or bulleted masks aren't given to anyone" {

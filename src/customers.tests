@@ -3,7 +3,7 @@ import random { Rng }
 import ./bank
 import ./draws { pick }
 import ./prints { closing_100, first_half, northgate, opening, page_with, second_half, whole_table }
-import ./samples { sample_labels }
+import ./samples { header_of, sample_labels }
 import ./spool { verdicts_by }
 
 // Shows each record's customer, or else why the pages were rejected.
@@ -111,4 +111,10 @@ test "a label, or a label with a digit after it, is never a name" {
   beside = each("Page 1 of 1", "Details", "Details:", "Details (continued)", "(continued)")
   heading = "A/C No 1   Page 1 of 1\nHeld by   {beside}\nA SMITH"
   expect customers_of([page_with(heading, whole_table)]) == ["A SMITH"]
+}
+
+test "the label beside a customer's label isn't taken for the name" {
+  text = "A/C No ****1234\nName        Page 1"
+  expect header_of(text, "customer: Name") fails :masked_account
+  expect header_of("{text}\nA SMITH", "customer: Name").owner.customer == "A SMITH"
 }

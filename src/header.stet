@@ -1,11 +1,12 @@
 // What a page says about whose it is, and about where it belongs in their statement.
 import json { Json }
 import time { Date }
+import ./accounts
+import ./customers
 import ./dates { Period }
-import ./fields { Value, ends_cell, first_cell, is_continued, max_piece_gap, without_continued }
-import ./labels { Found, Labels }
+import ./fields { Value, first_cell, without_continued }
+import ./labels { Labels }
 import ./lines { Line }
-import ./masks
 import ./words { Span, Word }
 
 // Two pages are the same customer's only if all of this is equal.
@@ -28,28 +29,23 @@ pub table Unplaced | message: Str {
   two_periods      | "the page has more than one period"
 }
 
-data Account { number: Text, is_masked: Bool }
-
 // Takes the lines that aren't part of an entry, since a description can name another account.
 pub fn read(lines: [Line], labels: Labels) -> Header {
-  accounts = fields.values(lines, :account, value => account_in(value, labels))
-  customers = fields.values(lines, :customer, value => customer_in(value, labels))
+  all_accounts = accounts.find_all(lines, labels)
+  all_customers = customers.find_all(lines, labels)
   var numbers = List<PageNumber>()
   for line in lines {
     for number in page_numbers(line) { numbers.push_unique(number) }
   }
 
-  if accounts.is_empty() and numbers.is_empty() { fail Unplaced.no_header }
-  account = accounts.first() else fail Unplaced.no_account
-  if lines.any(line => line.captions(:account).any(found => has_worded_number(line, found))) {
-    fail Unplaced.worded_account
-  }
-
-  if accounts.any(other => other.number != account.number) or customers.size > 1 {
+  if all_accounts.is_empty() and numbers.is_empty() { fail Unplaced.no_header }
+  account = all_accounts.first() else fail Unplaced.no_account
+  if lines.any(accounts.has_worded_number) { fail Unplaced.worded_account }
+  if all_accounts.any(other => other.number != account.number) or all_customers.size > 1 {
     fail Unplaced.two_customers
   }
 
-  if accounts.any(other => other.is_masked) and customers.is_empty() {
+  if all_accounts.any(other => other.is_masked) and all_customers.is_empty() {
     fail Unplaced.masked_account
   }
 
@@ -64,7 +60,7 @@ pub fn read(lines: [Line], labels: Labels) -> Header {
 
   if periods.size > 1 { fail Unplaced.two_periods }
   Header {
-    owner: Owner { account: account.number, customer: customers.first() },
+    owner: Owner { account: account.number, customer: all_customers.first() },
     page,
     period: periods.first(),
     says_last: lines.any(line => says_last(line, labels)),
@@ -74,8 +70,8 @@ pub fn read(lines: [Line], labels: Labels) -> Header {
 // Returns true if the lines give an account, a customer, a period or a page number.
 pub fn is_on(lines: [Line], labels: Labels) -> Bool {
   lines.any(line => not page_numbers(line).is_empty())
-    or not fields.values(lines, :account, value => account_in(value, labels)).is_empty()
-    or not fields.values(lines, :customer, value => customer_in(value, labels)).is_empty()
+    or not accounts.find_all(lines, labels).is_empty()
+    or not customers.find_all(lines, labels).is_empty()
     or not fields.values(lines, :period, value => period_in(value, labels)).is_empty()
 }
 
@@ -98,104 +94,6 @@ fn is_wordless(cell: [Word], labels: Labels) -> Bool {
   }
 
   true
-}
-
-fn could_start_account(word: Word) -> Bool { word.has_digit() or masks.is_in(word.text) }
-
-// "SAV 10000001" may be the account, or another field such as "Branch 0412". So whatever else was
-// read as the account, such as the line below, could be the same for every customer.
-fn has_worded_number(line: Line, found: Found) -> Bool {
-  first = line.after(found)
-  if not ends_cell(line, found) { return false }
-  for at in first..line.words.size {
-    word = line.words[at]
-    is_far =
-      word.span.start - line.words[at - 1].span.end > max_piece_gap and not word.follows_leader
-    if is_far or line.found.any(other => other.at == at) { return false }
-    if at == first and could_start_account(word) { return false }
-    if word.has_digit() { return true }
-  }
-
-  false
-}
-
-fn account_in(value: Value, labels: Labels) -> Account? {
-  first = try value.words.first()
-  if not could_start_account(first) or first.figure is not none { return none }
-
-  // A date that's printed nearby would be the same for every customer. A sort code has dashes.
-  is_date = dates.leading_date(value.words, labels.order) is not none
-  if is_date and not is_number(masks.without_leader(first.text)) { return none }
-
-  printed = masks.at_end(value.before) + value.words[..account_end(value, labels)]
-  number = without_continued(printed)
-  is_masked = masks.is_in(number) or masks.is_beside(printed, value.before)
-  Account { number: if is_masked { number } else { masks.without_leader(number) }, is_masked }
-}
-
-fn account_end(value: Value, labels: Labels) -> Size {
-  // A mask may stand apart from the digits that it leaves.
-  shown = value.words.find_where(word => not word.is_ornament()) else 0
-  var end = words.cell_end(value.words, if is_number(value.words[shown].text) { shown } else { 0 })
-
-  // A branch's code and the number after it may be a few blanks apart, whatever follows them.
-  while value.words.get(end) is some(next) and is_number(next.text) and value.gap_before(end) <= 3 {
-    end += 1
-  }
-
-  while has_further_piece(value, end, labels) { end = words.cell_end(value.words, end) }
-  end
-}
-
-// The print can't always show where an account number ends. README.md gives this rule's limits.
-fn has_further_piece(value: Value, at: Size, labels: Labels) -> Bool {
-  piece = value.words.get(at) else return false
-  is_letter = piece.text.char_count() == 1 and not piece.is_ornament()
-  cell = first_cell(value.words[at..])
-  is_plain = (is_digits_and_dashes(piece.text) or is_letter)
-    and cell.size == 1
-    and dates.leading_date(cell, labels.order) is none
-  (is_plain or masks.fills(cell))
-    and value.gap_before(at) <= max_piece_gap
-    and not value.is_under_other(piece.span)
-}
-
-fn is_number(text: Str) -> Bool { text.size >= 3 and is_digits_and_dashes(text) }
-
-fn is_digits_and_dashes(text: Str) -> Bool {
-  text.bytes.all(byte => byte.is_digit() or byte == '-')
-}
-
-fn customer_in(value: Value, labels: Labels) -> Text? {
-  cell = first_cell(value.words)
-  first = try cell.find_where(word => not word.is_ornament())
-  if is_other_field(cell, first, labels) { return none }
-  var end = cell.size
-  while continues_customer(value, end, labels) { end = words.cell_end(value.words, end) }
-  without_continued(value.words[..end], kept: first + 1)
-}
-
-// A name may start like a label, as "PAGE J" does. A label is alone, or has a value with a digit.
-fn is_other_field(cell: [Word], first_word: Size, labels: Labels) -> Bool {
-  label_end = labels.find_all(cell).first_where(found => found.at == 0)?.end
-  if label_end is none and not is_continued(cell[first_word]) { return false }
-  cell.any(word => word.has_digit())
-    or cell[(label_end else 0)..].all(word => word.is_ornament() or is_continued(word))
-}
-
-// The print can't always show where a name ends. README.md gives this rule's limits.
-fn continues_customer(value: Value, at: Size, labels: Labels) -> Bool {
-  piece = first_cell(value.words[at..])
-  last = piece.last() else return false
-  lead = piece.find_where(word => not word.is_ornament()) else 0
-  value.gap_before(at) <= max_piece_gap
-    and not starts_with_label(piece[lead..], labels)
-    and dates.date_word_count(value.words[at + lead..], labels.order) is none
-    and not value.is_under_other(Span { start: piece[0].span.start, end: last.span.end })
-}
-
-fn starts_with_label(cell: [Word], labels: Labels) -> Bool {
-  labels.find_all(cell).any(found => found.at == 0)
 }
 
 // A period's start must never pass for the statement's date, or its entries would be a year early.

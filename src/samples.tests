@@ -1,5 +1,6 @@
 // Helpers that the tests of several modules share.
 import ./body { Body }
+import ./header { Header }
 import ./labels { Labels }
 import ./lines { Line }
 import ./pages
@@ -17,6 +18,11 @@ pub fn labels_with(more: Str = "") -> Labels {
 pub fn texts_of(text: Str) -> List<Text> { text.lines().map(line => Text(line)) }
 
 pub fn lines_of(text: Str) -> List<Line> { lines.read_all(texts_of(text), labels_with()) }
+
+pub fn header_of(text: Str, more_labels: Str = "") -> Header {
+  known = labels_with(more_labels)
+  header.read(lines.read_all(texts_of(text), known), known)
+}
 
 pub fn reading_of(text: Str, more_labels: Str = "", sheet: Int = 1) -> pages.Reading {
   pages.read(
