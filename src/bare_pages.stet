@@ -24,7 +24,7 @@ fn BarePage.is_description_rest(self, index: Size) -> Bool {
 }
 
 fn is_later_page(page: [Marked]) -> Bool {
-  page.any(marked => header.page_numbers(marked.line).any(printed => printed.number > 1))
+  page.any(marked => page_numbers.find_all(marked.line).any(printed => printed.number > 1))
 }
 
 // Returns the text that stands alone above the first entry, given where the table starts.
@@ -105,7 +105,7 @@ fn is_entry(marked: Marked, shape: Geometry) -> Bool {
 }
 
 fn Marked.is_text(self, labels: Labels) -> Bool {
-  @could_be_item() and not is_boxed(@line) and not header.says_last(@line, labels)
+  @could_be_item() and not is_boxed(@line) and not last_page.is_said_on(@line, labels)
 }
 
 fn is_foot_kind(kind: Kind) -> Bool { kind is :closing | :carried | :page_total }

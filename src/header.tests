@@ -33,11 +33,3 @@ test "a page that doesn't say just whose it is, and which, is unplaced" {
   expect header_of("A/C No 1") fails :no_page_number
   expect header_of("A/C No 1   Page 1\nPage 2") fails :two_page_numbers
 }
-
-expect header_of("A/C No 1   Page 1\nStatement period 1 Dec 1998 to 1 Jan 19Q9").period is none
-expect header_of("A/C No 1   Page 1\n*** End of statement ***").says_last
-
-test "a column of dates doesn't give a second period, even if their labels are the same" {
-  text = "A/C No 1   Page 1   Date 31 Jan 1999\nDate         Balance\n01 Jan 1999  B/F  5.00"
-  expect header_of(text, "period: Date").period == dates.parse_period("31 Jan 1999", :day_first)
-}

@@ -2,7 +2,10 @@
 import random
 import ./draws { pick }
 import ./prints { gas, headings, northgate, refund, summarized }
+import ./samples { header_of }
 import ./spool { money_of, spooled, verdicts_of }
+
+expect header_of("A/C No 1   Page 1\n*** End of statement ***").says_last
 
 const cancelling: List<Text> = [headings, gas, refund]
 

@@ -2,6 +2,7 @@
 import ./header { Header, Unplaced }
 import ./labels { Labels }
 import ./lines
+import ./page_numbers
 import ./printer { Sheet }
 import ./rows { Labelled, Row, Summary, Table }
 import ./words { Word }
@@ -73,7 +74,7 @@ pub fn Page.could_go_on(self, sheet: Sheet, labels: Labels) -> Bool {
 // Returns true if the sheet prints this page's number, as the page's foot might.
 pub fn Page.is_numbered_like(self, sheet: Sheet, labels: Labels) -> Bool {
   lines.read_all(sheet.lines, labels)
-    .any(line => header.page_numbers(line).any(printed => printed.number == @number()))
+    .any(line => page_numbers.find_all(line).any(printed => printed.number == @number()))
 }
 
 fn amount_edges(line: [Word]) -> List<Int> {

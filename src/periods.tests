@@ -1,5 +1,6 @@
 // A statement's period or date.
 import ./prints { closing_100, northgate, opening, page_with, whole_january, whole_table }
+import ./samples { header_of }
 import ./spool { dates_of, verdicts_of }
 
 test "a period isn't cut short at a gap" {
@@ -106,4 +107,11 @@ test "a sheet that prints two statements' headings is never one statement's page
   // A statement's date may be the day that it was printed, so it needn't be its period's last.
   is_one = first == second or periods[first].contains("date") != periods[second].contains("date")
   expect verdicts_of([sheet]) == [Text(if is_one { "1" } else { "unplaced_page" })]
+}
+
+expect header_of("A/C No 1   Page 1\nStatement period 1 Dec 1998 to 1 Jan 19Q9").period is none
+
+test "a column of dates doesn't give a second period, even if their labels are the same" {
+  text = "A/C No 1   Page 1   Date 31 Jan 1999\nDate         Balance\n01 Jan 1999  B/F  5.00"
+  expect header_of(text, "period: Date").period == dates.parse_period("31 Jan 1999", :day_first)
 }

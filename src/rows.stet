@@ -7,8 +7,10 @@ import ./figures { Figure }
 import ./geometry { Geometry, Heading }
 import ./header
 import ./labels { Kind, Labels }
+import ./last_page
 import ./ledger { Money, Tally }
 import ./lines { Line }
+import ./page_numbers
 import ./sums { OpenAmount }
 import ./totals { Printed }
 import ./words { Word }
@@ -115,7 +117,7 @@ pub fn read(page: [Line], labels: Labels) -> Contents {
 }
 
 fn Marked.could_be_item(self) -> Bool {
-  is_page_number = @line.date is none and not header.page_numbers(@line).is_empty()
+  is_page_number = @line.date is none and not page_numbers.find_all(@line).is_empty()
   @totals.is_empty() and not @is_ignored and not is_page_number and not @line.is_just(:last_page)
 }
 
