@@ -1,7 +1,7 @@
 // Dates and periods, as statements print them.
 import json { Json }
 import time { Date }
-import ./figures
+import ./links
 import ./words { Word }
 
 pub type Order = day_first | month_first
@@ -32,10 +32,6 @@ const month_names: List<Text> = [
   "january", "february", "march", "april", "may", "june",
   "july", "august", "september", "october", "november", "december",
 ]
-
-// These join a period's two dates, as dashes do.
-const link_words: List<Text> = ["to", "through", "thru", "until", "till", "up to"]
-const range_separators: List<Text> = link_words.map(link => " {link} ") + ["-"]
 
 const ordinal_endings: List<Text> = ["st", "nd", "rd", "th"]
 
@@ -160,41 +156,13 @@ fn parts_of(text: Str) -> List<Text>? {
   parts
 }
 
-// Returns how many of the first words may join the two dates of a period.
-pub fn link_size(line: [Word]) -> Size {
-  dashes = line.find_where(word => not figures.is_dashes(word.text)) else line.size
-  if dashes > 0 { return dashes }
-  for size in 1..=min(2, line.size) {
-    if link_words.has(words.text_of(line[..size]).lower_ascii().trim_suffix(":")) {
-      return size + Int(line.get(size) is some(next) and next.text == ":")
-    }
-  }
-
-  0
-}
-
-// Makes each dash a hyphen, and each colon a blank.
-pub fn with_plain_links(text: Str) -> Text {
-  text.replace("–", "-").replace("—", "-").replace(":", " ")
-}
-
 // Reads two dates, a single date, a month or a year. Only the first of two may lack its year.
 pub fn parse_period(text: Str, order: Order) -> Period? {
   lower = text.lower_ascii()
   if parse_date(lower, order)?.in_full() is some(end) { return Period { end } }
   if whole_month_or_year(lower) is some(period) { return period }
-  plain = with_plain_links(lower)
-  for separator in range_separators {
-    sides = plain.split_text(separator)
-    for cut in 1..sides.size {
-      start = parse_date(sides[..cut].join(separator).trim(), order) else continue
-      rest = sides[cut..].join(separator)
-      end = parse_date(rest.trim_chars(ascii_set(" -")), order)?.in_full() else continue
-      return period_from(start, end)
-    }
-  }
-
-  none
+  (start, end) = try links.dates_around(lower, order)
+  period_from(start, end)
 }
 
 fn period_from(printed_start: PrintedDate, end: Date) -> Period? {
