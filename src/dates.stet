@@ -22,6 +22,16 @@ pub spec fn is_within(date: Date, period: Period, days_before: Int) -> Bool {
     and if period.start is some(start) { start.day_number() - date.day_number() <= days_before }
 }
 
+// How far a statement's entries may reach. The period is always as it's printed.
+pub data Reach {
+  period: Period,
+  opening_date: Date? = none,   // It only counts if the period prints no start.
+  days_before: DaysBefore = 0,  // It only counts if the period prints one.
+}
+
+// Returns the first day for an entry that isn't early, if the statement shows one.
+pub fn Reach.first_day(self) -> Date? { @period.start else @opening_date }
+
 // A period's two-digit year is in the century that starts here.
 const first_short_year = 1950
 

@@ -3,7 +3,7 @@ import time { Date }
 import ./body { Body }
 import ./bundles { Bundle }
 import ./columns { Meaning }
-import ./dates { DaysBefore, Period }
+import ./dates { Reach }
 import ./labels { Labels }
 import ./ledger { Money, Place, Tally }
 import ./loose_totals
@@ -32,16 +32,17 @@ pub fn recover(bundle: Bundle, labels: Labels) -> Statement {
   opening = whole.opening()
   (closing_place, closing) = whole.closing()
   settled = settle.settle(whole, opening)
-  reach = Period { ..period, start: period.start else whole.summary(:opening)?.date }
+  reach = Reach {
+    period,
+    opening_date: whole.summary(:opening)?.date,
+    days_before: labels.days_before,
+  }
+
   stitched = stitch.stitch(whole, settled.meanings, reach, labels.amount_line)
   check_page_breaks(bundle.pages, stitched.drafts, opening)
   check_dashes(bundle.pages, stitched.drafts)
 
-  // An opening line's date isn't a printed start, so no entry may come before it.
-  days_before: DaysBefore = if period.start is none { 0 } else { labels.days_before }
-  markers = markers_of(whole, settled.meanings)
-  full_dates =
-    settle_years(stitched.drafts, reach, markers, days_before, has_start: period.start is not none)
+  full_dates = settle_years(stitched.drafts, reach, markers_of(whole, settled.meanings))
   var entries = List<Entry>()
   for index, draft in stitched.drafts {
     entries.push(Entry {
@@ -56,7 +57,7 @@ pub fn recover(bundle: Bundle, labels: Labels) -> Statement {
 
   statement.accept(bundle, Proposal {
     period,
-    days_before,
+    days_before: labels.days_before,
     opening,
     closing,
     closing_place,
@@ -109,32 +110,17 @@ fn is_bare_break(pages: [Page], above: Place, below: Place) -> Bool {
     and not pages[below.page - 1].carried_lines.any(line => line < below.line)
 }
 
-fn settle_years(
-  drafts: [Draft],
-  period: Period,
-  markers: [Marker],
-  days_before: DaysBefore,
-  has_start: Bool,  // The period's start is printed, and isn't just an opening line's date.
-) -> List<Date> {
+fn settle_years(drafts: [Draft], reach: Reach, markers: [Marker]) -> List<Date> {
   claim if succeeds {
     every index, draft in drafts { draft.date.is_day(result[index]) }
   }
 
   // With no printed start, a two-digit year never puts an entry more than ten years back.
-  claim if succeeds and not has_start {
-    every index, draft in drafts {
-      if draft.date.year is some(year) and year < 100 {
-        (result[index].year + 10, result[index].month, result[index].day)
-          >= (Int(period.end.year), period.end.month, period.end.day)
-      }
-    }
+  claim if succeeds and reach.period.start is none {
+    every index, draft in drafts { years.is_recent(draft.date, result[index], reach.period.end) }
   }
 
-  {
-    printed = drafts.map(draft => draft.date)
-    known = if has_start { printed } else { years.with_centuries(printed, period.end) }
-    years.settle(known, period, markers, days_before)
-  } catch unsettled {
+  years.settle(drafts.map(draft => draft.date), reach, markers) catch unsettled {
     fail match unsettled {
       :no_year_fits(index) => Problem.date_outside_period(drafts[index].lines[0])
       :several_years_fit(index) => Problem.ambiguous_year(drafts[index].lines[0])

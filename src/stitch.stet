@@ -2,7 +2,7 @@
 import json { Json }
 import ./body { Body }
 import ./columns { Meaning, Movement }
-import ./dates { Period, PrintedDate }
+import ./dates { PrintedDate, Reach }
 import ./labels { AmountLine }
 import ./ledger { Money, Place }
 import ./problems { Problem }
@@ -34,12 +34,7 @@ data Piece {
   balance: Money?,
 }
 
-pub fn stitch(
-  body: Body,
-  meanings: [Meaning],
-  period: Period,
-  amount_line: AmountLine?,
-) -> Stitched {
+pub fn stitch(body: Body, meanings: [Meaning], reach: Reach, amount_line: AmountLine?) -> Stitched {
   var stitched = Stitched { notes: loose_notes(body) }
   blocks = blocks_of(body, meanings, edit stitched.notes)
   style = amount_line else evident_style(blocks)
@@ -57,8 +52,8 @@ pub fn stitch(
       // A bank may print the period's first or last day beside every page's balance.
       if balance_date(body, meanings, part[0].row) is some(printed)
           and printed != date
-          and not (period.start is some(start) and printed.is_day(start)) {
-        if printed.is_day(period.end) { fail Problem.ambiguous_day(part[0].place) }
+          and not (reach.first_day() is some(start) and printed.is_day(start)) {
+        if printed.is_day(reach.period.end) { fail Problem.ambiguous_day(part[0].place) }
         date = printed
       }
 

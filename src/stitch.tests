@@ -2,8 +2,8 @@ import ./samples { body_of }
 
 const heading = "Date    Details     Paid out  Balance\n"
 
-fn january() -> Period {
-  dates.parse_period("January 1999", :day_first) else panic("that's a period")
+fn january() -> Reach {
+  Reach { period: dates.parse_period("January 1999", :day_first) else panic("that's a period") }
 }
 
 // Shows each entry with its day, and then each note. A bar starts a new page.

@@ -1,6 +1,6 @@
 // Gives each entry the one year that fits the statement's period and its dated subtotals.
 import time { Date }
-import ./dates { DaysBefore, Period, PrintedDate }
+import ./dates { DaysBefore, Period, PrintedDate, Reach }
 
 // A dated subtotal or balance that's printed after `position` entries. If it's for a whole month or
 // year, the entries from `first` up to it are all in that period.
@@ -14,9 +14,40 @@ data Range { low: Date, high: Date }
 // How far a two-digit year may reach back from a statement that prints no start.
 const max_short_years = 10
 
+// The date is within the period or its early days. An opening line's date has no early days.
+spec fn is_reached(date: Date, reach: Reach) -> Bool {
+  dates.is_within(date, reach.period, reach.days_before)
+    and if reach.period.start is none and reach.opening_date is some(start) { start <= date }
+}
+
+// If the printed year has two digits, the settled date is at most ten years before the end.
+pub spec fn is_recent(printed: PrintedDate, settled: Date, end: Date) -> Bool {
+  if printed.year is some(year) and year < 100 {
+    (settled.year + 10, settled.month, settled.day) >= (Int(end.year), end.month, end.day)
+  }
+}
+
+pub fn settle(printed: [PrintedDate], reach: Reach, markers: [Marker]) -> List<Date> {
+  claim if succeeds { result.size == printed.size }
+  claim if succeeds {
+    every index, date in printed { date.is_day(result[index]) }
+  }
+
+  claim if succeeds {
+    every date in result { is_reached(date, reach) }
+  }
+
+  claim if succeeds and reach.period.start is none {
+    every index, date in printed { is_recent(date, result[index], reach.period.end) }
+  }
+
+  if reach.period.start is not none { return settle_by_period(printed, reach, markers) }
+  settle_by_period(with_centuries(printed, reach.period.end), reach, markers)
+}
+
 // For a statement that prints no start, writes out each two-digit year. One that's further back is
 // more likely a misprint, or a description's number as in "04 Jan 76 FUELS".
-pub fn with_centuries(printed: [PrintedDate], end: Date) -> List<PrintedDate> {
+fn with_centuries(printed: [PrintedDate], end: Date) -> List<PrintedDate> {
   if end.year < 100 + max_short_years { panic("printed years are far from the limit") }
   var full = List<PrintedDate>()
   for index, date in printed {
@@ -30,29 +61,26 @@ fn with_century(date: PrintedDate, end: Date) -> PrintedDate? {
   some(digits) = date.year else return date
   if digits is not 0..=99 { return date }
   year = end.year - (end.year - digits).floor_mod(100)
-  is_recent =
+  is_near =
     (year + max_short_years, date.month, date.day) >= (Int(end.year), Int(end.month), Int(end.day))
-  if is_recent { PrintedDate { ..date, year } } else { none }
+  if is_near { PrintedDate { ..date, year } } else { none }
 }
 
-pub fn settle(
-  printed: [PrintedDate],
-  period: Period,
-  markers: [Marker],
-  days_before: DaysBefore,
-) -> List<Date> {
+// If the period leaves any year open, they're all settled by the entries' order.
+fn settle_by_period(printed: [PrintedDate], reach: Reach, markers: [Marker]) -> List<Date> {
   claim if succeeds { result.size == printed.size }
   claim if succeeds {
     every index, date in printed { date.is_day(result[index]) }
   }
 
   claim if succeeds {
-    every date in result { dates.is_within(date, period, days_before) }
+    every date in result { is_reached(date, reach) }
   }
 
-  // With no start, only the dates that print their years are settled by the period alone.
-  widest = Range { low: period.start else years_before(period.end, 100), high: period.end }
-  early = early_days(period, days_before)
+  // With no first day, only the dates that print their years are settled by the period alone.
+  period = reach.period
+  widest = Range { low: reach.first_day() else years_before(period.end, 100), high: period.end }
+  early = early_days(period, reach.days_before)
   var settled = List<Date>(), doubtful: Size? = none
   for index, date in printed {
     if day_among(date, early) is some(day) {
@@ -62,16 +90,14 @@ pub fn settle(
     }
 
     first = earliest(date, widest) else fail Unsettled.no_year_fits(index)
-    if latest(date, widest) != first {
-      return settle_in_order(printed, period, markers, days_before)
-    }
+    if latest(date, widest) != first { return settle_in_order(printed, reach, markers) }
 
     settled.push(first)
   }
 
   // An early date that fits the period too is left to the entries' order, if they're in order.
   index = doubtful else return settled
-  settle_in_order(printed, period, markers, days_before) catch :no_year_fits(_) {
+  settle_in_order(printed, reach, markers) catch :no_year_fits(_) {
     fail Unsettled.several_years_fit(index)
   }
 }
@@ -79,33 +105,30 @@ pub fn settle(
 // Entries are printed in order, so each is as early as the one before it allows, and as late as the
 // one after it allows. Its year is settled when those two agree. An early entry may stand
 // anywhere, so its year is settled when its place rules out every such day in the period.
-fn settle_in_order(
-  printed: [PrintedDate],
-  period: Period,
-  markers: [Marker],
-  days_before: DaysBefore,
-) -> List<Date> {
+fn settle_in_order(printed: [PrintedDate], reach: Reach, markers: [Marker]) -> List<Date> {
   claim if succeeds { result.size == printed.size }
   claim if succeeds {
     every index, date in printed { date.is_day(result[index]) }
   }
 
   claim if succeeds {
-    every date in result { dates.is_within(date, period, days_before) }
+    every date in result { is_reached(date, reach) }
   }
 
-  whole = Range { low: period.start else assumed_start(printed, period, markers), high: period.end }
+  period = reach.period
+  start = reach.first_day() else assumed_start(printed, period, markers)
+  whole = Range { low: start, high: period.end }
   var ranges = List.filled(printed.size, whole)
   for marker in markers {
     invariant every range in ranges {
-      range.high <= period.end and if period.start is some(start) { start <= range.low }
+      range.high <= period.end and if reach.first_day() is some(day) { day <= range.low }
     }
 
     narrow(edit ranges, marker)
   }
 
   // A marker below an early entry limits the entry above that one.
-  early = early_days(period, days_before)
+  early = early_days(period, reach.days_before)
   for index in reverse 1..printed.size {
     if day_among(printed[index], early) is none { continue }
     ranges[index - 1].high = earlier(ranges[index - 1].high, ranges[index].high)
@@ -130,7 +153,7 @@ fn settle_in_order(
   for index, date in reverse printed {
     high = earlier(high, ranges[index].high)
     if settled[index] < whole.low {
-      nearby = around(ranges[index].low, high, days_before, whole)
+      nearby = around(ranges[index].low, high, reach.days_before, whole)
       if earliest(date, nearby) is not none { fail Unsettled.several_years_fit(index) }
       continue
     }
@@ -174,7 +197,8 @@ fn around(above: Date, below: Date, days_before: DaysBefore, whole: Range) -> Ra
   }
 }
 
-// A statement that prints no start is taken to reach back a year from the first date that it gives.
+// A statement that shows no first day is taken to reach back a year from the first date that it
+// gives.
 fn assumed_start(printed: [PrintedDate], period: Period, markers: [Marker]) -> Date {
   if printed.first()?.in_full() is some(date) { return date }
   first = markers.first() else return years_before(period.end, 1)

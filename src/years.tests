@@ -10,7 +10,8 @@ fn years_of(
   days_before: DaysBefore = 0,
 ) -> List<Int> {
   printed = months.map(month => PrintedDate { day: 15, month })
-  settle(printed, period_of(period), markers, days_before).map(date => Int(date.year))
+  settle(printed, Reach { period: period_of(period), days_before }, markers)
+    .map(date => Int(date.year))
 }
 
 fn marker(first: Size, position: Size, period: Str) -> Marker {
@@ -40,7 +41,7 @@ test "a statement with only a date reaches back a year, unless a subtotal is old
 test "29 February needs a leap year, and a printed year is kept" {
   period = period_of("1 Jan 1998 to 31 Dec 2001")
   printed = [PrintedDate { day: 29, month: 2 }, PrintedDate { day: 1, month: 1, year: 99 }]
-  expect settle(printed, period, [], 0).map(date => Int(date.year)) == [2000, 1999]
+  expect settle(printed, Reach { period }, []).map(date => Int(date.year)) == [2000, 1999]
 }
 
 type Month = Int where 1 <= it <= 12
@@ -78,9 +79,9 @@ test "each of the days before a month is early, with or without its year, and no
     for year in years {
       printed = [PrintedDate { day: day.day, month: day.month, year }]
       if distance >= -days_before and day <= period.end {
-        expect settle(printed, period, [], days_before) == [day]
+        expect settle(printed, Reach { period, days_before }, []) == [day]
       } else {
-        expect settle(printed, period, [], days_before) fails :no_year_fits(0)
+        expect settle(printed, Reach { period, days_before }, []) fails :no_year_fits(0)
       }
     }
   }
@@ -94,11 +95,10 @@ test "an early entry may stand anywhere in a long period, and settles no other e
   var years: List<Int> = [1997, 1997, 1998]
   printed.insert(at, early)
   years.insert(at, 1996)
-  expect settle(printed, period, [], 7).map(date => Int(date.year)) == years
-  expect settle(printed, period, [], 3) fails :no_year_fits(_)
-  expect settle([PrintedDate { day: 15, month: 3 }, early], period, [], 7) fails :several_years_fit(
-    0
-  )
+  week = Reach { period, days_before: 7 }
+  expect settle(printed, week, []).map(date => Int(date.year)) == years
+  expect settle(printed, Reach { period, days_before: 3 }, []) fails :no_year_fits(_)
+  expect settle([PrintedDate { day: 15, month: 3 }, early], week, []) fails :several_years_fit(0)
 }
 
 test "a date that fits both the early days and the period isn't guessed" {
@@ -126,18 +126,14 @@ test "entries or totals that are out of order rule nothing out" {
 
 test "a purchase that's printed a few days late in December isn't moved back a year" {
   late = PrintedDate { day: 26, month: 12 }
-  year = period_of("1999")
-  expect settle([late, PrintedDate { day: 19, month: 12 }], year, [], 7) fails :several_years_fit(0)
-  expect settle([late, PrintedDate { day: 18, month: 12 }], year, [], 7)[0].year == 1998
+  year = Reach { period: period_of("1999"), days_before: 7 }
+  expect settle([late, PrintedDate { day: 19, month: 12 }], year, []) fails :several_years_fit(0)
+  expect settle([late, PrintedDate { day: 18, month: 12 }], year, [])[0].year == 1998
 
-  longer = period_of("1 Jan 1999 to 31 Jan 2000")
-  expect settle(
-    [PrintedDate { day: 2, month: 1, year: 2000 }, late],
-    longer,
-    [],
-    7,
-  ) fails :several_years_fit(1)
-  expect settle([PrintedDate { day: 3, month: 1, year: 2000 }, late], longer, [], 7)[1].year == 1998
+  longer = Reach { period: period_of("1 Jan 1999 to 31 Jan 2000"), days_before: 7 }
+  second = PrintedDate { day: 2, month: 1, year: 2000 }
+  expect settle([second, late], longer, []) fails :several_years_fit(1)
+  expect settle([PrintedDate { day: 3, month: 1, year: 2000 }, late], longer, [])[1].year == 1998
 }
 
 // The period starts in July, so 15 June is early. No two different days are within 16 of each
