@@ -1,13 +1,66 @@
 # unprint
 
-Recovers bank statements from archived print files. Given a few labels, it separates the statements, finds their columns, strips headings and advertising, and rejoins entries that are broken across lines or pages. The printed totals settle unclear columns and missing years. It writes a record for each statement that agrees with its totals, and rejects the rest with a reason.
+unprint turns a bank's archived print files back into records. It's for statements that only survive as the text that was sent to a printer.
 
-## Running it
-Build it with `stet build`, and then:
+You give it a few labels, which are the words that the bank printed beside each figure. It separates the statements, finds their columns, strips headings and advertising, and rejoins entries that are broken across lines or pages. The printed totals settle unclear columns and missing years. It writes a record for each statement that agrees with its totals, and rejects the rest with a reason.
 
-    $ tmp/main --labels examples/labels.txt --out tmp/january examples/january.prn
-    1 accepted, 1 rejected, 1 skipped
+## A first run
+Build it with `stet build`, which writes tmp/main. The commands below run from the project's top folder. Here is a small print file:
 
+    $ cat examples/small/january.prn
+    NORTHGATE BANK                                  Page 1 of 1
+    Account number  10000001
+    Statement period  1 Jan 1999 to 31 Jan 1999
+
+    Date    Details                Paid out   Paid in   Balance
+            Opening balance                              100.00
+    04 Jan  STANDING ORDER TO         10.00               90.00
+            RIVERSIDE LETTINGS
+    20 Jan  PAY                                 50.00
+            Closing balance                              140.00
+
+Its labels say what each of the bank's wordings means:
+
+    $ cat examples/small/labels.txt
+    dates: day first
+    account: Account number
+    period: Statement period
+    page: Page
+    opening: Opening balance
+    closing: Closing balance
+    date column: Date
+    description column: Details
+    debit column: Paid out
+    credit column: Paid in
+    balance column: Balance
+
+The command reads both, and writes one line of JSON for the statement:
+
+    $ tmp/main --labels examples/small/labels.txt --out tmp/first examples/small/january.prn
+    1 accepted, 0 rejected, 0 skipped
+    $ cat tmp/first/statements.jsonl
+    {"account":"10000001","period":{"start":"1999-01-01","end":"1999-01-31"},"opening":100.00,"closing":140.00,"pages":[{"page":1,"file":"examples/small/january.prn","sheet":1}],"entries":[{"date":"1999-01-04","description":"STANDING ORDER TO RIVERSIDE LETTINGS","amount":-10.00,"balance":90.00,"inferred":false,"lines":[{"page":1,"line":7},{"page":1,"line":8}]},{"date":"1999-01-20","description":"PAY","amount":50.00,"inferred":false,"lines":[{"page":1,"line":9}]}],"notes":[]}
+
+[examples/january.prn](examples/january.prn) is a longer print, with advertising, a page break and a lost page. Its labels are in [examples/labels.txt](examples/labels.txt).
+
+## Mending a reject
+The next month's print says `New balance` where January's said `Closing balance`. The labels lack that wording, so the statement is rejected, and rejects.jsonl says why:
+
+    $ tmp/main --labels examples/small/labels.txt --out tmp/second examples/small/february.prn
+    0 accepted, 1 rejected, 0 skipped
+    $ cat tmp/second/rejects.jsonl
+    {"reason":"missing_balance","message":"there's no closing balance","account":"10000001","period":{"start":"1999-02-01","end":"1999-02-28"},"pages":[{"page":1,"file":"examples/small/february.prn","sheet":1}]}
+
+The rejected pages are in rejects.txt, which is itself a print file. Add the label, and run that file into a new folder. Name each earlier run with `--earlier`, so that no statement is recorded twice:
+
+    $ cp examples/small/labels.txt tmp/labels.txt
+    $ echo 'closing: New balance' >> tmp/labels.txt
+    $ tmp/main --labels tmp/labels.txt --out tmp/mended --earlier tmp/first --earlier tmp/second tmp/second/rejects.txt
+    1 accepted, 0 rejected, 0 skipped
+
+If the print itself is at fault, as with a misprinted date or a lost page, mend a copy of rejects.txt and run that. Leave out `--asa` and `--page-length`, since rejects.txt is always plain text with form feeds.
+
+## The command and its files
 Name the print files in the order that they were printed. They may be UTF-8 or Latin-1, with pages that end at form feeds. Add `--asa` if each line starts with a carriage control character, or `--page-length 66` if pages are just counted out in lines.
 
 It exits with 0 if it accepted something and rejected nothing, with 1 after any other finished run, and with 2 if it couldn't finish. `--history` has its own rule, below. It won't write to a folder that already has records.
@@ -20,9 +73,7 @@ It exits with 0 if it accepted something and rejected nothing, with 1 after any 
 | skipped.jsonl | The sheets with no sign of a statement, such as banners and leaflets. |
 | history.jsonl | With `--history`, a line for each account and customer. |
 
-A page reference gives the printed `page` number, the `file`, and which `sheet` of that file it is, not counting blank ones. An entry looks like this:
-
-    {"date":"1999-01-02","description":"STANDING ORDER TO RIVERSIDE LETTINGS","amount":-425.00,"balance":1101.31,"inferred":false,"lines":[{"page":1,"line":16},{"page":2,"line":4}]}
+A page reference gives the printed `page` number, the `file`, and which `sheet` of that file it is, not counting blank ones. An entry's `lines` give the page and the line of each of its parts.
 
 A debit is negative. `balance` is there if one was printed. `inferred` means that the totals gave the amount its sign, since no heading or mark did. `notes` keeps text that was printed among the entries, or alone above a later page's first one, but isn't part of one. Text that doesn't start where descriptions do, or up to four columns further in, is stripped. A description's line that's only a figure, such as `2.78`, can be taken for an amount and make a reject.
 
@@ -36,9 +87,9 @@ An earlier folder is never changed, and `--out` can't be inside one. If its stat
 ## Histories
 `--history` makes a history for each account and customer, from the records and rejects of this run and the earlier ones. With `--earlier` too, the print files may be left out:
 
-    $ tmp/main --labels examples/labels.txt --out tmp/all --history --earlier tmp/january
+    $ tmp/main --labels tmp/labels.txt --out tmp/all --history --earlier tmp/first --earlier tmp/second --earlier tmp/mended
     0 accepted, 0 rejected, 0 skipped
-    1 whole, 1 broken (0 gap, 0 overlap, 0 balance, 1 rejected)
+    1 whole, 0 broken (0 gap, 0 overlap, 0 balance, 0 rejected)
 
 The second line counts the histories, and then their breaks. A history is whole if it has no breaks. The run exits with 0 only if it rejected nothing, there's a history, and all are whole. Any other finished run exits with 1.
 
