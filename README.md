@@ -4,6 +4,8 @@ unprint turns a bank's archived print files back into records. It's for statemen
 
 You give it a few labels, which are the words that the bank printed beside each figure. It separates the statements, finds their columns, strips headings and advertising, and rejoins entries that are broken across lines or pages. The printed totals settle unclear columns and missing years. It writes a record for each statement that agrees with its totals, and rejects the rest with a reason.
 
+Some prints still give a wrong record, so read [Limits](#limits) before you rely on a run.
+
 ## A first run
 Build it with `stet build`, which writes tmp/main. The commands below run from the project's top folder. Here is a small print file:
 
@@ -75,14 +77,40 @@ It exits with 0 if it accepted something and rejected nothing, with 1 after any 
 
 A page reference gives the printed `page` number, the `file`, and which `sheet` of that file it is, not counting blank ones. An entry's `lines` give the page and the line of each of its parts.
 
-A debit is negative. `balance` is there if one was printed. `inferred` means that the totals gave the amount its sign, since no heading or mark did. `notes` keeps text that was printed among the entries, or alone above a later page's first one, but isn't part of one. Text that doesn't start where descriptions do, or up to four columns further in, is stripped. A description's line that's only a figure, such as `2.78`, can be taken for an amount and make a reject.
+A debit is negative. `balance` is there if one was printed. `inferred` means that the totals gave the amount its sign, since no heading or mark did. `notes` keeps text that was printed among the entries, or alone above a later page's first one, but isn't part of one.
 
-A `reason` is one of missing_page, miscounted_pages, unplaced_page, totals_differ, missing_balance, unreadable, bad_date, ambiguous, carried_forward and duplicate.
+A reject's `reason` is one of missing_page, miscounted_pages, unplaced_page, totals_differ, missing_balance, unreadable, bad_date, ambiguous, carried_forward and duplicate.
+
+## Labels
+Each line of the labels file is `NAME: WORDS`, as in [examples/labels.txt](examples/labels.txt). Repeat a name for each wording that the bank used. Case and punctuation don't count. A value may follow its label or stand under it. **Give each total's whole wording,** apart from dates, words such as "for this period", and a count such as "(2 items)" or "1 item".
+
+| Name | The words that are printed |
+|-|-|
+| `account`, `period`, `page` | before the account number, the period or statement date, and the page number. These are required. |
+| `customer` | before anything else on every page that tells customers apart, such as a sort code. |
+| `last page` | only on a statement's last page. If its pages don't say "of 3", a statement without these words is a reject, since a lost last page couldn't be noticed. The words only count if nothing but a date, a number, an amount or punctuation follows them before a gap or the line's end. So `End of statement period` doesn't count, but `End of statement  period` does, and `End of statement. Thank you` needs a label of its whole wording. |
+| `opening`, `closing` | before those balances |
+| `carried` | on carried-forward lines. Some are always known, as [Carried-forward lines](#carried-forward-lines) says. A wording may wrap onto the next line. |
+| `debit total`, `credit total` | before the whole statement's totals |
+| `total`, `page total`, `subtotal` | on rows that add up the columns since the statement's start, the page's start, or the last subtotal |
+| `date column`, `description column`, `debit column`, `credit column`, `amount column`, `balance column` | over those columns, if there are headings |
+| `table end` | at the start of a line below which the page has no more entries |
+| `ignore` | at the start of advertising that would pass for part of the table. No total on that line is checked. |
+
+The file may also have these settings. Only `dates` is required.
+
+| Setting | Its values |
+|-|-|
+| `dates` | `day first` or `month first` |
+| `decimal` | `point`, which is the default, or `comma` |
+| `amounts` | `first line` or `last line`, for the line of a wrapped entry that has its amount. Without it, that's worked out. |
+| `days before period` | a whole number from 0, the default, to 31. See [Early entries](#early-entries). |
+| `longest period` | a whole number from 1, for the most days in a history's statement that prints no start. The default is 35. |
 
 ## Earlier runs
 `--earlier FOLDER` names a finished run's output, and may be repeated. Its records count as already accepted, so a statement that passes with the same account, customer and last day is a `duplicate`, and the message names that folder. If several folders have that record, the first that's named counts. Earlier records aren't written again or counted as accepted. **So name every earlier folder each time,** since a run's folder has only its own records.
 
-An earlier folder is never changed, and `--out` can't be inside one. If its statements.jsonl or rejects.jsonl is missing or damaged, the run names the file and any bad line, writes no records and exits with 2. Whole lines that were removed can't be noticed, and nor can an edit that leaves a valid line whose entries add up.
+An earlier folder is never changed, and `--out` can't be inside one. If its statements.jsonl or rejects.jsonl is missing or damaged, the run names the file and any bad line, writes no records and exits with 2.
 
 ## Histories
 `--history` makes a history for each account and customer, from the records and rejects of this run and the earlier ones. With `--earlier` too, the print files may be left out:
@@ -108,96 +136,121 @@ history.jsonl is sorted by account and then customer, with no customer first:
 
 Any `customer` follows `account`. `statements` counts the records. `from` is the first record's start, or else its last day, and `to` is the last record's last day. With no records, both are left out. Breaks are in order of `end`, and a `rejected` one has only `kind` and `end`.
 
-**A whole history can't show:**
+## Limits
+### What can give a wrong record
+In each of these cases, a statement can be accepted with no warning. Totals can't vouch for a date or a description. Nor can they notice two errors that cancel out, such as a damaged amount and an `inferred` sign, or a mark that's passed over on both the opening and the closing balance.
+
+**Two accounts or customers can be taken for one.** Their pages can then be joined, one's statement can be called the other's duplicate, and they share a history.
+- Accounts are taken for one if they only differ beyond the pieces that [Account numbers](#account-numbers) describes. That goes for a piece that's nine blanks away, for `AB` or `01A` after a gap, and for `1002 3456` or a sort code such as `12-03-45` after four blanks. Give a `customer` label if your print has those. An unrelated figure that fits the rule is taken as part of the number.
+- The line below an account's label can be taken for the account. That happens if another label or a gap of more than eight blanks comes before the first digit beside the label, or if a date or an amount is straight after the label.
+- A mask that isn't known, such as `x3456` or `... 3456`, passes for a whole number.
+- Customers are taken for one if they only differ beyond the pieces that [Customers](#customers) describes. That goes for a piece that's nine blanks away, and for one that only looks like a label or a date: `MR  PAGE` is read as `MR`, and so is `MR  B F SMITH` if `B/F` is a label.
+- `PAGE  J` with its gap, and `PAGE 3 LTD`, are passed over as labels, and give the line below or no customer. `ACME CONT HIRE` is cut at `CONT`, and read as `ACME`.
+- A heading beside a customer's label, as in `Name   Branch`, is itself read as the customer unless it's a label too.
+
+**Entries can be lost or made up.**
+- A stray form feed is only noticed if the page breaks off below its column headings or among its entries. One that's above them, or below a carried-forward or closing line, leaves what looks like a whole page, so entries after it are lost if they cancel out.
+- A carried-forward wording that's neither known nor a label, such as `Bal c/d`, can become a debit and a credit of the whole balance in the middle of a page. A carried 0.00 in unknown words can become an entry anywhere.
+
+**An amount can have the wrong sign.**
+- An overdraft is taken to be in credit if it's marked in a way that [Overdrafts](#overdrafts) doesn't cover. That goes for `100.00 OVD`, `100.00 *`, `100.00  S` with its gap, and a word after the currency or the date. No total shows that if the month is quiet or every sign is `inferred`.
+
+**A wrong total can pass.** These four are known faults, since the totals have their labels and ought to be checked:
+- An amount isn't checked if it's joined to a letter, or by one point to a digit, as in `Carried forward91.00` and `Carried forward to page 2.91.00`. The first joins a description too.
+- Nor is one that reads as a rate or a date, such as `11.00%` or `11.01.`, if its line has another amount.
+- Nor is a carried-forward amount that's on the next line with other words, as in `to page 2   91.00`.
+- Nor is a total that's one blank after a word, such as the second in `Total paid out 10.00 GBP Total paid in 51.00`.
+
+These aren't checked either:
+- A total whose whole wording isn't a label.
+- A total on an `ignore` line, as in `Continued overleaf   Page total 11.00`. That's how to pass over an unrelated figure that has a total's label.
+- A further amount beside a total of debits or credits, such as the second in `Total paid out  10.00  51.00`, or beside a balance that isn't a row of a table.
+- An amount under a total's label that's among column headings, as in `Date   Total paid out`.
+- An amount after other words, if the sum's label has no gap after it, such as the second in `Totals 10.00  Credits 51.00`.
+- The order of a sum's amounts, if no column or label says which is which. So `Totals  Debits 50.00  Credits 10.00` passes with its amounts the wrong way round, unless those words are column labels.
+- A count of items, such as `(2 items)`.
+
+**An entry can have the wrong date.**
+- An entry takes the date above it if its own has no digit left, is misprinted beside a balance, or is alone with a blank line or a page break below it. So can one whose page has no date heading, or whose date runs into a description that has its amount on a later line. A date that's misprinted as another date is never noticed.
+- A period's start can be taken for the statement's date, which puts each entry with no year a year early. That happens with an unknown joining word, as in `1 Jan 1999  bis  31 Jan 1999`, and with an end that's further right on the next line.
+- With no printed start, an entry that's dated after its statement gets the year before. `01 Feb` on a statement of 31 Jan 1999 is recorded as 1 Feb 1998, unless the order of the other entries rules that out.
+- With no printed start, a description's number can pass for a year in the last ten. A lone `04 Jan 95 FUELS`, with no heading to show where descriptions start, is recorded in 1995.
+- Without `days before period`, an early date that fits the period is put in it. `30 Dec` on a statement for all of 1999 is recorded in 1999, even as its first entry.
+
+**A description can lose a line.**
+- A line is stripped if it doesn't start where descriptions do, or up to four columns further in.
+- A last line that's just `BALANCE` is lost if it's straight above `Carried forward`.
+
+### What can be missed
+An earlier folder's damage isn't noticed if whole lines were removed, or if an edit leaves a valid line whose entries add up.
+
+A whole history can't show:
 - Months that were lost from either end, or an account that was lost altogether. Compare `from` and `to` with what you expect.
 - A reject with no account or no period, such as any `unplaced_page`. It's in no history, and doesn't affect the exit code if it's an earlier run's.
 - A lost statement before one that prints no start, if it left the balance as it was and the last days on either side are within the longest period. Nor can it show an overlap with such a statement.
 - That a reject differs from the record with its last day, or that two earlier folders disagree about a record.
 - That two histories are one account's. If the number or the customer is printed differently from some month on, or the labels change how they're read, each part is judged alone.
-- That one history is two accounts', if they're taken for one, as Account numbers and Customers below describe.
+- That one history is two accounts', if they're taken for one.
 
-## Labels
-Each line of the labels file is `NAME: WORDS`, as in [examples/labels.txt](examples/labels.txt). Repeat a name for each wording that the bank used. Case and punctuation don't count. A value may follow its label or stand under it. **A total is only checked if you give its whole wording,** apart from dates, words such as "for this period", and a count such as "(2 items)" or "1 item". The count itself isn't checked.
+### What can reject a good statement
+- Words between an account's label and its number, as in `Account number  SAV 10000001`, make an `unplaced_page`. Without the gap, as in `Account number: SAV 10000001`, the page is only placed if it gives an account somewhere else.
+- Unrelated text that fits the rule for customers is taken as part of the customer, so it has to be the same on every page.
+- A description's line that's only a figure, such as `2.78`, can be taken for an amount.
+- An entry whose description has a carried-forward wording, such as `BALANCE CD 1234`, is taken for a carried-forward line.
+- An unrelated figure is checked if it has a sum's label above a table, or is on a sum's line. So is an entry such as `TOTALS  FUEL STOP`. A sum that's out of line fails if one of its amounts lands under the wrong heading.
+- A total is `unreadable` if punctuation that could be a sign touches it, as in `90.00*` and `Total paid out------10.00`, even if it's right.
+- A short advertisement with a digit, such as `Call 0800`, is `unreadable` if it stands where an entry's date would. So is a date such as `18 Jan*` or `Mon 18 Jan`.
+- A statement is a `bad_date` if its date is followed by a joining word and a number, as in `31 Jan 1999   Up to 56 days free`.
+- In a period of about a year or more, `days before period` can make a new reject. On a statement for all of 1999, `28 Dec` is `ambiguous` unless something rules out 1999, even as the last entry. If you know that it isn't early, run that reject again without the setting.
 
-| Name | The words that are printed |
-|-|-|
-| `account`, `period`, `page` | before the account number, the period or statement date, and the page number. These are required. |
-| `customer` | before anything else on every page that tells customers apart, such as a sort code. |
-| `last page` | only on a statement's last page. It's needed if pages don't say "of 3". The words only count if nothing but a date, a number, an amount or punctuation follows them before a gap or the line's end. So `End of statement period` doesn't count, but `End of statement  period` does, and `End of statement. Thank you` needs a label of its whole wording. |
-| `opening`, `closing` | before those balances |
-| `carried` | on carried-forward lines. Some are always known, as Carried-forward lines below says. A wording may wrap onto the next line, so a description's last line is lost if it's just `BALANCE` and is straight above `Carried forward`. |
-| `debit total`, `credit total` | before the whole statement's totals |
-| `total`, `page total`, `subtotal` | on rows that add up the columns since the statement's start, the page's start, or the last subtotal |
-| `date column`, `description column`, `debit column`, `credit column`, `amount column`, `balance column` | over those columns, if there are headings |
-| `table end` | at the start of a line below which the page has no more entries |
-| `ignore` | at the start of advertising that would pass for part of the table. No total on that line is checked. |
+### Speed and memory
+It reads about 20 MB a second. It keeps only unfinished statements in memory, along with a small key for each accepted or earlier one. Earlier records are read one at a time. `--history` also keeps each statement's dates and balances, and took 550 MB in all for a million accounts of one statement each.
 
-There are also five settings: `dates: day first` or `month first`, which is required; `decimal: point` (the default) or `comma`; `amounts: first line` or `last line`, for the line of a wrapped entry that has its amount, which is otherwise worked out; `days before period: 0` (the default) or any other whole number up to 31, for early entries, below; and `longest period: 35` (the default) or any other whole number from 1, for the most days in a history's statement that prints no start.
+## How the print is read
+A gap is two or more blanks. A sum is a `total`, a `page total` or a `subtotal`. [NOTES.md](NOTES.md) has the finer rules.
 
-## Account numbers
-The print can't always show where a number ends, so there's one rule. The number runs to the first gap, which is two or more blanks. It takes any groups of three or more digits and dashes that are up to three blanks on. Then it takes each further piece that's up to eight blanks on, has a gap or the line's end after it, and is only digits and dashes, or one letter, or a masked number such as `****3456`. It stops at such a piece if it reads as a date or stands under another heading. Each gap is recorded as one blank, as in `20-45-67 10023456`.
+### Account numbers
+The print can't always show where a number ends, so there's one rule. The number runs to the first gap. It takes any groups of three or more digits and dashes that are up to three blanks on. Then it takes each further piece that's up to eight blanks on, has a gap or the line's end after it, and is only digits and dashes, or one letter, or a masked number such as `****3456`. It stops at such a piece if it reads as a date or stands under another heading. Each gap is recorded as one blank, as in `20-45-67 10023456`.
 
-**Accounts that differ only beyond that are taken for one.** That goes for a piece that's nine blanks away, for `AB` or `01A` after a gap, and for `1002 3456` or a sort code such as `12-03-45` after four blanks. Give a `customer` label if your print has those. An unrelated figure that fits the rule is taken as part of the number.
+A page is an `unplaced_page` if a gap, words and then a digit follow the label, whatever is on the line below. Without the gap, that label is passed over.
 
-A page is an `unplaced_page` if a gap, words and then a digit follow the label, as in `Account number  SAV 10000001`, whatever is on the line below. **The line below can still be taken for the account** if another label or a gap of more than eight blanks comes before that digit, or if a date or an amount is straight after the label. Without the gap, as in `Account number: SAV 10000001`, the label is passed over, so the page is only placed if it gives an account somewhere else.
+A page whose number is masked needs a `customer`, or it's an `unplaced_page`. The known masks are `*`, `#`, `xx`, `XX`, the bullet `•`, characters that were struck over, and two or more dots (or `…`) straight before the last four digits or fewer, as in `...3456`. Dots before a longer number are only a leader.
 
-A page whose number is masked needs a `customer`, or it's an `unplaced_page`. The known masks are `*`, `#`, `xx`, `XX`, the bullet `•`, characters that were struck over, and two or more dots (or `…`) straight before the last four digits or fewer, as in `...3456`. Dots before a longer number are only a leader. Any other mask, such as `x3456` or `... 3456`, passes for a whole number.
-
-## Customers
-A `customer`'s first piece, beside or under its label, counts whatever it starts with, as `PAGE J` and `B F SMITH` do. **It's passed over if it's just a label, or starts with one and has a digit.** So `PAGE  J` with its gap, and `PAGE 3 LTD`, give the line below or no customer, and two such customers can be taken for one. The words `continued`, `contd` and `cont` count as labels here, and a name is cut at one that isn't its first word, so `ACME CONT HIRE` is read as `ACME`.
+### Customers
+A `customer`'s first piece, beside or under its label, counts whatever it starts with, as `PAGE J` and `B F SMITH` do. It's only passed over if it's just a label, or starts with one and has a digit. The words `continued`, `contd` and `cont` count as labels here, and a name is cut at one that isn't its first word.
 
 A customer takes each further piece of its line that's up to eight blanks on. It stops at a piece that starts with another label or a date, or stands under another heading. Each gap is recorded as one blank, as in `MR A SMITH`.
 
-**Customers that differ only beyond that are taken for one.** That goes for a piece that's nine blanks away, and for one that only looks like a label or a date: `MR  PAGE` is read as `MR`, and so is `MR  B F SMITH` if `B/F` is a label. Unrelated text that fits the rule is taken as part of the customer, so it has to be the same on every page. A heading beside the label, as in `Name   Branch`, is itself read as the customer unless it's a label too.
+### Totals
+Where a sum's label has a gap after it, each later amount on its line is checked, whatever words come before it. Unless a column or a label says which it is, it may be that sum's debits, credits, net or balance.
 
-## Totals
-Where a `total`, `page total` or `subtotal` label has a gap after it, each later amount on its line is checked, whatever words come before it. Unless a column or a label says which it is, it may be that sum's debits, credits, net or balance. So `Totals  Debits 50.00  Credits 10.00` passes with its amounts the wrong way round, unless those words are column labels. An unrelated figure on such a line makes a reject, and so does an entry such as `TOTALS  FUEL STOP`. So does a sum that's out of line, if one of its amounts lands under the wrong heading.
+A sum above a table could be about the entries before it or a summary of those below it, so it passes if it's right either way.
 
-A sum above a table could be about the entries before it or a summary of those below it, so it passes if it's right either way. An unrelated figure with such a label makes a reject.
+Punctuation or a currency sign that touches the amount of a total, a balance or a carried-forward line doesn't hide it. The amount is checked after dots, stars, `$`, `£`, `€`, `¥` or one of `,;:=_)]`, as in `Total paid out...10.00`, and before a point, a comma or a semicolon. Anything else could be a sign, so the statement is `unreadable`.
 
-Punctuation or a currency sign that touches the amount of a total, a balance or a carried-forward line doesn't hide it. The amount is checked after dots, stars, `$`, `£`, `€`, `¥` or one of `,;:=_)]`, as in `Total paid out...10.00`, and before a point, a comma or a semicolon. Anything else could be a sign, so `90.00*` and `Total paid out------10.00` are `unreadable`, even if they're right.
+### Carried-forward lines
+These are known without a label: `carried` or `brought` before `forward` or `fwd`, and `balance` before `forward`, `fwd`, `c/f`, `b/f`, `c/fwd`, `b/fwd`, `c/d`, `b/d`, `carried down` or `brought down`.
 
-**These can be wrong unnoticed.** The first four are known faults, since they ought to be checked:
-- An amount that's joined to a letter, or by one point to a digit, as in `Carried forward91.00` and `Carried forward to page 2.91.00`. The first joins a description too.
-- An amount that reads as a rate or a date, such as `11.00%` or `11.01.`, if its line has another amount.
-- A carried-forward amount that's on the next line with other words, as in `to page 2   91.00`.
-- A total that's one blank after a word, such as the second in `Total paid out 10.00 GBP Total paid in 51.00`.
-- A total on an `ignore` line, as in `Continued overleaf   Page total 11.00`. That's how to pass over an unrelated figure that has a total's label.
-- A further amount beside a total of debits or credits, such as the second in `Total paid out  10.00  51.00`, or beside a balance that isn't a row of a table.
-- An amount under a total's label that's among column headings, as in `Date   Total paid out`.
-- An amount after other words, if the sum's label has no gap after it, such as the second in `Totals 10.00  Credits 51.00`.
+Any other wording needs a `carried` label, even `Bal c/d` or `Carried down`. If a page break has no known carried-forward line, a debit and a credit of the whole balance on its two sides are taken for one in unknown words, and make a reject.
 
-## Carried-forward lines
-These are known without a label: `carried` or `brought` before `forward` or `fwd`, and `balance` before `forward`, `fwd`, `c/f`, `b/f`, `c/fwd`, `b/fwd`, `c/d`, `b/d`, `carried down` or `brought down`. An entry that has one in its description, such as `BALANCE CD 1234`, is taken for a carried-forward line, and so makes a reject.
+### Periods
+A period's two dates are joined by dashes, or by `to`, `through`, `thru`, `until`, `till` or `up to`, with or without a colon. They may be a gap apart, or on two lines if the second starts under the first one's label, date or joining word. If a number that isn't a date follows those, the statement is a `bad_date`. After a gap, any other word makes the first date the statement's date, as in `31 Jan 1999   Next statement  28 Feb 1999`.
 
-**Any other wording needs a `carried` label,** even `Bal c/d` or `Carried down`. Without one, a debit and a credit of the whole balance make a reject at a page break, but become entries in the middle of a page. A carried 0.00 in unknown words can become an entry anywhere.
+### Dates that can't be read
+Text with a digit that's under the first `date column` heading, and left of the descriptions, has to be a date if it's beside an entry or alone straight above one. Otherwise the statement is `unreadable`, as it is for `I8 Jan`. A month or a year, such as `Jan 1999`, may stand above an entry that has its own date.
 
-## Periods
-A period's two dates are joined by dashes, or by `to`, `through`, `thru`, `until`, `till` or `up to`, with or without a colon. They may be a gap apart, or on two lines if the second starts under the first one's label, date or joining word. If a number that isn't a date follows those, as in `31 Jan 1999   Up to 56 days free`, the statement is a `bad_date`.
+### Years
+Where the period allows several years, entries that aren't early are taken to be in date order. A statement that prints no start reaches back one year from its date, unless its opening line, its first entry or a subtotal gives an earlier one.
 
-**After a gap, any other word makes the first date the statement's date.** That's right for `31 Jan 1999   Next statement  28 Feb 1999`, but `1 Jan 1999  bis  31 Jan 1999` puts each entry with no year a year early. So does an end that's further right on the next line.
+With no printed start, an entry is a `bad_date` if its two-digit year puts it more than ten years before the statement's date. On a statement of 31 Jan 1999, `31 Jan 89` passes, and `30 Jan 89` and `01 Feb 99` don't. A four-digit year has no such limit.
 
-## Dates that can't be read
-Text with a digit that's under the first `date column` heading, and left of the descriptions, has to be a date if it's beside an entry or alone straight above one. Otherwise the statement is `unreadable`, as it is for `I8 Jan`, `18 Jan*`, `Mon 18 Jan`, or a short advertisement such as `Call 0800` in that place. A month or a year, such as `Jan 1999`, may stand above an entry that has its own date.
-
-**An entry can still take the date above it** if its own has no digit left, is misprinted beside a balance, or is alone with a blank line or a page break below it. So can one whose page has no date heading, or whose date runs into a description that has its amount on a later line. A date that's misprinted as another date is never noticed.
-
-## Years
-A statement that prints no start reaches back one year from its date. **So an entry that's dated after its statement gets the year before:** `01 Feb` on a statement of 31 Jan 1999 is recorded as 1 Feb 1998, unless the order of the other entries rules that out.
-
-With no printed start, an entry is a `bad_date` if its two-digit year puts it more than ten years before the statement's date. On that statement, `31 Jan 89` passes, and `30 Jan 89` and `01 Feb 99` don't. A four-digit year has no such limit. **Within the ten years, a description's number can still pass for a year:** a lone `04 Jan 95 FUELS`, with no heading to show where descriptions start, is recorded in 1995.
-
-## Early entries
+### Early entries
 A card purchase may be printed with the day that it was made. With `days before period: 7`, an entry may be dated up to seven days before its period's printed start. So on a statement for January 1999, `25 Dec` is recorded as 1998-12-25, while `24 Dec` and `01 Feb` are each a `bad_date`. Such an entry may stand anywhere, keeps its place and counts in the totals. The record's `period` stays as it's printed, and histories and duplicates go by that. A later run can read the record back whatever its own labels say. The setting does nothing for a statement that prints no start.
 
-Without the setting, an early date that fits the period is put in it: `30 Dec` on a statement for all of 1999 is recorded in 1999, even as its first entry.
+On a statement for all of 1999, `28 Dec` could then be in 1998 or 1999. It's recorded as 1998 if the order of the entries or a dated subtotal rules out 1999, as when `04 Jan` comes below it.
 
-**In a period of about a year or more, the setting can make a new reject.** On a statement for all of 1999, `28 Dec` could be in 1998 or 1999. It's recorded as 1998 if the order of the entries or a dated subtotal rules out 1999, as when `04 Jan` comes below it. Otherwise it's `ambiguous`, even as the last entry. If you know that it isn't early, run that reject again without the setting.
-
-## Overdrafts
+### Overdrafts
 An opening or closing balance is `unreadable` if an unknown word is one blank after it, as in `100.00 owing`. A known mark such as `DR` is allowed there. So is another label, three capitals, which are taken for a currency, and a date, with or without `at`, `on`, `as at` or `as of`.
-
-**An overdraft that's marked in any other way is taken to be in credit.** That goes for `100.00 OVD`, `100.00 *`, `100.00  S` with its gap, and a word after the currency or the date. No total shows that if the month is quiet or every sign is `inferred`.
 
 ## What's proved
 The proofs start from what was read: the words, labels, dates and amounts on each line, and each page's account, customer, period and number. **They don't show that the print was read correctly.** A total that wasn't recognized isn't checked, and two accounts that were read alike count as one. [REVIEWS.md](REVIEWS.md) has cases of both.
@@ -209,7 +262,7 @@ Every statement goes through one last check, at run time, before its record is m
 - No line that was recognized as a carried-forward line is part of an entry.
 - Its pages are numbered from 1 with no gap, and match any printed page count. Either that count or the last page's words show that there are no more.
 
-Those proofs leave out sums below a `table end` line, further amounts beside a balance, and what's listed under Totals above as wrong unnoticed.
+Those proofs leave out sums below a `table end` line, further amounts beside a balance, and the wrong totals that [Limits](#limits) says can pass.
 
 These are proved too:
 - A total is always recognized if its label starts a line or follows a gap, and the next word was read as an amount. Reading one that punctuation touches is only tested. This leaves out an `ignore` line, a line with the word "item" or "items", and a label that's part of another total's.
@@ -222,7 +275,7 @@ These are proved too:
 - A statement that passes is accepted, unless one was already accepted for the same account, customer and last day.
 - Once an earlier run's record has been read back, no statement with its account, customer and last day is accepted.
 - A record or a reject only goes in the history of its own account and customer. A reject never takes a record's place, and of two records with one last day, the first is kept.
-- A history is whole if, and only if, there's a record for each of its rejects' last days, and no record has an `overlap`, a `gap` or a `balance` break with the one before it. Histories, above, says what a whole one can't show.
+- A history is whole if, and only if, there's a record for each of its rejects' last days, and no record has an `overlap`, a `gap` or a `balance` break with the one before it. [What can be missed](#what-can-be-missed) says what a whole one can't show.
 
 ## What's only tested
 Reading the print is only tested: cutting files into sheets, and finding words, amounts, labels, accounts with their pieces and masks, customers, periods, page numbers, columns, running balances, dates and descriptions. So is recognizing a total that has a date, a count or other words after its label, or its amount below it, a sum's later amounts, a carried-forward wording that wraps, a date that can't be read, an unknown word after a balance, the last page's words and a torn page.
@@ -232,9 +285,3 @@ So are placing a page that prints no period, holding entries to clear headings, 
 So are reading earlier folders back, noticing their damage and leaving them unchanged, passing each record and reject to the histories, each break's kind and fields, a history's count and dates, the order of histories, the summary and the exit code. Random histories are compared with a plain walk through the calendar.
 
 The tests include a pretend bank that prints random statements in changing layouts and wordings, with subtotals, summaries, masked accounts, and periods of a month or of years. They lose, mix and damage its pages, put each figure a cent out, and plant wrong totals anywhere on a page. Signs and years are also compared with trying every choice. Other tests vary how periods, masks, customers, overdrafts and thousands are spaced, move totals out of line, and put dashes and text that looks like a label among the entries. They also start accounts with words and names with labels, misprint dates, and put each punctuation mark against each kind of total.
-
-A stray form feed is only noticed if the page breaks off below its column headings or among its entries. One that's above them, or below a carried-forward or closing line, leaves what looks like a whole page, so entries after it are lost if they cancel out.
-
-Totals can't vouch for a date or a description. Nor can they notice two errors that cancel out, such as a damaged amount and an `inferred` sign, or a mark that's passed over on both the opening and the closing balance.
-
-It reads about 20 MB a second. It keeps only unfinished statements in memory, along with a small key for each accepted or earlier one. Earlier records are read one at a time. `--history` also keeps each statement's dates and balances, and took 550 MB in all for a million accounts of one statement each.
