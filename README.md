@@ -143,17 +143,26 @@ In each of these cases, a statement can be accepted with no warning. Totals can'
 **Two accounts or customers can be taken for one.** Their pages can then be joined, one's statement can be called the other's duplicate, and they share a history.
 - Accounts are taken for one if they only differ beyond the pieces that [Account numbers](#account-numbers) describes. That goes for a piece that's nine blanks away, for `AB` or `01A` after a gap, and for `1002 3456` or a sort code such as `12-03-45` after four blanks. Give a `customer` label if your print has those. An unrelated figure that fits the rule is taken as part of the number.
 - The line below an account's label can be taken for the account. That happens if another label or a gap of more than eight blanks comes before the first digit beside the label, or if a date or an amount is straight after the label.
+- `Account number  PENDING` takes an address on the line below as the account, such as `1 HIGH STREET BRANCH`.
 - A mask that isn't known, such as `x3456` or `... 3456`, passes for a whole number.
 - Customers are taken for one if they only differ beyond the pieces that [Customers](#customers) describes. That goes for a piece that's nine blanks away, and for one that only looks like a label or a date: `MR  PAGE` is read as `MR`, and so is `MR  B F SMITH` if `B/F` is a label.
 - `PAGE  J` with its gap, and `PAGE 3 LTD`, are passed over as labels, and give the line below or no customer. `ACME CONT HIRE` is cut at `CONT`, and read as `ACME`.
 - A heading beside a customer's label, as in `Name   Branch`, is itself read as the customer unless it's a label too.
+- A `customer` label that's one blank after other text, as in `Sort code 20-45-67 Name: SMITH J`, isn't read at all.
 
 **Entries can be lost or made up.**
+- Running rejects.txt again can accept a statement that wasn't mended, since its pages no longer have their old neighbors. A page that a stray form feed tore is accepted without its second part, if that part's entries cancel out. A page with no period is joined to one that another customer's statement had parted it from.
+- A page that prints no period can join another month's statement, if it comes straight after that one's page and the balances and dates fit.
+- A page that brings forward its totals as well as its balance, as with `Totals brought forward`, loses what's above its first dated entry. That may be the end of a description, or entries that cancel out.
+- Entries that cancel out become notes if their amounts have an unknown mark, as a cheque and its return do when each is printed as `20.00*` or `20.00 R`.
 - A stray form feed is only noticed if the page breaks off below its column headings or among its entries. One that's above them, or below a carried-forward or closing line, leaves what looks like a whole page, so entries after it are lost if they cancel out.
-- A carried-forward wording that's neither known nor a label, such as `Bal c/d`, can become a debit and a credit of the whole balance in the middle of a page. A carried 0.00 in unknown words can become an entry anywhere.
+- A carried-forward wording that's neither known nor a label, such as `Bal c/d`, can become a debit and a credit of the whole balance in the middle of a page. It can at a page break too, if the page also says `Carried forward to page 2` with no amount. A carried 0.00 in unknown words can become an entry anywhere.
 
 **An amount can have the wrong sign.**
 - An overdraft is taken to be in credit if it's marked in a way that [Overdrafts](#overdrafts) doesn't cover. That goes for `100.00 OVD`, `100.00 *`, `100.00  S` with its gap, and a word after the currency or the date. No total shows that if the month is quiet or every sign is `inferred`.
+- Headings of debits and credits aren't recognized unless their line also has a `date column` or `description column` label. So the totals can overrule headings that are on two lines, or that start with unknown words such as `Posted     Particulars`. Those signs are marked `inferred`.
+- Column headings that are underlined across their gaps aren't recognized, so the totals can overrule them too.
+- A code letter after an amount overrules its heading. `20.00  C` under `Paid out` is recorded as a credit, and `20.00  D` under `Paid in` as a debit, and neither is marked `inferred`.
 
 **A wrong total can pass.** These four are known faults, since the totals have their labels and ought to be checked:
 - An amount isn't checked if it's joined to a letter, or by one point to a digit, as in `Carried forward91.00` and `Carried forward to page 2.91.00`. The first joins a description too.
@@ -162,7 +171,9 @@ In each of these cases, a statement can be accepted with no warning. Totals can'
 - Nor is a total that's one blank after a word, such as the second in `Total paid out 10.00 GBP Total paid in 51.00`.
 
 These aren't checked either:
-- A total whose whole wording isn't a label.
+- A total whose wording differs at all from its label, or wraps onto a second line. That goes for `Total paid out GBP 11.00`, `Total paid out in January`, `Total paid out during this period`, `Total paid out (2 transactions)` and `Totals: Debits 31.00  Credits 51.00`.
+- A total that's made bold with `ESC[1m`, or printed as `Total paid out NIL`.
+- A running balance that's printed as `91.00*`. It joins the description.
 - A total on an `ignore` line, as in `Continued overleaf   Page total 11.00`. That's how to pass over an unrelated figure that has a total's label.
 - A further amount beside a total of debits or credits, such as the second in `Total paid out  10.00  51.00`, or beside a balance that isn't a row of a table.
 - An amount under a total's label that's among column headings, as in `Date   Total paid out`.
@@ -172,16 +183,24 @@ These aren't checked either:
 
 **An entry can have the wrong date.**
 - An entry takes the date above it if its own has no digit left, is misprinted beside a balance, or is alone with a blank line or a page break below it. So can one whose page has no date heading, or whose date runs into a description that has its amount on a later line. A date that's misprinted as another date is never noticed.
-- A period's start can be taken for the statement's date, which puts each entry with no year a year early. That happens with an unknown joining word, as in `1 Jan 1999  bis  31 Jan 1999`, and with an end that's further right on the next line.
-- With no printed start, an entry that's dated after its statement gets the year before. `01 Feb` on a statement of 31 Jan 1999 is recorded as 1 Feb 1998, unless the order of the other entries rules that out.
+- An entry loses its first line if that has the words of two column labels, as `09 Jan  BALANCE TRANSFER DETAILS` does. The line is taken for headings, so the entry gets the date above it and an `inferred` sign.
+- Advertising that starts with a date, such as `29 Jan is the last day to apply`, joins the next entry that has no date, and dates it. It can also turn the rest of a description on the next page into a note.
+- An entry with no date, below a dated subtotal such as `20 Jan  Subtotal`, takes the date of the entry above that subtotal.
+- `--asa` on a plain file, such as rejects.txt, takes the first character off each line. If the heading is indented, the statement can still be accepted, with `24 Jan` recorded as 4 January.
+- A period's start can be taken for the statement's date, which puts each entry with no year a year early. That happens with an unknown joining word, as in `1 Jan 1999  bis  31 Jan 1999`, and with an end that's further right on the next line, or misprinted there under its joining word.
+- With no printed start, an entry that's dated after its statement gets the year before. `01 Feb` on a statement of 31 Jan 1999 is recorded as 1 Feb 1998, even below `01 Jan  Opening balance`, unless the order of the other entries rules that out.
 - With no printed start, a description's number can pass for a year in the last ten. A lone `04 Jan 95 FUELS`, with no heading to show where descriptions start, is recorded in 1995.
+- In a long period, an entry that's out of order can be a year early. In one of 13 months, that happens to `06 Jan` above `04 Jan`. On a statement for 1999 with `days before period: 7`, it happens to `31 Dec` above `15 Jun`.
 - Without `days before period`, an early date that fits the period is put in it. `30 Dec` on a statement for all of 1999 is recorded in 1999, even as its first entry.
 
 **A description can lose a line.**
 - A line is stripped if it doesn't start where descriptions do, or up to four columns further in.
+- So is one that starts and ends with punctuation, such as `* SAVINGS *` or `- REF 12 -`, and one with the words of two column labels, such as `PAID IN  VALUE DATE 12 JAN`.
 - A last line that's just `BALANCE` is lost if it's straight above `Carried forward`.
 
 ### What can be missed
+A file in EBCDIC, or one whose lines end in a bare carriage return, has all its statements listed as skipped. If another file has a good statement, the exit code is still 0, so look at skipped.jsonl.
+
 An earlier folder's damage isn't noticed if whole lines were removed, or if an edit leaves a valid line whose entries add up.
 
 A whole history can't show:
@@ -197,10 +216,15 @@ A whole history can't show:
 - Unrelated text that fits the rule for customers is taken as part of the customer, so it has to be the same on every page.
 - A description's line that's only a figure, such as `2.78`, can be taken for an amount.
 - An entry whose description has a carried-forward wording, such as `BALANCE CD 1234`, is taken for a carried-forward line.
+- Below `Totals brought forward` and a brought-forward balance, a page's first entries are lost if they have no dates, so the totals differ.
 - An unrelated figure is checked if it has a sum's label above a table, or is on a sum's line. So is an entry such as `TOTALS  FUEL STOP`. A sum that's out of line fails if one of its amounts lands under the wrong heading.
 - A total is `unreadable` if punctuation that could be a sign touches it, as in `90.00*` and `Total paid out------10.00`, even if it's right.
 - A short advertisement with a digit, such as `Call 0800`, is `unreadable` if it stands where an entry's date would. So is a date such as `18 Jan*` or `Mon 18 Jan`.
 - A statement is a `bad_date` if its date is followed by a joining word and a number, as in `31 Jan 1999   Up to 56 days free`.
+- So is one whose period is printed as `1 to 31 January 1999`, and one whose first entry has no date, even if there's one beside its opening balance.
+- Advertising that starts like a date, such as `24/7 banking is here`, can date the next entry and make a `bad_date`. So can a second date that's one blank after the first, as in `04 Jan 06 Jan`, since its day is read as a year.
+- With no printed start, a year in an address beside the opening balance is taken for that balance's date. `1950 MAIN STREET` makes the statement `ambiguous`, and `SYDNEY NSW 2000` a `bad_date`.
+- A dozen or more entries of 0.00 make a page `ambiguous` if they're in one column with no signs, even with running balances.
 - In a period of about a year or more, `days before period` can make a new reject. On a statement for all of 1999, `28 Dec` is `ambiguous` unless something rules out 1999, even as the last entry. If you know that it isn't early, run that reject again without the setting.
 
 ### Speed and memory
@@ -253,7 +277,7 @@ On a statement for all of 1999, `28 Dec` could then be in 1998 or 1999. It's rec
 An opening or closing balance is `unreadable` if an unknown word is one blank after it, as in `100.00 owing`. A known mark such as `DR` is allowed there. So is another label, three capitals, which are taken for a currency, and a date, with or without `at`, `on`, `as at` or `as of`.
 
 ## What's proved
-The proofs start from what was read: the words, labels, dates and amounts on each line, and each page's account, customer, period and number. **They don't show that the print was read correctly.** A total that wasn't recognized isn't checked, and two accounts that were read alike count as one. [REVIEWS.md](REVIEWS.md) has cases of both.
+The proofs start from what was read: the words, labels, dates and amounts on each line, and each page's account, customer, period and number. **They don't show that the print was read correctly.** A total that wasn't recognized isn't checked, and two accounts that were read alike count as one. [Limits](#limits) has cases of both.
 
 Every statement goes through one last check, at run time, before its record is made. That check is proved to let a statement through only if:
 - Its entries lead from its opening balance to its closing balance, and reproduce the `balance` of each entry that has one, to the cent.
