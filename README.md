@@ -79,6 +79,8 @@ A page reference gives the printed `page` number, the `file`, and which `sheet` 
 
 A debit is negative. `balance` is there if one was printed. `inferred` means that the totals gave the amount its sign, since no heading or mark did. `notes` keeps text that was printed among the entries, or alone above a later page's first one, but isn't part of one.
 
+Of two statements with the same account, customer and last day, the first that passes is kept, and the other is a `duplicate`.
+
 A reject's `reason` is one of missing_page, miscounted_pages, unplaced_page, totals_differ, missing_balance, unreadable, bad_date, ambiguous, carried_forward and duplicate.
 
 ## Labels
@@ -171,7 +173,7 @@ In each of these cases, a statement can be accepted with no warning. Totals can'
 - Nor is a total that's one blank after a word, such as the second in `Total paid out 10.00 GBP Total paid in 51.00`.
 
 These aren't checked either:
-- A total whose wording differs at all from its label, or wraps onto a second line. That goes for `Total paid out GBP 11.00`, `Total paid out in January`, `Total paid out during this period`, `Total paid out (2 transactions)` and `Totals: Debits 31.00  Credits 51.00`.
+- A total whose wording differs from its label by more than [Labels](#labels) allows, or wraps onto a second line. That goes for `Total paid out GBP 11.00`, `Total paid out in January`, `Total paid out during this period`, `Total paid out (2 transactions)` and `Totals: Debits 31.00  Credits 51.00`.
 - A total that's made bold with `ESC[1m`, or printed as `Total paid out NIL`.
 - A running balance that's printed as `91.00*`. It joins the description.
 - A total on an `ignore` line, as in `Continued overleaf   Page total 11.00`. That's how to pass over an unrelated figure that has a total's label.
@@ -212,6 +214,8 @@ A whole history can't show:
 - That one history is two accounts', if they're taken for one.
 
 ### What can reject a good statement
+- Credit card and loan statements aren't supported. A balance has to be the customer's money, which credits raise. Entries have to run oldest first, apart from early ones, with their dates in the first column.
+- Unsigned amounts in one column are only settled one by one if there are at most 10 between two printed figures. A statement with more than 4,096 readings open at once is a reject. Beyond these, a match could be chance.
 - Words between an account's label and its number, as in `Account number  SAV 10000001`, make an `unplaced_page`. Without the gap, as in `Account number: SAV 10000001`, the page is only placed if it gives an account somewhere else.
 - Unrelated text that fits the rule for customers is taken as part of the customer, so it has to be the same on every page.
 - A description's line that's only a figure, such as `2.78`, can be taken for an amount.
