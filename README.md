@@ -281,7 +281,7 @@ On a statement for all of 1999, `28 Dec` could then be in 1998 or 1999. It's rec
 An opening or closing balance is `unreadable` if an unknown word is one blank after it, as in `100.00 owing`. A known mark such as `DR` is allowed there. So is another label, three capitals, which are taken for a currency, and a date, with or without `at`, `on`, `as at` or `as of`.
 
 ## What's proved
-The proofs start from what was read: the words, labels, dates and amounts on each line, and each page's account, customer, period and number. **They don't show that the print was read correctly.** A total that wasn't recognized isn't checked, and two accounts that were read alike count as one. [Limits](#limits) has cases of both.
+The compiler proves the rules in this section for every input. The proofs start from what was read: the words, labels, dates and amounts on each line, and each page's account, customer, period and number. **They don't show that the print was read correctly.** A total that wasn't recognized isn't checked, and two accounts that were read alike count as one. [Limits](#limits) has cases of both.
 
 Every statement goes through one last check, at run time, before its record is made. That check is proved to let a statement through only if:
 - Its entries lead from its opening balance to its closing balance, and reproduce the `balance` of each entry that has one, to the cent.
@@ -306,10 +306,19 @@ These are proved too:
 - A history is whole if, and only if, there's a record for each of its rejects' last days, and no record has an `overlap`, a `gap` or a `balance` break with the one before it. [What can be missed](#what-can-be-missed) says what a whole one can't show.
 
 ## What's only tested
-Reading the print is only tested: cutting files into sheets, and finding words, amounts, labels, accounts with their pieces and masks, customers, periods, page numbers, columns, running balances, dates and descriptions. So is recognizing a total that has a date, a count or other words after its label, or its amount below it, a sum's later amounts, a carried-forward wording that wraps, a date that can't be read, an unknown word after a balance, the last page's words and a torn page.
-
-So are placing a page that prints no period, holding entries to clear headings, settling columns and years without a guess, reading the settings, accepting good statements and early entries, reading a statement with no start the same whatever `days before period` says, and writing the outcomes to the files.
-
-So are reading earlier folders back, noticing their damage and leaving them unchanged, passing each record and reject to the histories, each break's kind and fields, a history's count and dates, the order of histories, the summary and the exit code. Random histories are compared with a plain walk through the calendar.
+These jobs are checked on examples and on random statements, but aren't proved:
+- Reading the print is only tested. That covers cutting files into sheets, and finding words, amounts, labels, accounts with their pieces and masks, customers, periods, page numbers, columns, running balances, dates and descriptions.
+- Recognizing a total is only tested if it has a date, a count or other words after its label, or its amount below it. So is finding a sum's later amounts, a carried-forward wording that wraps, a date that can't be read, an unknown word after a balance, the last page's words and a torn page.
+- Placing a page that prints no period is only tested. So is holding entries to clear headings, and settling columns and years without a guess.
+- It's only tested that good statements and early entries are accepted, and that a statement with no start is read the same whatever `days before period` says.
+- Reading the settings and writing the files are only tested. So is reading earlier folders back, noticing their damage and leaving them unchanged.
+- Passing each record and reject to the histories is only tested. So are each break's kind and fields, a history's count and dates, the order of histories, the summary and the exit code. Random histories are compared with a plain walk through the calendar.
 
 The tests include a pretend bank that prints random statements in changing layouts and wordings, with subtotals, summaries, masked accounts, and periods of a month or of years. They lose, mix and damage its pages, put each figure a cent out, and plant wrong totals anywhere on a page. Signs and years are also compared with trying every choice. Other tests vary how periods, masks, customers, overdrafts and thousands are spaced, move totals out of line, and put dashes and text that looks like a label among the entries. They also start accounts with words and names with labels, misprint dates, and put each punctuation mark against each kind of total.
+
+## Changing the program
+`stet prove` checks the proofs, and `stet test --scripts` runs the tests, including this page's commands. [NOTES.md](NOTES.md) has the rules that a change has to keep.
+
+In src/, `printer` cuts a file into sheets, and `pages` reads each one with `lines`, `rows` and `header`. `bundles` puts a statement's pages together, `recover` settles its columns, entries and years, and `statement` makes the last check. `archive` decides what becomes of each sheet, and only `main` uses files.
+
+A subject's tests are in a file of that name, such as accounts.tests or carried_forward.tests. They print pages with prints.tests and read them back with spool.tests. The pretend bank is bank.tests, which shares no code with the program.
