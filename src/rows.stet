@@ -56,7 +56,7 @@ type State =
   | above
   | sums_only  // On a bare page with no entries, where sums are about the pages before it.
   | inside
-  | paused  // Below a foot, where the only item is a dated one.
+  | paused  // Below a carried-forward or closing line, where only a dated line is an item.
   | ended
 
 type Event = first_line | item | brought_forward | carried_forward | closing | end_label

@@ -1,4 +1,4 @@
-// Punctuation that touches an amount. Four or more dots never get here, since words.stet reads them
+// Punctuation that touches an amount. Four or more dots are left to words.stet, which reads them
 // as blanks on every line. Anything else may belong to a description, so it only goes for a total:
 // - `blank` removes it from both sides of each amount, for a second reading of the whole line.
 // - `without_stop` removes it from the end of one word, which is already known to be a sum's.
